@@ -1,0 +1,75 @@
+// Days and minutes on the clock in Manila. That clock never changes for summer, so every day has
+// the same length, and both can be plain numbers that count from the start of 1970.
+import time
+
+pub const minutes_per_day = 1440
+
+// The days that can be entered are in the years 2000 to 2099, which catches a mistyped year.
+pub type Day = Int where 10_957 <= it <= 47_481
+
+// The minutes since midnight.
+pub type ClockTime = Int where 0 <= it < minutes_per_day
+
+// The minutes that begin with `from` and stop just before `to`.
+pub data Span { from: Int, to: Int } where from < to
+
+pub fn Span.minutes(self) -> Int { @to - @from }
+
+pub fn Span.has(self, minute: Int) -> Bool { @from <= minute < @to }
+
+// Whether there's at least a minute between the two.
+pub fn Span.is_apart_from(self, other: Span) -> Bool { @to < other.from or other.to < @from }
+
+pub fn midnight(day: Int) -> Int { day * minutes_per_day }
+
+pub fn day_of(minute: Int) -> Int {
+  claim result * 1440 <= minute < (result + 1) * 1440
+
+  minute.floor_div(minutes_per_day)
+}
+
+pub fn time_of(minute: Int) -> ClockTime { minute.floor_mod(minutes_per_day) }
+
+// The first minute at which the clock shows `shown`, counting from `earliest`.
+pub fn next_at(shown: ClockTime, earliest: Int) -> Int {
+  claim earliest <= result < earliest + minutes_per_day and time_of(result) == shown
+
+  earliest + time_of(shown - earliest)
+}
+
+// Hours on the clock, such as 22:00 to 07:00, which may run past midnight.
+pub data Hours { start: ClockTime, end: ClockTime } where start != end
+
+pub fn Hours.on(self, day: Int) -> Span {
+  from = midnight(day) + @start
+  Span { from, to: next_at(@end, from + 1) }
+}
+
+pub fn date_of(day: Int) -> time.Date { time.Date.from_day_number(day) }
+
+pub fn day_from(date: time.Date) -> Day? { Day.of(date.day_number()) }
+
+// Reads "22:00", "2200", "22", "10pm" or "10:00 PM". "24:00" is midnight.
+pub fn read_time(typed: Str) -> ClockTime? {
+  text = typed.lower_ascii().replace(" ", "")
+  if text.strip_suffix("am") is some(digits) { return read_half_day(digits) }
+  if text.strip_suffix("pm") is some(digits) { return try read_half_day(digits) + 12 * 60 }
+  (hour, minute) = try read_digits(text)
+  if hour == 24 and minute == 0 { return 0 }
+  ClockTime.of(hour * 60 + minute)
+}
+
+fn read_half_day(text: Str) -> ClockTime? {
+  (hour, minute) = try read_digits(text)
+  if 1 <= hour <= 12 { hour % 12 * 60 + minute } else { none }
+}
+
+fn read_digits(text: Str) -> (Int, Int)? {
+  (before, after) = text.cut(':')
+  if after is some(minutes) and (minutes.size != 2 or before.is_empty()) { return none }
+  digits = "{before}{after else ""}"
+  if digits.size > 4 { return none }
+  number = Int(try digits.parse_digits(10))
+  if digits.size <= 2 { return (number, 0) }
+  if number % 100 < 60 { (number / 100, number % 100) } else { none }
+}
