@@ -28,6 +28,8 @@ pub data PayRules {
   special: DayRate = DayRate { workday: 130, rest_day: 150 },
   regular: DayRate = DayRate { workday: 200, rest_day: 260 },
   double: DayRate = DayRate { workday: 300, rest_day: 390 },
+  lists_rest_days_in_full: Bool = true,
+  lists_holidays_in_full: Bool = false,
 }
 
 // Everything about a minute that changes what it's paid.

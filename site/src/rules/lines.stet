@@ -1,0 +1,81 @@
+// The lines of a payslip, and how each stretch's pay is shared among them.
+import ./money { HourlyRate, Pesos }
+import ./pay_rules { PayRules, Premiums, basic_factor }
+import ./stretches { Stretch }
+
+pub table Line | label: Str {
+  basic        | "Basic pay"
+  night        | "Night differential"
+  overtime     | "Overtime"
+  rest_day     | "Rest day"
+  special      | "Special day"
+  regular      | "Regular holiday"
+}
+
+// The line that has the day's own premium. A holiday on a rest day goes on the holiday's line.
+pub fn day_line(premiums: Premiums) -> Line {
+  match premiums.day_type {
+    :ordinary => if premiums.is_rest_day { :rest_day } else { :basic }
+    :special => :special
+    :regular | :double => :regular
+  }
+}
+
+// Whether the line has its hours' basic pay too, and not only their premium.
+pub fn Line.is_in_full(self, rules: PayRules) -> Bool {
+  match self {
+    :basic | :overtime => true
+    :night => false
+    :rest_day => rules.lists_rest_days_in_full
+    :special | :regular => rules.lists_holidays_in_full
+  }
+}
+
+// The factor that this line pays for a minute, or none if the minute isn't among the line's hours.
+pub fn Line.share(self, premiums: Premiums, rules: PayRules) -> Int? {
+  claim (result else 0) >= 0
+
+  day = rules.day_percent(premiums)
+  before_night = day * rules.overtime_percent(premiums)
+  if self == :night {
+    return if premiums.is_night { before_night * rules.night_extra } else { none }
+  }
+
+  if premiums.is_overtime {
+    return if self == :overtime { before_night * 100 } else { none }
+  }
+
+  own = day_line(premiums)
+  if self == own {
+    return before_night * 100 - (if own.is_in_full(rules) { 0 } else { basic_factor })
+  }
+
+  if self == :basic and not own.is_in_full(rules) { basic_factor } else { none }
+}
+
+// Between them, the lines pay a minute all its premiums, and none of them twice.
+pub proof fn shares_add_up(premiums: Premiums, rules: PayRules) {
+  claim Line.all.sum(line => line.share(premiums, rules) else 0) == rules.factor(premiums)
+}
+
+pub fn Line.minutes_in(self, stretch: Stretch, rules: PayRules) -> Int {
+  if @share(stretch.terms.premiums, rules) is none { 0 } else { stretch.span.minutes() }
+}
+
+pub fn Line.weight_in(self, stretch: Stretch, rules: PayRules) -> Int {
+  stretch.span.minutes() * (@share(stretch.terms.premiums, rules) else 0)
+}
+
+pub data Total { minutes: Int, amount: Pesos }
+
+pub fn Line.total(self, stretches: [Stretch], rules: PayRules, rate: HourlyRate) -> Total {
+  // However many stretches there are, the total is within half a centavo of their exact sum.
+  spec exact = rate.centavos * stretches.sum(stretch => @weight_in(stretch, rules))
+  spec centavo = rate.hours * money.basic_hour
+  claim -centavo < 2 * (result.amount.units * centavo - exact) <= centavo
+
+  Total {
+    minutes: stretches.sum(stretch => @minutes_in(stretch, rules)),
+    amount: rate.pay(stretches.sum(stretch => @weight_in(stretch, rules))),
+  }
+}
