@@ -53,3 +53,17 @@ pub fn Timesheet.put(edit self, shift: Shift) {
 }
 
 pub fn Timesheet.remove(edit self, day: Int) { @shifts.swap_remove(day) }
+
+// A timesheet is saved as its shifts. They're put back one by one, so overlapping ones don't load.
+pub Timesheet is StandIn {
+  fn stand_in(self) -> List<Shift> { @shifts.values() }
+
+  fn from_stand_in(take shifts: List<Shift>) -> Timesheet? {
+    var timesheet = Timesheet()
+    for shift in shifts {
+      timesheet.put(shift) catch _ { return none }
+    }
+
+    timesheet
+  }
+}

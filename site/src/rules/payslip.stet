@@ -1,0 +1,61 @@
+// What she received, beside what was due.
+import ./lines { Line, Total }
+import ./money { Amount, Pesos }
+
+// No line can have more hours than there are in the longest period, with a day on each side.
+pub type PaidMinutes = Int where 0 <= it <= 34 * 24 * 60
+
+// One line as it's printed. A figure that's left blank isn't compared, so it's never taken for
+// zero.
+pub data Entry { minutes: PaidMinutes? = none, amount: Amount? = none }
+
+pub data Comparison { key line: Line, due: Total, paid: Entry }
+
+// Both of these are negative if the payslip has more than was due.
+pub fn Comparison.missing_minutes(self) -> Int? { @due.minutes - try @paid.minutes }
+
+pub fn Comparison.shortfall(self) -> Pesos? { @due.amount - try @paid.amount }
+
+pub fn Comparison.differs(self) -> Bool {
+  (@missing_minutes() else 0) != 0 or (@shortfall() else 0) != 0
+}
+
+// What she's owed in all. A line that was overpaid counts against her.
+pub fn balance(comparisons: [Comparison]) -> Pesos {
+  // Paying this brings what she got, on the lines that she entered, to exactly what was due.
+  claim result.units + comparisons.sum(row => row.paid.amount?.units else 0)
+    == comparisons.sum(row => if row.paid.amount is none { 0 } else { row.due.amount.units })
+
+  var total: Pesos = 0
+  for row in comparisons { total += row.shortfall() else 0 }
+  total
+}
+
+// Reads hours as a payslip prints them, such as "7.5" or "7:30", to the nearest minute.
+pub fn read_hours(typed: Str) -> PaidMinutes? {
+  text = typed.trim()
+  if text.cut(':') is (whole, some(part)) {
+    if whole.size > 4 or part.size != 2 { return none }
+    minutes = Int(try part.parse_digits(10))
+    return if minutes < 60 {
+      PaidMinutes.of(Int(try whole.parse_digits(10)) * 60 + minutes)
+    } else {
+      none
+    }
+  }
+
+  hours = try DecimalHours.read(text)
+  if 0 <= hours <= 9999 { PaidMinutes.of((hours * 60).to_int(:half_up)) } else { none }
+}
+
+type DecimalHours = Decimal(4)
+
+// Reads an amount as a payslip prints it, such as "₱14,160.92". Commas only separate thousands, so
+// "160,92" is refused rather than read as a hundred times too much.
+pub fn read_amount(typed: Str) -> Amount? {
+  text = (typed.trim().strip_prefix("₱") else typed).trim()
+  (whole, _) = text.cut('.')
+  groups = whole.split(',').list()
+  if groups[1..].any(group => group.size != 3) or text[whole.size..].has(',') { return none }
+  Amount.of(try Pesos.read(text.replace(",", "")))
+}

@@ -1,0 +1,91 @@
+// The whole form: everything that she enters for one pay period.
+import json { Json }
+import ./clock { Day }
+import ./holidays { Holiday }
+import ./lines { Line }
+import ./money { BasicPay }
+import ./pay_rules { PayRules }
+import ./payslip { Comparison, Entry }
+import ./roster { Roster }
+import ./shift { Shift, Timesheet }
+import ./stretches { Setting, Stretch }
+
+pub const longest_period = 31
+
+pub data Period { first: Day, last: Day } where first <= last < first + longest_period
+
+pub fn Period.has(self, day: Int) -> Bool { @first <= day <= @last }
+
+pub fn Period.days(self) -> List<Day> { List.filled_by(@last - @first + 1, i => @first + i) }
+
+// A shift can begin on the day before its own, and end on the second day after.
+pub fn Period.reaches(self, day: Int) -> Bool { @first - 1 <= day <= @last + 2 }
+
+pub data Sheet {
+  period: Period,
+  basic_pay: BasicPay,
+  employee: Text = "",
+  employer: Text = "",
+  rules: PayRules = PayRules {},
+  roster: Roster = Roster {},
+  added_holidays: List<Holiday> = [],
+  dropped_holidays: List<Holiday> = [],
+  timesheet: Timesheet = Timesheet(),
+  payslip: Map<Line, Entry> = Map(),
+  is_example: Bool = false,
+}
+
+pub Sheet is Json
+
+// The holidays that the period's shifts could reach: the usual ones, as she has corrected them.
+pub fn Sheet.holidays(self) -> List<Holiday> {
+  var found = @added_holidays.filter(holiday => @period.reaches(holiday.day))
+  for number in @period.first - 1..=@period.last + 2 {
+    day = Day.of(number) else continue
+    found.extend(holidays.usual_on(day).filter(holiday => not @dropped_holidays.has(holiday)))
+  }
+
+  found.sort_by(holiday => holiday.day)
+  found
+}
+
+pub fn Sheet.setting(self) -> Setting {
+  Setting { rules: @rules, roster: @roster, holidays: @holidays() }
+}
+
+// A shift is paid whole, in the period that has its day.
+pub fn Sheet.stretches(self) -> List<Stretch> {
+  // Every minute that was worked in the period's shifts is in exactly one stretch.
+  claim every minute: Int {
+    result.count(stretch => stretch.span.has(minute))
+      == (if is_worked_before(@period.last + 1, minute, self) { 1 } else { 0 })
+  }
+
+  setting = @setting()
+  var found = List<Stretch>()
+  for day in @period.first..=@period.last {
+    invariant every minute: Int {
+      found.count(stretch => stretch.span.has(minute))
+        == (if is_worked_before(day, minute, self) { 1 } else { 0 })
+    }
+
+    if @timesheet.shifts.get(day) is some(shift) { found.append(stretches.split(shift, setting)) }
+  }
+
+  found
+}
+
+spec fn is_worked_before(end: Int, minute: Int, sheet: Sheet) -> Bool {
+  any day in sheet.period.first..end {
+    sheet.timesheet.shifts.get(day) is some(shift)
+      and shift.is_worked(minute, sheet.rules.longest_paid_break)
+  }
+}
+
+pub fn Sheet.entry(self, line: Line) -> Entry { @payslip.get(line) else Entry {} }
+
+// Compares each of the payslip's lines with what's due for `work`.
+pub fn Sheet.compare(self, work: [Stretch]) -> List<Comparison> {
+  rate = @basic_pay.hourly()
+  Line.all.map(line => Comparison { line, due: line.total(work, @rules, rate), paid: @entry(line) })
+}
