@@ -20,6 +20,12 @@ pub fn Span.has(self, minute: Int) -> Bool { @from <= minute < @to }
 // Whether there's at least a minute between the two.
 pub fn Span.is_apart_from(self, other: Span) -> Bool { @to < other.from or other.to < @from }
 
+// The parts before and from `minute`, or just the whole span if that's not inside it.
+pub fn Span.cut_at(self, minute: Int) -> List<Span> {
+  if not (@from < minute < @to) { return [self] }
+  [Span { from: @from, to: minute }, Span { from: minute, to: @to }]
+}
+
 pub fn midnight(day: Int) -> Int { day * minutes_per_day }
 
 pub fn day_of(minute: Int) -> Int {

@@ -1,0 +1,142 @@
+// The slips that payroll often makes with night shifts, and what it would pay if it made them.
+import ./lines { Line }
+import ./pay_rules { PayRules, Premiums, basic_factor }
+import ./roster { Roster }
+import ./stretches { Setting, Stretch }
+
+pub table SlipKind     | cause: Str {
+  start_day_rate       | "hours after midnight were paid at the rate of the day the shift began"
+  overtime_restarted   | "the overtime count started again at midnight"
+  unapproved_left_out  | "hours with no approval on record were left out"
+  swaps_ignored        | "rest days were taken from the roster as it was before an approved swap"
+  night_on_basic       | "the night differential was worked out on the basic rate alone"
+  night_skips_overtime | "overtime got no night differential"
+  holiday_missed       | "a holiday was paid as an ordinary day"
+  rest_day_missed      | "a rest day was paid as a workday"
+  overtime_missed      | "a shift's overtime was left out"
+  night_missed         | "a shift's night differential was left out"
+  shift_missed         | "a whole shift was left out"
+}
+
+// A slip with a day was made just on that holiday or shift. The others were made throughout.
+pub data Slip { kind: SlipKind, day: Int? = none }
+
+// A stretch, with the other ways in which payroll might have seen it.
+pub data Piece {
+  stretch: Stretch,
+  at_start: stretches.Terms,
+  is_overtime_since_midnight: Bool,
+  is_rest_day_unswapped: Bool,
+}
+
+// A stretch makes one piece, or two if a count that restarted at midnight would reach overtime
+// partway through it. `work` has each shift's stretches in order.
+pub fn pieces(work: [Stretch], setting: Setting) -> List<Piece> {
+  unswapped = Roster { ..setting.roster, swaps: [] }
+  var found = List<Piece>()
+  for i, stretch in work {
+    earlier = work[..i].filter(other => other.shift_day == stretch.shift_day)
+    since_midnight = earlier
+      .filter(other => other.terms.date == stretch.terms.date)
+      .sum(other => other.span.minutes())
+    overtime_from = stretch.span.from + setting.rules.overtime_after - since_midnight
+    rest_day = setting.rules.rest_day_date(stretch.shift_day, stretch.terms.date)
+    for span in stretch.span.cut_at(overtime_from) {
+      found.push(Piece {
+        stretch: Stretch { ..stretch, span },
+        at_start: earlier.first()?.terms else stretch.terms,
+        is_overtime_since_midnight: span.from >= overtime_from,
+        is_rest_day_unswapped: unswapped.is_rest_day(rest_day),
+      })
+    }
+  }
+
+  found
+}
+
+// The slips that could have been made in this work, in the order in which they have to be applied.
+pub fn candidates(work: [Stretch]) -> List<Slip> {
+  throughout: List<SlipKind> = [
+    :start_day_rate, :overtime_restarted, :unapproved_left_out, :swaps_ignored, :night_on_basic,
+    :night_skips_overtime,
+  ]
+  once_a_shift: List<SlipKind> = [:rest_day_missed, :overtime_missed, :night_missed, :shift_missed]
+
+  var found = Set.of(throughout.map(kind => Slip { kind }))
+  for stretch in work {
+    if stretch.terms.premiums.day_type != :ordinary {
+      found.add(Slip { kind: :holiday_missed, day: stretch.terms.date })
+    }
+  }
+
+  for kind in once_a_shift {
+    for stretch in work { found.add(Slip { kind, day: stretch.shift_day }) }
+  }
+
+  found.keys()
+}
+
+// The premiums that payroll would give the piece, or none if it would leave the piece out.
+fn Piece.as_seen(self, slips: [Slip]) -> Premiums? {
+  terms = @stretch.terms
+  var seen = terms.premiums, date = terms.date
+  for slip in slips {
+    is_this_shift = slip.day == @stretch.shift_day
+    match slip.kind {
+      :start_day_rate => {
+        date = @at_start.date
+        seen.day_type = @at_start.premiums.day_type
+        seen.is_rest_day = @at_start.premiums.is_rest_day
+      }
+      :overtime_restarted => seen.is_overtime = @is_overtime_since_midnight
+      :unapproved_left_out => if terms.lacks_approval { return none }
+      :swaps_ignored => seen.is_rest_day = @is_rest_day_unswapped
+      :night_on_basic => {}
+      :night_skips_overtime => if seen.is_overtime { seen.is_night = false }
+      :holiday_missed => if slip.day == date { seen.day_type = :ordinary }
+      :rest_day_missed => if is_this_shift { seen.is_rest_day = false }
+      :overtime_missed => if is_this_shift and terms.premiums.is_overtime { return none }
+      :night_missed => if is_this_shift { seen.is_night = false }
+      :shift_missed => if is_this_shift { return none }
+    }
+  }
+
+  seen
+}
+
+// A piece that payroll would pay wrongly on one line. `due` and `paid` are the line's factors, and
+// are none where the piece isn't among the line's hours.
+pub data Change { line: Line, stretch: Stretch, due: Int?, paid: Int? }
+
+// This is negative for hours that were put on a line where they don't belong.
+pub fn Change.missed_minutes(self) -> Int {
+  if @paid is none { return @stretch.span.minutes() }
+  if @due is none { -@stretch.span.minutes() } else { 0 }
+}
+
+pub fn Change.missed_weight(self) -> Int {
+  @stretch.span.minutes() * ((@due else 0) - (@paid else 0))
+}
+
+pub fn changes(work: [Piece], slips: [Slip], rules: PayRules) -> List<Change> {
+  is_night_on_basic = slips.any(slip => slip.kind == :night_on_basic)
+  var found = List<Change>()
+  for piece in work {
+    premiums = piece.stretch.terms.premiums
+    seen = piece.as_seen(slips)
+    if seen == premiums and not is_night_on_basic { continue }
+    for line in Line.all {
+      due = line.share(premiums, rules)
+      var paid = if seen is some(mistaken) { line.share(mistaken, rules) } else { none }
+      if line == :night and is_night_on_basic and paid is not none {
+        paid = basic_factor / 100 * rules.night_extra
+      }
+
+      if paid != due {
+        found.push(Change { line, stretch: piece.stretch, due, paid })
+      }
+    }
+  }
+
+  found
+}
