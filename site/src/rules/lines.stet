@@ -66,7 +66,7 @@ pub fn Line.weight_in(self, stretch: Stretch, rules: PayRules) -> Int {
   stretch.span.minutes() * (@share(stretch.terms.premiums, rules) else 0)
 }
 
-pub data Total { minutes: Int, amount: Pesos }
+pub data Total { minutes: Int, weight: Int, amount: Pesos }
 
 pub fn Line.total(self, stretches: [Stretch], rules: PayRules, rate: HourlyRate) -> Total {
   // However many stretches there are, the total is within half a centavo of their exact sum.
@@ -74,8 +74,7 @@ pub fn Line.total(self, stretches: [Stretch], rules: PayRules, rate: HourlyRate)
   spec centavo = rate.hours * money.basic_hour
   claim -centavo < 2 * (result.amount.units * centavo - exact) <= centavo
 
-  Total {
-    minutes: stretches.sum(stretch => @minutes_in(stretch, rules)),
-    amount: rate.pay(stretches.sum(stretch => @weight_in(stretch, rules))),
-  }
+  minutes = stretches.sum(stretch => @minutes_in(stretch, rules))
+  weight = stretches.sum(stretch => @weight_in(stretch, rules))
+  Total { minutes, weight, amount: rate.pay(weight) }
 }

@@ -24,7 +24,7 @@ test "no text makes the readers panic" (typed: Text) {
 }
 
 test "an overpaid line counts against a short one, and a blank line doesn't count" {
-  due = Total { minutes: 60, amount: 100 }
+  due = Total { minutes: 60, weight: 60_000_000, amount: 100 }
   rows = [
     Comparison { line: :basic, due, paid: Entry { amount: 110 } },
     Comparison { line: :night, due, paid: Entry { amount: 0 } },

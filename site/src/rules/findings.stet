@@ -1,0 +1,96 @@
+// Says, for each line that differs, which hours the payslip appears to have missed.
+import ./money { Pesos }
+import ./payslip { Comparison }
+import ./sheet { Sheet }
+import ./slips { Change, Slip }
+import ./stretches { Stretch }
+import ./theories { Evidence }
+
+// One way to account for a line. `leftover` is the part of the shortfall that its changes don't.
+pub data Trace { causes: List<Slip>, changes: List<Change>, leftover: Pesos }
+
+// A line that differs. It has several traces if the totals fit them equally, and none if nothing
+// was found that fits.
+pub data Finding { row: Comparison, traces: List<Trace> }
+
+pub fn find(sheet: Sheet, work: [Stretch], rows: [Comparison]) -> List<Finding> {
+  // Every difference is listed, whether or not it can be traced, and nothing else is.
+  claim result.map(finding => finding.row) == rows.filter(row => row.differs())
+  claim every finding in result {
+    every trace in finding.traces { accounts_for(trace, finding.row) }
+  }
+
+  evidence = Evidence {
+    rows,
+    pieces: slips.pieces(work, sheet.setting()),
+    rules: sheet.rules,
+    rate: sheet.basic_pay.hourly(),
+  }
+
+  best = evidence.best_theories(slips.candidates(work))
+  rows.filter(row => row.differs()).map(row => Finding { row, traces: traces(row, best, evidence) })
+}
+
+// The hours that a trace names add up to just the hours that the line lacks. If it lacks none, or
+// doesn't print them, then the trace leaves at most a peso unexplained.
+spec fn accounts_for(trace: Trace, row: Comparison) -> Bool {
+  named = trace.changes.sum(change => change.missed_minutes())
+  (if row.paid.minutes is some(paid) { paid + named == row.due.minutes })
+    and (named != 0 and row.paid.minutes is not none or -100 <= trace.leftover.units <= 100)
+}
+
+// A line is traced only if all the best theories account for it, since any of them may be the
+// truth.
+fn traces(row: Comparison, best: [List<Slip>], evidence: Evidence) -> List<Trace> {
+  claim every trace in result { accounts_for(trace, row) }
+
+  var found = List<Trace>()
+  for theory in best {
+    invariant every trace in found { accounts_for(trace, row) }
+
+    next = trace_of(row, theory, evidence) else return []
+    if not found.has(next) { found.push(next) }
+  }
+
+  found
+}
+
+// The search only proposes a theory. This decides whether it accounts for the line.
+fn trace_of(row: Comparison, theory: [Slip], evidence: Evidence) -> Trace? {
+  claim if result is some(trace) { accounts_for(trace, row) }
+
+  all_changes = evidence.changes(theory)
+  replayed = evidence.replay(row, all_changes)
+  changes = all_changes.filter(change => change.line == row.line)
+  if changes.is_empty() or (replayed.missing_minutes() else 0) != 0 { return none }
+  if (row.missing_minutes() else 0) == 0 and not theories.amount_fits(replayed) { return none }
+
+  causes = theory.filter(slip => {
+    without = evidence.changes(theory.filter(other => other != slip))
+    without.filter(change => change.line == row.line) != changes
+  })
+
+  Trace { causes, changes, leftover: replayed.shortfall() else 0 }
+}
+
+// Whether the traces all name the same hours, even if they give different causes.
+pub fn Finding.is_pinned_down(self) -> Bool {
+  not @traces.is_empty() and @traces.all(trace => trace.changes == @traces[0].changes)
+}
+
+// What every trace agrees on.
+pub fn Finding.sure_changes(self) -> List<Change> {
+  first = @traces.first() else return []
+  first.changes.filter(change => @traces.all(trace => trace.changes.has(change)))
+}
+
+pub fn Finding.sure_causes(self) -> List<Slip> {
+  first = @traces.first() else return []
+  first.causes.filter(slip => @traces.all(trace => trace.causes.has(slip)))
+}
+
+// The slips that some traces have and others don't.
+pub fn Finding.possible_causes(self) -> List<Slip> {
+  sure = @sure_causes()
+  Set.of(@traces.flat_map(trace => trace.causes)).keys().filter(slip => not sure.has(slip))
+}

@@ -1,0 +1,121 @@
+// A payslip has only totals. To get from those to hours, this file looks for the fewest slips that
+// would have made payroll print them.
+import ./lines { Line, Total }
+import ./money { HourlyRate, Pesos }
+import ./pay_rules { PayRules }
+import ./payslip { Comparison }
+import ./slips { Change, Piece, Slip }
+
+// Payroll may round its rate, or each day's pay. So an amount fits a theory if it's within this
+// much of it. The difference that's claimed is still exact.
+pub const rounding_allowance: Pesos = 1.00
+
+const most_slips = 4
+
+// Every slip and every pair is tried. After that, only this many of the closest theories grow.
+const kept_growing = 12
+
+pub data Evidence { rows: List<Comparison>, pieces: List<Piece>, rules: PayRules, rate: HourlyRate }
+
+pub fn Evidence.changes(self, theory: [Slip]) -> List<Change> {
+  slips.changes(@pieces, theory, @rules)
+}
+
+// The row as it would be if payroll's total, after these changes, were what's due.
+pub fn Evidence.replay(self, row: Comparison, changes: [Change]) -> Comparison {
+  claim result.line == row.line and result.paid == row.paid
+  claim result.due.minutes
+    == row.due.minutes - changes.filter(it => it.line == row.line).sum(it => it.missed_minutes())
+
+  own = changes.filter(change => change.line == row.line)
+  if own.is_empty() { return row }
+  weight = row.due.weight - own.sum(change => change.missed_weight())
+  minutes = row.due.minutes - own.sum(change => change.missed_minutes())
+  Comparison { ..row, due: Total { minutes, weight, amount: @rate.pay(weight) } }
+}
+
+pub fn amount_fits(row: Comparison) -> Bool { (row.shortfall() else 0).abs() <= rounding_allowance }
+
+fn minutes_off(row: Comparison) -> Int { (row.missing_minutes() else 0).abs() }
+
+// `picks` are positions in the list of candidates, in order. `explained` counts the payslip's
+// figures that were wrong and that the theory reproduces.
+data Theory {
+  picks: List<Int>,
+  explained: Int = 0,
+  minutes_off: Int = 0,
+  amount_off: Pesos = 0,
+  spoils_a_figure: Bool = false,
+  overshoots: Bool = false,
+}
+
+// Slips have to earn their place, since enough of them could be made to fit anything.
+fn Theory.merit(self) -> (Int, Int) { (2 * @explained - @picks.size, -@picks.size) }
+
+fn Evidence.judge(self, picks: List<Int>, candidates: [Slip]) -> Theory {
+  changes = @changes(picks.map(pick => candidates[pick]))
+  var theory = Theory { picks }
+  for row in @rows {
+    replayed = @replay(row, changes)
+    theory.weigh(minutes_off(row) == 0, minutes_off(replayed) == 0)
+    theory.weigh(amount_fits(row), amount_fits(replayed))
+    theory.minutes_off += minutes_off(replayed)
+    theory.amount_off += (replayed.shortfall() else 0).abs()
+    if minutes_off(replayed) > minutes_off(row) { theory.overshoots = true }
+  }
+
+  theory
+}
+
+fn Theory.weigh(edit self, did_fit: Bool, fits_now: Bool) {
+  if fits_now and not did_fit { @explained += 1 }
+  if did_fit and not fits_now { @spoils_a_figure = true }
+}
+
+// The best theories, with the closest first. There's more than one if the totals can't tell them
+// apart, and none if no slip explains anything.
+pub fn Evidence.best_theories(self, possible: [Slip]) -> List<List<Slip>> {
+  wrong_figures =
+    @rows.count(row => minutes_off(row) > 0) + @rows.count(row => not amount_fits(row))
+  candidates = possible.filter(slip => @is_worth_trying(slip))
+  var tried = List<Theory>(), seeds: List<List<Int>> = [[]]
+  for size in 1..=most_slips {
+    if 2 * wrong_figures - size <= (best_of(tried).first()?.merit().0 else 0) { break }
+    level = @grow(seeds, candidates)
+    seeds = (if size == 1 { level[..] } else { level[..min(level.size, kept_growing)] }).map(
+      it => it.picks
+    )
+    tried.append(level)
+  }
+
+  // The search may have dropped a rival of the winner, so each of its slips is exchanged in turn.
+  winner = best_of(tried).first()?.picks else return []
+  tried.append(@grow(winner.map(pick => winner.filter(other => other != pick)), candidates))
+  Set.of(best_of(tried).map(theory => theory.picks))
+    .keys()
+    .map(picks => picks.map(pick => candidates[pick]))
+}
+
+fn Evidence.is_worth_trying(self, slip: Slip) -> Bool {
+  not @changes([slip]).is_empty() and not @judge([0], [slip]).spoils_a_figure
+}
+
+// Adds one more slip to each seed, in every way, and puts the closest theories first.
+fn Evidence.grow(self, seeds: [List<Int>], candidates: [Slip]) -> List<Theory> {
+  var grown = Set<List<Int>>()
+  for seed in seeds {
+    for pick in 0..candidates.size {
+      if not seed.has(pick) { grown.add((copy seed + [pick]).sorted()) }
+    }
+  }
+
+  grown.keys()
+    .map(picks => @judge(picks, candidates))
+    .sorted_by(theory => (-theory.explained, theory.minutes_off, theory.amount_off.units))
+}
+
+fn best_of(tried: [Theory]) -> List<Theory> {
+  sound = tried.filter(it => it.merit().0 > 0 and not it.spoils_a_figure and not it.overshoots)
+  best = sound.map(theory => theory.merit()).max() else return []
+  sound.filter(theory => theory.merit() == best)
+}
