@@ -1,0 +1,65 @@
+// The claim that the page opens with. The people and the company are made up.
+import ./clock { Day, Hours }
+import ./lines { Line }
+import ./money { BasicPay }
+import ./payslip { Entry }
+import ./roster { Roster, Swap }
+import ./sheet { Period, Sheet }
+import ./shift { Approval, Shift }
+
+fn august(date: Int) -> Day { 20_665 + date }
+
+pub fn sheet() -> Sheet {
+  var example = Sheet {
+    period: Period { first: august(16), last: august(31) },
+    basic_pay: BasicPay { amount: 28_000 },
+    employee: "Marisol Reyes",
+    employer: "Northlight Support Services",
+    roster: Roster { swaps: swaps() },
+    payslip: payslip(),
+    is_example: true,
+  }
+
+  usual =
+    [17, 19, 20, 22, 24, 25, 27, 28].filter_map(date => example.roster.as_rostered(august(date)))
+  for shift in usual + long_shifts() {
+    example.timesheet.put(shift) catch _ { panic("the example's shifts overlap") }
+  }
+
+  example
+}
+
+fn swaps() -> List<Swap> {
+  [
+    Swap { day: august(21), trade: :days(august(22)), colleague: "Paolo", approved_by: "Joy Tan" },
+    Swap { day: august(31), trade: :days(august(31) + 5), colleague: "Bea" },
+  ]
+}
+
+fn long_shifts() -> List<Shift> {
+  [
+    Shift {
+      ..night(18, 22 * 60, 8 * 60 + 30),
+      approval: Approval { reference: "Joy Tan, OT-4471" },
+    },
+    night(26, 22 * 60, 8 * 60 + 15),
+    Shift { ..night(30, 20 * 60, 7 * 60), approval: Approval { reference: "Joy Tan, RD-0912" } },
+  ]
+}
+
+fn night(date: Int, start: clock.ClockTime, end: clock.ClockTime) -> Shift {
+  meal = Hours { start: 2 * 60, end: 3 * 60 }.on(august(date + 1))
+  Shift { day: august(date), span: Hours { start, end }.on(august(date)), breaks: [meal] }
+}
+
+// Payroll paid each shift at the rate of the day it began, and left out the overtime of the 26th.
+fn payslip() -> Map<Line, Entry> {
+  var printed = Map<Line, Entry>()
+  printed[:basic] = Entry { minutes: 80 * 60, amount: 12_873.56 }
+  printed[:night] = Entry { minutes: 77 * 60, amount: 1_279.15 }
+  printed[:overtime] = Entry { minutes: 210, amount: 845.63 }
+  printed[:rest_day] = Entry { minutes: 8 * 60, amount: 1_673.56 }
+  printed[:special] = Entry { minutes: 0, amount: 0 }
+  printed[:regular] = Entry { minutes: 0, amount: 0 }
+  printed
+}

@@ -1,0 +1,50 @@
+// All that the page works out from a sheet.
+import ./approvals { UnapprovedWork, WaitingSwap }
+import ./findings { Finding }
+import ./money { Pesos }
+import ./payslip { Comparison }
+import ./sheet { Sheet }
+import ./stretches { Stretch }
+
+pub data Report {
+  work: List<Stretch>,
+  rows: List<Comparison>,
+  findings: List<Finding>,
+  unapproved: List<UnapprovedWork>,
+  waiting_swaps: List<WaitingSwap>,
+}
+
+pub fn Report.new(sheet: Sheet) -> Report {
+  work = sheet.stretches()
+  rows = sheet.compare(work)
+  Report {
+    findings: findings.find(sheet, work, rows),
+    unapproved: approvals.unapproved_work(work),
+    waiting_swaps: approvals.waiting_swaps(sheet),
+    work,
+    rows,
+  }
+}
+
+pub fn Report.balance(self) -> Pesos { payslip.balance(@rows) }
+
+pub fn Report.has_amounts(self) -> Bool { @rows.any(row => row.paid.amount is not none) }
+
+// The lines on which something is due, and whose amount she hasn't entered.
+pub fn Report.unchecked(self) -> List<Comparison> {
+  @rows.filter(row => row.paid.amount is none and row.due.amount > 0)
+}
+
+pub fn Report.missing_approvals(self) -> Int { @unapproved.size + @waiting_swaps.size }
+
+// The work that appears to have been paid too little, taking all the traced lines together. An
+// hour that was only put on the wrong line, at no loss, isn't among it.
+pub fn Report.underpaid(self) -> List<Stretch> {
+  var losses = Map<Stretch, Int>()
+  for change in @findings.flat_map(finding => finding.sure_changes()) {
+    losses.get_or_insert(change.stretch, 0) += change.missed_weight()
+  }
+
+  losses.retain((_, weight) => weight > 0)
+  losses.keys().sorted_by(stretch => stretch.span.from)
+}
