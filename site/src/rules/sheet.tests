@@ -28,3 +28,65 @@ test "a saved sheet whose shifts overlap isn't read" {
   expect json.try_decode<Sheet>(saved) == sheet
   expect json.try_decode<Sheet>(saved.replace("{second.span.from}", "{first.span.to - 1}")) is none
 }
+
+// The rest of this file compares the sheet with a payroll clerk who goes minute by minute, and uses
+// none of the code above.
+
+type Length = Int where 1 <= it <= 1440
+type Offset = Int where 0 <= it < 1440
+
+data Night { start: Offset, length: Length, breaks: List<(Offset, u8)> }
+
+fn Night.shift(self) -> Shift {
+  from = clock.midnight(august(30)) + @start
+  to = from + @length
+  breaks = @breaks.filter(pause => pause.0 < @length).map(((offset, length)) => clock.Span {
+    from: from + offset,
+    to: min(to, from + offset + length + 1),
+  })
+
+  Shift { day: august(30), span: clock.Span { from, to }, breaks }
+}
+
+// Sunday the 30th is a rest day and Monday is a regular holiday. The pay is in millionths of a
+// minute.
+fn clerk(night: Night, rules: PayRules) -> Int {
+  var pay = 0, count = 0
+  for i in 0..night.length {
+    is_unpaid = night.breaks.any(((offset, length)) => {
+      end = min(night.length, offset + length + 1)
+      offset <= i < end and end - offset > rules.longest_paid_break
+    })
+
+    if is_unpaid { continue }
+    count += 1
+
+    is_monday = night.start + i >= 1440
+    is_rest = not is_monday or rules.rest_day_rule == :whole_shift
+    day = if not is_monday {
+      rules.rest_day
+    } else if is_rest {
+      rules.regular.rest_day
+    } else {
+      rules.regular.workday
+    }
+
+    overtime = if count > rules.overtime_after { rules.premium_overtime } else { 0 }
+    into_night = (night.start + i - rules.night.start + 1440) % 1440
+    is_night = into_night < (rules.night.end - rules.night.start + 1440) % 1440
+    pay += day * (100 + overtime) * (100 + (if is_night { rules.night_extra } else { 0 }))
+  }
+
+  pay
+}
+
+test "the lines add up to what a clerk gets, under any rules" (night: Night, rules: PayRules) {
+  var sheet = Sheet { ..late_august, rules }
+  sheet.timesheet.put(night.shift())
+  rows = sheet.compare(sheet.stretches())
+  exact = clerk(night, rules)
+  expect rows.sum(row => row.due.weight) == exact
+
+  // At 100 an hour a centavo is 6,000 millionths of a minute, and six lines are each rounded.
+  expect (rows.sum(row => row.due.amount.units) * 6000 - exact).abs() <= 6 * 3000
+}
