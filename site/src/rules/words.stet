@@ -1,0 +1,103 @@
+// How days, times and money are written, both on the page and in the claim.
+import time
+import ./clock { Hours, Span }
+import ./money { Pesos, Unrounded }
+import ./pay_rules { PayRules, Premiums }
+import ./roster
+import ./sheet { Period }
+
+pub fn date(day: Int) -> Text {
+  found = clock.date_of(day)
+  "{found.day} {time.month_names[found.month - 1].first_bytes(3)}"
+}
+
+pub fn day(number: Int) -> Text { "{roster.weekday_of(number).label} {date(number)}" }
+
+pub fn period(dates: Period) -> Text {
+  "{date(dates.first)} to {date(dates.last)} {clock.date_of(dates.last).year}"
+}
+
+pub fn clock_time(minute: Int) -> Text {
+  shown = clock.time_of(minute)
+  "{(shown / 60).zero_pad(2)}:{(shown % 60).zero_pad(2)}"
+}
+
+pub fn hours(times: Hours) -> Text { "{clock_time(times.start)}–{clock_time(times.end)}" }
+
+pub fn span(times: Span) -> Text { "{clock_time(times.from)}–{clock_time(times.to)}" }
+
+// Spans that are in order, with those that meet on one day joined: "Fri 21 Aug 00:00–02:00,
+// 03:00–07:00".
+pub fn dated_spans(spans: [Span]) -> Text {
+  var joined = List<Span>()
+  for next in spans {
+    if joined.last()?.to == next.from and clock.time_of(next.from) != 0 {
+      joined[joined.size - 1].to = next.to
+    } else {
+      joined.push(next)
+    }
+  }
+
+  var text = "", last_day: Int? = none
+  for part in joined {
+    on_day = clock.day_of(part.from)
+    text += if last_day == on_day {
+      ", "
+    } else {
+      "{if last_day is none { "" } else { "; " }}{day(on_day)} "
+    }
+
+    text += span(part)
+    last_day = on_day
+  }
+
+  text
+}
+
+pub fn duration(minutes: Int) -> Text {
+  (whole, rest) = (minutes.abs() / 60, minutes.abs() % 60)
+  if rest == 0 { "{whole}h" } else if whole == 0 { "{rest}m" } else { "{whole}h {rest}m" }
+}
+
+// As it's typed in a field, such as "7:30".
+pub fn typed_duration(minutes: Int) -> Text { "{minutes / 60}:{(minutes % 60).zero_pad(2)}" }
+
+pub fn typed_amount(amount: Pesos) -> Text {
+  "{(amount.units.abs() / 100).with_commas()}.{(amount.units.abs() % 100).zero_pad(2)}"
+}
+
+pub fn pesos(amount: Pesos) -> Text { "{if amount < 0 { "−" } else { "" }}₱{typed_amount(amount)}" }
+
+// The digits are cut off and not rounded, and an ellipsis says that more follow.
+pub fn unrounded(amount: Unrounded) -> Text {
+  (whole, rest) = (amount.ten_thousandths / 10_000, amount.ten_thousandths % 10_000)
+  "₱{whole.with_commas()}.{rest.zero_pad(4)}{if amount.has_more_digits { "…" } else { "" }}"
+}
+
+pub fn factor(millionths: Int) -> Text {
+  var digits = (millionths % 10_000).zero_pad(4)
+  while digits.ends_with("0") { digits.truncate(digits.size - 1) }
+  "{millionths / 10_000}{if digits.is_empty() { "" } else { "." }}{digits}%"
+}
+
+// Each premium, with the percent that it multiplies the rate by.
+fn premium_parts(premiums: Premiums, rules: PayRules) -> List<(Text, Int)> {
+  var parts: List<(Text, Int)> = [(day_name(premiums), Int(rules.day_percent(premiums)))]
+  if premiums.is_overtime { parts.push(("overtime", rules.overtime_percent(premiums))) }
+  if premiums.is_night { parts.push(("night", rules.night_percent(premiums))) }
+  parts
+}
+
+pub fn day_name(premiums: Premiums) -> Text {
+  if not premiums.is_rest_day { return premiums.day_type.label }
+  if premiums.day_type == :ordinary {
+    "Rest day"
+  } else {
+    "{premiums.day_type.label} on a rest day"
+  }
+}
+
+// Such as "Rest day 130% × night 110%".
+pub fn working(premiums: Premiums, rules: PayRules) -> Text {
+  premium_parts(premiums, rules).map(((name, percent)) => "{name} {percent}%").join(" × ")
+}

@@ -1,0 +1,15 @@
+import ./helpers { august }
+
+expect [0, 5, 60, 495].map(duration) == ["0h", "5m", "1h", "8h 15m"]
+expect pesos(-1_234.05) == "−₱1,234.05" and pesos(0.5) == "₱0.50"
+
+expect [1_000_000, 1_375_000, 169_000, 1_234_567].map(factor)
+  == ["100%", "137.5%", "16.9%", "123.4567%"]
+
+expect unrounded(Unrounded { ten_thousandths: 1200_0050, has_more_digits: true }) == "₱1,200.0050…"
+
+test "spans are joined within a day, and never across midnight" {
+  spans = [(20, "22:00-00:00"), (21, "00:00-02:00"), (21, "03:00-06:00"), (21, "06:00-07:00")]
+  expect dated_spans(spans.map(((number, text)) => helpers.hours(text).on(august(number))))
+    == "Thu 20 Aug 22:00–00:00; Fri 21 Aug 00:00–02:00, 03:00–07:00"
+}

@@ -1,0 +1,24 @@
+import test_tabs { css, open_tab }
+
+with test_tabs
+
+test "each day's row says what was worked, and what's wrong with it" {
+  tab = open_tab("/")
+  rows = tab.texts(css("li.day .summary"))
+  expect rows.size == 16
+  expect rows[2] == "22:00–08:30 9h 30m"
+  expect rows[4] == "22:00–07:00 8h 6h underpaid"
+  expect rows[10] == "22:00–08:15 9h 15m 1h 15m underpaid No approval"
+  expect tab.texts(css("li.day:nth-child(6) .name small"))
+    == ["Ninoy Aquino Day · Rest day · Swapped"]
+}
+
+test "Sunday's bars have their rates, and the red marks are under the hours after midnight" {
+  tab = open_tab("/")
+  expect tab.texts(css("li.day:nth-child(15) .bar"))
+    == ["130%", "143%", "286%", "286%", "371.8%", "338%"]
+
+  // The axis runs for 14 hours from 19:00, so midnight is five fourteenths of the way along.
+  expect tab.attribute(css("li.day:nth-child(15) .bar + .underpaid"), "style")
+    == "left: 35.714%; width: 14.286%;"
+}

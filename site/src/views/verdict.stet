@@ -1,0 +1,44 @@
+// The answer so far, which stays at the top of the page.
+import ../form
+import ../rules/words
+
+pub view Verdict() {
+  live balance = form.report.balance()
+  live underpaid = form.report.underpaid().sum(stretch => stretch.span.minutes())
+
+  <div class="verdict">
+    <div>
+      <p class="whose">
+        {
+          [form.sheet.employee, words.period(form.sheet.period)]
+            .filter(it => not it.is_empty())
+            .join(" · ")
+        }
+      </p>
+      <p class="headline" role="status">
+        if form.report.work.is_empty() {
+          "Enter your shifts to see what they should pay."
+        } else if not form.report.has_amounts() {
+          "These shifts should pay "
+          <em>{words.pesos(form.report.rows.sum(row => row.due.amount))}</em> "."
+        } else if @balance > 0 {
+          "The payslip appears to be " <em class="short">{words.pesos(@balance)}</em> " short."
+        } else if @balance < 0 {
+          "The payslip has " <em>{words.pesos(-@balance)}</em> " more than expected."
+        } else if form.report.findings.is_empty() {
+          "The lines that you entered are right."
+        } else {
+          "The total is right, but some lines differ."
+        }
+      </p>
+    </div>
+    <dl>
+      <div>
+        <dt>"Worked"</dt>
+        <dd>{words.duration(form.report.work.sum(stretch => stretch.span.minutes()))}</dd>
+      </div>
+      <div><dt>"Traced as underpaid"</dt><dd>{words.duration(@underpaid)}</dd></div>
+      <div><dt>"Approvals missing"</dt><dd>{form.report.missing_approvals()}</dd></div>
+    </dl>
+  </div>
+}
