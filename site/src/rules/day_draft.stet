@@ -1,0 +1,128 @@
+// One day's roster and times, as they're being typed.
+import ./clock { Day, Span }
+import ./roster { Duty }
+import ./sheet { Sheet }
+import ./shift { Approval, Shift }
+import ./typed { Problem }
+import ./words
+
+pub table ClockInDay | offset: Int {
+  day_before         | -1
+  same_day           | 0
+  day_after          | 1
+}
+
+pub data TypedHours { start: Text = "", end: Text = "" }
+
+pub fn TypedHours.of(span: Span) -> TypedHours {
+  TypedHours { start: words.clock_time(span.from), end: words.clock_time(span.to) }
+}
+
+pub fn TypedHours.is_blank(self) -> Bool { @start.is_blank() and @end.is_blank() }
+
+pub data DayDraft {
+  day: Day,
+  is_rest_day: Bool,
+  rostered: TypedHours,
+  worked: TypedHours = TypedHours {},
+  clock_in_day: ClockInDay = :same_day,
+  breaks: List<TypedHours> = [],
+  approved_by: Text = "",
+  approved_until: Text = "",
+}
+
+pub fn DayDraft.of(sheet: Sheet, day: Day) -> DayDraft {
+  duty = sheet.roster.published(day)
+  hours = if duty is :work(own) { own } else { sheet.roster.week.hours }
+  var draft = DayDraft { day, is_rest_day: duty == :rest, rostered: TypedHours.of(hours.on(day)) }
+  shift = sheet.timesheet.shifts.get(day) else return draft
+  draft.set_times(shift)
+  if shift.approval is some(approval) {
+    draft.approved_by = approval.reference
+    draft.approved_until = approval.until.map(words.clock_time) else ""
+  }
+
+  draft
+}
+
+pub fn DayDraft.set_times(edit self, shift: Shift) {
+  @worked = TypedHours.of(shift.span)
+  @breaks = shift.breaks.map(TypedHours.of)
+  @clock_in_day = ClockInDay.all[clock.day_of(shift.span.from) - shift.day + 1]
+}
+
+pub fn DayDraft.clear_shift(edit self) {
+  self = DayDraft { day: @day, is_rest_day: @is_rest_day, rostered: copy @rostered }
+}
+
+// The shift that the roster asks for, going by the hours that are typed and by any swap.
+pub fn DayDraft.as_rostered(self, sheet: Sheet) -> Shift? {
+  var supposed = copy sheet.roster
+  supposed.publish(@day, @duty() catch _ { return none })
+  supposed.as_rostered(@day)
+}
+
+pub fn DayDraft.apply(self, edit sheet: Sheet) {
+  // A mistake anywhere in the draft saves none of it.
+  claim if fails { identical(sheet, old sheet) }
+
+  duty = @duty()
+  if @shift() is some(shift) {
+    sheet.timesheet.put(shift) catch clash {
+      other = "{words.day(clash.other.day)}, {words.span(clash.other.span)}"
+      fail Problem {
+        message: "This runs into the shift of {other}. Enter unbroken work as one shift.",
+      }
+    }
+  } else {
+    sheet.timesheet.remove(@day)
+  }
+
+  sheet.roster.publish(@day, duty)
+}
+
+fn DayDraft.duty(self) -> Duty {
+  if @is_rest_day { return :rest }
+  :work(typed.hours(@rostered.start, @rostered.end, "the rostered shift"))
+}
+
+fn DayDraft.shift(self) -> Shift? {
+  has_details = @breaks.any(pause => not pause.is_blank()) or not @approved_by.is_blank()
+  if @worked.is_blank() and not has_details { return none }
+  span =
+    typed.hours(@worked.start, @worked.end, "the time you worked").on(@day + @clock_in_day.offset)
+  Shift { day: @day, span, breaks: @breaks_in(span), approval: @approval(span) }
+}
+
+fn DayDraft.breaks_in(self, span: Span) -> List<Span> {
+  var found = List<Span>()
+  for i, entry in @breaks {
+    if entry.is_blank() { continue }
+    hours = typed.hours(entry.start, entry.end, "break {i + 1}")
+    from = clock.next_at(hours.start, span.from)
+    pause = Span { from, to: clock.next_at(hours.end, from + 1) }
+    if pause.to > span.to {
+      fail Problem { message: "Break {i + 1} isn't inside the time you worked." }
+    }
+
+    // Two short breaks back to back would pass for paid ones.
+    if found.any(other => not other.is_apart_from(pause)) {
+      fail Problem { message: "Break {i + 1} runs into another. Enter the two as one." }
+    }
+
+    found.push(pause)
+  }
+
+  found.sorted_by(pause => pause.from)
+}
+
+fn DayDraft.approval(self, span: Span) -> Approval? {
+  reference = @approved_by.trim()
+  if @approved_until.is_blank() {
+    return if reference.is_empty() { none } else { Approval { reference } }
+  }
+
+  if reference.is_empty() { fail Problem { message: "Say who gave the approval." } }
+  until = typed.time(@approved_until, "the end of the approval")
+  Approval { reference, until: clock.next_at(until, span.from + 1) }
+}

@@ -1,0 +1,56 @@
+import ./example
+import ./helpers { august, worked }
+
+fn times(start: Str, end: Str) -> TypedHours { TypedHours { start, end } }
+
+fn problem_with(change: fn(edit DayDraft)) -> Text {
+  var sheet = example.sheet()
+  var draft = DayDraft.of(sheet, august(19))
+  change(edit draft)
+  draft.apply(edit sheet) catch problem { return problem.message }
+  "none"
+}
+
+test "opening a day and saving it changes nothing" {
+  var sheet = example.sheet()
+  early = worked(15, "23:55-08:00", breaks: ["04:00-05:00"])
+  sheet.timesheet.put(Shift {
+    ..early,
+    day: august(16),
+    approval: Approval { reference: "Joy", until: early.span.to - 5 },
+  })
+
+  before = copy sheet
+  for day in before.period.days() { DayDraft.of(before, day).apply(edit sheet) }
+  expect sheet == before
+}
+
+test "each mistake gets its own sentence" {
+  expect problem_with(it => it.worked.end = "") == "Enter the end of the time you worked."
+  expect problem_with(it => it.worked = TypedHours {}) == "Enter the start of the time you worked."
+  expect problem_with(it => it.worked.end = "10pm")
+    == "The start and end of the time you worked can't be the same."
+  expect problem_with(it => it.rostered.start = "late")
+    == "Write the start of the rostered shift as a time, such as 22:00 or 10pm."
+  expect problem_with(it => it.breaks.push(times("06:30", "07:30")))
+    == "Break 2 isn't inside the time you worked."
+  expect problem_with(it => it.breaks.push(times("21:00", "22:30")))
+    == "Break 2 isn't inside the time you worked."
+  expect problem_with(it => it.breaks.push(times("03:00", "03:15")))
+    == "Break 2 runs into another. Enter the two as one."
+  expect problem_with(it => it.approved_until = "08:00") == "Say who gave the approval."
+  expect problem_with(it => it.breaks.push(TypedHours {})) == "none"
+}
+
+test "the second half of a night can't be entered as a shift of its own" {
+  expect problem_with(it => (it.worked, it.breaks) = (times("08:30", "10:00"), []))
+    == "This runs into the shift of Tue 18 Aug, 22:00–08:30. Enter unbroken work as one shift."
+}
+
+test "clearing a shift keeps the day's roster" {
+  var sheet = example.sheet()
+  var draft = DayDraft.of(sheet, august(18))
+  draft.clear_shift()
+  draft.apply(edit sheet)
+  expect not sheet.timesheet.shifts.has(august(18)) and sheet.roster == example.sheet().roster
+}

@@ -1,0 +1,21 @@
+// Reads what's typed in a form, and says in a sentence what's wrong with it.
+import ./clock { ClockTime, Hours }
+
+pub data Problem { message: Text }
+
+// `what` names the field, as in "the clock-in".
+pub fn time(text: Str, what: Str) -> ClockTime {
+  if text.is_blank() { fail Problem { message: "Enter {what}." } }
+  clock.read_time(text)
+    else fail Problem { message: "Write {what} as a time, such as 22:00 or 10pm." }
+}
+
+pub fn hours(start: Str, end: Str, what: Str) -> Hours {
+  from = time(start, "the start of {what}")
+  to = time(end, "the end of {what}")
+  if from == to {
+    fail Problem { message: "The start and end of {what} can't be the same." }
+  }
+
+  Hours { start: from, end: to }
+}
