@@ -28,3 +28,10 @@ main.page { display: grid; grid-template-columns: minmax(0, 1fr); gap: 1rem; pad
 .top { display: flex; flex-wrap: wrap; gap: 0.5rem; justify-content: space-between; align-items: center }
 .top h1 { display: flex; gap: 0.5rem; align-items: center; margin: 0; font-size: 1.15rem }
 .top h1 svg { color: var(--lamp) }
+.toolbar { --gap: 0.25rem }
+
+fieldset { display: grid; gap: 0.5rem; min-width: 0; margin: 0; padding: 0; border: 0 }
+legend { margin-bottom: 0.35rem; padding: 0; font-weight: 600 }
+fieldset small { color: var(--muted-foreground) }
+.hours-fields { display: inline-flex; gap: 0.5rem; align-items: center; color: var(--muted-foreground) }
+.hours-fields input { width: 5.2rem; color: var(--foreground); text-align: center }

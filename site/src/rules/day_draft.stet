@@ -3,7 +3,7 @@ import ./clock { Day, Span }
 import ./roster { Duty }
 import ./sheet { Sheet }
 import ./shift { Approval, Shift }
-import ./typed { Problem }
+import ./typed { Problem, TypedHours }
 import ./words
 
 pub table ClockInDay | offset: Int {
@@ -11,14 +11,6 @@ pub table ClockInDay | offset: Int {
   same_day           | 0
   day_after          | 1
 }
-
-pub data TypedHours { start: Text = "", end: Text = "" }
-
-pub fn TypedHours.of(span: Span) -> TypedHours {
-  TypedHours { start: words.clock_time(span.from), end: words.clock_time(span.to) }
-}
-
-pub fn TypedHours.is_blank(self) -> Bool { @start.is_blank() and @end.is_blank() }
 
 pub data DayDraft {
   day: Day,
@@ -83,14 +75,13 @@ pub fn DayDraft.apply(self, edit sheet: Sheet) {
 
 fn DayDraft.duty(self) -> Duty {
   if @is_rest_day { return :rest }
-  :work(typed.hours(@rostered.start, @rostered.end, "the rostered shift"))
+  :work(@rostered.read("the rostered shift"))
 }
 
 fn DayDraft.shift(self) -> Shift? {
   has_details = @breaks.any(pause => not pause.is_blank()) or not @approved_by.is_blank()
   if @worked.is_blank() and not has_details { return none }
-  span =
-    typed.hours(@worked.start, @worked.end, "the time you worked").on(@day + @clock_in_day.offset)
+  span = @worked.read("the time you worked").on(@day + @clock_in_day.offset)
   Shift { day: @day, span, breaks: @breaks_in(span), approval: @approval(span) }
 }
 
@@ -98,7 +89,7 @@ fn DayDraft.breaks_in(self, span: Span) -> List<Span> {
   var found = List<Span>()
   for i, entry in @breaks {
     if entry.is_blank() { continue }
-    hours = typed.hours(entry.start, entry.end, "break {i + 1}")
+    hours = entry.read("break {i + 1}")
     from = clock.next_at(hours.start, span.from)
     pause = Span { from, to: clock.next_at(hours.end, from + 1) }
     if pause.to > span.to {

@@ -13,6 +13,8 @@ pub data Terms { date: Int, premiums: Premiums, is_rostered: Bool, lacks_approva
 
 pub data Stretch { shift_day: Day, span: Span, terms: Terms }
 
+pub fn minutes_in(work: [Stretch]) -> Int { work.sum(stretch => stretch.span.minutes()) }
+
 pub fn split(shift: Shift, setting: Setting) -> List<Stretch> {
   spec paid_break = setting.rules.longest_paid_break
 

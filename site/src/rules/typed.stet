@@ -1,5 +1,6 @@
 // Reads what's typed in a form, and says in a sentence what's wrong with it.
-import ./clock { ClockTime, Hours }
+import ./clock { ClockTime, Hours, Span }
+import ./words
 
 pub data Problem { message: Text }
 
@@ -10,9 +11,17 @@ pub fn time(text: Str, what: Str) -> ClockTime {
     else fail Problem { message: "Write {what} as a time, such as 22:00 or 10pm." }
 }
 
-pub fn hours(start: Str, end: Str, what: Str) -> Hours {
-  from = time(start, "the start of {what}")
-  to = time(end, "the end of {what}")
+pub data TypedHours { start: Text = "", end: Text = "" }
+
+pub fn TypedHours.of(span: Span) -> TypedHours {
+  TypedHours { start: words.clock_time(span.from), end: words.clock_time(span.to) }
+}
+
+pub fn TypedHours.is_blank(self) -> Bool { @start.is_blank() and @end.is_blank() }
+
+pub fn TypedHours.read(self, what: Str) -> Hours {
+  from = time(@start, "the start of {what}")
+  to = time(@end, "the end of {what}")
   if from == to {
     fail Problem { message: "The start and end of {what} can't be the same." }
   }

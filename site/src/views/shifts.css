@@ -20,10 +20,14 @@ ol { margin: -0.9rem 0 0; padding: 0; list-style: none }
   font-variant-numeric: tabular-nums;
 }
 
-li.day { border-top: 1px solid #ffffff14 }
+li.day { border-top: 1px solid #ffffff14; cursor: pointer }
+li.day:hover { background: #ffffff12 }
 .scale-row > :global(*) { grid-column: 2 }
 
 .name { display: grid; align-content: center; justify-items: start; padding-block: 0.15rem }
+.name button { display: flex; gap: 0.4rem; align-items: center; font-weight: 600 }
+.name button :global(svg) { width: 0.8rem; height: 0.8rem; opacity: 0.35 }
+li.day:hover :global(svg) { opacity: 1 }
 .name small { color: var(--muted-foreground); font-size: 0.72rem }
 
 .summary { display: flex; flex-wrap: wrap; gap: 0 0.5rem; align-content: center; justify-content: end }

@@ -4,11 +4,13 @@ import ../form
 import ../rules/chart { Axis }
 import ../rules/clock { Day }
 import ../rules/holidays
-import ../rules/stretches { Setting, Stretch }
+import ../rules/stretches { Setting, Stretch, minutes_in }
 import ../rules/words
+import ./day_dialog { DayDialog }
 import ./track { Key, Scale, Track }
 
 pub view Shifts() {
+  var open_day: Day? = none
   live axis = Axis.of(form.sheet)
   live setting = form.sheet.setting()
   live underpaid = form.report.underpaid()
@@ -17,7 +19,7 @@ pub view Shifts() {
     <header>
       <hgroup>
         <h2>"Your shifts, split up"</h2>
-        <p>"All times are Manila's."</p>
+        <p>"Choose a day to enter its times, which are all Manila's."</p>
       </hgroup>
     </header>
     <Key/>
@@ -29,24 +31,33 @@ pub view Shifts() {
           axis={@axis}
           setting={@setting}
           underpaid={@underpaid.filter(stretch => stretch.shift_day == day)}
+          on.open={@open_day = day}
         />
       }
     </ol>
   </section>
+  if @open_day is some(day) {
+    <DayDialog key={day} day={day} on.close={@open_day = none}/>
+  }
 }
 
-view DayRow(day: Day, axis: Axis, setting: Setting, underpaid: [Stretch]) {
+view DayRow(day: Day, axis: Axis, setting: Setting, underpaid: [Stretch], on.open) {
   live work = form.report.work.filter(stretch => stretch.shift_day == day)
 
-  <li class="day">
+  // The button gives the keyboard a way in, and its click bubbles up to the row.
+  <li class="day" on.click={on.open()}>
     <div class="name">
-      <strong>{words.day(day)}</strong>
+      <button class="plain" aria-label="Edit {words.day(day)}">
+        {words.day(day)}<Icon name={icons.pencil}/>
+      </button>
       <small>{notes(day, setting).join(" · ")}</small>
     </div>
     <Track day={day} axis={axis} setting={setting} work={@work} underpaid={underpaid}/>
     <div class="summary">
       if form.sheet.timesheet.shifts.get(day) is some(shift) {
         <span>{words.span(shift.span)} " " <b>{words.duration(minutes_in(@work))}</b></span>
+      } else if not setting.roster.is_rest_day(day) {
+        <span>"No times entered"</span>
       }
       if not underpaid.is_empty() {
         <small class="alarm">"{words.duration(minutes_in(underpaid))} underpaid"</small>
@@ -57,8 +68,6 @@ view DayRow(day: Day, axis: Axis, setting: Setting, underpaid: [Stretch]) {
     </div>
   </li>
 }
-
-fn minutes_in(work: [Stretch]) -> Int { work.sum(stretch => stretch.span.minutes()) }
 
 fn notes(day: Day, setting: Setting) -> List<Text> {
   var found = holidays.names_on(setting.holidays, day)

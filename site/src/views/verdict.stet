@@ -1,10 +1,11 @@
 // The answer so far, which stays at the top of the page.
 import ../form
+import ../rules/stretches { minutes_in }
 import ../rules/words
 
 pub view Verdict() {
   live balance = form.report.balance()
-  live underpaid = form.report.underpaid().sum(stretch => stretch.span.minutes())
+  live underpaid = minutes_in(form.report.underpaid())
 
   <div class="verdict">
     <div>
@@ -35,7 +36,7 @@ pub view Verdict() {
     <dl>
       <div>
         <dt>"Worked"</dt>
-        <dd>{words.duration(form.report.work.sum(stretch => stretch.span.minutes()))}</dd>
+        <dd>{words.duration(minutes_in(form.report.work))}</dd>
       </div>
       <div><dt>"Traced as underpaid"</dt><dd>{words.duration(@underpaid)}</dd></div>
       <div><dt>"Approvals missing"</dt><dd>{form.report.missing_approvals()}</dd></div>

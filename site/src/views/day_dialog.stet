@@ -1,0 +1,178 @@
+// Edits one day's roster and times, and shows how they split while they're typed.
+import icons { Icon }
+import widgets/dialog
+import ../form
+import ../rules/chart { Axis }
+import ../rules/clock { Day }
+import ../rules/day_draft { ClockInDay, DayDraft }
+import ../rules/sheet { Sheet }
+import ../rules/shift { Shift }
+import ../rules/stretches
+import ../rules/typed { TypedHours }
+import ../rules/words
+import ./hours_fields { HoursFields }
+import ./track { Scale, Track }
+
+pub view DayDialog(day: Day, on.close) {
+  var draft = DayDraft.of(form.sheet, day)
+  var has_tried = false
+  live outcome = try_out(@draft, form.sheet)
+
+  fn save() {
+    entered = copy @draft
+    @has_tried = true
+    form.change(sheet => entered.apply(edit sheet)) catch _ { return }
+    on.close()
+  }
+
+  action leave() {
+    skip if running
+
+    is_changed = @draft != DayDraft.of(form.sheet, day)
+    if not is_changed
+        or await dialog.confirm(
+          "Discard your changes?",
+          accept: "Discard",
+          decline: "Keep editing",
+        ) {
+      await on.close()
+    }
+  }
+
+  <dialog.Dialog class="day-dialog" aria-label={words.day(day)} on.close={leave()}>
+    <form on.submit={save()}>
+      <h2>{words.day(day)}</h2>
+      <div class="halves">
+        <div class="stack">
+          <RosterFields draft={edit @draft}/><WorkFields draft={edit @draft}/>
+        </div>
+        <div class="preview dark">
+          match @outcome {
+            :fits(sheet) => if sheet.timesheet.shifts.get(day) is some(shift) {
+              <Preview sheet={sheet} shift={shift}/>
+            } else {
+              <p class="muted">"Enter the times that you worked, and they'll be split up here."</p>
+            }
+            :refused(message) => <p class="muted">{message}</p>
+          }
+        </div>
+      </div>
+      if @has_tried and @outcome is :refused(message) {
+        <p class="alert danger" role="alert">{message}</p>
+      }
+      <footer>
+        <button
+          type="button"
+          class="ghost"
+          disabled={@draft.worked.is_blank()}
+          on.click={@draft.clear_shift()}
+        >
+          "I didn't work"
+        </button>
+        <button type="button" class="end" on.click={on.close()}>"Cancel"</button>
+        <button class="primary">"Save day"</button>
+      </footer>
+    </form>
+  </dialog.Dialog>
+}
+
+type Outcome = fits(Sheet) | refused(Text)
+
+fn try_out(draft: DayDraft, sheet: Sheet) -> Outcome {
+  var changed = copy sheet
+  draft.apply(edit changed) catch problem { return :refused(problem.message) }
+  :fits(changed)
+}
+
+view RosterFields(edit draft: DayDraft) {
+  <fieldset>
+    <legend>"On the roster"</legend>
+    <div class="row">
+      if not @draft.is_rest_day {
+        <HoursFields what="Rostered" hours={edit @draft.rostered}/>
+      }
+      <label><input type="checkbox" checked={edit @draft.is_rest_day}/>"Rest day"</label>
+    </div>
+    if form.sheet.roster.swaps.any(swap => swap.is_approved() and swap.touches(@draft.day)) {
+      duty = form.sheet.roster.span(@draft.day).map(words.span) else "a rest day"
+      <small>"That's before your approved swap, which makes this {duty}."</small>
+    }
+  </fieldset>
+}
+
+view WorkFields(edit draft: DayDraft) {
+  <fieldset>
+    <legend>"What you worked"</legend>
+    <div class="row">
+      <HoursFields what="Worked" hours={edit @draft.worked}/>
+      if @draft.as_rostered(form.sheet) is some(shift) {
+        <button type="button" on.click={@draft.set_times(shift)}>"As rostered"</button>
+      }
+    </div>
+    <select aria-label="Date of clock-in" value={edit @draft.clock_in_day}>
+      for choice in ClockInDay.all {
+        <option value={choice.name}>"Clocked in on {words.day(@draft.day + choice.offset)}"</option>
+      }
+    </select>
+  </fieldset>
+  <fieldset tabindex="-1">
+    <legend>"Breaks"</legend>
+    for i in 0..@draft.breaks.size {
+      <div class="row">
+        <HoursFields what="Break {i + 1}" hours={edit @draft.breaks[i]}/>
+        <button
+          type="button"
+          class="ghost icon"
+          aria-label="Remove break {i + 1}"
+          on.click={@draft.breaks.remove(i)}
+        >
+          <Icon name={icons.x}/>
+        </button>
+      </div>
+    }
+    <div class="row">
+      <button type="button" class="small" on.click={@draft.breaks.push(TypedHours {})}>
+        <Icon name={icons.plus}/>"Add a break"
+      </button>
+      <small>"Breaks of up to {form.sheet.rules.longest_paid_break} minutes are paid."</small>
+    </div>
+  </fieldset>
+  <fieldset>
+    <legend>"Approval for overtime or unrostered hours"</legend>
+    <div class="approval">
+      <label>
+        "Approved by" <input placeholder="Name or ticket" value={edit @draft.approved_by}/>
+      </label>
+      <label>
+        "Up to" <input placeholder="The end" autocomplete="off" value={edit @draft.approved_until}/>
+      </label>
+    </div>
+  </fieldset>
+}
+
+view Preview(sheet: Sheet, shift: Shift) {
+  live setting = sheet.setting()
+  live work = stretches.split(shift, @setting)
+  live axis = Axis.around([(shift.day, shift.span)])
+
+  <div>
+    <Scale axis={@axis}/><Track day={shift.day} axis={@axis} setting={@setting} work={@work}/>
+  </div>
+  <ol aria-label="Stretches">
+    for stretch in @work key stretch.span.from {
+      premiums = stretch.terms.premiums
+      weight = stretch.span.minutes() * sheet.rules.factor(premiums)
+      <li>
+        <div>
+          <b>"{words.day(stretch.terms.date)} {words.span(stretch.span)} "</b>
+          if stretch.terms.lacks_approval { <span class="badge warning">"No approval"</span> }
+          <small>{words.working(premiums, sheet.rules)}</small>
+        </div>
+        <span>{words.unrounded(sheet.basic_pay.hourly().unrounded(weight))}</span>
+      </li>
+    }
+  </ol>
+  <p class="muted">
+    "{words.duration(stretches.minutes_in(@work))} worked. These amounts aren't rounded."
+  </p>
+}

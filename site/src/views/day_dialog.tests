@@ -1,0 +1,96 @@
+import test_tabs { BrowserTab, css, open_tab, role }
+
+with test_tabs
+
+fn worked(tab: BrowserTab) -> Text { tab.texts(css(".verdict dd"))[0] }
+
+test "a shift is split while it's typed, and saved only when asked" {
+  tab = open_tab("/")
+  tab.click("Edit Mon 31 Aug")
+  tab.click("As rostered")
+  tab.type("Worked to", "7:30am")
+  expect tab.texts(css(".preview li")) == [
+    "Mon 31 Aug 22:00–00:00 Regular holiday 200% × night 110% ₱708.0459…",
+    "Tue 1 Sep 00:00–02:00 Ordinary day 100% × night 110% ₱354.0229…",
+    "Tue 1 Sep 03:00–06:00 Ordinary day 100% × night 110% ₱531.0344…",
+    "Tue 1 Sep 06:00–07:00 Ordinary day 100% ₱160.9195…",
+    "Tue 1 Sep 07:00–07:30 No approval Ordinary day 100% × overtime 125% ₱100.5747…",
+  ]
+  expect worked(tab) == "92h 45m"
+
+  tab.click("Save day")
+  tab.reload()
+  expect worked(tab) == "101h 15m"
+}
+
+test "a mistake is explained, and the typing is kept" {
+  tab = open_tab("/")
+  tab.click("Edit Wed 19 Aug")
+  tab.type("Break 1 to", "09:00")
+  tab.click("Save day")
+  expect tab.texts(role(:alert)) == ["Break 1 isn't inside the time you worked."]
+  tab.type("Break 1 to", "03:30")
+  tab.click("Save day")
+  expect worked(tab) == "92h 15m"
+}
+
+test "removing the first of two breaks leaves the second" {
+  tab = open_tab("/")
+  tab.click("Edit Wed 19 Aug")
+  tab.click("Add a break")
+  tab.type("Break 2 from", "04:00")
+  tab.type("Break 2 to", "05:30")
+  tab.click("Remove break 1")
+  expect tab.value("Break 1 from") == "04:00"
+  tab.click("Save day")
+  expect worked(tab) == "92h 15m"
+}
+
+test "Escape asks before it throws typing away" {
+  tab = open_tab("/")
+  tab.click("Edit Wed 19 Aug")
+  tab.type("Worked to", "09:00")
+  tab.press("escape")
+  tab.click("Keep editing")
+  expect tab.value("Worked to") == "09:00"
+  tab.press("escape")
+  tab.click("Discard")
+  expect not tab.is_visible("Save day") and worked(tab) == "92h 45m"
+}
+
+test "recording an approval takes it off the missing ones" {
+  tab = open_tab("/")
+  tab.click("Edit Wed 26 Aug")
+  tab.type("Approved by", "Joy Tan")
+  tab.click("Save day")
+  expect tab.texts(css(".verdict dd"))[2] == "1"
+}
+
+test "removing a shift can be undone and redone, until another tab changes the sheet" {
+  tab = open_tab("/")
+  tab.click("Edit Wed 19 Aug")
+  tab.click("I didn't work")
+  tab.click("Save day")
+  expect worked(tab) == "84h 45m"
+  tab.click("Undo")
+  expect worked(tab) == "92h 45m" and tab.is_disabled("Undo")
+  tab.click("Redo")
+  expect worked(tab) == "84h 45m" and not tab.is_disabled("Undo")
+
+  other = open_tab("/")
+  other.click("Edit Mon 17 Aug")
+  other.click("I didn't work")
+  other.click("Save day")
+  expect worked(tab) == "76h 45m" and tab.is_disabled("Undo")
+}
+
+test "two tabs that edit different days at once both keep their work" {
+  (first, second) = (open_tab("/"), open_tab("/"))
+  first.click("Edit Mon 17 Aug")
+  second.click("Edit Wed 19 Aug")
+  first.type("Worked to", "08:00")
+  second.type("Worked to", "09:00")
+  first.click("Save day")
+  second.click("Save day")
+  expect worked(first) == "95h 45m" and worked(second) == "95h 45m"
+}
