@@ -35,3 +35,19 @@ legend { margin-bottom: 0.35rem; padding: 0; font-weight: 600 }
 fieldset small { color: var(--muted-foreground) }
 .hours-fields { display: inline-flex; gap: 0.5rem; align-items: center; color: var(--muted-foreground) }
 .hours-fields input { width: 5.2rem; color: var(--foreground); text-align: center }
+
+[role="tablist"] { font-size: 1rem }
+[role="tabpanel"] { display: grid; grid-template-columns: minmax(0, 1fr); gap: 1rem; margin: 0; padding: 0 }
+
+.sheet {
+  display: grid;
+  grid-template-columns: minmax(0, 1fr);
+  gap: 1rem;
+  align-content: start;
+  padding: clamp(0.9rem, 2.5vw, 1.5rem);
+  border: 1px solid var(--border);
+  border-radius: 1rem;
+  background: var(--card);
+}
+
+.sheet > p { margin: 0 }

@@ -28,6 +28,8 @@ pub fn Report.new(sheet: Sheet) -> Report {
 
 pub fn Report.balance(self) -> Pesos { payslip.balance(@rows) }
 
+pub fn Report.paid(self) -> Pesos { @rows.sum(row => Pesos.units(row.paid.amount?.units else 0)) }
+
 pub fn Report.has_amounts(self) -> Bool { @rows.any(row => row.paid.amount is not none) }
 
 // The lines on which something is due, and whose amount she hasn't entered.

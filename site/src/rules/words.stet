@@ -101,3 +101,13 @@ pub fn day_name(premiums: Premiums) -> Text {
 pub fn working(premiums: Premiums, rules: PayRules) -> Text {
   premium_parts(premiums, rules).map(((name, percent)) => "{name} {percent}%").join(" × ")
 }
+
+pub fn difference(shortfall: Pesos) -> Text {
+  "{pesos(shortfall.abs())} {if shortfall > 0 { "short" } else { "over" }}"
+}
+
+pub fn hours_difference(missing: Int) -> Text {
+  "{duration(missing)} {if missing > 0 { "missing" } else { "too many" }}"
+}
+
+pub const rounding_rule = "Money is rounded once: each line's total, to the nearest centavo, with half a centavo going up. The hourly rate and the stretches aren't rounded."

@@ -1,0 +1,49 @@
+// A field that saves itself when it's left. Text that can't be read stays in it, with a reason, and
+// the sheet keeps the value that it had.
+pub view Field<T: Owned + Copy>(
+  shown: Str,
+  read: fn(Str) -> T?,
+  advice: Str,
+  prefix: Str = "",
+  suffix: Str = "",
+  can_be_blank: Bool = false,
+  on.set: T,
+  on.blank,
+  ...input,
+) {
+  var refused: Text? = none
+
+  task follow_sheet {
+    restart on shown
+
+    @refused = none
+  }
+
+  fn commit(text: Str) {
+    @refused = none
+    if can_be_blank and text.is_blank() {
+      on.blank()
+    } else if read(text) is some(parsed) {
+      on.set(parsed)
+    } else {
+      @refused = text
+    }
+  }
+
+  <span class="field">
+    <span class="input">
+      if not prefix.is_empty() { <span aria-hidden="true">{prefix}</span> }
+      <input
+        autocomplete="off"
+        aria-invalid={@refused is not none}
+        value={@refused else shown}
+        on.change={commit(value)}
+        ...
+      />
+      if not suffix.is_empty() { <span aria-hidden="true">{suffix}</span> }
+    </span>
+    if @refused is not none {
+      <small class="danger" role="alert">"Not saved. {advice}"</small>
+    }
+  </span>
+}

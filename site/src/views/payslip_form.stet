@@ -1,0 +1,120 @@
+// The payslip's totals, beside what the shifts should have paid.
+import fields
+import extra/data_table { column }
+import ../form
+import ../rules/lines { Line }
+import ../rules/money { Amount }
+import ../rules/pay_rules { PayRules }
+import ../rules/payslip { Comparison, PaidMinutes }
+import ../rules/words
+import ./field { Field }
+
+data Row { line: Line }
+Row is fields.Fields
+
+const columns: List<data_table.Column> = [
+  column("line", "Line", sortable: false, cell_class: "wrap card-top"),
+  figure("paid_hours", "Hours on payslip"),
+  figure("paid", "Amount on payslip"),
+  figure("due_hours", "Hours due"),
+  figure("due", "Amount due"),
+  figure("difference", "Difference"),
+]
+
+fn figure(field: Str, label: Str) -> data_table.Column {
+  column(field, label, numeric: true, has_data: false)
+}
+
+pub view PayslipForm() {
+  live table = data_table.table(Line.all.map(line => Row { line }), row => row.line.name, columns)
+
+  <section class="sheet">
+    <hgroup>
+      <h2>"What the payslip says"</h2>
+      <p>
+        "Copy each line's earnings, before deductions. Enter 0 for a line that it doesn't have, and leave a figure blank to skip it."
+      </p>
+    </hgroup>
+    <data_table.Table table={@table} label="Payslip" class="payslip">
+      view cell(row, field) {
+        <Cell row={form.report.rows[Int(row.line)]} field={field}/>
+      }
+    </data_table.Table>
+    <dl class="totals">
+      <div>
+        <dt>"Due on the lines entered"</dt>
+        <dd>{words.pesos(form.report.paid() + form.report.balance())}</dd>
+      </div>
+      <div><dt>"Paid"</dt><dd>{words.pesos(form.report.paid())}</dd></div>
+      <div><dt>"Still owed"</dt><dd>{words.pesos(form.report.balance())}</dd></div>
+    </dl>
+    <p class="muted">{words.rounding_rule}</p>
+  </section>
+}
+
+view Cell(row: Comparison, field: Str) {
+  match field {
+    "line" => <div class="line">
+      <b>{row.line.label}</b><small>{contents(row.line, form.sheet.rules)}</small>
+    </div>
+    "paid_hours" => <Field
+      aria-label="{row.line.label} hours"
+      shown={row.paid.minutes.map(words.typed_duration) else ""}
+      read={payslip.read_hours}
+      advice="Write hours as 7.5 or 7:30."
+      suffix="h"
+      can_be_blank={true}
+      on.set={set_minutes(row.line, value)}
+      on.blank={set_minutes(row.line, none)}
+    />
+    "paid" => <Field
+      aria-label="{row.line.label} amount"
+      inputmode="decimal"
+      shown={row.paid.amount.map(amount => words.typed_amount(amount)) else ""}
+      read={payslip.read_amount}
+      advice="Write an amount as 1,234.50."
+      prefix="₱"
+      can_be_blank={true}
+      on.set={set_amount(row.line, value)}
+      on.blank={set_amount(row.line, none)}
+    />
+    "due_hours" => "{words.duration(row.due.minutes)}"
+    "due" => "{words.pesos(row.due.amount)}"
+    else => <Difference row={row}/>
+  }
+}
+
+view Difference(row: Comparison) {
+  live shortfall = row.shortfall() else 0
+  live minutes = row.missing_minutes() else 0
+
+  <div class="difference">
+    if row.paid.amount is none {
+      <span class="muted">"Amount not checked"</span>
+    } else if @shortfall == 0 {
+      <span class="success">"Amount matches"</span>
+    } else {
+      <b class.danger={@shortfall > 0}>{words.difference(@shortfall)}</b>
+    }
+    if @minutes != 0 { <small>{words.hours_difference(@minutes)}</small> }
+  </div>
+}
+
+fn set_minutes(line: Line, minutes: PaidMinutes?) {
+  form.change(sheet => sheet.payslip.get_or_insert(line, payslip.Entry {}).minutes = minutes)
+}
+
+fn set_amount(line: Line, amount: Amount?) {
+  form.change(sheet => sheet.payslip.get_or_insert(line, payslip.Entry {}).amount = amount)
+}
+
+fn contents(line: Line, rules: PayRules) -> Text {
+  part = if line.is_in_full(rules) { "Full pay" } else { "The premium alone" }
+  match line {
+    :basic => "Hours at 100% that no other line pays in full"
+    :night => "The premium alone, for {words.hours(rules.night)}"
+    :overtime => "{part}, at the rate of its day"
+    :rest_day => "{part}, unless it's a holiday or overtime"
+    :special | :regular => "{part}, unless it's overtime"
+  }
+}

@@ -1,0 +1,73 @@
+import test_tabs { BrowserTab, css, open_tab, role }
+
+with test_tabs
+
+fn open_payslip() -> BrowserTab {
+  tab = open_tab("/")
+  tab.click("Payslip")
+  tab
+}
+
+fn enter(tab: BrowserTab, field: Str, text: Str) {
+  tab.type(field, text)
+  tab.press("enter")
+}
+
+test "each line shows what was due, and how the payslip differs" {
+  tab = open_payslip()
+  expect tab.texts(css("td:nth-child(4)")) == ["84h", "77h", "4h 45m", "4h", "6h", "4h"]
+  expect tab.texts(css("td:nth-child(5)"))
+    == ["₱13,517.24", "₱1,414.16", "₱1,640.98", "₱836.78", "₱289.66", "₱1,029.89"]
+  expect tab.texts(css(".difference")) == [
+    "₱643.68 short 4h missing",
+    "₱135.01 short",
+    "₱795.35 short 1h 15m missing",
+    "₱836.78 over 4h too many",
+    "₱289.66 short 6h missing",
+    "₱1,029.89 short 4h missing",
+  ]
+  expect tab.texts(css(".totals dd")) == ["₱18,728.71", "₱16,671.90", "₱2,056.81"]
+}
+
+test "a blank amount is skipped, and isn't taken for zero" {
+  tab = open_payslip()
+  enter(tab, "Basic pay amount", "")
+  expect tab.texts(css(".difference"))[0] == "Amount not checked 4h missing"
+  expect tab.texts(css(".totals dd")) == ["₱5,211.47", "₱3,798.34", "₱1,413.13"]
+}
+
+test "a figure that can't be read is kept in sight, and changes nothing" {
+  tab = open_payslip()
+  enter(tab, "Overtime amount", "845,63")
+  expect tab.texts(role(:alert)) == ["Not saved. Write an amount as 1,234.50."]
+  expect tab.value("Overtime amount") == "845,63" and tab.is_disabled("Undo")
+
+  enter(tab, "Overtime amount", "1640.98")
+  enter(tab, "Overtime hours", "4.75")
+  expect tab.count(role(:alert)) == 0 and tab.value("Overtime hours") == "4:45"
+  expect tab.texts(css(".difference"))[2] == "Amount matches"
+}
+
+test "Undo takes back an entry, and any mistake that was typed over it" {
+  tab = open_payslip()
+  enter(tab, "Overtime amount", "900")
+  enter(tab, "Overtime amount", "lots")
+  tab.click("Undo")
+  expect tab.value("Overtime amount") == "845.63" and tab.count(role(:alert)) == 0
+}
+
+test "the verdict follows the payslip from blank to right to overpaid" {
+  tab = open_payslip()
+  for line in Line.all {
+    enter(tab, "{line.label} hours", "")
+    enter(tab, "{line.label} amount", "")
+  }
+
+  expect tab.texts(css(".headline")) == ["These shifts should pay ₱18,728.71."]
+  enter(tab, "Special day amount", "289.66")
+  expect tab.texts(css(".headline")) == ["The lines that you entered are right."]
+  enter(tab, "Rest day amount", "846.78")
+  expect tab.texts(css(".headline")) == ["The payslip has ₱10.00 more than expected."]
+  enter(tab, "Special day amount", "279.66")
+  expect tab.texts(css(".headline")) == ["The total is right, but some lines differ."]
+}
