@@ -34,7 +34,7 @@ pub data WaitingSwap { swap: Swap, effect: Pesos }
 pub fn waiting_swaps(sheet: Sheet) -> List<WaitingSwap> {
   var found = List<WaitingSwap>()
   for i, swap in sheet.roster.swaps {
-    if swap.is_approved() or not swap.days().any(day => sheet.period.has(day)) { continue }
+    if swap.is_approved() or not sheet.period.has_swap(swap) { continue }
     var supposed = copy sheet
     supposed.roster.swaps[i].approved_by = "anyone"
     found.push(WaitingSwap { swap, effect: total_due(supposed) - total_due(sheet) })

@@ -6,7 +6,7 @@ import ./lines { Line }
 import ./money { BasicPay }
 import ./pay_rules { PayRules }
 import ./payslip { Comparison, Entry }
-import ./roster { Roster }
+import ./roster { Roster, Swap }
 import ./shift { Shift, Timesheet }
 import ./stretches { Setting, Stretch }
 
@@ -15,6 +15,8 @@ pub const longest_period = 31
 pub data Period { first: Day, last: Day } where first <= last < first + longest_period
 
 pub fn Period.has(self, day: Int) -> Bool { @first <= day <= @last }
+
+pub fn Period.has_swap(self, swap: Swap) -> Bool { swap.days().any(day => @has(day)) }
 
 pub fn Period.days(self) -> List<Day> { List.filled_by(@last - @first + 1, i => @first + i) }
 

@@ -111,3 +111,24 @@ pub fn hours_difference(missing: Int) -> Text {
 }
 
 pub const rounding_rule = "Money is rounded once: each line's total, to the nearest centavo, with half a centavo going up. The hourly rate and the stretches aren't rounded."
+
+// Such as "₱695.00 a day ÷ 8 hours = ₱86.8750 an hour".
+pub fn basic_pay(pay: money.BasicPay) -> Text {
+  stated = "{pesos(pay.amount)} {pay.basis.label}"
+  hourly =
+    "÷ {pay.hours_per_day} hours = {unrounded(pay.hourly().unrounded(money.basic_hour))} an hour"
+  match pay.basis {
+    :monthly => "{stated} × 12 ÷ {pay.days_per_year} days {hourly}"
+    :daily => "{stated} {hourly}"
+    :hourly => stated
+  }
+}
+
+pub fn swap(entry: roster.Swap) -> Text {
+  traded = match entry.trade {
+    :days(other) => "{day(entry.day)} for {day(other)}"
+    :hours(times) => "{day(entry.day)} to {hours(times)}"
+  }
+
+  if entry.colleague.is_empty() { traded } else { "{traded}, with {entry.colleague}" }
+}

@@ -1,0 +1,112 @@
+// Puts one finding into words, for the claim.
+import ./findings { Finding }
+import ./report { Report }
+import ./sheet { Sheet }
+import ./slips { Change, Slip, SlipKind }
+import ./theories
+import ./words
+
+// Some of one shift's hours, which were all paid wrongly in the same way.
+pub data NamedHours { when: Text, what: Text, amount: Text }
+
+pub data Difference {
+  key line: Text,
+  verdict: Text,
+  is_short: Bool,
+  figures: Text,
+  hours: List<NamedHours>,
+  caveat: Text?,
+}
+
+pub fn Difference.of(finding: Finding, sheet: Sheet, report: Report) -> Difference {
+  row = finding.row
+  (shortfall, minutes) = (row.shortfall() else 0, row.missing_minutes() else 0)
+  paid = [row.paid.minutes.map(words.duration), row.paid.amount.map(amount => words.pesos(amount))]
+  Difference {
+    line: row.line.label,
+    verdict: if shortfall != 0 {
+      words.difference(shortfall)
+    } else {
+      words.hours_difference(minutes)
+    },
+    is_short: if shortfall != 0 { shortfall > 0 } else { minutes > 0 },
+    figures: "Due: {words.duration(row.due.minutes)}, {words.pesos(row.due.amount)}. On the payslip: {paid.filter_map(it => it).join(", ")}.",
+    hours: named_hours(finding.sure_changes(), sheet),
+    caveat: caveat(finding, sheet, report),
+  }
+}
+
+fn named_hours(changes: [Change], sheet: Sheet) -> List<NamedHours> {
+  var groups = Map<(Int, Int?, Int?), List<Change>>()
+  for change in changes {
+    groups.get_or_insert((change.stretch.shift_day, change.due, change.paid), []).push(change)
+  }
+
+  groups.map((_, group) => {
+    spans = group.map(change => change.stretch.span)
+    weight = group.sum(change => change.missed_weight())
+    amount = words.unrounded(sheet.basic_pay.hourly().unrounded(weight.abs()))
+    NamedHours {
+      when: words.dated_spans(spans),
+      what: "{words.duration(spans.sum(span => span.minutes()))} {treatment(group[0])}",
+      amount: if weight < 0 { "−{amount}" } else { amount },
+    }
+  })
+}
+
+fn treatment(change: Change) -> Text {
+  paid = change.paid else return "left off this line, due at {words.factor(change.due else 0)}"
+  due = change.due else return "put on this line by mistake, at {words.factor(paid)}"
+  "paid at {words.factor(paid)}, due at {words.factor(due)}"
+}
+
+fn caveat(finding: Finding, sheet: Sheet, report: Report) -> Text? {
+  trace = finding.traces.first() else return untraced(finding, sheet, report)
+  if not finding.is_pinned_down() {
+    return "The totals fit more than one set of hours. Payroll's daily records would settle it."
+  }
+
+  if trace.leftover == 0 { return none }
+  "Apart from these hours, the line is {words.difference(trace.leftover)}."
+}
+
+// What seems to have gone wrong. A cause that shows on several lines is given once, and names them.
+pub fn causes(findings: [Finding]) -> List<Text> {
+  var lines_of = Map<Text, List<Text>>()
+  for finding in findings {
+    var sentences = phrases(finding.sure_causes()).map(phrase => "It appears that {phrase}.")
+    possible = phrases(finding.possible_causes())
+    if not possible.is_empty() {
+      sentences.push("It may be that {possible.join(", or that ")}.")
+    }
+
+    for sentence in sentences {
+      lines_of.get_or_insert(sentence, []).push(finding.row.line.label.lower_ascii())
+    }
+  }
+
+  lines_of.map((sentence, lines) => "{sentence} See {lines.join(", ")}.")
+}
+
+// A phrase for each kind of slip, with the days on which it may have been made.
+fn phrases(slips: [Slip]) -> List<Text> {
+  SlipKind.all.filter(kind => slips.any(slip => slip.kind == kind)).map(kind => {
+    days = slips.filter(slip => slip.kind == kind).filter_map(slip => slip.day).sorted()
+    if days.is_empty() { kind.cause } else { "{kind.cause} ({days.map(words.date).join(", ")})" }
+  })
+}
+
+fn untraced(finding: Finding, sheet: Sheet, report: Report) -> Text {
+  row = finding.row
+  if (row.missing_minutes() else 0) == 0 and theories.amount_fits(row) {
+    return "This is small enough to come from rounding along the way."
+  }
+
+  spans =
+    report.work.filter(stretch => row.line.minutes_in(stretch, sheet.rules) > 0).map(it => it.span)
+  if spans.is_empty() {
+    return "None of the hours that I entered belong on this line."
+  }
+
+  "This couldn't be traced to particular hours. The line should cover {words.dated_spans(spans)}."
+}

@@ -1,0 +1,129 @@
+// The claim, in words. The page draws it, and `text` writes the same thing for an email.
+import ./approvals { UnapprovedWork, WaitingSwap }
+import ./difference { Difference }
+import ./report { Report }
+import ./sheet { Sheet }
+import ./stretches { minutes_in }
+import ./words
+
+pub const title = "Pay correction claim"
+
+pub data Section { key title: Text, items: List<Text> }
+
+pub data Letter {
+  facts: List<(Text, Text)>,
+  request: Text,
+  differences: List<Difference>,
+  sections: List<Section>,
+}
+
+pub fn Letter.of(sheet: Sheet, report: Report) -> Letter {
+  facts: List<(Text, Text)> = [
+    ("From", sheet.employee),
+    ("To", if sheet.employer.is_empty() { "Payroll" } else { "Payroll, {sheet.employer}" }),
+    ("Pay period", words.period(sheet.period)),
+  ]
+
+  missing = report.unapproved.map(unapproved) + report.waiting_swaps.map(waiting)
+  sections = [
+    Section { title: "Likely causes", items: difference.causes(report.findings) },
+    Section {
+      title: "Approvals still missing",
+      items: if missing.is_empty() { ["None."] } else { missing },
+    },
+    Section { title: "Approvals on record", items: on_record(sheet) },
+    Section { title: "Lines left out of the total", items: unchecked(report) },
+    Section { title: "How this was worked out", items: method(sheet) },
+  ]
+
+  Letter {
+    facts: facts.filter(fact => not fact.1.is_empty()),
+    request: request(report),
+    differences: report.findings.map(finding => Difference.of(finding, sheet, report)),
+    sections: sections.filter(section => not section.items.is_empty()),
+  }
+}
+
+fn request(report: Report) -> Text {
+  if not report.has_amounts() {
+    return "No amounts from the payslip have been entered, so no money is claimed."
+  }
+
+  balance = report.balance()
+  figures = "By my records, the lines that I checked should come to {words.pesos(report.paid() + balance)}, and the payslip has {words.pesos(report.paid())}."
+  if balance <= 0 { return "{figures} No money is claimed." }
+  is_net = report.rows.any(row => (row.shortfall() else 0) < 0)
+  "{figures} Please review the differences below and pay the remaining {words.pesos(balance)}{if is_net { ", which allows for the lines that were overpaid" } else { "" }}."
+}
+
+fn unapproved(work: UnapprovedWork) -> Text {
+  overtime = minutes_in(work.stretches.filter(stretch => stretch.terms.premiums.is_overtime))
+  parts = [(overtime, "of overtime"), (minutes_in(work.stretches) - overtime, "outside the roster")]
+  what =
+    parts.filter(part => part.0 > 0).map(((minutes, kind)) => "{words.duration(minutes)} {kind}")
+  when = words.dated_spans(work.stretches.map(stretch => stretch.span))
+  "{what.join(" and ")} in the shift of {words.day(work.day)} ({when}). This time was worked, and is counted in what's due."
+}
+
+fn waiting(entry: WaitingSwap) -> Text {
+  effect = if entry.effect == 0 {
+    "wouldn't change what's due"
+  } else {
+    "would {if entry.effect > 0 { "raise" } else { "lower" }} what's due by {words.pesos(entry.effect.abs())}"
+  }
+
+  "The swap of {words.swap(entry.swap)}. It hasn't been applied, and approving it {effect}."
+}
+
+fn on_record(sheet: Sheet) -> List<Text> {
+  for_shifts = sheet.period.days().filter_map(day => {
+    approval = try (try sheet.timesheet.shifts.get(day)).approval
+    limit = approval.until.map(minute => ", up to {words.clock_time(minute)}") else ""
+    "The shift of {words.day(day)}{limit}: {approval.reference}"
+  })
+
+  for_swaps = sheet.roster.swaps
+    .filter(swap => sheet.period.has_swap(swap))
+    .filter_map(swap => "The swap of {words.swap(swap)}: {try swap.approved_by}")
+  for_shifts + for_swaps
+}
+
+fn unchecked(report: Report) -> List<Text> {
+  report.unchecked().map(
+    row => "{row.line.label}: {words.pesos(row.due.amount)} is due, and the payslip's amount wasn't entered."
+  )
+}
+
+fn method(sheet: Sheet) -> List<Text> {
+  holidays = sheet.holidays().map(
+    holiday => "{holiday.name}, {words.date(holiday.day)} ({holiday.kind.label.lower_ascii()})"
+  )
+  [
+    "Basic pay is {words.basic_pay(sheet.basic_pay)}. Each percent above is of that hourly rate.",
+    "Overtime begins after {words.duration(sheet.rules.overtime_after)} of work in a shift, and midnight doesn't restart that count. Night hours are {words.hours(sheet.rules.night)}, Manila time.",
+    if holidays.is_empty() {
+      "There were no holidays."
+    } else {
+      "Holidays run from midnight to midnight: {holidays.join("; ")}."
+    },
+    words.rounding_rule,
+  ]
+}
+
+pub fn Letter.text(self) -> Text {
+  var lines: List<Text> = [title.upper_ascii(), ""]
+  for (label, fact) in @facts { lines.push("{label}: {fact}") }
+  lines.append(["", @request])
+  for i, item in @differences {
+    lines.append(["", "{i + 1}. {item.line}: {item.verdict}", item.figures])
+    for hours in item.hours { lines.push("- {hours.when}: {hours.what} ({hours.amount})") }
+    if item.caveat is some(caveat) { lines.push(caveat) }
+  }
+
+  for section in @sections {
+    lines.append(["", section.title.upper_ascii()])
+    for item in section.items { lines.push("- {item}") }
+  }
+
+  lines.join("\n")
+}
