@@ -51,3 +51,9 @@ fieldset small { color: var(--muted-foreground) }
 }
 
 .sheet > p { margin: 0 }
+
+@media print {
+  body { background: white }
+  .sky, [role="tablist"], .screen-only { display: none }
+  main.page { width: auto; padding: 0 }
+}

@@ -2,15 +2,18 @@
 import icons { Icon }
 import widgets/dialog
 import widgets/tabs
+import widgets/toasts
 import widgets/tooltips
+import ./views/claim { Claim }
 import ./views/payslip_form { PayslipForm }
 import ./views/shifts { Shifts }
 import ./views/toolbar { Toolbar }
 import ./views/verdict { Verdict }
 
-table Part | label: Str {
-  shifts   | "Shifts"
-  payslip  | "Payslip"
+table Part     | label: Str {
+  shifts       | "Shifts"
+  payslip      | "Payslip"
+  claim_letter | "Claim"
 }
 
 var part = Part.shifts
@@ -41,10 +44,12 @@ view Page() {
         match @part {
           :shifts => <Shifts/>
           :payslip => <PayslipForm/>
+          :claim_letter => <Claim/>
         }
       </tabs.Panel>
     </main>
     <dialog.ConfirmDialog/>
+    <toasts.ToastList/>
     <tooltips.Tooltips/>
   </div>
 }

@@ -84,6 +84,11 @@ spec fn is_worked_before(end: Int, minute: Int, sheet: Sheet) -> Bool {
   }
 }
 
+// The days on which she was rostered to work, and has entered no times.
+pub fn Sheet.unfilled_days(self) -> List<Day> {
+  @period.days().filter(day => not @roster.is_rest_day(day) and not @timesheet.shifts.has(day))
+}
+
 pub fn Sheet.entry(self, line: Line) -> Entry { @payslip.get(line) else Entry {} }
 
 // Compares each of the payslip's lines with what's due for `work`.
