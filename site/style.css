@@ -50,7 +50,10 @@ fieldset small { color: var(--muted-foreground) }
   background: var(--card);
 }
 
-.sheet > p { margin: 0 }
+.sheet > p, .row > p { margin: 0 }
+.sheets { display: grid; grid-template-columns: repeat(auto-fit, minmax(min(100%, 26rem), 1fr)); gap: 1rem }
+.pair { display: grid; grid-template-columns: repeat(2, minmax(0, 1fr)); gap: 0.75rem }
+.pair > label { align-content: space-between }
 
 @media print {
   body { background: white }

@@ -6,12 +6,14 @@ import widgets/toasts
 import widgets/tooltips
 import ./views/claim { Claim }
 import ./views/payslip_form { PayslipForm }
+import ./views/rules_form { RulesForm }
 import ./views/shifts { Shifts }
 import ./views/toolbar { Toolbar }
 import ./views/verdict { Verdict }
 
 table Part     | label: Str {
   shifts       | "Shifts"
+  rules        | "Pay rules"
   payslip      | "Payslip"
   claim_letter | "Claim"
 }
@@ -43,6 +45,7 @@ view Page() {
       <tabs.Panel id="parts">
         match @part {
           :shifts => <Shifts/>
+          :rules => <RulesForm/>
           :payslip => <PayslipForm/>
           :claim_letter => <Claim/>
         }

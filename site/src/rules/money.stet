@@ -3,7 +3,7 @@
 import ./pay_rules { basic_factor }
 
 pub type Pesos = Decimal(2)
-pub type Amount = Pesos where 0 <= it <= 10_000_000, "Enter an amount from 0 to 10,000,000."
+pub type Amount = Pesos where 0 <= it <= 10_000_000
 
 pub table Basis | label: Str {
   monthly       | "a month"
@@ -11,8 +11,8 @@ pub table Basis | label: Str {
   hourly        | "an hour"
 }
 
-pub type DaysPerYear = Int where 1 <= it <= 400, "Enter from 1 to 400 days."
-pub type HoursPerDay = Int where 1 <= it <= 24, "Enter from 1 to 24 hours."
+pub type DaysPerYear = Int where 1 <= it <= 400
+pub type HoursPerDay = Int where 1 <= it <= 24
 
 pub data BasicPay {
   amount: Amount,

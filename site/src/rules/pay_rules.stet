@@ -3,10 +3,10 @@ import ./clock { Hours }
 import ./holidays { DayType }
 
 // The upper limits are far above any real rule, and keep every product inside an Int.
-pub type DayPercent = Int where 100 <= it <= 1000, "Enter a whole percent from 100 to 1000."
-pub type ExtraPercent = Int where 0 <= it <= 300, "Enter a whole percent from 0 to 300."
+pub type DayPercent = Int where 100 <= it <= 1000
+pub type ExtraPercent = Int where 0 <= it <= 300
 pub type ShiftMinutes = Int where 1 <= it <= clock.minutes_per_day
-pub type BreakMinutes = Int where 0 <= it <= 120, "Enter from 0 to 120 minutes."
+pub type BreakMinutes = Int where 0 <= it <= 120
 
 // What a type of day pays, as a percent of the basic rate.
 pub data DayRate { workday: DayPercent, rest_day: DayPercent }
@@ -56,14 +56,27 @@ pub fn PayRules.rest_day_date(self, shift_day: Int, date: Int) -> Int {
   if @rest_day_rule == :whole_shift { shift_day } else { date }
 }
 
-pub fn PayRules.day_percent(self, premiums: Premiums) -> DayPercent {
-  rate = match premiums.day_type {
+pub fn PayRules.day_rate(self, day_type: DayType) -> DayRate {
+  match day_type {
     :ordinary => DayRate { workday: 100, rest_day: @rest_day }
     :special => @special
     :regular => @regular
     :double => @double
   }
+}
 
+// An ordinary workday is the basic rate by definition, so that one percent can't be set.
+pub fn PayRules.set_day_rate(edit self, day_type: DayType, rate: DayRate) {
+  match day_type {
+    :ordinary => @rest_day = rate.rest_day
+    :special => @special = rate
+    :regular => @regular = rate
+    :double => @double = rate
+  }
+}
+
+pub fn PayRules.day_percent(self, premiums: Premiums) -> DayPercent {
+  rate = @day_rate(premiums.day_type)
   if premiums.is_rest_day { rate.rest_day } else { rate.workday }
 }
 

@@ -1,5 +1,8 @@
 // Reads what's typed in a form, and says in a sentence what's wrong with it.
 import ./clock { ClockTime, Hours, Span }
+import ./money { Amount, DaysPerYear, HoursPerDay }
+import ./pay_rules { BreakMinutes, DayPercent, ExtraPercent, ShiftMinutes }
+import ./payslip
 import ./words
 
 pub data Problem { message: Text }
@@ -27,4 +30,35 @@ pub fn TypedHours.read(self, what: Str) -> Hours {
   }
 
   Hours { start: from, end: to }
+}
+
+// The readers below are for fields that stand alone. Each gives none for text that doesn't fit.
+
+fn whole(text: Str) -> Int? { (text.trim().strip_suffix("%") else text).trim().to_int() }
+
+pub fn day_percent(text: Str) -> DayPercent? { DayPercent.of(try whole(text)) }
+
+pub fn extra_percent(text: Str) -> ExtraPercent? { ExtraPercent.of(try whole(text)) }
+
+pub fn break_minutes(text: Str) -> BreakMinutes? { BreakMinutes.of(try whole(text)) }
+
+pub fn shift_length(text: Str) -> ShiftMinutes? { ShiftMinutes.of(try payslip.read_hours(text)) }
+
+pub fn days_per_year(text: Str) -> DaysPerYear? { DaysPerYear.of(try whole(text)) }
+
+pub fn hours_per_day(text: Str) -> HoursPerDay? { HoursPerDay.of(try whole(text)) }
+
+pub fn pay(text: Str) -> Amount? {
+  amount = try payslip.read_amount(text)
+  if amount > 0 { amount } else { none }
+}
+
+pub fn with_start(text: Str, hours: Hours) -> Hours? {
+  start = try clock.read_time(text)
+  if start != hours.end { Hours { start, end: hours.end } } else { none }
+}
+
+pub fn with_end(text: Str, hours: Hours) -> Hours? {
+  end = try clock.read_time(text)
+  if end != hours.start { Hours { start: hours.start, end } } else { none }
 }

@@ -1,3 +1,7 @@
+import ../rules/clock { Hours }
+import ../rules/typed
+import ../rules/words
+
 // A field that saves itself when it's left. Text that can't be read stays in it, with a reason, and
 // the sheet keeps the value that it had.
 pub view Field<T: Owned + Copy>(
@@ -46,4 +50,30 @@ pub view Field<T: Owned + Copy>(
       <small class="danger" role="alert">"Not saved. {advice}"</small>
     }
   </span>
+}
+
+// The two ends of some hours, each of which saves itself.
+pub view HoursField(what: Str, hours: Hours, on.set: Hours) {
+  advice = "Write a time such as 22:00, other than the one beside it."
+
+  <div class="pair">
+    <label>
+      "{what} from"
+      <Field
+        shown={words.clock_time(hours.start)}
+        read={typed.with_start(_, hours)}
+        advice={advice}
+        on.set={on.set(value)}
+      />
+    </label>
+    <label>
+      "{what} until"
+      <Field
+        shown={words.clock_time(hours.end)}
+        read={typed.with_end(_, hours)}
+        advice={advice}
+        on.set={on.set(value)}
+      />
+    </label>
+  </div>
 }

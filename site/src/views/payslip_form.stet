@@ -48,6 +48,9 @@ pub view PayslipForm() {
       <div><dt>"Paid"</dt><dd>{words.pesos(form.report.paid())}</dd></div>
       <div><dt>"Still owed"</dt><dd>{words.pesos(form.report.balance())}</dd></div>
     </dl>
+    <p class="muted">
+      "Only hours that you worked are counted. If your basic pay is a fixed salary, or includes leave or a holiday that you didn't work, leave that line blank."
+    </p>
     <p class="muted">{words.rounding_rule}</p>
   </section>
 }

@@ -1,20 +1,10 @@
-import test_tabs { BrowserTab, css, open_tab, role }
+import test_tabs { css, role }
+import ./helpers { enter, open_part }
 
 with test_tabs
 
-fn open_payslip() -> BrowserTab {
-  tab = open_tab("/")
-  tab.click("Payslip")
-  tab
-}
-
-fn enter(tab: BrowserTab, field: Str, text: Str) {
-  tab.type(field, text)
-  tab.press("enter")
-}
-
 test "each line shows what was due, and how the payslip differs" {
-  tab = open_payslip()
+  tab = open_part("Payslip")
   expect tab.texts(css("td:nth-child(4)")) == ["84h", "77h", "4h 45m", "4h", "6h", "4h"]
   expect tab.texts(css("td:nth-child(5)"))
     == ["₱13,517.24", "₱1,414.16", "₱1,640.98", "₱836.78", "₱289.66", "₱1,029.89"]
@@ -30,14 +20,14 @@ test "each line shows what was due, and how the payslip differs" {
 }
 
 test "a blank amount is skipped, and isn't taken for zero" {
-  tab = open_payslip()
+  tab = open_part("Payslip")
   enter(tab, "Basic pay amount", "")
   expect tab.texts(css(".difference"))[0] == "Amount not checked 4h missing"
   expect tab.texts(css(".totals dd")) == ["₱5,211.47", "₱3,798.34", "₱1,413.13"]
 }
 
 test "a figure that can't be read is kept in sight, and changes nothing" {
-  tab = open_payslip()
+  tab = open_part("Payslip")
   enter(tab, "Overtime amount", "845,63")
   expect tab.texts(role(:alert)) == ["Not saved. Write an amount as 1,234.50."]
   expect tab.value("Overtime amount") == "845,63" and tab.is_disabled("Undo")
@@ -49,7 +39,7 @@ test "a figure that can't be read is kept in sight, and changes nothing" {
 }
 
 test "Undo takes back an entry, and any mistake that was typed over it" {
-  tab = open_payslip()
+  tab = open_part("Payslip")
   enter(tab, "Overtime amount", "900")
   enter(tab, "Overtime amount", "lots")
   tab.click("Undo")
@@ -57,7 +47,7 @@ test "Undo takes back an entry, and any mistake that was typed over it" {
 }
 
 test "the verdict follows the payslip from blank to right to overpaid" {
-  tab = open_payslip()
+  tab = open_part("Payslip")
   for line in Line.all {
     enter(tab, "{line.label} hours", "")
     enter(tab, "{line.label} amount", "")
