@@ -8,11 +8,14 @@ import ./views/claim { Claim }
 import ./views/payslip_form { PayslipForm }
 import ./views/rules_form { RulesForm }
 import ./views/shifts { Shifts }
+import ./views/swaps { Swaps }
 import ./views/toolbar { Toolbar }
+import ./views/usual_week { UsualWeek }
 import ./views/verdict { Verdict }
 
 table Part     | label: Str {
   shifts       | "Shifts"
+  roster       | "Roster"
   rules        | "Pay rules"
   payslip      | "Payslip"
   claim_letter | "Claim"
@@ -45,6 +48,7 @@ view Page() {
       <tabs.Panel id="parts">
         match @part {
           :shifts => <Shifts/>
+          :roster => <div class="sheets"><UsualWeek/><Swaps/></div>
           :rules => <RulesForm/>
           :payslip => <PayslipForm/>
           :claim_letter => <Claim/>

@@ -1,5 +1,6 @@
 // Reads what's typed in a form, and says in a sentence what's wrong with it.
-import ./clock { ClockTime, Hours, Span }
+import time
+import ./clock { ClockTime, Day, Hours, Span }
 import ./money { Amount, DaysPerYear, HoursPerDay }
 import ./pay_rules { BreakMinutes, DayPercent, ExtraPercent, ShiftMinutes }
 import ./payslip
@@ -8,10 +9,15 @@ import ./words
 pub data Problem { message: Text }
 
 // `what` names the field, as in "the clock-in".
-pub fn time(text: Str, what: Str) -> ClockTime {
+pub fn clock_time(text: Str, what: Str) -> ClockTime {
   if text.is_blank() { fail Problem { message: "Enter {what}." } }
   clock.read_time(text)
     else fail Problem { message: "Write {what} as a time, such as 22:00 or 10pm." }
+}
+
+pub fn day(date: time.Date?, what: Str) -> Day {
+  chosen = date else fail Problem { message: "Choose {what}." }
+  clock.day_from(chosen) else fail Problem { message: "Check the year of {what}." }
 }
 
 pub data TypedHours { start: Text = "", end: Text = "" }
@@ -23,8 +29,8 @@ pub fn TypedHours.of(span: Span) -> TypedHours {
 pub fn TypedHours.is_blank(self) -> Bool { @start.is_blank() and @end.is_blank() }
 
 pub fn TypedHours.read(self, what: Str) -> Hours {
-  from = time(@start, "the start of {what}")
-  to = time(@end, "the end of {what}")
+  from = clock_time(@start, "the start of {what}")
+  to = clock_time(@end, "the end of {what}")
   if from == to {
     fail Problem { message: "The start and end of {what} can't be the same." }
   }

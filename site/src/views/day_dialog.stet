@@ -1,6 +1,5 @@
 // Edits one day's roster and times, and shows how they split while they're typed.
 import icons { Icon }
-import widgets/dialog
 import ../form
 import ../rules/chart { Axis }
 import ../rules/clock { Day }
@@ -10,6 +9,7 @@ import ../rules/shift { Shift }
 import ../rules/stretches
 import ../rules/typed { TypedHours }
 import ../rules/words
+import ./form_dialog { FormDialog }
 import ./hours_fields { HoursFields }
 import ./track { Scale, Track }
 
@@ -25,55 +25,39 @@ pub view DayDialog(day: Day, on.close) {
     on.close()
   }
 
-  action leave() {
-    skip if running
-
-    is_changed = @draft != DayDraft.of(form.sheet, day)
-    if not is_changed
-        or await dialog.confirm(
-          "Discard your changes?",
-          accept: "Discard",
-          decline: "Keep editing",
-        ) {
-      await on.close()
+  <FormDialog
+    class="day-dialog"
+    title={words.day(day)}
+    accept="Save day"
+    is_changed={@draft != DayDraft.of(form.sheet, day)}
+    problem={if @has_tried and @outcome is :refused(message) { message } else { none }}
+    on.save={save()}
+    on.close={on.close()}
+  >
+    view aside() {
+      <button
+        type="button"
+        class="ghost"
+        disabled={@draft.worked.is_blank()}
+        on.click={@draft.clear_shift()}
+      >
+        "I didn't work"
+      </button>
     }
-  }
-
-  <dialog.Dialog class="day-dialog" aria-label={words.day(day)} on.close={leave()}>
-    <form on.submit={save()}>
-      <h2>{words.day(day)}</h2>
-      <div class="halves">
-        <div class="stack">
-          <RosterFields draft={edit @draft}/><WorkFields draft={edit @draft}/>
-        </div>
-        <div class="preview dark">
-          match @outcome {
-            :fits(sheet) => if sheet.timesheet.shifts.get(day) is some(shift) {
-              <Preview sheet={sheet} shift={shift}/>
-            } else {
-              <p class="muted">"Enter the times that you worked, and they'll be split up here."</p>
-            }
-            :refused(message) => <p class="muted">{message}</p>
+    <div class="halves">
+      <div class="stack"><RosterFields draft={edit @draft}/><WorkFields draft={edit @draft}/></div>
+      <div class="preview dark">
+        match @outcome {
+          :fits(sheet) => if sheet.timesheet.shifts.get(day) is some(shift) {
+            <Preview sheet={sheet} shift={shift}/>
+          } else {
+            <p class="muted">"Enter the times that you worked, and they'll be split up here."</p>
           }
-        </div>
+          :refused(message) => <p class="muted">{message}</p>
+        }
       </div>
-      if @has_tried and @outcome is :refused(message) {
-        <p class="alert danger" role="alert">{message}</p>
-      }
-      <footer>
-        <button
-          type="button"
-          class="ghost"
-          disabled={@draft.worked.is_blank()}
-          on.click={@draft.clear_shift()}
-        >
-          "I didn't work"
-        </button>
-        <button type="button" class="end" on.click={on.close()}>"Cancel"</button>
-        <button class="primary">"Save day"</button>
-      </footer>
-    </form>
-  </dialog.Dialog>
+    </div>
+  </FormDialog>
 }
 
 type Outcome = fits(Sheet) | refused(Text)

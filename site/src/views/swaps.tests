@@ -1,0 +1,67 @@
+import test_tabs { css, role }
+import ./helpers { amounts_due, open_part }
+
+with test_tabs
+
+test "taking a swap's approval away makes Saturday a rest day again" {
+  tab = open_part("Roster")
+  tab.click("Edit the swap of Fri 21 Aug")
+  tab.type("Approved by", " ")
+  tab.click("Save swap")
+  expect tab.texts(css(".swaps li")) == [
+    "Fri 21 Aug for Sat 22 Aug, with Paolo Waiting for approval",
+    "Mon 31 Aug for Sat 5 Sep, with Bea Waiting for approval",
+  ]
+  expect tab.texts(css(".verdict dd"))[2] == "4"
+  expect amounts_due(tab)[3] == "₱2,510.34"
+}
+
+test "an approved swap of hours puts the old ones outside the roster" {
+  tab = open_part("Roster")
+  tab.click("Add a swap")
+  tab.type("What you swapped", "My hours for a colleague's")
+  tab.type("Day", "2026-08-17")
+  tab.type("New hours from", "7pm")
+  tab.type("New hours to", "4am")
+  tab.type("Approved by", "Joy")
+  tab.click("Save swap")
+  expect tab.texts(css(".swaps li"))[0] == "Mon 17 Aug to 19:00–04:00 Approved by Joy"
+  tab.click("Claim")
+  expect tab.has_text(
+    css(".paper"),
+    "3h outside the roster in the shift of Mon 17 Aug (Tue 18 Aug 04:00–07:00)",
+  )
+}
+
+test "a swap needs two different days that no other swap has" {
+  tab = open_part("Roster")
+  tab.click("Add a swap")
+  tab.click("Save swap")
+  expect tab.texts(role(:alert)) == ["Choose the day that you swapped."]
+  tab.type("Day", "2026-08-17")
+  for (other, problem) in [
+    ("2026-08-17", "Choose two different days."),
+    ("2026-08-22", "Sat 22 Aug is already in another swap."),
+    ("1926-08-23", "Check the year of the day that you swapped it for."),
+  ] {
+    tab.type("Swapped for", other)
+    tab.click("Save swap")
+    expect tab.texts(role(:alert)) == [problem]
+  }
+
+  // The field itself refuses a half-typed year, so the date that it had before isn't saved.
+  tab.type("Swapped for", "2026-08-23")
+  tab.type("Swapped for", "0202-08-23")
+  tab.click("Save swap")
+  expect tab.count(css("input:invalid")) == 1
+
+  tab.click("Cancel")
+  expect tab.count(css(".swaps li")) == 2
+}
+
+test "swaps can be removed" {
+  tab = open_part("Roster")
+  tab.click("Remove the swap of Fri 21 Aug")
+  tab.click("Remove the swap of Mon 31 Aug")
+  expect tab.is_visible("There are no swaps.")
+}

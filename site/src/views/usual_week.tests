@@ -1,0 +1,32 @@
+import test_tabs { css }
+import ./helpers { amounts_due, enter, open_part }
+
+with test_tabs
+
+test "a Sunday that's no longer a rest day loses its premium" {
+  tab = open_part("Roster")
+  tab.click("Sun")
+  expect amounts_due(tab)[3] == "₱0.00"
+  tab.click("Roster")
+  tab.click("Mon")
+  expect amounts_due(tab)[3] == "₱3,347.13"
+}
+
+test "the usual hours and meal are what a day is filled with" {
+  tab = open_part("Roster")
+  enter(tab, "Shift from", "9pm")
+  enter(tab, "Meal until", "02:30")
+  tab.click("Shifts")
+  tab.click("Edit Mon 31 Aug")
+  tab.click("As rostered")
+  expect ["Worked from", "Worked to", "Break 1 from", "Break 1 to"].map(field => tab.value(field))
+    == ["21:00", "07:00", "02:00", "02:30"]
+
+  tab.click("Cancel")
+  tab.click("Roster")
+  tab.click("It has a meal break")
+  tab.click("Shifts")
+  tab.click("Edit Mon 31 Aug")
+  tab.click("As rostered")
+  expect tab.has_text(css(".preview"), "10h worked")
+}
