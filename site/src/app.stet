@@ -5,6 +5,7 @@ import widgets/tabs
 import widgets/toasts
 import widgets/tooltips
 import ./views/claim { Claim }
+import ./views/holiday_list { Holidays }
 import ./views/payslip_form { PayslipForm }
 import ./views/rules_form { RulesForm }
 import ./views/shifts { Shifts }
@@ -48,7 +49,7 @@ view Page() {
       <tabs.Panel id="parts">
         match @part {
           :shifts => <Shifts/>
-          :roster => <div class="sheets"><UsualWeek/><Swaps/></div>
+          :roster => <div class="sheets"><UsualWeek/><Swaps/><Holidays/></div>
           :rules => <RulesForm/>
           :payslip => <PayslipForm/>
           :claim_letter => <Claim/>

@@ -1,5 +1,6 @@
 // The whole form: everything that she enters for one pay period.
 import json { Json }
+import unicode
 import ./clock { Day }
 import ./holidays { Holiday }
 import ./lines { Line }
@@ -49,6 +50,28 @@ pub fn Sheet.holidays(self) -> List<Holiday> {
 
   found.sort_by(holiday => holiday.day)
   found
+}
+
+pub fn Sheet.add_holiday(edit self, holiday: Holiday) {
+  if not @period.reaches(holiday.day) { fail HolidayRefusal.out_of_reach }
+
+  // A regular holiday that was entered twice would be paid as a double one.
+  name = unicode.name_key(holiday.name)
+  if @holidays().any(other => other.day == holiday.day and unicode.name_key(other.name) == name) {
+    fail HolidayRefusal.already_listed
+  }
+
+  @added_holidays.push(holiday)
+}
+
+pub type HolidayRefusal = out_of_reach | already_listed
+
+pub fn Sheet.remove_holiday(edit self, holiday: Holiday) {
+  if @added_holidays.has(holiday) {
+    @added_holidays.retain(other => other != holiday)
+  } else {
+    @dropped_holidays.push(holiday)
+  }
 }
 
 pub fn Sheet.setting(self) -> Setting {
