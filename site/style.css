@@ -36,6 +36,18 @@ fieldset small { color: var(--muted-foreground) }
 .hours-fields { display: inline-flex; gap: 0.5rem; align-items: center; color: var(--muted-foreground) }
 .hours-fields input { width: 5.2rem; color: var(--foreground); text-align: center }
 
+.welcome {
+  display: flex;
+  flex-wrap: wrap;
+  gap: 0.5rem 1rem;
+  align-items: center;
+  padding: 0.6rem 0.6rem 0.6rem 1rem;
+  border-radius: 0.75rem;
+  background: var(--selected);
+}
+
+.welcome p { flex: 1 1 20rem; margin: 0 }
+
 [role="tablist"] { font-size: 1rem }
 [role="tabpanel"] { display: grid; grid-template-columns: minmax(0, 1fr); gap: 1rem; margin: 0; padding: 0 }
 

@@ -4,7 +4,9 @@ import widgets/dialog
 import widgets/tabs
 import widgets/toasts
 import widgets/tooltips
+import ./form
 import ./views/claim { Claim }
+import ./views/claim_dialog { ClaimDialog }
 import ./views/holiday_list { Holidays }
 import ./views/payslip_form { PayslipForm }
 import ./views/rules_form { RulesForm }
@@ -22,7 +24,15 @@ table Part     | label: Str {
   claim_letter | "Claim"
 }
 
+type Question = new_claim | details
+
 var part = Part.shifts
+var asking: Question? = none
+
+fn finish(question: Question) {
+  @asking = none
+  if question == :new_claim { @part = :shifts }
+}
 
 view Page() {
   // The look would make the whole page dark if the header were the outermost element.
@@ -31,12 +41,13 @@ view Page() {
       <div class="page">
         <div class="top">
           <h1><Icon name={icons.moon_star}/>"Night Shift Pay Claim"</h1>
-          <Toolbar/>
+          <Toolbar on.new_claim={@asking = :new_claim}/>
         </div>
-        <Verdict/>
+        <Verdict on.details={@asking = :details}/>
       </div>
     </header>
     <main class="page">
+      if form.sheet.is_example { <Welcome/> }
       <tabs.Tabs
         id="parts"
         aria-label="Parts of the form"
@@ -56,8 +67,25 @@ view Page() {
         }
       </tabs.Panel>
     </main>
+    if @asking is some(question) {
+      <ClaimDialog
+        is_new={question == :new_claim}
+        on.done={finish(question)}
+        on.close={@asking = none}
+      />
+    }
     <dialog.ConfirmDialog/>
     <toasts.ToastList/>
     <tooltips.Tooltips/>
+  </div>
+}
+
+view Welcome() {
+  <div class="welcome screen-only">
+    <p>
+      <b>"This is an example. "</b>
+      "Enter your shifts and payslip, and this page finds the hours that were missed and writes your claim. Nothing leaves your browser."
+    </p>
+    <button class="primary" on.click={@asking = :new_claim}>"Start my own claim"</button>
   </div>
 }

@@ -112,6 +112,18 @@ pub fn Sheet.unfilled_days(self) -> List<Day> {
   @period.days().filter(day => not @roster.is_rest_day(day) and not @timesheet.shifts.has(day))
 }
 
+// Enters each unfilled day as it was rostered, unless that would run into another shift.
+pub fn Sheet.fill_from_roster(edit self) {
+  // Times that she has entered are never replaced.
+  claim every day, shift in old @timesheet.shifts { @timesheet.shifts.get(day) == shift }
+
+  for day in @period.days() {
+    if @timesheet.shifts.has(day) { continue }
+    shift = @roster.as_rostered(day) else continue
+    @timesheet.put(shift) catch _ { continue }
+  }
+}
+
 pub fn Sheet.entry(self, line: Line) -> Entry { @payslip.get(line) else Entry {} }
 
 // Compares each of the payslip's lines with what's due for `work`.

@@ -1,5 +1,6 @@
 // The period at a glance, with a row for each day.
 import icons { Icon }
+import widgets/toasts
 import ../form
 import ../rules/chart { Axis }
 import ../rules/clock { Day }
@@ -14,6 +15,7 @@ pub view Shifts() {
   live axis = Axis.of(form.sheet)
   live setting = form.sheet.setting()
   live underpaid = form.report.underpaid()
+  live unfilled = form.sheet.unfilled_days().size
 
   <section class="chart dark">
     <header>
@@ -21,6 +23,11 @@ pub view Shifts() {
         <h2>"Your shifts, split up"</h2>
         <p>"Choose a day to enter its times, which are all Manila's."</p>
       </hgroup>
+      if @unfilled > 0 {
+        <button class.primary={form.report.work.is_empty()} on.click={fill_from_roster()}>
+          "Fill {@unfilled.with_noun("empty day", "empty days")} from the roster"
+        </button>
+      }
     </header>
     <Key/>
     <div class="day scale-row"><Scale axis={@axis}/></div>
@@ -38,6 +45,19 @@ pub view Shifts() {
   </section>
   if @open_day is some(day) {
     <DayDialog key={day} day={day} on.close={@open_day = none}/>
+  }
+}
+
+fn fill_from_roster() {
+  form.change(sheet => sheet.fill_from_roster())
+  left = form.sheet.unfilled_days().map(day => words.day(day))
+  if left.is_empty() {
+    toasts.show("Filled in as rostered. Now correct any day that went differently.")
+  } else {
+    toasts.show(
+      "Left empty, since it would run into another shift: {left.join(", ")}.",
+      kind: :warning,
+    )
   }
 }
 

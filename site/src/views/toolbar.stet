@@ -2,7 +2,7 @@
 import icons { Icon }
 import ../form
 
-pub view Toolbar() {
+pub view Toolbar(on.new_claim) {
   <div class="row toolbar">
     <button
       class="ghost icon"
@@ -22,5 +22,6 @@ pub view Toolbar() {
     >
       <Icon name={icons.redo_2}/>
     </button>
+    <button on.click={on.new_claim()}>"New claim"</button>
   </div>
 }

@@ -3,7 +3,7 @@ import ../form
 import ../rules/stretches { minutes_in }
 import ../rules/words
 
-pub view Verdict() {
+pub view Verdict(on.details) {
   live balance = form.report.balance()
   live underpaid = minutes_in(form.report.underpaid())
 
@@ -15,6 +15,7 @@ pub view Verdict() {
             .filter(it => not it.is_empty())
             .join(" · ")
         }
+        <button class="link" on.click={on.details()}>"Change details"</button>
       </p>
       <p class="headline" role="status">
         if form.report.work.is_empty() {

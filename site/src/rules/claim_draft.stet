@@ -1,0 +1,103 @@
+// Whose claim it is and which period it covers, as that's being typed.
+import time
+import ./clock
+import ./money { BasicPay, Basis }
+import ./sheet { Period, Sheet, longest_period }
+import ./shift { Timesheet }
+import ./typed { Problem }
+import ./words
+
+pub data ClaimDraft {
+  employee: Text = "",
+  employer: Text = "",
+  first: time.Date?,
+  last: time.Date?,
+  pay: Text = "",
+  basis: Basis = :monthly,
+}
+
+pub fn ClaimDraft.of(sheet: Sheet) -> ClaimDraft {
+  ClaimDraft {
+    employee: sheet.employee,
+    employer: sheet.employer,
+    first: clock.date_of(sheet.period.first),
+    last: clock.date_of(sheet.period.last),
+    pay: words.typed_amount(sheet.basic_pay.amount),
+    basis: sheet.basic_pay.basis,
+  }
+}
+
+// A new claim starts with the last half month that has ended, since its payslip is the latest.
+pub fn ClaimDraft.following(sheet: Sheet, today: time.Date) -> ClaimDraft {
+  last = if today.day > 15 {
+    today.with_day(15)
+  } else {
+    today.with_day(1).plus_days(-1) else today
+  }
+
+  first = last.with_day(if last.day > 15 { 16 } else { 1 })
+  if sheet.is_example {
+    ClaimDraft { first, last }
+  } else {
+    ClaimDraft { ..ClaimDraft.of(sheet), first, last }
+  }
+}
+
+// The sheet with these details. An example that has her name on it is hers. Shifts that the period no longer has are kept, and aren't counted.
+pub fn ClaimDraft.applied_to(self, sheet: Sheet) -> Sheet {
+  period = @period()
+  amount = typed.pay(@pay) else fail Problem { message: "Enter your basic pay, such as 28,000." }
+  Sheet {
+    ..sheet,
+    employee: @employee.trim(),
+    employer: @employer.trim(),
+    period,
+    basic_pay: BasicPay { ..sheet.basic_pay, amount, basis: @basis },
+    is_example: sheet.is_example and @employee.trim() == sheet.employee,
+  }
+}
+
+// A claim with no times or payslip. Her rules, roster and holidays carry over, since a swap can
+// reach into the next period, but nothing of the example's does.
+pub fn ClaimDraft.start_after(self, sheet: Sheet) -> Sheet {
+  claim if succeeds {
+    result.timesheet.shifts.is_empty() and result.payslip.is_empty()
+  }
+
+  filled = @applied_to(sheet)
+  if not sheet.is_example {
+    return Sheet { ..filled, timesheet: Timesheet(), payslip: Map() }
+  }
+
+  @applied_to(Sheet { period: filled.period, basic_pay: BasicPay { amount: 0 } })
+}
+
+fn ClaimDraft.period(self) -> Period {
+  first = typed.day(@first, "the period's first day")
+  last = typed.day(@last, "the period's last day")
+  if last < first {
+    fail Problem { message: "The period can't end before it begins." }
+  }
+
+  if last - first >= longest_period {
+    fail Problem { message: "A pay period can have up to {longest_period} days." }
+  }
+
+  Period { first, last }
+}
+
+test "a new claim is for the last half month that has ended" {
+  sheet = Sheet {
+    period: Period { first: 20_000, last: 20_000 },
+    basic_pay: BasicPay { amount: 1 },
+  }
+
+  for (today, expected) in [
+    ("2027-01-08", ["2026-12-16", "2026-12-31"]),
+    ("2028-03-15", ["2028-02-16", "2028-02-29"]),
+    ("2027-01-16", ["2027-01-01", "2027-01-15"]),
+  ] {
+    draft = ClaimDraft.following(sheet, time.Date.parse(today) else panic("a date"))
+    expect [draft.first, draft.last] == expected.map(date => time.Date.parse(date))
+  }
+}
