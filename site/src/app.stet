@@ -8,6 +8,7 @@ import ./form
 import ./views/claim { Claim }
 import ./views/claim_dialog { ClaimDialog }
 import ./views/holiday_list { Holidays }
+import ./views/ledger_table { Ledger }
 import ./views/payslip_form { PayslipForm }
 import ./views/rules_form { RulesForm }
 import ./views/shifts { Shifts }
@@ -21,6 +22,7 @@ table Part     | label: Str {
   roster       | "Roster"
   rules        | "Pay rules"
   payslip      | "Payslip"
+  stretches | "Stretches"
   claim_letter | "Claim"
 }
 
@@ -63,6 +65,7 @@ view Page() {
           :roster => <div class="sheets"><UsualWeek/><Swaps/><Holidays/></div>
           :rules => <RulesForm/>
           :payslip => <PayslipForm/>
+          :stretches => <Ledger/>
           :claim_letter => <Claim/>
         }
       </tabs.Panel>
