@@ -49,6 +49,9 @@ view Page() {
       </div>
     </header>
     <main class="page">
+      if form.is_unreadable {
+        <p class="alert danger" role="alert">"The claim that this browser had saved couldn't be read."</p>
+      }
       if form.sheet.is_example { <Welcome/> }
       <tabs.Tabs
         id="parts"

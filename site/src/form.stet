@@ -13,6 +13,7 @@ live store =
 
 pub live sheet = @store.value
 pub live report = Report(@sheet)
+pub live is_unreadable = @store.is_unreadable
 pub live can_undo = @history.can_undo()
 pub live can_redo = @history.can_redo()
 

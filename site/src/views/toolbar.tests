@@ -1,0 +1,38 @@
+import test_tabs { BrowserTab, css, open_tab, role }
+import ./helpers { enter }
+
+with test_tabs
+
+fn open_file(tab: BrowserTab, text: Str) {
+  tab.add_file("claim.json", "application/json", text.bytes)
+  tab.type(css("input[type=file]"), "claim.json")
+}
+
+test "a saved copy opens in another browser, once she agrees" {
+  tab = open_tab("/")
+  tab.click("Payslip")
+  enter(tab, "Special day amount", "100")
+  tab.click("Save a copy")
+  [file] = tab.downloads() else panic("there's one download")
+  expect file.name == "pay-claim-2026-08-16.json"
+
+  phone = open_tab("/", browser: "phone")
+  for (answer, shortfall) in [("Cancel", "₱2,056.81"), ("Open", "₱1,956.81")] {
+    open_file(phone, file.body.utf8_lossy())
+    phone.click(answer)
+    expect phone.texts(css(".headline em")) == [shortfall]
+  }
+}
+
+test "a file that isn't a claim changes nothing" {
+  tab = open_tab("/")
+  open_file(tab, `{"hello": 1}`)
+  expect tab.is_visible("That file isn't a claim that this page saved.") and tab.is_disabled("Undo")
+}
+
+test "damaged storage is reported, and not passed off as her claim" {
+  tab = open_tab("/")
+  tab.store(:local, "night-shift-pay-claim", "\{")
+  tab.reload()
+  expect tab.texts(role(:alert)) == ["The claim that this browser had saved couldn't be read."]
+}
