@@ -4,11 +4,15 @@
 
 :root {
   --font-heading: "Iowan Old Style", Charter, Georgia, "Liberation Serif", serif;
+  --background: light-dark(#ffffff, #171935);
   --dusk: #1b1e45;
   --lamp: #f9d57e;
 }
 
-body { background: light-dark(#f6f5f1, #0f1020) }
+/* The parts that are always dark have glassy buttons, and text that leans toward their blue. */
+.dark { --secondary: #ffffff21; --accent: #ffffff33; --muted-foreground: #b0b6dd }
+
+html, body { background: light-dark(#f6f5f1, #0f1020) }
 h2 { font-size: 1.4rem }
 h2, h3, hgroup p { margin: 0 }
 
@@ -49,6 +53,7 @@ fieldset small { color: var(--muted-foreground) }
 .welcome p { flex: 1 1 20rem; margin: 0 }
 
 [role="tablist"] { font-size: 1rem }
+@media (max-width: 30rem) { [role="tablist"] { gap: 0; justify-content: space-between; font-size: 0.9rem } }
 [role="tabpanel"] { display: grid; grid-template-columns: minmax(0, 1fr); gap: 1rem; margin: 0; padding: 0 }
 
 .sheet {
@@ -59,16 +64,21 @@ fieldset small { color: var(--muted-foreground) }
   padding: clamp(0.9rem, 2.5vw, 1.5rem);
   border: 1px solid var(--border);
   border-radius: 1rem;
-  background: var(--card);
+  background: var(--background);
 }
 
 .sheet > p, .row > p { margin: 0 }
 .sheets { display: grid; grid-template-columns: repeat(auto-fit, minmax(min(100%, 26rem), 1fr)); gap: 1rem }
 .pair { display: grid; grid-template-columns: repeat(2, minmax(0, 1fr)); gap: 0.75rem }
-.pair > label { align-content: space-between }
+.pair > label { align-content: start }
+label:has(> .field) { grid-template-columns: minmax(0, 1fr) }
+.sheets.three { grid-template-columns: repeat(auto-fit, minmax(min(100%, 21rem), 1fr)) }
+.sheet .list { margin: 0 }
+.next { justify-self: end }
 
 @media print {
-  body { background: white }
+  html, body { background: white }
   .sky, [role="tablist"], .screen-only { display: none }
   main.page { width: auto; padding: 0 }
 }
+main:focus-visible { outline: none }

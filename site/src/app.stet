@@ -22,7 +22,7 @@ table Part     | label: Str {
   roster       | "Roster"
   rules        | "Pay rules"
   payslip      | "Payslip"
-  stretches | "Stretches"
+  stretches    | "Stretches"
   claim_letter | "Claim"
 }
 
@@ -34,6 +34,12 @@ var asking: Question? = none
 fn finish(question: Question) {
   @asking = none
   if question == :new_claim { @part = :shifts }
+}
+
+fn go_on(next: Part) {
+  @part = next
+  Window.focus("form")
+  Window.scroll_to("form")
 }
 
 view Page() {
@@ -48,9 +54,11 @@ view Page() {
         <Verdict on.details={@asking = :details}/>
       </div>
     </header>
-    <main class="page">
+    <main id="form" class="page" tabindex="-1">
       if form.is_unreadable {
-        <p class="alert danger" role="alert">"The claim that this browser had saved couldn't be read."</p>
+        <p class="alert danger" role="alert">
+          "The claim that this browser had saved couldn't be read."
+        </p>
       }
       if form.sheet.is_example { <Welcome/> }
       <tabs.Tabs
@@ -65,13 +73,18 @@ view Page() {
       <tabs.Panel id="parts">
         match @part {
           :shifts => <Shifts/>
-          :roster => <div class="sheets"><UsualWeek/><Swaps/><Holidays/></div>
+          :roster => <div class="sheets three"><UsualWeek/><Swaps/><Holidays/></div>
           :rules => <RulesForm/>
           :payslip => <PayslipForm/>
           :stretches => <Ledger/>
           :claim_letter => <Claim/>
         }
       </tabs.Panel>
+      if Part.all.get(Int(@part) + 1) is some(next) {
+        <button class="next screen-only" on.click={go_on(next)}>
+          "Next: {next.label}"<Icon name={icons.arrow_right}/>
+        </button>
+      }
     </main>
     if @asking is some(question) {
       <ClaimDialog

@@ -43,7 +43,8 @@ pub fn ClaimDraft.following(sheet: Sheet, today: time.Date) -> ClaimDraft {
   }
 }
 
-// The sheet with these details. An example that has her name on it is hers. Shifts that the period no longer has are kept, and aren't counted.
+// The sheet with these details. An example that has her name on it is hers. Shifts that the period
+// no longer has are kept, and aren't counted.
 pub fn ClaimDraft.applied_to(self, sheet: Sheet) -> Sheet {
   period = @period()
   amount = typed.pay(@pay) else fail Problem { message: "Enter your basic pay, such as 28,000." }

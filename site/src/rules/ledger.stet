@@ -8,9 +8,10 @@ import ./sheet { Sheet }
 import ./stretches { Stretch }
 import ./words
 
-// The numbers are there to sort by.
+// `start` and the numbers are there to sort by.
 pub data Row {
   shift_day: Int,
+  start: Text,
   span: Span,
   minutes: Int,
   kind: Text,
@@ -29,9 +30,10 @@ pub fn rows(sheet: Sheet, report: Report) -> List<Row> {
     factor = sheet.rules.factor(premiums)
     Row {
       shift_day: stretch.shift_day,
+      start: "{clock.date_of(stretch.terms.date)} {words.clock_time(stretch.span.from)}",
       span: stretch.span,
       minutes: stretch.span.minutes(),
-      kind: words.day_name(premiums),
+      kind: words.day_name(premiums.day_type, premiums.is_rest_day),
       working: words.working(premiums, sheet.rules),
       factor,
       pay: sheet.basic_pay.hourly().unrounded(stretch.span.minutes() * factor),
@@ -49,7 +51,17 @@ fn note(stretch: Stretch, underpaid: [Stretch]) -> Text {
 
 pub fn as_csv(all: [Row]) -> Text {
   var out = csv.Writer.for_people(',')
-  out.write_row(["Shift", "Date", "From", "To", "Minutes", "Premiums", "Rate", "Pesos, cut at 4 places", "Note"])
+  out.write_row([
+    "Shift",
+    "Date",
+    "From",
+    "To",
+    "Minutes",
+    "Premiums",
+    "Rate",
+    "Pesos, cut at 4 places",
+    "Note",
+  ])
   for row in all {
     out.write_row([
       "{clock.date_of(row.shift_day)}",

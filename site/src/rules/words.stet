@@ -1,6 +1,7 @@
 // How days, times and money are written, both on the page and in the claim.
 import time
 import ./clock { Hours, Span }
+import ./holidays { DayType }
 import ./money { Pesos, Unrounded }
 import ./pay_rules { PayRules, Premiums }
 import ./roster
@@ -80,26 +81,17 @@ pub fn factor(millionths: Int) -> Text {
   "{millionths / 10_000}{if digits.is_empty() { "" } else { "." }}{digits}%"
 }
 
-// Each premium, with the percent that it multiplies the rate by.
-fn premium_parts(premiums: Premiums, rules: PayRules) -> List<(Text, Int)> {
-  var parts: List<(Text, Int)> = [(day_name(premiums), Int(rules.day_percent(premiums)))]
-  if premiums.is_overtime { parts.push(("overtime", rules.overtime_percent(premiums))) }
-  if premiums.is_night { parts.push(("night", rules.night_percent(premiums))) }
-  parts
-}
-
-pub fn day_name(premiums: Premiums) -> Text {
-  if not premiums.is_rest_day { return premiums.day_type.label }
-  if premiums.day_type == :ordinary {
-    "Rest day"
-  } else {
-    "{premiums.day_type.label} on a rest day"
-  }
+pub fn day_name(day_type: DayType, is_rest_day: Bool) -> Text {
+  if not is_rest_day { return day_type.label }
+  if day_type == :ordinary { "Rest day" } else { "{day_type.label} on a rest day" }
 }
 
 // Such as "Rest day 130% × night 110%".
 pub fn working(premiums: Premiums, rules: PayRules) -> Text {
-  premium_parts(premiums, rules).map(((name, percent)) => "{name} {percent}%").join(" × ")
+  var text = "{day_name(premiums.day_type, premiums.is_rest_day)} {rules.day_percent(premiums)}%"
+  if premiums.is_overtime { text += " × overtime {rules.overtime_percent(premiums)}%" }
+  if premiums.is_night { text += " × night {rules.night_percent(premiums)}%" }
+  text
 }
 
 pub fn difference(shortfall: Pesos) -> Text {

@@ -8,7 +8,7 @@ import ../rules/ledger { Row }
 import ../rules/words
 
 const columns: List<data_table.Column> = [
-  column("span.from", "When", cell_class: "card-top", searchable: false),
+  column("start", "When", cell_class: "card-top", searchable: false),
   column("minutes", "Length", searchable: false),
   column("kind", "Day", filter: true, hidden: true),
   column("working", "Premiums", cell_class: "wrap"),
@@ -19,7 +19,7 @@ const columns: List<data_table.Column> = [
 
 pub view Ledger() {
   live rows = ledger.rows(form.sheet, form.report)
-  live table = data_table.table(@rows, row => "{row.span.from}", columns, default_sort: "span.from")
+  live table = data_table.table(@rows, row => copy row.start, columns, default_sort: "start")
 
   fn download() {
     name = "stretches-{clock.date_of(form.sheet.period.first)}.csv"
@@ -50,7 +50,7 @@ pub view Ledger() {
 
 view Cell(row: Row, field: Str) {
   match field {
-    "span.from" => "{words.dated_spans([row.span])}"
+    "start" => "{words.dated_spans([row.span])}"
     "minutes" => "{words.duration(row.minutes)}"
     "kind" => "{row.kind}"
     "working" => "{row.working}"

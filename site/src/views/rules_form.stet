@@ -116,7 +116,7 @@ view DayRates() {
           on.set={set_rate(day_type, DayRate { ..rate, workday: value })}
         />
         <Percent
-          label="{day_type.label} on a rest day"
+          label={words.day_name(day_type, true)}
           percent={rate.rest_day}
           on.set={set_rate(day_type, DayRate { ..rate, rest_day: value })}
         />

@@ -23,7 +23,7 @@ test "each percent changes the line that it should" {
   enter(tab, "Extra on an ordinary day", "40")
   enter(tab, "Extra on a rest day or holiday", "50")
   enter(tab, "Night differential", "20%")
-  enter(tab, "Ordinary day on a rest day", "140")
+  enter(tab, "Rest day", "140")
   enter(tab, "Special day", "160")
   enter(tab, "Regular holiday on a rest day", "300")
 

@@ -21,7 +21,12 @@ pub view Shifts() {
     <header>
       <hgroup>
         <h2>"Your shifts, split up"</h2>
-        <p>"Choose a day to enter its times, which are all Manila's."</p>
+        <p>
+          "Choose a day to enter its times, which are all Manila's."
+          if form.report.work.is_empty() {
+            " Or set your usual week under Roster, and fill them all at once."
+          }
+        </p>
       </hgroup>
       if @unfilled > 0 {
         <button class.primary={form.report.work.is_empty()} on.click={fill_from_roster()}>

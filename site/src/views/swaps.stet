@@ -19,9 +19,9 @@ pub view Swaps() {
           <div>
             {words.swap(swap)}
             if swap.approved_by is some(approver) {
-              <small class="success">"Approved by {approver}"</small>
+              <small><span class="status success">"Approved by {approver}"</span></small>
             } else {
-              <small class="warning">"Waiting for approval"</small>
+              <small><span class="status warning">"Waiting for approval"</span></small>
             }
           </div>
           <button

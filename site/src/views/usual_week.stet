@@ -30,7 +30,7 @@ pub view UsualWeek() {
     }
     <fieldset>
       <legend>"Rest days"</legend>
-      <div class="row">
+      <div class="row" style.gap="0.5rem 1.1rem">
         for weekday in Weekday.all {
           <label>
             <input
