@@ -1,4 +1,11 @@
+import json
 import test_tabs { css, open_tab }
+import ./rules/clock { Hours }
+import ./rules/lines { Line }
+import ./rules/money { BasicPay }
+import ./rules/payslip { Entry }
+import ./rules/sheet { Period, Sheet }
+import ./rules/shift { Shift }
 
 with test_tabs
 
@@ -34,4 +41,30 @@ test "nothing that's clicked or typed makes the page panic" {
     tab.click(item.label)
     tab.run_random_steps(12)
   }
+}
+
+// A December of 31 uneven shifts, against a payslip that nothing explains, is the longest search.
+fn hardest_sheet() -> Sheet {
+  first = 20_788
+  var sheet = Sheet {
+    period: Period { first, last: first + 30 },
+    basic_pay: BasicPay { amount: 28_000 },
+  }
+
+  for i, day in sheet.period.days() {
+    span = Hours { start: 20 * 60 + i, end: 7 * 60 + 3 * i }.on(day)
+    meal = Hours { start: 60, end: 120 }.on(day + 1)
+    sheet.timesheet.put(Shift { day, span, breaks: [meal] }) catch _ { panic("they fit") }
+  }
+
+  for line in Line.all { sheet.payslip[line] = Entry { minutes: 1, amount: 1 } }
+  sheet
+}
+
+test "the longest period is worked out in full" {
+  tab = open_tab("/")
+  tab.store(:local, "night-shift-pay-claim", json.encode(hardest_sheet()))
+  expect tab.texts(css(".verdict dd")) == ["325h 30m", "0h", "31"]
+  tab.click("Claim")
+  expect tab.count(css(".difference")) == 6
 }

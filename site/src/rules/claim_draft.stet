@@ -49,7 +49,7 @@ pub fn ClaimDraft.applied_to(self, sheet: Sheet) -> Sheet {
   period = @period()
   amount = typed.pay(@pay) else fail Problem { message: "Enter your basic pay, such as 28,000." }
   Sheet {
-    ..sheet,
+    ..copy sheet,
     employee: @employee.trim(),
     employer: @employer.trim(),
     period,

@@ -14,7 +14,7 @@ pub view Swaps() {
     <hgroup><h2>"Swaps"</h2><p>"A swap moves your roster only once it's approved."</p></hgroup>
     if form.sheet.roster.swaps.is_empty() { <p class="muted">"There are no swaps."</p> }
     <ul class="list swaps">
-      for swap in form.sheet.roster.swaps key swap.day {
+      for i, swap in form.sheet.roster.swaps key i {
         <li>
           <div>
             {words.swap(swap)}
