@@ -113,3 +113,15 @@ test "premiums multiply, as in the Department of Labor's handbook" {
   expect factors
     == [1_375_000, 1_859_000, 1_859_000, 2_145_000, 2_860_000, 3_718_000, 4_290_000, 5_577_000]
 }
+
+test "setting one type of day's rate leaves the others alone" {
+  rate = DayRate { workday: 100, rest_day: 555 }
+  for changed in DayType.all {
+    var rules = PayRules {}
+    rules.set_day_rate(changed, rate)
+    for other in DayType.all {
+      expect rules.day_rate(other)
+        == (if other == changed { rate } else { PayRules {}.day_rate(other) })
+    }
+  }
+}

@@ -46,3 +46,15 @@ test "a swap that's waiting says how it would change the pay, and one in another
   sheet.timesheet.put(worked(22, "08:00-16:00"))
   expect Report(sheet).waiting_swaps.map(it => (it.swap.colleague, it.effect)) == [("Paolo", -240)]
 }
+
+test "hours that were only put on the wrong line aren't called underpaid" {
+  var sheet = example.sheet()
+  sheet.rules.ordinary_overtime = 0
+  sheet.payslip.clear()
+  sheet.payslip[:basic] = payslip.Entry { minutes: 82 * 60 + 45 }
+  sheet.payslip[:overtime] = payslip.Entry { minutes: 0 }
+  sheet.period.last = august(29)
+  report = Report(sheet)
+  expect report.findings.map(finding => finding.is_pinned_down()) == [true, true]
+  expect report.underpaid().is_empty()
+}

@@ -58,3 +58,8 @@ test "a holiday that payroll never had can't be carried past midnight" {
   slips = [Slip { kind: :start_day_rate }, Slip { kind: :holiday_missed, day: august(21) }]
   expect losses(worked(21, "22:20-05:00"), slips) == [(:night, 0, 3), (:special, 100, 30)]
 }
+
+test "a rest day that's paid as a workday moves to the basic line" {
+  expect losses(worked(23, "08:00-09:40"), [Slip { kind: :rest_day_missed, day: august(23) }])
+    == [(:basic, -100, -100), (:rest_day, 100, 130)]
+}

@@ -94,3 +94,16 @@ test "two tabs that edit different days at once both keep their work" {
   second.click("Save day")
   expect worked(first) == "95h 45m" and worked(second) == "95h 45m"
 }
+
+test "an approval that ran out is on record, and the time after it is still missing one" {
+  tab = open_tab("/")
+  tab.click("Edit Wed 26 Aug")
+  tab.type("Approved by", "Joy Tan")
+  tab.type("Up to", "8am")
+  tab.click("Save day")
+  tab.click("Claim")
+  expect tab.is_visible("The shift of Wed 26 Aug, up to 08:00: Joy Tan")
+  expect tab.is_visible(
+    "15m of overtime in the shift of Wed 26 Aug (Thu 27 Aug 08:00–08:15). This time was worked, and is counted in what's due."
+  )
+}

@@ -22,3 +22,23 @@ test "Sunday's bars have their rates, and the red marks are under the hours afte
   expect tab.attribute(css("li.day:nth-child(15) .bar + .underpaid"), "style")
     == "left: 35.714%; width: 14.286%;"
 }
+
+test "a holiday is shaded after midnight on the row before it, and up to midnight on its own" {
+  tab = open_tab("/")
+  expect tab.count(css(".holiday")) == 4
+  expect [5, 6].map(row => tab.attribute(css("li.day:nth-child({row}) .holiday"), "style"))
+    == ["left: 35.714%; width: 64.286%;", "left: 0%; width: 35.714%;"]
+}
+
+test "the bars and outlines show the overtime, the kind of day and the roster" {
+  tab = open_tab("/")
+  expect tab.texts(css(".track .bar[data-overtime=true]")) == ["125%", "125%", "371.8%", "338%"]
+  expect tab.texts(css(".track .bar[data-day=special]")) == ["143%", "143%", "130%"]
+  expect tab.count(css(".track .bar[data-rest=true]")) == 6
+
+  // The swap moved Friday's hours to Saturday.
+  expect [5, 6, 7, 8].map(row => tab.count(css("li.day:nth-child({row}) .rostered")))
+    == [1, 0, 1, 0]
+  expect tab.attribute(css("li.day:nth-child(7) .rostered"), "style")
+    == "left: 21.429%; width: 64.286%;"
+}
