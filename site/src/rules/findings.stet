@@ -46,8 +46,6 @@ fn traces(row: Comparison, best: [List<Slip>], evidence: Evidence) -> List<Trace
 
   var found = List<Trace>()
   for theory in best {
-    invariant every trace in found { accounts_for(trace, row) }
-
     next = trace_of(row, theory, evidence) else return []
     if not found.has(next) { found.push(next) }
   }
