@@ -1,7 +1,11 @@
 import ./example
 import ./helpers
+import ./difference { NamedHours }
 import ./lines { Line }
+import ./money { BasicPay }
 import ./payslip { Entry }
+import ./sheet { Period }
+import ./shift { Approval }
 
 fn letter_for(entries: List<(Line, Entry)>) -> Letter {
   sheet = Sheet { ..example.sheet(), payslip: Map.of(entries, entry => entry) }
@@ -80,4 +84,118 @@ test "the missing approvals are told apart" {
       "The swap of Fri 21 Aug for Sat 22 Aug, with Paolo. It hasn't been applied, and approving it would lower what's due by ₱420.02.",
       "The swap of Mon 31 Aug for Sat 5 Sep, with Bea. It hasn't been applied, and approving it wouldn't change what's due.",
     ]
+}
+
+const nothing = Entry { minutes: 0, amount: 0 }
+const five_late_ends: List<(Int, Int)> = [(1, 60), (2, 60), (3, 60), (4, 60), (7, 60)]
+
+// The 11 rostered shifts of 1 to 15 September, at 150 an hour. `overtime` has dates and their
+// approved minutes. Basic pay is right, unless `entries` has it.
+fn september(entries: List<(Line, Entry)>, overtime: List<(Int, Int)> = []) -> Sheet {
+  eve = helpers.august(31)
+  var sheet = Sheet {
+    period: Period { first: eve + 1, last: eve + 15 },
+    basic_pay: BasicPay { amount: 26_100 },
+  }
+
+  sheet.fill_from_roster()
+  for (date, minutes) in overtime {
+    var longer = copy (sheet.timesheet.shifts.get(eve + date) else panic("it's a workday"))
+    longer.span.to += minutes
+    longer.approval = Approval { reference: "Joy" }
+    sheet.timesheet.put(longer) catch _ { panic("they fit") }
+  }
+
+  sheet.payslip[:basic] = Entry { minutes: 88 * 60, amount: 13_200 }
+  for (line, entry) in entries { sheet.payslip[line] = entry }
+  sheet
+}
+
+// `traced` is the time that's traced as underpaid.
+data Outcome { balance: money.Pesos, traced: Text, differences: List<Difference> }
+
+fn outcome(sheet: Sheet) -> Outcome {
+  report = Report(sheet)
+  Outcome {
+    balance: report.balance(),
+    traced: words.duration(minutes_in(report.underpaid())),
+    differences: Letter.of(sheet, report).differences,
+  }
+}
+
+test "a night differential of nothing names all 11 nights, whichever figures were entered" {
+  for entry in [nothing, Entry { amount: 0 }, Entry { minutes: 0 }] {
+    found = outcome(september([(:night, entry)]))
+    [night] = found.differences else panic("one differs")
+    expect night.caveat is none
+    expect night.hours.size == 11 and found.traced == "77h"
+    expect night.hours[0] == NamedHours {
+      when: "Tue 1 Sep 22:00–00:00; Wed 2 Sep 00:00–02:00, 03:00–06:00",
+      what: "7h left off this line, due at 10%",
+      amount: "₱105.0000",
+    }
+
+    expect found.balance == (if entry.amount is none { 0 } else { 1_155 })
+  }
+}
+
+test "overtime of nothing names all five mornings" {
+  night = Entry { minutes: 77 * 60, amount: 1_155 }
+  found = outcome(september([(:night, night), (:overtime, nothing)], overtime: five_late_ends))
+  expect (found.balance, found.traced) == (937.50, "5h")
+  expect found.differences.map(it => it.hours.size) == [5]
+  expect found.differences[0].hours[0] == NamedHours {
+    when: "Wed 2 Sep 07:00–08:00",
+    what: "1h left off this line, due at 125%",
+    amount: "₱187.5000",
+  }
+}
+
+test "a minute that's missing from two empty lines counts once" {
+  found = outcome(
+    september(
+      [(:basic, nothing), (:night, nothing), (:overtime, nothing)],
+      overtime: five_late_ends,
+    )
+  )
+  expect (found.balance, found.traced) == (15_292.50, "93h")
+  expect found.differences.map(it => it.hours.size) == [11, 11, 5]
+}
+
+test "a line that paid something is still traced beside an empty one" {
+  paid = Entry { minutes: 60, amount: 187.50 }
+  found = outcome(september([(:night, nothing), (:overtime, paid)], overtime: [(1, 60), (2, 90)]))
+  expect (found.balance, found.traced) == (1_436.25, "78h 30m")
+  expect found.differences[0].hours.size == 11
+  expect found.differences[1].hours.map(it => it.when) == ["Thu 3 Sep 07:00–08:30"]
+}
+
+test "a night differential that lacks one night of 11 still can't say which" {
+  found = outcome(september([(:night, Entry { minutes: 70 * 60, amount: 1_050 })]))
+  expect (found.balance, found.traced) == (105, "0h")
+  expect found.differences[0].caveat?.starts_with("The totals fit more than one set") == true
+}
+
+test "emptying the example's night differential leaves its other lines as they were" {
+  var sheet = example.sheet()
+  var before = outcome(sheet).differences
+  sheet.payslip[:night] = nothing
+  var after = outcome(sheet)
+  expect (after.balance, after.traced) == (3_335.96, "80h 15m")
+
+  before.remove(1)
+  night = after.differences.remove(1)
+  expect after.differences == before
+  expect night.hours.map(it => it.what.cut(' ').0)
+    == ["7h", "7h", "7h", "2h", "5h", "7h", "7h", "7h", "7h", "7h", "7h", "2h", "4h", "1h"]
+}
+
+test "an empty line that's due less than a peso isn't put down to rounding" {
+  var sheet = september([(:night, Entry { amount: 0 })])
+  sheet.rules.night = helpers.hours("23:00-23:01")
+  sheet.basic_pay.amount = 8_700
+  found = outcome(sheet)
+  night = found.differences.last() else panic("it differs")
+  expect night.verdict == "₱0.92 short" and night.caveat is none
+  expect night.hours.size == 11
 }
