@@ -1,6 +1,7 @@
 // Says, for each line that differs, which hours the payslip appears to have missed.
 import ./money { Pesos }
-import ./payslip { Comparison }
+import ./pay_rules { PayRules }
+import ./payslip { Comparison, Entry }
 import ./sheet { Sheet }
 import ./slips { Change, Slip }
 import ./stretches { Stretch }
@@ -14,10 +15,16 @@ pub data Trace { causes: List<Slip>, changes: List<Change>, leftover: Pesos }
 pub data Finding { row: Comparison, traces: List<Trace> }
 
 pub fn find(sheet: Sheet, work: [Stretch], rows: [Comparison]) -> List<Finding> {
+  proved require rows == sheet.compare(work)
+
   // Every difference is listed, whether or not it can be traced, and nothing else is.
   claim result.map(finding => finding.row) == rows.filter(row => row.differs())
   claim every finding in result {
     every trace in finding.traces { accounts_for(trace, finding.row) }
+  }
+
+  claim every finding in result {
+    if paid_nothing(finding.row) { names_whole_line(finding, work, sheet.rules) }
   }
 
   evidence = Evidence {
@@ -37,6 +44,23 @@ spec fn accounts_for(trace: Trace, row: Comparison) -> Bool {
   named = trace.changes.sum(change => change.missed_minutes())
   (if row.paid.minutes is some(paid) { paid + named == row.due.minutes })
     and (named != 0 and row.paid.minutes is not none or -100 <= trace.leftover.units <= 100)
+}
+
+// A figure was entered, and none is above zero.
+pub spec fn paid_nothing(row: Comparison) -> Bool {
+  row.paid != Entry {} and (row.paid.minutes else 0) <= 0 and (row.paid.amount else 0) <= 0
+}
+
+// The finding leaves no doubt and no money over, and gives just the line's minutes as left off it.
+spec fn names_whole_line(finding: Finding, work: [Stretch], rules: PayRules) -> Bool {
+  (line, named) = (finding.row.line, finding.sure_changes())
+  finding.is_pinned_down()
+    and finding.traces.all(trace => trace.leftover == 0)
+    and named.all(it => it.paid is none and it.due == line.share(it.stretch.terms.premiums, rules))
+    and every minute: Int {
+      named.count(change => change.stretch.span.has(minute))
+        == work.count(stretch => line.has_minute(minute, stretch, rules))
+    }
 }
 
 // A line is traced only if all the best theories account for it, since any of them may be the

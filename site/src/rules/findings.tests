@@ -1,7 +1,6 @@
 import ./helpers { august, worked }
 import ./lines { Line }
 import ./money { BasicPay }
-import ./payslip { Entry }
 import ./sheet { Period }
 import ./clock
 

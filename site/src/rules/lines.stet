@@ -62,6 +62,11 @@ pub fn Line.minutes_in(self, stretch: Stretch, rules: PayRules) -> Int {
   if @share(stretch.terms.premiums, rules) is none { 0 } else { stretch.span.minutes() }
 }
 
+// Whether the minute is in this stretch, and belongs on the line.
+pub spec fn Line.has_minute(self, minute: Int, stretch: Stretch, rules: PayRules) -> Bool {
+  stretch.span.has(minute) and @share(stretch.terms.premiums, rules) is not none
+}
+
 pub fn Line.weight_in(self, stretch: Stretch, rules: PayRules) -> Int {
   stretch.span.minutes() * (@share(stretch.terms.premiums, rules) else 0)
 }

@@ -15,6 +15,23 @@ pub data Report {
 }
 
 pub fn Report.new(sheet: Sheet) -> Report {
+  // The money comes from the shifts and the payslip alone, whichever hours are named.
+  claim result.work == sheet.stretches() and result.rows == sheet.compare(result.work)
+
+  // A line that paid nothing names every minute that belongs on it, once, and no other.
+  claim every finding in result.findings {
+    if findings.paid_nothing(finding.row) {
+      every minute: Int {
+        finding.sure_changes().count(change => change.stretch.span.has(minute))
+          == (if result.work.any(it => finding.row.line.has_minute(minute, it, sheet.rules)) {
+            1
+          } else {
+            0
+          })
+      }
+    }
+  }
+
   work = sheet.stretches()
   rows = sheet.compare(work)
   Report {

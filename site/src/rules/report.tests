@@ -1,5 +1,9 @@
 import ./example
 import ./helpers { august, worked }
+import ./clock
+import ./letter
+import ./pay_rules { PayRules }
+import ./shift
 import ./slips { Slip }
 
 // The figures in this file were worked out separately, with exact fractions.
@@ -57,4 +61,80 @@ test "hours that were only put on the wrong line aren't called underpaid" {
   report = Report(sheet)
   expect report.findings.map(finding => finding.is_pinned_down()) == [true, true]
   expect report.underpaid().is_empty()
+}
+
+// The rest of this file draws shifts, rules and payslips, and checks them minute by minute.
+
+type Start = Int where 12 * 60 <= it < 24 * 60
+type Length = Int where 1 <= it < 12 * 60
+type Nights = List<(Start, Length)> where 1 <= it.size <= 7
+type Figure = blank | zero | right | half
+type Figures = List<(Figure, Figure)> where it.size == 6
+
+fn Figure.of(self, due: Int) -> Int? {
+  match self {
+    :blank => none
+    :zero => 0
+    :right => due
+    :half => due / 2
+  }
+}
+
+// The shifts begin on Thursday the 20th, so they meet a special day, and then rest days. The last
+// is on the Sunday before a regular holiday. Some are long enough to be cut into pieces.
+fn drawn_sheet(nights: Nights, rules: PayRules, figures: Figures) -> Sheet {
+  var sheet = Sheet { ..example.sheet(), rules, timesheet: shift.Timesheet() }
+  for i, (start, length) in nights {
+    day = august(if i == nights.size - 1 { 30 } else { 20 + i })
+    from = clock.midnight(day) + start
+    sheet.timesheet.put(shift.Shift { day, span: clock.Span { from, to: from + length } }) catch _ {
+      panic("they fit")
+    }
+  }
+
+  for i, row in sheet.compare(sheet.stretches()) {
+    sheet.payslip[row.line] = payslip.Entry {
+      minutes: figures[i].0.of(row.due.minutes)
+        .map(it => payslip.PaidMinutes.of(it) else panic("it fits")),
+      amount: figures[i].1.of(row.due.amount.units)
+        .map(it => money.Amount.of(Pesos.units(it)) else panic("it fits")),
+    }
+  }
+
+  sheet
+}
+
+fn each_minute(work: [Stretch]) -> List<Int> {
+  work.flat_map(it => List.filled_by(it.span.minutes(), i => it.span.from + i)).sorted()
+}
+
+test "an empty line's minutes are all named, and each loss counts once, whatever the other lines say" (
+  nights: Nights,
+  rules: PayRules,
+  figures: Figures,
+) {
+  set_time_limit(120s)
+  sheet = drawn_sheet(nights, rules, figures)
+  report = Report(sheet)
+  written = letter.Letter.of(sheet, report)
+  var losses = Map<Int, Int>()
+  for i, finding in report.findings {
+    (row, named) = (finding.row, finding.sure_changes())
+    for change in named {
+      for minute in each_minute([change.stretch]) {
+        losses.get_or_insert(minute, 0) += (change.due else 0) - (change.paid else 0)
+      }
+    }
+
+    if (row.paid.minutes else 0) > 0 or (row.paid.amount else 0) > 0 { continue }
+    belonging = report.work.filter(it => row.line.minutes_in(it, rules) > 0)
+    expect each_minute(named.map(it => it.stretch)) == each_minute(belonging)
+    expect named.sum(it => it.missed_weight()) == row.due.weight
+    expect written.differences[i].caveat is none
+    expect written.differences[i].hours.all(it => it.what.contains("left off this line"))
+  }
+
+  losses.retain((_, loss) => loss > 0)
+  expect each_minute(report.underpaid()) == losses.keys().sorted()
+  expect written.request == letter.Letter.of(sheet, Report { ..report, findings: [] }).request
 }
