@@ -35,7 +35,13 @@ pub fn find(sheet: Sheet, work: [Stretch], rows: [Comparison]) -> List<Finding> 
   }
 
   best = evidence.best_theories(slips.candidates(work))
-  rows.filter(row => row.differs()).map(row => Finding { row, traces: traces(row, best, evidence) })
+  rows.filter(row => row.differs()).map(row => {
+    found = traces(row, best, evidence)
+    Finding {
+      row,
+      traces: if row.paid.is_empty() { whole_line(row, found, evidence) } else { found },
+    }
+  })
 }
 
 // The hours that a trace names add up to just the hours that the line lacks. If it lacks none, or
@@ -61,6 +67,19 @@ spec fn names_whole_line(finding: Finding, work: [Stretch], rules: PayRules) -> 
       named.count(change => change.stretch.span.has(minute))
         == work.count(stretch => line.has_minute(minute, stretch, rules))
     }
+}
+
+// An empty line lacks all of its hours, so it needs no theory. The search's traces are kept for
+// their causes, if they name just those hours.
+fn whole_line(row: Comparison, found: [Trace], evidence: Evidence) -> List<Trace> {
+  spec left_off = slips.left_off(evidence.pieces, row.line, evidence.rules)
+  claim not result.is_empty()
+  claim every trace in result { identical(trace.changes, left_off) and trace.leftover == 0 }
+
+  changes = slips.left_off(evidence.pieces, row.line, evidence.rules)
+  whole = Trace { causes: [], changes, leftover: 0 }
+  if found.is_empty() or found.any(trace => trace.changes != changes) { return [whole] }
+  found.map(trace => Trace { ..whole, causes: trace.causes })
 }
 
 // A line is traced only if all the best theories account for it, since any of them may be the
@@ -102,6 +121,8 @@ pub fn Finding.is_pinned_down(self) -> Bool {
 
 // What every trace agrees on.
 pub fn Finding.sure_changes(self) -> List<Change> {
+  claim if @is_pinned_down() { result == @traces[0].changes }
+
   first = @traces.first() else return []
   first.changes.filter(change => @traces.all(trace => trace.changes.has(change)))
 }

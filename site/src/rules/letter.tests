@@ -1,6 +1,7 @@
 import ./example
 import ./helpers
 import ./difference { NamedHours }
+import ./holidays { Holiday }
 import ./lines { Line }
 import ./money { BasicPay }
 import ./payslip { Entry }
@@ -188,6 +189,30 @@ test "emptying the example's night differential leaves its other lines as they w
   expect after.differences == before
   expect night.hours.map(it => it.what.cut(' ').0)
     == ["7h", "7h", "7h", "2h", "5h", "7h", "7h", "7h", "7h", "7h", "7h", "2h", "4h", "1h"]
+}
+
+test "an empty line keeps a cause that accounts for all of it, and has none otherwise" {
+  var sheet = example.sheet()
+  sheet.payslip[:night] = nothing
+  expect section(Letter.of(sheet, Report(sheet)), "Likely causes")[0]
+    .ends_with("began. See basic pay, overtime, rest day, special day, regular holiday.")
+}
+
+test "an hour that another line overpaid by more is named on the empty line, but isn't underpaid" {
+  // Payroll carried Monday's special day past midnight, for five night hours and one other.
+  var sheet = september([(:night, nothing), (:special, Entry { minutes: 8 * 60, amount: 360 })])
+  sheet.add_holiday(Holiday { day: helpers.august(31) + 7, name: "Fiesta", kind: :special })
+  found = outcome(sheet)
+  expect found.differences[0].hours.sum(it => it.what.cut('h').0.to_int() else 0) == 77
+  expect found.differences[1].hours.map(it => it.when) == ["Tue 8 Sep 00:00–02:00, 03:00–07:00"]
+  expect found.traced == "72h"
+}
+
+test "a stretch that the search cuts in two is still named whole" {
+  // A count that restarted at midnight would reach overtime at 09:00, partway through 07:00–10:00.
+  found = outcome(september([(:basic, Entry {}), (:overtime, nothing)], overtime: [(1, 180)]))
+  expect found.differences[0].hours.map(it => it.when) == ["Wed 2 Sep 07:00–10:00"]
+  expect found.traced == "3h"
 }
 
 test "an empty line that's due less than a peso isn't put down to rounding" {

@@ -62,6 +62,15 @@ pub fn Line.minutes_in(self, stretch: Stretch, rules: PayRules) -> Int {
   if @share(stretch.terms.premiums, rules) is none { 0 } else { stretch.span.minutes() }
 }
 
+// `minutes_in` for proofs, where it can't overflow.
+pub spec fn Line.exact_minutes_in(self, stretch: Stretch, rules: PayRules) -> Int {
+  if @share(stretch.terms.premiums, rules) is none {
+    0
+  } else {
+    stretch.span.to - stretch.span.from
+  }
+}
+
 // Whether the minute is in this stretch, and belongs on the line.
 pub spec fn Line.has_minute(self, minute: Int, stretch: Stretch, rules: PayRules) -> Bool {
   stretch.span.has(minute) and @share(stretch.terms.premiums, rules) is not none
@@ -78,6 +87,7 @@ pub fn Line.total(self, stretches: [Stretch], rules: PayRules, rate: HourlyRate)
   spec exact = rate.centavos * stretches.sum(stretch => @weight_in(stretch, rules))
   spec centavo = rate.hours * money.basic_hour
   claim -centavo < 2 * (result.amount.units * centavo - exact) <= centavo
+  claim result.minutes == stretches.sum(stretch => @exact_minutes_in(stretch, rules))
 
   minutes = stretches.sum(stretch => @minutes_in(stretch, rules))
   weight = stretches.sum(stretch => @weight_in(stretch, rules))

@@ -9,6 +9,11 @@ pub type PaidMinutes = Int where 0 <= it <= 34 * 24 * 60
 // zero.
 pub data Entry { minutes: PaidMinutes? = none, amount: Amount? = none }
 
+// The line paid nothing: at least one figure is entered, and all that are entered are zero.
+pub fn Entry.is_empty(self) -> Bool {
+  (@minutes == 0 or @amount == 0) and (@minutes else 0) == 0 and (@amount else 0) == 0
+}
+
 pub data Comparison { key line: Line, due: Total, paid: Entry }
 
 // Both of these are negative if the payslip has more than was due.

@@ -32,23 +32,53 @@ pub data Piece {
 // A stretch makes one piece, or two if a count that restarted at midnight would reach overtime
 // partway through it. `work` has each shift's stretches in order.
 pub fn pieces(work: [Stretch], setting: Setting) -> List<Piece> {
+  // Each line has the same minutes in the pieces as in the stretches.
+  claim every line: Line {
+    every minute: Int {
+      result.count(piece => line.has_minute(minute, piece.stretch, setting.rules))
+        == work.count(stretch => line.has_minute(minute, stretch, setting.rules))
+    }
+  }
+
+  claim every line: Line {
+    result.sum(piece => line.exact_minutes_in(piece.stretch, setting.rules))
+      == work.sum(stretch => line.exact_minutes_in(stretch, setting.rules))
+  }
+
   unswapped = Roster { ..setting.roster, swaps: [] }
   var found = List<Piece>()
   for i, stretch in work {
+    invariant every line: Line {
+      found.sum(piece => line.exact_minutes_in(piece.stretch, setting.rules))
+        == work[..i].sum(done => line.exact_minutes_in(done, setting.rules))
+    }
+
     earlier = work[..i].filter(other => other.shift_day == stretch.shift_day)
     since_midnight = earlier
       .filter(other => other.terms.date == stretch.terms.date)
       .sum(other => other.span.minutes())
     overtime_from = stretch.span.from + setting.rules.overtime_after - since_midnight
     rest_day = setting.rules.rest_day_date(stretch.shift_day, stretch.terms.date)
-    for span in stretch.span.cut_at(overtime_from) {
-      found.push(Piece {
-        stretch: Stretch { ..stretch, span },
-        at_start: earlier.first()?.terms else stretch.terms,
-        is_overtime_since_midnight: span.from >= overtime_from,
-        is_rest_day_unswapped: unswapped.is_rest_day(rest_day),
-      })
+    parts = stretch.span.cut_at(overtime_from).map(span => Piece {
+      stretch: Stretch { ..stretch, span },
+      at_start: earlier.first()?.terms else stretch.terms,
+      is_overtime_since_midnight: span.from >= overtime_from,
+      is_rest_day_unswapped: unswapped.is_rest_day(rest_day),
+    })
+
+    prove every line: Line {
+      parts.sum(piece => line.exact_minutes_in(piece.stretch, setting.rules))
+        == line.exact_minutes_in(stretch, setting.rules)
     }
+
+    prove every line: Line {
+      every minute: Int {
+        parts.count(piece => line.has_minute(minute, piece.stretch, setting.rules))
+          == Int(line.has_minute(minute, stretch, setting.rules))
+      }
+    }
+
+    found.append(parts)
   }
 
   found
@@ -116,6 +146,28 @@ pub fn Change.missed_minutes(self) -> Int {
 
 pub fn Change.missed_weight(self) -> Int {
   @stretch.span.minutes() * ((@due else 0) - (@paid else 0))
+}
+
+// The changes if the line paid for none of its hours.
+pub fn left_off(work: [Piece], line: Line, rules: PayRules) -> List<Change> {
+  claim every change in result {
+    change.paid is none and change.due == line.share(change.stretch.terms.premiums, rules)
+  }
+
+  claim every minute: Int {
+    result.count(change => change.stretch.span.has(minute))
+      == work.count(piece => line.has_minute(minute, piece.stretch, rules))
+  }
+
+  claim result.sum(change => change.missed_minutes())
+    == work.sum(piece => line.exact_minutes_in(piece.stretch, rules))
+
+  work.filter(piece => line.minutes_in(piece.stretch, rules) > 0).map(piece => Change {
+    line,
+    stretch: piece.stretch,
+    due: line.share(piece.stretch.terms.premiums, rules),
+    paid: none,
+  })
 }
 
 pub fn changes(work: [Piece], slips: [Slip], rules: PayRules) -> List<Change> {
