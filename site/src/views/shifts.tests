@@ -42,3 +42,9 @@ test "the bars and outlines show the overtime, the kind of day and the roster" {
   expect tab.attribute(css("li.day:nth-child(7) .rostered"), "style")
     == "left: 21.429%; width: 64.286%;"
 }
+
+test "on a phone, a day with two notes keeps its name on one line" {
+  tab = open_tab("/")
+  tab.resize(390, 800)
+  expect tab.bounding_box("Edit Wed 26 Aug").height == tab.bounding_box("Edit Tue 25 Aug").height
+}
