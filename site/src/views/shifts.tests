@@ -1,4 +1,8 @@
+import json
 import test_tabs { css, open_tab }
+import ../rules/example
+import ../rules/holidays { Holiday }
+import ../rules/payslip { Entry }
 
 with test_tabs
 
@@ -47,4 +51,31 @@ test "on a phone, a day with two notes keeps its name on one line" {
   tab = open_tab("/")
   tab.resize(390, 800)
   expect tab.bounding_box("Edit Wed 26 Aug").height == tab.bounding_box("Edit Tue 25 Aug").height
+}
+
+test "at any width, every day's name is on one line, and clear of its notes" {
+  set_time_limit(120s)
+
+  // Every shift is underpaid, and the 26th also has a holiday with a long name.
+  var crowded = example.sheet()
+  crowded.payslip[:basic] = Entry { amount: 0 }
+  name = "Foundation Day of the City and of the Province"
+  crowded.add_holiday(Holiday { day: crowded.period.first + 10, name, kind: :special })
+
+  tab = open_tab("/")
+  tab.store(:local, "night-shift-pay-claim", json.encode(crowded))
+  expect tab.count(css(".alarm")) == 11
+  one_line = tab.bounding_box("Edit Sun 16 Aug").height
+  for width in [320, 390, 736, 737] {
+    tab.resize(width, 800)
+    expect not tab.overflows_horizontally(css("html"))
+    for day in crowded.period.days() {
+      row = "li.day:nth-child({day - crowded.period.first + 1})"
+      button = tab.bounding_box(css("{row} button"))
+      expect button.height == one_line
+      if crowded.timesheet.shifts.has(day) {
+        expect not button.overlaps(tab.bounding_box(css("{row} .summary")))
+      }
+    }
+  }
 }
