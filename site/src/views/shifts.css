@@ -25,10 +25,10 @@ li.day:hover { background: #ffffff12 }
 .scale-row > :global(*) { grid-column: 2 }
 
 .name { display: grid; align-content: center; justify-items: start; padding-block: 0.15rem }
-.name button { display: flex; gap: 0.4rem; align-items: center; font-weight: 600 }
+.name button { display: flex; gap: 0.4rem; align-items: center; font-weight: 600; white-space: nowrap }
 .name button :global(svg) { width: 0.8rem; height: 0.8rem; opacity: 0.35 }
 li.day:hover :global(svg) { opacity: 1 }
-.name small { color: var(--muted-foreground); font-size: 0.72rem }
+.name small { color: var(--muted-foreground); font-size: 0.72rem; overflow-wrap: anywhere }
 
 .summary { display: flex; flex-wrap: wrap; gap: 0 0.5rem; align-content: center; justify-content: end }
 .summary > span { flex-basis: 100%; text-align: end; color: var(--muted-foreground) }
@@ -38,7 +38,7 @@ li.day:hover :global(svg) { opacity: 1 }
 
 @media (max-width: 46rem) {
   .chart { padding: 1rem 0.75rem }
-  .day { grid-template-columns: minmax(0, 1fr) auto }
+  .day { grid-template-columns: minmax(min-content, 1fr) auto }
   li.day { padding-block: 0.4rem }
   .day > :global(.track), .scale-row > :global(*) { grid-column: 1 / -1; order: 1 }
   .scale-row { position: sticky; top: 0; z-index: 2; background: var(--dusk) }
