@@ -68,3 +68,13 @@ test "the longest period is worked out in full" {
   tab.click("Claim")
   expect tab.count(css(".difference")) == 6
 }
+
+test "the longest period, with every line empty, is traced in full" {
+  var sheet = hardest_sheet()
+  for line in Line.all { sheet.payslip[line] = Entry { minutes: 0, amount: 0 } }
+  tab = open_tab("/")
+  tab.store(:local, "night-shift-pay-claim", json.encode(sheet))
+  expect tab.texts(css(".verdict dd")) == ["325h 30m", "325h 30m", "31"]
+  tab.click("Claim")
+  expect tab.count(css(".difference:has(.hours)")) == 6
+}
