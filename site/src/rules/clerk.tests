@@ -1,0 +1,198 @@
+// A payroll clerk who goes through a whole sheet minute by minute. The clerk reads the sheet's
+// fields and calls none of the rules' functions, so that one slip can't be in both.
+import ./clock { Hours }
+import ./drawn { holy_week_2020, late_august_2026, year_end_2026 }
+import ./holidays { DayType, HolidayKind }
+import ./lines { Line }
+import ./pay_rules { PayRules, Premiums }
+import ./report { Report }
+import ./sheet { Sheet }
+import ./stretches
+
+pub data Minute { at: Int, shift_day: Int, premiums: Premiums, lacks_approval: Bool }
+
+// The usual holidays that a drawn sheet can reach.
+const calendar: List<(Int, Text, HolidayKind)> = [
+  (holy_week_2020, "Araw ng Kagitingan", :regular),
+  (holy_week_2020, "Maundy Thursday", :regular),
+  (holy_week_2020 + 1, "Good Friday", :regular),
+  (holy_week_2020 + 2, "Black Saturday", :special),
+  (late_august_2026, "Ninoy Aquino Day", :special),
+  (year_end_2026 - 5, "Christmas Day", :regular),
+  (year_end_2026, "Rizal Day", :regular),
+  (year_end_2026 + 1, "Last Day of the Year", :special),
+  (year_end_2026 + 2, "New Year's Day", :regular),
+]
+
+fn type_of(date: Int, sheet: Sheet) -> DayType {
+  var kinds = sheet.added_holidays.filter(it => it.day == date).map(it => it.kind)
+  for (day, name, kind) in calendar {
+    is_dropped = sheet.dropped_holidays.any(it => it.day == day and it.name == name)
+    if day == date and not is_dropped { kinds.push(kind) }
+  }
+
+  match kinds.count(kind => kind == :regular) {
+    0 => if kinds.is_empty() { :ordinary } else { :special }
+    1 => :regular
+    else => :double
+  }
+}
+
+// The hours of each day near the period, or none for a rest day, with the approved swaps made.
+fn duties(sheet: Sheet) -> Map<Int, Hours?> {
+  var found = Map<Int, Hours?>()
+  for day in sheet.period.first - 3..=sheet.period.last + 3 {
+    weekday = (day - late_august_2026 + 4).floor_mod(7)
+    found[day] = match sheet.roster.changes.get(day) {
+      some(:rest) => none
+      some(:work(hours)) => hours
+      none => if sheet.roster.week.rest_days.any(it => Int(it) == weekday) {
+        none
+      } else {
+        sheet.roster.week.hours
+      }
+    }
+  }
+
+  for swap in sheet.roster.swaps {
+    if swap.approved_by is none { continue }
+    match swap.trade {
+      :hours(hours) => found[swap.day] = hours
+      :days(other) => (found[swap.day], found[other]) = (found[other], found[swap.day])
+    }
+  }
+
+  found
+}
+
+fn length_of(hours: Hours) -> Int { (hours.end - hours.start).floor_mod(1440) }
+
+pub fn minutes(sheet: Sheet) -> List<Minute> {
+  (rules, duty) = (sheet.rules, duties(sheet))
+  var found = List<Minute>()
+  for shift_day in sheet.period.first..=sheet.period.last {
+    shift = sheet.timesheet.shifts.get(shift_day) else continue
+    unpaid = shift.breaks.filter(it => it.to - it.from > rules.longest_paid_break)
+    var count = 0
+    for at in shift.span.from..shift.span.to {
+      if unpaid.any(it => it.from <= at < it.to) { continue }
+      count += 1
+
+      date = at / 1440
+      rest_day = if rules.rest_day_rule == :calendar_day { date } else { shift_day }
+      premiums = Premiums {
+        day_type: type_of(date, sheet),
+        is_rest_day: duty[rest_day] is none,
+        is_overtime: count > rules.overtime_after,
+        is_night: (at - rules.night.start) % 1440 < length_of(rules.night),
+      }
+
+      is_rostered = duty[shift_day] is some(hours)
+        and 0 <= at - shift_day * 1440 - hours.start < length_of(hours)
+      is_approved =
+        shift.approval is some(given) and (given.until is none or at < (given.until else 0))
+      lacks_approval = not is_approved and (premiums.is_overtime or not is_rostered)
+      found.push(Minute { at, shift_day, premiums, lacks_approval })
+    }
+  }
+
+  found
+}
+
+// What a minute puts on each line that it belongs on, in millionths of the basic rate.
+pub fn postings(premiums: Premiums, rules: PayRules) -> List<(Line, Int)> {
+  (line, percent) = match (premiums.day_type, premiums.is_rest_day) {
+    (:ordinary, false) => (Line.basic, 100)
+    (:ordinary, true) => (Line.rest_day, Int(rules.rest_day))
+    (:special, false) => (Line.special, Int(rules.special.workday))
+    (:special, true) => (Line.special, Int(rules.special.rest_day))
+    (:regular, false) => (Line.regular, Int(rules.regular.workday))
+    (:regular, true) => (Line.regular, Int(rules.regular.rest_day))
+    (:double, false) => (Line.regular, Int(rules.double.workday))
+    (:double, true) => (Line.regular, Int(rules.double.rest_day))
+  }
+
+  in_full = if line == :rest_day {
+    rules.lists_rest_days_in_full
+  } else {
+    rules.lists_holidays_in_full
+  }
+
+  var rate = percent * 10_000, found = List<(Line, Int)>()
+  if premiums.is_overtime {
+    rate += rate * (if line == :basic { rules.ordinary_overtime } else { rules.premium_overtime })
+      / 100
+    found.push((:overtime, rate))
+  } else if line == :basic or in_full {
+    found.push((line, rate))
+  } else {
+    found.append([(:basic, 1_000_000), (line, rate - 1_000_000)])
+  }
+
+  if premiums.is_night { found.push((:night, rate * rules.night_extra / 100)) }
+  found
+}
+
+// Each line's minutes and centavos, in the payslip's order.
+pub fn due(sheet: Sheet) -> List<(Int, Int)> {
+  posted = minutes(sheet).flat_map(minute => postings(minute.premiums, sheet.rules))
+  pay = sheet.basic_pay
+  (times, paid_minutes) = match pay.basis {
+    :monthly => (12, 60 * pay.hours_per_day * pay.days_per_year)
+    :daily => (1, 60 * pay.hours_per_day)
+    :hourly => (1, 60)
+  }
+
+  Line.all.map(line => {
+    own = posted.filter(it => it.0 == line)
+    tenths = i128(own.sum(it => it.1)) * pay.amount.units * times * 10 / (paid_minutes * 1_000_000)
+    (own.size, Int((tenths + 5) / 10))
+  })
+}
+
+fn minutes_of(work: [stretches.Stretch]) -> List<Minute> {
+  work.flat_map(stretch => List.filled_by(stretch.span.to - stretch.span.from, i => Minute {
+    at: stretch.span.from + i,
+    shift_day: stretch.shift_day,
+    premiums: stretch.terms.premiums,
+    lacks_approval: stretch.terms.lacks_approval,
+  }))
+}
+
+fn expect_agreement(sheet: Sheet) {
+  (report, worked) = (Report(sheet), minutes(sheet))
+  expect minutes_of(report.work) == worked
+  expect report.rows.map(row => (row.due.minutes, row.due.amount.units)) == due(sheet)
+
+  lacking = worked.filter(minute => minute.lacks_approval)
+  expect report.unapproved.map(it => Int(it.day)) == Set.of(lacking.map(it => it.shift_day)).keys()
+  expect report.unapproved.flat_map(it => minutes_of(it.stretches)) == lacking
+}
+
+pub const sheets_tried = 600
+
+test "the report agrees with the clerk on every minute, every line and every missing approval" {
+  set_time_limit(120s)
+  expect_agreement(drawn.sheet(each(0..sheets_tried)))
+}
+
+test "the report agrees with the clerk under extreme rules too" (seed: u32, rules: PayRules) {
+  set_time_limit(120s)
+  expect_agreement(Sheet { ..drawn.sheet(seed), rules })
+}
+
+test "the drawn sheets have every mix of premiums, and swaps that move the pay" {
+  set_time_limit(120s)
+  var mixes = Set<(Premiums, Bool)>(), moved = 0
+  for seed in 0..sheets_tried {
+    sheet = drawn.sheet(seed)
+    for minute in minutes(sheet) { mixes.add((minute.premiums, minute.lacks_approval)) }
+
+    var unswapped = copy sheet
+    unswapped.roster.swaps.clear()
+    if due(unswapped) != due(sheet) { moved += 1 }
+  }
+
+  expect mixes.size == 4 * 2 * 2 * 2 * 2
+  expect moved >= 10
+}
