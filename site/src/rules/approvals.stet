@@ -28,13 +28,20 @@ pub fn unapproved_work(work: [Stretch]) -> List<UnapprovedWork> {
   })
 }
 
+// When rest days go by the calendar, a shift at either end of the period can run into a swapped day
+// outside it.
+pub fn is_in_claim(swap: Swap, sheet: Sheet, work: [Stretch]) -> Bool {
+  sheet.period.has_swap(swap)
+    or work.any(it => swap.touches(sheet.rules.rest_day_date(it.shift_day, it.terms.date)))
+}
+
 // `effect` is how much the period's pay would rise if the swap were approved.
 pub data WaitingSwap { swap: Swap, effect: Pesos }
 
-pub fn waiting_swaps(sheet: Sheet) -> List<WaitingSwap> {
+pub fn waiting_swaps(sheet: Sheet, work: [Stretch]) -> List<WaitingSwap> {
   var found = List<WaitingSwap>()
   for i, swap in sheet.roster.swaps {
-    if swap.is_approved() or not sheet.period.has_swap(swap) { continue }
+    if swap.is_approved() or not is_in_claim(swap, sheet, work) { continue }
     var supposed = copy sheet
     supposed.roster.swaps[i].approved_by = "anyone"
     found.push(WaitingSwap { swap, effect: total_due(supposed) - total_due(sheet) })

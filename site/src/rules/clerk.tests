@@ -196,3 +196,17 @@ test "the drawn sheets have every mix of premiums, and swaps that move the pay" 
   expect mixes.size == 4 * 2 * 2 * 2 * 2
   expect moved >= 10
 }
+
+fn total_due(sheet: Sheet) -> Int { due(sheet).sum(line => line.1) }
+
+test "a waiting swap that would change the pay is always listed, with just that change" {
+  set_time_limit(120s)
+  sheet = drawn.sheet(each(0..sheets_tried))
+  listed = Report(sheet).waiting_swaps
+  for i, swap in sheet.roster.swaps {
+    var supposed = copy sheet
+    supposed.roster.swaps[i].approved_by = "Joy"
+    expect listed.filter(it => it.swap == swap).sum(it => it.effect.units)
+      == total_due(supposed) - total_due(sheet)
+  }
+}

@@ -9,9 +9,9 @@ import ./roster { Roster, Swap, Week, Weekday }
 import ./sheet { Period, Sheet }
 import ./shift { Approval, Shift }
 
-pub const holy_week_2020: Day = 18_361  // Thursday 9 April
+pub const holy_week_2020: Day = 18_361    // Thursday 9 April
 pub const late_august_2026: Day = 20_686  // Friday 21 August
-pub const year_end_2026: Day = 20_817  // Wednesday 30 December
+pub const year_end_2026: Day = 20_817     // Wednesday 30 December
 
 pub fn sheet(seed: Int) -> Sheet {
   var rng = random.new(seed)
@@ -34,7 +34,10 @@ pub fn sheet(seed: Int) -> Sheet {
       })
     }
 
-    if rng.chance(0.2) { drawn.dropped_holidays.extend(rng.sample(holidays.usual_on(day), 1)) }
+    if rng.chance(0.2) {
+      drawn.dropped_holidays.extend(rng.sample(holidays.usual_on(day), 1))
+    }
+
     if rng.chance(0.2) {
       drawn.roster.changes[day] = if rng.chance(0.5) { :rest } else { :work(hours(edit rng)) }
     }

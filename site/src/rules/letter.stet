@@ -31,7 +31,7 @@ pub fn Letter.of(sheet: Sheet, report: Report) -> Letter {
       title: "Approvals still missing",
       items: if missing.is_empty() { ["None."] } else { missing },
     },
-    Section { title: "Approvals on record", items: on_record(sheet) },
+    Section { title: "Approvals on record", items: on_record(sheet, report) },
     Section { title: "Lines left out of the total", items: unchecked(report) },
     Section { title: "How this was worked out", items: method(sheet) },
   ]
@@ -75,7 +75,7 @@ fn waiting(entry: WaitingSwap) -> Text {
   "The swap of {words.swap(entry.swap)}. It hasn't been applied, and approving it {effect}."
 }
 
-fn on_record(sheet: Sheet) -> List<Text> {
+fn on_record(sheet: Sheet, report: Report) -> List<Text> {
   for_shifts = sheet.period.days().filter_map(day => {
     approval = try (try sheet.timesheet.shifts.get(day)).approval
     limit = approval.until.map(minute => ", up to {words.clock_time(minute)}") else ""
@@ -83,7 +83,7 @@ fn on_record(sheet: Sheet) -> List<Text> {
   })
 
   for_swaps = sheet.roster.swaps
-    .filter(swap => sheet.period.has_swap(swap))
+    .filter(swap => approvals.is_in_claim(swap, sheet, report.work))
     .filter_map(swap => "The swap of {words.swap(swap)}: {try swap.approved_by}")
   for_shifts + for_swaps
 }

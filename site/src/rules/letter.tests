@@ -5,6 +5,7 @@ import ./holidays { Holiday }
 import ./lines { Line }
 import ./money { BasicPay }
 import ./payslip { Entry }
+import ./roster
 import ./sheet { Period }
 import ./shift { Approval }
 
@@ -85,6 +86,22 @@ test "the missing approvals are told apart" {
       "The swap of Fri 21 Aug for Sat 22 Aug, with Paolo. It hasn't been applied, and approving it would lower what's due by ₱420.02.",
       "The swap of Mon 31 Aug for Sat 5 Sep, with Bea. It hasn't been applied, and approving it wouldn't change what's due.",
     ]
+}
+
+test "by the calendar, a swap just after the period is listed if the last shift runs into it" {
+  // Thursday's shift is the last, and has 6 hours on Friday, which the swap makes a rest day.
+  var sheet = example.sheet()
+  sheet.period.last = helpers.august(27)
+  sheet.roster.swaps = [roster.Swap { day: helpers.august(28), trade: :days(helpers.august(29)) }]
+  expect not Letter.of(sheet, Report(sheet)).text().contains("The swap")
+
+  sheet.rules.rest_day_rule = :calendar_day
+  expect section(Letter.of(sheet, Report(sheet)), "Approvals still missing").last()
+    == "The swap of Fri 28 Aug for Sat 29 Aug. It hasn't been applied, and approving it would raise what's due by ₱313.80."
+
+  sheet.roster.swaps[0].approved_by = "Joy"
+  expect section(Letter.of(sheet, Report(sheet)), "Approvals on record").last()
+    == "The swap of Fri 28 Aug for Sat 29 Aug: Joy"
 }
 
 const nothing = Entry { minutes: 0, amount: 0 }

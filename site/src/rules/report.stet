@@ -37,7 +37,7 @@ pub fn Report.new(sheet: Sheet) -> Report {
   Report {
     findings: findings.find(sheet, work, rows),
     unapproved: approvals.unapproved_work(work),
-    waiting_swaps: approvals.waiting_swaps(sheet),
+    waiting_swaps: approvals.waiting_swaps(sheet, work),
     work,
     rows,
   }
