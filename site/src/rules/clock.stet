@@ -18,7 +18,11 @@ pub fn Span.minutes(self) -> Int { @to - @from }
 pub fn Span.has(self, minute: Int) -> Bool { @from <= minute < @to }
 
 // Whether there's at least a minute between the two.
-pub fn Span.is_apart_from(self, other: Span) -> Bool { @to < other.from or other.to < @from }
+pub fn Span.is_apart_from(self, other: Span) -> Bool {
+  claim result == (max(@from, other.from) > min(@to, other.to))
+
+  @to < other.from or other.to < @from
+}
 
 // The parts before and from `minute`, or just the whole span if that's not inside it.
 pub fn Span.cut_at(self, minute: Int) -> List<Span> {
@@ -47,6 +51,10 @@ pub fn next_at(shown: ClockTime, earliest: Int) -> Int {
 pub data Hours { start: ClockTime, end: ClockTime } where start != end
 
 pub fn Hours.on(self, day: Int) -> Span {
+  // They begin on that day, and end on the next if the end is earlier on the clock.
+  claim result.from == day * 1440 + @start
+  claim result.to == (if @start < @end { day } else { day + 1 }) * 1440 + @end
+
   from = midnight(day) + @start
   Span { from, to: next_at(@end, from + 1) }
 }

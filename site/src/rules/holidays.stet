@@ -20,11 +20,25 @@ pub table DayType | label: Str {
 // A regular holiday outranks a special day that falls on the same date.
 pub fn day_type(holidays: [Holiday], day: Int) -> DayType {
   claim (result == :ordinary) == holidays.all(holiday => holiday.day != day)
+  claim result == type_with(count_on(holidays, day, :regular), count_on(holidays, day, :special))
 
   regular_count = holidays.count(holiday => holiday.day == day and holiday.kind == :regular)
   if regular_count >= 2 { return :double }
   if regular_count == 1 { return :regular }
   if holidays.any(holiday => holiday.day == day) { :special } else { :ordinary }
+}
+
+pub spec fn count_on(holidays: [Holiday], day: Int, kind: HolidayKind) -> Int {
+  holidays.count(holiday => holiday.day == day and holiday.kind == kind)
+}
+
+// The type of a day that has so many regular holidays and special days.
+pub spec fn type_with(regular: Int, special: Int) -> DayType {
+  match regular {
+    0 => if special == 0 { :ordinary } else { :special }
+    1 => :regular
+    else => :double
+  }
 }
 
 pub fn names_on(holidays: [Holiday], day: Int) -> List<Text> {

@@ -13,7 +13,12 @@ pub table Weekday | label: Str {
 }
 
 // The first day of 1970 was a Thursday.
-pub fn weekday_of(day: Int) -> Weekday { Weekday.all[(day + 3).floor_mod(7)] }
+pub fn weekday_of(day: Int) -> Weekday {
+  // Day 20,682 is Monday 17 August 2026.
+  claim Int(result) == (day - 20_682).floor_mod(7)
+
+  Weekday.all[(day + 3).floor_mod(7)]
+}
 
 pub type Duty = rest | work(Hours)
 
@@ -29,7 +34,20 @@ pub fn Swap.days(self) -> List<Int> {
 }
 
 pub fn Swap.touches(self, day: Int) -> Bool {
+  claim result == @days().has(day)
+
   @day == day or (@trade is :days(other) and other == day)
+}
+
+// No day is in two different swaps.
+pub spec fn are_separate(swaps: [Swap]) -> Bool {
+  every first in swaps {
+    every second in swaps {
+      first == second
+        or (not second.touches(first.day)
+          and (if first.trade is :days(other) { not second.touches(other) }))
+    }
+  }
 }
 
 pub data Week {
@@ -45,19 +63,45 @@ pub fn Week.duty(self, day: Int) -> Duty {
 }
 
 // The duty as it was published, before any swap.
-pub fn Roster.published(self, day: Int) -> Duty { @changes.get(day) else @week.duty(day) }
+pub fn Roster.published(self, day: Int) -> Duty {
+  claim if @changes.get(day) is some(changed) {
+    result == changed
+  } else {
+    result == (if @week.rest_days.has(weekday_of(day)) { :rest } else { :work(@week.hours) })
+  }
+
+  @changes.get(day) else @week.duty(day)
+}
 
 // A day that's put back to its usual duty follows the usual week again.
 pub fn Roster.publish(edit self, day: Int, duty: Duty) {
   claim @published(day) == duty
+  claim every other: Int {
+    other == day or @changes.get(other) == (old @changes).get(other)
+  }
+
+  claim @week == old @week and @swaps == old @swaps
 
   if duty == @week.duty(day) { @changes.swap_remove(day) } else { @changes[day] = duty }
 }
 
 pub fn Roster.duty(self, day: Int) -> Duty {
   // A swap that nobody has approved moves nothing.
-  claim if @swaps.all(swap => not (swap.is_approved() and swap.touches(day))) {
+  claim if @swaps.all(swap => swap.approved_by is none or not swap.touches(day)) {
     result == @published(day)
+  }
+
+  // One that's approved exchanges its two days' duties, or gives its day the new hours.
+  claim if are_separate(@swaps) {
+    every swap in @swaps {
+      if swap.approved_by is not none {
+        match swap.trade {
+          :days(other) => (if day == swap.day { result == @published(other) })
+            and (if day == other { result == @published(swap.day) })
+          :hours(hours) => if day == swap.day { result == :work(hours) }
+        }
+      }
+    }
   }
 
   swap =
@@ -71,6 +115,11 @@ pub fn Roster.duty(self, day: Int) -> Duty {
 pub fn Roster.is_rest_day(self, day: Int) -> Bool { @duty(day) == :rest }
 
 pub fn Roster.span(self, day: Int) -> Span? {
+  claim match @duty(day) {
+    :work(hours) => result == hours.on(day)
+    :rest => result is none
+  }
+
   if @duty(day) is :work(hours) { hours.on(day) } else { none }
 }
 

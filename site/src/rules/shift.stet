@@ -14,11 +14,20 @@ pub data Shift { day: Day, span: Span, breaks: List<Span> = [], approval: Approv
 
 // A break of up to `longest_paid_break` minutes counts as work.
 pub fn Shift.is_worked(self, minute: Int, longest_paid_break: Int) -> Bool {
+  claim result
+    == (@span.from <= minute < @span.to and every pause in @breaks {
+      if pause.from <= minute < pause.to { pause.to - pause.from <= longest_paid_break }
+    })
+
   @span.has(minute)
     and not @breaks.any(pause => pause.has(minute) and pause.minutes() > longest_paid_break)
 }
 
 pub fn Shift.is_approved_at(self, minute: Int) -> Bool {
+  claim if @span.has(minute) {
+    result == (@approval is some(given) and (if given.until is some(end) { minute < end }))
+  }
+
   approval = @approval else return false
   minute < (approval.until else @span.to)
 }
@@ -52,7 +61,13 @@ pub fn Timesheet.put(edit self, shift: Shift) {
   @shifts[shift.day] = shift
 }
 
-pub fn Timesheet.remove(edit self, day: Int) { @shifts.swap_remove(day) }
+pub fn Timesheet.remove(edit self, day: Int) {
+  claim every other: Int {
+    @shifts.get(other) == (if other == day { none } else { (old @shifts).get(other) })
+  }
+
+  @shifts.swap_remove(day)
+}
 
 // A timesheet is saved as its shifts. They're put back one by one, so overlapping ones don't load.
 pub Timesheet is StandIn {

@@ -1,7 +1,7 @@
 // A swap, as it's being typed.
 import time
 import ./clock { Day }
-import ./roster { Roster, Swap, Trade }
+import ./roster { Roster, Swap, Trade, are_separate }
 import ./typed { Problem, TypedHours }
 import ./words
 
@@ -37,6 +37,10 @@ pub fn SwapDraft.of(swap: Swap) -> SwapDraft {
 
 pub fn SwapDraft.apply(self, edit roster: Roster) {
   claim if fails { identical(roster, old roster) }
+  claim if are_separate((old roster).swaps) { are_separate(roster.swaps) }
+
+  // No other swap is lost.
+  claim every swap in (old roster).swaps { swap == @original or roster.swaps.has(swap) }
 
   day = typed.day(@date, "the day that you swapped")
   approver = @approved_by.trim()
