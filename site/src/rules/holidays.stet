@@ -48,6 +48,8 @@ pub fn names_on(holidays: [Holiday], day: Int) -> List<Text> {
 // The national holidays that come round by a fixed rule. The Eids, Chinese New Year, a city's own
 // days and any holiday that's moved are proclaimed year by year, so those have to be entered.
 pub fn usual_on(day: Day) -> List<Holiday> {
+  claim every holiday in result { holiday.day == day }
+
   date = clock.date_of(day)
   is_last_monday_of_august = date.month == 8 and date.day >= 25 and date.weekday() == 1
   found = [

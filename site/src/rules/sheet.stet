@@ -2,7 +2,7 @@
 import json { Json }
 import unicode
 import ./clock { Day }
-import ./holidays { Holiday }
+import ./holidays { Holiday, HolidayKind, count_on }
 import ./lines { Line }
 import ./money { BasicPay }
 import ./pay_rules { PayRules }
@@ -42,14 +42,42 @@ pub Sheet is Json
 
 // The holidays that the period's shifts could reach: the usual ones, as she has corrected them.
 pub fn Sheet.holidays(self) -> List<Holiday> {
+  claim every date: Int {
+    every kind: HolidayKind {
+      count_on(result, date, kind) == (if @period.reaches(date) { @listed(date, kind) } else { 0 })
+    }
+  }
+
   var found = @added_holidays.filter(holiday => @period.reaches(holiday.day))
   for number in @period.first - 1..=@period.last + 2 {
+    invariant every date: Int {
+      every kind: HolidayKind {
+        count_on(found, date, kind)
+          == (if @period.reaches(date) { count_on(@added_holidays, date, kind) } else { 0 })
+            + (if @period.first - 1 <= date < number { @usual_kept(date, kind) } else { 0 })
+      }
+    }
+
     day = Day.of(number) else continue
     found.extend(holidays.usual_on(day).filter(holiday => not @dropped_holidays.has(holiday)))
   }
 
   found.sort_by(holiday => holiday.day)
   found
+}
+
+// How many holidays of this kind a date has: those she added, and the usual ones that she kept.
+spec fn Sheet.listed(self, date: Int, kind: HolidayKind) -> Int {
+  count_on(@added_holidays, date, kind) + @usual_kept(date, kind)
+}
+
+spec fn Sheet.usual_kept(self, date: Int, kind: HolidayKind) -> Int {
+  day = Day.of(date) else return 0
+  holidays.usual_on(day).count(usual => usual.kind == kind and not @dropped_holidays.has(usual))
+}
+
+pub spec fn Sheet.type_of(self, date: Int) -> holidays.DayType {
+  holidays.type_with(@listed(date, :regular), @listed(date, :special))
 }
 
 pub fn Sheet.add_holiday(edit self, holiday: Holiday) {
@@ -75,6 +103,11 @@ pub fn Sheet.remove_holiday(edit self, holiday: Holiday) {
 }
 
 pub fn Sheet.setting(self) -> Setting {
+  claim result.rules == @rules and identical(result.roster, @roster)
+  claim every date in @period.first - 1..=@period.last + 2 {
+    holidays.day_type(result.holidays, date) == @type_of(date)
+  }
+
   Setting { rules: @rules, roster: @roster, holidays: @holidays() }
 }
 
@@ -86,6 +119,15 @@ pub fn Sheet.stretches(self) -> List<Stretch> {
       == (if is_worked_before(@period.last + 1, minute, self) { 1 } else { 0 })
   }
 
+  claim every stretch in result { @has_stretch(stretch) }
+
+  // Each shift has one overtime count, from its own clock-in.
+  claim every day, shift in @timesheet.shifts {
+    if @period.has(day) {
+      overtime_in(result, day) == stretches.overtime_of(shift, @rules)
+    }
+  }
+
   setting = @setting()
   var found = List<Stretch>()
   for day in @period.first..=@period.last {
@@ -94,10 +136,32 @@ pub fn Sheet.stretches(self) -> List<Stretch> {
         == (if is_worked_before(day, minute, self) { 1 } else { 0 })
     }
 
+    invariant every stretch in found { @has_stretch(stretch) }
+    invariant every other, shift in @timesheet.shifts {
+      overtime_in(found, other)
+        == (if @period.first <= other < day { stretches.overtime_of(shift, @rules) } else { 0 })
+    }
+
     if @timesheet.shifts.get(day) is some(shift) { found.append(stretches.split(shift, setting)) }
   }
 
   found
+}
+
+// It's from one of the period's shifts, and has just the premiums that each of its minutes earns.
+pub spec fn Sheet.has_stretch(self, stretch: Stretch) -> Bool {
+  @period.first <= stretch.shift_day <= @period.last
+    and @timesheet.shifts.get(stretch.shift_day) is some(shift)
+    and stretches.is_stretch_of(shift, stretch, @rules, @roster)
+    and stretch.terms.premiums.day_type == @type_of(stretch.terms.date)
+}
+
+pub spec fn overtime_in(work: [Stretch], day: Int) -> Int {
+  work.sum(stretch => if stretch.shift_day == day {
+    stretches.overtime_minutes(stretch)
+  } else {
+    0
+  })
 }
 
 spec fn is_worked_before(end: Int, minute: Int, sheet: Sheet) -> Bool {

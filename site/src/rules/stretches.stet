@@ -28,8 +28,7 @@ pub fn split(shift: Shift, setting: Setting) -> List<Stretch> {
   claim every stretch in result { is_labeled_right(stretch, shift, setting) }
 
   // Wherever midnight falls, all that's worked beyond the normal day is overtime.
-  claim result.sum(overtime_minutes)
-    == max(0, worked_before(shift.span.to, shift, paid_break) - setting.rules.overtime_after)
+  claim result.sum(overtime_minutes) == overtime_of(shift, setting.rules)
 
   var stretches = List<Stretch>(), worked = 0
   for minute in shift.span.from..shift.span.to {
@@ -85,27 +84,43 @@ spec fn worked_before(minute: Int, shift: Shift, paid_break: Int) -> Int {
   range_list(shift.span.from, minute).count(earlier => shift.is_worked(earlier, paid_break))
 }
 
-spec fn overtime_minutes(stretch: Stretch) -> Int {
+// All that's worked beyond the normal day.
+pub spec fn overtime_of(shift: Shift, rules: PayRules) -> Int {
+  max(0, worked_before(shift.span.to, shift, rules.longest_paid_break) - rules.overtime_after)
+}
+
+pub spec fn overtime_minutes(stretch: Stretch) -> Int {
   if stretch.terms.premiums.is_overtime { stretch.span.to - stretch.span.from } else { 0 }
 }
 
 spec fn is_labeled_right(stretch: Stretch, shift: Shift, setting: Setting) -> Bool {
+  stretch.terms.premiums.day_type == day_type(setting.holidays, stretch.terms.date)
+    and is_stretch_of(shift, stretch, setting.rules, setting.roster)
+}
+
+// Each of its minutes was worked in this shift, and has its terms. The date's type is left aside.
+pub spec fn is_stretch_of(shift: Shift, stretch: Stretch, rules: PayRules, roster: Roster) -> Bool {
   stretch.shift_day == shift.day and every minute in stretch.span.from..stretch.span.to {
-    are_terms_of(minute, stretch.terms, shift, setting)
+    shift.is_worked(minute, rules.longest_paid_break)
+      and are_terms_of(minute, stretch.terms, shift, rules, roster)
   }
 }
 
-spec fn are_terms_of(minute: Int, terms: Terms, shift: Shift, setting: Setting) -> Bool {
-  rules = setting.rules
+spec fn are_terms_of(
+  minute: Int,
+  terms: Terms,
+  shift: Shift,
+  rules: PayRules,
+  roster: Roster,
+) -> Bool {
   premiums = terms.premiums
   rest_day = if rules.rest_day_rule == :whole_shift { shift.day } else { terms.date }
   terms.date * 1440 <= minute < (terms.date + 1) * 1440
-    and premiums.day_type == day_type(setting.holidays, terms.date)
-    and premiums.is_rest_day == (setting.roster.duty(rest_day) == :rest)
+    and premiums.is_rest_day == (roster.duty(rest_day) == :rest)
     and premiums.is_night == rules.is_night(minute)
     and premiums.is_overtime
       == (worked_before(minute, shift, rules.longest_paid_break) >= rules.overtime_after)
-    and terms.is_rostered == (setting.roster.span(shift.day) is some(span) and span.has(minute))
+    and terms.is_rostered == (roster.span(shift.day) is some(span) and span.has(minute))
     and terms.lacks_approval
       == ((premiums.is_overtime or not terms.is_rostered) and not shift.is_approved_at(minute))
 }
