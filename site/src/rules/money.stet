@@ -26,12 +26,30 @@ pub data BasicPay {
 pub data HourlyRate { centavos: Int, hours: Int } where centavos >= 0 and 1 <= hours <= 9600
 
 pub fn BasicPay.hourly(self) -> HourlyRate {
+  claim (result.centavos, result.hours) == @stated_rate()
+
   centavos = @amount.units
   match @basis {
     :monthly => HourlyRate { centavos: centavos * 12, hours: @days_per_year * @hours_per_day }
     :daily => HourlyRate { centavos, hours: @hours_per_day }
     :hourly => HourlyRate { centavos, hours: 1 }
   }
+}
+
+// So many centavos for so many hours: a year's, a day's or one.
+spec fn BasicPay.stated_rate(self) -> (Int, Int) {
+  (
+    (if @basis == :monthly { 12 } else { 1 }) * @amount.units,
+    (if @basis == :monthly { @days_per_year } else { 1 })
+      * (if @basis == :hourly { 1 } else { @hours_per_day }),
+  )
+}
+
+// Whether `centavos` is the nearest to what this weight earns, with half a centavo going up.
+pub spec fn BasicPay.rounds_to(self, weight: Int, centavos: Int) -> Bool {
+  (pay, hours) = @stated_rate()
+  centavo = hours * 60_000_000
+  -centavo < 2 * (centavos * centavo - pay * weight) <= centavo
 }
 
 // The weight of one hour at the basic rate.

@@ -96,8 +96,32 @@ pub const basic_factor = 1_000_000
 pub fn PayRules.factor(self, premiums: Premiums) -> Int {
   // No mix of premiums pays less than the basic rate.
   claim result >= basic_factor
+  claim result == @stated_factor(premiums)
 
   @day_percent(premiums) * @overtime_percent(premiums) * @night_percent(premiums)
+}
+
+// The day's percent, raised by the overtime's, and then by the night's.
+pub spec fn PayRules.stated_factor(self, premiums: Premiums) -> Int {
+  (day, overtime) = match (premiums.day_type, premiums.is_rest_day) {
+    (:ordinary, false) => (100, Int(@ordinary_overtime))
+    (:ordinary, true) => (Int(@rest_day), Int(@premium_overtime))
+    (:special, false) => (Int(@special.workday), Int(@premium_overtime))
+    (:special, true) => (Int(@special.rest_day), Int(@premium_overtime))
+    (:regular, false) => (Int(@regular.workday), Int(@premium_overtime))
+    (:regular, true) => (Int(@regular.rest_day), Int(@premium_overtime))
+    (:double, false) => (Int(@double.workday), Int(@premium_overtime))
+    (:double, true) => (Int(@double.rest_day), Int(@premium_overtime))
+  }
+
+  day * (if premiums.is_overtime { 100 + overtime } else { 100 })
+    * (if premiums.is_night { 100 + @night_extra } else { 100 })
+}
+
+// Whatever the rules, a minute never pays less for being overtime or at night.
+pub proof fn extras_never_lower_pay(premiums: Premiums, rules: PayRules) {
+  claim rules.factor(Premiums { ..premiums, is_overtime: true }) >= rules.factor(premiums)
+  claim rules.factor(Premiums { ..premiums, is_night: true }) >= rules.factor(premiums)
 }
 
 test "premiums multiply, as in the Department of Labor's handbook" {

@@ -192,6 +192,18 @@ pub fn Sheet.entry(self, line: Line) -> Entry { @payslip.get(line) else Entry {}
 
 // Compares each of the payslip's lines with what's due for `work`.
 pub fn Sheet.compare(self, work: [Stretch]) -> List<Comparison> {
+  claim @is_compared_in(result, work)
+
   rate = @basic_pay.hourly()
   Line.all.map(line => Comparison { line, due: line.total(work, @rules, rate), paid: @entry(line) })
+}
+
+// Each line has one row, with what she entered for it and what this work puts on it, rounded once.
+pub spec fn Sheet.is_compared_in(self, rows: [Comparison], work: [Stretch]) -> Bool {
+  rows.map(row => row.line) == Line.all and every row in rows {
+    row.paid == (@payslip.get(row.line) else Entry {})
+      and row.due.minutes == work.sum(stretch => row.line.exact_minutes_in(stretch, @rules))
+      and row.due.weight == work.sum(stretch => row.line.exact_weight_in(stretch, @rules))
+      and @basic_pay.rounds_to(row.due.weight, row.due.amount.units)
+  }
 }
