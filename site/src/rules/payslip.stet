@@ -22,6 +22,10 @@ pub fn Comparison.missing_minutes(self) -> Int? { @due.minutes - try @paid.minut
 pub fn Comparison.shortfall(self) -> Pesos? { @due.amount - try @paid.amount }
 
 pub fn Comparison.differs(self) -> Bool {
+  claim result
+    == ((@paid.minutes is some(minutes) and minutes != @due.minutes)
+      or (@paid.amount is some(amount) and amount.units != @due.amount.units))
+
   (@missing_minutes() else 0) != 0 or (@shortfall() else 0) != 0
 }
 

@@ -18,6 +18,13 @@ pub fn Report.new(sheet: Sheet) -> Report {
   // The money comes from the shifts and the payslip alone, whichever hours are named.
   claim result.work == sheet.stretches() and result.rows == sheet.compare(result.work)
 
+  // What the page shows has the right stretches and amounts, every difference, and every approval
+  // that's missing.
+  claim sheet.is_split_into(result.work) and sheet.is_compared_in(result.rows, result.work)
+  claim result.findings.map(finding => finding.row) == result.rows.filter(row => row.differs())
+  claim approvals.lists_each_shift_once(result.unapproved, result.work)
+  claim approvals.lists_waiting_swaps(result.waiting_swaps, sheet, result.work)
+
   // A line that paid nothing names every minute that belongs on it, once, and no other.
   claim every finding in result.findings {
     if findings.paid_nothing(finding.row) {

@@ -76,7 +76,7 @@ spec fn Sheet.usual_kept(self, date: Int, kind: HolidayKind) -> Int {
   holidays.usual_on(day).count(usual => usual.kind == kind and not @dropped_holidays.has(usual))
 }
 
-pub spec fn Sheet.type_of(self, date: Int) -> holidays.DayType {
+spec fn Sheet.type_of(self, date: Int) -> holidays.DayType {
   holidays.type_with(@listed(date, :regular), @listed(date, :special))
 }
 
@@ -113,20 +113,7 @@ pub fn Sheet.setting(self) -> Setting {
 
 // A shift is paid whole, in the period that has its day.
 pub fn Sheet.stretches(self) -> List<Stretch> {
-  // Every minute that was worked in the period's shifts is in exactly one stretch.
-  claim every minute: Int {
-    result.count(stretch => stretch.span.has(minute))
-      == (if is_worked_before(@period.last + 1, minute, self) { 1 } else { 0 })
-  }
-
-  claim every stretch in result { @has_stretch(stretch) }
-
-  // Each shift has one overtime count, from its own clock-in.
-  claim every day, shift in @timesheet.shifts {
-    if @period.has(day) {
-      overtime_in(result, day) == stretches.overtime_of(shift, @rules)
-    }
-  }
+  claim @is_split_into(result)
 
   setting = @setting()
   var found = List<Stretch>()
@@ -148,15 +135,32 @@ pub fn Sheet.stretches(self) -> List<Stretch> {
   found
 }
 
+pub spec fn Sheet.is_split_into(self, work: [Stretch]) -> Bool {
+  // Every minute that was worked in the period's shifts is in exactly one stretch.
+  has_each_minute_once = every minute: Int {
+    work.count(stretch => stretch.span.has(minute))
+      == (if is_worked_before(@period.last + 1, minute, self) { 1 } else { 0 })
+  }
+
+  // Each shift has one overtime count, from its own clock-in.
+  has_all_overtime = every day, shift in @timesheet.shifts {
+    if @period.has(day) {
+      overtime_in(work, day) == stretches.overtime_of(shift, @rules)
+    }
+  }
+
+  has_each_minute_once and has_all_overtime and every stretch in work { @has_stretch(stretch) }
+}
+
 // It's from one of the period's shifts, and has just the premiums that each of its minutes earns.
-pub spec fn Sheet.has_stretch(self, stretch: Stretch) -> Bool {
+spec fn Sheet.has_stretch(self, stretch: Stretch) -> Bool {
   @period.first <= stretch.shift_day <= @period.last
     and @timesheet.shifts.get(stretch.shift_day) is some(shift)
     and stretches.is_stretch_of(shift, stretch, @rules, @roster)
     and stretch.terms.premiums.day_type == @type_of(stretch.terms.date)
 }
 
-pub spec fn overtime_in(work: [Stretch], day: Int) -> Int {
+spec fn overtime_in(work: [Stretch], day: Int) -> Int {
   work.sum(stretch => if stretch.shift_day == day {
     stretches.overtime_minutes(stretch)
   } else {
