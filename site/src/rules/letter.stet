@@ -1,6 +1,7 @@
 // The claim, in words. The page draws it, and `text` writes the same thing for an email.
 import ./approvals { UnapprovedWork, WaitingSwap }
 import ./difference { Difference }
+import ./money { Pesos }
 import ./report { Report }
 import ./sheet { Sheet }
 import ./stretches { minutes_in }
@@ -18,6 +19,17 @@ pub data Letter {
 }
 
 pub fn Letter.of(sheet: Sheet, report: Report) -> Letter {
+  claim asks_for(report.balance(), result.request)
+
+  // Every difference and every missing approval has an entry.
+  claim result.differences.map(it => it.line) == report.findings.map(it => it.row.line.label)
+  claim if report.missing_approvals() > 0 {
+    any section in result.sections {
+      section.title == "Approvals still missing"
+        and section.items.size == report.unapproved.size + report.waiting_swaps.size
+    }
+  }
+
   facts: List<(Text, Text)> = [
     ("From", sheet.employee),
     ("To", if sheet.employer.is_empty() { "Payroll" } else { "Payroll, {sheet.employer}" }),
@@ -44,7 +56,25 @@ pub fn Letter.of(sheet: Sheet, report: Report) -> Letter {
   }
 }
 
+// It ends by asking for just the balance, or for nothing if that isn't above zero.
+spec fn asks_for(balance: Pesos, text: Str) -> Bool {
+  if balance <= 0 { return asks_for_nothing(text) }
+  asked = "pay the remaining {words.pesos(balance)}"
+  text.ends_with("{asked}.")
+    or text.ends_with("{asked}, which allows for the lines that were overpaid.")
+}
+
+spec fn asks_for_nothing(text: Str) -> Bool {
+  text.ends_with(" No money is claimed.") or text.ends_with(" so no money is claimed.")
+}
+
 fn request(report: Report) -> Text {
+  claim asks_for(report.balance(), result)
+
+  // She never asks for money when no line that she entered is short.
+  claim asks_for_nothing(result)
+    or any row in report.rows { row.paid.amount is some(paid) and paid < row.due.amount }
+
   if not report.has_amounts() {
     return "No amounts from the payslip have been entered, so no money is claimed."
   }
@@ -111,6 +141,8 @@ fn method(sheet: Sheet) -> List<Text> {
 }
 
 pub fn Letter.text(self) -> Text {
+  claim result.contains(@request)
+
   var lines: List<Text> = [title.upper_ascii(), ""]
   for (label, fact) in @facts { lines.push("{label}: {fact}") }
   lines.append(["", @request])

@@ -32,12 +32,20 @@ pub fn Comparison.differs(self) -> Bool {
 // What she's owed in all. A line that was overpaid counts against her.
 pub fn balance(comparisons: [Comparison]) -> Pesos {
   // Paying this brings what she got, on the lines that she entered, to exactly what was due.
-  claim result.units + comparisons.sum(row => row.paid.amount?.units else 0)
-    == comparisons.sum(row => if row.paid.amount is none { 0 } else { row.due.amount.units })
+  claim result.units + centavos_paid(comparisons) == centavos_checked(comparisons)
 
   var total: Pesos = 0
   for row in comparisons { total += row.shortfall() else 0 }
   total
+}
+
+pub spec fn centavos_paid(rows: [Comparison]) -> Int {
+  rows.sum(row => row.paid.amount?.units else 0)
+}
+
+// What's due on the lines whose amounts were entered.
+pub spec fn centavos_checked(rows: [Comparison]) -> Int {
+  rows.sum(row => if row.paid.amount is none { 0 } else { row.due.amount.units })
 }
 
 // Reads hours as a payslip prints them, such as "7.5" or "7:30", to the nearest minute.

@@ -50,9 +50,17 @@ pub fn Report.new(sheet: Sheet) -> Report {
   }
 }
 
-pub fn Report.balance(self) -> Pesos { payslip.balance(@rows) }
+pub fn Report.balance(self) -> Pesos {
+  claim result.units == payslip.centavos_checked(@rows) - payslip.centavos_paid(@rows)
 
-pub fn Report.paid(self) -> Pesos { @rows.sum(row => Pesos.units(row.paid.amount?.units else 0)) }
+  payslip.balance(@rows)
+}
+
+pub fn Report.paid(self) -> Pesos {
+  claim result.units == payslip.centavos_paid(@rows)
+
+  @rows.sum(row => Pesos.units(row.paid.amount?.units else 0))
+}
 
 pub fn Report.has_amounts(self) -> Bool { @rows.any(row => row.paid.amount is not none) }
 

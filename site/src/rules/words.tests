@@ -1,4 +1,5 @@
 import ./helpers { august }
+import ./payslip
 
 expect [0, 5, 60, 495].map(duration) == ["0h", "5m", "1h", "8h 15m"]
 expect pesos(-1_234.05) == "−₱1,234.05" and pesos(0.5) == "₱0.50"
@@ -12,4 +13,9 @@ test "spans are joined within a day, and never across midnight" {
   spans = [(20, "22:00-00:00"), (21, "00:00-02:00"), (21, "03:00-06:00"), (21, "06:00-07:00")]
   expect dated_spans(spans.map(((number, text)) => helpers.hours(text).on(august(number))))
     == "Thu 20 Aug 22:00–00:00; Fri 21 Aug 00:00–02:00, 03:00–07:00"
+}
+
+test "an amount that's written out has just its own digits" (amount: money.Amount) {
+  expect pesos(amount).replace(",", "") == "₱{amount}"
+  expect payslip.read_amount(pesos(amount)) == amount
 }
