@@ -6,6 +6,7 @@ import ./sheet { Sheet }
 import ./slips { Change, Slip }
 import ./stretches { Stretch }
 import ./theories { Evidence }
+import ./lines { Line }
 
 // One way to account for a line. `leftover` is the part of the shortfall that its changes don't.
 pub data Trace { causes: List<Slip>, changes: List<Change>, leftover: Pesos }
@@ -21,6 +22,12 @@ pub fn find(sheet: Sheet, work: [Stretch], rows: [Comparison]) -> List<Finding> 
   claim result.map(finding => finding.row) == rows.filter(row => row.differs())
   claim every finding in result {
     every trace in finding.traces { accounts_for(trace, finding.row) }
+  }
+
+  claim every finding in result {
+    every trace in finding.traces {
+      names_work_once(trace.changes, finding.row.line, work, sheet.rules)
+    }
   }
 
   claim every finding in result {
@@ -50,6 +57,21 @@ spec fn accounts_for(trace: Trace, row: Comparison) -> Bool {
   named = trace.changes.sum(change => change.missed_minutes())
   (if row.paid.minutes is some(paid) { paid + named == row.due.minutes })
     and (named != 0 and row.paid.minutes is not none or -100 <= trace.leftover.units <= 100)
+}
+
+// The hours were worked, with the premiums that they're named for, and none is named twice. Each is
+// given with what this line owes for it, and as having been paid something else.
+pub spec fn names_work_once(named: [Change], line: Line, work: [Stretch], rules: PayRules) -> Bool {
+  (every change in named {
+    change.line == line
+      and change.due == line.share(change.stretch.terms.premiums, rules)
+      and change.paid != change.due
+      and any stretch in work { change.stretch.is_part_of(stretch) }
+  })
+    and every minute: Int {
+      named.count(change => change.stretch.span.has(minute))
+        <= work.count(stretch => stretch.span.has(minute))
+    }
 }
 
 // A figure was entered, and none is above zero.
@@ -86,6 +108,9 @@ fn whole_line(row: Comparison, found: [Trace], evidence: Evidence) -> List<Trace
 // truth.
 fn traces(row: Comparison, best: [List<Slip>], evidence: Evidence) -> List<Trace> {
   claim every trace in result { accounts_for(trace, row) }
+  claim every trace in result {
+    slips.are_from(evidence.pieces, trace.changes, row.line, evidence.rules)
+  }
 
   var found = List<Trace>()
   for theory in best {
@@ -99,6 +124,9 @@ fn traces(row: Comparison, best: [List<Slip>], evidence: Evidence) -> List<Trace
 // The search only proposes a theory. This decides whether it accounts for the line.
 fn trace_of(row: Comparison, theory: [Slip], evidence: Evidence) -> Trace? {
   claim if result is some(trace) { accounts_for(trace, row) }
+  claim if result is some(trace) {
+    slips.are_from(evidence.pieces, trace.changes, row.line, evidence.rules)
+  }
 
   all_changes = evidence.changes(theory)
   replayed = evidence.replay(row, all_changes)
@@ -122,6 +150,11 @@ pub fn Finding.is_pinned_down(self) -> Bool {
 // What every trace agrees on.
 pub fn Finding.sure_changes(self) -> List<Change> {
   claim if @is_pinned_down() { result == @traces[0].changes }
+  claim every change in result { @traces.all(trace => trace.changes.has(change)) }
+  claim every minute: Int {
+    result.count(change => change.stretch.span.has(minute))
+      <= (@traces.first()?.changes.count(change => change.stretch.span.has(minute)) else 0)
+  }
 
   first = @traces.first() else return []
   first.changes.filter(change => @traces.all(trace => trace.changes.has(change)))

@@ -25,6 +25,11 @@ pub fn Report.new(sheet: Sheet) -> Report {
   claim approvals.lists_each_shift_once(result.unapproved, result.work)
   claim approvals.lists_waiting_swaps(result.waiting_swaps, sheet, result.work)
 
+  // On any line, a minute is named only if it was worked, and then only once.
+  claim every finding in result.findings {
+    findings.names_work_once(finding.sure_changes(), finding.row.line, result.work, sheet.rules)
+  }
+
   // A line that paid nothing names every minute that belongs on it, once, and no other.
   claim every finding in result.findings {
     if findings.paid_nothing(finding.row) {

@@ -32,6 +32,15 @@ pub data Piece {
 // A stretch makes one piece, or two if a count that restarted at midnight would reach overtime
 // partway through it. `work` has each shift's stretches in order.
 pub fn pieces(work: [Stretch], setting: Setting) -> List<Piece> {
+  claim every piece in result {
+    any stretch in work { piece.stretch.is_part_of(stretch) }
+  }
+
+  claim every minute: Int {
+    result.count(piece => piece.stretch.span.has(minute))
+      == work.count(stretch => stretch.span.has(minute))
+  }
+
   // Each line has the same minutes in the pieces as in the stretches.
   claim every line: Line {
     every minute: Int {
@@ -76,6 +85,10 @@ pub fn pieces(work: [Stretch], setting: Setting) -> List<Piece> {
         parts.count(piece => line.has_minute(minute, piece.stretch, setting.rules))
           == Int(line.has_minute(minute, stretch, setting.rules))
       }
+    }
+
+    prove every minute: Int {
+      parts.count(piece => piece.stretch.span.has(minute)) == Int(stretch.span.has(minute))
     }
 
     found.append(parts)
@@ -148,8 +161,24 @@ pub fn Change.missed_weight(self) -> Int {
   @stretch.span.minutes() * ((@due else 0) - (@paid else 0))
 }
 
+// Each change is a piece that this line pays wrongly, and no piece is named twice.
+pub spec fn are_from(work: [Piece], named: [Change], line: Line, rules: PayRules) -> Bool {
+  (every change in named { change.line == line and is_from(work, change, rules) })
+    and every minute: Int {
+      named.count(change => change.stretch.span.has(minute))
+        <= work.count(piece => piece.stretch.span.has(minute))
+    }
+}
+
+spec fn is_from(work: [Piece], change: Change, rules: PayRules) -> Bool {
+  change.due == change.line.share(change.stretch.terms.premiums, rules)
+    and change.paid != change.due
+    and any piece in work { piece.stretch == change.stretch }
+}
+
 // The changes if the line paid for none of its hours.
 pub fn left_off(work: [Piece], line: Line, rules: PayRules) -> List<Change> {
+  claim are_from(work, result, line, rules)
   claim every change in result {
     change.paid is none and change.due == line.share(change.stretch.terms.premiums, rules)
   }
@@ -171,13 +200,34 @@ pub fn left_off(work: [Piece], line: Line, rules: PayRules) -> List<Change> {
 }
 
 pub fn changes(work: [Piece], slips: [Slip], rules: PayRules) -> List<Change> {
+  claim every line: Line {
+    are_from(work, result.filter(change => change.line == line), line, rules)
+  }
+
   is_night_on_basic = slips.any(slip => slip.kind == :night_on_basic)
   var found = List<Change>()
-  for piece in work {
+  for i, piece in work {
+    invariant every change in found { is_from(work, change, rules) }
+    invariant every line: Line {
+      every minute: Int {
+        found.count(change => change.line == line and change.stretch.span.has(minute))
+          <= work[..i].count(done => done.stretch.span.has(minute))
+      }
+    }
+
     premiums = piece.stretch.terms.premiums
     seen = piece.as_seen(slips)
     if seen == premiums and not is_night_on_basic { continue }
-    for line in Line.all {
+    for at, line in Line.all {
+      invariant every change in found { is_from(work, change, rules) }
+      invariant every other: Line {
+        every minute: Int {
+          found.count(change => change.line == other and change.stretch.span.has(minute))
+            <= work[..i].count(done => done.stretch.span.has(minute))
+              + Int(Int(other) < at and piece.stretch.span.has(minute))
+        }
+      }
+
       due = line.share(premiums, rules)
       var paid = if seen is some(mistaken) { line.share(mistaken, rules) } else { none }
       if line == :night and is_night_on_basic and paid is not none {

@@ -80,6 +80,13 @@ fn terms_at(minute: Int, worked: Int, shift: Shift, setting: Setting) -> Terms {
 
 // The rest of this file says what the claims mean. It's never run.
 
+pub spec fn Stretch.is_part_of(self, whole: Stretch) -> Bool {
+  @shift_day == whole.shift_day
+    and @terms == whole.terms
+    and whole.span.from <= @span.from
+    and @span.to <= whole.span.to
+}
+
 spec fn worked_before(minute: Int, shift: Shift, paid_break: Int) -> Int {
   range_list(shift.span.from, minute).count(earlier => shift.is_worked(earlier, paid_break))
 }
