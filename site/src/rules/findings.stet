@@ -1,5 +1,5 @@
 // Says, for each line that differs, which hours the payslip appears to have missed.
-import ./money { Pesos }
+import ./money { HourlyRate, Pesos }
 import ./pay_rules { PayRules }
 import ./payslip { Comparison, Entry }
 import ./sheet { Sheet }
@@ -31,6 +31,12 @@ pub fn find(sheet: Sheet, work: [Stretch], rows: [Comparison]) -> List<Finding> 
   }
 
   claim every finding in result {
+    every trace in finding.traces {
+      has_true_leftover(trace, finding.row, sheet.basic_pay.hourly())
+    }
+  }
+
+  claim every finding in result {
     if paid_nothing(finding.row) { names_whole_line(finding, work, sheet.rules) }
   }
 
@@ -57,6 +63,13 @@ spec fn accounts_for(trace: Trace, row: Comparison) -> Bool {
   named = trace.changes.sum(change => change.missed_minutes())
   (if row.paid.minutes is some(paid) { paid + named == row.due.minutes })
     and (named != 0 and row.paid.minutes is not none or -100 <= trace.leftover.units <= 100)
+}
+
+// What was paid, with the leftover, is what the line would come to without the named hours' loss.
+spec fn has_true_leftover(trace: Trace, row: Comparison, rate: HourlyRate) -> Bool {
+  paid = row.paid.amount else return trace.leftover == 0
+  lost = trace.changes.sum(change => change.exact_missed_weight())
+  rate.rounds_to(row.due.weight - lost, paid.units + trace.leftover.units)
 }
 
 // The hours were worked, with the premiums that they're named for, and none is named twice. Each is
@@ -108,6 +121,7 @@ fn whole_line(row: Comparison, found: [Trace], evidence: Evidence) -> List<Trace
 // truth.
 fn traces(row: Comparison, best: [List<Slip>], evidence: Evidence) -> List<Trace> {
   claim every trace in result { accounts_for(trace, row) }
+  claim every trace in result { has_true_leftover(trace, row, evidence.rate) }
   claim every trace in result {
     slips.are_from(evidence.pieces, trace.changes, row.line, evidence.rules)
   }
@@ -124,6 +138,7 @@ fn traces(row: Comparison, best: [List<Slip>], evidence: Evidence) -> List<Trace
 // The search only proposes a theory. This decides whether it accounts for the line.
 fn trace_of(row: Comparison, theory: [Slip], evidence: Evidence) -> Trace? {
   claim if result is some(trace) { accounts_for(trace, row) }
+  claim if result is some(trace) { has_true_leftover(trace, row, evidence.rate) }
   claim if result is some(trace) {
     slips.are_from(evidence.pieces, trace.changes, row.line, evidence.rules)
   }

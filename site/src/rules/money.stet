@@ -48,6 +48,14 @@ spec fn BasicPay.stated_rate(self) -> (Int, Int) {
 // Whether `centavos` is the nearest to what this weight earns, with half a centavo going up.
 pub spec fn BasicPay.rounds_to(self, weight: Int, centavos: Int) -> Bool {
   (pay, hours) = @stated_rate()
+  is_nearest(centavos, weight, pay, hours)
+}
+
+pub spec fn HourlyRate.rounds_to(self, weight: Int, centavos: Int) -> Bool {
+  is_nearest(centavos, weight, @centavos, @hours)
+}
+
+spec fn is_nearest(centavos: Int, weight: Int, pay: Int, hours: Int) -> Bool {
   centavo = hours * 60_000_000
   -centavo < 2 * (centavos * centavo - pay * weight) <= centavo
 }

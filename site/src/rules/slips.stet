@@ -54,12 +54,22 @@ pub fn pieces(work: [Stretch], setting: Setting) -> List<Piece> {
       == work.sum(stretch => line.exact_minutes_in(stretch, setting.rules))
   }
 
+  claim every line: Line {
+    result.sum(piece => line.exact_weight_in(piece.stretch, setting.rules))
+      == work.sum(stretch => line.exact_weight_in(stretch, setting.rules))
+  }
+
   unswapped = Roster { ..setting.roster, swaps: [] }
   var found = List<Piece>()
   for i, stretch in work {
     invariant every line: Line {
       found.sum(piece => line.exact_minutes_in(piece.stretch, setting.rules))
         == work[..i].sum(done => line.exact_minutes_in(done, setting.rules))
+    }
+
+    invariant every line: Line {
+      found.sum(piece => line.exact_weight_in(piece.stretch, setting.rules))
+        == work[..i].sum(done => line.exact_weight_in(done, setting.rules))
     }
 
     earlier = work[..i].filter(other => other.shift_day == stretch.shift_day)
@@ -89,6 +99,11 @@ pub fn pieces(work: [Stretch], setting: Setting) -> List<Piece> {
 
     prove every minute: Int {
       parts.count(piece => piece.stretch.span.has(minute)) == Int(stretch.span.has(minute))
+    }
+
+    prove every line: Line {
+      parts.sum(piece => line.exact_weight_in(piece.stretch, setting.rules))
+        == line.exact_weight_in(stretch, setting.rules)
     }
 
     found.append(parts)
@@ -153,12 +168,24 @@ pub data Change { line: Line, stretch: Stretch, due: Int?, paid: Int? }
 
 // This is negative for hours that were put on a line where they don't belong.
 pub fn Change.missed_minutes(self) -> Int {
+  claim if @due != @paid {
+    result
+      == (@stretch.span.to - @stretch.span.from) * (Int(@due is not none) - Int(@paid is not none))
+  }
+
   if @paid is none { return @stretch.span.minutes() }
   if @due is none { -@stretch.span.minutes() } else { 0 }
 }
 
 pub fn Change.missed_weight(self) -> Int {
+  claim result == @exact_missed_weight()
+
   @stretch.span.minutes() * ((@due else 0) - (@paid else 0))
+}
+
+// `missed_weight` for proofs, where it can't overflow.
+pub spec fn Change.exact_missed_weight(self) -> Int {
+  (@stretch.span.to - @stretch.span.from) * ((@due else 0) - (@paid else 0))
 }
 
 // Each change is a piece that this line pays wrongly, and no piece is named twice.
@@ -190,6 +217,9 @@ pub fn left_off(work: [Piece], line: Line, rules: PayRules) -> List<Change> {
 
   claim result.sum(change => change.missed_minutes())
     == work.sum(piece => line.exact_minutes_in(piece.stretch, rules))
+
+  claim result.sum(change => change.exact_missed_weight())
+    == work.sum(piece => line.exact_weight_in(piece.stretch, rules))
 
   work.filter(piece => line.minutes_in(piece.stretch, rules) > 0).map(piece => Change {
     line,

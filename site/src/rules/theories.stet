@@ -26,6 +26,13 @@ pub fn Evidence.replay(self, row: Comparison, changes: [Change]) -> Comparison {
   claim result.line == row.line and result.paid == row.paid
   claim result.due.minutes
     == row.due.minutes - changes.filter(it => it.line == row.line).sum(it => it.missed_minutes())
+  claim if changes.any(it => it.line == row.line) {
+    @rate.rounds_to(
+      row.due.weight
+        - changes.filter(it => it.line == row.line).sum(it => it.exact_missed_weight()),
+      result.due.amount.units,
+    )
+  }
 
   own = changes.filter(change => change.line == row.line)
   if own.is_empty() { return row }
