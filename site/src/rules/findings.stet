@@ -17,6 +17,7 @@ pub data Finding { row: Comparison, traces: List<Trace> }
 
 pub fn find(sheet: Sheet, work: [Stretch], rows: [Comparison]) -> List<Finding> {
   proved require rows == sheet.compare(work)
+  proved require every minute: Int { work.count(stretch => stretch.span.has(minute)) <= 1 }
 
   // Every difference is listed, whether or not it can be traced, and nothing else is.
   claim result.map(finding => finding.row) == rows.filter(row => row.differs())
@@ -36,6 +37,8 @@ pub fn find(sheet: Sheet, work: [Stretch], rows: [Comparison]) -> List<Finding> 
     }
   }
 
+  claim are_cut_alike(result)
+
   claim every finding in result {
     if paid_nothing(finding.row) { names_whole_line(finding, work, sheet.rules) }
   }
@@ -47,14 +50,32 @@ pub fn find(sheet: Sheet, work: [Stretch], rows: [Comparison]) -> List<Finding> 
     rate: sheet.basic_pay.hourly(),
   }
 
+  prove every first in evidence.pieces {
+    every second in evidence.pieces { first.stretch.is_same_or_clear_of(second.stretch) }
+  }
+
   best = evidence.best_theories(slips.candidates(work))
-  rows.filter(row => row.differs()).map(row => {
+  listed = rows.filter(row => row.differs()).map(row => {
     found = traces(row, best, evidence)
     Finding {
       row,
       traces: if row.paid.is_empty() { whole_line(row, found, evidence) } else { found },
     }
   })
+
+  prove every finding in listed {
+    every trace in finding.traces {
+      slips.are_from(evidence.pieces, trace.changes, finding.row.line, sheet.rules)
+    }
+  }
+
+  prove every stretch: Stretch {
+    if is_named(stretch, listed) {
+      any piece in evidence.pieces { piece.stretch == stretch }
+    }
+  }
+
+  listed
 }
 
 // The hours that a trace names add up to just the hours that the line lacks. If it lacks none, or
@@ -85,6 +106,23 @@ pub spec fn names_work_once(named: [Change], line: Line, work: [Stretch], rules:
       named.count(change => change.stretch.span.has(minute))
         <= work.count(stretch => stretch.span.has(minute))
     }
+}
+
+// Two lines that name the same minute name it in the same stretch.
+pub spec fn are_cut_alike(found: [Finding]) -> Bool {
+  every first: Stretch {
+    every second: Stretch {
+      if is_named(first, found) and is_named(second, found) { first.is_same_or_clear_of(second) }
+    }
+  }
+}
+
+pub spec fn is_named(stretch: Stretch, found: [Finding]) -> Bool {
+  any finding in found {
+    any trace in finding.traces {
+      any change in trace.changes { change.stretch == stretch }
+    }
+  }
 }
 
 // A figure was entered, and none is above zero.

@@ -4,15 +4,20 @@ import ./findings { Finding }
 import ./money { Pesos }
 import ./payslip { Comparison }
 import ./sheet { Sheet }
+import ./slips { Change }
 import ./stretches { Stretch }
 
-pub data Report {
-  work: List<Stretch>,
-  rows: List<Comparison>,
-  findings: List<Finding>,
-  unapproved: List<UnapprovedWork>,
-  waiting_swaps: List<WaitingSwap>,
+part proofs/report
+
+// Other files can't make or change one, so each that the page shows has all that `new` claims.
+pub type Report {
+  pub readonly work: List<Stretch>,
+  pub readonly rows: List<Comparison>,
+  pub readonly findings: List<Finding>,
+  pub readonly unapproved: List<UnapprovedWork>,
+  pub readonly waiting_swaps: List<WaitingSwap>,
 }
+  claim findings.are_cut_alike(@findings)
 
 pub fn Report.new(sheet: Sheet) -> Report {
   // The money comes from the shifts and the payslip alone, whichever hours are named.
@@ -79,11 +84,37 @@ pub fn Report.missing_approvals(self) -> Int { @unapproved.size + @waiting_swaps
 // The work that appears to have been paid too little, taking all the traced lines together. An
 // hour that was only put on the wrong line, at no loss, isn't among it.
 pub fn Report.underpaid(self) -> List<Stretch> {
+  spec named = @findings.flat_map(finding => finding.sure_changes())
+
+  // A minute is in it once if it lost money over all the lines that name it, and otherwise isn't.
+  claim every minute: Int {
+    result.count(stretch => stretch.span.has(minute)) == Int(lost_at(minute, named) > 0)
+  }
+
+  changes = @findings.flat_map(finding => finding.sure_changes())
   var losses = Map<Stretch, Int>()
-  for change in @findings.flat_map(finding => finding.sure_changes()) {
+  for i, change in changes {
+    invariant every stretch: Stretch {
+      (losses.get(stretch) else 0) == lost_in(stretch, changes[..i])
+    }
+
     losses.get_or_insert(change.stretch, 0) += change.missed_weight()
   }
 
   losses.retain((_, weight) => weight > 0)
-  losses.keys().sorted_by(stretch => stretch.span.from)
+  found = losses.keys().sorted_by(stretch => stretch.span.from)
+  prove every stretch: Stretch { found.has(stretch) == (lost_in(stretch, changes) > 0) }
+  prove every change in changes { findings.is_named(change.stretch, @findings) }
+  prove every minute: Int {
+    found.count(stretch => stretch.span.has(minute)) == Int(lost_at(minute, changes) > 0)
+  } by {
+    counts_once(minute, found, changes)
+  }
+
+  found
+}
+
+// How much less than was due a minute was paid, as a factor, over all the lines that name it.
+spec fn lost_at(minute: Int, named: [Change]) -> Int {
+  named.sum(it => if it.stretch.span.has(minute) { (it.due else 0) - (it.paid else 0) } else { 0 })
 }

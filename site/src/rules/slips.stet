@@ -4,6 +4,8 @@ import ./pay_rules { PayRules, Premiums, basic_factor }
 import ./roster { Roster }
 import ./stretches { Setting, Stretch }
 
+part proofs/slips
+
 pub table SlipKind     | cause: Str {
   start_day_rate       | "hours after midnight were paid at the rate of the day the shift began"
   overtime_restarted   | "the overtime count started again at midnight"
@@ -39,6 +41,14 @@ pub fn pieces(work: [Stretch], setting: Setting) -> List<Piece> {
   claim every minute: Int {
     result.count(piece => piece.stretch.span.has(minute))
       == work.count(stretch => stretch.span.has(minute))
+  }
+
+  claim if every minute: Int { work.count(stretch => stretch.span.has(minute)) <= 1 } {
+    every first in result {
+      every second in result { first.stretch.is_same_or_clear_of(second.stretch) }
+    }
+  } by {
+    pieces_are_clear(result)
   }
 
   // Each line has the same minutes in the pieces as in the stretches.

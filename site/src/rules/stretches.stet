@@ -87,6 +87,10 @@ pub spec fn Stretch.is_part_of(self, whole: Stretch) -> Bool {
     and @span.to <= whole.span.to
 }
 
+pub spec fn Stretch.is_same_or_clear_of(self, other: Stretch) -> Bool {
+  self == other or @span.to <= other.span.from or other.span.to <= @span.from
+}
+
 spec fn worked_before(minute: Int, shift: Shift, paid_break: Int) -> Int {
   range_list(shift.span.from, minute).count(earlier => shift.is_worked(earlier, paid_break))
 }
