@@ -46,6 +46,17 @@ pub fn ClaimDraft.following(sheet: Sheet, today: time.Date) -> ClaimDraft {
 // The sheet with these details. An example that has her name on it is hers. Shifts that the period
 // no longer has are kept, and aren't counted.
 pub fn ClaimDraft.applied_to(self, sheet: Sheet) -> Sheet {
+  claim if succeeds {
+    identical(result, Sheet {
+      ..sheet,
+      employee: result.employee,
+      employer: result.employer,
+      period: result.period,
+      basic_pay: BasicPay { ..sheet.basic_pay, amount: result.basic_pay.amount, basis: @basis },
+      is_example: result.is_example,
+    })
+  }
+
   period = @period()
   amount = typed.pay(@pay) else fail Problem { message: "Enter your basic pay, such as 28,000." }
   Sheet {

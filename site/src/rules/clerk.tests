@@ -1,7 +1,7 @@
 // A payroll clerk who goes through a whole sheet minute by minute. The clerk reads the sheet's
 // fields and calls none of the rules' functions, so that one slip can't be in both.
 import ./clock { Hours }
-import ./drawn { holy_week_2020, late_august_2026, year_end_2026 }
+import ./drawn { holy_week_2020, late_august_2026, sheets_tried, year_end_2026 }
 import ./holidays { DayType, HolidayKind }
 import ./lines { Line }
 import ./pay_rules { PayRules, Premiums }
@@ -168,8 +168,6 @@ fn expect_agreement(sheet: Sheet) {
   expect report.unapproved.map(it => Int(it.day)) == Set.of(lacking.map(it => it.shift_day)).keys()
   expect report.unapproved.flat_map(it => minutes_of(it.stretches)) == lacking
 }
-
-pub const sheets_tried = 600
 
 test "the report agrees with the clerk on every minute, every line and every missing approval" {
   set_time_limit(120s)

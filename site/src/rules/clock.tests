@@ -22,3 +22,13 @@ test "text that isn't a time is refused" {
 }
 
 test "no text makes the reader panic" (typed: Text) { _ = read_time(typed) }
+
+test "every minute of the day can be typed on either clock" {
+  for minute in 0..1440 {
+    (hour, past) = (minute / 60, (minute % 60).zero_pad(2))
+    half_day = "{(hour + 11) % 12 + 1}:{past}{if hour < 12 { "am" } else { "pm" }}"
+    for typed in ["{hour}:{past}", "{hour.zero_pad(2)}{past}", half_day] {
+      expect read_time(typed) == minute
+    }
+  }
+}

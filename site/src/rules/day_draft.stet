@@ -58,6 +58,16 @@ pub fn DayDraft.apply(self, edit sheet: Sheet) {
   // A mistake anywhere in the draft saves none of it.
   claim if fails { identical(sheet, old sheet) }
 
+  // Saving one day changes nothing but that day's shift and duty.
+  claim identical(sheet, Sheet { ..old sheet, timesheet: sheet.timesheet, roster: sheet.roster })
+  claim sheet.roster.week == (old sheet).roster.week
+    and sheet.roster.swaps == (old sheet).roster.swaps
+  claim every other: Int {
+    other == @day
+      or (sheet.timesheet.shifts.get(other) == (old sheet).timesheet.shifts.get(other)
+        and sheet.roster.changes.get(other) == (old sheet).roster.changes.get(other))
+  }
+
   duty = @duty()
   if @shift() is some(shift) {
     sheet.timesheet.put(shift) catch clash {

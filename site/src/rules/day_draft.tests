@@ -1,3 +1,4 @@
+import ./drawn
 import ./example
 import ./helpers { august, worked }
 
@@ -53,4 +54,31 @@ test "clearing a shift keeps the day's roster" {
   draft.clear_shift()
   draft.apply(edit sheet)
   expect not sheet.timesheet.shifts.has(august(18)) and sheet.roster == example.sheet().roster
+}
+
+test "any shift comes back the same from the fields that it's typed in" {
+  set_time_limit(120s)
+  original = drawn.sheet(each(0..drawn.sheets_tried))
+  var retyped = Sheet { ..original, timesheet: shift.Timesheet() }
+  retyped.roster.changes.clear()
+  for day in original.period.first - 1..=original.period.last + 2 {
+    DayDraft.of(original, day).apply(edit retyped)
+    expect retyped.roster.published(day) == original.roster.published(day)
+  }
+
+  expect retyped.timesheet == original.timesheet
+}
+
+test "an approval ends at the first such time after the clock-in" {
+  for (until, expected) in [
+    ("23:00", "Wed 19 Aug"), ("00:00", "Thu 20 Aug"), ("09:00", "Thu 20 Aug"),
+    ("22:00", "Thu 20 Aug"),
+  ] {
+    var sheet = example.sheet()
+    DayDraft { ..DayDraft.of(sheet, august(19)), approved_by: "Joy", approved_until: until }.apply(
+      edit sheet
+    )
+    end = sheet.timesheet.shifts[august(19)].approval?.until else panic("it has an end")
+    expect (words.day(clock.day_of(end)), words.clock_time(end)) == (expected, until)
+  }
 }

@@ -13,6 +13,9 @@ pub const holy_week_2020: Day = 18_361    // Thursday 9 April
 pub const late_august_2026: Day = 20_686  // Friday 21 August
 pub const year_end_2026: Day = 20_817     // Wednesday 30 December
 
+// The clerk's tests check that this many have every mix of premiums.
+pub const sheets_tried = 600
+
 pub fn sheet(seed: Int) -> Sheet {
   var rng = random.new(seed)
   first = [holy_week_2020, late_august_2026, year_end_2026][rng.below(3)] - 4 + rng.below(7)

@@ -185,6 +185,12 @@ pub fn Sheet.fill_from_roster(edit self) {
   // Times that she has entered are never replaced.
   claim every day, shift in old @timesheet.shifts { @timesheet.shifts.get(day) == shift }
 
+  // The only shifts that it adds are the period's, as they were rostered.
+  claim identical(self, Sheet { ..old self, timesheet: @timesheet })
+  claim every day, shift in @timesheet.shifts {
+    (old @timesheet.shifts).has(day) or (@period.has(day) and shift.span == @roster.span(day))
+  }
+
   for day in @period.days() {
     if @timesheet.shifts.has(day) { continue }
     shift = @roster.as_rostered(day) else continue

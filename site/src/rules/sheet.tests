@@ -1,3 +1,4 @@
+import ./drawn
 import ./helpers { august, worked }
 
 const late_august = Sheet {
@@ -27,6 +28,24 @@ test "a saved sheet whose shifts overlap isn't read" {
   saved = json.encode(sheet)
   expect json.try_decode<Sheet>(saved) == sheet
   expect json.try_decode<Sheet>(saved.replace("{second.span.from}", "{first.span.to - 1}")) is none
+}
+
+test "any sheet reads back as it was saved" {
+  set_time_limit(120s)
+  sheet = drawn.sheet(each(0..drawn.sheets_tried))
+  expect json.try_decode<Sheet>(json.encode(sheet)) == sheet
+}
+
+test "a holiday that's removed is gone, and can be put back once" {
+  var sheet = copy late_august
+  [ninoy, heroes] = late_august.holidays() else panic("there are two")
+  for _ in 0..2 {
+    sheet.remove_holiday(heroes)
+    expect sheet.holidays() == [ninoy]
+    sheet.add_holiday(heroes)
+    expect sheet.add_holiday(heroes) fails HolidayRefusal.already_listed
+    expect sheet.holidays() == [ninoy, heroes]
+  }
 }
 
 // The rest of this file compares the sheet with a payroll clerk who goes minute by minute, and uses
