@@ -4,6 +4,7 @@ import ./clock { Hours }
 import ./drawn { holy_week_2020, late_august_2026, sheets_tried, year_end_2026 }
 import ./holidays { DayType, HolidayKind }
 import ./lines { Line }
+import ./money { BasicPay }
 import ./pay_rules { PayRules, Premiums }
 import ./report { Report }
 import ./sheet { Sheet }
@@ -135,8 +136,10 @@ pub fn postings(premiums: Premiums, rules: PayRules) -> List<(Line, Int)> {
 
 // Each line's minutes and centavos, in the payslip's order.
 pub fn due(sheet: Sheet) -> List<(Int, Int)> {
-  posted = minutes(sheet).flat_map(minute => postings(minute.premiums, sheet.rules))
-  pay = sheet.basic_pay
+  totals(minutes(sheet).flat_map(minute => postings(minute.premiums, sheet.rules)), sheet.basic_pay)
+}
+
+pub fn totals(posted: [(Line, Int)], pay: BasicPay) -> List<(Int, Int)> {
   (times, paid_minutes) = match pay.basis {
     :monthly => (12, 60 * pay.hours_per_day * pay.days_per_year)
     :daily => (1, 60 * pay.hours_per_day)

@@ -1,0 +1,109 @@
+// A payroll that makes one slip on a drawn sheet. It works from the clerk's minutes, and not from
+// slips.stet, so it knows by itself which minutes it paid wrongly.
+import random
+import ./clerk { Minute }
+import ./drawn
+import ./lines { Line }
+import ./money { Amount, Pesos }
+import ./payslip { Entry }
+import ./report { Report }
+import ./sheet { Sheet }
+import ./slips { Slip, SlipKind }
+
+// `paid` has what each worked minute put on each line.
+pub data Run { sheet: Sheet, slip: Slip, paid: Map<Int, List<(Line, Int)>> }
+
+pub fn run(seed: Int) -> Run {
+  var sheet = drawn.sheet(seed), rng = random.stream(seed, 1)
+  worked = clerk.minutes(sheet)
+  chosen = rng.choice(worked)
+  kind = SlipKind.all[seed % SlipKind.all.size]
+  day = match kind {
+    :holiday_missed => chosen.map(minute => minute.at / 1440)
+    :rest_day_missed | :overtime_missed | :night_missed | :shift_missed => chosen?.shift_day
+    else => none
+  }
+
+  slip = Slip { kind, day }
+  paid = pay(sheet, slip)
+  for i, (minutes, centavos) in clerk.totals(paid.values().flat_map(it => it), sheet.basic_pay) {
+    sheet.payslip[Line.all[i]] = Entry { minutes, amount: Amount.of(Pesos.units(centavos)) }
+  }
+
+  Run { sheet, slip, paid }
+}
+
+fn pay(sheet: Sheet, slip: Slip) -> Map<Int, List<(Line, Int)>> {
+  var known = copy sheet
+  if slip.kind == :swaps_ignored { known.roster.swaps.clear() }
+
+  var paid = Map<Int, List<(Line, Int)>>()
+  var firsts = Map<Int, Minute>()
+  var counts = Map<(Int, Int), Int>()
+  for minute in clerk.minutes(known) {
+    first = copy firsts.get_or_insert(minute.shift_day, minute)
+    shift_and_date = (minute.shift_day, minute.at / 1440)
+    counts.get_or_insert(shift_and_date, 0) += 1
+
+    is_its_shift = slip.day == minute.shift_day
+    var seen = copy minute.premiums, is_left_out = false
+    match slip.kind {
+      :start_day_rate => {
+        (seen.day_type, seen.is_rest_day) = (first.premiums.day_type, first.premiums.is_rest_day)
+      }
+      :overtime_restarted => seen.is_overtime = counts[shift_and_date] > sheet.rules.overtime_after
+      :unapproved_left_out => is_left_out = minute.lacks_approval
+      :night_skips_overtime => seen.is_night = seen.is_night and not seen.is_overtime
+      :holiday_missed => if slip.day == minute.at / 1440 { seen.day_type = :ordinary }
+      :rest_day_missed => seen.is_rest_day = seen.is_rest_day and not is_its_shift
+      :overtime_missed => is_left_out = is_its_shift and seen.is_overtime
+      :night_missed => seen.is_night = seen.is_night and not is_its_shift
+      :shift_missed => is_left_out = is_its_shift
+      :swaps_ignored | :night_on_basic => {}
+    }
+
+    var posted = if is_left_out { [] } else { clerk.postings(seen, sheet.rules) }
+    for edit (line, factor) in posted {
+      if line == :night and slip.kind == :night_on_basic {
+        factor = sheet.rules.night_extra * 10_000
+      }
+    }
+
+    paid[minute.at] = posted
+  }
+
+  paid
+}
+
+pub fn factor_on(line: Line, posted: [(Line, Int)]) -> Int? {
+  posted.first_where(it => it.0 == line)?.1
+}
+
+test "after any one slip, the claim finds it, and names no minute that was paid otherwise" {
+  set_time_limit(120s)
+  Run { sheet, slip, paid } = run(each(0..drawn.sheets_tried))
+  for finding in Report(sheet).findings {
+    row = finding.row
+    for change in finding.sure_changes() {
+      for minute in change.stretch.span.from..change.stretch.span.to {
+        expect factor_on(row.line, paid[minute]) == change.paid
+      }
+    }
+
+    is_rounding = row.missing_minutes() == 0 and (row.shortfall() else 0).abs() <= 1
+    expect is_rounding or finding.traces.any(trace => trace.causes == [slip])
+  }
+}
+
+test "each kind of slip changes some of the drawn payslips" {
+  set_time_limit(120s)
+  var counts = Map<SlipKind, Int>()
+  for seed in 0..drawn.sheets_tried {
+    Run { sheet, slip, .. } = run(seed)
+    if sheet.compare(sheet.stretches()).any(row => row.differs()) {
+      counts.get_or_insert(slip.kind, 0) += 1
+    }
+  }
+
+  expect SlipKind.all.filter(kind => (counts.get(kind) else 0) < 3) == []
+}
