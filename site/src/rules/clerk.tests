@@ -139,16 +139,20 @@ pub fn due(sheet: Sheet) -> List<(Int, Int)> {
   totals(minutes(sheet).flat_map(minute => postings(minute.premiums, sheet.rules)), sheet.basic_pay)
 }
 
-pub fn totals(posted: [(Line, Int)], pay: BasicPay) -> List<(Int, Int)> {
-  (times, paid_minutes) = match pay.basis {
-    :monthly => (12, 60 * pay.hours_per_day * pay.days_per_year)
-    :daily => (1, 60 * pay.hours_per_day)
-    :hourly => (1, 60)
+// So many centavos for so many minutes.
+pub fn basic_rate(pay: BasicPay) -> (Int, Int) {
+  match pay.basis {
+    :monthly => (12 * pay.amount.units, 60 * pay.hours_per_day * pay.days_per_year)
+    :daily => (pay.amount.units, 60 * pay.hours_per_day)
+    :hourly => (pay.amount.units, 60)
   }
+}
 
+pub fn totals(posted: [(Line, Int)], pay: BasicPay) -> List<(Int, Int)> {
+  (centavos, paid_minutes) = basic_rate(pay)
   Line.all.map(line => {
     own = posted.filter(it => it.0 == line)
-    tenths = i128(own.sum(it => it.1)) * pay.amount.units * times * 10 / (paid_minutes * 1_000_000)
+    tenths = i128(own.sum(it => it.1)) * centavos * 10 / (paid_minutes * 1_000_000)
     (own.size, Int((tenths + 5) / 10))
   })
 }

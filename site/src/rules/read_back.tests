@@ -1,0 +1,173 @@
+// Reads the claim and the CSV as payroll would, on drawn sheets, and checks them with the clerk.
+import time
+import ./clerk
+import ./clock
+import ./drawn
+import ./ledger
+import ./letter { Letter }
+import ./lines { Line }
+import ./money { BasicPay, Pesos }
+import ./payroll { factor_on }
+import ./payslip { Entry }
+import ./report { Report }
+import ./sheet { Sheet }
+import ./words
+
+// A payslip with one slip in it. On some, a line is also empty and another has no amount.
+fn with_payslip(seed: Int) -> Sheet {
+  var sheet = payroll.run(seed).sheet
+  if seed % 5 == 0 {
+    sheet.payslip[Line.all[seed % 6]] = Entry { minutes: 0, amount: 0 }
+  }
+
+  if seed % 7 == 0 { sheet.payslip[Line.all[seed / 7 % 6]].amount = none }
+  sheet
+}
+
+fn time_in(text: Str) -> Int { clock.read_time(text) else panic("not a time") }
+
+// From the start, up to the next time that the clock shows the end.
+fn minutes_between(day: Int, start: Str, end: Str) -> List<Int> {
+  length = (time_in(end) - time_in(start) - 1).floor_mod(1440) + 1
+  List.filled_by(length, i => day * 1440 + time_in(start) + i)
+}
+
+// Reads "Thu 20 Aug 22:00–00:00; Fri 21 Aug 00:00–02:00, 03:00–07:00".
+fn minutes_named(when: Str, sheet: Sheet) -> List<Int> {
+  near = List.filled_by(10, i => sheet.period.first - 2 + i)
+  var found = List<Int>()
+  for part in when.split_text("; ") {
+    day = near.first_where(day => part.starts_with("{words.day(day)} ")) else panic("no such day")
+    for times in part[words.day(day).size..].split(',') {
+      (start, some(end)) = times.cut_text("–") else panic("times need a dash")
+      found.append(minutes_between(day, start, end))
+    }
+  }
+
+  found
+}
+
+// The exact pay for so many millionths of a minute, cut at four places.
+fn cut_pay(weight: Int, pay: BasicPay) -> Text {
+  (centavos, minutes) = clerk.basic_rate(pay)
+  cut = Int(i128(weight.abs()) * centavos * 100 / (minutes * 1_000_000))
+  "{if weight < 0 { "−" } else { "" }}{cut / 10_000}.{(cut % 10_000).zero_pad(4)}"
+}
+
+test "the claim asks for what the clerk says is owed, and lists just the lines that differ" {
+  set_time_limit(120s)
+  sheet = with_payslip(each(0..drawn.sheets_tried))
+  written = Letter.of(sheet, Report(sheet))
+  var due: Pesos = 0, paid: Pesos = 0, expected = List<(Text, Text, Bool)>()
+  for i, (minutes, centavos) in clerk.due(sheet) {
+    entry = sheet.payslip[Line.all[i]]
+    (missing, short) = (
+      minutes - (entry.minutes else minutes),
+      Pesos.units(centavos) - (entry.amount else Pesos.units(centavos)),
+    )
+    if entry.amount is some(amount) { (due, paid) = (due + amount + short, paid + amount) }
+
+    label = Line.all[i].label
+    if short != 0 {
+      expected.push(
+        (label, "{words.pesos(short.abs())} {if short > 0 { "short" } else { "over" }}", short > 0)
+      )
+    } else if missing != 0 {
+      expected.push(
+        (
+          label,
+          "{words.duration(missing)} {if missing > 0 { "missing" } else { "too many" }}",
+          missing > 0,
+        )
+      )
+    }
+  }
+
+  expect written.differences.map(it => (it.line, it.verdict, it.is_short)) == expected
+  expect written.request.contains(
+    "come to {words.pesos(due)}, and the payslip has {words.pesos(paid)}."
+  )
+  expect written.request.contains("pay the remaining {words.pesos(due - paid)}") == (due > paid)
+  expect written.request.contains("overpaid")
+    == (due > paid and expected.any(it => it.1.ends_with("over")))
+}
+
+test "each entry of named hours has its own minutes, length, rate and money" {
+  set_time_limit(120s)
+  sheet = with_payslip(each(0..drawn.sheets_tried))
+  report = Report(sheet)
+  owed = Map.of(clerk.minutes(sheet), it => (it.at, clerk.postings(it.premiums, sheet.rules)))
+  written = Letter.of(sheet, report)
+  text = written.text()
+  for i, item in written.differences {
+    var paid = Map<Int, Int?>()
+    for change in report.findings[i].sure_changes() {
+      for minute in change.stretch.span.from..change.stretch.span.to { paid[minute] = change.paid }
+    }
+
+    expect item.hours.flat_map(it => minutes_named(it.when, sheet)).sorted() == paid.keys().sorted()
+    expect text.contains(item.figures) and text.contains(item.caveat else "")
+    for hours in item.hours {
+      named = minutes_named(hours.when, sheet)
+      line = report.findings[i].row.line
+      [(due, got)] = Set.of(named.map(it => (factor_on(line, owed[it]), paid[it]))).keys() else {
+        panic("an entry's minutes were paid alike")
+      }
+
+      expect hours.what.starts_with("{words.duration(named.size)} ")
+      expect hours.what.contains("due at {words.factor(due else 0)}") == (due is not none)
+      expect hours.what.contains("left off") == (got is none)
+      expect got is none or hours.what.contains(" at {words.factor(got else 0)}")
+      expect hours.amount.replace(",", "").replace("₱", "").replace("…", "")
+        == cut_pay(named.size * ((due else 0) - (got else 0)), sheet.basic_pay)
+    }
+  }
+}
+
+test "the missing approvals name just the minutes that lack one" {
+  set_time_limit(120s)
+  sheet = drawn.sheet(each(0..drawn.sheets_tried))
+  section = Letter.of(sheet, Report(sheet)).sections
+    .first_where(it => it.title == "Approvals still missing")
+  var items =
+    (section else panic("it's always there")).items.filter(it => it.contains(" in the shift of "))
+  for day in sheet.period.days() {
+    lacking = clerk.minutes(sheet).filter(it => it.shift_day == day and it.lacks_approval)
+    if lacking.is_empty() { continue }
+    (what, some(rest)) = items.remove(0).cut_text(" in the shift of {words.day(day)} (")
+      else panic("it's another shift")
+    expect minutes_named(rest.cut(')').0, sheet) == lacking.map(it => it.at)
+
+    overtime = lacking.count(it => it.premiums.is_overtime)
+    expect what.starts_with("{words.duration(overtime)} of overtime") == (overtime > 0)
+    expect what.ends_with("{words.duration(lacking.size - overtime)} outside the roster")
+      == (overtime < lacking.size)
+  }
+
+  expect items.is_empty()
+}
+
+test "the CSV has every worked minute once, with its shift, rate, pay and notes" {
+  set_time_limit(120s)
+  sheet = with_payslip(each(0..drawn.sheets_tried))
+  report = Report(sheet)
+  worked = Map.of(clerk.minutes(sheet), it => (it.at, it))
+  underpaid = report.underpaid()
+  var seen = List<Int>()
+  for row in ledger.as_csv(ledger.rows(sheet, report)).lines()[1..] {
+    [shift, date, from, to, length, _, rate, pay, ..] =
+      row.split(',').list() else panic("it's short")
+    minutes = minutes_between((time.Date.parse(date) else panic("a date")).day_number(), from, to)
+    seen.extend(minutes)
+
+    first = worked[minutes[0]]
+    factor = clerk.postings(first.premiums, sheet.rules).sum(it => it.1)
+    expect (shift, length) == ("{clock.date_of(first.shift_day)}", "{minutes.size}")
+    expect (rate, pay) == (words.factor(factor), cut_pay(minutes.size * factor, sheet.basic_pay))
+    expect row.contains("No approval") == first.lacks_approval
+    expect row.contains("Appears underpaid")
+      == minutes.any(minute => underpaid.any(it => it.span.has(minute)))
+  }
+
+  expect seen == worked.keys()
+}
