@@ -76,6 +76,13 @@ pub fn ClaimDraft.start_after(self, sheet: Sheet) -> Sheet {
     result.timesheet.shifts.is_empty() and result.payslip.is_empty()
   }
 
+  claim if succeeds and not sheet.is_example {
+    result.rules == sheet.rules
+      and identical(result.roster, sheet.roster)
+      and result.added_holidays == sheet.added_holidays
+      and result.dropped_holidays == sheet.dropped_holidays
+  }
+
   filled = @applied_to(sheet)
   if not sheet.is_example {
     return Sheet { ..filled, timesheet: Timesheet(), payslip: Map() }
@@ -112,4 +119,15 @@ test "a new claim is for the last half month that has ended" {
     draft = ClaimDraft.following(sheet, time.Date.parse(today) else panic("a date"))
     expect [draft.first, draft.last] == expected.map(date => time.Date.parse(date))
   }
+}
+
+test "opening the details and saving them changes nothing" (pay: BasicPay) {
+  sheet = Sheet {
+    period: Period { first: 20_000, last: 20_030 },
+    basic_pay: BasicPay { ..pay, amount: max(pay.amount, 0.01) },
+    employee: "Ana",
+    employer: "Northlight",
+  }
+
+  expect ClaimDraft.of(sheet).applied_to(sheet) == sheet
 }

@@ -40,3 +40,10 @@ test "the meal moves with swapped hours, and is left out of a short shift" {
   expect roster.as_rostered(august(19)) == worked(19, "22:00-02:30")
   expect roster.as_rostered(august(22)) is none
 }
+
+test "a meal that would begin or end the shift is left out" {
+  for meal in ["22:00-23:00", "06:00-07:00"] {
+    expect Roster { week: Week { meal: hours(meal) } }.as_rostered(august(17))
+      == worked(17, "22:00-07:00")
+  }
+}

@@ -48,6 +48,15 @@ test "a holiday that's removed is gone, and can be put back once" {
   }
 }
 
+test "a holiday that lasts two days can have one name" {
+  var sheet = copy late_august
+  for date in [18, 19] {
+    sheet.add_holiday(Holiday { day: august(date), name: "Fiesta", kind: :special })
+  }
+
+  expect sheet.holidays().count(it => it.name == "Fiesta") == 2
+}
+
 // The rest of this file compares the sheet with a payroll clerk who goes minute by minute, and uses
 // none of the code above.
 

@@ -19,3 +19,21 @@ test "an amount that's written out has just its own digits" (amount: money.Amoun
   expect pesos(amount).replace(",", "") == "₱{amount}"
   expect payslip.read_amount(pesos(amount)) == amount
 }
+
+test "hours that are shown in a field read back the same" (minutes: payslip.PaidMinutes) {
+  expect payslip.read_hours(typed_duration(minutes)) == minutes
+}
+
+test "the working has the employer's own percents" {
+  rules = PayRules { ordinary_overtime: 40, premium_overtime: 50, night_extra: 20, rest_day: 135 }
+  late = Premiums { day_type: :ordinary, is_rest_day: false, is_overtime: true, is_night: true }
+  expect working(late, rules) == "Ordinary day 100% × overtime 140% × night 120%"
+  expect working(Premiums { ..late, is_rest_day: true, is_night: false }, rules)
+    == "Rest day 135% × overtime 150%"
+}
+
+test "daily and hourly pay show how the rate was found" {
+  expect basic_pay(money.BasicPay { amount: 695, basis: :daily })
+    == "₱695.00 a day ÷ 8 hours = ₱86.8750 an hour"
+  expect basic_pay(money.BasicPay { amount: 150, basis: :hourly }) == "₱150.00 an hour"
+}
