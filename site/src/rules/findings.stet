@@ -149,6 +149,10 @@ fn whole_line(row: Comparison, found: [Trace], evidence: Evidence) -> List<Trace
   claim not result.is_empty()
   claim every trace in result { identical(trace.changes, left_off) and trace.leftover == 0 }
 
+  // A cause is given only if all that the search found is about just these hours.
+  claim result.all(trace => trace.causes.is_empty())
+    or found.all(trace => trace.changes == left_off)
+
   changes = slips.left_off(evidence.pieces, row.line, evidence.rules)
   whole = Trace { causes: [], changes, leftover: 0 }
   if found.is_empty() or found.any(trace => trace.changes != changes) { return [whole] }
@@ -158,6 +162,10 @@ fn whole_line(row: Comparison, found: [Trace], evidence: Evidence) -> List<Trace
 // A line is traced only if all the best theories account for it, since any of them may be the
 // truth.
 fn traces(row: Comparison, best: [List<Slip>], evidence: Evidence) -> List<Trace> {
+  claim result.is_empty() or every theory in best {
+    trace_of(row, theory, evidence) is some(trace) and result.has(trace)
+  }
+
   claim every trace in result { accounts_for(trace, row) }
   claim every trace in result { has_true_leftover(trace, row, evidence.rate) }
   claim every trace in result {

@@ -241,3 +241,32 @@ test "an empty line that's due less than a peso isn't put down to rounding" {
   expect night.verdict == "₱0.92 short" and night.caveat is none
   expect night.hours.size == 11
 }
+
+test "when any few of 11 nights are missing, the claim doesn't pick one" {
+  set_time_limit(120s)
+  kept = 11 - each(1..=5)
+  found = outcome(september([
+    (:basic, Entry { minutes: kept * 8 * 60, amount: Pesos.units(kept * 1_200_00) }),
+    (:night, Entry { minutes: kept * 7 * 60, amount: Pesos.units(kept * 105_00) }),
+  ]))
+  expect found.differences.map(it => it.hours.size) == [0, 0] and found.traced == "0h"
+}
+
+test "four slips at once are traced: three shifts' overtime, and one of two holidays" {
+  overtime = [(1, 10), (2, 20), (3, 40), (4, 80), (7, 160)]
+  var sheet = september(
+    [
+      (:overtime, Entry { minutes: 100, amount: 312.50 }),
+      (:special, Entry { minutes: 2 * 60, amount: 90 }),
+    ],
+    overtime: overtime,
+  )
+  for date in [10, 14] {
+    sheet.add_holiday(Holiday { day: helpers.august(31) + date, name: "Fiesta", kind: :special })
+  }
+
+  expect outcome(sheet).differences.map(it => it.hours.map(hours => hours.when)) == [
+    ["Wed 2 Sep 07:00–07:10", "Fri 4 Sep 07:00–07:40", "Tue 8 Sep 07:00–09:40"],
+    ["Thu 10 Sep 00:00–02:00, 03:00–07:00", "Thu 10 Sep 22:00–00:00"],
+  ]
+}
