@@ -104,6 +104,16 @@ test "by the calendar, a swap just after the period is listed if the last shift 
     == "The swap of Fri 28 Aug for Sat 29 Aug: Joy"
 }
 
+test "the working gives the rules and holidays that were used" {
+  var sheet = example.sheet()
+  sheet.rules.overtime_after = 450
+  sheet.rules.night = helpers.hours("21:00-05:30")
+  expect section(Letter.of(sheet, Report(sheet)), "How this was worked out")[1..3] == [
+    "Overtime begins after 7h 30m of work in a shift, and midnight doesn't restart that count. Night hours are 21:00–05:30, Manila time.",
+    "Holidays run from midnight to midnight: Ninoy Aquino Day, 21 Aug (special non-working day); National Heroes Day, 31 Aug (regular holiday).",
+  ]
+}
+
 const nothing = Entry { minutes: 0, amount: 0 }
 const five_late_ends: List<(Int, Int)> = [(1, 60), (2, 60), (3, 60), (4, 60), (7, 60)]
 
@@ -269,4 +279,37 @@ test "four slips at once are traced: three shifts' overtime, and one of two holi
     ["Wed 2 Sep 07:00–07:10", "Fri 4 Sep 07:00–07:40", "Tue 8 Sep 07:00–09:40"],
     ["Thu 10 Sep 00:00–02:00, 03:00–07:00", "Thu 10 Sep 22:00–00:00"],
   ]
+}
+
+test "a line is left out of the total only if something is due on it" {
+  sheet = september([])
+  expect section(Letter.of(sheet, Report(sheet)), "Lines left out of the total")
+    == ["Night differential: ₱1,155.00 is due, and the payslip's amount wasn't entered."]
+}
+
+test "hours that differ aren't put down to rounding, however little money does" {
+  found = outcome(september([(:night, Entry { minutes: 77 * 60 - 1, amount: 1_154.75 })]))
+  expect found.differences[0].caveat?.starts_with("This couldn't be traced") == true
+}
+
+test "a line with nothing due says that none of her hours belong on it" {
+  found = outcome(september([(:rest_day, Entry { minutes: 7, amount: 50 })]))
+  expect found.differences[0].caveat == "None of the hours that I entered belong on this line."
+}
+
+test "a cause appears to be so only if no other fits" {
+  for (entry, start) in [
+    (
+      (Line.overtime, Entry { minutes: 60 }),
+      "It appears that a shift's overtime was left out (2 Sep).",
+    ),
+    (
+      (Line.night, Entry { minutes: 70 * 60 }),
+      "It may be that a shift's night differential was left out (1 Sep, 2 Sep,",
+    ),
+  ] {
+    sheet = september([entry], overtime: [(1, 60), (2, 90)])
+    [cause] = section(Letter.of(sheet, Report(sheet)), "Likely causes") else panic("there's one")
+    expect cause.starts_with(start)
+  }
 }

@@ -68,6 +68,12 @@ test "the claim asks for what the clerk says is owed, and lists just the lines t
     if entry.amount is some(amount) { (due, paid) = (due + amount + short, paid + amount) }
 
     label = Line.all[i].label
+    if written.differences.first_where(it => it.line == label) is some(item) {
+      printed = entry.amount.map(amount => ", {words.pesos(amount)}") else ""
+      expect item.figures
+        == "Due: {words.duration(minutes)}, {words.pesos(Pesos.units(centavos))}. On the payslip: {words.duration(entry.minutes else 0)}{printed}."
+    }
+
     if short != 0 {
       expected.push(
         (label, "{words.pesos(short.abs())} {if short > 0 { "short" } else { "over" }}", short > 0)
