@@ -41,3 +41,12 @@ test "a line that's corrected leaves the claim, and one that's blank is flagged"
   expect tab.texts(css(".checklist li"))[0] == "No payslip amount is entered for regular holiday."
   expect tab.has_text(css(".request"), "pay the remaining ₱737.26")
 }
+
+test "a claim with no name is flagged" {
+  tab = open_tab("/")
+  tab.click("Change details")
+  tab.type("Your name", "")
+  tab.click("Save details")
+  tab.click("Claim")
+  expect tab.texts(css(".checklist li"))[0] == "The claim doesn't have your name."
+}

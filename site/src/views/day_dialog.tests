@@ -107,3 +107,21 @@ test "an approval that ran out is on record, and the time after it is still miss
     "15m of overtime in the shift of Wed 26 Aug (Thu 27 Aug 08:00–08:15). This time was worked, and is counted in what's due."
   )
 }
+
+test "a clock-in on the day before is on the date that's named, and still in this day's shift" {
+  tab = open_tab("/")
+  tab.click("Edit Mon 17 Aug")
+  tab.type("Date of clock-in", "Clocked in on Sun 16 Aug")
+  expect tab.texts(css(".preview li b"))[0] == "Sun 16 Aug 22:00–00:00"
+  tab.click("Save day")
+  expect tab.texts(css("li.day .summary b"))[0] == "8h"
+}
+
+test "the preview follows the roster that's typed, and only an approved swap" {
+  tab = open_tab("/")
+  tab.click("Edit Mon 31 Aug")
+  tab.click("As rostered")
+  tab.click(css("dialog input[type=checkbox]"))
+  expect tab.texts(css(".preview li small"))[1] == "Rest day 130% × night 110%"
+  expect not tab.screen().contains("approved swap")
+}

@@ -14,6 +14,8 @@ test "a search for overtime finds its stretches, with their rates and notes" {
     "Mon 31 Aug 06:00–07:00",
   ]
   expect tab.texts(css("td:nth-child(2)")) == ["1h 30m", "1h 15m", "1h", "1h"]
+  expect tab.texts(css("td:nth-child(3)"))[2]
+    == "Regular holiday on a rest day 260% × overtime 130% × night 110%"
   expect tab.texts(css("td:nth-child(4)")) == ["125%", "125%", "371.8%", "338%"]
   expect tab.texts(css("td:nth-child(5)"))
     == ["₱301.7241…", "₱251.4367…", "₱598.2988…", "₱543.9080…"]

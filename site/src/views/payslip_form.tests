@@ -61,3 +61,20 @@ test "the verdict follows the payslip from blank to right to overpaid" {
   enter(tab, "Special day amount", "279.66")
   expect tab.texts(css(".headline")) == ["The total is right, but some lines differ."]
 }
+
+test "one centavo is a difference" {
+  tab = open_part("Payslip")
+  for line in Line.all { enter(tab, "{line.label} amount", "") }
+  enter(tab, "Special day amount", "289.65")
+  expect tab.texts(css(".headline")) == ["The payslip appears to be ₱0.01 short."]
+  enter(tab, "Special day amount", "289.67")
+  expect tab.texts(css(".headline")) == ["The payslip has ₱0.01 more than expected."]
+}
+
+test "each line says whether it has its hours' basic pay" {
+  expect open_part("Payslip").texts(css(".line small"))[2..5] == [
+    "Full pay, at the rate of its day",
+    "Full pay, unless it's a holiday or overtime",
+    "The premium alone, unless it's overtime",
+  ]
+}

@@ -72,3 +72,11 @@ test "a rule that makes no sense isn't saved" {
 
   expect tab.count(role(:alert)) == 4 and tab.is_disabled("Undo")
 }
+
+test "changing a day's percent leaves the one beside it alone" {
+  tab = open_part("Pay rules")
+  enter(tab, "Special day on a rest day", "170")
+  enter(tab, "Regular holiday", "210")
+  expect ["Special day", "Regular holiday on a rest day"].map(field => tab.value(field))
+    == ["130", "260"]
+}

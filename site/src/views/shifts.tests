@@ -15,6 +15,8 @@ test "each day's row says what was worked, and what's wrong with it" {
   expect rows[10] == "22:00–08:15 9h 15m 1h 15m underpaid No approval"
   expect tab.texts(css("li.day:nth-child(6) .name small"))
     == ["Ninoy Aquino Day · Rest day · Swapped"]
+  expect tab.texts(css("li.day:nth-child(16) .name small"))
+    == ["National Heroes Day · Swap waiting"]
 }
 
 test "Sunday's bars have their rates, and the red marks are under the hours after midnight" {

@@ -65,3 +65,10 @@ test "swaps can be removed" {
   tab.click("Remove the swap of Mon 31 Aug")
   expect tab.is_visible("There are no swaps.")
 }
+
+test "removing a swap leaves the other" {
+  tab = open_part("Roster")
+  tab.click("Remove the swap of Mon 31 Aug")
+  expect tab.texts(css(".swaps li"))
+    == ["Fri 21 Aug for Sat 22 Aug, with Paolo Approved by Joy Tan"]
+}

@@ -30,3 +30,10 @@ test "the usual hours and meal are what a day is filled with" {
   tab.click("As rostered")
   expect tab.has_text(css(".preview"), "10h worked")
 }
+
+test "a meal that's turned off can be turned on again" {
+  tab = open_part("Roster")
+  tab.click("It has a meal break")
+  tab.click("It has a meal break")
+  expect [tab.value("Meal from"), tab.value("Meal until")] == ["02:00", "03:00"]
+}
