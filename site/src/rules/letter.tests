@@ -313,3 +313,14 @@ test "a cause appears to be so only if no other fits" {
     expect cause.starts_with(start)
   }
 }
+
+test "two slips aren't blamed if together they'd have changed an amount that's right" {
+  // Each shift's overtime has 94 centavos of night pay, which alone could be rounding.
+  var sheet = september([(:overtime, Entry { minutes: 40, amount: 125 })], overtime: [
+    (1, 10), (2, 20), (3, 40),
+  ])
+  sheet.rules.night = helpers.hours("07:00-07:03")
+  expect outcome(sheet).traced == "30m"
+  sheet.payslip[:night] = Entry { amount: 2.81 }
+  expect outcome(sheet).traced == "0h"
+}

@@ -50,3 +50,12 @@ test "a claim with no name is flagged" {
   tab.click("Claim")
   expect tab.texts(css(".checklist li"))[0] == "The claim doesn't have your name."
 }
+
+test "a difference that can't be traced says so on the paper" {
+  tab = open_tab("/")
+  tab.click("Payslip")
+  tab.type("Special day hours", "1:17")
+  tab.type("Special day amount", "")
+  tab.click("Claim")
+  expect tab.has_text(css(".paper"), "This couldn't be traced to particular hours.")
+}
