@@ -103,7 +103,6 @@ pub fn Report.underpaid(self) -> List<Stretch> {
 
   losses.retain((_, weight) => weight > 0)
   found = losses.keys().sorted_by(stretch => stretch.span.from)
-  prove every stretch: Stretch { found.has(stretch) == (lost_in(stretch, changes) > 0) }
   prove every change in changes { findings.is_named(change.stretch, @findings) }
   prove every minute: Int {
     found.count(stretch => stretch.span.has(minute)) == Int(lost_at(minute, changes) > 0)

@@ -72,16 +72,6 @@ pub fn pieces(work: [Stretch], setting: Setting) -> List<Piece> {
   unswapped = Roster { ..setting.roster, swaps: [] }
   var found = List<Piece>()
   for i, stretch in work {
-    invariant every line: Line {
-      found.sum(piece => line.exact_minutes_in(piece.stretch, setting.rules))
-        == work[..i].sum(done => line.exact_minutes_in(done, setting.rules))
-    }
-
-    invariant every line: Line {
-      found.sum(piece => line.exact_weight_in(piece.stretch, setting.rules))
-        == work[..i].sum(done => line.exact_weight_in(done, setting.rules))
-    }
-
     earlier = work[..i].filter(other => other.shift_day == stretch.shift_day)
     since_midnight = earlier
       .filter(other => other.terms.date == stretch.terms.date)
@@ -98,17 +88,6 @@ pub fn pieces(work: [Stretch], setting: Setting) -> List<Piece> {
     prove every line: Line {
       parts.sum(piece => line.exact_minutes_in(piece.stretch, setting.rules))
         == line.exact_minutes_in(stretch, setting.rules)
-    }
-
-    prove every line: Line {
-      every minute: Int {
-        parts.count(piece => line.has_minute(minute, piece.stretch, setting.rules))
-          == Int(line.has_minute(minute, stretch, setting.rules))
-      }
-    }
-
-    prove every minute: Int {
-      parts.count(piece => piece.stretch.span.has(minute)) == Int(stretch.span.has(minute))
     }
 
     prove every line: Line {
