@@ -23,10 +23,10 @@ pub fn Letter.of(sheet: Sheet, report: Report) -> Letter {
 
   // Every difference and every missing approval has an entry.
   claim result.differences.map(it => it.line) == report.findings.map(it => it.row.line.label)
-  claim if report.missing_approvals() > 0 {
+  spec lacking = report.unapproved.size + report.waiting_swaps.size
+  claim if lacking > 0 {
     any section in result.sections {
-      section.title == "Approvals still missing"
-        and section.items.size == report.unapproved.size + report.waiting_swaps.size
+      section.title == "Approvals still missing" and section.items.size == lacking
     }
   }
 

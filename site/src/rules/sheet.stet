@@ -144,7 +144,7 @@ pub spec fn Sheet.is_split_into(self, work: [Stretch]) -> Bool {
 
   // Each shift has one overtime count, from its own clock-in.
   has_all_overtime = every day, shift in @timesheet.shifts {
-    if @period.has(day) {
+    if @period.first <= day <= @period.last {
       overtime_in(work, day) == stretches.overtime_of(shift, @rules)
     }
   }
