@@ -125,3 +125,16 @@ test "the preview follows the roster that's typed, and only an approved swap" {
   expect tab.texts(css(".preview li small"))[1] == "Rest day 130% × night 110%"
   expect not tab.screen().contains("approved swap")
 }
+
+test "an approval that ran out before the clock-in covers none of the shift" {
+  tab = open_tab("/")
+  tab.click("Edit Wed 26 Aug")
+  tab.type("Worked from", "22:05")
+  tab.type("Approved by", "Joy Tan")
+  tab.type("Up to", "22:00")
+  tab.click("Save day")
+  tab.click("Claim")
+  expect tab.is_visible(
+    "1h 10m of overtime in the shift of Wed 26 Aug (Thu 27 Aug 07:05–08:15). This time was worked, and is counted in what's due."
+  )
+}
