@@ -24,6 +24,9 @@ pub fn Span.is_apart_from(self, other: Span) -> Bool {
   @to < other.from or other.to < @from
 }
 
+// How long before its start or after its end a minute is.
+pub spec fn Span.distance_to(self, minute: Int) -> Int { max(0, max(@from - minute, minute - @to)) }
+
 // The parts before and from `minute`, or just the whole span if that's not inside it.
 pub fn Span.cut_at(self, minute: Int) -> List<Span> {
   if not (@from < minute < @to) { return [self] }

@@ -118,6 +118,11 @@ fn DayDraft.breaks_in(self, span: Span) -> List<Span> {
 }
 
 fn DayDraft.approval(self, span: Span) -> Approval? {
+  // Its end is typed with no date, and no other date would put that time nearer to the shift.
+  claim if succeeds and result is some(given) and given.until is some(end) {
+    span.distance_to(end) <= min(span.distance_to(end - 1440), span.distance_to(end + 1440))
+  }
+
   reference = @approved_by.trim()
   if @approved_until.is_blank() {
     return if reference.is_empty() { none } else { Approval { reference } }
