@@ -50,6 +50,15 @@ pub fn next_at(shown: ClockTime, earliest: Int) -> Int {
   earliest + time_of(shown - earliest)
 }
 
+// The minute at which the clock shows `shown` that's inside the span, or else nearest to it.
+pub fn Span.nearest_at(self, shown: ClockTime) -> Int {
+  claim time_of(result) == shown
+
+  later = next_at(shown, @from + 1)
+  earlier = later - minutes_per_day
+  if @from - earlier < later - @to { earlier } else { later }
+}
+
 // Hours on the clock, such as 22:00 to 07:00, which may run past midnight.
 pub data Hours { start: ClockTime, end: ClockTime } where start != end
 

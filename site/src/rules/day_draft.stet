@@ -130,5 +130,5 @@ fn DayDraft.approval(self, span: Span) -> Approval? {
 
   if reference.is_empty() { fail Problem { message: "Say who gave the approval." } }
   until = typed.clock_time(@approved_until, "the end of the approval")
-  Approval { reference, until: clock.next_at(until, span.from + 1) }
+  Approval { reference, until: span.nearest_at(until) }
 }

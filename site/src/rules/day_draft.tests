@@ -69,10 +69,10 @@ test "any shift comes back the same from the fields that it's typed in" {
   expect retyped.timesheet == original.timesheet
 }
 
-test "an approval ends at the first such time after the clock-in" {
+test "an approval ends during its shift, or as near to it as its time allows" {
   for (until, expected) in [
     ("23:00", "Wed 19 Aug"), ("00:00", "Thu 20 Aug"), ("09:00", "Thu 20 Aug"),
-    ("22:00", "Thu 20 Aug"),
+    ("22:00", "Wed 19 Aug"), ("14:30", "Thu 20 Aug"), ("14:31", "Wed 19 Aug"),
   ] {
     var sheet = example.sheet()
     DayDraft { ..DayDraft.of(sheet, august(19)), approved_by: "Joy", approved_until: until }.apply(

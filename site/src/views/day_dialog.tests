@@ -135,6 +135,6 @@ test "an approval that ran out before the clock-in covers none of the shift" {
   tab.click("Save day")
   tab.click("Claim")
   expect tab.is_visible(
-    "1h 10m of overtime in the shift of Wed 26 Aug (Thu 27 Aug 07:05–08:15). This time was worked, and is counted in what's due."
+    "1h 10m of overtime and 5m outside the roster in the shift of Wed 26 Aug (Thu 27 Aug 07:00–08:15). This time was worked, and is counted in what's due."
   )
 }
