@@ -1,5 +1,5 @@
 import test_tabs { css, wait }
-import ./helpers { open_part }
+import ./helpers { enter, open_part }
 
 with test_tabs
 
@@ -31,4 +31,24 @@ test "the download has every stretch" {
   expect lines.size == 1 + 48
   expect lines[48]
     == "2026-08-30,2026-08-31,06:00,07:00,60,Regular holiday on a rest day 260% × overtime 130%,338%,543.9080,Appears underpaid"
+}
+
+test "a stretch that was underpaid only in part says which part" {
+  // Payroll restarted the count at midnight, so it paid Tuesday's overtime only from 09:00.
+  tab = open_part("Edit Tue 18 Aug")
+  tab.type("Worked to", "11:00")
+  tab.click("Save day")
+  tab.click("Change details")
+  tab.type("Last day", "2026-08-18")
+  tab.click("Save details")
+  tab.click("Payslip")
+  for line in ["Basic pay", "Night differential", "Overtime", "Rest day"] {
+    for figure in ["hours", "amount"] { enter(tab, "{line} {figure}", "") }
+  }
+
+  enter(tab, "Overtime hours", "2")
+  tab.click("Stretches")
+  expect tab.texts(css(".verdict dd"))[1] == "2h"
+  expect tab.texts(css("td:nth-child(1)")).last() == "Wed 19 Aug 07:00–11:00"
+  expect tab.texts(css("td:nth-child(6)")).last() == "Appears underpaid 07:00–09:00"
 }
