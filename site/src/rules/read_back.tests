@@ -153,6 +153,13 @@ test "the missing approvals name just the minutes that lack one" {
   expect items.is_empty()
 }
 
+// Which of a row's minutes its note marks. That's all of them, unless it gives times.
+fn marked_underpaid(row: Str, minutes: [Int]) -> List<Int> {
+  (_, some(rest)) = row.cut_text("Appears underpaid") else return []
+  (start, some(end)) = rest.cut(',').0.replace(`"`, "").cut_text("–") else return minutes
+  minutes_between(minutes[0] / 1440, start, end)
+}
+
 test "the CSV has every worked minute once, with its shift, rate, pay and notes" {
   set_time_limit(120s)
   sheet = with_payslip(each(0..drawn.sheets_tried))
@@ -171,8 +178,8 @@ test "the CSV has every worked minute once, with its shift, rate, pay and notes"
     expect (shift, length) == ("{clock.date_of(first.shift_day)}", "{minutes.size}")
     expect (rate, pay) == (words.factor(factor), cut_pay(minutes.size * factor, sheet.basic_pay))
     expect row.contains("No approval") == first.lacks_approval
-    expect row.contains("Appears underpaid")
-      == minutes.any(minute => underpaid.any(it => it.span.has(minute)))
+    expect marked_underpaid(row, minutes)
+      == minutes.filter(minute => underpaid.any(it => it.span.has(minute)))
   }
 
   expect seen == worked.keys()
