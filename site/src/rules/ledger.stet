@@ -5,7 +5,7 @@ import ./clock { Span }
 import ./money { Unrounded }
 import ./report { Report }
 import ./sheet { Sheet }
-import ./stretches { Stretch }
+import ./stretches { Stretch, minutes_in }
 import ./words
 
 // `start` and the numbers are there to sort by.
@@ -44,7 +44,13 @@ pub fn rows(sheet: Sheet, report: Report) -> List<Row> {
 
 fn note(stretch: Stretch, underpaid: [Stretch]) -> Text {
   var notes = List<Text>()
-  if underpaid.any(part => stretch.span.has(part.span.from)) { notes.push("Appears underpaid") }
+  parts = underpaid.filter(part => stretch.span.has(part.span.from))
+  if minutes_in(parts) == stretch.span.minutes() {
+    notes.push("Appears underpaid")
+  } else {
+    for part in parts { notes.push("Appears underpaid {words.span(part.span)}") }
+  }
+
   if stretch.terms.lacks_approval { notes.push("No approval") }
   notes.join(", ")
 }
