@@ -324,3 +324,23 @@ test "two slips aren't blamed if together they'd have changed an amount that's r
   sheet.payslip[:night] = Entry { amount: 2.81 }
   expect outcome(sheet).traced == "0h"
 }
+
+// Each shift has this much approved overtime, and the overtime line lacks `missing` minutes.
+fn overtime_short_by(missing: Int, lengths: [Int]) -> Sheet {
+  dates = [1, 2, 3, 4, 7, 8, 9, 10, 11, 14, 15]
+  paid = lengths.sum() - missing
+  entry = Entry {
+    minutes: payslip.PaidMinutes.of(paid),
+    amount: money.Amount.of(Pesos.units((paid * 625 + 1) / 2)),
+  }
+
+  september([(:overtime, entry)], overtime: List.filled_by(11, i => (dates[i], lengths[i])))
+}
+
+test "three shifts aren't named if three others fit as well" {
+  // Both 169 + 118 + 69 and 71 + 126 + 159 come to 356.
+  found = outcome(overtime_short_by(356, [169, 71, 126, 174, 30, 118, 112, 159, 85, 163, 69]))
+  overtime = found.differences[0]
+  expect overtime.caveat?.starts_with("The totals fit more than one set") == true
+  expect overtime.hours.is_empty() and found.traced == "0h"
+}
