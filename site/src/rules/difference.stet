@@ -66,8 +66,16 @@ fn caveat(finding: Finding, sheet: Sheet, report: Report) -> Text? {
     return "The totals fit more than one set of hours. Payroll's daily records would settle it."
   }
 
-  if trace.leftover == 0 { return none }
-  "Apart from these hours, the line is {words.difference(trace.leftover)}."
+  var sentences = List<Text>()
+  if finding.may_have_rivals {
+    sentences.push("Other hours may fit the totals too. Payroll's daily records would settle it.")
+  }
+
+  if trace.leftover != 0 {
+    sentences.push("Apart from these hours, the line is {words.difference(trace.leftover)}.")
+  }
+
+  if sentences.is_empty() { none } else { sentences.join(" ") }
 }
 
 // What seems to have gone wrong. A cause that shows on several lines is given once, and names them.

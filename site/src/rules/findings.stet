@@ -12,8 +12,8 @@ import ./lines { Line }
 pub data Trace { causes: List<Slip>, changes: List<Change>, leftover: Pesos }
 
 // A line that differs. It has several traces if the totals fit them equally, and none if nothing
-// was found that fits.
-pub data Finding { row: Comparison, traces: List<Trace> }
+// was found that fits. It `may_have_rivals` if there were too many other ways to try them all.
+pub data Finding { row: Comparison, traces: List<Trace>, may_have_rivals: Bool }
 
 pub fn find(sheet: Sheet, work: [Stretch], rows: [Comparison]) -> List<Finding> {
   proved require rows == sheet.compare(work)
@@ -54,12 +54,15 @@ pub fn find(sheet: Sheet, work: [Stretch], rows: [Comparison]) -> List<Finding> 
     every second in evidence.pieces { first.stretch.is_same_or_clear_of(second.stretch) }
   }
 
-  best = evidence.best_theories(slips.candidates(work))
+  possible = slips.candidates(work)
+  best = evidence.best_theories(possible)
+  may_have_rivals = evidence.may_have_rivals(best, possible)
   listed = rows.filter(row => row.differs()).map(row => {
     found = traces(row, best, evidence)
     Finding {
       row,
       traces: if row.paid.is_empty() { whole_line(row, found, evidence) } else { found },
+      may_have_rivals: may_have_rivals and not row.paid.is_empty(),
     }
   })
 
@@ -134,6 +137,7 @@ pub spec fn paid_nothing(row: Comparison) -> Bool {
 spec fn names_whole_line(finding: Finding, work: [Stretch], rules: PayRules) -> Bool {
   (line, named) = (finding.row.line, finding.sure_changes())
   finding.is_pinned_down()
+    and not finding.may_have_rivals
     and finding.traces.all(trace => trace.leftover == 0)
     and named.all(it => it.paid is none and it.due == line.share(it.stretch.terms.premiums, rules))
     and every minute: Int {

@@ -15,6 +15,9 @@ const most_slips = 4
 // Every slip and every pair is tried. After that, only this many of the closest theories grow.
 const kept_growing = 12
 
+// All the theories of the winner's size are then tried, unless there are more than this many.
+const most_rivals = 20_000
+
 pub data Evidence { rows: List<Comparison>, pieces: List<Piece>, rules: PayRules, rate: HourlyRate }
 
 pub fn Evidence.changes(self, theory: [Slip]) -> List<Change> {
@@ -95,30 +98,61 @@ pub fn Evidence.best_theories(self, possible: [Slip]) -> List<List<Slip>> {
     tried.append(level)
   }
 
-  // The search may have dropped a rival of the winner, so each of its slips is exchanged in turn.
+  // Past pairs, the search may have dropped a rival of the winner.
   winner = best_of(tried).first()?.picks else return []
-  tried.append(@grow(winner.map(pick => winner.filter(other => other != pick)), candidates))
+  if winner.size > 2 {
+    tried.append(@grow(seeds_of_rivals(winner, candidates.size), candidates))
+  }
+
   Set.of(best_of(tried).map(theory => theory.picks))
     .keys()
     .map(picks => picks.map(pick => candidates[pick]))
+}
+
+// Whether a theory that was never tried could be as small as these, and fit as well.
+pub fn Evidence.may_have_rivals(self, best: [List<Slip>], possible: [Slip]) -> Bool {
+  winner = best.first() else return false
+  not can_try_all(winner.size, possible.count(slip => @is_worth_trying(slip)))
+}
+
+fn can_try_all(size: Int, candidates: Int) -> Bool {
+  var count = 1
+  for i in 0..size { count = count * (candidates - i) / (i + 1) }
+  count <= most_rivals
+}
+
+// These grow into every theory of the winner's size, or else into those that differ by one slip.
+fn seeds_of_rivals(winner: [Int], candidates: Int) -> List<List<Int>> {
+  if not can_try_all(winner.size, candidates) {
+    return winner.map(pick => winner.filter(other => other != pick))
+  }
+
+  var seeds: List<List<Int>> = [[]]
+  for _ in 1..winner.size { seeds = with_one_more(seeds, candidates) }
+  seeds
 }
 
 fn Evidence.is_worth_trying(self, slip: Slip) -> Bool {
   not @changes([slip]).is_empty() and not @judge([0], [slip]).spoils_a_figure
 }
 
-// Adds one more slip to each seed, in every way, and puts the closest theories first.
+// The theories that have one more slip than a seed, with the closest first.
 fn Evidence.grow(self, seeds: [List<Int>], candidates: [Slip]) -> List<Theory> {
+  with_one_more(seeds, candidates.size)
+    .map(picks => @judge(picks, candidates))
+    .sorted_by(theory => (-theory.explained, theory.minutes_off, theory.amount_off.units))
+}
+
+// Adds one more pick to each seed, in every way.
+fn with_one_more(seeds: [List<Int>], candidates: Int) -> List<List<Int>> {
   var grown = Set<List<Int>>()
   for seed in seeds {
-    for pick in 0..candidates.size {
+    for pick in 0..candidates {
       if not seed.has(pick) { grown.add((copy seed + [pick]).sorted()) }
     }
   }
 
   grown.keys()
-    .map(picks => @judge(picks, candidates))
-    .sorted_by(theory => (-theory.explained, theory.minutes_off, theory.amount_off.units))
 }
 
 fn best_of(tried: [Theory]) -> List<Theory> {
