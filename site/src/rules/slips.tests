@@ -63,3 +63,18 @@ test "a rest day that's paid as a workday moves to the basic line" {
   expect losses(worked(23, "08:00-09:40"), [Slip { kind: :rest_day_missed, day: august(23) }])
     == [(:basic, -100, -100), (:rest_day, 100, 130)]
 }
+
+test "by the calendar, a payroll that ignored a swap can still carry a rest day past midnight" {
+  // The swap made Sunday a workday, so payroll took the whole of Sunday night for a rest day.
+  setting = Setting {
+    ..usual,
+    rules: PayRules { rest_day_rule: :calendar_day },
+    roster: Roster {
+      swaps: [Swap { day: august(23), trade: :days(august(19)), approved_by: "Joy" }],
+    },
+  }
+
+  slips = [Slip { kind: :start_day_rate }, Slip { kind: :swaps_ignored }]
+  expect losses(worked(23, "22:20-01:40"), slips, setting: setting)
+    == [(:basic, 200, 200), (:night, 0, -6), (:rest_day, -200, -260)]
+}
