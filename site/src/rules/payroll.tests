@@ -1,4 +1,4 @@
-// A payroll that makes one slip on a drawn sheet. It works from the clerk's minutes, and not from
+// A payroll that makes slips on a drawn sheet. It works from the clerk's minutes, and not from
 // slips.stet, so it knows by itself which minutes it paid wrongly.
 import random
 import ./clerk { Minute }
@@ -25,7 +25,7 @@ pub fn run(seed: Int) -> Run {
   }
 
   slip = Slip { kind, day }
-  paid = pay(sheet, slip)
+  paid = pay(sheet, [slip])
   for i, (minutes, centavos) in clerk.totals(paid.values().flat_map(it => it), sheet.basic_pay) {
     sheet.payslip[Line.all[i]] = Entry { minutes, amount: Amount.of(Pesos.units(centavos)) }
   }
@@ -33,38 +33,43 @@ pub fn run(seed: Int) -> Run {
   Run { sheet, slip, paid }
 }
 
-fn pay(sheet: Sheet, slip: Slip) -> Map<Int, List<(Line, Int)>> {
+fn pay(sheet: Sheet, made: [Slip]) -> Map<Int, List<(Line, Int)>> {
   var known = copy sheet
-  if slip.kind == :swaps_ignored { known.roster.swaps.clear() }
+  if made.any(slip => slip.kind == :swaps_ignored) { known.roster.swaps.clear() }
 
+  worked = clerk.minutes(sheet)
   var paid = Map<Int, List<(Line, Int)>>()
   var firsts = Map<Int, Minute>()
   var counts = Map<(Int, Int), Int>()
-  for minute in clerk.minutes(known) {
+  for i, minute in clerk.minutes(known) {
     first = copy firsts.get_or_insert(minute.shift_day, minute)
     shift_and_date = (minute.shift_day, minute.at / 1440)
     counts.get_or_insert(shift_and_date, 0) += 1
 
-    is_its_shift = slip.day == minute.shift_day
-    var seen = copy minute.premiums, is_left_out = false
-    match slip.kind {
-      :start_day_rate => {
-        (seen.day_type, seen.is_rest_day) = (first.premiums.day_type, first.premiums.is_rest_day)
+    var seen = copy minute.premiums, is_left_out = false, paid_as_on = minute.at / 1440
+    for slip in made {
+      is_its_shift = slip.day == minute.shift_day
+      match slip.kind {
+        :start_day_rate => {
+          (seen.day_type, seen.is_rest_day) = (first.premiums.day_type, first.premiums.is_rest_day)
+          paid_as_on = first.at / 1440
+        }
+        :overtime_restarted =>
+          seen.is_overtime = counts[shift_and_date] > sheet.rules.overtime_after
+        :unapproved_left_out => if worked[i].lacks_approval { is_left_out = true }
+        :night_skips_overtime => seen.is_night = seen.is_night and not seen.is_overtime
+        :holiday_missed => if slip.day == paid_as_on { seen.day_type = :ordinary }
+        :rest_day_missed => seen.is_rest_day = seen.is_rest_day and not is_its_shift
+        :overtime_missed => if is_its_shift and minute.premiums.is_overtime { is_left_out = true }
+        :night_missed => seen.is_night = seen.is_night and not is_its_shift
+        :shift_missed => if is_its_shift { is_left_out = true }
+        :swaps_ignored | :night_on_basic => {}
       }
-      :overtime_restarted => seen.is_overtime = counts[shift_and_date] > sheet.rules.overtime_after
-      :unapproved_left_out => is_left_out = minute.lacks_approval
-      :night_skips_overtime => seen.is_night = seen.is_night and not seen.is_overtime
-      :holiday_missed => if slip.day == minute.at / 1440 { seen.day_type = :ordinary }
-      :rest_day_missed => seen.is_rest_day = seen.is_rest_day and not is_its_shift
-      :overtime_missed => is_left_out = is_its_shift and seen.is_overtime
-      :night_missed => seen.is_night = seen.is_night and not is_its_shift
-      :shift_missed => is_left_out = is_its_shift
-      :swaps_ignored | :night_on_basic => {}
     }
 
     var posted = if is_left_out { [] } else { clerk.postings(seen, sheet.rules) }
     for edit (line, factor) in posted {
-      if line == :night and slip.kind == :night_on_basic {
+      if line == :night and made.any(slip => slip.kind == :night_on_basic) {
         factor = sheet.rules.night_extra * 10_000
       }
     }
@@ -92,6 +97,27 @@ test "after any one slip, the claim finds it, and names no minute that was paid 
 
     is_rounding = row.missing_minutes() == 0 and (row.shortfall() else 0).abs() <= 1
     expect is_rounding or finding.traces.any(trace => trace.causes == [slip])
+  }
+}
+
+test "any mix of slips is replayed as this payroll would pay it, minute by minute" {
+  set_time_limit(120s)
+  seed = each(0..drawn.sheets_tried)
+  sheet = drawn.sheet(seed)
+  work = sheet.stretches()
+  var rng = random.stream(seed, 3), made = List<Slip>()
+  for slip in slips.candidates(work) {
+    if rng.chance(if slip.day is none { 0.5 } else { 0.15 }) { made.push(slip) }
+  }
+
+  changes = slips.changes(slips.pieces(work, sheet.setting()), made, sheet.rules)
+  (due, paid) = (pay(sheet, []), pay(sheet, made))
+  for minute, posted in paid {
+    for line in Line.all {
+      change = changes.first_where(it => it.line == line and it.stretch.span.has(minute))
+      replayed = if change is some(found) { found.paid } else { factor_on(line, due[minute]) }
+      expect replayed == factor_on(line, posted)
+    }
   }
 }
 
