@@ -29,6 +29,7 @@ pub data Piece {
   at_start: stretches.Terms,
   is_overtime_since_midnight: Bool,
   is_rest_day_unswapped: Bool,
+  began_on_rest_day_unswapped: Bool,
 }
 
 // A stretch makes one piece, or two if a count that restarted at midnight would reach overtime
@@ -77,12 +78,15 @@ pub fn pieces(work: [Stretch], setting: Setting) -> List<Piece> {
       .filter(other => other.terms.date == stretch.terms.date)
       .sum(other => other.span.minutes())
     overtime_from = stretch.span.from + setting.rules.overtime_after - since_midnight
+    at_start = earlier.first()?.terms else stretch.terms
     rest_day = setting.rules.rest_day_date(stretch.shift_day, stretch.terms.date)
+    rest_day_at_start = setting.rules.rest_day_date(stretch.shift_day, at_start.date)
     parts = stretch.span.cut_at(overtime_from).map(span => Piece {
       stretch: Stretch { ..stretch, span },
-      at_start: earlier.first()?.terms else stretch.terms,
+      at_start,
       is_overtime_since_midnight: span.from >= overtime_from,
       is_rest_day_unswapped: unswapped.is_rest_day(rest_day),
+      began_on_rest_day_unswapped: unswapped.is_rest_day(rest_day_at_start),
     })
 
     prove every line: Line {
@@ -137,7 +141,13 @@ fn Piece.as_seen(self, slips: [Slip]) -> Premiums? {
       }
       :overtime_restarted => seen.is_overtime = @is_overtime_since_midnight
       :unapproved_left_out => if terms.lacks_approval { return none }
-      :swaps_ignored => seen.is_rest_day = @is_rest_day_unswapped
+      :swaps_ignored => {
+        seen.is_rest_day = if date == terms.date {
+          @is_rest_day_unswapped
+        } else {
+          @began_on_rest_day_unswapped
+        }
+      }
       :night_on_basic => {}
       :night_skips_overtime => if seen.is_overtime { seen.is_night = false }
       :holiday_missed => if slip.day == date { seen.day_type = :ordinary }
