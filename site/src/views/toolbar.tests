@@ -1,4 +1,8 @@
+import json
 import test_tabs { BrowserTab, css, open_tab, role }
+import ../rules/example
+import ../rules/helpers as dates { august }
+import ../rules/roster { Swap }
 import ./helpers { enter }
 
 with test_tabs
@@ -28,6 +32,15 @@ test "a file that isn't a claim changes nothing" {
   tab = open_tab("/")
   open_file(tab, `{"hello": 1}`)
   expect tab.is_visible("That file isn't a claim that this page saved.") and tab.is_disabled("Undo")
+}
+
+test "a copy that has one day in two swaps isn't opened" {
+  var edited = example.sheet()
+  edited.roster.swaps.push(Swap { day: august(22), trade: :days(august(24)), approved_by: "Joy" })
+  tab = open_tab("/")
+  open_file(tab, json.encode(edited))
+  expect tab.is_visible("That copy can't be opened. Sat 22 Aug is already in another swap.")
+  expect not tab.is_visible("Open")
 }
 
 test "damaged storage is reported, and not passed off as her claim" {
