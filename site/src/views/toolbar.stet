@@ -7,7 +7,7 @@ import widgets/dialog
 import widgets/toasts
 import ../form
 import ../rules/clock
-import ../rules/sheet { Sheet }
+import ../rules/saved_copy
 import ../rules/words
 
 pub view Toolbar(on.new_claim) {
@@ -61,8 +61,8 @@ action open_copy(file: File) {
   queue if running
 
   text = await Files.read_text(file) else ""
-  opened = json.try_decode<Sheet>(text) else {
-    toasts.show("That file isn't a claim that this page saved.", kind: :error)
+  opened = saved_copy.read(text) catch problem {
+    toasts.show(problem.message, kind: :error)
     return
   }
 
