@@ -1,13 +1,57 @@
-// Reads a claim that was saved to a file.
+// Reads a claim that was saved to a file. The file may have been edited, so what's in it is entered
+// again, as if she had typed it.
 import json
-import ./roster { are_separate }
-import ./sheet { Sheet }
+import ./day_draft { DayDraft }
+import ./roster { Roster, are_separate }
+import ./sheet { Period, Sheet }
+import ./shift { Timesheet }
+import ./swap_draft { SwapDraft }
 import ./typed { Problem }
+import ./words
 
 pub fn read(text: Str) -> Sheet {
   // What an approved swap moves is proved only of swaps that share no day.
   claim if succeeds { are_separate(result.roster.swaps) }
 
-  json.try_decode<Sheet>(text)
+  saved = json.try_decode<Sheet>(text)
     else fail Problem { message: "That file isn't a claim that this page saved." }
+  entered_again(saved) catch problem {
+    fail Problem { message: "That copy can't be opened. {problem.message}" }
+  }
+}
+
+fn entered_again(saved: Sheet) -> Sheet {
+  check_holidays(saved)
+  Sheet { ..copy saved, roster: roster_of(saved), timesheet: timesheet_of(saved) }
+}
+
+fn roster_of(saved: Sheet) -> Roster {
+  var entered = Roster { ..copy saved.roster, swaps: [] }
+  for swap in saved.roster.swaps {
+    SwapDraft { ..SwapDraft.of(swap), original: none }.apply(edit entered)
+  }
+
+  entered
+}
+
+fn timesheet_of(saved: Sheet) -> Timesheet {
+  var entered = copy saved
+  for _, shift in saved.timesheet.shifts {
+    DayDraft.of(saved, shift.day).apply(edit entered) catch problem {
+      fail Problem { message: "{words.day(shift.day)}: {problem.message}" }
+    }
+  }
+
+  entered.timesheet
+}
+
+fn check_holidays(saved: Sheet) {
+  var entered = Sheet { ..copy saved, added_holidays: [] }
+  for holiday in saved.added_holidays {
+    // It may have been added for an earlier period.
+    entered.period = Period { first: holiday.day, last: holiday.day }
+    entered.add_holiday(holiday) catch _ {
+      fail Problem { message: "{holiday.name} is listed twice on {words.day(holiday.day)}." }
+    }
+  }
 }

@@ -69,13 +69,15 @@ pub fn Timesheet.remove(edit self, day: Int) {
   @shifts.swap_remove(day)
 }
 
-// A timesheet is saved as its shifts. They're put back one by one, so overlapping ones don't load.
+// A timesheet is saved as its shifts. They're put back one by one, so it doesn't load if two overlap
+// or have the same day.
 pub Timesheet is StandIn {
   fn stand_in(self) -> List<Shift> { @shifts.values() }
 
   fn from_stand_in(take shifts: List<Shift>) -> Timesheet? {
     var timesheet = Timesheet()
     for shift in shifts {
+      if timesheet.shifts.has(shift.day) { return none }
       timesheet.put(shift) catch _ { return none }
     }
 
