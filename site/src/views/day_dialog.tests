@@ -138,3 +138,11 @@ test "an approval that ran out before the clock-in covers none of the shift" {
     "1h 10m of overtime and 5m outside the roster in the shift of Wed 26 Aug (Thu 27 Aug 07:00–08:15). This time was worked, and is counted in what's due."
   )
 }
+
+test "the browser asks before a reload throws typing away" {
+  tab = open_tab("/")
+  tab.click("Edit Wed 19 Aug")
+  tab.type("Worked to", "09:00")
+  tab.reload()
+  expect tab.browser_messages() == ["Leave site?"]
+}

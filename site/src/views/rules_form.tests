@@ -80,3 +80,10 @@ test "changing a day's percent leaves the one beside it alone" {
   expect ["Special day", "Regular holiday on a rest day"].map(field => tab.value(field))
     == ["130", "260"]
 }
+
+test "a figure that's refused as she leaves for another part isn't dropped in silence" {
+  tab = open_part("Pay rules")
+  tab.type("Night differential", "12.5")
+  tab.click("Payslip")
+  expect tab.is_visible("“12.5” wasn't saved. Enter a whole percent from 0 to 300.")
+}
