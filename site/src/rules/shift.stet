@@ -69,8 +69,8 @@ pub fn Timesheet.remove(edit self, day: Int) {
   @shifts.swap_remove(day)
 }
 
-// A timesheet is saved as its shifts. They're put back one by one, so it doesn't load if two overlap
-// or have the same day.
+// A timesheet is saved as its shifts. They're put back one by one, so it doesn't load if two
+// overlap or have the same day.
 pub Timesheet is StandIn {
   fn stand_in(self) -> List<Shift> { @shifts.values() }
 

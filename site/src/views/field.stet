@@ -1,6 +1,8 @@
+import widgets/toasts
 import ../rules/clock { Hours }
 import ../rules/typed
 import ../rules/words
+import ./unsaved { Unsaved }
 
 // A field that saves itself when it's left. Text that can't be read stays in it, with a reason, and
 // the sheet keeps the value that it had.
@@ -16,6 +18,7 @@ pub view Field<T: Owned + Copy>(
   ...input,
 ) {
   var refused: Text? = none
+  var typing: Text? = none
 
   task follow_sheet {
     restart on shown
@@ -23,7 +26,17 @@ pub view Field<T: Owned + Copy>(
     @refused = none
   }
 
+  // Choosing another tab removes the field, and its reason with it, before she can read that.
+  task report_refusal {
+    on_exit(() => if @refused is some(text) {
+      toasts.show("“{text}” wasn't saved. {advice}", kind: :warning, duration: 0s)
+    })
+
+    await sleep(forever)
+  }
+
   fn commit(text: Str) {
+    @typing = none
     @refused = none
     if can_be_blank and text.is_blank() {
       on.blank()
@@ -40,12 +53,15 @@ pub view Field<T: Owned + Copy>(
       <input
         autocomplete="off"
         aria-invalid={@refused is not none}
-        value={@refused else shown}
+        value={@typing else @refused else shown}
+        on.input={@typing = copy value}
+        on.blur={@typing = none}
         on.change={commit(value)}
         ...
       />
       if not suffix.is_empty() { <span aria-hidden="true">{suffix}</span> }
     </span>
+    if @typing is not none or @refused is not none { <Unsaved/> }
     if @refused is not none {
       <small class="danger" role="alert">"Not saved. {advice}"</small>
     }

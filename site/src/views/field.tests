@@ -10,8 +10,9 @@ const fields: List<(Text, Text)> = [
 ]
 
 fn asks_before_reload(tab: BrowserTab) -> Bool {
+  earlier = tab.browser_messages().size
   tab.reload()
-  tab.browser_messages().has("Leave site?")
+  tab.browser_messages()[earlier..] == ["Leave site?"]
 }
 
 test "text that's still refused when its field goes is reported, and no other" {
@@ -53,4 +54,11 @@ test "a reload asks first just when a dialog has been typed in" {
     if is_typed_in { tab.type(field, "Joy") }
     expect asks_before_reload(tab) == is_typed_in
   }
+}
+
+test "a figure can be typed a key at a time, and is saved when its field is left" {
+  tab = open_part("Payslip")
+  tab.type("Overtime hours", "")
+  for key in ["4", "5", "left", ".", "7", "tab"] { tab.press(key) }
+  expect tab.value("Overtime hours") == "4:45"
 }

@@ -1,7 +1,8 @@
 import widgets/dialog
+import ./unsaved { Unsaved }
 
-// A dialog with a form in it. Escape or a click outside asks first, if anything has been typed.
-// `aside` draws any button that goes before Cancel.
+// A dialog with a form in it. Escape, a click outside or a reload asks first, if anything has been
+// typed. `aside` draws any button that goes before Cancel.
 pub view FormDialog(
   title: Str,
   accept: Str,
@@ -26,6 +27,7 @@ pub view FormDialog(
     }
   }
 
+  if is_changed { <Unsaved/> }
   <dialog.Dialog aria-label={title} on.close={leave()} ...>
     <form on.submit={on.save()}>
       <h2>{title}</h2>
