@@ -95,6 +95,16 @@ test "two tabs that edit different days at once both keep their work" {
   expect worked(first) == "95h 45m" and worked(second) == "95h 45m"
 }
 
+test "a day that was left open doesn't erase the approval that another tab gave it" {
+  (first, second) = (open_tab("/"), open_tab("/"))
+  first.click("Edit Wed 26 Aug")
+  second.click("Edit Wed 26 Aug")
+  second.type("Approved by", "Joy Tan")
+  second.click("Save day")
+  first.click("Save day")
+  expect second.texts(css(".verdict dd"))[2] == "1"
+}
+
 test "an approval that ran out is on record, and the time after it is still missing one" {
   tab = open_tab("/")
   tab.click("Edit Wed 26 Aug")
