@@ -14,6 +14,7 @@ pub view ClaimDialog(is_new: Bool, on.done, on.close) {
   }
 
   var draft = copy @start
+  var opened_on = copy form.sheet
   var problem: Text? = none
 
   fn save() {
@@ -36,6 +37,9 @@ pub view ClaimDialog(is_new: Bool, on.done, on.close) {
     title={if is_new { "New claim" } else { "This claim" }}
     accept={if is_new { "Start" } else { "Save details" }}
     is_changed={@draft != @start}
+    is_outdated={
+      if is_new { form.sheet != @opened_on } else { ClaimDraft.of(form.sheet) != @start }
+    }
     problem={@problem}
     on.save={save()}
     on.close={on.close()}

@@ -14,7 +14,8 @@ import ./hours_fields { HoursFields }
 import ./track { Scale, Track }
 
 pub view DayDialog(day: Day, on.close) {
-  var draft = DayDraft.of(form.sheet, day)
+  var start = DayDraft.of(form.sheet, day)
+  var draft = copy @start
   var has_tried = false
   live outcome = try_out(@draft, form.sheet)
 
@@ -29,7 +30,8 @@ pub view DayDialog(day: Day, on.close) {
     class="day-dialog"
     title={words.day(day)}
     accept="Save day"
-    is_changed={@draft != DayDraft.of(form.sheet, day)}
+    is_changed={@draft != @start}
+    is_outdated={DayDraft.of(form.sheet, day) != @start}
     problem={if @has_tried and @outcome is :refused(message) { message } else { none }}
     on.save={save()}
     on.close={on.close()}
