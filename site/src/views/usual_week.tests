@@ -37,3 +37,12 @@ test "a meal that's turned off can be turned on again" {
   tab.click("It has a meal break")
   expect [tab.value("Meal from"), tab.value("Meal until")] == ["02:00", "03:00"]
 }
+
+const stray_meal = "This meal isn't inside the shift, so days that you fill will have no break."
+
+test "moving the shift away from its meal is pointed out" {
+  tab = open_part("Roster")
+  enter(tab, "Shift from", "3pm")
+  enter(tab, "Shift until", "12am")
+  expect tab.is_visible(stray_meal)
+}
