@@ -46,3 +46,15 @@ test "moving the shift away from its meal is pointed out" {
   enter(tab, "Shift until", "12am")
   expect tab.is_visible(stray_meal)
 }
+
+test "a usual day is filled with its meal, or else the page has said that it won't be" {
+  set_time_limit(120s)
+  tab = open_part("Roster")
+  enter(tab, "Shift from", each("22:00", "01:59", "02:00", "02:30", "05:00"))
+  enter(tab, "Shift until", each("01:00", "03:00", "03:01"))
+  was_told = tab.is_visible(stray_meal)
+  tab.click("Shifts")
+  tab.click("Edit Mon 31 Aug")
+  tab.click("As rostered")
+  expect tab.is_visible("Break 1 from") == not was_told
+}
