@@ -62,6 +62,18 @@ pub fn Week.duty(self, day: Int) -> Duty {
   if @rest_days.has(weekday_of(day)) { :rest } else { :work(@hours) }
 }
 
+// The meal comes as long after the start as it usually does, and is left out of a shift that's too
+// short for it.
+fn Week.meal_in(self, span: Span) -> Span? {
+  meal = try @meal
+  from = span.from + clock.time_of(meal.start - @hours.start)
+  pause = Span { from, to: from + meal.on(0).minutes() }
+  if span.from < from and pause.to < span.to { pause } else { none }
+}
+
+// Whether there's a meal that even the usual shift would leave out.
+pub fn Week.has_stray_meal(self) -> Bool { @meal is not none and @meal_in(@hours.on(0)) is none }
+
 // The duty as it was published, before any swap.
 pub fn Roster.published(self, day: Int) -> Duty {
   claim if @changes.get(day) is some(changed) {
@@ -123,12 +135,8 @@ pub fn Roster.span(self, day: Int) -> Span? {
   if @duty(day) is :work(hours) { hours.on(day) } else { none }
 }
 
-// The day's shift, had she kept to the roster. The meal comes as long after the start as it usually
-// does, and is left out of a shift that's too short for it.
+// The day's shift, had she kept to the roster.
 pub fn Roster.as_rostered(self, day: Day) -> Shift? {
   span = try @span(day)
-  meal = @week.meal else return Shift { day, span }
-  from = span.from + clock.time_of(meal.start - @week.hours.start)
-  pause = Span { from, to: from + meal.on(day).minutes() }
-  Shift { day, span, breaks: if span.from < from and pause.to < span.to { [pause] } else { [] } }
+  Shift { day, span, breaks: if @week.meal_in(span) is some(meal) { [meal] } else { [] } }
 }

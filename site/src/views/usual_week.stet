@@ -28,6 +28,11 @@ pub view UsualWeek() {
     if @week.meal is some(meal) {
       <HoursField what="Meal" hours={meal} on.set={set_meal(value)}/>
     }
+    if @week.has_stray_meal() {
+      <p class="alert warning" role="alert">
+        "This meal isn't inside the shift, so days that you fill will have no break."
+      </p>
+    }
     <fieldset>
       <legend>"Rest days"</legend>
       <div class="row" style.gap="0.5rem 1.1rem">
