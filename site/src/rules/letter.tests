@@ -344,3 +344,13 @@ test "three shifts aren't named if three others fit as well" {
   expect overtime.caveat?.starts_with("The totals fit more than one set") == true
   expect overtime.hours.is_empty() and found.traced == "0h"
 }
+
+test "a line that paid for hours is left out of the total, though nothing is due on it" {
+  sheet = september([
+    (:basic, Entry { minutes: 80 * 60, amount: 12_000 }),
+    (:night, Entry { minutes: 77 * 60, amount: 1_155 }),
+    (:rest_day, Entry { minutes: 8 * 60 }),
+  ])
+  expect section(Letter.of(sheet, Report(sheet)), "Lines left out of the total")
+    == ["Rest day: ₱0.00 is due, and the payslip's amount wasn't entered."]
+}
