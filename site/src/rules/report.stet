@@ -76,6 +76,13 @@ pub fn Report.has_amounts(self) -> Bool { @rows.any(row => row.paid.amount is no
 
 // The lines on which something is due, and whose amount she hasn't entered.
 pub fn Report.unchecked(self) -> List<Comparison> {
+  // The balance leaves out no other line, unless neither she nor the payslip has anything on it.
+  claim every row in @rows {
+    if row.paid.amount is none and not result.has(row) {
+      row.due.amount <= 0 and (row.paid.minutes else 0) == 0
+    }
+  }
+
   @rows.filter(row => row.paid.amount is none and row.due.amount > 0)
 }
 
