@@ -281,7 +281,7 @@ test "four slips at once are traced: three shifts' overtime, and one of two holi
   ]
 }
 
-test "a line is left out of the total only if something is due on it" {
+test "a blank line is left out of the total only if something is due on it" {
   sheet = september([])
   expect section(Letter.of(sheet, Report(sheet)), "Lines left out of the total")
     == ["Night differential: ₱1,155.00 is due, and the payslip's amount wasn't entered."]

@@ -74,7 +74,7 @@ pub fn Report.paid(self) -> Pesos {
 
 pub fn Report.has_amounts(self) -> Bool { @rows.any(row => row.paid.amount is not none) }
 
-// The lines on which something is due, and whose amount she hasn't entered.
+// The lines whose amount she hasn't entered, though something is due or the payslip has hours.
 pub fn Report.unchecked(self) -> List<Comparison> {
   // The balance leaves out no other line, unless neither she nor the payslip has anything on it.
   claim every row in @rows {
@@ -83,7 +83,7 @@ pub fn Report.unchecked(self) -> List<Comparison> {
     }
   }
 
-  @rows.filter(row => row.paid.amount is none and row.due.amount > 0)
+  @rows.filter(row => row.paid.amount is none and (row.due.amount > 0 or (row.paid.minutes else 0) > 0))
 }
 
 pub fn Report.missing_approvals(self) -> Int { @unapproved.size + @waiting_swaps.size }
