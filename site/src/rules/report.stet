@@ -83,7 +83,9 @@ pub fn Report.unchecked(self) -> List<Comparison> {
     }
   }
 
-  @rows.filter(row => row.paid.amount is none and (row.due.amount > 0 or (row.paid.minutes else 0) > 0))
+  @rows.filter(
+    row => row.paid.amount is none and (row.due.amount > 0 or (row.paid.minutes else 0) > 0)
+  )
 }
 
 pub fn Report.missing_approvals(self) -> Int { @unapproved.size + @waiting_swaps.size }
