@@ -49,6 +49,12 @@ pub fn pieces(work: [Stretch], setting: Setting) -> List<Piece> {
       every second in result { first.stretch.is_same_or_clear_of(second.stretch) }
     }
   } by {
+    // Without this step, the proof takes a long search.
+    prove every minute: Int {
+      result.count(piece => piece.stretch.span.has(minute))
+        == work.count(stretch => stretch.span.has(minute))
+    }
+
     pieces_are_clear(result)
   }
 
