@@ -1,24 +1,17 @@
 // Opens drawn sheets on the page, and checks what each part shows with the clerk.
-import json
-import test_tabs { BrowserTab, css, open_tab }
+import test_tabs { css }
 import ./rules/clerk
 import ./rules/letter { Letter }
 import ./rules/money { Pesos }
 import ./rules/payroll
 import ./rules/report { Report }
-import ./rules/sheet { Sheet }
 import ./rules/words
+import ./views/helpers { open_with }
 
 with test_tabs
 
 // There's one for each kind of slip.
 const pages_tried = 11
-
-fn open_with(sheet: Sheet) -> BrowserTab {
-  tab = open_tab("/")
-  tab.store(:local, "night-shift-pay-claim", json.encode(sheet))
-  tab
-}
 
 test "the page shows the clerk's hours and amounts, and all of the claim" {
   set_time_limit(180s)

@@ -1,6 +1,11 @@
-// Short ways to write days, times and shifts. They're all in August 2026, whose 17th is a Monday.
+// Short ways to write days, times and shifts. Dates count from August 2026, whose 17th is a Monday,
+// so the 32nd is 1 September.
 import ./clock { Day, Hours, Span }
-import ./shift { Shift }
+import ./lines { Line }
+import ./money { BasicPay }
+import ./payslip { Entry }
+import ./sheet { Period, Sheet }
+import ./shift { Approval, Shift }
 
 pub fn august(date: Int) -> Day { 20_665 + date }
 
@@ -21,4 +26,32 @@ pub fn worked(date: Int, times: Str, breaks: List<Text> = []) -> Shift {
 fn break_in(span: Span, pause: Hours) -> Span {
   from = clock.next_at(pause.start, span.from)
   Span { from, to: clock.next_at(pause.end, from) }
+}
+
+// A claim for 1 to 15 September, at 150 an hour, that has just these shifts.
+pub fn september_with(shifts: [Shift]) -> Sheet {
+  var sheet = Sheet {
+    period: Period { first: august(31) + 1, last: august(31) + 15 },
+    basic_pay: BasicPay { amount: 26_100 },
+  }
+
+  for shift in shifts { sheet.timesheet.put(shift) catch _ { panic("they fit") } }
+  sheet
+}
+
+// That claim with its 11 rostered shifts. `overtime` has dates and their approved minutes. Basic
+// pay is right, unless `entries` has it.
+pub fn september(entries: List<(Line, Entry)>, overtime: List<(Int, Int)> = []) -> Sheet {
+  var sheet = september_with([])
+  sheet.fill_from_roster()
+  for (date, minutes) in overtime {
+    var longer = copy (sheet.timesheet.shifts.get(august(31) + date) else panic("it's a workday"))
+    longer.span.to += minutes
+    longer.approval = Approval { reference: "Joy" }
+    sheet.timesheet.put(longer) catch _ { panic("they fit") }
+  }
+
+  sheet.payslip[:basic] = Entry { minutes: 88 * 60, amount: 13_200 }
+  for (line, entry) in entries { sheet.payslip[line] = entry }
+  sheet
 }

@@ -1,13 +1,11 @@
 import ./example
-import ./helpers
+import ./helpers { september }
 import ./difference { NamedHours }
 import ./holidays { Holiday }
 import ./lines { Line }
-import ./money { BasicPay }
+import ./money
 import ./payslip { Entry }
 import ./roster
-import ./sheet { Period }
-import ./shift { Approval }
 
 fn letter_for(entries: List<(Line, Entry)>) -> Letter {
   sheet = Sheet { ..example.sheet(), payslip: Map.of(entries, entry => entry) }
@@ -116,28 +114,6 @@ test "the working gives the rules and holidays that were used" {
 
 const nothing = Entry { minutes: 0, amount: 0 }
 const five_late_ends: List<(Int, Int)> = [(1, 60), (2, 60), (3, 60), (4, 60), (7, 60)]
-
-// The 11 rostered shifts of 1 to 15 September, at 150 an hour. `overtime` has dates and their
-// approved minutes. Basic pay is right, unless `entries` has it.
-fn september(entries: List<(Line, Entry)>, overtime: List<(Int, Int)> = []) -> Sheet {
-  eve = helpers.august(31)
-  var sheet = Sheet {
-    period: Period { first: eve + 1, last: eve + 15 },
-    basic_pay: BasicPay { amount: 26_100 },
-  }
-
-  sheet.fill_from_roster()
-  for (date, minutes) in overtime {
-    var longer = copy (sheet.timesheet.shifts.get(eve + date) else panic("it's a workday"))
-    longer.span.to += minutes
-    longer.approval = Approval { reference: "Joy" }
-    sheet.timesheet.put(longer) catch _ { panic("they fit") }
-  }
-
-  sheet.payslip[:basic] = Entry { minutes: 88 * 60, amount: 13_200 }
-  for (line, entry) in entries { sheet.payslip[line] = entry }
-  sheet
-}
 
 // `traced` is the time that's traced as underpaid.
 data Outcome { balance: money.Pesos, traced: Text, differences: List<Difference> }

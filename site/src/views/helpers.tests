@@ -1,8 +1,16 @@
+import json
 import test_tabs { BrowserTab, css, open_tab }
+import ../rules/sheet { Sheet }
 
 pub fn open_part(name: Str) -> BrowserTab {
   tab = open_tab("/")
   tab.click(name)
+  tab
+}
+
+pub fn open_with(sheet: Sheet) -> BrowserTab {
+  tab = open_tab("/")
+  tab.store(:local, "night-shift-pay-claim", json.encode(sheet))
   tab
 }
 
