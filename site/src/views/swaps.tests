@@ -1,5 +1,7 @@
 import test_tabs { css, role }
-import ./helpers { amounts_due, open_part }
+import ../rules/helpers as sheets { august, hours, september_with }
+import ../rules/sheet { Period }
+import ./helpers { amounts_due, open_part, open_with }
 
 with test_tabs
 
@@ -30,6 +32,25 @@ test "an approved swap of hours puts the old ones outside the roster" {
   expect tab.has_text(
     css(".paper"),
     "3h outside the roster in the shift of Mon 17 Aug (Tue 18 Aug 04:00–07:00)",
+  )
+}
+
+test "a saved swap of hours leaves Saturday a rest day, which is filled from the roster" {
+  var sheet = september_with([])
+  sheet.period = Period { first: august(36), last: august(36) }
+  sheet.roster.swaps =
+    [Swap { day: august(36), trade: :hours(hours("22:00-07:00")), approved_by: "Joy" }]
+  tab = open_with(sheet)
+  expect tab.texts(css("li.day .name small")) == ["Rest day · Swapped"]
+  expect tab.texts(css("li.day .summary")) == ["No times entered"]
+
+  tab.click("Fill 1 empty day from the roster")
+  expect tab.texts(css(".headline")) == ["These shifts should pay ₱1,696.50."]
+  expect tab.texts(css(".verdict dd")) == ["8h", "0h", "0"]
+
+  tab.click("Edit Sat 5 Sep")
+  expect tab.is_visible(
+    "That's before your approved swap, which makes this 22:00–07:00. It's still a rest day."
   )
 }
 
