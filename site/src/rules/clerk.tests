@@ -7,6 +7,7 @@ import ./lines { Line }
 import ./money { BasicPay }
 import ./pay_rules { PayRules, Premiums }
 import ./report { Report }
+import ./roster { Swap }
 import ./sheet { Sheet }
 import ./stretches
 
@@ -39,7 +40,8 @@ fn type_of(date: Int, sheet: Sheet) -> DayType {
   }
 }
 
-// The hours of each day near the period, or none for a rest day, with the approved swaps made.
+// The hours of each day near the period, or none for a rest day, with the approved swaps of two
+// days made.
 fn duties(sheet: Sheet) -> Map<Int, Hours?> {
   var found = Map<Int, Hours?>()
   for day in sheet.period.first - 3..=sheet.period.last + 3 {
@@ -56,11 +58,19 @@ fn duties(sheet: Sheet) -> Map<Int, Hours?> {
   }
 
   for swap in sheet.roster.swaps {
-    if swap.approved_by is none { continue }
-    match swap.trade {
-      :hours(hours) => found[swap.day] = hours
-      :days(other) => (found[swap.day], found[other]) = (found[other], found[swap.day])
+    if swap.approved_by is not none and swap.trade is :days(other) {
+      (found[swap.day], found[other]) = (found[other], found[swap.day])
     }
+  }
+
+  found
+}
+
+// A colleague's hours count as rostered, even on a rest day.
+fn rostered_hours(sheet: Sheet) -> Map<Int, Hours?> {
+  var found = duties(sheet)
+  for swap in sheet.roster.swaps {
+    if swap.approved_by is not none and swap.trade is :hours(hours) { found[swap.day] = hours }
   }
 
   found
@@ -69,7 +79,7 @@ fn duties(sheet: Sheet) -> Map<Int, Hours?> {
 fn length_of(hours: Hours) -> Int { (hours.end - hours.start).floor_mod(1440) }
 
 pub fn minutes(sheet: Sheet) -> List<Minute> {
-  (rules, duty) = (sheet.rules, duties(sheet))
+  (rules, duty, rostered) = (sheet.rules, duties(sheet), rostered_hours(sheet))
   var found = List<Minute>()
   for shift_day in sheet.period.first..=sheet.period.last {
     shift = sheet.timesheet.shifts.get(shift_day) else continue
@@ -88,7 +98,7 @@ pub fn minutes(sheet: Sheet) -> List<Minute> {
         is_night: (at - rules.night.start) % 1440 < length_of(rules.night),
       }
 
-      is_rostered = duty[shift_day] is some(hours)
+      is_rostered = rostered[shift_day] is some(hours)
         and 0 <= at - shift_day * 1440 - hours.start < length_of(hours)
       is_approved =
         shift.approval is some(given) and (given.until is none or at < (given.until else 0))
@@ -214,4 +224,16 @@ test "a waiting swap that would change the pay is always listed, with just that 
     expect listed.filter(it => it.swap == swap).sum(it => it.effect.units)
       == total_due(supposed) - total_due(sheet)
   }
+}
+
+test "giving any day a colleague's hours never changes what's due" {
+  set_time_limit(120s)
+  seed = each(0..sheets_tried)
+  sheet = drawn.sheet(seed)
+  day = sheet.period.first + seed % (sheet.period.last - sheet.period.first + 2)
+  if sheet.roster.swaps.any(swap => swap.touches(day)) { return }
+
+  var swapped = copy sheet
+  swapped.roster.swaps.push(Swap { day, trade: :hours(sheet.rules.night), approved_by: "Joy" })
+  expect Report(swapped).rows == Report(sheet).rows
 }

@@ -35,7 +35,10 @@ pub fn september_with(shifts: [Shift]) -> Sheet {
     basic_pay: BasicPay { amount: 26_100 },
   }
 
-  for shift in shifts { sheet.timesheet.put(shift) catch _ { panic("they fit") } }
+  for shift in shifts {
+    sheet.timesheet.put(shift) catch _ { panic("they fit") }
+  }
+
   sheet
 }
 

@@ -126,6 +126,12 @@ pub fn Roster.duty(self, day: Int) -> Duty {
 
 pub fn Roster.is_rest_day(self, day: Int) -> Bool { @duty(day) == :rest }
 
+// A swap of hours never changes which days are her rest days.
+pub proof fn swapped_hours_keep_rest_days(roster: Roster, day: Int) {
+  spec of_days = roster.swaps.filter(swap => swap.trade is :days(_))
+  claim roster.is_rest_day(day) == Roster { ..roster, swaps: of_days }.is_rest_day(day)
+}
+
 pub fn Roster.span(self, day: Int) -> Span? {
   claim match @duty(day) {
     :work(hours) => result == hours.on(day)

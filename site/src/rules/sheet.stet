@@ -19,7 +19,13 @@ pub fn Period.has(self, day: Int) -> Bool { @first <= day <= @last }
 
 pub fn Period.has_swap(self, swap: Swap) -> Bool { swap.days().any(day => @has(day)) }
 
-pub fn Period.days(self) -> List<Day> { List.filled_by(@last - @first + 1, i => @first + i) }
+pub fn Period.days(self) -> List<Day> {
+  claim every day: Day { result.has(day) == @has(day) } by {
+    prove if @has(day) { result[day - @first] == day }
+  }
+
+  List.filled_by(@last - @first + 1, i => @first + i)
+}
 
 // A shift can begin on the day before its own, and end on the second day after.
 pub fn Period.reaches(self, day: Int) -> Bool { @first - 1 <= day <= @last + 2 }
@@ -177,6 +183,11 @@ spec fn is_worked_before(end: Int, minute: Int, sheet: Sheet) -> Bool {
 
 // The days on which she was rostered to work, and has entered no times.
 pub fn Sheet.unfilled_days(self) -> List<Day> {
+  claim every day: Day {
+    result.has(day)
+      == (@period.has(day) and @roster.span(day) is not none and not @timesheet.shifts.has(day))
+  }
+
   @period.days().filter(day => not @roster.is_rest_day(day) and not @timesheet.shifts.has(day))
 }
 

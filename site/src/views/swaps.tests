@@ -38,8 +38,9 @@ test "an approved swap of hours puts the old ones outside the roster" {
 test "a saved swap of hours leaves Saturday a rest day, which is filled from the roster" {
   var sheet = september_with([])
   sheet.period = Period { first: august(36), last: august(36) }
-  sheet.roster.swaps =
-    [Swap { day: august(36), trade: :hours(hours("22:00-07:00")), approved_by: "Joy" }]
+  sheet.roster.swaps = [
+    Swap { day: august(36), trade: :hours(hours("22:00-07:00")), approved_by: "Joy" },
+  ]
   tab = open_with(sheet)
   expect tab.texts(css("li.day .name small")) == ["Rest day · Swapped"]
   expect tab.texts(css("li.day .summary")) == ["No times entered"]
