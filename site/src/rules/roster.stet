@@ -97,31 +97,30 @@ pub fn Roster.publish(edit self, day: Int, duty: Duty) {
   if duty == @week.duty(day) { @changes.swap_remove(day) } else { @changes[day] = duty }
 }
 
+// The duty once two days have been exchanged. A swap of hours is left to `span`, so that it can't
+// turn a rest day into a workday.
 pub fn Roster.duty(self, day: Int) -> Duty {
   // A swap that nobody has approved moves nothing.
   claim if @swaps.all(swap => swap.approved_by is none or not swap.touches(day)) {
     result == @published(day)
   }
 
-  // One that's approved exchanges its two days' duties, or gives its day the new hours.
+  // One that's approved exchanges its two days' duties, or leaves its one day's as it was.
   claim if are_separate(@swaps) {
     every swap in @swaps {
       if swap.approved_by is not none {
         match swap.trade {
           :days(other) => (if day == swap.day { result == @published(other) })
             and (if day == other { result == @published(swap.day) })
-          :hours(hours) => if day == swap.day { result == :work(hours) }
+          :hours(_) => if day == swap.day { result == @published(day) }
         }
       }
     }
   }
 
-  swap =
-    @swaps.first_where(swap => swap.is_approved() and swap.touches(day)) else return @published(day)
-  match swap.trade {
-    :days(other) => @published(if day == other { swap.day } else { other })
-    :hours(hours) => :work(hours)
-  }
+  swap = @swaps.first_where(it => it.is_approved() and it.touches(day) and it.trade is :days(_))
+    else return @published(day)
+  @published(if day == swap.day and swap.trade is :days(other) { other } else { swap.day })
 }
 
 pub fn Roster.is_rest_day(self, day: Int) -> Bool { @duty(day) == :rest }
@@ -132,12 +131,27 @@ pub proof fn swapped_hours_keep_rest_days(roster: Roster, day: Int) {
   claim roster.is_rest_day(day) == Roster { ..roster, swaps: of_days }.is_rest_day(day)
 }
 
+// The hours for which she's rostered. A rest day has some if it was given a colleague's.
 pub fn Roster.span(self, day: Int) -> Span? {
-  claim match @duty(day) {
-    :work(hours) => result == hours.on(day)
-    :rest => result is none
+  // An approved swap of hours gives its day the new ones.
+  claim if are_separate(@swaps) {
+    every swap in @swaps {
+      if swap.approved_by is not none and swap.day == day and swap.trade is :hours(hours) {
+        result == hours.on(day)
+      }
+    }
   }
 
+  // Any other day has its duty's.
+  claim if @swaps.all(it => it.approved_by is none or it.day != day or it.trade is :days(_)) {
+    match @duty(day) {
+      :work(hours) => result == hours.on(day)
+      :rest => result is none
+    }
+  }
+
+  given = @swaps.first_where(it => it.is_approved() and it.day == day and it.trade is :hours(_))
+  if given?.trade is some(:hours(hours)) { return hours.on(day) }
   if @duty(day) is :work(hours) { hours.on(day) } else { none }
 }
 

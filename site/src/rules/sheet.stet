@@ -188,7 +188,7 @@ pub fn Sheet.unfilled_days(self) -> List<Day> {
       == (@period.has(day) and @roster.span(day) is not none and not @timesheet.shifts.has(day))
   }
 
-  @period.days().filter(day => not @roster.is_rest_day(day) and not @timesheet.shifts.has(day))
+  @period.days().filter(day => @roster.span(day) is not none and not @timesheet.shifts.has(day))
 }
 
 // Enters each unfilled day as it was rostered, unless that would run into another shift.

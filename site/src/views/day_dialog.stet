@@ -80,8 +80,13 @@ view RosterFields(edit draft: DayDraft) {
       <label><input type="checkbox" checked={edit @draft.is_rest_day}/>"Rest day"</label>
     </div>
     if form.sheet.roster.swaps.any(swap => swap.is_approved() and swap.touches(@draft.day)) {
-      duty = form.sheet.roster.span(@draft.day).map(words.span) else "a rest day"
-      <small>"That's before your approved swap, which makes this {duty}."</small>
+      span = form.sheet.roster.span(@draft.day)
+      <small>
+        "That's before your approved swap, which makes this {span.map(words.span) else "a rest day"}."
+        if span is not none and form.sheet.roster.is_rest_day(@draft.day) {
+          " It's still a rest day."
+        }
+      </small>
     }
   </fieldset>
 }

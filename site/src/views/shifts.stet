@@ -81,7 +81,7 @@ view DayRow(day: Day, axis: Axis, setting: Setting, underpaid: [Stretch], on.ope
     <div class="summary">
       if form.sheet.timesheet.shifts.get(day) is some(shift) {
         <span>{words.span(shift.span)} " " <b>{words.duration(minutes_in(@work))}</b></span>
-      } else if not setting.roster.is_rest_day(day) {
+      } else if setting.roster.span(day) is not none {
         <span>"No times entered"</span>
       }
       if not underpaid.is_empty() {
