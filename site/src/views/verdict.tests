@@ -1,0 +1,54 @@
+import test_tabs { css }
+import ../rules/helpers as sheets { september }
+import ../rules/payslip { Entry }
+import ./helpers { enter, open_with }
+
+with test_tabs
+
+test "a balance that leaves out basic pay says so, until that's entered" {
+  tab = open_with(
+    september(
+      [
+        (:basic, Entry {}),
+        (:night, Entry { minutes: 77 * 60, amount: 1_155 }),
+        (:overtime, Entry { minutes: 0, amount: 0 }),
+      ],
+      overtime: [(1, 120)],
+    )
+  )
+  warning = "No amount was entered for basic pay, so it isn't counted. The real difference may be larger or smaller."
+  expect tab.texts(css(".headline")) == ["The payslip appears to be ₱375.00 short."]
+  expect tab.texts(css(".verdict .left-out")) == [warning]
+
+  tab.click("Claim")
+  request = "By my records, the lines that I checked should come to ₱1,530.00, and the payslip has ₱1,155.00. {warning} Please review the differences below and pay the remaining ₱375.00."
+  expect tab.texts(css(".request")) == [request]
+  tab.click("Copy as text")
+  expect tab.copied()?.contains(request) == true
+
+  tab.click("Payslip")
+  enter(tab, "Basic pay hours", "90")
+  enter(tab, "Basic pay amount", "13,500")
+  expect tab.texts(css(".headline")) == ["The payslip appears to be ₱75.00 short."]
+  tab.click("Claim")
+  expect not tab.screen().contains("larger or smaller")
+}
+
+test "the total isn't called right while a line is left out of it" {
+  tab = open_with(september([(:night, Entry { minutes: 0 })]))
+  expect tab.texts(css(".headline"))
+    == ["The amounts that you entered balance, but some lines differ."]
+  warning = "No amount was entered for night differential, so it isn't counted. The real difference may be larger or smaller."
+  expect tab.texts(css(".verdict .left-out")) == [warning]
+  tab.click("Claim")
+  expect tab.texts(css(".request"))[0].ends_with("{warning} No money is claimed.")
+}
+
+test "with no amounts at all, there's no balance and no warning" {
+  tab = open_with(september([(:basic, Entry { minutes: 88 * 60 }), (:night, Entry { minutes: 0 })]))
+  expect tab.texts(css(".headline")) == ["These shifts should pay ₱14,355.00."]
+  for part in ["Payslip", "Claim"] {
+    tab.click(part)
+    expect not tab.screen().contains("larger or smaller") and not tab.is_visible("Still owed")
+  }
+}
