@@ -4,6 +4,7 @@ import ./rules/clerk
 import ./rules/letter { Letter }
 import ./rules/money { Pesos }
 import ./rules/payroll
+import ./rules/read_back
 import ./rules/report { Report }
 import ./rules/words
 import ./views/helpers { open_with }
@@ -38,6 +39,20 @@ test "the page shows the clerk's hours and amounts, and all of the claim" {
     if item.caveat is some(caveat) { lines.push(caveat) }
     lines
   })
+}
+
+test "every place that gives the balance warns of just the lines that it leaves out" {
+  set_time_limit(180s)
+  sheet = read_back.with_blanks(9 * each(0..pages_tried))
+  tab = open_with(sheet)
+  for (part, place) in [
+    ("Shifts", ".verdict .left-out"),
+    ("Payslip", ".totals + .left-out"),
+    ("Claim", ".request"),
+  ] {
+    tab.click(part)
+    expect read_back.warned_of(tab.texts(css(place)).join(" ")) == read_back.left_out(sheet)
+  }
 }
 
 test "each field of the pay rules shows its own rule" {

@@ -20,6 +20,7 @@ pub data Letter {
 
 pub fn Letter.of(sheet: Sheet, report: Report) -> Letter {
   claim asks_for(report.balance(), result.request)
+  claim warns_of_left_out(report, result.request)
 
   // Every difference and every missing approval has an entry.
   claim result.differences.map(it => it.line) == report.findings.map(it => it.row.line.label)
@@ -66,6 +67,14 @@ spec fn asks_for(balance: Pesos, text: Str) -> Bool {
 
 spec fn asks_for_nothing(text: Str) -> Bool {
   text.ends_with(" No money is claimed.") or text.ends_with(" so no money is claimed.")
+}
+
+// If there's a balance, the text names each line that it leaves out, and says what that means.
+spec fn warns_of_left_out(report: Report, text: Str) -> Bool {
+  (every row in report.rows { row.paid.amount is none }) or every row in report.unchecked() {
+    text.contains(row.line.label.lower_ascii())
+      and text.contains("The real difference may be larger or smaller.")
+  }
 }
 
 fn request(report: Report) -> Text {

@@ -98,6 +98,39 @@ test "the claim asks for what the clerk says is owed, and lists just the lines t
     == (due > paid and expected.any(it => it.1.ends_with("over")))
 }
 
+// The lines that the clerk would say a balance leaves out. There's none if no amount is entered.
+pub fn left_out(sheet: Sheet) -> List<Line> {
+  if Line.all.all(line => sheet.payslip[line].amount is none) { return [] }
+  due = clerk.due(sheet)
+  Line.all.filter(line => {
+    entry = sheet.payslip[line]
+    entry.amount is none and (due[Int(line)].1 > 0 or (entry.minutes else 0) > 0)
+  })
+}
+
+// The lines that this text warns of.
+pub fn warned_of(text: Str) -> List<Line> {
+  named = Line.all.filter(line => text.contains(line.label.lower_ascii()))
+  expect text.contains("may be larger or smaller") == not named.is_empty()
+  named
+}
+
+// The seed's six lowest bits say which amounts are blank.
+pub fn with_blanks(seed: Int) -> Sheet {
+  var sheet = payroll.run(seed).sheet
+  for i, line in Line.all {
+    if (seed >> i) & 1 == 1 { sheet.payslip[line].amount = none }
+  }
+
+  sheet
+}
+
+test "the request warns of just the lines that its balance leaves out, whichever are blank" {
+  set_time_limit(120s)
+  sheet = with_blanks(each(0..drawn.sheets_tried))
+  expect warned_of(Letter.of(sheet, Report(sheet)).request) == left_out(sheet)
+}
+
 test "each entry of named hours has its own minutes, length, rate and money" {
   set_time_limit(120s)
   sheet = with_payslip(each(0..drawn.sheets_tried))
