@@ -21,7 +21,7 @@ main.page { display: grid; grid-template-columns: minmax(0, 1fr); gap: 1rem; pad
 
 /* The sky runs from midnight to the first light of a shift's end. */
 .sky {
-  padding-block: 0.9rem 1.5rem;
+  padding-block: 0.9rem 0.6rem;
   color: var(--foreground);
   background:
     radial-gradient(60rem 11rem at 92% 135%, #f08a5d80, transparent),

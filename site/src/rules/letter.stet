@@ -77,8 +77,19 @@ spec fn warns_of_left_out(report: Report, text: Str) -> Bool {
   }
 }
 
+// What has to be said wherever the balance is given, if that leaves out any line.
+pub fn left_out_warning(report: Report) -> Text? {
+  claim warns_of_left_out(report, result else "")
+
+  names = report.unchecked().map(row => row.line.label.lower_ascii())
+  if not report.has_amounts() or names.is_empty() { return none }
+  they_are_not = if names.size == 1 { "it isn't" } else { "they aren't" }
+  "No amount was entered for {names.join(", ")}, so {they_are_not} counted. The real difference may be larger or smaller."
+}
+
 fn request(report: Report) -> Text {
   claim asks_for(report.balance(), result)
+  claim warns_of_left_out(report, result)
 
   // She never asks for money when no line that she entered is short.
   claim asks_for_nothing(result)
@@ -89,7 +100,8 @@ fn request(report: Report) -> Text {
   }
 
   balance = report.balance()
-  figures = "By my records, the lines that I checked should come to {words.pesos(report.paid() + balance)}, and the payslip has {words.pesos(report.paid())}."
+  warning = if left_out_warning(report) is some(text) { " {text}" } else { "" }
+  figures = "By my records, the lines that I checked should come to {words.pesos(report.paid() + balance)}, and the payslip has {words.pesos(report.paid())}.{warning}"
   if balance <= 0 { return "{figures} No money is claimed." }
   is_net = report.rows.any(row => (row.shortfall() else 0) < 0)
   "{figures} Please review the differences below and pay the remaining {words.pesos(balance)}{if is_net { ", which allows for the lines that were overpaid" } else { "" }}."

@@ -8,6 +8,7 @@ import ../rules/pay_rules { PayRules }
 import ../rules/payslip { Comparison, PaidMinutes }
 import ../rules/words
 import ./field { Field }
+import ./left_out { LeftOut }
 
 data Row { line: Line }
 Row is fields.Fields
@@ -46,8 +47,14 @@ pub view PayslipForm() {
         <dd>{words.pesos(form.report.paid() + form.report.balance())}</dd>
       </div>
       <div><dt>"Paid"</dt><dd>{words.pesos(form.report.paid())}</dd></div>
-      <div><dt>"Still owed"</dt><dd>{words.pesos(form.report.balance())}</dd></div>
+      <div>
+        <dt>"Still owed"</dt>
+        <dd>
+          {if form.report.has_amounts() { words.pesos(form.report.balance()) } else { "—" }}
+        </dd>
+      </div>
     </dl>
+    <LeftOut/>
     <p class="muted">
       "Only hours that you worked are counted. If your basic pay is a fixed salary, or includes leave or a holiday that you didn't work, leave that line blank."
     </p>

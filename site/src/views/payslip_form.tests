@@ -59,6 +59,14 @@ test "the verdict follows the payslip from blank to right to overpaid" {
   enter(tab, "Rest day amount", "846.78")
   expect tab.texts(css(".headline")) == ["The payslip has ₱10.00 more than expected."]
   enter(tab, "Special day amount", "279.66")
+  expect tab.texts(css(".headline")) == ["What you entered balances, but some lines differ."]
+  for (line, amount) in [
+    ("Basic pay", "13,517.24"), ("Night differential", "1,414.16"), ("Overtime", "1,640.98"),
+    ("Regular holiday", "1,029.89"),
+  ] {
+    enter(tab, "{line} amount", amount)
+  }
+
   expect tab.texts(css(".headline")) == ["The total is right, but some lines differ."]
 }
 

@@ -1,4 +1,4 @@
-.verdict { display: flex; flex-wrap: wrap; gap: 1rem 2rem; justify-content: space-between; align-items: end }
+.verdict { display: flex; flex-wrap: wrap; gap: 0.5rem 2rem; justify-content: space-between; align-items: end }
 p { margin: 0 }
 .whose { display: flex; flex-wrap: wrap; gap: 0 0.75rem; align-items: baseline; color: #b9bfe8; font-size: 0.9rem }
 

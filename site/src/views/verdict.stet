@@ -2,6 +2,7 @@
 import ../form
 import ../rules/stretches { minutes_in }
 import ../rules/words
+import ./left_out { LeftOut }
 
 pub view Verdict(on.details) {
   live balance = form.report.balance()
@@ -29,8 +30,10 @@ pub view Verdict(on.details) {
           "The payslip has " <em>{words.pesos(-@balance)}</em> " more than expected."
         } else if form.report.findings.is_empty() {
           "The lines that you entered are right."
-        } else {
+        } else if form.report.unchecked().is_empty() {
           "The total is right, but some lines differ."
+        } else {
+          "What you entered balances, but some lines differ."
         }
       </p>
     </div>
@@ -42,5 +45,6 @@ pub view Verdict(on.details) {
       <div><dt>"Traced as underpaid"</dt><dd>{words.duration(@underpaid)}</dd></div>
       <div><dt>"Approvals missing"</dt><dd>{form.report.missing_approvals()}</dd></div>
     </dl>
+    <LeftOut/>
   </div>
 }

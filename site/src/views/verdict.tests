@@ -36,8 +36,7 @@ test "a balance that leaves out basic pay says so, until that's entered" {
 
 test "the total isn't called right while a line is left out of it" {
   tab = open_with(september([(:night, Entry { minutes: 0 })]))
-  expect tab.texts(css(".headline"))
-    == ["The amounts that you entered balance, but some lines differ."]
+  expect tab.texts(css(".headline")) == ["What you entered balances, but some lines differ."]
   warning = "No amount was entered for night differential, so it isn't counted. The real difference may be larger or smaller."
   expect tab.texts(css(".verdict .left-out")) == [warning]
   tab.click("Claim")
@@ -47,8 +46,9 @@ test "the total isn't called right while a line is left out of it" {
 test "with no amounts at all, there's no balance and no warning" {
   tab = open_with(september([(:basic, Entry { minutes: 88 * 60 }), (:night, Entry { minutes: 0 })]))
   expect tab.texts(css(".headline")) == ["These shifts should pay ₱14,355.00."]
-  for part in ["Payslip", "Claim"] {
-    tab.click(part)
-    expect not tab.screen().contains("larger or smaller") and not tab.is_visible("Still owed")
-  }
+  tab.click("Claim")
+  expect not tab.screen().contains("larger or smaller")
+  tab.click("Payslip")
+  expect not tab.screen().contains("larger or smaller")
+  expect tab.texts(css(".totals dd")).last() == "—"
 }
