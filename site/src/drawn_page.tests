@@ -1,11 +1,16 @@
 // Opens drawn sheets on the page, and checks what each part shows with the clerk.
+import random
 import test_tabs { css }
 import ./rules/clerk
+import ./rules/clock { Day, Span }
+import ./rules/helpers as sheets { august, september_with }
 import ./rules/letter { Letter }
 import ./rules/money { Pesos }
 import ./rules/payroll
 import ./rules/read_back
 import ./rules/report { Report }
+import ./rules/sheet { Period, Sheet }
+import ./rules/shift { Shift }
 import ./rules/words
 import ./views/helpers { open_with }
 
@@ -53,6 +58,56 @@ test "every place that gives the balance warns of just the lines that it leaves 
     tab.click(part)
     expect read_back.warned_of(tab.texts(css(place)).join(" ")) == read_back.left_out(sheet)
   }
+}
+
+// Three days' shifts all clock in on the middle day, in any order, and some are outside the period.
+fn crowded_day(seed: Int) -> Sheet {
+  var rng = random.new(seed), days: List<Day> = [august(32), august(33), august(34)]
+  rng.shuffle(edit days)
+  var shifts = List<Shift>(), from = clock.midnight(august(33))
+  for day in days {
+    shifts.push(Shift { day, span: Span { from, to: from + 30 } })
+    from += 30 + [1, 208, 209, 239, 240][rng.below(5)]
+  }
+
+  first = august(32 + rng.below(3))
+  Sheet { ..september_with(shifts), period: Period { first, last: first + rng.below(3) } }
+}
+
+// The days of each two shifts that would overlap if the earlier ran on for four more hours.
+fn close_days(sheet: Sheet) -> List<(Day, Day)> {
+  shifts = sheet.timesheet.shifts.values().sorted_by(shift => shift.span.from)
+  var found = List<(Day, Day)>()
+  for i, shift in shifts {
+    for later in shifts[i + 1..] {
+      if shift.span.to + 240 > later.span.from { found.push((shift.day, later.day)) }
+    }
+  }
+
+  found.filter(pair => sheet.period.has(pair.0) or sheet.period.has(pair.1))
+}
+
+fn warnings_in(texts: [Text]) -> List<Text> {
+  close = " are under 4 hours"
+  texts.filter(text => text.contains(close)).map(text => copy text.cut_text(close).0).sorted()
+}
+
+fn warnings_for(pairs: [(Day, Day)]) -> List<Text> {
+  pairs.map(pair => "The shifts of {words.day(pair.0)} and {words.day(pair.1)}").sorted()
+}
+
+test "any two shifts that are close are warned of once, on their own rows and before she sends" {
+  set_time_limit(180s)
+  sheet = crowded_day(each(0..30))
+  pairs = close_days(sheet)
+  tab = open_with(sheet)
+  for i, day in sheet.period.days() {
+    expect warnings_in(tab.texts(css("li.day:nth-child({i + 1}) .too-close")))
+      == warnings_for(pairs.filter(pair => pair.0 == day or pair.1 == day))
+  }
+
+  tab.click("Claim")
+  expect warnings_in(tab.texts(css(".checklist li"))) == warnings_for(pairs)
 }
 
 test "each field of the pay rules shows its own rule" {
