@@ -3,6 +3,7 @@ import browser
 import icons { Icon }
 import widgets/toasts
 import ../form
+import ../rules/close_shifts
 import ../rules/difference { Difference }
 import ../rules/letter { Letter }
 import ../rules/words
@@ -46,6 +47,7 @@ view Checklist() {
     if not @empty_days.is_empty() {
       <li>"You were rostered but have no times for {@empty_days.join(", ")}."</li>
     }
+    for i, pair in close_shifts.find(form.sheet) key i { <li>{pair.warning()}</li> }
     if form.report.missing_approvals() > 0 {
       <li>
         "Ask for the {form.report.missing_approvals().with_noun("missing approval", "missing approvals")}."

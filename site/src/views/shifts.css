@@ -35,6 +35,7 @@ li.day:hover :global(svg) { opacity: 1 }
 .summary b { display: inline-block; min-width: 3.4rem; color: var(--foreground); font-weight: 600 }
 .summary small { display: inline-flex; gap: 0.2rem; align-items: center; font-size: 0.7rem }
 .alarm { color: #ff8b96 }
+.too-close { grid-column: 1 / -1; order: 2; padding-block: 0.25rem; font-size: 0.78rem }
 
 @media (max-width: 46rem) {
   .chart { padding: 1rem 0.75rem }

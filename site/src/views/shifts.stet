@@ -4,6 +4,7 @@ import widgets/toasts
 import ../form
 import ../rules/chart { Axis }
 import ../rules/clock { Day }
+import ../rules/close_shifts { CloseShifts }
 import ../rules/holidays
 import ../rules/stretches { Setting, Stretch, minutes_in }
 import ../rules/words
@@ -15,6 +16,7 @@ pub view Shifts() {
   live axis = Axis.of(form.sheet)
   live setting = form.sheet.setting()
   live underpaid = form.report.underpaid()
+  live too_close = close_shifts.find(form.sheet)
   live unfilled = form.sheet.unfilled_days().size
 
   <section class="chart dark">
@@ -43,6 +45,7 @@ pub view Shifts() {
           axis={@axis}
           setting={@setting}
           underpaid={@underpaid.filter(stretch => stretch.shift_day == day)}
+          too_close={@too_close.filter(pair => pair.has(day))}
           on.open={@open_day = day}
         />
       }
@@ -66,7 +69,14 @@ fn fill_from_roster() {
   }
 }
 
-view DayRow(day: Day, axis: Axis, setting: Setting, underpaid: [Stretch], on.open) {
+view DayRow(
+  day: Day,
+  axis: Axis,
+  setting: Setting,
+  underpaid: [Stretch],
+  too_close: [CloseShifts],
+  on.open,
+) {
   live work = form.report.work.filter(stretch => stretch.shift_day == day)
 
   // The button gives the keyboard a way in, and its click bubbles up to the row.
@@ -91,6 +101,7 @@ view DayRow(day: Day, axis: Axis, setting: Setting, underpaid: [Stretch], on.ope
         <small class="warning"><Icon name={icons.stamp}/>"No approval"</small>
       }
     </div>
+    for i, pair in too_close key i { <small class="too-close warning">{pair.warning()}</small> }
   </li>
 }
 
