@@ -1,4 +1,7 @@
-import test_tabs { css, open_tab }
+import test_tabs { BrowserTab, css, open_tab }
+import ../rules/helpers as sheets { september }
+import ../rules/payslip { Entry }
+import ./helpers { enter, open_with }
 
 with test_tabs
 
@@ -58,4 +61,47 @@ test "a difference that can't be traced says so on the paper" {
   tab.type("Special day amount", "")
   tab.click("Claim")
   expect tab.has_text(css(".paper"), "This couldn't be traced to particular hours.")
+}
+
+const simplest_fit = "On lines that paid something, the hours named are the simplest fit to the totals. Others may fit too, and the amount would be the same."
+const all_nights = Entry { minutes: 77 * 60, amount: 1_155 }
+
+// How often that's said on the page, and in the copy.
+fn times_said(tab: BrowserTab) -> List<Int> {
+  tab.click("Claim")
+  tab.click("Copy as text")
+  [tab.screen(), tab.copied() else ""].map(text => text.split_text(simplest_fit).list().size - 1)
+}
+
+test "when two shifts' overtime would fit as well as the one that's named, the claim says others may" {
+  tab = open_with(
+    september(
+      [(:night, all_nights), (:overtime, Entry { minutes: 195, amount: 609.38 })],
+      overtime: [(1, 30), (2, 45), (3, 75), (4, 120)],
+    )
+  )
+  expect times_said(tab) == [1, 1]
+  expect tab.texts(css(".headline")) == ["The payslip appears to be ₱234.37 short."]
+  expect tab.texts(css(".hours b")) == ["Fri 4 Sep 07:00–08:15"]
+}
+
+test "that's said once, after all of the example's differences" {
+  tab = open_tab("/")
+  expect times_said(tab) == [1, 1]
+  expect tab.texts(css(".difference + p:has(+ section:not(.difference))")) == [simplest_fit]
+}
+
+test "it isn't said while the only hours named are on an empty line" {
+  tab = open_with(
+    september(
+      [(:basic, Entry {}), (:night, all_nights), (:overtime, Entry { minutes: 0, amount: 0 })],
+      overtime: [(1, 120)],
+    )
+  )
+  expect times_said(tab) == [0, 0] and tab.count(css(".hours")) == 1
+
+  tab.click("Payslip")
+  enter(tab, "Basic pay hours", "90")
+  enter(tab, "Basic pay amount", "13,500")
+  expect times_said(tab) == [1, 1]
 }
