@@ -163,6 +163,24 @@ test "each entry of named hours has its own minutes, length, rate and money" {
   }
 }
 
+test "the claim says once that other hours may fit, just when it names some on a line that paid" {
+  set_time_limit(120s)
+  seed = each(0..drawn.sheets_tried)
+  sheet = if seed % 2 == 0 { with_payslip(seed) } else { with_blanks(seed) }
+  written = Letter.of(sheet, Report(sheet))
+  is_guessing = Line.all.any(line => {
+    entry = sheet.payslip[line]
+    ((entry.minutes else 0) > 0 or (entry.amount else 0) > 0)
+      and written.differences.any(it => it.line == line.label and not it.hours.is_empty())
+  })
+
+  paragraphs = written.text().split_text("\n\n").list()
+  expect paragraphs.count(it => it.contains("the simplest fit")) == Int(is_guessing)
+
+  // The title, the facts and the request come before the differences.
+  expect paragraphs[3 + written.differences.size].contains("the simplest fit") == is_guessing
+}
+
 test "the missing approvals name just the minutes that lack one" {
   set_time_limit(120s)
   sheet = drawn.sheet(each(0..drawn.sheets_tried))
