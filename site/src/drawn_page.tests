@@ -37,6 +37,7 @@ test "the page shows the clerk's hours and amounts, and all of the claim" {
   tab.click("Claim")
   written = Letter.of(sheet, Report(sheet))
   expect tab.texts(css(".request")) == [written.request]
+  expect tab.texts(css(".caveat")).first() == written.caveat
   expect tab.texts(css(".paper li")) == written.sections.flat_map(it => it.items)
   expect tab.texts(css(".difference p")) == written.differences.flat_map(item => {
     var lines: List<Text> = [item.figures]

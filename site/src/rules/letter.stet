@@ -1,6 +1,7 @@
 // The claim, in words. The page draws it, and `text` writes the same thing for an email.
 import ./approvals { UnapprovedWork, WaitingSwap }
 import ./difference { Difference }
+import ./findings
 import ./money { Pesos }
 import ./report { Report }
 import ./sheet { Sheet }
@@ -9,12 +10,16 @@ import ./words
 
 pub const title = "Pay correction claim"
 
+// Totals can't tell one slip from several that come to as much.
+const simplest_fit = "On lines that paid something, the hours named are the simplest fit to the totals. Others may fit too, and the amount would be the same."
+
 pub data Section { key title: Text, items: List<Text> }
 
 pub data Letter {
   facts: List<(Text, Text)>,
   request: Text,
   differences: List<Difference>,
+  caveat: Text?,
   sections: List<Section>,
 }
 
@@ -29,6 +34,11 @@ pub fn Letter.of(sheet: Sheet, report: Report) -> Letter {
     any section in result.sections {
       section.title == "Approvals still missing" and section.items.size == lacking
     }
+  }
+
+  // Only an empty line's hours are ever named without a caveat.
+  claim (result.caveat is none) == every finding in report.findings {
+    findings.paid_nothing(finding.row) or finding.sure_changes().is_empty()
   }
 
   facts: List<(Text, Text)> = [
@@ -49,10 +59,13 @@ pub fn Letter.of(sheet: Sheet, report: Report) -> Letter {
     Section { title: "How this was worked out", items: method(sheet) },
   ]
 
+  has_fitted_hours =
+    report.findings.any(it => not it.row.paid.is_empty() and not it.sure_changes().is_empty())
   Letter {
     facts: facts.filter(fact => not fact.1.is_empty()),
     request: request(report),
     differences: report.findings.map(finding => Difference.of(finding, sheet, report)),
+    caveat: if has_fitted_hours { simplest_fit } else { none },
     sections: sections.filter(section => not section.items.is_empty()),
   }
 }
@@ -163,6 +176,7 @@ fn method(sheet: Sheet) -> List<Text> {
 
 pub fn Letter.text(self) -> Text {
   claim result.contains(@request)
+  claim if @caveat is some(caveat) { result.contains(caveat) }
 
   var lines: List<Text> = [title.upper_ascii(), ""]
   for (label, fact) in @facts { lines.push("{label}: {fact}") }
@@ -173,6 +187,7 @@ pub fn Letter.text(self) -> Text {
     if item.caveat is some(caveat) { lines.push(caveat) }
   }
 
+  if @caveat is some(caveat) { lines.append(["", caveat]) }
   for section in @sections {
     lines.append(["", section.title.upper_ascii()])
     for item in section.items { lines.push("- {item}") }

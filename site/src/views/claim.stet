@@ -67,6 +67,7 @@ view Paper(written: Letter) {
     </dl>
     <p class="request">{written.request}</p>
     for i, item in written.differences { <Item number={i + 1} item={item}/> }
+    if written.caveat is some(caveat) { <p class="caveat">{caveat}</p> }
     for section in written.sections {
       <section>
         <h3>{section.title}</h3>
