@@ -1,5 +1,10 @@
+import json
 import test_tabs { BrowserTab, css, open_tab, role }
-import ./helpers { amounts_due, enter }
+import ../rules/example
+import ../rules/helpers as dates { august }
+import ../rules/payslip { Entry }
+import ../rules/sheet { Sheet }
+import ./helpers { amounts_due, enter, open_with }
 
 with test_tabs
 
@@ -108,10 +113,59 @@ test "filling from the roster skips a day that would overlap, and says so" {
   expect tab.is_visible("Left empty, since it would run into another shift: Mon 31 Aug.")
 }
 
-test "the example becomes hers once it has her name" {
+fn change_details(tab: BrowserTab, field: Str, text: Str) {
+  tab.click("Change details")
+  tab.type(field, text)
+  tab.click("Save details")
+}
+
+fn saved(tab: BrowserTab) -> Sheet {
+  json.try_decode<Sheet>(tab.stored(:local, "night-shift-pay-claim") else "")
+    else panic("it's saved")
+}
+
+test "the example becomes hers once it has her name, and keeps only what she changed" {
+  tab = open_tab("/")
+  tab.click("Edit Tue 18 Aug")
+  tab.type("Worked to", "09:00")
+  tab.click("Save day")
+  tab.click("Payslip")
+  enter(tab, "Overtime amount", "900")
+  before = saved(tab)
+
+  change_details(tab, "Your name", "Ana Cruz")
+  expect not tab.is_visible("Start my own claim")
+  after = saved(tab)
+  expect after.timesheet.shifts.values() == [before.timesheet.shifts[august(18)]]
+  expect after.payslip.map((line, entry) => (line, entry))
+    == [(:overtime, Entry { minutes: 210, amount: 900 })]
+  expect after.roster.swaps.is_empty() and tab.texts(css(".verdict dd"))[0] == "10h"
+  expect tab.is_visible(
+    "This claim is now yours, so what you hadn't changed in the example was removed: 10 shifts, 2 swaps, 5 payslip lines. Undo brings it back."
+  )
+
+  tab.click("Undo")
+  expect saved(tab) == before and tab.is_visible("Start my own claim")
+}
+
+test "with her own period and pay, her days aren't compared with the example's payslip" {
   tab = open_tab("/")
   tab.click("Change details")
   tab.type("Your name", "Ana Cruz")
+  tab.type("First day", "2026-09-01")
+  tab.type("Last day", "2026-09-15")
+  tab.type("Basic pay in pesos", "26,100")
   tab.click("Save details")
-  expect not tab.is_visible("Start my own claim") and tab.texts(css(".verdict dd"))[0] == "92h 45m"
+  tab.click("Fill 11 empty days from the roster")
+  expect tab.texts(css(".headline")) == ["These shifts should pay ₱14,355.00."]
+}
+
+test "changing the example's pay removes nothing, and nor does renaming a claim that's hers" {
+  (is_example, field) = each((true, "Basic pay in pesos"), (false, "Your name"))
+  tab = open_with(Sheet { ..example.sheet(), is_example })
+  change_details(tab, field, "30000")
+  after = saved(tab)
+  expect after.is_example == is_example and not tab.screen().contains("was removed")
+  expect after.timesheet == example.sheet().timesheet
+  expect after.roster == example.sheet().roster and after.payslip == example.sheet().payslip
 }
