@@ -1,7 +1,9 @@
 // Whose claim it is and which period it covers, as that's being typed.
 import time
 import ./clock
+import ./example
 import ./money { BasicPay, Basis }
+import ./roster { Roster }
 import ./sheet { Period, Sheet, longest_period }
 import ./shift { Timesheet }
 import ./typed { Problem }
@@ -53,8 +55,22 @@ pub fn ClaimDraft.applied_to(self, sheet: Sheet) -> Sheet {
       employer: result.employer,
       period: result.period,
       basic_pay: BasicPay { ..sheet.basic_pay, amount: result.basic_pay.amount, basis: @basis },
-      is_example: result.is_example,
+      is_example: sheet.is_example and result.employee == sheet.employee,
+      roster: Roster { ..sheet.roster, swaps: result.roster.swaps },
+      timesheet: result.timesheet,
+      payslip: result.payslip,
     })
+  }
+
+  // Shifts, swaps and payslip lines go only as the example becomes hers, and then only its own.
+  claim if succeeds {
+    if sheet.is_example and not result.is_example {
+      example.keeps_just_hers(sheet, result)
+    } else {
+      identical(result.timesheet, sheet.timesheet)
+        and identical(result.roster.swaps, sheet.roster.swaps)
+        and identical(result.payslip, sheet.payslip)
+    }
   }
 
   period = @period()

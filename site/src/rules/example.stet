@@ -29,6 +29,26 @@ pub fn sheet() -> Sheet {
   example
 }
 
+// Every shift, swap and payslip line that's just as the example had it is gone, and every other is
+// as it was.
+pub spec fn keeps_just_hers(before: Sheet, after: Sheet) -> Bool {
+  made_up = sheet()
+  has_her_shifts = every day: Int {
+    shift = before.timesheet.shifts.get(day)
+    after.timesheet.shifts.get(day)
+      == (if shift == made_up.timesheet.shifts.get(day) { none } else { shift })
+  }
+
+  has_her_lines = every line: Line {
+    entry = before.payslip.get(line)
+    after.payslip.get(line) == (if entry == made_up.payslip.get(line) { none } else { entry })
+  }
+
+  has_her_shifts
+    and has_her_lines
+    and after.roster.swaps == before.roster.swaps.filter(swap => not made_up.roster.swaps.has(swap))
+}
+
 fn swaps() -> List<Swap> {
   [
     Swap { day: august(21), trade: :days(august(22)), colleague: "Paolo", approved_by: "Joy Tan" },
