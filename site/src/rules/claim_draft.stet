@@ -45,8 +45,8 @@ pub fn ClaimDraft.following(sheet: Sheet, today: time.Date) -> ClaimDraft {
   }
 }
 
-// The sheet with these details. An example that has her name on it is hers. Shifts that the period
-// no longer has are kept, and aren't counted.
+// The sheet with these details. An example that's given a new name is hers, and loses its made-up
+// figures. Shifts that the period no longer has are kept, and aren't counted.
 pub fn ClaimDraft.applied_to(self, sheet: Sheet) -> Sheet {
   claim if succeeds {
     identical(result, Sheet {
@@ -75,7 +75,7 @@ pub fn ClaimDraft.applied_to(self, sheet: Sheet) -> Sheet {
 
   period = @period()
   amount = typed.pay(@pay) else fail Problem { message: "Enter your basic pay, such as 28,000." }
-  Sheet {
+  var changed = Sheet {
     ..copy sheet,
     employee: @employee.trim(),
     employer: @employer.trim(),
@@ -83,6 +83,9 @@ pub fn ClaimDraft.applied_to(self, sheet: Sheet) -> Sheet {
     basic_pay: BasicPay { ..sheet.basic_pay, amount, basis: @basis },
     is_example: sheet.is_example and @employee.trim() == sheet.employee,
   }
+
+  if sheet.is_example and not changed.is_example { example.remove_from(edit changed) }
+  changed
 }
 
 // A claim with no times or payslip. Her rules, roster and holidays carry over, since a swap can

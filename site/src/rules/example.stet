@@ -29,6 +29,19 @@ pub fn sheet() -> Sheet {
   example
 }
 
+// Removes the made-up shifts, swaps and payslip lines that she hasn't changed.
+pub fn remove_from(edit hers: Sheet) {
+  claim keeps_just_hers(old hers, hers)
+
+  made_up = sheet()
+  for day, shift in made_up.timesheet.shifts {
+    if hers.timesheet.shifts.get(day) == shift { hers.timesheet.remove(day) }
+  }
+
+  hers.roster.swaps.retain(swap => not made_up.roster.swaps.has(swap))
+  hers.payslip.retain((line, entry) => made_up.payslip.get(line) != entry)
+}
+
 // Every shift, swap and payslip line that's just as the example had it is gone, and every other is
 // as it was.
 pub spec fn keeps_just_hers(before: Sheet, after: Sheet) -> Bool {

@@ -1,9 +1,11 @@
 // Starts a new claim, or changes the details of this one.
 import locale
 import time
+import widgets/toasts
 import ../form
 import ../rules/claim_draft { ClaimDraft }
 import ../rules/money { Basis }
+import ../rules/sheet { Sheet }
 import ./form_dialog { FormDialog }
 
 pub view ClaimDialog(is_new: Bool, on.done, on.close) {
@@ -18,7 +20,7 @@ pub view ClaimDialog(is_new: Bool, on.done, on.close) {
   var problem: Text? = none
 
   fn save() {
-    (entered, starts_over) = (copy @draft, is_new)
+    (entered, starts_over, before) = (copy @draft, is_new, copy form.sheet)
     form.change(
       sheet => sheet = if starts_over {
         entered.start_after(sheet)
@@ -30,6 +32,7 @@ pub view ClaimDialog(is_new: Bool, on.done, on.close) {
       return
     }
 
+    if not starts_over { report_removed(before, form.sheet) }
     on.done()
   }
 
@@ -65,6 +68,21 @@ pub view ClaimDialog(is_new: Bool, on.done, on.close) {
       </p>
     }
   </FormDialog>
+}
+
+fn report_removed(before: Sheet, after: Sheet) {
+  removed = [
+    (before.timesheet.shifts.size - after.timesheet.shifts.size, "shift"),
+    (before.roster.swaps.size - after.roster.swaps.size, "swap"),
+    (before.payslip.size - after.payslip.size, "payslip line"),
+  ]
+    .filter(it => it.0 > 0)
+    .map(((count, noun)) => count.with_noun(noun, "{noun}s"))
+  if removed.is_empty() { return }
+  toasts.show(
+    "This claim is now yours, so what you hadn't changed in the example was removed: {removed.join(", ")}. Undo brings it back.",
+    duration: 0s,
+  )
 }
 
 fn today() -> time.Date { locale.local_date(Clock.now()) else time.date(Clock.now()) }
