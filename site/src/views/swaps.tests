@@ -1,6 +1,7 @@
 import test_tabs { css, role }
+import ../rules/drawn { year_end_2026 }
 import ../rules/helpers as sheets { august, hours, september_with }
-import ../rules/sheet { Period }
+import ../rules/sheet { Period, Sheet }
 import ./helpers { amounts_due, open_part, open_with }
 
 with test_tabs
@@ -93,4 +94,30 @@ test "removing a swap leaves the other" {
   tab.click("Remove the swap of Mon 31 Aug")
   expect tab.texts(css(".swaps li"))
     == ["Fri 21 Aug for Sat 22 Aug, with Paolo Approved by Joy Tan"]
+}
+
+test "a swap in the wrong year shows its year, and is marked until it's corrected" {
+  tab = open_with(Sheet {
+    ..september_with([]),
+    period: Period { first: year_end_2026 - 14, last: year_end_2026 + 1 },
+  })
+
+  tab.click("Roster")
+  tab.click("Add a swap")
+  tab.type("Approved by", "Joy")
+  for (day, other, shown) in [
+    (
+      "2027-12-18",
+      "2027-12-19",
+      "Sat 18 Dec 2027 for Sun 19 Dec 2027 Approved by Joy Not in this claim",
+    ),
+    ("2026-12-18", "2026-12-19", "Fri 18 Dec 2026 for Sat 19 Dec 2026 Approved by Joy"),
+    ("2026-12-31", "2027-01-02", "Thu 31 Dec 2026 for Sat 2 Jan 2027 Approved by Joy"),
+  ] {
+    tab.type("Day", day)
+    tab.type("Swapped for", other)
+    tab.click("Save swap")
+    expect tab.texts(css(".swaps li")) == [shown]
+    tab.click(css(".swaps button[aria-label^=Edit]"))
+  }
 }
