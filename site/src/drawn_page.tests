@@ -3,12 +3,14 @@ import random
 import test_tabs { css }
 import ./rules/clerk
 import ./rules/clock { Day, Span }
+import ./rules/drawn
 import ./rules/helpers as sheets { august, september_with }
 import ./rules/letter { Letter }
 import ./rules/money { Pesos }
 import ./rules/payroll
 import ./rules/read_back
 import ./rules/report { Report }
+import ./rules/roster { Swap }
 import ./rules/sheet { Period, Sheet }
 import ./rules/shift { Shift }
 import ./rules/words
@@ -109,6 +111,26 @@ test "any two shifts that are close are warned of once, on their own rows and be
 
   tab.click("Claim")
   expect warnings_in(tab.texts(css(".checklist li"))) == warnings_for(pairs)
+}
+
+test "Roster gives each swap's years, and marks just those that the claim doesn't list" {
+  set_time_limit(180s)
+
+  // The last swap is on the day after the period, which only rest days by the calendar can reach.
+  var sheet = drawn.sheet(each(0..30))
+  after = sheet.period.last + 1
+  sheet.roster.swaps.retain(swap => not swap.touches(after))
+  sheet.roster.swaps.push(Swap { day: after, trade: :days(after + 365) })
+  tab = open_with(sheet)
+  tab.click("Roster")
+  shown = tab.texts(css(".swaps li"))
+
+  tab.click("Claim")
+  for i, swap in sheet.roster.swaps {
+    expect swap.days().all(day => shown[i].contains("{words.day(day)} {clock.date_of(day).year}"))
+    expect shown[i].contains("Not in this claim")
+      == not tab.has_text(css(".paper"), "The swap of {words.swap(swap)}")
+  }
 }
 
 test "each field of the pay rules shows its own rule" {
