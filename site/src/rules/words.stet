@@ -116,10 +116,16 @@ pub fn basic_pay(pay: money.BasicPay) -> Text {
   }
 }
 
-pub fn swap(entry: roster.Swap) -> Text {
+pub fn swap(entry: roster.Swap) -> Text { swap_in(entry, day) }
+
+pub fn swap_with_years(entry: roster.Swap) -> Text {
+  swap_in(entry, number => "{day(number)} {clock.date_of(number).year}")
+}
+
+fn swap_in(entry: roster.Swap, day_words: fn(Int) -> Text) -> Text {
   traded = match entry.trade {
-    :days(other) => "{day(entry.day)} for {day(other)}"
-    :hours(times) => "{day(entry.day)} to {hours(times)}"
+    :days(other) => "{day_words(entry.day)} for {day_words(other)}"
+    :hours(times) => "{day_words(entry.day)} to {hours(times)}"
   }
 
   if entry.colleague.is_empty() { traded } else { "{traded}, with {entry.colleague}" }

@@ -1,6 +1,7 @@
 // The swaps that she made with colleagues, and whether each was approved.
 import icons { Icon }
 import ../form
+import ../rules/approvals
 import ../rules/roster { Swap }
 import ../rules/swap_draft { SwapDraft, SwapKind }
 import ../rules/words
@@ -17,11 +18,14 @@ pub view Swaps() {
       for i, swap in form.sheet.roster.swaps key i {
         <li>
           <div>
-            {words.swap(swap)}
+            {words.swap_with_years(swap)}
             if swap.approved_by is some(approver) {
               <small><span class="status success">"Approved by {approver}"</span></small>
             } else {
               <small><span class="status warning">"Waiting for approval"</span></small>
+            }
+            if not approvals.is_in_claim(swap, form.sheet, form.report.work) {
+              <small><span class="status warning">"Not in this claim"</span></small>
             }
           </div>
           <button

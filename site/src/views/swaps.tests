@@ -12,8 +12,8 @@ test "taking a swap's approval away makes Saturday a rest day again" {
   tab.type("Approved by", " ")
   tab.click("Save swap")
   expect tab.texts(css(".swaps li")) == [
-    "Fri 21 Aug for Sat 22 Aug, with Paolo Waiting for approval",
-    "Mon 31 Aug for Sat 5 Sep, with Bea Waiting for approval",
+    "Fri 21 Aug 2026 for Sat 22 Aug 2026, with Paolo Waiting for approval",
+    "Mon 31 Aug 2026 for Sat 5 Sep 2026, with Bea Waiting for approval",
   ]
   expect tab.texts(css(".verdict dd"))[2] == "4"
   expect amounts_due(tab)[3] == "₱2,510.34"
@@ -28,7 +28,7 @@ test "an approved swap of hours puts the old ones outside the roster" {
   tab.type("New hours to", "4am")
   tab.type("Approved by", "Joy")
   tab.click("Save swap")
-  expect tab.texts(css(".swaps li"))[0] == "Mon 17 Aug to 19:00–04:00 Approved by Joy"
+  expect tab.texts(css(".swaps li"))[0] == "Mon 17 Aug 2026 to 19:00–04:00 Approved by Joy"
   tab.click("Claim")
   expect tab.has_text(
     css(".paper"),
@@ -93,7 +93,7 @@ test "removing a swap leaves the other" {
   tab = open_part("Roster")
   tab.click("Remove the swap of Mon 31 Aug")
   expect tab.texts(css(".swaps li"))
-    == ["Fri 21 Aug for Sat 22 Aug, with Paolo Approved by Joy Tan"]
+    == ["Fri 21 Aug 2026 for Sat 22 Aug 2026, with Paolo Approved by Joy Tan"]
 }
 
 test "a swap in the wrong year shows its year, and is marked until it's corrected" {
