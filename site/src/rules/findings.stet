@@ -43,13 +43,9 @@ pub fn find(sheet: Sheet, work: [Stretch], rows: [Comparison]) -> List<Finding> 
     if paid_nothing(finding.row) { names_whole_line(finding, work, sheet.rules) }
   }
 
-  evidence = Evidence {
-    rows,
-    pieces: slips.pieces(work, sheet.setting()),
-    rules: sheet.rules,
-    rate: sheet.basic_pay.hourly(),
-  }
+  claim fit_every_best_theory(result, sheet, work, rows)
 
+  evidence = gather(sheet, work, rows)
   prove every first in evidence.pieces {
     every second in evidence.pieces { first.stretch.is_same_or_clear_of(second.stretch) }
   }
@@ -79,6 +75,39 @@ pub fn find(sheet: Sheet, work: [Stretch], rows: [Comparison]) -> List<Finding> 
   }
 
   listed
+}
+
+fn gather(sheet: Sheet, work: [Stretch], rows: [Comparison]) -> Evidence {
+  Evidence {
+    rows,
+    pieces: slips.pieces(work, sheet.setting()),
+    rules: sheet.rules,
+    rate: sheet.basic_pay.hourly(),
+  }
+}
+
+// A line that isn't empty is traced only if every one of the best theories accounts for it, and
+// then has all their traces. An empty line has a cause only if they all name just its minutes.
+pub spec fn fit_every_best_theory(
+  found: [Finding],
+  sheet: Sheet,
+  work: [Stretch],
+  rows: [Comparison],
+) -> Bool {
+  evidence = gather(sheet, work, rows)
+  best = evidence.best_theories(slips.candidates(work))
+  every finding in found {
+    if paid_nothing(finding.row) {
+      finding.traces.all(trace => trace.causes.is_empty()) or every theory in best {
+        trace_of(finding.row, theory, evidence) is some(trace)
+          and trace.changes == finding.traces[0].changes
+      }
+    } else {
+      finding.traces.is_empty() or every theory in best {
+        trace_of(finding.row, theory, evidence) is some(trace) and finding.traces.has(trace)
+      }
+    }
+  }
 }
 
 // The hours that a trace names add up to just the hours that the line lacks. If it lacks none, or

@@ -330,3 +330,21 @@ test "a line that paid for hours is left out of the total, though nothing is due
   expect section(Letter.of(sheet, Report(sheet)), "Lines left out of the total")
     == ["Rest day: ₱0.00 is due, and the payslip's amount wasn't entered."]
 }
+
+test "a line that only some of the best explanations account for isn't traced, and has no cause" {
+  var sheet = helpers.september_with(
+    [(32, "08:00"), (33, "08:00"), (34, "07:00"), (35, "08:00")].map(
+      ((date, end)) => helpers.worked(date, "22:00-{end}", breaks: ["02:00-03:00"])
+    )
+  )
+  sheet.payslip[:basic] = Entry { minutes: 34 * 60, amount: 5_100 }
+  sheet.payslip[:night] = Entry { minutes: 14 * 60, amount: 210 }
+  sheet.payslip[:overtime] = Entry { amount: 375 }
+
+  letter = Letter.of(sheet, Report(sheet))
+  expect letter.request.contains("pay the remaining ₱97.50,")
+  expect letter.differences.map(
+    it => it.caveat?.starts_with("This couldn't be traced to particular hours.")
+  ) == [true, true, true]
+  expect section(letter, "Likely causes").is_empty() and letter.caveat is none
+}

@@ -35,6 +35,9 @@ pub fn Report.new(sheet: Sheet) -> Report {
     findings.names_work_once(finding.sure_changes(), finding.row.line, result.work, sheet.rules)
   }
 
+  // No hours or causes rest on only some of the best explanations.
+  claim findings.fit_every_best_theory(result.findings, sheet, result.work, result.rows)
+
   // A line that paid nothing names every minute that belongs on it, once, and no other.
   claim every finding in result.findings {
     if findings.paid_nothing(finding.row) {
