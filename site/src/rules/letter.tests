@@ -211,6 +211,13 @@ test "an hour that another line overpaid by more is named on the empty line, but
   expect found.traced == "72h"
 }
 
+test "an empty line whose rate is 0% has its hours named, and none of them is underpaid" {
+  var sheet = september([(:night, nothing)])
+  sheet.rules.night_extra = 0
+  found = outcome(sheet)
+  expect found.differences.map(it => it.hours.size) == [11] and found.traced == "0h"
+}
+
 test "a stretch that the search cuts in two is still named whole" {
   // A count that restarted at midnight would reach overtime at 09:00, partway through 07:00–10:00.
   found = outcome(september([(:basic, Entry {}), (:overtime, nothing)], overtime: [(1, 180)]))
