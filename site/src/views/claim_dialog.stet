@@ -81,7 +81,7 @@ fn report_removed(before: Sheet, after: Sheet) {
   if removed.is_empty() { return }
   toasts.show(
     "This claim is now yours, so what you hadn't changed in the example was removed: {removed.join(", ")}. Undo brings it back.",
-    duration: 0s,
+    duration: 20s,
   )
 }
 
