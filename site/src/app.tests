@@ -5,7 +5,7 @@ import ./rules/lines { Line }
 import ./rules/money { BasicPay }
 import ./rules/payslip { Entry }
 import ./rules/sheet { Period, Sheet }
-import ./rules/shift { Shift }
+import ./rules/shift { Shift, Timesheet }
 
 with test_tabs
 
@@ -67,6 +67,19 @@ test "the longest period is worked out in full" {
   expect tab.texts(css(".verdict dd")) == ["325h 30m", "0h", "31"]
   tab.click("Claim")
   expect tab.count(css(".difference")) == 6
+}
+
+test "the longest period, with every shift close to the next, has each warning" {
+  var sheet = Sheet { ..hardest_sheet(), timesheet: Timesheet() }
+  for day in sheet.period.first - 1..=sheet.period.last + 1 {
+    sheet.timesheet.put(Shift { day, span: Hours { start: 20 * 60, end: 20 * 60 - 1 }.on(day) })
+  }
+
+  tab = open_tab("/")
+  tab.store(:local, "night-shift-pay-claim", json.encode(sheet))
+  expect tab.count(css(".too-close")) == 2 * 31
+  tab.click("Claim")
+  expect tab.texts(css(".checklist li")).count(item => item.contains("hours apart")) == 32
 }
 
 test "the longest period, with every line empty, is traced in full" {
