@@ -88,11 +88,11 @@ pub fn ClaimDraft.applied_to(self, sheet: Sheet) -> Sheet {
   changed
 }
 
-// A claim with no times or payslip. Her rules, roster and holidays carry over, since a swap can
-// reach into the next period, but nothing of the example's does.
+// A claim with no times, marks or payslip. Her rules, roster and holidays carry over, since a swap
+// can reach into the next period, but nothing of the example's does.
 pub fn ClaimDraft.start_after(self, sheet: Sheet) -> Sheet {
   claim if succeeds {
-    result.timesheet.shifts.is_empty() and result.payslip.is_empty()
+    result.timesheet.shifts.is_empty() and result.marks.is_empty() and result.payslip.is_empty()
   }
 
   claim if succeeds and not sheet.is_example {
@@ -104,7 +104,7 @@ pub fn ClaimDraft.start_after(self, sheet: Sheet) -> Sheet {
 
   filled = @applied_to(sheet)
   if not sheet.is_example {
-    return Sheet { ..filled, timesheet: Timesheet(), payslip: Map() }
+    return Sheet { ..filled, timesheet: Timesheet(), marks: Map(), payslip: Map() }
   }
 
   @applied_to(Sheet { period: filled.period, basic_pay: BasicPay { amount: 0 } })

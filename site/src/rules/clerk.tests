@@ -1,6 +1,6 @@
 // A payroll clerk who goes through a whole sheet minute by minute. The clerk reads the sheet's
 // fields and calls none of the rules' functions, so that one slip can't be in both.
-import ./clock { Hours }
+import ./clock { Day, Hours }
 import ./drawn { holy_week_2020, late_august_2026, sheets_tried, year_end_2026 }
 import ./holidays { DayType, HolidayKind }
 import ./lines { Line }
@@ -10,6 +10,7 @@ import ./report { Report }
 import ./roster { Swap }
 import ./sheet { Sheet }
 import ./stretches
+import ./time_off { Mark }
 
 pub data Minute { at: Int, shift_day: Int, premiums: Premiums, lacks_approval: Bool }
 
@@ -110,6 +111,39 @@ pub fn minutes(sheet: Sheet) -> List<Minute> {
   found
 }
 
+// A workday's minutes. `covered` are those of its normal hours that were worked, and `off` counts
+// the rest.
+pub data Attendance { day: Day, covered: List<Minute>, off: Int, mark: Mark? }
+
+pub fn attendance(sheet: Sheet) -> List<Attendance> {
+  (duty, rostered, worked) = (duties(sheet), rostered_hours(sheet), minutes(sheet))
+  var found = List<Attendance>()
+  for day in sheet.period.first..=sheet.period.last {
+    if duty[day] is none { continue }
+    var normal = length_of(rostered[day] else panic("a workday has hours"))
+    if sheet.roster.week.meal is some(meal) {
+      into_shift = (meal.start - sheet.roster.week.hours.start).floor_mod(1440)
+      is_inside = 0 < into_shift < normal - length_of(meal)
+      if is_inside and length_of(meal) > sheet.rules.longest_paid_break {
+        normal -= length_of(meal)
+      }
+    }
+
+    var own = worked.filter(it => it.shift_day == day), covered = List<Minute>(), off = 0
+    for i in 0..min(normal, sheet.rules.overtime_after) {
+      if own.get(i) is some(minute) { covered.push(minute) } else { off += 1 }
+    }
+
+    found.push(Attendance { day, covered, off, mark: sheet.marks.get(day) })
+  }
+
+  found
+}
+
+pub fn Attendance.paid_off(self) -> Int {
+  if @mark is some(mark) and mark.kind != :unpaid { @off } else { 0 }
+}
+
 // What a minute puts on each line that it belongs on, in millionths of the basic rate.
 pub fn postings(premiums: Premiums, rules: PayRules) -> List<(Line, Int)> {
   (line, percent) = match (premiums.day_type, premiums.is_rest_day) {
@@ -180,6 +214,8 @@ fn expect_agreement(sheet: Sheet) {
   (report, worked) = (Report(sheet), minutes(sheet))
   expect minutes_of(report.work) == worked
   expect report.rows.map(row => (row.due.minutes, row.due.amount.units)) == due(sheet)
+  expect report.workdays.map(it => (it.day, it.normal_worked(), it.paid_off(), it.unpaid_off()))
+    == attendance(sheet).map(it => (it.day, it.covered.size, it.paid_off(), it.off - it.paid_off()))
 
   lacking = worked.filter(minute => minute.lacks_approval)
   expect report.unapproved.map(it => Int(it.day)) == Set.of(lacking.map(it => it.shift_day)).keys()

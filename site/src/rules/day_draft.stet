@@ -1,8 +1,9 @@
-// One day's roster and times, as they're being typed.
+// One day's roster, times and mark, as they're being typed.
 import ./clock { Day, Span }
 import ./roster { Duty }
 import ./sheet { Sheet }
 import ./shift { Approval, Shift }
+import ./time_off { Mark, MarkKind }
 import ./typed { Problem, TypedHours }
 import ./words
 
@@ -21,12 +22,19 @@ pub data DayDraft {
   breaks: List<TypedHours> = [],
   approved_by: Text = "",
   approved_until: Text = "",
+  mark: MarkKind? = none,
+  leave_approved_by: Text = "",
 }
 
 pub fn DayDraft.of(sheet: Sheet, day: Day) -> DayDraft {
   duty = sheet.roster.published(day)
   hours = if duty is :work(own) { own } else { sheet.roster.week.hours }
   var draft = DayDraft { day, is_rest_day: duty == :rest, rostered: TypedHours.of(hours.on(day)) }
+  if sheet.marks.get(day) is some(mark) {
+    draft.mark = mark.kind
+    draft.leave_approved_by = mark.approved_by else ""
+  }
+
   shift = sheet.timesheet.shifts.get(day) else return draft
   draft.set_times(shift)
   if shift.approval is some(approval) {
@@ -44,7 +52,13 @@ pub fn DayDraft.set_times(edit self, shift: Shift) {
 }
 
 pub fn DayDraft.clear_shift(edit self) {
-  self = DayDraft { day: @day, is_rest_day: @is_rest_day, rostered: copy @rostered }
+  self = DayDraft {
+    day: @day,
+    is_rest_day: @is_rest_day,
+    rostered: copy @rostered,
+    mark: @mark,
+    leave_approved_by: copy @leave_approved_by,
+  }
 }
 
 // The shift that the roster asks for, going by the hours that are typed and by any swap.
@@ -58,8 +72,14 @@ pub fn DayDraft.apply(self, edit sheet: Sheet) {
   // A mistake anywhere in the draft saves none of it.
   claim if fails { identical(sheet, old sheet) }
 
-  // Saving one day changes nothing but that day's shift and duty.
-  claim identical(sheet, Sheet { ..old sheet, timesheet: sheet.timesheet, roster: sheet.roster })
+  // Saving one day changes nothing but that day's shift, duty and mark.
+  claim identical(sheet, Sheet {
+    ..old sheet,
+    timesheet: sheet.timesheet,
+    roster: sheet.roster,
+    marks: sheet.marks,
+  })
+
   claim sheet.roster.week == (old sheet).roster.week
     and sheet.roster.swaps == (old sheet).roster.swaps
   claim every other: Int {
@@ -67,6 +87,12 @@ pub fn DayDraft.apply(self, edit sheet: Sheet) {
       or (sheet.timesheet.shifts.get(other) == (old sheet).timesheet.shifts.get(other)
         and sheet.roster.changes.get(other) == (old sheet).roster.changes.get(other))
   }
+
+  claim every other: Day {
+    other == @day or sheet.marks.get(other) == (old sheet).marks.get(other)
+  }
+
+  claim if succeeds { sheet.marks.get(@day)?.kind == @mark }
 
   duty = @duty()
   if @shift() is some(shift) {
@@ -81,6 +107,13 @@ pub fn DayDraft.apply(self, edit sheet: Sheet) {
   }
 
   sheet.roster.publish(@day, duty)
+  if @mark is some(kind) {
+    approver = @leave_approved_by.trim()
+    is_approved = kind == :leave and not approver.is_empty()
+    sheet.marks[@day] = Mark { kind, approved_by: if is_approved { approver } else { none } }
+  } else {
+    sheet.marks.swap_remove(@day)
+  }
 }
 
 fn DayDraft.duty(self) -> Duty {

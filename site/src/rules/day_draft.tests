@@ -56,17 +56,17 @@ test "clearing a shift keeps the day's roster" {
   expect not sheet.timesheet.shifts.has(august(18)) and sheet.roster == example.sheet().roster
 }
 
-test "any shift comes back the same from the fields that it's typed in" {
+test "any shift or mark comes back the same from the fields that it's typed in" {
   set_time_limit(120s)
   original = drawn.sheet(each(0..drawn.sheets_tried))
-  var retyped = Sheet { ..original, timesheet: shift.Timesheet() }
+  var retyped = Sheet { ..original, timesheet: shift.Timesheet(), marks: Map() }
   retyped.roster.changes.clear()
   for day in original.period.first - 1..=original.period.last + 2 {
     DayDraft.of(original, day).apply(edit retyped)
     expect retyped.roster.published(day) == original.roster.published(day)
   }
 
-  expect retyped.timesheet == original.timesheet
+  expect retyped.timesheet == original.timesheet and retyped.marks == original.marks
 }
 
 test "an approval ends during its shift, or as near to it as its time allows" {

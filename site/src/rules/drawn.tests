@@ -8,13 +8,17 @@ import ./pay_rules { DayRate, PayRules }
 import ./roster { Roster, Swap, Week, Weekday }
 import ./sheet { Period, Sheet }
 import ./shift { Approval, Shift }
+import ./time_off { Mark, MarkKind }
 
 pub const holy_week_2020: Day = 18_361    // Thursday 9 April
 pub const late_august_2026: Day = 20_686  // Friday 21 August
 pub const year_end_2026: Day = 20_817     // Wednesday 30 December
 
 // The clerk's tests check that this many have every mix of premiums.
-pub const sheets_tried = 600
+pub const sheets_tried = 800
+
+// So many of them come first, and have no marks.
+pub const plain_sheets = 600
 
 pub fn sheet(seed: Int) -> Sheet {
   var rng = random.new(seed)
@@ -48,9 +52,16 @@ pub fn sheet(seed: Int) -> Sheet {
     if rng.chance(0.8) {
       drawn.timesheet.put(shift_on(edit rng, day, drawn.rules)) catch _ { continue }
     }
+
+    if seed % sheets_tried >= plain_sheets and rng.chance(0.6) { drawn.marks[day] = mark(edit rng) }
   }
 
   drawn
+}
+
+fn mark(edit rng: Rng) -> Mark {
+  kind = MarkKind.all[rng.below(3)]
+  Mark { kind, approved_by: if kind == :leave and rng.chance(0.5) { "Joy" } else { none } }
 }
 
 fn basic_pay(edit rng: Rng) -> BasicPay {

@@ -9,6 +9,8 @@ import ./shift { Approval, Shift }
 
 pub fn august(date: Int) -> Day { 20_665 + date }
 
+pub fn sep(date: Int) -> Day { august(31 + date) }
+
 // Reads text such as "22:00-07:00".
 pub fn hours(text: Str) -> Hours {
   (start, some(end)) = text.cut('-') else panic("hours need a dash")

@@ -6,12 +6,14 @@ import ./payslip { Comparison }
 import ./sheet { Sheet }
 import ./slips { Change }
 import ./stretches { Stretch }
+import ./time_off { Workday }
 
 part proofs/report
 
 // Other files can't make or change one, so each that the page shows has all that `new` claims.
 pub type Report {
   pub readonly work: List<Stretch>,
+  pub readonly workdays: List<Workday>,
   pub readonly rows: List<Comparison>,
   pub readonly findings: List<Finding>,
   pub readonly unapproved: List<UnapprovedWork>,
@@ -26,6 +28,7 @@ pub fn Report.new(sheet: Sheet) -> Report {
   // What the page shows has the right stretches and amounts, every difference, and every approval
   // that's missing.
   claim sheet.is_split_into(result.work) and sheet.is_compared_in(result.rows, result.work)
+  claim sheet.has_workdays(result.workdays, result.work)
   claim result.findings.map(finding => finding.row) == result.rows.filter(row => row.differs())
   claim approvals.lists_each_shift_once(result.unapproved, result.work)
   claim approvals.lists_waiting_swaps(result.waiting_swaps, sheet, result.work)
@@ -58,6 +61,7 @@ pub fn Report.new(sheet: Sheet) -> Report {
     findings: findings.find(sheet, work, rows),
     unapproved: approvals.unapproved_work(work),
     waiting_swaps: approvals.waiting_swaps(sheet, work),
+    workdays: sheet.workdays(work),
     work,
     rows,
   }

@@ -4,7 +4,6 @@ import json
 import ./day_draft { DayDraft }
 import ./roster { Roster, are_separate }
 import ./sheet { Period, Sheet }
-import ./shift { Timesheet }
 import ./swap_draft { SwapDraft }
 import ./typed { Problem }
 import ./words
@@ -22,7 +21,8 @@ pub fn read(text: Str) -> Sheet {
 
 fn entered_again(saved: Sheet) -> Sheet {
   check_holidays(saved)
-  Sheet { ..copy saved, roster: roster_of(saved), timesheet: timesheet_of(saved) }
+  roster = roster_of(saved)
+  Sheet { ..with_days_entered(saved), roster }
 }
 
 fn roster_of(saved: Sheet) -> Roster {
@@ -34,15 +34,15 @@ fn roster_of(saved: Sheet) -> Roster {
   entered
 }
 
-fn timesheet_of(saved: Sheet) -> Timesheet {
+fn with_days_entered(saved: Sheet) -> Sheet {
   var entered = copy saved
-  for _, shift in saved.timesheet.shifts {
-    DayDraft.of(saved, shift.day).apply(edit entered) catch problem {
-      fail Problem { message: "{words.day(shift.day)}: {problem.message}" }
+  for day in saved.timesheet.shifts.map((_, shift) => shift.day) + saved.marks.keys() {
+    DayDraft.of(saved, day).apply(edit entered) catch problem {
+      fail Problem { message: "{words.day(day)}: {problem.message}" }
     }
   }
 
-  entered.timesheet
+  entered
 }
 
 fn check_holidays(saved: Sheet) {

@@ -2,6 +2,7 @@ import ./drawn
 import ./example
 import ./holidays { Holiday }
 import ./sheet { Period }
+import ./time_off { Mark }
 
 // As on the page, its swaps are in order.
 fn saved(seed: Int) -> Sheet {
@@ -25,9 +26,9 @@ test "so does one with shifts outside its period, or a usual holiday that was pu
   expect read(json.encode(sheet)) == sheet
 }
 
-test "a copy that has any swap, holiday, break or day's shift twice is refused" {
+test "a copy that has any swap, holiday, break, mark or day's shift twice is refused" {
   set_time_limit(120s)
-  sheet = saved(each(0..100))
+  sheet = saved(each(0..100) + each(0, drawn.plain_sheets))
   for swap in sheet.roster.swaps {
     var edited = copy sheet
     edited.roster.swaps.push(roster.Swap { ..swap, colleague: "Another" })
@@ -50,6 +51,11 @@ test "a copy that has any swap, holiday, break or day's shift twice is refused" 
   }
 
   text = json.encode(sheet)
+  for day in sheet.marks.keys() {
+    another = json.fill(`[?,{"kind":"unpaid"}]`, day)
+    expect read(text.replace(`"marks":[`, `"marks":[` + "{another},")) fails Problem { .. }
+  }
+
   shifts = (text.cut_text(`"timesheet":[`).1 else panic("it has one")).cut_text(`],"payslip"`).0
   if not shifts.is_empty() {
     expect read(text.replace(shifts, "{shifts},{shifts}")) fails Problem { .. }
@@ -62,3 +68,15 @@ test "an approval that names nobody isn't one" {
   expect opened.timesheet.shifts.count((_, shift) => shift.approval is not none) == 1
   expect not opened.roster.swaps.any(swap => swap.is_approved())
 }
+
+test "nor is one on leave, and a holiday has none" {
+  var sheet = example.sheet()
+  sheet.marks[sheet.period.first] = Mark { kind: :leave, approved_by: " " }
+  sheet.marks[sheet.period.last] = Mark { kind: :holiday, approved_by: "Joy" }
+  expect read(json.encode(sheet)).marks.values() == [Mark { kind: :leave }, Mark { kind: :holiday }]
+}
+
+// The page saved this copy of the example before it had marks or a fixed salary.
+pub const before_marks: Str = embed "before_marks.json"
+
+expect read(before_marks) == example.sheet()

@@ -91,7 +91,7 @@ pub spec fn Stretch.is_same_or_clear_of(self, other: Stretch) -> Bool {
   self == other or @span.to <= other.span.from or other.span.to <= @span.from
 }
 
-spec fn worked_before(minute: Int, shift: Shift, paid_break: Int) -> Int {
+pub spec fn worked_before(minute: Int, shift: Shift, paid_break: Int) -> Int {
   range_list(shift.span.from, minute).count(earlier => shift.is_worked(earlier, paid_break))
 }
 

@@ -64,7 +64,7 @@ pub view ClaimDialog(is_new: Bool, on.done, on.close) {
       <p class="muted">"This replaces the example, and any changes that you made to it."</p>
     } else if is_new {
       <p class="alert warning">
-        "This clears your times and payslip, and keeps your roster and pay rules. Save a copy first if you still need them."
+        "This clears your times, time off and payslip, and keeps your roster and pay rules. Save a copy first if you still need them."
       </p>
     }
   </FormDialog>
