@@ -68,6 +68,13 @@ pub fn DayDraft.as_rostered(self, sheet: Sheet) -> Shift? {
   supposed.as_rostered(@day)
 }
 
+// Whether it's a workday, going by the box that's ticked and by any swap.
+pub fn DayDraft.is_workday(self, sheet: Sheet) -> Bool {
+  var supposed = copy sheet.roster
+  supposed.publish(@day, if @is_rest_day { :rest } else { :work(supposed.week.hours) })
+  not supposed.is_rest_day(@day)
+}
+
 pub fn DayDraft.apply(self, edit sheet: Sheet) {
   // A mistake anywhere in the draft saves none of it.
   claim if fails { identical(sheet, old sheet) }

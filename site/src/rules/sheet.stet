@@ -187,12 +187,16 @@ spec fn is_worked_before(end: Int, minute: Int, sheet: Sheet) -> Bool {
 pub fn Sheet.workdays(self, work: [Stretch]) -> List<Workday> {
   claim @has_workdays(result, work)
 
-  @period.days().filter(day => not @roster.is_rest_day(day)).map(day => Workday {
+  @period.days().filter(day => not @roster.is_rest_day(day)).map(day => @workday(day, work))
+}
+
+pub fn Sheet.workday(self, day: Day, work: [Stretch]) -> Workday {
+  Workday {
     day,
     normal: time_off.normal_minutes(day, @roster, @rules),
     worked: stretches.minutes_in(work.filter(stretch => stretch.shift_day == day)),
     mark: @marks.get(day),
-  })
+  }
 }
 
 // Each workday is there once, with its own normal hours, work and mark, and no other day is.

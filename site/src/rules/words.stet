@@ -6,6 +6,7 @@ import ./money { Pesos, Unrounded }
 import ./pay_rules { PayRules, Premiums }
 import ./roster
 import ./sheet { Period }
+import ./time_off { Workday }
 
 pub fn date(day: Int) -> Text {
   found = clock.date_of(day)
@@ -58,6 +59,13 @@ pub fn dated_spans(spans: [Span]) -> Text {
 pub fn duration(minutes: Int) -> Text {
   (whole, rest) = (minutes.abs() / 60, minutes.abs() % 60)
   if rest == 0 { "{whole}h" } else if whole == 0 { "{rest}m" } else { "{whole}h {rest}m" }
+}
+
+// Such as "Paid leave · 4h off". There's nothing to say of a full day that has no mark.
+pub fn mark_and_length(workday: Workday) -> Text? {
+  length = "{duration(workday.time_off())} off"
+  if workday.mark is some(mark) { return "{mark.kind.label} · {length}" }
+  if workday.time_off() > 0 { length } else { none }
 }
 
 // As it's typed in a field, such as "7:30".

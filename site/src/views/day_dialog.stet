@@ -7,6 +7,7 @@ import ../rules/day_draft { ClockInDay, DayDraft }
 import ../rules/sheet { Sheet }
 import ../rules/shift { Shift }
 import ../rules/stretches
+import ../rules/time_off { MarkKind }
 import ../rules/typed { TypedHours }
 import ../rules/words
 import ./form_dialog { FormDialog }
@@ -47,7 +48,11 @@ pub view DayDialog(day: Day, on.close) {
       </button>
     }
     <div class="halves">
-      <div class="stack"><RosterFields draft={edit @draft}/><WorkFields draft={edit @draft}/></div>
+      <div class="stack">
+        <RosterFields draft={edit @draft}/>
+        <WorkFields draft={edit @draft}/>
+        <TimeOffFields draft={edit @draft} outcome={@outcome}/>
+      </div>
       <div class="preview dark">
         match @outcome {
           :fits(sheet) => if sheet.timesheet.shifts.get(day) is some(shift) {
@@ -139,6 +144,52 @@ view WorkFields(edit draft: DayDraft) {
       </label>
     </div>
   </fieldset>
+}
+
+view TimeOffFields(edit draft: DayDraft, outcome: Outcome) {
+  if @draft.is_workday(form.sheet) {
+    <fieldset>
+      <legend>"Time off"</legend>
+      <div class="pair">
+        <label>
+          "Mark it as"
+          <select value={edit @draft.mark}>
+            <option value="">"Unmarked"</option>
+            for kind in MarkKind.all { <option value={kind.name}>{kind.label}</option> }
+          </select>
+        </label>
+        if @draft.mark == :leave {
+          <label>
+            "Approved by"
+            <input
+              aria-label="Leave approved by"
+              placeholder="Name or ticket"
+              value={edit @draft.leave_approved_by}
+            />
+          </label>
+        }
+      </div>
+      <small>
+        if outcome is :fits(sheet) { "{describe_time_off(sheet, @draft.day)} " }
+        "Unmarked time off is unpaid, even on a holiday."
+      </small>
+    </fieldset>
+  } else if @draft.mark is some(kind) {
+    <small class="muted">
+      "Its mark, “{kind.label}”, is kept, but counts for nothing on a rest day."
+    </small>
+  }
+}
+
+fn describe_time_off(sheet: Sheet, day: Day) -> Text {
+  work = if sheet.timesheet.shifts.get(day) is some(shift) {
+    stretches.split(shift, sheet.setting())
+  } else {
+    []
+  }
+
+  workday = sheet.workday(day, work)
+  "Of this day's normal {words.duration(workday.normal)}, you had {words.duration(workday.time_off())} off."
 }
 
 view Preview(sheet: Sheet, shift: Shift) {

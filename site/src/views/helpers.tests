@@ -19,6 +19,20 @@ pub fn enter(tab: BrowserTab, field: Str, text: Str) {
   tab.press("enter")
 }
 
+pub fn mark_day(tab: BrowserTab, day: Str, mark: Str, approver: Str = "") {
+  tab.click("Shifts")
+  tab.click("Edit {day}")
+  tab.type("Mark it as", mark)
+  if not approver.is_empty() { tab.type("Leave approved by", approver) }
+  tab.click("Save day")
+}
+
+// What the row of the period's nth day says at its end.
+pub fn summary(tab: BrowserTab, nth: Int) -> Text {
+  tab.click("Shifts")
+  tab.texts(css("li.day:nth-child({nth}) .summary")).join("")
+}
+
 // The payslip's column of amounts due, which leaves the tab on the payslip.
 pub fn amounts_due(tab: BrowserTab) -> List<Text> {
   tab.click("Payslip")

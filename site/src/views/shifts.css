@@ -34,6 +34,8 @@ li.day:hover :global(svg) { opacity: 1 }
 .summary > span { flex-basis: 100%; text-align: end; color: var(--muted-foreground) }
 .summary b { display: inline-block; min-width: 3.4rem; color: var(--foreground); font-weight: 600 }
 .summary small { display: inline-flex; gap: 0.2rem; align-items: center; font-size: 0.7rem }
+.summary > .time-off { font-size: 0.78rem }
+.summary > .marked { color: var(--lamp) }
 .alarm { color: #ff8b96 }
 .too-close { grid-column: 1 / -1; order: 2; padding-block: 0.25rem; font-size: 0.78rem }
 

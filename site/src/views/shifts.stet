@@ -78,6 +78,7 @@ view DayRow(
   on.open,
 ) {
   live work = form.report.work.filter(stretch => stretch.shift_day == day)
+  live workday = form.report.workdays.first_where(it => it.day == day)
 
   // The button gives the keyboard a way in, and its click bubbles up to the row.
   <li class="day" on.click={on.open()}>
@@ -91,8 +92,11 @@ view DayRow(
     <div class="summary">
       if form.sheet.timesheet.shifts.get(day) is some(shift) {
         <span>{words.span(shift.span)} " " <b>{words.duration(minutes_in(@work))}</b></span>
-      } else if setting.roster.span(day) is not none {
+      } else if setting.roster.span(day) is not none and not form.sheet.is_marked(day) {
         <span>"No times entered"</span>
+      }
+      if @workday is some(workday) and words.mark_and_length(workday) is some(time_off) {
+        <span class="time-off" class.marked={workday.mark is not none}>{time_off}</span>
       }
       if not underpaid.is_empty() {
         <small class="alarm">"{words.duration(minutes_in(underpaid))} underpaid"</small>
