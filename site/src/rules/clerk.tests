@@ -144,6 +144,10 @@ pub fn Attendance.paid_off(self) -> Int {
   if @mark is some(mark) and mark.kind != :unpaid { @off } else { 0 }
 }
 
+pub fn Attendance.postings(self) -> List<(Line, Int)> {
+  List.filled(@paid_off(), (Line.basic, 1_000_000))
+}
+
 // What a minute puts on each line that it belongs on, in millionths of the basic rate.
 pub fn postings(premiums: Premiums, rules: PayRules) -> List<(Line, Int)> {
   (line, percent) = match (premiums.day_type, premiums.is_rest_day) {
@@ -180,7 +184,8 @@ pub fn postings(premiums: Premiums, rules: PayRules) -> List<(Line, Int)> {
 
 // Each line's minutes and centavos, in the payslip's order.
 pub fn due(sheet: Sheet) -> List<(Int, Int)> {
-  totals(minutes(sheet).flat_map(minute => postings(minute.premiums, sheet.rules)), sheet.basic_pay)
+  worked = minutes(sheet).flat_map(minute => postings(minute.premiums, sheet.rules))
+  totals(worked + attendance(sheet).flat_map(it => it.postings()), sheet.basic_pay)
 }
 
 // So many centavos for so many minutes.
@@ -262,7 +267,7 @@ test "a waiting swap that would change the pay is always listed, with just that 
   }
 }
 
-test "giving any day a colleague's hours never changes what's due" {
+test "giving any day a colleague's hours never changes what's due for work" {
   set_time_limit(120s)
   seed = each(0..sheets_tried)
   sheet = drawn.sheet(seed)
@@ -271,5 +276,9 @@ test "giving any day a colleague's hours never changes what's due" {
 
   var swapped = copy sheet
   swapped.roster.swaps.push(Swap { day, trade: :hours(sheet.rules.night), approved_by: "Joy" })
-  expect Report(swapped).rows == Report(sheet).rows
+
+  // The new hours are the day's normal ones, which is all that can change Basic pay.
+  (before, after) = (Report(sheet), Report(swapped))
+  from = Int(after.workdays != before.workdays and sheet.marks.has(day))
+  expect after.rows[from..] == before.rows[from..]
 }

@@ -6,6 +6,7 @@ import ./money { BasicPay }
 import ./payslip { Entry }
 import ./sheet { Period, Sheet }
 import ./shift { Approval, Shift }
+import ./time_off { Mark }
 
 pub fn august(date: Int) -> Day { 20_665 + date }
 
@@ -43,6 +44,16 @@ pub fn september_with(shifts: [Shift]) -> Sheet {
 
   sheet
 }
+
+// That claim with these marks, and with its other workdays filled from the roster.
+pub fn september_marked(marks: List<(Int, Mark)>, shifts: List<Shift> = []) -> Sheet {
+  var sheet = september_with(shifts)
+  for (date, mark) in marks { sheet.marks[sep(date)] = mark }
+  sheet.fill_from_roster()
+  sheet
+}
+
+pub const approved_leave = Mark { kind: :leave, approved_by: "Joy" }
 
 // That claim with its 11 rostered shifts. `overtime` has dates and their approved minutes. Basic
 // pay is right, unless `entries` has it.

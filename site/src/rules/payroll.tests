@@ -26,7 +26,8 @@ pub fn run(seed: Int) -> Run {
 
   slip = Slip { kind, day }
   paid = pay(sheet, [slip])
-  for i, (minutes, centavos) in clerk.totals(paid.values().flat_map(it => it), sheet.basic_pay) {
+  posted = paid.values().flat_map(it => it) + clerk.attendance(sheet).flat_map(it => it.postings())
+  for i, (minutes, centavos) in clerk.totals(posted, sheet.basic_pay) {
     sheet.payslip[Line.all[i]] = Entry { minutes, amount: Amount.of(Pesos.units(centavos)) }
   }
 

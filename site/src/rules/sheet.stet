@@ -3,9 +3,9 @@ import json { Json }
 import unicode
 import ./clock { Day }
 import ./holidays { Holiday, HolidayKind, count_on }
-import ./lines { Line }
+import ./lines { Line, Total }
 import ./money { BasicPay }
-import ./pay_rules { PayRules }
+import ./pay_rules { PayRules, basic_factor }
 import ./payslip { Comparison, Entry }
 import ./roster { Roster, Swap }
 import ./shift { Shift, Timesheet }
@@ -264,15 +264,29 @@ pub fn Sheet.compare(self, work: [Stretch]) -> List<Comparison> {
   claim @is_compared_in(result, work)
 
   rate = @basic_pay.hourly()
-  Line.all.map(line => Comparison { line, due: line.total(work, @rules, rate), paid: @entry(line) })
+  Line.all.map(line => {
+    worked = line.total(work, @rules, rate)
+    due = if line == :basic { @basic_due(worked, @workdays(work)) } else { worked }
+    Comparison { line, due, paid: @entry(line) }
+  })
+}
+
+// Basic pay has the paid time off too. It's rounded afresh from its exact weight.
+fn Sheet.basic_due(self, worked: Total, workdays: [Workday]) -> Total {
+  paid_off = workdays.sum(workday => workday.paid_off())
+  weight = worked.weight + paid_off * basic_factor
+  Total { minutes: worked.minutes + paid_off, weight, amount: @basic_pay.hourly().pay(weight) }
 }
 
 // Each line has one row, with what she entered for it and what this work puts on it, rounded once.
+// Paid time off is on the basic line alone, at 100%.
 pub spec fn Sheet.is_compared_in(self, rows: [Comparison], work: [Stretch]) -> Bool {
   rows.map(row => row.line) == Line.all and every row in rows {
+    off = if row.line == :basic { @workdays(work).sum(it => it.paid_off()) } else { 0 }
     row.paid == (@payslip.get(row.line) else Entry {})
-      and row.due.minutes == work.sum(stretch => row.line.exact_minutes_in(stretch, @rules))
-      and row.due.weight == work.sum(stretch => row.line.exact_weight_in(stretch, @rules))
+      and row.due.minutes == work.sum(stretch => row.line.exact_minutes_in(stretch, @rules)) + off
+      and row.due.weight
+        == work.sum(stretch => row.line.exact_weight_in(stretch, @rules)) + off * 1_000_000
       and @basic_pay.rounds_to(row.due.weight, row.due.amount.units)
   }
 }

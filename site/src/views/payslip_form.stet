@@ -56,7 +56,7 @@ pub view PayslipForm() {
     </dl>
     <LeftOut/>
     <p class="muted">
-      "Only hours that you worked are counted. If your basic pay is a fixed salary, or includes leave or a holiday that you didn't work, leave that line blank."
+      "If your basic pay includes leave or a holiday that you didn't work, mark that day under Shifts."
     </p>
     <p class="muted">{words.rounding_rule}</p>
   </section>
@@ -121,7 +121,7 @@ fn set_amount(line: Line, amount: Amount?) {
 fn contents(line: Line, rules: PayRules) -> Text {
   part = if line.is_in_full(rules) { "Full pay" } else { "The premium alone" }
   match line {
-    :basic => "Hours at 100% that no other line pays in full"
+    :basic => "Paid time off, and hours at 100% that no other line pays in full"
     :night => "The premium alone, for {words.hours(rules.night)}"
     :overtime => "{part}, at the rate of its day"
     :rest_day => "{part}, unless it's a holiday or overtime"

@@ -7,6 +7,7 @@ import ./left_out { LeftOut }
 pub view Verdict(on.details) {
   live balance = form.report.balance()
   live underpaid = minutes_in(form.report.underpaid())
+  live is_blank = form.report.work.is_empty() and form.report.workdays.all(it => it.mark is none)
 
   <div class="verdict">
     <div>
@@ -19,7 +20,7 @@ pub view Verdict(on.details) {
         <button class="link" on.click={on.details()}>"Change details"</button>
       </p>
       <p class="headline" role="status">
-        if form.report.work.is_empty() {
+        if @is_blank {
           "Enter your shifts to see what they should pay."
         } else if not form.report.has_amounts() {
           "These shifts should pay "

@@ -1,0 +1,43 @@
+// Time off and a fixed salary, from what she enters to what the page shows.
+import test_tabs { BrowserTab, css }
+import ./rules/helpers as sheets { approved_leave, sep, september_marked, september_with, worked }
+import ./rules/money { BasicPay }
+import ./rules/sheet { Sheet }
+import ./rules/time_off { Mark }
+import ./views/helpers { amounts_due, mark_day, open_with, summary }
+
+with test_tabs
+
+fn verdict(tab: BrowserTab) -> List<Text> { tab.texts(css(".headline, .verdict dd")) }
+
+// The hours and the amount that are due on the payslip's nth line.
+fn due(tab: BrowserTab, nth: Int) -> (Text, Text) {
+  amount = amounts_due(tab)[nth - 1]
+  (tab.texts(css("td:nth-child(4)"))[nth - 1], amount)
+}
+
+// Thursday the 3rd is half leave, and Monday the 7th is a paid holiday.
+fn paid_by_the_day() -> Sheet {
+  marks = [(3, approved_leave), (7, Mark { kind: :holiday })]
+  Sheet {
+    ..september_marked(marks, shifts: [worked(34, "22:00-02:00")]),
+    basic_pay: BasicPay { amount: 1_200, basis: :daily },
+  }
+}
+
+test "paid time off adds to Basic pay's hours and amount, with no premium, and isn't work" {
+  tab = open_with(paid_by_the_day())
+  expect summary(tab, 3) == "22:00–02:00 4h Paid leave · 4h off"
+  expect summary(tab, 7) == "Paid holiday · 8h off"
+  expect [due(tab, 1), due(tab, 2)] == [("88h", "₱13,200.00"), ("67h", "₱1,005.00")]
+  expect verdict(tab)[1..] == ["76h", "0h", "0"]
+
+  for day in ["Thu 3 Sep", "Mon 7 Sep"] { mark_day(tab, day, "Unmarked") }
+  expect due(tab, 1) == ("76h", "₱11,400.00")
+}
+
+test "a period with leave and no shifts still has its headline" {
+  var sheet = september_with([])
+  sheet.marks[sep(3)] = approved_leave
+  expect verdict(open_with(sheet))[0] == "These shifts should pay ₱1,200.00."
+}
