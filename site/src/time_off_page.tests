@@ -41,3 +41,16 @@ test "a period with leave and no shifts still has its headline" {
   sheet.marks[sep(3)] = approved_leave
   expect verdict(open_with(sheet))[0] == "These shifts should pay ₱1,200.00."
 }
+
+test "leave with no approver is still due, and its approval is missing until she gives one" {
+  tab = open_with(september_marked([(3, Mark { kind: :leave })]))
+  expect verdict(tab) == ["These shifts should pay ₱14,250.00.", "80h", "0h", "1"]
+  expect summary(tab, 3) == "Paid leave · 8h off No approval"
+  tab.click("Claim")
+  expect tab.is_visible("8h of paid leave on Thu 3 Sep. It's counted in what's due.")
+
+  mark_day(tab, "Thu 3 Sep", "Paid leave", approver: "Joy")
+  expect verdict(tab) == ["These shifts should pay ₱14,250.00.", "80h", "0h", "0"]
+  tab.click("Claim")
+  expect tab.is_visible("The leave of Thu 3 Sep: Joy")
+}

@@ -6,6 +6,7 @@ import ./money { Pesos }
 import ./report { Report }
 import ./sheet { Sheet }
 import ./stretches { minutes_in }
+import ./time_off { Workday }
 import ./words
 
 pub const title = "Pay correction claim"
@@ -29,7 +30,9 @@ pub fn Letter.of(sheet: Sheet, report: Report) -> Letter {
 
   // Every difference and every missing approval has an entry.
   claim result.differences.map(it => it.line) == report.findings.map(it => it.row.line.label)
-  spec lacking = report.unapproved.size + report.waiting_swaps.size
+  spec lacking = report.unapproved.size
+    + report.workdays.count(it => it.lacks_approval())
+    + report.waiting_swaps.size
   claim if lacking > 0 {
     any section in result.sections {
       section.title == "Approvals still missing" and section.items.size == lacking
@@ -47,7 +50,9 @@ pub fn Letter.of(sheet: Sheet, report: Report) -> Letter {
     ("Pay period", words.period(sheet.period)),
   ]
 
-  missing = report.unapproved.map(unapproved) + report.waiting_swaps.map(waiting)
+  missing = report.unapproved.map(unapproved)
+    + report.unapproved_leave().map(leave_taken)
+    + report.waiting_swaps.map(waiting)
   sections = [
     Section { title: "Likely causes", items: difference.causes(report.findings) },
     Section {
@@ -129,6 +134,10 @@ fn unapproved(work: UnapprovedWork) -> Text {
   "{what.join(" and ")} in the shift of {words.day(work.day)} ({when}). This time was worked, and is counted in what's due."
 }
 
+fn leave_taken(workday: Workday) -> Text {
+  "{words.duration(workday.time_off())} of paid leave on {words.day(workday.day)}. It's counted in what's due."
+}
+
 fn waiting(entry: WaitingSwap) -> Text {
   effect = if entry.effect == 0 {
     "wouldn't change what's due"
@@ -146,10 +155,13 @@ fn on_record(sheet: Sheet, report: Report) -> List<Text> {
     "The shift of {words.day(day)}{limit}: {approval.reference}"
   })
 
+  for_leave = report.workdays.filter_map(
+    it => "The leave of {words.day(it.day)}: {try (try it.mark).approved_by}"
+  )
   for_swaps = sheet.roster.swaps
     .filter(swap => approvals.is_in_claim(swap, sheet, report.work))
     .filter_map(swap => "The swap of {words.swap(swap)}: {try swap.approved_by}")
-  for_shifts + for_swaps
+  for_shifts + for_leave + for_swaps
 }
 
 fn unchecked(report: Report) -> List<Text> {

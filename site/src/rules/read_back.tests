@@ -204,6 +204,30 @@ test "the missing approvals name just the minutes that lack one" {
   expect items.is_empty()
 }
 
+test "leave that was taken is missing its approval, or else has it on record" {
+  set_time_limit(120s)
+  sheet = drawn.sheet(each(drawn.plain_sheets..drawn.sheets_tried))
+  var missing = List<Text>(), on_record = List<Text>()
+  for it in clerk.attendance(sheet).filter(it => it.mark?.kind == :leave) {
+    if it.mark?.approved_by is some(name) {
+      on_record.push("The leave of {words.day(it.day)}: {name}")
+    } else if it.off > 0 {
+      missing.push(
+        "{words.duration(it.off)} of paid leave on {words.day(it.day)}. It's counted in what's due."
+      )
+    }
+  }
+
+  sections = Letter.of(sheet, Report(sheet)).sections
+  for (title, expected) in [
+    ("Approvals still missing", missing),
+    ("Approvals on record", on_record),
+  ] {
+    items = sections.filter(it => it.title == title).flat_map(it => it.items)
+    expect items.filter(it => it.contains("leave")) == expected
+  }
+}
+
 // Which of a row's minutes its note marks. That's all of them, unless it gives times.
 fn marked_underpaid(row: Str, minutes: [Int]) -> List<Int> {
   (_, some(rest)) = row.cut_text("Appears underpaid") else return []

@@ -95,7 +95,13 @@ pub fn Report.unchecked(self) -> List<Comparison> {
   )
 }
 
-pub fn Report.missing_approvals(self) -> Int { @unapproved.size + @waiting_swaps.size }
+pub fn Report.unapproved_leave(self) -> List<Workday> {
+  @workdays.filter(it => it.lacks_approval())
+}
+
+pub fn Report.missing_approvals(self) -> Int {
+  @unapproved.size + @unapproved_leave().size + @waiting_swaps.size
+}
 
 // The work that appears to have been paid too little, taking all the traced lines together. An
 // hour that was only put on the wrong line, at no loss, isn't among it.

@@ -33,6 +33,13 @@ pub fn Workday.paid_off(self) -> Int {
 
 pub fn Workday.unpaid_off(self) -> Int { @time_off() - @paid_off() }
 
+// Leave is due either way, and needs an approval only if she took some.
+pub fn Workday.lacks_approval(self) -> Bool {
+  claim result == (@mark == Mark { kind: :leave, approved_by: none } and @worked < @normal)
+
+  @mark is some(mark) and mark.kind == :leave and mark.approved_by is none and @time_off() > 0
+}
+
 // Every minute of a workday's normal hours counts once: as worked, as paid time off or as unpaid.
 pub proof fn normal_hours_count_once(workday: Workday) {
   claim workday.normal_worked() + workday.paid_off() + workday.unpaid_off() == workday.normal

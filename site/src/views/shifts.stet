@@ -101,7 +101,7 @@ view DayRow(
       if not underpaid.is_empty() {
         <small class="alarm">"{words.duration(minutes_in(underpaid))} underpaid"</small>
       }
-      if @work.any(stretch => stretch.terms.lacks_approval) {
+      if @work.any(stretch => stretch.terms.lacks_approval) or @workday?.lacks_approval() == true {
         <small class="warning"><Icon name={icons.stamp}/>"No approval"</small>
       }
     </div>
