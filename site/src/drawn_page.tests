@@ -18,7 +18,7 @@ import ./views/helpers { open_with }
 
 with test_tabs
 
-// There's one for each kind of slip.
+// There's one for each kind of slip in worked time.
 const pages_tried = 11
 
 test "the page shows the clerk's hours and amounts, and all of the claim" {

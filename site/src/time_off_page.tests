@@ -1,7 +1,10 @@
 // Time off and a fixed salary, from what she enters to what the page shows.
 import test_tabs { BrowserTab, css }
 import ./rules/helpers as sheets { approved_leave, sep, september_marked, september_with, worked }
+import ./rules/letter { Letter }
 import ./rules/money { BasicPay }
+import ./rules/payslip { Entry }
+import ./rules/report { Report }
 import ./rules/sheet { Sheet }
 import ./rules/time_off { Mark }
 import ./views/helpers { amounts_due, mark_day, open_with, summary }
@@ -53,4 +56,32 @@ test "leave with no approver is still due, and its approval is missing until she
   expect verdict(tab) == ["These shifts should pay ₱14,250.00.", "80h", "0h", "0"]
   tab.click("Claim")
   expect tab.is_visible("The leave of Thu 3 Sep: Joy")
+}
+
+test "time off that wasn't paid is named by its day and length, and traced as underpaid" {
+  var sheet = paid_by_the_day()
+  sheet.payslip[:basic] = Entry { minutes: 80 * 60, amount: 12_000 }
+  sheet.payslip[:night] = Entry { minutes: 67 * 60, amount: 1_005 }
+  tab = open_with(sheet)
+  expect verdict(tab) == ["The payslip appears to be ₱1,200.00 short.", "76h", "8h", "0"]
+  expect summary(tab, 7) == "Paid holiday · 8h off 8h underpaid"
+  tab.click("Claim")
+  expect tab.texts(css(".hours"))
+    == ["Mon 7 Sep 8h of paid holiday left off this line, due at 100% ₱1,200.0000"]
+  expect tab.is_visible("It appears that a day's paid time off wasn't paid (7 Sep). See basic pay.")
+  expect tab.count(css(".caveat")) == 1
+}
+
+test "by the hour, an empty Basic pay line names paid time off too, as does one that isn't traced" {
+  var sheet = paid_by_the_day()
+  sheet.payslip[:basic] = Entry { amount: 0 }
+  tab = open_with(sheet)
+  expect verdict(tab)[1..3] == ["76h", "88h"]
+  tab.click("Claim")
+  expect tab.texts(css(".hours b"))[10..] == ["Thu 3 Sep", "Mon 7 Sep"]
+
+  sheet.payslip[:basic] = Entry { amount: 13_111 }
+  expect Letter.of(sheet, Report(sheet))
+    .text()
+    .contains("07:00; 4h of paid leave on Thu 3 Sep; 8h of paid holiday on Mon 7 Sep.")
 }

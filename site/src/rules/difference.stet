@@ -1,12 +1,14 @@
 // Puts one finding into words, for the claim.
 import ./findings { Finding }
+import ./pay_rules { basic_factor }
 import ./report { Report }
 import ./sheet { Sheet }
 import ./slips { Change, Slip, SlipKind }
 import ./theories
+import ./time_off { Workday }
 import ./words
 
-// Some of one shift's hours, which were all paid wrongly in the same way.
+// Some of one shift's hours, which were all paid wrongly in the same way, or one day's time off.
 pub data NamedHours { when: Text, what: Text, amount: Text }
 
 pub data Difference {
@@ -31,7 +33,8 @@ pub fn Difference.of(finding: Finding, sheet: Sheet, report: Report) -> Differen
     },
     is_short: if shortfall != 0 { shortfall > 0 } else { minutes > 0 },
     figures: "Due: {words.duration(row.due.minutes)}, {words.pesos(row.due.amount)}. On the payslip: {paid.filter_map(it => it).join(", ")}.",
-    hours: named_hours(finding.sure_changes(), sheet),
+    hours: named_hours(finding.sure_changes(), sheet)
+      + finding.sure_time_off().map(it => named_time_off(it, sheet)),
     caveat: caveat(finding, sheet, report),
   }
 }
@@ -52,6 +55,14 @@ fn named_hours(changes: [Change], sheet: Sheet) -> List<NamedHours> {
       amount: if weight < 0 { "−{amount}" } else { amount },
     }
   })
+}
+
+fn named_time_off(workday: Workday, sheet: Sheet) -> NamedHours {
+  NamedHours {
+    when: words.day(workday.day),
+    what: "{words.time_off(workday)} left off this line, due at 100%",
+    amount: words.unrounded(sheet.basic_pay.hourly().unrounded(workday.paid_off() * basic_factor)),
+  }
 }
 
 fn treatment(change: Change) -> Text {
@@ -112,9 +123,14 @@ fn untraced(finding: Finding, sheet: Sheet, report: Report) -> Text {
 
   spans =
     report.work.filter(stretch => row.line.minutes_in(stretch, sheet.rules) > 0).map(it => it.span)
-  if spans.is_empty() {
+  var parts: List<Text> = if spans.is_empty() { [] } else { [words.dated_spans(spans)] }
+  for workday in time_off.paid_on(row.line, report.workdays) {
+    parts.push("{words.time_off(workday)} on {words.day(workday.day)}")
+  }
+
+  if parts.is_empty() {
     return "None of the hours that I entered belong on this line."
   }
 
-  "This couldn't be traced to particular hours. The line should cover {words.dated_spans(spans)}."
+  "This couldn't be traced to particular hours. The line should cover {parts.join("; ")}."
 }

@@ -7,9 +7,20 @@ import ./slips { Change, Slip }
 import ./stretches { Stretch }
 import ./theories { Evidence }
 import ./lines { Line }
+import ./time_off { Workday }
 
-// One way to account for a line. `leftover` is the part of the shortfall that its changes don't.
-pub data Trace { causes: List<Slip>, changes: List<Change>, leftover: Pesos }
+// One way to account for a line. `withheld` has the days whose paid time off it leaves out, and
+// `leftover` is the part of the shortfall that neither those nor its changes explain.
+pub data Trace {
+  causes: List<Slip>,
+  changes: List<Change>,
+  withheld: List<Workday>,
+  leftover: Pesos,
+}
+
+fn Trace.names_same(self, other: Trace) -> Bool {
+  @changes == other.changes and @withheld == other.withheld
+}
 
 // A line that differs. It has several traces if the totals fit them equally, and none if nothing
 // was found that fits. It `may_have_rivals` if there were too many other ways to try them all.
@@ -37,10 +48,19 @@ pub fn find(sheet: Sheet, work: [Stretch], rows: [Comparison]) -> List<Finding> 
     }
   }
 
+  claim every finding in result {
+    every trace in finding.traces {
+      names_time_off_once(trace.withheld, finding.row.line, sheet.workdays(work))
+    }
+  }
+
   claim are_cut_alike(result)
 
   claim every finding in result {
-    if paid_nothing(finding.row) { names_whole_line(finding, work, sheet.rules) }
+    if paid_nothing(finding.row) {
+      names_whole_line(finding, work, sheet.rules)
+        and finding.sure_time_off() == time_off.paid_on(finding.row.line, sheet.workdays(work))
+    }
   }
 
   claim fit_every_best_theory(result, sheet, work, rows)
@@ -50,7 +70,7 @@ pub fn find(sheet: Sheet, work: [Stretch], rows: [Comparison]) -> List<Finding> 
     every second in evidence.pieces { first.stretch.is_same_or_clear_of(second.stretch) }
   }
 
-  possible = slips.candidates(work)
+  possible = slips.candidates(work, evidence.workdays)
   best = evidence.best_theories(possible)
   may_have_rivals = evidence.may_have_rivals(best, possible)
   listed = rows.filter(row => row.differs()).map(row => {
@@ -81,6 +101,7 @@ fn gather(sheet: Sheet, work: [Stretch], rows: [Comparison]) -> Evidence {
   Evidence {
     rows,
     pieces: slips.pieces(work, sheet.setting()),
+    workdays: sheet.workdays(work),
     rules: sheet.rules,
     rate: sheet.basic_pay.hourly(),
   }
@@ -95,12 +116,13 @@ pub spec fn fit_every_best_theory(
   rows: [Comparison],
 ) -> Bool {
   evidence = gather(sheet, work, rows)
-  best = evidence.best_theories(slips.candidates(work))
+  best = evidence.best_theories(slips.candidates(work, evidence.workdays))
   every finding in found {
     if paid_nothing(finding.row) {
       finding.traces.all(trace => trace.causes.is_empty()) or every theory in best {
         trace_of(finding.row, theory, evidence) is some(trace)
           and trace.changes == finding.traces[0].changes
+          and trace.withheld == finding.traces[0].withheld
       }
     } else {
       finding.traces.is_empty() or every theory in best {
@@ -113,7 +135,8 @@ pub spec fn fit_every_best_theory(
 // The hours that a trace names add up to just the hours that the line lacks. If it lacks none, or
 // doesn't print them, then the trace leaves at most a peso unexplained.
 spec fn accounts_for(trace: Trace, row: Comparison) -> Bool {
-  named = trace.changes.sum(change => change.missed_minutes())
+  named =
+    trace.changes.sum(change => change.missed_minutes()) + trace.withheld.sum(it => it.paid_off())
   (if row.paid.minutes is some(paid) { paid + named == row.due.minutes })
     and (named != 0 and row.paid.minutes is not none or -100 <= trace.leftover.units <= 100)
 }
@@ -122,6 +145,7 @@ spec fn accounts_for(trace: Trace, row: Comparison) -> Bool {
 spec fn has_true_leftover(trace: Trace, row: Comparison, rate: HourlyRate) -> Bool {
   paid = row.paid.amount else return trace.leftover == 0
   lost = trace.changes.sum(change => change.exact_missed_weight())
+    + trace.withheld.sum(it => it.paid_off()) * 1_000_000
   rate.rounds_to(row.due.weight - lost, paid.units + trace.leftover.units)
 }
 
@@ -137,6 +161,16 @@ pub spec fn names_work_once(named: [Change], line: Line, work: [Stretch], rules:
     and every minute: Int {
       named.count(change => change.stretch.span.has(minute))
         <= work.count(stretch => stretch.span.has(minute))
+    }
+}
+
+// The time off was taken and is paid, it's named on the basic line, and no day is named twice.
+pub spec fn names_time_off_once(named: [Workday], line: Line, workdays: [Workday]) -> Bool {
+  (every workday in named {
+    line == :basic and workday.paid_off() > 0 and workdays.has(workday)
+  })
+    and every day: Int {
+      named.count(it => it.day == day) <= workdays.count(it => it.day == day)
     }
 }
 
@@ -179,16 +213,22 @@ spec fn names_whole_line(finding: Finding, work: [Stretch], rules: PayRules) -> 
 // their causes, if they name just those hours.
 fn whole_line(row: Comparison, found: [Trace], evidence: Evidence) -> List<Trace> {
   spec left_off = slips.left_off(evidence.pieces, row.line, evidence.rules)
+  spec paid_days = time_off.paid_on(row.line, evidence.workdays)
   claim not result.is_empty()
-  claim every trace in result { identical(trace.changes, left_off) and trace.leftover == 0 }
+  claim every trace in result {
+    identical(trace.changes, left_off)
+      and identical(trace.withheld, paid_days)
+      and trace.leftover == 0
+  }
 
   // A cause is given only if all that the search found is about just these hours.
   claim result.all(trace => trace.causes.is_empty())
-    or found.all(trace => trace.changes == left_off)
+    or found.all(trace => trace.changes == left_off and trace.withheld == paid_days)
 
   changes = slips.left_off(evidence.pieces, row.line, evidence.rules)
-  whole = Trace { causes: [], changes, leftover: 0 }
-  if found.is_empty() or found.any(trace => trace.changes != changes) { return [whole] }
+  withheld = time_off.paid_on(row.line, evidence.workdays)
+  whole = Trace { causes: [], changes, withheld, leftover: 0 }
+  if found.is_empty() or found.any(trace => not trace.names_same(whole)) { return [whole] }
   found.map(trace => Trace { ..whole, causes: trace.causes })
 }
 
@@ -203,6 +243,10 @@ fn traces(row: Comparison, best: [List<Slip>], evidence: Evidence) -> List<Trace
   claim every trace in result { has_true_leftover(trace, row, evidence.rate) }
   claim every trace in result {
     slips.are_from(evidence.pieces, trace.changes, row.line, evidence.rules)
+  }
+
+  claim every trace in result {
+    names_time_off_once(trace.withheld, row.line, evidence.workdays)
   }
 
   var found = List<Trace>()
@@ -222,23 +266,29 @@ fn trace_of(row: Comparison, theory: [Slip], evidence: Evidence) -> Trace? {
     slips.are_from(evidence.pieces, trace.changes, row.line, evidence.rules)
   }
 
-  all_changes = evidence.changes(theory)
-  replayed = evidence.replay(row, all_changes)
+  claim if result is some(trace) {
+    names_time_off_once(trace.withheld, row.line, evidence.workdays)
+  }
+
+  (all_changes, withheld) = (evidence.changes(theory), evidence.withheld(row.line, theory))
+  replayed = evidence.replay(row, all_changes, withheld)
   changes = all_changes.filter(change => change.line == row.line)
-  if changes.is_empty() or (replayed.missing_minutes() else 0) != 0 { return none }
+  if changes.is_empty() and withheld.is_empty() { return none }
+  if (replayed.missing_minutes() else 0) != 0 { return none }
   if (row.missing_minutes() else 0) == 0 and not theories.amount_fits(replayed) { return none }
 
   causes = theory.filter(slip => {
-    without = evidence.changes(theory.filter(other => other != slip))
-    without.filter(change => change.line == row.line) != changes
+    others = theory.filter(other => other != slip)
+    evidence.changes(others).filter(change => change.line == row.line) != changes
+      or evidence.withheld(row.line, others) != withheld
   })
 
-  Trace { causes, changes, leftover: replayed.shortfall() else 0 }
+  Trace { causes, changes, withheld, leftover: replayed.shortfall() else 0 }
 }
 
 // Whether the traces all name the same hours, even if they give different causes.
 pub fn Finding.is_pinned_down(self) -> Bool {
-  not @traces.is_empty() and @traces.all(trace => trace.changes == @traces[0].changes)
+  not @traces.is_empty() and @traces.all(trace => trace.names_same(@traces[0]))
 }
 
 // What every trace agrees on.
@@ -252,6 +302,19 @@ pub fn Finding.sure_changes(self) -> List<Change> {
 
   first = @traces.first() else return []
   first.changes.filter(change => @traces.all(trace => trace.changes.has(change)))
+}
+
+// The days whose paid time off every trace leaves out.
+pub fn Finding.sure_time_off(self) -> List<Workday> {
+  claim if @is_pinned_down() { result == @traces[0].withheld }
+  claim every workday in result { @traces.all(trace => trace.withheld.has(workday)) }
+
+  first = @traces.first() else return []
+  first.withheld.filter(workday => @traces.all(trace => trace.withheld.has(workday)))
+}
+
+pub fn Finding.names_hours(self) -> Bool {
+  not @sure_changes().is_empty() or not @sure_time_off().is_empty()
 }
 
 pub fn Finding.sure_causes(self) -> List<Slip> {

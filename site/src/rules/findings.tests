@@ -81,12 +81,13 @@ fn after(made: [Slip]) -> Evidence {
   blank = Evidence {
     rows: sheet.compare(work),
     pieces: slips.pieces(work, sheet.setting()),
+    workdays: sheet.workdays(work),
     rules: sheet.rules,
     rate: sheet.basic_pay.hourly(),
   }
 
   rows = blank.rows.map(row => {
-    printed = blank.replay(row, blank.changes(made)).due
+    printed = blank.replay(row, blank.changes(made), []).due
     Comparison { ..row, paid: Entry { minutes: printed.minutes, amount: printed.amount } }
   })
 
@@ -95,7 +96,7 @@ fn after(made: [Slip]) -> Evidence {
 
 test "after any two slips, the true hours are named unless one slip gives the same totals" {
   set_time_limit(120s)
-  possible = slips.candidates(week().stretches())
+  possible = slips.candidates(week().stretches(), [])
   for i, first in possible {
     for second in possible[i + 1..] {
       evidence = after([first, second])

@@ -41,7 +41,8 @@ pub fn Letter.of(sheet: Sheet, report: Report) -> Letter {
 
   // Only an empty line's hours are ever named without a caveat.
   claim (result.caveat is none) == every finding in report.findings {
-    findings.paid_nothing(finding.row) or finding.sure_changes().is_empty()
+    findings.paid_nothing(finding.row)
+      or (finding.sure_changes().is_empty() and finding.sure_time_off().is_empty())
   }
 
   facts: List<(Text, Text)> = [
@@ -64,8 +65,7 @@ pub fn Letter.of(sheet: Sheet, report: Report) -> Letter {
     Section { title: "How this was worked out", items: method(sheet) },
   ]
 
-  has_fitted_hours =
-    report.findings.any(it => not it.row.paid.is_empty() and not it.sure_changes().is_empty())
+  has_fitted_hours = report.findings.any(it => not it.row.paid.is_empty() and it.names_hours())
   Letter {
     facts: facts.filter(fact => not fact.1.is_empty()),
     request: request(report),
@@ -135,7 +135,7 @@ fn unapproved(work: UnapprovedWork) -> Text {
 }
 
 fn leave_taken(workday: Workday) -> Text {
-  "{words.duration(workday.time_off())} of paid leave on {words.day(workday.day)}. It's counted in what's due."
+  "{words.time_off(workday)} on {words.day(workday.day)}. It's counted in what's due."
 }
 
 fn waiting(entry: WaitingSwap) -> Text {

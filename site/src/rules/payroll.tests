@@ -17,16 +17,25 @@ pub fn run(seed: Int) -> Run {
   var sheet = drawn.sheet(seed), rng = random.stream(seed, 1)
   worked = clerk.minutes(sheet)
   chosen = rng.choice(worked)
-  kind = SlipKind.all[seed % SlipKind.all.size]
+  paid_days = clerk.attendance(sheet).filter(it => it.paid_off() > 0)
+  of_work = SlipKind.all.filter(it => it != :time_off_missed)
+  kind = if paid_days.size > 0 and seed % 3 == 0 {
+    SlipKind.time_off_missed
+  } else {
+    of_work[seed % of_work.size]
+  }
+
   day = match kind {
     :holiday_missed => chosen.map(minute => minute.at / 1440)
     :rest_day_missed | :overtime_missed | :night_missed | :shift_missed => chosen?.shift_day
+    :time_off_missed => rng.choice(paid_days)?.day
     else => none
   }
 
   slip = Slip { kind, day }
   paid = pay(sheet, [slip])
-  posted = paid.values().flat_map(it => it) + clerk.attendance(sheet).flat_map(it => it.postings())
+  days_paid = paid_days.filter(it => slip != Slip { kind: :time_off_missed, day: it.day })
+  posted = paid.values().flat_map(it => it) + days_paid.flat_map(it => it.postings())
   for i, (minutes, centavos) in clerk.totals(posted, sheet.basic_pay) {
     sheet.payslip[Line.all[i]] = Entry { minutes, amount: Amount.of(Pesos.units(centavos)) }
   }
@@ -64,7 +73,7 @@ fn pay(sheet: Sheet, made: [Slip]) -> Map<Int, List<(Line, Int)>> {
         :overtime_missed => if is_its_shift and minute.premiums.is_overtime { is_left_out = true }
         :night_missed => seen.is_night = seen.is_night and not is_its_shift
         :shift_missed => if is_its_shift { is_left_out = true }
-        :swaps_ignored | :night_on_basic => {}
+        :swaps_ignored | :night_on_basic | :time_off_missed => {}
       }
     }
 
@@ -96,6 +105,10 @@ test "after any one slip, the claim finds it, and names no minute that was paid 
       }
     }
 
+    for workday in finding.sure_time_off() {
+      expect slip == Slip { kind: :time_off_missed, day: workday.day }
+    }
+
     is_rounding = row.missing_minutes() == 0 and (row.shortfall() else 0).abs() <= 1
     expect is_rounding or finding.traces.any(trace => trace.causes == [slip])
   }
@@ -107,7 +120,7 @@ test "any mix of slips is replayed as this payroll would pay it, minute by minut
   sheet = drawn.sheet(seed)
   work = sheet.stretches()
   var rng = random.stream(seed, 3), made = List<Slip>()
-  for slip in slips.candidates(work) {
+  for slip in slips.candidates(work, []) {
     if rng.chance(if slip.day is none { 0.5 } else { 0.15 }) { made.push(slip) }
   }
 

@@ -47,6 +47,8 @@ fn minutes_named(when: Str, sheet: Sheet) -> List<Int> {
   found
 }
 
+fn digits(amount: Str) -> Text { amount.replace(",", "").replace("₱", "").replace("…", "") }
+
 // The exact pay for so many millionths of a minute, cut at four places.
 fn cut_pay(weight: Int, pay: BasicPay) -> Text {
   (centavos, minutes) = clerk.basic_rate(pay)
@@ -144,9 +146,25 @@ test "each entry of named hours has its own minutes, length, rate and money" {
       for minute in change.stretch.span.from..change.stretch.span.to { paid[minute] = change.paid }
     }
 
-    expect item.hours.flat_map(it => minutes_named(it.when, sheet)).sorted() == paid.keys().sorted()
+    // Time off comes last, and has its day and length in place of times.
+    withheld = report.findings[i].sure_time_off()
+    of_work = item.hours[..item.hours.size - withheld.size]
+    expect item.hours[of_work.size..].map(
+      it => (it.when, "{it.what.cut_text(" of paid ").0}", digits(it.amount))
+    )
+      == clerk.attendance(sheet)
+        .filter(it => withheld.any(named => named.day == it.day))
+        .map(
+          it => (
+            words.day(it.day),
+            words.duration(it.paid_off()),
+            cut_pay(it.paid_off() * 1_000_000, sheet.basic_pay),
+          )
+        )
+
+    expect of_work.flat_map(it => minutes_named(it.when, sheet)).sorted() == paid.keys().sorted()
     expect text.contains(item.figures) and text.contains(item.caveat else "")
-    for hours in item.hours {
+    for hours in of_work {
       named = minutes_named(hours.when, sheet)
       line = report.findings[i].row.line
       [(due, got)] = Set.of(named.map(it => (factor_on(line, owed[it]), paid[it]))).keys() else {
@@ -157,7 +175,7 @@ test "each entry of named hours has its own minutes, length, rate and money" {
       expect hours.what.contains("due at {words.factor(due else 0)}") == (due is not none)
       expect hours.what.contains("left off") == (got is none)
       expect got is none or hours.what.contains(" at {words.factor(got else 0)}")
-      expect hours.amount.replace(",", "").replace("₱", "").replace("…", "")
+      expect digits(hours.amount)
         == cut_pay(named.size * ((due else 0) - (got else 0)), sheet.basic_pay)
     }
   }

@@ -38,6 +38,11 @@ pub fn Report.new(sheet: Sheet) -> Report {
     findings.names_work_once(finding.sure_changes(), finding.row.line, result.work, sheet.rules)
   }
 
+  // Time off is named only if it's paid, on the basic line, and then only once.
+  claim every finding in result.findings {
+    findings.names_time_off_once(finding.sure_time_off(), finding.row.line, result.workdays)
+  }
+
   // No hours or causes rest on only some of the best explanations.
   claim findings.fit_every_best_theory(result.findings, sheet, result.work, result.rows)
 
@@ -52,6 +57,13 @@ pub fn Report.new(sheet: Sheet) -> Report {
             0
           })
       }
+    }
+  }
+
+  // It names all of its paid time off too.
+  claim every finding in result.findings {
+    if findings.paid_nothing(finding.row) {
+      finding.sure_time_off() == time_off.paid_on(finding.row.line, result.workdays)
     }
   }
 
@@ -134,6 +146,9 @@ pub fn Report.underpaid(self) -> List<Stretch> {
 
   found
 }
+
+// The days whose paid time off appears not to have been paid.
+pub fn Report.withheld(self) -> List<Workday> { @findings.flat_map(it => it.sure_time_off()) }
 
 // How much less than was due a minute was paid, as a factor, over all the lines that name it.
 spec fn lost_at(minute: Int, named: [Change]) -> Int {

@@ -273,7 +273,7 @@ pub fn Sheet.compare(self, work: [Stretch]) -> List<Comparison> {
 
 // Basic pay has the paid time off too. It's rounded afresh from its exact weight.
 fn Sheet.basic_due(self, worked: Total, workdays: [Workday]) -> Total {
-  paid_off = workdays.sum(workday => workday.paid_off())
+  paid_off = time_off.paid_minutes(workdays)
   weight = worked.weight + paid_off * basic_factor
   Total { minutes: worked.minutes + paid_off, weight, amount: @basic_pay.hourly().pay(weight) }
 }

@@ -3,6 +3,7 @@ import ./lines { Line }
 import ./pay_rules { PayRules, Premiums, basic_factor }
 import ./roster { Roster }
 import ./stretches { Setting, Stretch }
+import ./time_off { Workday }
 
 part proofs/slips
 
@@ -18,9 +19,11 @@ pub table SlipKind     | cause: Str {
   overtime_missed      | "a shift's overtime was left out"
   night_missed         | "a shift's night differential was left out"
   shift_missed         | "a whole shift was left out"
+  time_off_missed      | "a day's paid time off wasn't paid"
 }
 
-// A slip with a day was made just on that holiday or shift. The others were made throughout.
+// A slip with a day was made just on that holiday, shift or workday. The others were made
+// throughout.
 pub data Slip { kind: SlipKind, day: Int? = none }
 
 // A stretch, with the other ways in which payroll might have seen it.
@@ -112,7 +115,7 @@ pub fn pieces(work: [Stretch], setting: Setting) -> List<Piece> {
 }
 
 // The slips that could have been made in this work, in the order in which they have to be applied.
-pub fn candidates(work: [Stretch]) -> List<Slip> {
+pub fn candidates(work: [Stretch], workdays: [Workday]) -> List<Slip> {
   throughout: List<SlipKind> = [
     :start_day_rate, :overtime_restarted, :unapproved_left_out, :swaps_ignored, :night_on_basic,
     :night_skips_overtime,
@@ -128,6 +131,10 @@ pub fn candidates(work: [Stretch]) -> List<Slip> {
 
   for kind in once_a_shift {
     for stretch in work { found.add(Slip { kind, day: stretch.shift_day }) }
+  }
+
+  for workday in workdays {
+    if workday.paid_off() > 0 { found.add(Slip { kind: :time_off_missed, day: workday.day }) }
   }
 
   found.keys()
@@ -154,7 +161,7 @@ fn Piece.as_seen(self, slips: [Slip]) -> Premiums? {
           @began_on_rest_day_unswapped
         }
       }
-      :night_on_basic => {}
+      :night_on_basic | :time_off_missed => {}
       :night_skips_overtime => if seen.is_overtime { seen.is_night = false }
       :holiday_missed => if slip.day == date { seen.day_type = :ordinary }
       :rest_day_missed => if is_this_shift { seen.is_rest_day = false }

@@ -2,9 +2,10 @@
 // would have made payroll print them.
 import ./lines { Line, Total }
 import ./money { HourlyRate, Pesos }
-import ./pay_rules { PayRules }
+import ./pay_rules { PayRules, basic_factor }
 import ./payslip { Comparison }
 import ./slips { Change, Piece, Slip }
+import ./time_off { Workday }
 
 // Payroll may round its rate, or each day's pay. So an amount fits a theory if it's within this
 // much of it. The difference that's claimed is still exact.
@@ -18,29 +19,54 @@ const kept_growing = 12
 // All the theories of the winner's size are then tried, unless there are more than this many.
 const most_rivals = 20_000
 
-pub data Evidence { rows: List<Comparison>, pieces: List<Piece>, rules: PayRules, rate: HourlyRate }
+pub data Evidence {
+  rows: List<Comparison>,
+  pieces: List<Piece>,
+  workdays: List<Workday>,
+  rules: PayRules,
+  rate: HourlyRate,
+}
 
 pub fn Evidence.changes(self, theory: [Slip]) -> List<Change> {
   slips.changes(@pieces, theory, @rules)
 }
 
-// The row as it would be if payroll's total, after these changes, were what's due.
-pub fn Evidence.replay(self, row: Comparison, changes: [Change]) -> Comparison {
+// The days whose paid time off payroll would leave off this line.
+pub fn Evidence.withheld(self, line: Line, theory: [Slip]) -> List<Workday> {
+  if line != :basic { return [] }
+  @workdays.filter(
+    it => it.paid_off() > 0 and theory.has(Slip { kind: :time_off_missed, day: it.day })
+  )
+}
+
+// The row as it would be if payroll's total, after these changes and without these days' paid time
+// off, were what's due.
+pub fn Evidence.replay(
+  self,
+  row: Comparison,
+  changes: [Change],
+  withheld: [Workday],
+) -> Comparison {
+  spec off = withheld.sum(it => it.paid_off())
   claim result.line == row.line and result.paid == row.paid
   claim result.due.minutes
-    == row.due.minutes - changes.filter(it => it.line == row.line).sum(it => it.missed_minutes())
-  claim if changes.any(it => it.line == row.line) {
+    == row.due.minutes
+      - changes.filter(it => it.line == row.line).sum(it => it.missed_minutes())
+      - off
+  claim if changes.any(it => it.line == row.line) or not withheld.is_empty() {
     @rate.rounds_to(
       row.due.weight
-        - changes.filter(it => it.line == row.line).sum(it => it.exact_missed_weight()),
+        - changes.filter(it => it.line == row.line).sum(it => it.exact_missed_weight())
+        - off * 1_000_000,
       result.due.amount.units,
     )
   }
 
   own = changes.filter(change => change.line == row.line)
-  if own.is_empty() { return row }
-  weight = row.due.weight - own.sum(change => change.missed_weight())
-  minutes = row.due.minutes - own.sum(change => change.missed_minutes())
+  if own.is_empty() and withheld.is_empty() { return row }
+  unpaid = time_off.paid_minutes(withheld)
+  weight = row.due.weight - own.sum(change => change.missed_weight()) - unpaid * basic_factor
+  minutes = row.due.minutes - own.sum(change => change.missed_minutes()) - unpaid
   Comparison { ..row, due: Total { minutes, weight, amount: @rate.pay(weight) } }
 }
 
@@ -63,10 +89,11 @@ data Theory {
 fn Theory.merit(self) -> (Int, Int) { (2 * @explained - @picks.size, -@picks.size) }
 
 fn Evidence.judge(self, picks: List<Int>, candidates: [Slip]) -> Theory {
-  changes = @changes(picks.map(pick => candidates[pick]))
+  made = picks.map(pick => candidates[pick])
+  changes = @changes(made)
   var theory = Theory { picks }
   for row in @rows {
-    replayed = @replay(row, changes)
+    replayed = @replay(row, changes, @withheld(row.line, made))
     theory.weigh(minutes_off(row) == 0, minutes_off(replayed) == 0)
     theory.weigh(amount_fits(row), amount_fits(replayed))
     theory.minutes_off += minutes_off(replayed)
@@ -133,7 +160,8 @@ fn seeds_of_rivals(winner: [Int], candidates: Int) -> List<List<Int>> {
 }
 
 fn Evidence.is_worth_trying(self, slip: Slip) -> Bool {
-  not @changes([slip]).is_empty() and not @judge([0], [slip]).spoils_a_figure
+  changes_pay = not @changes([slip]).is_empty() or not @withheld(:basic, [slip]).is_empty()
+  changes_pay and not @judge([0], [slip]).spoils_a_figure
 }
 
 // The theories that have one more slip than a seed, with the closest first.

@@ -8,10 +8,11 @@ import ./payslip { Entry }
 fn muddle(seed: Int) -> (Evidence, List<Slip>) {
   sheet = drawn.sheet(seed)
   work = sheet.stretches()
-  possible = slips.candidates(work)
+  possible = slips.candidates(work, sheet.workdays(work))
   blank = Evidence {
     rows: sheet.compare(work),
     pieces: slips.pieces(work, sheet.setting()),
+    workdays: sheet.workdays(work),
     rules: sheet.rules,
     rate: sheet.basic_pay.hourly(),
   }
@@ -20,7 +21,7 @@ fn muddle(seed: Int) -> (Evidence, List<Slip>) {
   made = rng.sample(possible, 1 + rng.below(5))
   changes = blank.changes(possible.filter(slip => made.has(slip)))
   for row in blank.rows {
-    printed = blank.replay(row, changes).due
+    printed = blank.replay(row, changes, blank.withheld(row.line, made)).due
     paid = match rng.below(8) {
       0 => Entry { minutes: printed.minutes }
       1 => Entry { minutes: row.due.minutes, amount: Amount.of(row.due.amount) }
@@ -36,7 +37,7 @@ fn muddle(seed: Int) -> (Evidence, List<Slip>) {
 
 fn as_printed(evidence: Evidence, theory: [Slip]) -> List<Comparison> {
   changes = evidence.changes(theory)
-  evidence.rows.map(row => evidence.replay(row, changes))
+  evidence.rows.map(row => evidence.replay(row, changes, evidence.withheld(row.line, theory)))
 }
 
 test "no theory makes a right figure wrong, or takes a line's hours further off" {

@@ -1,5 +1,6 @@
 // How far each workday's work fell short of its normal hours, and whether that's paid.
 import ./clock { Day }
+import ./lines { Line }
 import ./pay_rules { PayRules }
 import ./roster { Roster }
 import ./stretches
@@ -46,6 +47,15 @@ pub proof fn normal_hours_count_once(workday: Workday) {
   claim 0 <= workday.normal_worked() <= workday.worked
   claim min(workday.paid_off(), workday.unpaid_off()) == 0
 }
+
+// The days whose time off this line pays.
+pub fn paid_on(line: Line, workdays: [Workday]) -> List<Workday> {
+  claim result == workdays.filter(it => line == :basic and it.paid_off() > 0)
+
+  workdays.filter(workday => line == :basic and workday.paid_off() > 0)
+}
+
+pub fn paid_minutes(workdays: [Workday]) -> Int { workdays.sum(workday => workday.paid_off()) }
 
 // The work that filling the day from the roster would give, less overtime.
 pub fn normal_minutes(day: Day, roster: Roster, rules: PayRules) -> Size {

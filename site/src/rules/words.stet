@@ -61,6 +61,17 @@ pub fn duration(minutes: Int) -> Text {
   if rest == 0 { "{whole}h" } else if whole == 0 { "{rest}m" } else { "{whole}h {rest}m" }
 }
 
+// Such as "8h of paid leave".
+pub fn time_off(workday: Workday) -> Text {
+  kind = match workday.mark?.kind {
+    some(:leave) => "paid leave"
+    some(:holiday) => "paid holiday"
+    some(:unpaid) | none => "unpaid time off"
+  }
+
+  "{duration(workday.time_off())} of {kind}"
+}
+
 // Such as "Paid leave · 4h off". There's nothing to say of a full day that has no mark.
 pub fn mark_and_length(workday: Workday) -> Text? {
   length = "{duration(workday.time_off())} off"

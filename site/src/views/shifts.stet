@@ -7,6 +7,7 @@ import ../rules/clock { Day }
 import ../rules/close_shifts { CloseShifts }
 import ../rules/holidays
 import ../rules/stretches { Setting, Stretch, minutes_in }
+import ../rules/time_off
 import ../rules/words
 import ./day_dialog { DayDialog }
 import ./track { Key, Scale, Track }
@@ -79,6 +80,7 @@ view DayRow(
 ) {
   live work = form.report.work.filter(stretch => stretch.shift_day == day)
   live workday = form.report.workdays.first_where(it => it.day == day)
+  live lost = minutes_in(underpaid) + time_off.paid_minutes(form.report.withheld().filter(it => it.day == day))
 
   // The button gives the keyboard a way in, and its click bubbles up to the row.
   <li class="day" on.click={on.open()}>
@@ -95,11 +97,11 @@ view DayRow(
       } else if setting.roster.span(day) is not none and not form.sheet.is_marked(day) {
         <span>"No times entered"</span>
       }
-      if @workday is some(workday) and words.mark_and_length(workday) is some(time_off) {
-        <span class="time-off" class.marked={workday.mark is not none}>{time_off}</span>
+      if @workday is some(workday) and words.mark_and_length(workday) is some(length) {
+        <span class="time-off" class.marked={workday.mark is not none}>{length}</span>
       }
-      if not underpaid.is_empty() {
-        <small class="alarm">"{words.duration(minutes_in(underpaid))} underpaid"</small>
+      if @lost > 0 {
+        <small class="alarm">"{words.duration(@lost)} underpaid"</small>
       }
       if @work.any(stretch => stretch.terms.lacks_approval) or @workday?.lacks_approval() == true {
         <small class="warning"><Icon name={icons.stamp}/>"No approval"</small>

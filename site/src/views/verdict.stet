@@ -1,12 +1,13 @@
 // The answer so far, which stays at the top of the page.
 import ../form
 import ../rules/stretches { minutes_in }
+import ../rules/time_off
 import ../rules/words
 import ./left_out { LeftOut }
 
 pub view Verdict(on.details) {
   live balance = form.report.balance()
-  live underpaid = minutes_in(form.report.underpaid())
+  live underpaid = minutes_in(form.report.underpaid()) + time_off.paid_minutes(form.report.withheld())
   live is_blank = form.report.work.is_empty() and form.report.workdays.all(it => it.mark is none)
 
   <div class="verdict">
