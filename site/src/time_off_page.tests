@@ -1,13 +1,16 @@
 // Time off and a fixed salary, from what she enters to what the page shows.
-import test_tabs { BrowserTab, css }
-import ./rules/helpers as sheets { approved_leave, sep, september_marked, september_with, worked }
+import test_tabs { BrowserTab, css, role }
+import ./rules/helpers as sheets {
+  approved_leave, salaried, sep, september_marked, september_with, worked,
+}
 import ./rules/letter { Letter }
 import ./rules/money { BasicPay }
 import ./rules/payslip { Entry }
 import ./rules/report { Report }
-import ./rules/sheet { Sheet }
+import ./rules/roster { Swap }
+import ./rules/sheet { Period, Sheet }
 import ./rules/time_off { Mark }
-import ./views/helpers { amounts_due, mark_day, open_with, summary }
+import ./views/helpers { amounts_due, enter, mark_day, open_with, summary }
 
 with test_tabs
 
@@ -84,4 +87,62 @@ test "by the hour, an empty Basic pay line names paid time off too, as does one 
   expect Letter.of(sheet, Report(sheet))
     .text()
     .contains("07:00; 4h of paid leave on Thu 3 Sep; 8h of paid holiday on Mon 7 Sep.")
+}
+
+const fixed = "It's a fixed salary"
+
+test "once the salary is fixed, its line matches whatever hours were entered, and her next claim keeps it" {
+  var sheet = Sheet { ..september_with([]), period: Period { first: sep(107), last: sep(122) } }
+  sheet.fill_from_roster()
+  sheet.payslip[:basic] = Entry { minutes: 88 * 60, amount: 13_050 }
+  tab = open_with(sheet)
+  expect verdict(tab)[0] == "The payslip appears to be ₱1,350.00 short."
+
+  tab.click("Pay rules")
+  tab.click(fixed)
+  expect verdict(tab)[0] == "The lines that you entered are right."
+  expect due(tab, 1) == ("—", "₱13,050.00") and not tab.is_visible("Basic pay hours")
+
+  tab.click("New claim")
+  expect tab.is_checked(fixed)
+  tab.click("Start")
+  tab.click("Pay rules")
+  expect tab.is_checked(fixed)
+
+  tab.type("Paid for", "a day")
+  expect not tab.is_visible(fixed)
+}
+
+test "a fixed salary is refused with a week's period, whichever comes first, and nothing changes" {
+  why = "A fixed salary is paid for half a month (13 to 16 days) or a whole one (28 to 31), and this period has 7 days."
+  tab = open_with(salaried(september_marked([])))
+  tab.click("Change details")
+  tab.type("Last day", "2026-09-07")
+  tab.click("Save details")
+  expect tab.texts(role(:alert)) == [why] and tab.is_disabled("Undo")
+
+  tab.click(fixed)
+  tab.click("Save details")
+  before = tab.stored(:local, "night-shift-pay-claim")
+  tab.click("Pay rules")
+  tab.click(fixed)
+  expect tab.texts(role(:alert)) == [why] and not tab.is_checked(fixed)
+  expect tab.stored(:local, "night-shift-pay-claim") == before
+}
+
+test "a waiting swap's effect has the time off that it would end, and then leave counts for nothing" {
+  var sheet = salaried(september_marked([]))
+  sheet.timesheet.remove(sep(15))
+  sheet.roster.swaps = [Swap { day: sep(15), trade: :days(sep(19)) }]
+  tab = open_with(sheet)
+  expect due(tab, 1).1 == "₱11,850.00"
+  tab.click("Claim")
+  expect tab.has_text(css(".paper"), "approving it would raise what's due by ₱1,200.00.")
+
+  mark_day(tab, "Tue 15 Sep", "Paid leave")
+  tab.click("Roster")
+  tab.click("Edit the swap of Tue 15 Sep")
+  tab.type("Approved by", "Joy")
+  tab.click("Save swap")
+  expect due(tab, 1).1 == "₱13,050.00" and summary(tab, 15) == "" and verdict(tab)[3] == "0"
 }

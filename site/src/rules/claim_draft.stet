@@ -4,6 +4,7 @@ import ./clock
 import ./example
 import ./money { BasicPay, Basis }
 import ./roster { Roster }
+import ./salary
 import ./sheet { Period, Sheet, longest_period }
 import ./shift { Timesheet }
 import ./typed { Problem }
@@ -16,6 +17,7 @@ pub data ClaimDraft {
   last: time.Date?,
   pay: Text = "",
   basis: Basis = :monthly,
+  is_fixed: Bool = false,
 }
 
 pub fn ClaimDraft.of(sheet: Sheet) -> ClaimDraft {
@@ -26,6 +28,7 @@ pub fn ClaimDraft.of(sheet: Sheet) -> ClaimDraft {
     last: clock.date_of(sheet.period.last),
     pay: words.typed_amount(sheet.basic_pay.amount),
     basis: sheet.basic_pay.basis,
+    is_fixed: sheet.basic_pay.is_fixed,
   }
 }
 
@@ -39,7 +42,7 @@ pub fn ClaimDraft.following(sheet: Sheet, today: time.Date) -> ClaimDraft {
 
   first = last.with_day(if last.day > 15 { 16 } else { 1 })
   if sheet.is_example {
-    ClaimDraft { first, last }
+    ClaimDraft { first, last, is_fixed: sheet.basic_pay.is_fixed }
   } else {
     ClaimDraft { ..ClaimDraft.of(sheet), first, last }
   }
@@ -54,13 +57,20 @@ pub fn ClaimDraft.applied_to(self, sheet: Sheet) -> Sheet {
       employee: result.employee,
       employer: result.employer,
       period: result.period,
-      basic_pay: BasicPay { ..sheet.basic_pay, amount: result.basic_pay.amount, basis: @basis },
+      basic_pay: BasicPay {
+        ..sheet.basic_pay,
+        amount: result.basic_pay.amount,
+        basis: @basis,
+        is_fixed: @is_fixed and @basis == :monthly,
+      },
       is_example: sheet.is_example and result.employee == sheet.employee,
       roster: Roster { ..sheet.roster, swaps: result.roster.swaps },
       timesheet: result.timesheet,
       payslip: result.payslip,
     })
   }
+
+  claim if succeeds { salary.is_allowed(result) }
 
   // Shifts, swaps and payslip lines go only as the example becomes hers, and then only its own.
   claim if succeeds {
@@ -80,10 +90,11 @@ pub fn ClaimDraft.applied_to(self, sheet: Sheet) -> Sheet {
     employee: @employee.trim(),
     employer: @employer.trim(),
     period,
-    basic_pay: BasicPay { ..sheet.basic_pay, amount, basis: @basis },
+    basic_pay: BasicPay { ..sheet.basic_pay, amount },
     is_example: sheet.is_example and @employee.trim() == sheet.employee,
   }
 
+  salary.set_basis(edit changed, @basis, @is_fixed)
   if sheet.is_example and not changed.is_example { example.remove_from(edit changed) }
   changed
 }
@@ -93,6 +104,10 @@ pub fn ClaimDraft.applied_to(self, sheet: Sheet) -> Sheet {
 pub fn ClaimDraft.start_after(self, sheet: Sheet) -> Sheet {
   claim if succeeds {
     result.timesheet.shifts.is_empty() and result.marks.is_empty() and result.payslip.is_empty()
+  }
+
+  claim if succeeds {
+    salary.is_allowed(result) and result.basic_pay.is_fixed == (@is_fixed and @basis == :monthly)
   }
 
   claim if succeeds and not sheet.is_example {
@@ -143,7 +158,11 @@ test "a new claim is for the last half month that has ended" {
 test "opening the details and saving them changes nothing" (pay: BasicPay) {
   sheet = Sheet {
     period: Period { first: 20_000, last: 20_030 },
-    basic_pay: BasicPay { ..pay, amount: max(pay.amount, 0.01) },
+    basic_pay: BasicPay {
+      ..pay,
+      amount: max(pay.amount, 0.01),
+      is_fixed: pay.is_fixed and pay.basis == :monthly,
+    },
     employee: "Ana",
     employer: "Northlight",
   }

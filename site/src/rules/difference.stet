@@ -2,6 +2,7 @@
 import ./findings { Finding }
 import ./pay_rules { basic_factor }
 import ./report { Report }
+import ./salary
 import ./sheet { Sheet }
 import ./slips { Change, Slip, SlipKind }
 import ./theories
@@ -24,6 +25,8 @@ pub fn Difference.of(finding: Finding, sheet: Sheet, report: Report) -> Differen
   row = finding.row
   (shortfall, minutes) = (row.shortfall() else 0, row.missing_minutes() else 0)
   paid = [row.paid.minutes.map(words.duration), row.paid.amount.map(amount => words.pesos(amount))]
+  is_salary = row.line == :basic and salary.is_fixed(sheet)
+  due_hours = if is_salary { "" } else { "{words.duration(row.due.minutes)}, " }
   Difference {
     line: row.line.label,
     verdict: if shortfall != 0 {
@@ -32,7 +35,7 @@ pub fn Difference.of(finding: Finding, sheet: Sheet, report: Report) -> Differen
       words.hours_difference(minutes)
     },
     is_short: if shortfall != 0 { shortfall > 0 } else { minutes > 0 },
-    figures: "Due: {words.duration(row.due.minutes)}, {words.pesos(row.due.amount)}. On the payslip: {paid.filter_map(it => it).join(", ")}.",
+    figures: "Due: {due_hours}{words.pesos(row.due.amount)}. On the payslip: {paid.filter_map(it => it).join(", ")}.",
     hours: named_hours(finding.sure_changes(), sheet)
       + finding.sure_time_off().map(it => named_time_off(it, sheet)),
     caveat: caveat(finding, sheet, report),

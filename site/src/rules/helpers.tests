@@ -2,7 +2,7 @@
 // so the 32nd is 1 September.
 import ./clock { Day, Hours, Span }
 import ./lines { Line }
-import ./money { BasicPay }
+import ./money { Amount, BasicPay }
 import ./payslip { Entry }
 import ./sheet { Period, Sheet }
 import ./shift { Approval, Shift }
@@ -51,6 +51,11 @@ pub fn september_marked(marks: List<(Int, Mark)>, shifts: List<Shift> = []) -> S
   for (date, mark) in marks { sheet.marks[sep(date)] = mark }
   sheet.fill_from_roster()
   sheet
+}
+
+// The same claim, on a fixed salary.
+pub fn salaried(sheet: Sheet, amount: Amount = 26_100) -> Sheet {
+  Sheet { ..copy sheet, basic_pay: BasicPay { amount, is_fixed: true } }
 }
 
 pub const approved_leave = Mark { kind: :leave, approved_by: "Joy" }

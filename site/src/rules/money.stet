@@ -19,6 +19,7 @@ pub data BasicPay {
   basis: Basis = :monthly,
   days_per_year: DaysPerYear = 261,
   hours_per_day: HoursPerDay = 8,
+  is_fixed: Bool = false,
 }
 
 // So many centavos for so many hours. It's kept as a fraction, since a salary seldom divides
@@ -63,16 +64,15 @@ spec fn is_nearest(centavos: Int, weight: Int, pay: Int, hours: Int) -> Bool {
 // The weight of one hour at the basic rate.
 pub const basic_hour = 60 * basic_factor
 
+// A weight is negative if payroll deducts more than a salary.
 pub fn HourlyRate.pay(self, weight: Int) -> Pesos {
-  require weight >= 0
-
   // This is the nearest centavo to the exact amount, and half a centavo goes up.
   spec exact = @centavos * weight
   spec centavo = @hours * basic_hour
   claim -centavo < 2 * (result.units * centavo - exact) <= centavo
 
   divisor = i128(@hours * basic_hour)
-  Pesos.units(Int((2 * i128(@centavos) * i128(weight) + divisor) / (2 * divisor)))
+  Pesos.units(Int((2 * i128(@centavos) * i128(weight) + divisor).floor_div(2 * divisor)))
 }
 
 // The first four decimals of an exact amount. It's only for showing, and is never added up.

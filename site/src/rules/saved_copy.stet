@@ -3,6 +3,7 @@
 import json
 import ./day_draft { DayDraft }
 import ./roster { Roster, are_separate }
+import ./salary
 import ./sheet { Period, Sheet }
 import ./swap_draft { SwapDraft }
 import ./typed { Problem }
@@ -11,6 +12,7 @@ import ./words
 pub fn read(text: Str) -> Sheet {
   // What an approved swap moves is proved only of swaps that share no day.
   claim if succeeds { are_separate(result.roster.swaps) }
+  claim if succeeds { salary.is_allowed(result) }
 
   saved = json.try_decode<Sheet>(text)
     else fail Problem { message: "That file isn't a claim that this page saved." }
@@ -22,7 +24,9 @@ pub fn read(text: Str) -> Sheet {
 fn entered_again(saved: Sheet) -> Sheet {
   check_holidays(saved)
   roster = roster_of(saved)
-  Sheet { ..with_days_entered(saved), roster }
+  var entered = Sheet { ..with_days_entered(saved), roster }
+  salary.set_basis(edit entered, saved.basic_pay.basis, saved.basic_pay.is_fixed)
+  entered
 }
 
 fn roster_of(saved: Sheet) -> Roster {

@@ -8,6 +8,7 @@ import ./money { BasicPay }
 import ./pay_rules { PayRules, basic_factor }
 import ./payslip { Comparison, Entry }
 import ./roster { Roster, Swap }
+import ./salary
 import ./shift { Shift, Timesheet }
 import ./stretches { Setting, Stretch }
 import ./time_off { Mark, Workday }
@@ -257,7 +258,15 @@ pub fn Sheet.fill_from_roster(edit self) {
   }
 }
 
-pub fn Sheet.entry(self, line: Line) -> Entry { @payslip.get(line) else Entry {} }
+// A fixed salary isn't paid by the hour, so any hours on its line are kept but aren't compared.
+pub fn Sheet.entry(self, line: Line) -> Entry {
+  entered = @payslip.get(line) else Entry {}
+  if line == :basic and salary.is_fixed(self) {
+    Entry { ..entered, minutes: none }
+  } else {
+    entered
+  }
+}
 
 // Compares each of the payslip's lines with what's due for `work`.
 pub fn Sheet.compare(self, work: [Stretch]) -> List<Comparison> {
@@ -271,22 +280,39 @@ pub fn Sheet.compare(self, work: [Stretch]) -> List<Comparison> {
   })
 }
 
-// Basic pay has the paid time off too. It's rounded afresh from its exact weight.
+// Basic pay has the paid time off too, and any salary in place of the normal hours. It's rounded
+// afresh from its exact weight.
 fn Sheet.basic_due(self, worked: Total, workdays: [Workday]) -> Total {
   paid_off = time_off.paid_minutes(workdays)
-  weight = worked.weight + paid_off * basic_factor
+  var weight = worked.weight + paid_off * basic_factor
+  if salary.weight(self) is some(fixed) {
+    weight = max(0, weight + fixed - workdays.sum(it => Int(it.normal)) * basic_factor)
+  }
+
   Total { minutes: worked.minutes + paid_off, weight, amount: @basic_pay.hourly().pay(weight) }
 }
 
 // Each line has one row, with what she entered for it and what this work puts on it, rounded once.
-// Paid time off is on the basic line alone, at 100%.
+// Paid time off is on the basic line alone.
 pub spec fn Sheet.is_compared_in(self, rows: [Comparison], work: [Stretch]) -> Bool {
   rows.map(row => row.line) == Line.all and every row in rows {
-    off = if row.line == :basic { @workdays(work).sum(it => it.paid_off()) } else { 0 }
-    row.paid == (@payslip.get(row.line) else Entry {})
+    (entered, is_basic) = (@payslip.get(row.line) else Entry {}, row.line == :basic)
+    off = if is_basic { @workdays(work).sum(it => it.paid_off()) } else { 0 }
+    earned = work.sum(stretch => row.line.exact_weight_in(stretch, @rules))
+    row.paid.amount == entered.amount
+      and row.paid.minutes
+        == (if is_basic and salary.is_fixed(self) { none } else { entered.minutes })
       and row.due.minutes == work.sum(stretch => row.line.exact_minutes_in(stretch, @rules)) + off
-      and row.due.weight
-        == work.sum(stretch => row.line.exact_weight_in(stretch, @rules)) + off * 1_000_000
+      and row.due.weight == (if is_basic { @stated_basic(earned, @workdays(work)) } else { earned })
       and @basic_pay.rounds_to(row.due.weight, row.due.amount.units)
   }
+}
+
+// `earned` is what her work puts on the basic line. By the hour, paid time off is added to that at
+// 100%. A salary loses the unpaid time off, and already has the 100% of the normal hours that she
+// worked, whichever line lists them.
+spec fn Sheet.stated_basic(self, earned: Int, workdays: [Workday]) -> Int {
+  fixed = salary.weight(self) else return earned + workdays.sum(it => it.paid_off()) * 1_000_000
+  (unpaid, covered) = (workdays.sum(it => it.unpaid_off()), workdays.sum(it => it.normal_worked()))
+  max(0, fixed - unpaid * 1_000_000 + earned - covered * 1_000_000)
 }

@@ -60,6 +60,9 @@ pub view ClaimDialog(is_new: Bool, on.done, on.close) {
         </select>
       </label>
     </div>
+    if @draft.basis == :monthly {
+      <label><input type="checkbox" checked={edit @draft.is_fixed}/>"It's a fixed salary"</label>
+    }
     if is_new and form.sheet.is_example {
       <p class="muted">"This replaces the example, and any changes that you made to it."</p>
     } else if is_new {

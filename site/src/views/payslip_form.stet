@@ -6,6 +6,7 @@ import ../rules/lines { Line }
 import ../rules/money { Amount }
 import ../rules/pay_rules { PayRules }
 import ../rules/payslip { Comparison, PaidMinutes }
+import ../rules/salary
 import ../rules/words
 import ./field { Field }
 import ./left_out { LeftOut }
@@ -56,17 +57,21 @@ pub view PayslipForm() {
     </dl>
     <LeftOut/>
     <p class="muted">
-      "If your basic pay includes leave or a holiday that you didn't work, mark that day under Shifts."
+      "If your basic pay includes leave or a holiday that you didn't work, mark that day under Shifts. If it's a fixed salary, say so under Pay rules."
     </p>
     <p class="muted">{words.rounding_rule}</p>
   </section>
 }
 
 view Cell(row: Comparison, field: Str) {
+  live is_salary = row.line == :basic and salary.is_fixed(form.sheet)
+
   match field {
     "line" => <div class="line">
-      <b>{row.line.label}</b><small>{contents(row.line, form.sheet.rules)}</small>
+      <b>{row.line.label}</b><small>{contents(row.line, form.sheet.rules, @is_salary)}</small>
     </div>
+    "paid_hours" if @is_salary => <span class="muted">"Not compared"</span>
+    "due_hours" if @is_salary => "—"
     "paid_hours" => <Field
       aria-label="{row.line.label} hours"
       shown={row.paid.minutes.map(words.typed_duration) else ""}
@@ -118,9 +123,10 @@ fn set_amount(line: Line, amount: Amount?) {
   form.change(sheet => sheet.payslip.get_or_insert(line, payslip.Entry {}).amount = amount)
 }
 
-fn contents(line: Line, rules: PayRules) -> Text {
+fn contents(line: Line, rules: PayRules, is_salary: Bool) -> Text {
   part = if line.is_in_full(rules) { "Full pay" } else { "The premium alone" }
   match line {
+    :basic if is_salary => "Your fixed salary, less unpaid time off"
     :basic => "Paid time off, and hours at 100% that no other line pays in full"
     :night => "The premium alone, for {words.hours(rules.night)}"
     :overtime => "{part}, at the rate of its day"

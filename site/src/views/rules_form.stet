@@ -3,6 +3,7 @@ import ../form
 import ../rules/holidays { DayType }
 import ../rules/money { Basis }
 import ../rules/pay_rules { DayPercent, DayRate, ExtraPercent, PayRules, RestDayRule }
+import ../rules/salary
 import ../rules/typed
 import ../rules/words
 import ./field { Field, HoursField }
@@ -26,7 +27,21 @@ pub view RulesForm() {
 }
 
 view BasicPay() {
+  var problem: Text? = none
   live pay = form.sheet.basic_pay
+
+  task forget_problem {
+    restart on form.sheet.period
+
+    @problem = none
+  }
+
+  fn set_basis(basis: Basis, is_fixed: Bool) {
+    @problem = none
+    form.change(it => salary.set_basis(edit it, basis, is_fixed)) catch refusal {
+      @problem = refusal.message
+    }
+  }
 
   <section class="sheet">
     <h2>"Basic pay"</h2>
@@ -44,7 +59,7 @@ view BasicPay() {
       </label>
       <label>
         "Paid for"
-        <select value={@pay.basis} on.change={form.change(it => it.basic_pay.basis = value)}>
+        <select value={@pay.basis} on.change={set_basis(value, @pay.is_fixed)}>
           for basis in Basis.all { <option value={basis.name}>{basis.label}</option> }
         </select>
       </label>
@@ -71,6 +86,13 @@ view BasicPay() {
         </label>
       }
     </div>
+    if @pay.basis == :monthly {
+      <label>
+        <input type="checkbox" checked={@pay.is_fixed} on.change={set_basis(:monthly, checked)}/>
+        "It's a fixed salary"
+      </label>
+    }
+    if @problem is some(message) { <p class="alert danger" role="alert">{message}</p> }
     <p class="muted hourly">{words.basic_pay(@pay)}</p>
   </section>
 }

@@ -1,0 +1,72 @@
+// A monthly salary that's the same every payday, however many workdays the period has.
+import ./money { Basis, basic_hour }
+import ./sheet { Period, Sheet }
+import ./typed { Problem }
+
+// How many halves of a month's salary the period pays, if it can have a fixed one.
+pub fn halves_in(period: Period) -> Int? {
+  claim result == stated_halves(period)
+
+  match period.last - period.first + 1 {
+    13..=16 => 1
+    28..=31 => 2
+    else => none
+  }
+}
+
+spec fn stated_halves(period: Period) -> Int? {
+  if period.first + 12 <= period.last < period.first + 16 { return 1 }
+  if period.first + 27 <= period.last < period.first + 31 { 2 } else { none }
+}
+
+// The period's salary, if it's fixed. Half a month is a 24th of the year's paid hours, so it's a
+// whole weight, and needs no rounding of its own.
+pub fn weight(sheet: Sheet) -> Int? {
+  claim (result is not none) == (sheet.basic_pay.is_fixed and is_allowed(sheet))
+
+  // At her hourly rate, it earns exactly that many halves of her monthly pay.
+  spec rate = sheet.basic_pay.hourly()
+  claim if result is some(salary) {
+    stated_halves(sheet.period) is some(halves)
+      and 2 * salary * rate.centavos
+        == halves * sheet.basic_pay.amount.units * rate.hours * basic_hour
+  }
+
+  pay = sheet.basic_pay
+  if not pay.is_fixed or pay.basis != :monthly { return none }
+  try halves_in(sheet.period) * pay.days_per_year * pay.hours_per_day * (basic_hour / 24)
+}
+
+pub fn is_fixed(sheet: Sheet) -> Bool { weight(sheet) is not none }
+
+// Only monthly pay is fixed, and only for half a month or a whole one.
+pub spec fn is_allowed(sheet: Sheet) -> Bool {
+  if sheet.basic_pay.is_fixed {
+    sheet.basic_pay.basis == :monthly and stated_halves(sheet.period) is not none
+  }
+}
+
+// Says what her pay is for, and whether it's fixed if it's monthly.
+pub fn set_basis(edit sheet: Sheet, basis: Basis, wants_fixed: Bool) {
+  spec will_be_fixed = wants_fixed and basis == :monthly
+  claim fails == (will_be_fixed and stated_halves((old sheet).period) is none)
+  claim if fails {
+    identical(sheet, old sheet)
+  } else {
+    is_allowed(sheet) and identical(sheet, Sheet {
+      ..old sheet,
+      basic_pay: money.BasicPay { ..(old sheet).basic_pay, basis, is_fixed: will_be_fixed },
+    })
+  }
+
+  fixes = wants_fixed and basis == :monthly
+  if fixes and halves_in(sheet.period) is none {
+    days = (sheet.period.last - sheet.period.first + 1).with_noun("day", "days")
+    fail Problem {
+      message: "A fixed salary is paid for half a month (13 to 16 days) or a whole one (28 to 31), and this period has {days}.",
+    }
+  }
+
+  sheet.basic_pay.basis = basis
+  sheet.basic_pay.is_fixed = fixes
+}

@@ -1,0 +1,59 @@
+import json
+import ./clock { Day }
+import ./drawn { year_end_2026 }
+import ./helpers { salaried, sep, september_marked, september_with, worked }
+import ./money { Pesos }
+import ./report { Report }
+import ./saved_copy
+
+fn filled(first: Day, days: Int) -> Sheet {
+  var sheet = Sheet {
+    ..salaried(september_with([])),
+    period: Period { first, last: first + days - 1 },
+  }
+
+  sheet.fill_from_roster()
+  sheet
+}
+
+fn basic(sheet: Sheet) -> Pesos { Report(sheet).rows[0].due.amount }
+
+fn total(sheet: Sheet) -> Pesos { Report(sheet).rows.sum(row => row.due.amount) }
+
+test "late December pays half the salary, however its holidays are listed" {
+  var sheet = filled(year_end_2026 - 14, 16)
+  expect sheet.timesheet.shifts.size == 12 and (basic(sheet), total(sheet)) == (13_050, 18_678)
+  sheet.rules.lists_holidays_in_full = true
+  expect (basic(sheet), total(sheet)) == (7_350, 18_678)
+
+  sheet.rules.lists_holidays_in_full = false
+  sheet.basic_pay.is_fixed = false
+  expect basic(sheet) == 14_400 and Report(sheet).rows[0].due.minutes == 96 * 60
+}
+
+test "so does late February, and a whole month pays all of it" {
+  february = filled(year_end_2026 + 48, 13)
+  expect february.timesheet.shifts.size == 9 and basic(february) == 13_050
+  expect basic(filled(sep(1), 30)) == 26_100
+}
+
+test "lateness and half a centavo of salary aren't rounded until the line's total" {
+  late = [32, 33, 34].map(date => worked(date, "22:07-07:00", breaks: ["02:00-03:00"]))
+  sheet = september_marked([], shifts: late)
+  expect basic(salaried(sheet, amount: 28_000)) == 13_943.68
+
+  // That's 14,000.015 less 56.3218…, where rounding the salary first would give 13,943.70.
+  expect basic(salaried(sheet, amount: 28_000.03)) == 13_943.69
+}
+
+test "Basic pay never goes below zero" { expect basic(salaried(september_with([]))) == 0 }
+
+test "a saved copy with a fixed salary opens only if its period can have one" {
+  days = each(1..=31)
+  sheet = filled(sep(1), days)
+  if days is 13..=16 | 28..=31 {
+    expect saved_copy.read(json.encode(sheet)) == sheet
+  } else {
+    expect saved_copy.read(json.encode(sheet)) fails Problem { .. }
+  }
+}
