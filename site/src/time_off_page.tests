@@ -1,10 +1,10 @@
 // Time off and a fixed salary, from what she enters to what the page shows.
-import test_tabs { BrowserTab, css, role }
+import test_tabs { BrowserTab, css, open_tab, role }
 import ./rules/helpers as sheets {
   approved_leave, salaried, sep, september_marked, september_with, worked,
 }
 import ./rules/letter { Letter }
-import ./rules/money { BasicPay }
+import ./rules/money { BasicPay, Pesos }
 import ./rules/payslip { Entry }
 import ./rules/report { Report }
 import ./rules/roster { Swap }
@@ -145,4 +145,76 @@ test "a waiting swap's effect has the time off that it would end, and then leave
   tab.type("Approved by", "Joy")
   tab.click("Save swap")
   expect due(tab, 1).1 == "₱13,050.00" and summary(tab, 15) == "" and verdict(tab)[3] == "0"
+}
+
+// Thursday the 3rd is leave, which payroll took off her salary.
+fn docked(marks: List<(Int, Mark)>) -> Sheet {
+  var sheet = salaried(september_marked(marks))
+  nights = 11 - marks.size
+  sheet.payslip[:basic] = Entry { amount: 13_050, deduction: 1_200 }
+  sheet.payslip[:night] = Entry { minutes: nights * 7 * 60, amount: Pesos.units(nights * 105_00) }
+  sheet
+}
+
+fn expect_leave_is_claimed(tab: BrowserTab) {
+  expect verdict(tab) == ["The payslip appears to be ₱1,200.00 short.", "80h", "8h", "0"]
+  tab.click("Claim")
+  expect tab.texts(css(".difference p")) == [
+    "Due: ₱13,050.00. On the payslip: ₱13,050.00, less ₱1,200.00 for absences and lateness, which leaves ₱11,850.00.",
+    "Thu 3 Sep 8h of paid leave left off this line, due at 100% ₱1,200.0000",
+  ]
+  expect tab.is_visible("The leave of Thu 3 Sep: Joy")
+}
+
+test "a deduction for approved leave is claimed, after a reload and from a saved copy too" {
+  var sheet = docked([(3, approved_leave)])
+  sheet.payslip[:basic].deduction = none
+  tab = open_with(sheet)
+  expect verdict(tab)[0] == "The lines that you entered are right."
+  tab.click("Payslip")
+  enter(tab, "Less absences and lateness", "1,200")
+  expect tab.texts(css(".totals dd")) == ["₱14,100.00", "₱12,900.00", "₱1,200.00"]
+  expect_leave_is_claimed(tab)
+  tab.reload()
+  expect_leave_is_claimed(tab)
+
+  tab.click("Save a copy")
+  phone = open_tab("/", browser: "phone")
+  phone.add_file("claim.json", "application/json", tab.downloads()[0].body)
+  phone.type(css("input[type=file]"), "claim.json")
+  phone.click("Open")
+  expect_leave_is_claimed(phone)
+}
+
+test "with no approver, that deduction is still claimed" {
+  expect verdict(open_with(docked([(3, Mark { kind: :leave })])))
+    == ["The payslip appears to be ₱1,200.00 short.", "80h", "8h", "1"]
+}
+
+test "when either of two days' leave would fit the deduction, neither is named" {
+  tab = open_with(docked([(3, approved_leave), (4, approved_leave)]))
+  expect verdict(tab) == ["The payslip appears to be ₱1,200.00 short.", "72h", "0h", "0"]
+  tab.click("Claim")
+  expect tab.has_text(css(".difference"), "The totals fit more than one set of hours.")
+}
+
+test "a deduction can take the line below zero, and counts for nothing by the hour" {
+  var sheet = salaried(september_with([]))
+  sheet.marks[sep(3)] = approved_leave
+  sheet.payslip[:basic] = Entry { amount: 13_050, deduction: 13_200 }
+  tab = open_with(sheet)
+  expect verdict(tab) == ["The payslip appears to be ₱1,200.00 short.", "0h", "8h", "0"]
+
+  tab.click("Pay rules")
+  tab.click(fixed)
+  expect verdict(tab)[0] == "The payslip has ₱11,850.00 more than expected."
+  tab.click("Payslip")
+  expect not tab.is_visible("Less absences and lateness")
+}
+
+test "with no shifts and no marks, the headline asks for them unless money is owed" {
+  var sheet = salaried(september_with([]))
+  expect verdict(open_with(sheet))[0] == "Enter your shifts to see what they should pay."
+  sheet.payslip[:basic] = Entry { amount: 13_050, deduction: 13_200 }
+  expect verdict(open_with(sheet))[0] == "The payslip appears to be ₱150.00 short."
 }

@@ -1,6 +1,7 @@
 // Puts one finding into words, for the claim.
 import ./findings { Finding }
 import ./pay_rules { basic_factor }
+import ./payslip { Entry }
 import ./report { Report }
 import ./salary
 import ./sheet { Sheet }
@@ -24,7 +25,6 @@ pub data Difference {
 pub fn Difference.of(finding: Finding, sheet: Sheet, report: Report) -> Difference {
   row = finding.row
   (shortfall, minutes) = (row.shortfall() else 0, row.missing_minutes() else 0)
-  paid = [row.paid.minutes.map(words.duration), row.paid.amount.map(amount => words.pesos(amount))]
   is_salary = row.line == :basic and salary.is_fixed(sheet)
   due_hours = if is_salary { "" } else { "{words.duration(row.due.minutes)}, " }
   Difference {
@@ -35,11 +35,18 @@ pub fn Difference.of(finding: Finding, sheet: Sheet, report: Report) -> Differen
       words.hours_difference(minutes)
     },
     is_short: if shortfall != 0 { shortfall > 0 } else { minutes > 0 },
-    figures: "Due: {due_hours}{words.pesos(row.due.amount)}. On the payslip: {paid.filter_map(it => it).join(", ")}.",
+    figures: "Due: {due_hours}{words.pesos(row.due.amount)}. On the payslip: {as_printed(row.paid)}.",
     hours: named_hours(finding.sure_changes(), sheet)
       + finding.sure_time_off().map(it => named_time_off(it, sheet)),
     caveat: caveat(finding, sheet, report),
   }
+}
+
+fn as_printed(paid: Entry) -> Text {
+  figures = [paid.minutes.map(words.duration), paid.amount.map(amount => words.pesos(amount))]
+  text = figures.filter_map(it => it).join(", ")
+  (some(deduction), some(net)) = (paid.deduction, paid.net()) else return text
+  "{text}, less {words.pesos(deduction)} for absences and lateness, which leaves {words.pesos(net)}"
 }
 
 fn named_hours(changes: [Change], sheet: Sheet) -> List<NamedHours> {

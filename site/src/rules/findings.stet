@@ -143,7 +143,7 @@ spec fn accounts_for(trace: Trace, row: Comparison) -> Bool {
 
 // What was paid, with the leftover, is what the line would come to without the named hours' loss.
 spec fn has_true_leftover(trace: Trace, row: Comparison, rate: HourlyRate) -> Bool {
-  paid = row.paid.amount else return trace.leftover == 0
+  paid = row.paid.net() else return trace.leftover == 0
   lost = trace.changes.sum(change => change.exact_missed_weight())
     + trace.withheld.sum(it => it.paid_off()) * 1_000_000
   rate.rounds_to(row.due.weight - lost, paid.units + trace.leftover.units)
@@ -193,7 +193,11 @@ pub spec fn is_named(stretch: Stretch, found: [Finding]) -> Bool {
 
 // A figure was entered, and none is above zero.
 pub spec fn paid_nothing(row: Comparison) -> Bool {
-  row.paid != Entry {} and (row.paid.minutes else 0) <= 0 and (row.paid.amount else 0) <= 0
+  Entry { minutes, amount, deduction } = row.paid
+  (minutes is not none or amount is not none)
+    and (minutes else 0) <= 0
+    and (amount else 0) <= 0
+    and (deduction else 0) <= 0
 }
 
 // The finding leaves no doubt and no money over, and gives just the line's minutes as left off it.

@@ -111,7 +111,7 @@ fn request(report: Report) -> Text {
 
   // She never asks for money when no line that she entered is short.
   claim asks_for_nothing(result)
-    or any row in report.rows { row.paid.amount is some(paid) and paid < row.due.amount }
+    or any row in report.rows { row.paid.net() is some(paid) and paid < row.due.amount }
 
   if not report.has_amounts() {
     return "No amounts from the payslip have been entered, so no money is claimed."

@@ -88,7 +88,7 @@ pub fn Report.balance(self) -> Pesos {
 pub fn Report.paid(self) -> Pesos {
   claim result.units == payslip.centavos_paid(@rows)
 
-  @rows.sum(row => Pesos.units(row.paid.amount?.units else 0))
+  @rows.sum(row => row.paid.net() else 0)
 }
 
 pub fn Report.has_amounts(self) -> Bool { @rows.any(row => row.paid.amount is not none) }

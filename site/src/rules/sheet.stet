@@ -258,13 +258,14 @@ pub fn Sheet.fill_from_roster(edit self) {
   }
 }
 
-// A fixed salary isn't paid by the hour, so any hours on its line are kept but aren't compared.
+// A fixed salary isn't paid by the hour, so any hours on its line are kept but aren't compared. The
+// same goes for a deduction when the salary isn't fixed.
 pub fn Sheet.entry(self, line: Line) -> Entry {
   entered = @payslip.get(line) else Entry {}
   if line == :basic and salary.is_fixed(self) {
     Entry { ..entered, minutes: none }
   } else {
-    entered
+    Entry { ..entered, deduction: none }
   }
 }
 
@@ -299,9 +300,10 @@ pub spec fn Sheet.is_compared_in(self, rows: [Comparison], work: [Stretch]) -> B
     (entered, is_basic) = (@payslip.get(row.line) else Entry {}, row.line == :basic)
     off = if is_basic { @workdays(work).sum(it => it.paid_off()) } else { 0 }
     earned = work.sum(stretch => row.line.exact_weight_in(stretch, @rules))
+    is_salary = is_basic and salary.is_fixed(self)
     row.paid.amount == entered.amount
-      and row.paid.minutes
-        == (if is_basic and salary.is_fixed(self) { none } else { entered.minutes })
+      and row.paid.deduction == (if is_salary { entered.deduction } else { none })
+      and row.paid.minutes == (if is_salary { none } else { entered.minutes })
       and row.due.minutes == work.sum(stretch => row.line.exact_minutes_in(stretch, @rules)) + off
       and row.due.weight == (if is_basic { @stated_basic(earned, @workdays(work)) } else { earned })
       and @basic_pay.rounds_to(row.due.weight, row.due.amount.units)

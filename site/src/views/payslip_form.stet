@@ -11,6 +11,8 @@ import ../rules/words
 import ./field { Field }
 import ./left_out { LeftOut }
 
+const deduction_label = "Less absences and lateness"
+
 data Row { line: Line }
 Row is fields.Fields
 
@@ -82,21 +84,41 @@ view Cell(row: Comparison, field: Str) {
       on.set={set_minutes(row.line, value)}
       on.blank={set_minutes(row.line, none)}
     />
-    "paid" => <Field
-      aria-label="{row.line.label} amount"
-      inputmode="decimal"
-      shown={row.paid.amount.map(amount => words.typed_amount(amount)) else ""}
-      read={payslip.read_amount}
-      advice="Write an amount as 1,234.50."
-      prefix="₱"
-      can_be_blank={true}
-      on.set={set_amount(row.line, value)}
-      on.blank={set_amount(row.line, none)}
-    />
+    "paid" => <div class="amounts">
+      <AmountField
+        label="{row.line.label} amount"
+        amount={row.paid.amount}
+        on.set={set_amount(row.line, value)}
+      />
+      if @is_salary {
+        <label>
+          <small>{deduction_label}</small>
+          <AmountField
+            label={deduction_label}
+            amount={row.paid.deduction}
+            on.set={set_deduction(value)}
+          />
+        </label>
+      }
+    </div>
     "due_hours" => "{words.duration(row.due.minutes)}"
     "due" => "{words.pesos(row.due.amount)}"
     else => <Difference row={row}/>
   }
+}
+
+view AmountField(label: Str, amount: Amount?, on.set: Amount?) {
+  <Field
+    aria-label={label}
+    inputmode="decimal"
+    shown={amount.map(it => words.typed_amount(it)) else ""}
+    read={payslip.read_amount}
+    advice="Write an amount as 1,234.50."
+    prefix="₱"
+    can_be_blank={true}
+    on.set={on.set(value)}
+    on.blank={on.set(none)}
+  />
 }
 
 view Difference(row: Comparison) {
@@ -121,6 +143,10 @@ fn set_minutes(line: Line, minutes: PaidMinutes?) {
 
 fn set_amount(line: Line, amount: Amount?) {
   form.change(sheet => sheet.payslip.get_or_insert(line, payslip.Entry {}).amount = amount)
+}
+
+fn set_deduction(amount: Amount?) {
+  form.change(sheet => sheet.payslip.get_or_insert(:basic, payslip.Entry {}).deduction = amount)
 }
 
 fn contents(line: Line, rules: PayRules, is_salary: Bool) -> Text {

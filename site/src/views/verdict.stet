@@ -21,7 +21,7 @@ pub view Verdict(on.details) {
         <button class="link" on.click={on.details()}>"Change details"</button>
       </p>
       <p class="headline" role="status">
-        if @is_blank {
+        if @is_blank and @balance <= 0 {
           "Enter your shifts to see what they should pay."
         } else if not form.report.has_amounts() {
           "These shifts should pay "
