@@ -9,6 +9,7 @@ import ./rules/payslip { Entry }
 import ./rules/report { Report }
 import ./rules/roster { Swap }
 import ./rules/sheet { Period, Sheet }
+import ./rules/shift { Approval, Shift }
 import ./rules/time_off { Mark }
 import ./views/helpers { amounts_due, enter, mark_day, open_with, summary }
 
@@ -217,4 +218,105 @@ test "with no shifts and no marks, the headline asks for them unless money is ow
   expect verdict(open_with(sheet))[0] == "Enter your shifts to see what they should pay."
   sheet.payslip[:basic] = Entry { amount: 13_050, deduction: 13_200 }
   expect verdict(open_with(sheet))[0] == "The payslip appears to be ₱150.00 short."
+}
+
+// How Basic pay adds up, which Stretches, the claim and its copy all have to say alike.
+fn basic_sum(tab: BrowserTab) -> List<Text> {
+  tab.click("Stretches")
+  cells = tab.texts(css(".basic-sum td"))
+  steps =
+    List.filled_by(cells.size / 4, i => "{cells[4 * i]}: {cells[4 * i + 1]} ({cells[4 * i + 2]})")
+  tab.click("Claim")
+  tab.click("Copy as text")
+  expect tab.is_visible("How Basic pay adds up") == not steps.is_empty()
+  expect steps.all(step => tab.is_visible(step) and tab.copied()?.contains(step) == true)
+  steps
+}
+
+test "lateness and an absence come off the salary, whether or not they're marked unpaid" {
+  meal: List<Text> = ["02:00-03:00"]
+  shifts = [
+    worked(32, "22:30-07:00", breaks: meal),
+    worked(33, "22:30-07:30", breaks: meal),
+    Shift { ..worked(34, "22:00-08:00", breaks: meal), approval: Approval { reference: "Joy" } },
+  ]
+  var sheet = salaried(september_marked([], shifts: shifts))
+  sheet.timesheet.remove(sep(4))
+  tab = open_with(sheet)
+  for is_marked in [false, true] {
+    if is_marked { mark_day(tab, "Fri 4 Sep", "Unpaid") }
+    expect [1, 2, 3].map(nth => due(tab, nth))
+      == [("—", "₱11,775.00"), ("69h", "₱1,035.00"), ("1h", "₱187.50")]
+    expect basic_sum(tab) == [
+      "Salary: half of ₱26,100.00 a month (₱13,050.0000)",
+      "Tue 1 Sep: 30m of unpaid time off (−₱75.0000)",
+      "Fri 4 Sep: 8h of unpaid time off (−₱1,200.0000)",
+      "Total: rounded once, to ₱11,775.00 (₱11,775.0000)",
+    ]
+    expect tab.is_visible("You were rostered but have no times for Fri 4 Sep.") == not is_marked
+  }
+}
+
+test "a rest day's hours on a holiday are on top of the salary, and are traced if they're missed" {
+  sunday = Shift {
+    ..worked(30, "22:00-07:00", breaks: ["02:00-03:00"]),
+    approval: Approval { reference: "Joy" },
+  }
+
+  var sheet = Sheet {
+    ..salaried(september_with([sunday])),
+    period: Period { first: sep(-15), last: sep(0) },
+  }
+
+  sheet.fill_from_roster()
+  sheet.payslip[:basic] = Entry { amount: 13_050 }
+  sheet.payslip[:night] = Entry { minutes: 84 * 60, amount: 1_428 }
+  sheet.payslip[:overtime] = Entry { minutes: 0, amount: 0 }
+  sheet.payslip[:rest_day] = Entry { minutes: 8 * 60, amount: 1_560 }
+  sheet.payslip[:special] = Entry { minutes: 8 * 60, amount: 360 }
+  sheet.payslip[:regular] = Entry { minutes: 8 * 60, amount: 1_200 }
+  tab = open_with(sheet)
+  expect verdict(tab)[0] == "The payslip appears to be ₱292.50 short."
+  expect basic_sum(tab)[1..] == [
+    "Shift of Sun 30 Aug: 6h of work that the salary doesn't cover (₱900.0000)",
+    "Total: rounded once, to ₱13,950.00 (₱13,950.0000)",
+  ]
+  [cause] =
+    tab.texts(css(".paper li")).filter(it => it.starts_with("It ")) else panic("there's one")
+  expect cause.starts_with(
+    "It appears that hours after midnight were paid at the rate of the day the shift began."
+  )
+
+  tab.click("Pay rules")
+  tab.click("The holiday lines include basic pay")
+  expect basic_sum(tab)[1..4] == [
+    "Shift of Thu 20 Aug: 6h of normal hours listed in full under special day (−₱900.0000)",
+    "Shift of Fri 21 Aug: 2h of normal hours listed in full under special day (−₱300.0000)",
+    "Shift of Mon 31 Aug: 2h of normal hours listed in full under regular holiday (−₱300.0000)",
+  ]
+}
+
+test "by the hour, Basic pay is added up only if there's paid time off" {
+  expect basic_sum(open_tab("/")).is_empty()
+  var sheet = paid_by_the_day()
+  sheet.timesheet.remove(sep(8))
+  sheet.payslip[:basic] = Entry { minutes: 72 * 60 }
+  sheet.payslip[:night] = Entry { minutes: 60 * 60 }
+  tab = open_with(sheet)
+  expect basic_sum(tab) == [
+    "Worked: 68h at 100% (₱10,200.0000)",
+    "Thu 3 Sep: 4h of paid leave (₱600.0000)",
+    "Mon 7 Sep: 8h of paid holiday (₱1,200.0000)",
+    "Tue 8 Sep: 8h of unpaid time off (₱0.0000)",
+    "Total: rounded once, to ₱12,000.00 (₱12,000.0000)",
+  ]
+  tab.click("Stretches")
+  expect tab.texts(css(".basic-sum td:nth-child(4)")) == ["", "", "Appears underpaid", "", ""]
+}
+
+test "a salary that's all lost shows what keeps it at zero" {
+  expect basic_sum(open_with(salaried(september_with([]))))[12..] == [
+    "Added back: Basic pay never goes below zero (₱150.0000)",
+    "Total: rounded once, to ₱0.00 (₱0.0000)",
+  ]
 }

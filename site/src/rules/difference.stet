@@ -25,8 +25,7 @@ pub data Difference {
 pub fn Difference.of(finding: Finding, sheet: Sheet, report: Report) -> Difference {
   row = finding.row
   (shortfall, minutes) = (row.shortfall() else 0, row.missing_minutes() else 0)
-  is_salary = row.line == :basic and salary.is_fixed(sheet)
-  due_hours = if is_salary { "" } else { "{words.duration(row.due.minutes)}, " }
+  due_hours = if salary.is_on(row.line, sheet) { "" } else { "{words.duration(row.due.minutes)}, " }
   Difference {
     line: row.line.label,
     verdict: if shortfall != 0 {
@@ -58,11 +57,10 @@ fn named_hours(changes: [Change], sheet: Sheet) -> List<NamedHours> {
   groups.map((_, group) => {
     spans = group.map(change => change.stretch.span)
     weight = group.sum(change => change.missed_weight())
-    amount = words.unrounded(sheet.basic_pay.hourly().unrounded(weight.abs()))
     NamedHours {
       when: words.dated_spans(spans),
       what: "{words.duration(spans.sum(span => span.minutes()))} {treatment(group[0])}",
-      amount: if weight < 0 { "−{amount}" } else { amount },
+      amount: words.worth(weight, sheet.basic_pay),
     }
   })
 }
@@ -71,7 +69,7 @@ fn named_time_off(workday: Workday, sheet: Sheet) -> NamedHours {
   NamedHours {
     when: words.day(workday.day),
     what: "{words.time_off(workday)} left off this line, due at 100%",
-    amount: words.unrounded(sheet.basic_pay.hourly().unrounded(workday.paid_off() * basic_factor)),
+    amount: words.worth(workday.paid_off() * basic_factor, sheet.basic_pay),
   }
 }
 

@@ -1,5 +1,6 @@
 // The claim, in words. The page draws it, and `text` writes the same thing for an email.
 import ./approvals { UnapprovedWork, WaitingSwap }
+import ./basic_sum
 import ./difference { Difference }
 import ./findings
 import ./money { Pesos }
@@ -56,6 +57,11 @@ pub fn Letter.of(sheet: Sheet, report: Report) -> Letter {
     + report.waiting_swaps.map(waiting)
   sections = [
     Section { title: "Likely causes", items: difference.causes(report.findings) },
+    Section {
+      title: "How Basic pay adds up",
+      items: basic_sum.shown(sheet, report)
+        .map(step => "{step.when}: {step.what} ({words.worth(step.weight, sheet.basic_pay)})"),
+    },
     Section {
       title: "Approvals still missing",
       items: if missing.is_empty() { ["None."] } else { missing },

@@ -1,4 +1,5 @@
 // A monthly salary that's the same every payday, however many workdays the period has.
+import ./lines { Line }
 import ./money { Basis, basic_hour }
 import ./sheet { Period, Sheet }
 import ./typed { Problem }
@@ -38,6 +39,9 @@ pub fn weight(sheet: Sheet) -> Int? {
 }
 
 pub fn is_fixed(sheet: Sheet) -> Bool { weight(sheet) is not none }
+
+// Whether this line of the payslip is a fixed salary.
+pub fn is_on(line: Line, sheet: Sheet) -> Bool { line == :basic and is_fixed(sheet) }
 
 // Only monthly pay is fixed, and only for half a month or a whole one.
 pub spec fn is_allowed(sheet: Sheet) -> Bool {

@@ -262,7 +262,7 @@ pub fn Sheet.fill_from_roster(edit self) {
 // same goes for a deduction when the salary isn't fixed.
 pub fn Sheet.entry(self, line: Line) -> Entry {
   entered = @payslip.get(line) else Entry {}
-  if line == :basic and salary.is_fixed(self) {
+  if salary.is_on(line, self) {
     Entry { ..entered, minutes: none }
   } else {
     Entry { ..entered, deduction: none }
@@ -313,7 +313,7 @@ pub spec fn Sheet.is_compared_in(self, rows: [Comparison], work: [Stretch]) -> B
 // `earned` is what her work puts on the basic line. By the hour, paid time off is added to that at
 // 100%. A salary loses the unpaid time off, and already has the 100% of the normal hours that she
 // worked, whichever line lists them.
-spec fn Sheet.stated_basic(self, earned: Int, workdays: [Workday]) -> Int {
+pub spec fn Sheet.stated_basic(self, earned: Int, workdays: [Workday]) -> Int {
   fixed = salary.weight(self) else return earned + workdays.sum(it => it.paid_off()) * 1_000_000
   (unpaid, covered) = (workdays.sum(it => it.unpaid_off()), workdays.sum(it => it.normal_worked()))
   max(0, fixed - unpaid * 1_000_000 + earned - covered * 1_000_000)

@@ -94,6 +94,11 @@ pub fn unrounded(amount: Unrounded) -> Text {
   "₱{whole.with_commas()}.{rest.zero_pad(4)}{if amount.has_more_digits { "…" } else { "" }}"
 }
 
+// What a weight earns, or loses if it's negative.
+pub fn worth(weight: Int, pay: money.BasicPay) -> Text {
+  "{if weight < 0 { "−" } else { "" }}{unrounded(pay.hourly().unrounded(weight.abs()))}"
+}
+
 pub fn factor(millionths: Int) -> Text {
   var digits = (millionths % 10_000).zero_pad(4)
   while digits.ends_with("0") { digits.truncate(digits.size - 1) }

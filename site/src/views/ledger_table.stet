@@ -6,6 +6,7 @@ import ../form
 import ../rules/clock
 import ../rules/ledger { Row }
 import ../rules/words
+import ./basic_table { BasicTable }
 
 const columns: List<data_table.Column> = [
   column("start", "When", cell_class: "card-top", searchable: false),
@@ -26,6 +27,7 @@ pub view Ledger() {
     Files.download(File([ledger.as_csv(@rows)], name))
   }
 
+  <BasicTable/>
   <section class="sheet">
     <div class="row">
       <hgroup>

@@ -66,7 +66,7 @@ pub view PayslipForm() {
 }
 
 view Cell(row: Comparison, field: Str) {
-  live is_salary = row.line == :basic and salary.is_fixed(form.sheet)
+  live is_salary = salary.is_on(row.line, form.sheet)
 
   match field {
     "line" => <div class="line">
