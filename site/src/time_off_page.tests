@@ -320,3 +320,25 @@ test "a salary that's all lost shows what keeps it at zero" {
     "Total: rounded once, to ₱0.00 (₱0.0000)",
   ]
 }
+
+test "an empty salary has its sum in place of its hours, and one that isn't traced points to it" {
+  var sheet = docked([(3, approved_leave)])
+  sheet.payslip[:basic] = Entry { minutes: 88 * 60, amount: 0 }
+  tab = open_with(sheet)
+  expect verdict(tab) == ["The payslip appears to be ₱13,050.00 short.", "80h", "0h", "0"]
+  tab.click("Claim")
+  expect tab.texts(css(".difference p")) == [
+    "Due: ₱13,050.00. On the payslip: ₱0.00.",
+    "Salary half of ₱26,100.00 a month ₱13,050.0000",
+    "Thu 3 Sep 8h of paid leave, which the salary covers ₱0.0000",
+    "Total rounded once, to ₱13,050.00 ₱13,050.0000",
+  ]
+  expect tab.count(css(".caveat")) == 0 and not tab.is_visible("How Basic pay adds up")
+
+  tab.click("Payslip")
+  enter(tab, "Less absences and lateness", "77")
+  expect basic_sum(tab).size == 3
+  expect tab.is_visible(
+    "This couldn't be traced to particular hours. See how Basic pay adds up, below."
+  )
+}

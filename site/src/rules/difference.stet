@@ -1,4 +1,5 @@
 // Puts one finding into words, for the claim.
+import ./basic_sum
 import ./findings { Finding }
 import ./pay_rules { basic_factor }
 import ./payslip { Entry }
@@ -11,6 +12,7 @@ import ./time_off { Workday }
 import ./words
 
 // Some of one shift's hours, which were all paid wrongly in the same way, or one day's time off.
+// An empty salary has the steps of its sum instead.
 pub data NamedHours { when: Text, what: Text, amount: Text }
 
 pub data Difference {
@@ -26,6 +28,17 @@ pub fn Difference.of(finding: Finding, sheet: Sheet, report: Report) -> Differen
   row = finding.row
   (shortfall, minutes) = (row.shortfall() else 0, row.missing_minutes() else 0)
   due_hours = if salary.is_on(row.line, sheet) { "" } else { "{words.duration(row.due.minutes)}, " }
+  hours = if findings.is_empty_salary(row, sheet) {
+    basic_sum.shown(sheet, report).map(step => NamedHours {
+      when: step.when,
+      what: step.what,
+      amount: words.worth(step.weight, sheet.basic_pay),
+    })
+  } else {
+    named_hours(finding.sure_changes(), sheet)
+      + finding.sure_time_off().map(it => named_time_off(it, sheet))
+  }
+
   Difference {
     line: row.line.label,
     verdict: if shortfall != 0 {
@@ -35,8 +48,7 @@ pub fn Difference.of(finding: Finding, sheet: Sheet, report: Report) -> Differen
     },
     is_short: if shortfall != 0 { shortfall > 0 } else { minutes > 0 },
     figures: "Due: {due_hours}{words.pesos(row.due.amount)}. On the payslip: {as_printed(row.paid)}.",
-    hours: named_hours(finding.sure_changes(), sheet)
-      + finding.sure_time_off().map(it => named_time_off(it, sheet)),
+    hours,
     caveat: caveat(finding, sheet, report),
   }
 }
@@ -80,6 +92,7 @@ fn treatment(change: Change) -> Text {
 }
 
 fn caveat(finding: Finding, sheet: Sheet, report: Report) -> Text? {
+  if findings.is_empty_salary(finding.row, sheet) { return none }
   trace = finding.traces.first() else return untraced(finding, sheet, report)
   if not finding.is_pinned_down() {
     return "The totals fit more than one set of hours. Payroll's daily records would settle it."
@@ -127,6 +140,10 @@ fn untraced(finding: Finding, sheet: Sheet, report: Report) -> Text {
   row = finding.row
   if (row.missing_minutes() else 0) == 0 and theories.amount_fits(row) {
     return "This is small enough to come from rounding along the way."
+  }
+
+  if salary.is_on(row.line, sheet) {
+    return "This couldn't be traced to particular hours. See how Basic pay adds up, below."
   }
 
   spans =

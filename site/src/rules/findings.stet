@@ -2,6 +2,7 @@
 import ./money { HourlyRate, Pesos }
 import ./pay_rules { PayRules }
 import ./payslip { Comparison, Entry }
+import ./salary
 import ./sheet { Sheet }
 import ./slips { Change, Slip }
 import ./stretches { Stretch }
@@ -57,7 +58,9 @@ pub fn find(sheet: Sheet, work: [Stretch], rows: [Comparison]) -> List<Finding> 
   claim are_cut_alike(result)
 
   claim every finding in result {
-    if paid_nothing(finding.row) {
+    if paid_nothing(finding.row) and salary.is_on(finding.row.line, sheet) {
+      finding.traces.is_empty()
+    } else if paid_nothing(finding.row) {
       names_whole_line(finding, work, sheet.rules)
         and finding.sure_time_off() == time_off.paid_on(finding.row.line, sheet.workdays(work))
     }
@@ -74,6 +77,7 @@ pub fn find(sheet: Sheet, work: [Stretch], rows: [Comparison]) -> List<Finding> 
   best = evidence.best_theories(possible)
   may_have_rivals = evidence.may_have_rivals(best, possible)
   listed = rows.filter(row => row.differs()).map(row => {
+    if is_empty_salary(row, sheet) { return Finding { row, traces: [], may_have_rivals: false } }
     found = traces(row, best, evidence)
     Finding {
       row,
@@ -95,6 +99,11 @@ pub fn find(sheet: Sheet, work: [Stretch], rows: [Comparison]) -> List<Finding> 
   }
 
   listed
+}
+
+// A salary isn't a sum of hours, so none are named if it wasn't paid at all.
+pub fn is_empty_salary(row: Comparison, sheet: Sheet) -> Bool {
+  row.paid.is_empty() and salary.is_on(row.line, sheet)
 }
 
 fn gather(sheet: Sheet, work: [Stretch], rows: [Comparison]) -> Evidence {

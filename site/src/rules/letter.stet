@@ -57,11 +57,7 @@ pub fn Letter.of(sheet: Sheet, report: Report) -> Letter {
     + report.waiting_swaps.map(waiting)
   sections = [
     Section { title: "Likely causes", items: difference.causes(report.findings) },
-    Section {
-      title: "How Basic pay adds up",
-      items: basic_sum.shown(sheet, report)
-        .map(step => "{step.when}: {step.what} ({words.worth(step.weight, sheet.basic_pay)})"),
-    },
+    Section { title: "How Basic pay adds up", items: basic_steps(sheet, report) },
     Section {
       title: "Approvals still missing",
       items: if missing.is_empty() { ["None."] } else { missing },
@@ -129,6 +125,13 @@ fn request(report: Report) -> Text {
   if balance <= 0 { return "{figures} No money is claimed." }
   is_net = report.rows.any(row => (row.shortfall() else 0) < 0)
   "{figures} Please review the differences below and pay the remaining {words.pesos(balance)}{if is_net { ", which allows for the lines that were overpaid" } else { "" }}."
+}
+
+// An empty salary has these among the differences, so they aren't given again.
+fn basic_steps(sheet: Sheet, report: Report) -> List<Text> {
+  if report.findings.any(finding => findings.is_empty_salary(finding.row, sheet)) { return [] }
+  basic_sum.shown(sheet, report)
+    .map(step => "{step.when}: {step.what} ({words.worth(step.weight, sheet.basic_pay)})")
 }
 
 fn unapproved(work: UnapprovedWork) -> Text {

@@ -3,6 +3,7 @@ import ./approvals { UnapprovedWork, WaitingSwap }
 import ./findings { Finding }
 import ./money { Pesos }
 import ./payslip { Comparison }
+import ./salary
 import ./sheet { Sheet }
 import ./slips { Change }
 import ./stretches { Stretch }
@@ -46,9 +47,10 @@ pub fn Report.new(sheet: Sheet) -> Report {
   // No hours or causes rest on only some of the best explanations.
   claim findings.fit_every_best_theory(result.findings, sheet, result.work, result.rows)
 
-  // A line that paid nothing names every minute that belongs on it, once, and no other.
+  // A line that paid nothing names every minute that belongs on it, once, and no other, unless
+  // it's a fixed salary.
   claim every finding in result.findings {
-    if findings.paid_nothing(finding.row) {
+    if findings.paid_nothing(finding.row) and not salary.is_on(finding.row.line, sheet) {
       every minute: Int {
         finding.sure_changes().count(change => change.stretch.span.has(minute))
           == (if result.work.any(it => finding.row.line.has_minute(minute, it, sheet.rules)) {
@@ -60,9 +62,11 @@ pub fn Report.new(sheet: Sheet) -> Report {
     }
   }
 
-  // It names all of its paid time off too.
+  // It names all of its paid time off too, and a salary that paid nothing names no hours.
   claim every finding in result.findings {
-    if findings.paid_nothing(finding.row) {
+    if findings.paid_nothing(finding.row) and salary.is_on(finding.row.line, sheet) {
+      not finding.names_hours()
+    } else if findings.paid_nothing(finding.row) {
       finding.sure_time_off() == time_off.paid_on(finding.row.line, result.workdays)
     }
   }
