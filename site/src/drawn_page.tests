@@ -23,7 +23,12 @@ const pages_tried = 11
 
 test "the page shows the clerk's hours and amounts, and all of the claim" {
   set_time_limit(180s)
-  sheet = payroll.run(each(0..pages_tried)).sheet
+
+  // The last four have time off, and two of those have a fixed salary.
+  seed = each(0..pages_tried + 4)
+  sheet = payroll.run(
+    if seed < pages_tried { seed } else { drawn.first_salaried + seed - pages_tried - 2 }
+  ).sheet
   (worked, due) = (clerk.minutes(sheet), clerk.due(sheet))
   tab = open_with(sheet)
   expect tab.texts(css(".verdict dd"))[0] == words.duration(worked.size)
@@ -33,7 +38,9 @@ test "the page shows the clerk's hours and amounts, and all of the claim" {
       .map(day => words.duration(worked.count(it => it.shift_day == day)))
 
   tab.click("Payslip")
-  expect tab.texts(css("td:nth-child(4)")) == due.map(line => words.duration(line.0))
+  var hours_due = due.map(line => words.duration(line.0))
+  if sheet.basic_pay.is_fixed { hours_due[0] = "—" }
+  expect tab.texts(css("td:nth-child(4)")) == hours_due
   expect tab.texts(css("td:nth-child(5)")) == due.map(line => words.pesos(Pesos.units(line.1)))
 
   tab.click("Claim")

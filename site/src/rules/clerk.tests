@@ -20,7 +20,9 @@ const calendar: List<(Int, Text, HolidayKind)> = [
   (holy_week_2020, "Maundy Thursday", :regular),
   (holy_week_2020 + 1, "Good Friday", :regular),
   (holy_week_2020 + 2, "Black Saturday", :special),
+  (holy_week_2020 + 22, "Labor Day", :regular),
   (late_august_2026, "Ninoy Aquino Day", :special),
+  (late_august_2026 + 10, "National Heroes Day", :regular),
   (year_end_2026 - 5, "Christmas Day", :regular),
   (year_end_2026, "Rizal Day", :regular),
   (year_end_2026 + 1, "Last Day of the Year", :special),
@@ -183,9 +185,36 @@ pub fn postings(premiums: Premiums, rules: PayRules) -> List<(Line, Int)> {
 }
 
 // Each line's minutes and centavos, in the payslip's order.
-pub fn due(sheet: Sheet) -> List<(Int, Int)> {
-  worked = minutes(sheet).flat_map(minute => postings(minute.premiums, sheet.rules))
-  totals(worked + attendance(sheet).flat_map(it => it.postings()), sheet.basic_pay)
+pub fn due(sheet: Sheet) -> List<(Int, Int)> { totals(all_postings(sheet), sheet) }
+
+fn all_postings(sheet: Sheet) -> List<(Line, Int)> {
+  minutes(sheet).flat_map(minute => postings(minute.premiums, sheet.rules))
+    + attendance(sheet).flat_map(it => it.postings())
+}
+
+// A fixed salary's minutes of unpaid time off, those that it covers and another line lists in full,
+// and those on the basic line that it doesn't cover.
+pub fn salary_minutes(sheet: Sheet) -> (Int, Int, Int) {
+  days = attendance(sheet)
+  covered = Set.of(days.flat_map(it => it.covered.map(minute => minute.at)))
+  var elsewhere = 0, on_top = 0
+  for minute in minutes(sheet) {
+    is_basic = postings(minute.premiums, sheet.rules).any(it => it.0 == :basic)
+    if covered.has(minute.at) and not is_basic { elsewhere += 1 }
+    if is_basic and not covered.has(minute.at) { on_top += 1 }
+  }
+
+  (days.sum(it => it.off - it.paid_off()), elsewhere, on_top)
+}
+
+// A fixed salary's basic line, in parts of a centavo. A centavo has a million for each minute in
+// `basic_rate`.
+fn salary_parts(sheet: Sheet) -> i128 {
+  (centavos, paid_minutes) = basic_rate(sheet.basic_pay)
+  monthly = i128(sheet.basic_pay.amount.units) * paid_minutes * 1_000_000
+  salary = if sheet.period.last - sheet.period.first < 20 { monthly / 2 } else { monthly }
+  (unpaid, elsewhere, on_top) = salary_minutes(sheet)
+  max(0, salary + i128(on_top - unpaid - elsewhere) * centavos * 1_000_000)
 }
 
 // So many centavos for so many minutes.
@@ -197,12 +226,19 @@ pub fn basic_rate(pay: BasicPay) -> (Int, Int) {
   }
 }
 
-pub fn totals(posted: [(Line, Int)], pay: BasicPay) -> List<(Int, Int)> {
-  (centavos, paid_minutes) = basic_rate(pay)
+// A fixed salary is more or less than what's due by however much these postings are.
+pub fn totals(posted: [(Line, Int)], sheet: Sheet) -> List<(Int, Int)> {
+  (centavos, paid_minutes) = basic_rate(sheet.basic_pay)
   Line.all.map(line => {
     own = posted.filter(it => it.0 == line)
-    tenths = i128(own.sum(it => it.1)) * centavos * 10 / (paid_minutes * 1_000_000)
-    (own.size, Int((tenths + 5) / 10))
+    var parts = i128(own.sum(it => it.1)) * centavos
+    if line == :basic and sheet.basic_pay.is_fixed {
+      parts += salary_parts(sheet)
+        - i128(all_postings(sheet).filter(it => it.0 == line).sum(it => it.1)) * centavos
+    }
+
+    tenths = (parts * 10).floor_div(paid_minutes * 1_000_000)
+    (own.size, Int((tenths + 5).floor_div(10)))
   })
 }
 
@@ -279,6 +315,17 @@ test "giving any day a colleague's hours never changes what's due for work" {
 
   // The new hours are the day's normal ones, which is all that can change Basic pay.
   (before, after) = (Report(sheet), Report(swapped))
-  from = Int(after.workdays != before.workdays and sheet.marks.has(day))
+  from =
+    Int(after.workdays != before.workdays and (sheet.marks.has(day) or sheet.basic_pay.is_fixed))
   expect after.rows[from..] == before.rows[from..]
+}
+
+test "the drawn salaries have time off of each kind, work on top, and some that come to nothing" {
+  set_time_limit(120s)
+  salaried =
+    List.filled_by(sheets_tried - drawn.first_salaried, i => drawn.sheet(drawn.first_salaried + i))
+  counted = salaried.map(salary_minutes)
+  expect counted.count(it => min(it.0, min(it.1, it.2)) > 0) >= 10
+  expect salaried.count(sheet => attendance(sheet).any(it => it.paid_off() > 0)) >= 10
+  expect 3 <= salaried.count(sheet => due(sheet)[0].1 == 0) <= 30
 }

@@ -15,20 +15,38 @@ pub const late_august_2026: Day = 20_686  // Friday 21 August
 pub const year_end_2026: Day = 20_817     // Wednesday 30 December
 
 // The clerk's tests check that this many have every mix of premiums.
-pub const sheets_tried = 800
+pub const sheets_tried = 900
 
-// So many of them come first, and have no marks.
+// So many of them come first, and have no marks. The last have a fixed salary, and a longer period.
 pub const plain_sheets = 600
+pub const first_salaried = 800
 
 pub fn sheet(seed: Int) -> Sheet {
   var rng = random.new(seed)
   first = [holy_week_2020, late_august_2026, year_end_2026][rng.below(3)] - 4 + rng.below(7)
-  period = Period { first, last: first + rng.below(5) }
+  is_fixed = seed % sheets_tried >= first_salaried
+  days = if is_fixed {
+    (if seed % 10 == 0 { 28 } else { 13 }) + rng.below(4)
+  } else {
+    1 + rng.below(5)
+  }
+
+  period = Period { first, last: first + days - 1 }
   var drawn = Sheet {
     period,
     basic_pay: basic_pay(edit rng),
     rules: if rng.chance(0.2) { PayRules {} } else { rules(edit rng) },
     roster: Roster { week: week(edit rng), swaps: swaps(edit rng, period) },
+  }
+
+  // With few paid hours in a day, her absences can cost more than her salary.
+  if is_fixed {
+    drawn.basic_pay = BasicPay {
+      ..drawn.basic_pay,
+      basis: :monthly,
+      hours_per_day: 1 + rng.below(12),
+      is_fixed,
+    }
   }
 
   // Holidays, changed duties and shifts also fall just outside the period.

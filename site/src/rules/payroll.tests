@@ -36,8 +36,16 @@ pub fn run(seed: Int) -> Run {
   paid = pay(sheet, [slip])
   days_paid = paid_days.filter(it => slip != Slip { kind: :time_off_missed, day: it.day })
   posted = paid.values().flat_map(it => it) + days_paid.flat_map(it => it.postings())
-  for i, (minutes, centavos) in clerk.totals(posted, sheet.basic_pay) {
+  for i, (minutes, centavos) in clerk.totals(posted, sheet) {
     sheet.payslip[Line.all[i]] = Entry { minutes, amount: Amount.of(Pesos.units(centavos)) }
+  }
+
+  // It prints a salary in full, and takes off any that it doesn't pay.
+  if sheet.basic_pay.is_fixed {
+    net = Pesos.units(clerk.totals(posted, sheet)[0].1)
+    in_full = max(net, Pesos.units(sheet.basic_pay.amount.units / 2))
+    sheet.payslip[:basic].amount = Amount.of(in_full)
+    sheet.payslip[:basic].deduction = if net < in_full { Amount.of(in_full - net) } else { none }
   }
 
   Run { sheet, slip, paid }
@@ -109,7 +117,7 @@ test "after any one slip, the claim finds it, and names no minute that was paid 
       expect slip == Slip { kind: :time_off_missed, day: workday.day }
     }
 
-    is_rounding = row.missing_minutes() == 0 and (row.shortfall() else 0).abs() <= 1
+    is_rounding = (row.missing_minutes() else 0) == 0 and (row.shortfall() else 0).abs() <= 1
     expect is_rounding or finding.traces.any(trace => trace.causes == [slip])
   }
 }

@@ -1,5 +1,6 @@
 // Reads the claim and the CSV as payroll would, on drawn sheets, and checks them with the clerk.
 import time
+import ./basic_sum
 import ./clerk
 import ./clock
 import ./drawn
@@ -34,7 +35,7 @@ fn minutes_between(day: Int, start: Str, end: Str) -> List<Int> {
 
 // Reads "Thu 20 Aug 22:00–00:00; Fri 21 Aug 00:00–02:00, 03:00–07:00".
 fn minutes_named(when: Str, sheet: Sheet) -> List<Int> {
-  near = List.filled_by(10, i => sheet.period.first - 2 + i)
+  near = List.filled_by(36, i => sheet.period.first - 2 + i)
   var found = List<Int>()
   for part in when.split_text("; ") {
     day = near.first_where(day => part.starts_with("{words.day(day)} ")) else panic("no such day")
@@ -63,17 +64,26 @@ test "the claim asks for what the clerk says is owed, and lists just the lines t
   var due: Pesos = 0, paid: Pesos = 0, expected = List<(Text, Text, Bool)>()
   for i, (minutes, centavos) in clerk.due(sheet) {
     entry = sheet.payslip[Line.all[i]]
+    is_salary = i == 0 and sheet.basic_pay.is_fixed
+    net = entry.amount.map(amount => Pesos.units(amount.units - (entry.deduction?.units else 0)))
     (missing, short) = (
-      minutes - (entry.minutes else minutes),
-      Pesos.units(centavos) - (entry.amount else Pesos.units(centavos)),
+      if is_salary { 0 } else { minutes - (entry.minutes else minutes) },
+      Pesos.units(centavos) - (net else Pesos.units(centavos)),
     )
-    if entry.amount is some(amount) { (due, paid) = (due + amount + short, paid + amount) }
+    if net is some(amount) { (due, paid) = (due + amount + short, paid + amount) }
 
     label = Line.all[i].label
     if written.differences.first_where(it => it.line == label) is some(item) {
       printed = entry.amount.map(amount => ", {words.pesos(amount)}") else ""
+      less = entry.deduction.map(
+        it => ", less {words.pesos(it)} for absences and lateness, which leaves {words.pesos(net else 0)}"
+      ) else ""
       expect item.figures
-        == "Due: {words.duration(minutes)}, {words.pesos(Pesos.units(centavos))}. On the payslip: {words.duration(entry.minutes else 0)}{printed}."
+        == if is_salary {
+          "Due: {words.pesos(Pesos.units(centavos))}. On the payslip: {printed[2..]}{less}."
+        } else {
+          "Due: {words.duration(minutes)}, {words.pesos(Pesos.units(centavos))}. On the payslip: {words.duration(entry.minutes else 0)}{printed}."
+        }
     }
 
     if short != 0 {
@@ -106,7 +116,8 @@ pub fn left_out(sheet: Sheet) -> List<Line> {
   due = clerk.due(sheet)
   Line.all.filter(line => {
     entry = sheet.payslip[line]
-    entry.amount is none and (due[Int(line)].1 > 0 or (entry.minutes else 0) > 0)
+    has_hours = (entry.minutes else 0) > 0 and not (line == :basic and sheet.basic_pay.is_fixed)
+    entry.amount is none and (due[Int(line)].1 > 0 or has_hours)
   })
 }
 
@@ -141,6 +152,8 @@ test "each entry of named hours has its own minutes, length, rate and money" {
   written = Letter.of(sheet, report)
   text = written.text()
   for i, item in written.differences {
+    // An empty salary has the steps of its sum, which the next test reads.
+    if item.hours.first()?.when == "Salary" { continue }
     var paid = Map<Int, Int?>()
     for change in report.findings[i].sure_changes() {
       for minute in change.stretch.span.from..change.stretch.span.to { paid[minute] = change.paid }
@@ -181,6 +194,38 @@ test "each entry of named hours has its own minutes, length, rate and money" {
   }
 }
 
+test "the steps of Basic pay have each day's time off, and add up to what the clerk says is due" {
+  set_time_limit(120s)
+  sheet = with_payslip(each(0..drawn.sheets_tried))
+  (report, days, pay) = (Report(sheet), clerk.attendance(sheet), sheet.basic_pay)
+  var steps = basic_sum.shown(sheet, report)
+  expect steps.is_empty() == not (pay.is_fixed or days.any(it => it.paid_off() > 0))
+
+  text = Letter.of(sheet, report).text()
+  for step in steps {
+    said = "- {step.when}: {step.what} ("
+    [_, rest] = text.split_text(said).list() else panic("it's there once")
+    expect digits(rest.cut(')').0) == cut_pay(step.weight, pay)
+  }
+
+  total = steps.pop() else return
+  expect steps.sum(it => it.weight) == total.weight
+  expect total.what.ends_with(words.pesos(Pesos.units(clerk.due(sheet)[0].1)))
+  for it in days {
+    minutes = if pay.is_fixed { it.paid_off() - it.off } else { it.paid_off() }
+    own = steps.filter(step => step.when == words.day(it.day))
+    expect own.size == Int(it.off > 0)
+    expect own.all(
+      step => step.weight == minutes * 1_000_000
+        and step.what.starts_with("{words.duration(it.off)} of ")
+    )
+  }
+
+  (_, elsewhere, on_top) = clerk.salary_minutes(sheet)
+  expect steps.filter(it => it.when.starts_with("Shift of ")).sum(it => it.weight)
+    == (if pay.is_fixed { (on_top - elsewhere) * 1_000_000 } else { 0 })
+}
+
 test "the claim says once that other hours may fit, just when it names some on a line that paid" {
   set_time_limit(120s)
   seed = each(0..drawn.sheets_tried)
@@ -188,7 +233,8 @@ test "the claim says once that other hours may fit, just when it names some on a
   written = Letter.of(sheet, Report(sheet))
   is_guessing = Line.all.any(line => {
     entry = sheet.payslip[line]
-    ((entry.minutes else 0) > 0 or (entry.amount else 0) > 0)
+    has_hours = (entry.minutes else 0) > 0 and not (line == :basic and sheet.basic_pay.is_fixed)
+    (has_hours or (entry.amount else 0) > 0 or (entry.deduction else 0) > 0)
       and written.differences.any(it => it.line == line.label and not it.hours.is_empty())
   })
 
