@@ -7,6 +7,8 @@ import ./roster { Roster, Swap }
 import ./sheet { Period, Sheet }
 import ./shift { Approval, Shift }
 
+pub const employer = "Northlight Support Services"
+
 fn august(date: Int) -> Day { 20_665 + date }
 
 pub fn sheet() -> Sheet {
@@ -14,7 +16,7 @@ pub fn sheet() -> Sheet {
     period: Period { first: august(16), last: august(31) },
     basic_pay: BasicPay { amount: 28_000 },
     employee: "Marisol Reyes",
-    employer: "Northlight Support Services",
+    employer,
     roster: Roster { swaps: swaps() },
     payslip: payslip(),
     is_example: true,
@@ -29,11 +31,13 @@ pub fn sheet() -> Sheet {
   example
 }
 
-// Removes the made-up shifts, swaps and payslip lines that she hasn't changed.
+// Removes the made-up employer, shifts, swaps and payslip lines that she hasn't changed.
 pub fn remove_from(edit hers: Sheet) {
   claim keeps_just_hers(old hers, hers)
+  claim hers.employer == (if (old hers).employer == employer { "" } else { (old hers).employer })
 
   made_up = sheet()
+  if hers.employer == employer { hers.employer = "" }
   for day, shift in made_up.timesheet.shifts {
     if hers.timesheet.shifts.get(day) == shift { hers.timesheet.remove(day) }
   }

@@ -32,7 +32,7 @@ pub view ClaimDialog(is_new: Bool, on.done, on.close) {
       return
     }
 
-    if not starts_over { report_removed(before, form.sheet) }
+    if not starts_over { report_removed(before, form.sheet, entered.employer) }
     on.done()
   }
 
@@ -73,14 +73,15 @@ pub view ClaimDialog(is_new: Bool, on.done, on.close) {
   </FormDialog>
 }
 
-fn report_removed(before: Sheet, after: Sheet) {
-  removed = [
+fn report_removed(before: Sheet, after: Sheet, typed_employer: Str) {
+  var removed = [
     (before.timesheet.shifts.size - after.timesheet.shifts.size, "shift"),
     (before.roster.swaps.size - after.roster.swaps.size, "swap"),
     (before.payslip.size - after.payslip.size, "payslip line"),
   ]
     .filter(it => it.0 > 0)
     .map(((count, noun)) => count.with_noun(noun, "{noun}s"))
+  if after.employer != typed_employer.trim() { removed.push("the employer") }
   if removed.is_empty() { return }
   toasts.show(
     "This claim is now yours, so what you hadn't changed in the example was removed: {removed.join(", ")}. Undo brings it back.",

@@ -4,7 +4,7 @@ import ../rules/example
 import ../rules/helpers as dates { august }
 import ../rules/payslip { Entry }
 import ../rules/sheet { Sheet }
-import ./helpers { amounts_due, enter, open_with }
+import ./helpers { amounts_due, enter, mark_day, open_with, summary }
 
 with test_tabs
 
@@ -141,7 +141,7 @@ test "the example becomes hers once it has her name, and keeps only what she cha
     == [(:overtime, Entry { minutes: 210, amount: 900 })]
   expect after.roster.swaps.is_empty() and tab.texts(css(".verdict dd"))[0] == "10h"
   expect tab.is_visible(
-    "This claim is now yours, so what you hadn't changed in the example was removed: 10 shifts, 2 swaps, 5 payslip lines. Undo brings it back."
+    "This claim is now yours, so what you hadn't changed in the example was removed: 10 shifts, 2 swaps, 5 payslip lines, the employer. Undo brings it back."
   )
 
   tab.click("Undo")
@@ -168,4 +168,38 @@ test "changing the example's pay removes nothing, and nor does renaming a claim 
   expect after.is_example == is_example and not tab.screen().contains("was removed")
   expect after.timesheet == example.sheet().timesheet
   expect after.roster == example.sheet().roster and after.payslip == example.sheet().payslip
+}
+
+fn addressee(tab: BrowserTab) -> Text {
+  tab.click("Claim")
+  tab.texts(css(".paper dd"))[1]
+}
+
+test "her name clears the example's employer and keeps her mark, and one Undo brings it back" {
+  tab = open_tab("/")
+  mark_day(tab, "Mon 31 Aug", "Unpaid")
+  before = saved(tab)
+  change_details(tab, "Your name", "Ana Cruz")
+  expect summary(tab, 16) == "Unpaid · 8h off"
+  expect addressee(tab) == "Payroll" and not tab.screen().contains("Northlight")
+
+  tab.click("Undo")
+  expect saved(tab) == before and addressee(tab) == "Payroll, Northlight Support Services"
+}
+
+test "an employer that she typed is kept, whether that was before her name or with it" {
+  tab = open_tab("/")
+  if each(true, false) { change_details(tab, "Employer", "Acme") }
+  tab.click("Change details")
+  tab.type("Employer", "Acme")
+  tab.type("Your name", "Ana Cruz")
+  tab.click("Save details")
+  expect tab.screen().contains("6 payslip lines. Undo") and addressee(tab) == "Payroll, Acme"
+}
+
+test "her next claim has none of the last one's marks" {
+  tab = open_with(Sheet { ..example.sheet(), is_example: each(true, false) })
+  mark_day(tab, "Mon 31 Aug", "Paid leave")
+  start_claim(tab, "2026-08-16", "2026-08-31")
+  expect saved(tab).marks.is_empty()
 }

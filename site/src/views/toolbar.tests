@@ -3,6 +3,7 @@ import test_tabs { BrowserTab, css, open_tab, role }
 import ../rules/example
 import ../rules/helpers as dates { august }
 import ../rules/roster { Swap }
+import ../rules/saved_copy { before_marks }
 import ./helpers { enter }
 
 with test_tabs
@@ -48,4 +49,17 @@ test "damaged storage is reported, and not passed off as her claim" {
   tab.store(:local, "night-shift-pay-claim", "\{")
   tab.reload()
   expect tab.texts(role(:alert)) == ["The claim that this browser had saved couldn't be read."]
+}
+
+test "a claim from before marks and salaries comes out the same, from storage or from a file" {
+  tab = open_tab("/")
+  tab.store(:local, "night-shift-pay-claim", before_marks.replace("Marisol", "Old"))
+  expect tab.has_text(css(".whose"), "Old Reyes")
+  expected: List<Text> = ["₱2,056.81", "92h 45m", "13h 15m", "2"]
+  expect tab.texts(css(".headline em, .verdict dd")) == expected
+
+  open_file(tab, before_marks)
+  tab.click("Open")
+  expect tab.has_text(css(".whose"), "Marisol Reyes")
+  expect tab.texts(css(".headline em, .verdict dd")) == expected
 }
