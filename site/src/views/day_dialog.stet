@@ -100,7 +100,7 @@ view WorkFields(edit draft: DayDraft) {
   <fieldset>
     <legend>"What you worked"</legend>
     <div class="row">
-      <HoursFields what="Worked" hours={edit @draft.worked}/>
+      <HoursFields what="Worked" hours={edit @draft.worked} autofocus={true}/>
       if @draft.as_rostered(form.sheet) is some(shift) {
         <button type="button" on.click={@draft.set_times(shift)}>"As rostered"</button>
       }

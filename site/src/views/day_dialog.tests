@@ -204,3 +204,9 @@ test "only a workday can be marked, going by approved swaps, and a rest day keep
     expect summary(tab, 16).starts_with(shown) and summary(tab, 16).is_empty() == shown.is_empty()
   }
 }
+
+test "a day's dialog opens with the cursor in what she worked" {
+  tab = open_tab("/")
+  tab.click("Edit {each("Sun 16 Aug", "Wed 19 Aug", "Mon 31 Aug")}")
+  expect tab.is_focused("Worked from")
+}
