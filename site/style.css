@@ -53,7 +53,12 @@ fieldset small { color: var(--muted-foreground) }
 .welcome p { flex: 1 1 20rem; margin: 0 }
 
 [role="tablist"] { font-size: 1rem }
-@media (max-width: 30rem) { [role="tablist"] { gap: 0; justify-content: space-between; font-size: 0.9rem } }
+
+/* The labels shrink to stay apart on one row. In a wider font, they take a second. */
+@media (max-width: 30rem) {
+  [role="tablist"] { flex-wrap: wrap; gap: 0 0.5rem; justify-content: space-between; font-size: min(0.9rem, 3.9vw) }
+}
+
 [role="tabpanel"] { display: grid; grid-template-columns: minmax(0, 1fr); gap: 1rem; margin: 0; padding: 0 }
 
 .sheet {

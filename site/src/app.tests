@@ -33,6 +33,20 @@ test "every part fits a phone" {
   }
 }
 
+test "the tabs' labels are apart, and all in sight, on the narrowest phones" {
+  set_time_limit(120s)
+  tab = open_tab("/")
+  for width in [320, 360] {
+    tab.resize(width, 760)
+    boxes = Part.all.map(item => tab.bounding_box(item.label))
+    expect boxes.all(box => box.x + box.width <= F64(width - 15))
+    for i in 1..boxes.size {
+      (before, box) = (boxes[i - 1], boxes[i])
+      expect box.y > before.y or box.x >= before.x + before.width + 7.9
+    }
+  }
+}
+
 test "nothing that's clicked or typed makes the page panic" {
   set_time_limit(180s)
   tab = open_tab("/")
