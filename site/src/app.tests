@@ -47,6 +47,32 @@ test "the tabs' labels are apart, and all in sight, on the narrowest phones" {
   }
 }
 
+test "every range of times on the page is kept from wrapping at its dash" {
+  set_time_limit(120s)
+  tab = open_tab("/")
+  tab.resize(320, 760)
+  for (opener, place) in [
+    ("Shifts", "main"), ("Payslip", "main"), ("Stretches", "main"), ("Claim", "main"),
+    ("Shifts", "main"), ("Edit Sat 22 Aug", "dialog"),
+  ] {
+    tab.click(opener)
+    dashes = tab.texts(css(place)).join("").split_text(":00–").list().size - 1
+    expect dashes > 0
+      and tab.texts(css("{place} .range")).count(it => it.contains(":00–")) == dashes
+  }
+
+  tab.click("Cancel")
+  tab.click("Claim")
+  (first, second) = (
+    ".difference:nth-of-type(5) .range:first-child",
+    ".difference:nth-of-type(5) .range:last-child",
+  )
+  for width in 200..280 by 10 {
+    tab.resize(width, 760)
+    expect tab.bounding_box(css(second)).height == tab.bounding_box(css(first)).height
+  }
+}
+
 test "nothing that's clicked or typed makes the page panic" {
   set_time_limit(180s)
   tab = open_tab("/")

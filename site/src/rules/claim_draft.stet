@@ -72,7 +72,8 @@ pub fn ClaimDraft.applied_to(self, sheet: Sheet) -> Sheet {
 
   claim if succeeds { salary.is_allowed(result) }
 
-  // The employer is as she typed it, unless it's the example's and the example has just become hers.
+  // The employer is as she typed it, unless it's the example's and the example has just become
+  // hers.
   claim if succeeds {
     is_made_up = sheet.is_example and not result.is_example and @employer.trim() == example.employer
     result.employer == (if is_made_up { "" } else { @employer.trim() })

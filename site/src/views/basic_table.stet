@@ -22,6 +22,7 @@ pub view BasicTable() {
     amount: words.worth(step.weight, form.sheet.basic_pay),
     note: if step.is_underpaid { "Appears underpaid" } else { "" },
   })
+
   live table = data_table.table(@rows, row => copy row.when, columns, is_paged: false)
 
   if not @rows.is_empty() {

@@ -7,6 +7,7 @@ import ../rules/close_shifts
 import ../rules/difference { Difference }
 import ../rules/letter { Letter }
 import ../rules/words
+import ./unbroken { Unbroken }
 
 pub view Claim() {
   live written = Letter.of(form.sheet, form.report)
@@ -72,7 +73,7 @@ view Paper(written: Letter) {
       <section>
         <h3>{section.title}</h3>
         <ul>
-          for i, item in section.items key i { <li>{item}</li> }
+          for i, item in section.items key i { <li><Unbroken text={item}/></li> }
         </ul>
       </section>
     }
@@ -87,9 +88,11 @@ view Item(number: Int, item: Difference) {
     <p class="muted">{item.figures}</p>
     for i, hours in item.hours key i {
       <p class="hours">
-        <b>{hours.when}</b><span>{hours.what}</span><span class="amount">{hours.amount}</span>
+        <b><Unbroken text={hours.when}/></b>
+        <span>{hours.what}</span>
+        <span class="amount">{hours.amount}</span>
       </p>
     }
-    if item.caveat is some(caveat) { <p>{caveat}</p> }
+    if item.caveat is some(caveat) { <p><Unbroken text={caveat}/></p> }
   </section>
 }

@@ -13,6 +13,7 @@ import ../rules/words
 import ./form_dialog { FormDialog }
 import ./hours_fields { HoursFields }
 import ./track { Scale, Track }
+import ./unbroken { Unbroken }
 
 pub view DayDialog(day: Day, on.close) {
   var start = DayDraft.of(form.sheet, day)
@@ -60,7 +61,7 @@ pub view DayDialog(day: Day, on.close) {
           } else {
             <p class="muted">"Enter the times that you worked, and they'll be split up here."</p>
           }
-          :refused(message) => <p class="muted">{message}</p>
+          :refused(message) => <p class="muted"><Unbroken text={message}/></p>
         }
       </div>
     </div>
@@ -87,7 +88,7 @@ view RosterFields(edit draft: DayDraft) {
     if form.sheet.roster.swaps.any(swap => swap.is_approved() and swap.touches(@draft.day)) {
       span = form.sheet.roster.span(@draft.day)
       <small>
-        "That's before your approved swap, which makes this {span.map(words.span) else "a rest day"}."
+        <Unbroken text="That's before your approved swap, which makes this {span.map(words.span) else "a rest day"}."/>
         if span is not none and form.sheet.roster.is_rest_day(@draft.day) {
           " It's still a rest day."
         }
@@ -206,7 +207,7 @@ view Preview(sheet: Sheet, shift: Shift) {
       weight = stretch.span.minutes() * sheet.rules.factor(premiums)
       <li>
         <div>
-          <b>"{words.day(stretch.terms.date)} {words.span(stretch.span)} "</b>
+          <b><Unbroken text="{words.day(stretch.terms.date)} {words.span(stretch.span)} "/></b>
           if stretch.terms.lacks_approval { <span class="badge warning">"No approval"</span> }
           <small>{words.working(premiums, sheet.rules)}</small>
         </div>

@@ -1,4 +1,5 @@
 import widgets/dialog
+import ./unbroken { Unbroken }
 import ./unsaved { Unsaved }
 
 // A dialog with a form in it. Escape, a click outside or a reload asks first, if anything has been
@@ -48,7 +49,9 @@ pub view FormDialog(
     <form on.submit={save()}>
       <h2>{title}</h2>
       children()
-      if problem is some(message) { <p class="alert danger" role="alert">{message}</p> }
+      if problem is some(message) {
+        <p class="alert danger" role="alert"><span><Unbroken text={message}/></span></p>
+      }
       <footer>
         aside()
         <button type="button" class="end" on.click={on.close()}>"Cancel"</button>

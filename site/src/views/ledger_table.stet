@@ -7,6 +7,7 @@ import ../rules/clock
 import ../rules/ledger { Row }
 import ../rules/words
 import ./basic_table { BasicTable }
+import ./unbroken { Unbroken }
 
 const columns: List<data_table.Column> = [
   column("start", "When", cell_class: "card-top", searchable: false),
@@ -52,12 +53,12 @@ pub view Ledger() {
 
 view Cell(row: Row, field: Str) {
   match field {
-    "start" => "{words.dated_spans([row.span])}"
+    "start" => <span><Unbroken text={words.dated_spans([row.span])}/></span>
     "minutes" => "{words.duration(row.minutes)}"
     "kind" => "{row.kind}"
     "working" => "{row.working}"
     "factor" => "{words.factor(row.factor)}"
-    "note" => <span class="danger">{row.note}</span>
+    "note" => <span class="danger"><Unbroken text={row.note}/></span>
     else => "{words.unrounded(row.pay)}"
   }
 }

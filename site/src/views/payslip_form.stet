@@ -10,6 +10,7 @@ import ../rules/salary
 import ../rules/words
 import ./field { Field }
 import ./left_out { LeftOut }
+import ./unbroken { Unbroken }
 
 const deduction_label = "Less absences and lateness"
 
@@ -70,7 +71,8 @@ view Cell(row: Comparison, field: Str) {
 
   match field {
     "line" => <div class="line">
-      <b>{row.line.label}</b><small>{contents(row.line, form.sheet.rules, @is_salary)}</small>
+      <b>{row.line.label}</b>
+      <small><Unbroken text={contents(row.line, form.sheet.rules, @is_salary)}/></small>
     </div>
     "paid_hours" if @is_salary => <span class="muted">"Not compared"</span>
     "due_hours" if @is_salary => "—"

@@ -11,6 +11,7 @@ import ../rules/time_off
 import ../rules/words
 import ./day_dialog { DayDialog }
 import ./track { Key, Scale, Track }
+import ./unbroken { Unbroken }
 
 pub view Shifts() {
   var open_day: Day? = none
@@ -80,7 +81,8 @@ view DayRow(
 ) {
   live work = form.report.work.filter(stretch => stretch.shift_day == day)
   live workday = form.report.workdays.first_where(it => it.day == day)
-  live lost = minutes_in(underpaid) + time_off.paid_minutes(form.report.withheld().filter(it => it.day == day))
+  live lost = minutes_in(underpaid)
+    + time_off.paid_minutes(form.report.withheld().filter(it => it.day == day))
 
   // The button gives the keyboard a way in, and its click bubbles up to the row.
   <li class="day" on.click={on.open()}>
@@ -93,7 +95,9 @@ view DayRow(
     <Track day={day} axis={axis} setting={setting} work={@work} underpaid={underpaid}/>
     <div class="summary">
       if form.sheet.timesheet.shifts.get(day) is some(shift) {
-        <span>{words.span(shift.span)} " " <b>{words.duration(minutes_in(@work))}</b></span>
+        <span>
+          <Unbroken text={words.span(shift.span)}/> " " <b>{words.duration(minutes_in(@work))}</b>
+        </span>
       } else if setting.roster.span(day) is not none and not form.sheet.is_marked(day) {
         <span>"No times entered"</span>
       }

@@ -7,6 +7,7 @@ import ../rules/swap_draft { SwapDraft, SwapKind }
 import ../rules/words
 import ./form_dialog { FormDialog }
 import ./hours_fields { HoursFields }
+import ./unbroken { Unbroken }
 
 pub view Swaps() {
   var editing: SwapDraft? = none
@@ -18,7 +19,7 @@ pub view Swaps() {
       for i, swap in form.sheet.roster.swaps key i {
         <li>
           <div>
-            {words.swap_with_years(swap)}
+            <Unbroken text={words.swap_with_years(swap)}/>
             if swap.approved_by is some(approver) {
               <small><span class="status success">"Approved by {approver}"</span></small>
             } else {

@@ -7,7 +7,8 @@ import ./left_out { LeftOut }
 
 pub view Verdict(on.details) {
   live balance = form.report.balance()
-  live underpaid = minutes_in(form.report.underpaid()) + time_off.paid_minutes(form.report.withheld())
+  live underpaid =
+    minutes_in(form.report.underpaid()) + time_off.paid_minutes(form.report.withheld())
   live is_blank = form.report.work.is_empty() and form.report.workdays.all(it => it.mark is none)
 
   <div class="verdict">

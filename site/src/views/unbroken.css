@@ -1,0 +1,1 @@
+.range { white-space: nowrap }
