@@ -1,11 +1,13 @@
 import json
 import test_tabs { css, open_tab }
 import ./rules/clock { Hours }
+import ./rules/holidays { Holiday }
 import ./rules/lines { Line }
 import ./rules/money { BasicPay }
 import ./rules/payslip { Entry }
 import ./rules/sheet { Period, Sheet }
 import ./rules/shift { Shift, Timesheet }
+import ./rules/time_off { Mark }
 
 with test_tabs
 
@@ -130,4 +132,30 @@ test "the longest period, with every line empty, is traced in full" {
   expect tab.texts(css(".verdict dd")) == ["325h 30m", "325h 30m", "31"]
   tab.click("Claim")
   expect tab.count(css(".difference:has(.hours)")) == 6
+}
+
+test "the longest period, on a salary with leave every day, has every step of its Basic pay" {
+  set_time_limit(120s)
+
+  // Each shift is cut short, and has hours on a holiday that's listed in full.
+  var sheet = hardest_sheet()
+  sheet.basic_pay.is_fixed = true
+  sheet.roster.week.rest_days.clear()
+  sheet.rules.lists_holidays_in_full = true
+  for i, day in sheet.period.days() {
+    sheet.timesheet.put(Shift { day, span: Hours { start: 20 * 60 + i, end: 60 + 3 * i }.on(day) })
+    sheet.marks[day] = Mark { kind: :leave }
+    sheet.added_holidays.push(Holiday { day, name: "Fiesta", kind: :special })
+  }
+
+  tab = open_tab("/")
+  tab.store(:local, "night-shift-pay-claim", json.encode(sheet))
+  expect tab.texts(css(".verdict dd")) == ["170h 30m", "0h", "62"]
+  tab.click("Stretches")
+  expect tab.count(css(".basic-sum td:nth-child(1)")) == 1 + 31 + 31 + 1
+  tab.resize(320, 760)
+  for item in Part.all {
+    tab.click(item.label)
+    expect not tab.overflows_horizontally(css("html"))
+  }
 }

@@ -223,9 +223,8 @@ test "with no shifts and no marks, the headline asks for them unless money is ow
 // How Basic pay adds up, which Stretches, the claim and its copy all have to say alike.
 fn basic_sum(tab: BrowserTab) -> List<Text> {
   tab.click("Stretches")
-  cells = tab.texts(css(".basic-sum td"))
-  steps =
-    List.filled_by(cells.size / 4, i => "{cells[4 * i]}: {cells[4 * i + 1]} ({cells[4 * i + 2]})")
+  (said, amounts) = (tab.texts(css(".step")), tab.texts(css(".basic-sum td:nth-child(2)")))
+  steps = List.filled_by(said.size, i => "{said[i]} ({amounts[i]})")
   tab.click("Claim")
   tab.click("Copy as text")
   expect tab.is_visible("How Basic pay adds up") == not steps.is_empty()
@@ -311,7 +310,8 @@ test "by the hour, Basic pay is added up only if there's paid time off" {
     "Total: rounded once, to ₱12,000.00 (₱12,000.0000)",
   ]
   tab.click("Stretches")
-  expect tab.texts(css(".basic-sum td:nth-child(4)")) == ["", "", "Appears underpaid", "", ""]
+  expect tab.texts(css(".basic-sum td:has(.danger)"))
+    == ["Mon 7 Sep: 8h of paid holiday Appears underpaid"]
 }
 
 test "a salary that's all lost shows what keeps it at zero" {

@@ -1,4 +1,5 @@
 // How Basic pay adds up, so that payroll can check a salary or paid time off.
+import fields
 import ./lines { Line }
 import ./pay_rules { basic_factor }
 import ./report { Report }
@@ -10,6 +11,8 @@ import ./words
 
 // `weight` is what it adds to the line, and is negative if it takes something off.
 pub data Step { when: Text, what: Text, weight: Int, is_underpaid: Bool = false }
+
+pub Step is fields.Fields
 
 // The steps, and then their total. There are none if Basic pay is just the hours that she worked.
 pub fn shown(sheet: Sheet, report: Report) -> List<Step> {

@@ -1,0 +1,2 @@
+.step, small { display: block }
+b { font-weight: 600 }
