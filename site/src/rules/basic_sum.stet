@@ -1,7 +1,7 @@
 // How Basic pay adds up, so that payroll can check a salary or paid time off.
 import fields
 import ./lines { Line }
-import ./pay_rules { basic_factor }
+import ./pay_rules { PayRules, basic_factor }
 import ./report { Report }
 import ./salary
 import ./sheet { Sheet }
@@ -27,9 +27,19 @@ pub fn shown(sheet: Sheet, report: Report) -> List<Step> {
   steps(sheet, report) + [total]
 }
 
+// The steps add up to exactly what's due on the line, before it's rounded.
+pub proof fn steps_add_up(sheet: Sheet) {
+  claim if Report.new(sheet) returns report {
+    if steps(sheet, report) returns found {
+      found.sum(step => step.weight) == report.rows[Int(Line.basic)].due.weight
+    }
+  }
+}
+
 fn steps(sheet: Sheet, report: Report) -> List<Step> {
-  // They add up to exactly what's due on the line, before it's rounded.
-  claim if sheet.is_split_into(report.work) and report.workdays == sheet.workdays(report.work) {
+  spec is_in_period = (every it in report.work { sheet.period.has(it.shift_day) })
+    and every it in report.workdays { sheet.period.has(it.day) }
+  claim if is_in_period {
     result.sum(step => step.weight) == sheet.stated_basic(
       report.work.sum(stretch => Line.basic.exact_weight_in(stretch, sheet.rules)),
       report.workdays,
@@ -44,6 +54,14 @@ fn steps(sheet: Sheet, report: Report) -> List<Step> {
     weight: (if fixed is none { it.paid_off() } else { -it.unpaid_off() }) * basic_factor,
     is_underpaid: withheld.has(it),
   })
+
+  prove days_off.sum(step => step.weight)
+    == 1_000_000
+      * (if fixed is none {
+        report.workdays.sum(it => it.paid_off())
+      } else {
+        -report.workdays.sum(it => it.unpaid_off())
+      })
 
   weight = fixed else return [worked(report.work, sheet)] + days_off
   share = if salary.halves_in(sheet.period) == 1 { "half of " } else { "" }
@@ -68,11 +86,20 @@ fn worked(work: [Stretch], sheet: Sheet) -> Step {
 // The salary has already paid 100% for each day's normal hours. So a shift adds what it puts on the
 // basic line beyond those, or takes off those that it puts on another line.
 fn beyond_salary(sheet: Sheet, work: [Stretch], workdays: [Workday]) -> List<Step> {
+  spec first = sheet.period.first
+  claim result.sum(step => step.weight)
+    == beyond_between(first, sheet.period.last + 1, work, workdays, sheet.rules)
+
   var found = List<Step>()
   for day in sheet.period.first..=sheet.period.last {
+    invariant found.sum(step => step.weight)
+      == beyond_between(first, day, work, workdays, sheet.rules)
+
     own = work.filter(stretch => stretch.shift_day == day)
     covered = workdays.filter(it => it.day == day).sum(it => it.normal_worked())
     weight = own.sum(stretch => Line.basic.weight_in(stretch, sheet.rules)) - covered * basic_factor
+    prove weight == beyond_between(day, day + 1, work, workdays, sheet.rules)
+    proof one_more_day(first, day, work, workdays, sheet.rules)
     if weight == 0 { continue }
 
     length = words.duration(weight / basic_factor)
@@ -86,6 +113,24 @@ fn beyond_salary(sheet: Sheet, work: [Stretch], workdays: [Workday]) -> List<Ste
   }
 
   found
+}
+
+spec fn beyond_between(
+  from: Int,
+  to: Int,
+  work: [Stretch],
+  workdays: [Workday],
+  rules: PayRules,
+) -> Int {
+  work.sum(it => if from <= it.shift_day < to { Line.basic.exact_weight_in(it, rules) } else { 0 })
+    - workdays.sum(it => if from <= it.day < to { it.normal_worked() } else { 0 }) * 1_000_000
+}
+
+proof fn one_more_day(first: Int, day: Int, work: [Stretch], workdays: [Workday], rules: PayRules) {
+  require first <= day
+  claim beyond_between(first, day + 1, work, workdays, rules)
+    == beyond_between(first, day, work, workdays, rules)
+      + beyond_between(day, day + 1, work, workdays, rules)
 }
 
 fn lines_in_full(work: [Stretch], sheet: Sheet) -> Text {

@@ -28,7 +28,7 @@ fn Trace.names_same(self, other: Trace) -> Bool {
 pub data Finding { row: Comparison, traces: List<Trace>, may_have_rivals: Bool }
 
 pub fn find(sheet: Sheet, work: [Stretch], rows: [Comparison]) -> List<Finding> {
-  proved require rows == sheet.compare(work)
+  proved require sheet.is_compared_in(rows, work)
   proved require every minute: Int { work.count(stretch => stretch.span.has(minute)) <= 1 }
 
   // Every difference is listed, whether or not it can be traced, and nothing else is.
@@ -71,6 +71,10 @@ pub fn find(sheet: Sheet, work: [Stretch], rows: [Comparison]) -> List<Finding> 
   evidence = gather(sheet, work, rows)
   prove every first in evidence.pieces {
     every second in evidence.pieces { first.stretch.is_same_or_clear_of(second.stretch) }
+  }
+
+  prove every row in rows {
+    salary.is_on(row.line, sheet) or is_just_hours(row, evidence)
   }
 
   possible = slips.candidates(work, evidence.workdays)
@@ -222,6 +226,15 @@ spec fn names_whole_line(finding: Finding, work: [Stretch], rules: PayRules) -> 
     }
 }
 
+// What's due on the line is its pieces and its paid time off, and nothing else.
+spec fn is_just_hours(row: Comparison, evidence: Evidence) -> Bool {
+  (line, rules) = (row.line, evidence.rules)
+  off = if line == :basic { evidence.workdays.sum(it => it.paid_off()) } else { 0 }
+  row.due.minutes == evidence.pieces.sum(piece => line.exact_minutes_in(piece.stretch, rules)) + off
+    and row.due.weight
+      == evidence.pieces.sum(piece => line.exact_weight_in(piece.stretch, rules)) + off * 1_000_000
+}
+
 // An empty line lacks all of its hours, so it needs no theory. The search's traces are kept for
 // their causes, if they name just those hours.
 fn whole_line(row: Comparison, found: [Trace], evidence: Evidence) -> List<Trace> {
@@ -232,6 +245,12 @@ fn whole_line(row: Comparison, found: [Trace], evidence: Evidence) -> List<Trace
     identical(trace.changes, left_off)
       and identical(trace.withheld, paid_days)
       and trace.leftover == 0
+  }
+
+  claim if paid_nothing(row) and is_just_hours(row, evidence) {
+    every trace in result {
+      accounts_for(trace, row) and has_true_leftover(trace, row, evidence.rate)
+    }
   }
 
   // A cause is given only if all that the search found is about just these hours.
@@ -321,6 +340,10 @@ pub fn Finding.sure_changes(self) -> List<Change> {
 pub fn Finding.sure_time_off(self) -> List<Workday> {
   claim if @is_pinned_down() { result == @traces[0].withheld }
   claim every workday in result { @traces.all(trace => trace.withheld.has(workday)) }
+  claim every day: Int {
+    result.count(it => it.day == day)
+      <= (@traces.first()?.withheld.count(it => it.day == day) else 0)
+  }
 
   first = @traces.first() else return []
   first.withheld.filter(workday => @traces.all(trace => trace.withheld.has(workday)))

@@ -29,7 +29,8 @@ pub fn Report.new(sheet: Sheet) -> Report {
   // What the page shows has the right stretches and amounts, every difference, and every approval
   // that's missing.
   claim sheet.is_split_into(result.work) and sheet.is_compared_in(result.rows, result.work)
-  claim sheet.has_workdays(result.workdays, result.work)
+  claim result.workdays == sheet.workdays(result.work)
+    and sheet.has_workdays(result.workdays, result.work)
   claim result.findings.map(finding => finding.row) == result.rows.filter(row => row.differs())
   claim approvals.lists_each_shift_once(result.unapproved, result.work)
   claim approvals.lists_waiting_swaps(result.waiting_swaps, sheet, result.work)

@@ -284,6 +284,14 @@ pub fn Sheet.compare(self, work: [Stretch]) -> List<Comparison> {
 // Basic pay has the paid time off too, and any salary in place of the normal hours. It's rounded
 // afresh from its exact weight.
 fn Sheet.basic_due(self, worked: Total, workdays: [Workday]) -> Total {
+  claim result.minutes == worked.minutes + workdays.sum(it => it.paid_off())
+  claim result.weight == @stated_basic(worked.weight, workdays)
+  claim @basic_pay.rounds_to(result.weight, result.amount.units)
+
+  prove workdays.sum(it => Int(it.normal))
+    == workdays.sum(it => it.normal_worked())
+      + workdays.sum(it => it.paid_off())
+      + workdays.sum(it => it.unpaid_off())
   paid_off = time_off.paid_minutes(workdays)
   var weight = worked.weight + paid_off * basic_factor
   if salary.weight(self) is some(fixed) {

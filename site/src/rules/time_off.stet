@@ -51,6 +51,11 @@ pub proof fn normal_hours_count_once(workday: Workday) {
 // The days whose time off this line pays.
 pub fn paid_on(line: Line, workdays: [Workday]) -> List<Workday> {
   claim result == workdays.filter(it => line == :basic and it.paid_off() > 0)
+  claim result.sum(it => it.paid_off())
+    == (if line == :basic { workdays.sum(it => it.paid_off()) } else { 0 })
+  claim every day: Int {
+    result.count(it => it.day == day) <= workdays.count(it => it.day == day)
+  }
 
   workdays.filter(workday => line == :basic and workday.paid_off() > 0)
 }
