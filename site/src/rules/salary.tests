@@ -37,6 +37,12 @@ test "so does late February, and a whole month pays all of it" {
   expect basic(filled(sep(1), 30)) == 26_100
 }
 
+test "keeping to the roster earns just the salary, on any dates and however many workdays they have" {
+  set_time_limit(120s)
+  (start, days) = (each(0..40), each(13, 14, 15, 16, 28, 31))
+  expect basic(filled(sep(1) + 9 * start, days)) == (if days < 28 { 13_050 } else { 26_100 })
+}
+
 test "lateness and half a centavo of salary aren't rounded until the line's total" {
   late = [32, 33, 34].map(date => worked(date, "22:07-07:00", breaks: ["02:00-03:00"]))
   sheet = september_marked([], shifts: late)

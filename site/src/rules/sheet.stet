@@ -273,6 +273,14 @@ pub fn Sheet.entry(self, line: Line) -> Entry {
 pub fn Sheet.compare(self, work: [Stretch]) -> List<Comparison> {
   claim @is_compared_in(result, work)
 
+  // With no fixed salary and no marks, a line is due just what was worked.
+  claim if not @basic_pay.is_fixed and @marks.is_empty() {
+    every row in result {
+      row.due.minutes == work.sum(stretch => row.line.exact_minutes_in(stretch, @rules))
+        and row.due.weight == work.sum(stretch => row.line.exact_weight_in(stretch, @rules))
+    }
+  }
+
   rate = @basic_pay.hourly()
   Line.all.map(line => {
     worked = line.total(work, @rules, rate)
@@ -287,6 +295,14 @@ fn Sheet.basic_due(self, worked: Total, workdays: [Workday]) -> Total {
   claim result.minutes == worked.minutes + workdays.sum(it => it.paid_off())
   claim result.weight == @stated_basic(worked.weight, workdays)
   claim @basic_pay.rounds_to(result.weight, result.amount.units)
+
+  // A salary never leaves her owing, and she loses none of it for paid time off, however long.
+  claim if salary.weight(self) is some(fixed) {
+    result.amount >= 0
+      and if worked.weight >= 0 and workdays.all(it => it.paid_off() == it.normal) {
+        result.weight >= fixed
+      }
+  }
 
   prove workdays.sum(it => Int(it.normal))
     == workdays.sum(it => it.normal_worked())
