@@ -252,6 +252,13 @@ pub fn Sheet.fill_from_roster(edit self) {
   }
 
   for day in @period.days() {
+    invariant identical(self, Sheet { ..old self, timesheet: @timesheet })
+    invariant every other, shift in old @timesheet.shifts { @timesheet.shifts.get(other) == shift }
+    invariant every other, shift in @timesheet.shifts {
+      (old @timesheet.shifts).has(other)
+        or (@period.has(other) and shift.span == @roster.span(other) and not @is_marked(shift.day))
+    }
+
     if @timesheet.shifts.has(day) or @is_marked(day) { continue }
     shift = @roster.as_rostered(day) else continue
     @timesheet.put(shift) catch _ { continue }
