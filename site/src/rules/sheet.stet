@@ -22,9 +22,7 @@ pub fn Period.has(self, day: Int) -> Bool { @first <= day <= @last }
 pub fn Period.has_swap(self, swap: Swap) -> Bool { swap.days().any(day => @has(day)) }
 
 pub fn Period.days(self) -> List<Day> {
-  claim every day: Day { result.has(day) == @has(day) } by {
-    prove if @has(day) { result[day - @first] == day }
-  }
+  claim every day: Day { result.has(day) == @has(day) }
 
   List.filled_by(@last - @first + 1, i => @first + i)
 }
@@ -252,7 +250,6 @@ pub fn Sheet.fill_from_roster(edit self) {
   }
 
   for day in @period.days() {
-    invariant identical(self, Sheet { ..old self, timesheet: @timesheet })
     invariant every other, shift in old @timesheet.shifts { @timesheet.shifts.get(other) == shift }
     invariant every other, shift in @timesheet.shifts {
       (old @timesheet.shifts).has(other)
