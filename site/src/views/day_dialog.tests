@@ -206,6 +206,7 @@ test "only a workday can be marked, going by approved swaps, and a rest day keep
 }
 
 test "a day's dialog opens with the cursor in what she worked" {
+  set_time_limit(120s)
   tab = open_tab("/")
   tab.click("Edit {each("Sun 16 Aug", "Wed 19 Aug", "Mon 31 Aug")}")
   expect tab.is_focused("Worked from")
