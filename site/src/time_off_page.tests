@@ -4,7 +4,7 @@ import ./rules/helpers as sheets {
   approved_leave, salaried, sep, september_marked, september_with, worked,
 }
 import ./rules/letter { Letter }
-import ./rules/money { BasicPay, Pesos }
+import ./rules/money { Amount, BasicPay, Pesos }
 import ./rules/payslip { Entry }
 import ./rules/report { Report }
 import ./rules/roster { Swap }
@@ -341,4 +341,130 @@ test "an empty salary has its sum in place of its hours, and one that isn't trac
   expect tab.is_visible(
     "This couldn't be traced to particular hours. See how Basic pay adds up, below."
   )
+}
+
+// This is its Basic pay, and every other line has just the hours and the amount that are due.
+fn with_basic(sheet: Sheet, basic: Entry) -> Sheet {
+  var paid = copy sheet
+  for row in sheet.compare(sheet.stretches()) {
+    paid.payslip[row.line] = Entry { minutes: row.due.minutes, amount: row.due.amount }
+  }
+
+  paid.payslip[:basic] = basic
+  paid
+}
+
+fn on_leave(dates: List<Int>, shifts: List<Shift> = []) -> Sheet {
+  september_marked(dates.map(date => (date, approved_leave)), shifts: shifts)
+}
+
+fn deducting(deduction: Amount, sheet: Sheet) -> Sheet {
+  with_basic(salaried(sheet), Entry { amount: 13_050, deduction })
+}
+
+// The headline, the time that's traced as underpaid, and the days or hours that the claim names.
+fn traced(tab: BrowserTab) -> (Text, Text, List<Text>) {
+  said = verdict(tab)
+  tab.click("Claim")
+  (said[0], said[2], tab.texts(css(".hours b")))
+}
+
+fn short_by(amount: Str) -> Text { "The payslip appears to be ₱{amount} short." }
+
+fn causes(tab: BrowserTab) -> List<Text> {
+  tab.texts(css(".paper li")).filter(it => it.starts_with("It "))
+}
+
+const two_days: List<Text> = ["Thu 3 Sep", "Fri 4 Sep"]
+const five_days: List<Text> = ["Mon 7 Sep", "Tue 8 Sep", "Wed 9 Sep", "Thu 10 Sep", "Fri 11 Sep"]
+const tie = "The totals fit more than one set of hours."
+
+test "two days of docked leave are each named, counted and marked" {
+  tab = open_with(deducting(2_400, on_leave([3, 4])))
+  expect due(tab, 2) == ("63h", "₱945.00")
+  expect verdict(tab) == [short_by("2,400.00"), "72h", "16h", "0"]
+  for date in [3, 4] {
+    expect summary(tab, date) == "Paid leave · 8h off 8h underpaid"
+  }
+
+  tab.click("Claim")
+  expect tab.texts(css(".hours"))
+    == two_days.map(day => "{day} 8h of paid leave left off this line, due at 100% ₱1,200.0000")
+  expect causes(tab)
+    == ["It appears that a day's paid time off wasn't paid (3 Sep, 4 Sep). See basic pay."]
+  expect tab.count(css(".caveat")) == 1
+
+  tab.click("Stretches")
+  expect tab.texts(css(".basic-sum td:has(.danger)"))
+    == two_days.map(day => "{day}: 8h of paid leave, which the salary covers Appears underpaid")
+}
+
+test "a week of docked leave is named day by day" {
+  tab = open_with(deducting(6_000, on_leave([7, 8, 9, 10, 11])))
+  expect traced(tab) == (short_by("6,000.00"), "40h", five_days)
+}
+
+test "on daily pay, docked leave is found from Basic pay's amount, its hours or both" {
+  basic_pay = BasicPay { amount: 1_200, basis: :daily }
+  (two, five) =
+    (Sheet { ..on_leave([3, 4]), basic_pay }, Sheet { ..on_leave([7, 8, 9, 10, 11]), basic_pay })
+  expect traced(open_with(with_basic(two, Entry { amount: 10_800 })))
+    == (short_by("2,400.00"), "16h", two_days)
+  expect traced(open_with(with_basic(five, Entry { minutes: 48 * 60, amount: 7_200 })))
+    == (short_by("6,000.00"), "40h", five_days)
+
+  (_, time, named) = traced(open_with(with_basic(five, Entry { minutes: 48 * 60 })))
+  expect (time, named) == ("40h", five_days)
+}
+
+test "when any two of three days' leave would fit the deduction, none is named" {
+  tab = open_with(deducting(2_400, on_leave([2, 3, 4])))
+  expect traced(tab) == (short_by("2,400.00"), "0h", [])
+  expect tab.has_text(css(".difference"), tie)
+}
+
+test "the lengths of three days' leave can tell whether two were docked, or all" {
+  sheet = on_leave([2, 3, 4], shifts: [worked(33, "22:00-02:00")])
+  expect traced(open_with(deducting(2_400, sheet))) == (short_by("2,400.00"), "16h", two_days)
+  expect traced(open_with(deducting(3_000, sheet)))
+    == (short_by("3,000.00"), "20h", ["Wed 2 Sep"] + two_days)
+}
+
+test "docked leave is found beside a fair deduction for lateness, and missed overtime" {
+  meal: List<Text> = ["02:00-03:00"]
+  shifts = [
+    worked(32, "22:30-07:00", breaks: meal),
+    Shift { ..worked(39, "22:00-08:00", breaks: meal), approval: Approval { reference: "Joy" } },
+  ]
+  var sheet = deducting(2_475, on_leave([3, 4], shifts: shifts))
+  sheet.payslip[:overtime] = Entry { minutes: 0, amount: 0 }
+  tab = open_with(sheet)
+  expect traced(tab) == (short_by("2,587.50"), "17h", two_days + ["Wed 9 Sep 07:00–08:00"])
+  expect tab.texts(css(".difference h3"))
+    == ["1. Basic pay ₱2,400.00 short", "2. Overtime ₱187.50 short"]
+}
+
+test "two docked holidays are named, though payroll rounded each day's pay" {
+  var sheet = Sheet {
+    ..salaried(september_with([]), amount: 28_000),
+    period: Period { first: sep(107), last: sep(122) },
+  }
+
+  for day in [sep(115), sep(116)] { sheet.marks[day] = Mark { kind: :holiday } }
+  sheet.fill_from_roster()
+  tab = open_with(with_basic(sheet, Entry { amount: 14_000, deduction: 2_574.72 }))
+  expect traced(tab) == (short_by("2,574.72"), "16h", ["Thu 24 Dec", "Fri 25 Dec"])
+}
+
+test "a deduction that no days' leave would fit isn't traced" {
+  tab = open_with(deducting(2_000, on_leave([3, 4])))
+  expect traced(tab) == (short_by("2,000.00"), "0h", [])
+  expect tab.has_text(css(".difference"), "This couldn't be traced to particular hours.")
+}
+
+test "the period's only day of leave is named once, with one cause" {
+  tab = open_with(deducting(1_200, on_leave([3])))
+  expect traced(tab) == (short_by("1,200.00"), "8h", ["Thu 3 Sep"])
+  expect causes(tab)
+    == ["It appears that a day's paid time off wasn't paid (3 Sep). See basic pay."]
 }
