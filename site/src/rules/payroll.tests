@@ -34,7 +34,17 @@ pub fn run(seed: Int) -> Run {
 
   slip = Slip { kind, day }
   paid = pay(sheet, [slip])
-  days_paid = paid_days.filter(it => slip != Slip { kind: :time_off_missed, day: it.day })
+  print(
+    edit sheet,
+    paid,
+    if kind == :time_off_missed and day is some(docked) { [docked] } else { [] },
+  )
+  Run { sheet, slip, paid }
+}
+
+// Fills in the payslip, with what was paid for work, and all paid time off but these days'.
+pub fn print(edit sheet: Sheet, paid: Map<Int, List<(Line, Int)>>, docked: [Int]) {
+  days_paid = clerk.attendance(sheet).filter(it => not docked.has(it.day))
   posted = paid.values().flat_map(it => it) + days_paid.flat_map(it => it.postings())
   for i, (minutes, centavos) in clerk.totals(posted, sheet) {
     sheet.payslip[Line.all[i]] = Entry { minutes, amount: Amount.of(Pesos.units(centavos)) }
@@ -47,11 +57,9 @@ pub fn run(seed: Int) -> Run {
     sheet.payslip[:basic].amount = Amount.of(in_full)
     sheet.payslip[:basic].deduction = if net < in_full { Amount.of(in_full - net) } else { none }
   }
-
-  Run { sheet, slip, paid }
 }
 
-fn pay(sheet: Sheet, made: [Slip]) -> Map<Int, List<(Line, Int)>> {
+pub fn pay(sheet: Sheet, made: [Slip]) -> Map<Int, List<(Line, Int)>> {
   var known = copy sheet
   if made.any(slip => slip.kind == :swaps_ignored) { known.roster.swaps.clear() }
 

@@ -1,0 +1,135 @@
+// Has payroll dock one day's paid time off, two days' or all of it, and checks that the claim finds
+// that on any kind of pay, from any of Basic pay's figures, and whatever the other lines say.
+import random { Rng }
+import ./clerk { Attendance }
+import ./drawn
+import ./findings { Finding }
+import ./helpers { approved_leave, sep }
+import ./lines { Line }
+import ./money { Amount, BasicPay, Pesos }
+import ./payroll
+import ./payslip { Entry }
+import ./report { Report }
+import ./sheet { Period, Sheet }
+import ./shift { Approval }
+import ./slips { Slip }
+
+fn paid_days(sheet: Sheet) -> List<Attendance> {
+  clerk.attendance(sheet).filter(it => it.paid_off() > 0)
+}
+
+// Prints the payslip after these slips, with some time off docked too, and gives those days.
+fn dock(edit sheet: Sheet, made: [Slip], edit rng: Rng) -> List<Attendance> {
+  days = paid_days(sheet)
+  docked = rng.sample(days, [1, 2, 2, days.size][rng.below(4)])
+  payroll.print(edit sheet, payroll.pay(sheet, made), docked.map(it => Int(it.day)))
+  if not sheet.basic_pay.is_fixed { leave_a_blank(edit sheet.payslip[:basic], edit rng) }
+  docked
+}
+
+// Leaves out its hours, its amount or neither.
+fn leave_a_blank(edit entry: Entry, edit rng: Rng) {
+  match rng.below(3) {
+    0 => entry.minutes = none
+    1 => entry.amount = none
+    else => {}
+  }
+}
+
+fn basic_finding(sheet: Sheet) -> Finding? {
+  Report(sheet).findings.first_where(it => it.row.line == :basic)
+}
+
+test "on a drawn sheet, docked time off is traced even if the other lines are blank or wrong" {
+  set_time_limit(120s)
+  seed = each(drawn.plain_sheets..drawn.sheets_tried)
+  var sheet = drawn.sheet(seed), rng = random.stream(seed, 4)
+  _ = dock(edit sheet, [], edit rng)
+  for line in Line.all[1..] {
+    match rng.below(8) {
+      0 | 1 => sheet.payslip[line] = Entry {}
+      2 => sheet.payslip[line] = Entry { minutes: 0, amount: 0 }
+      3 => sheet.payslip[line] = Entry { amount: 77 }
+      else => leave_a_blank(edit sheet.payslip[line], edit rng)
+    }
+  }
+
+  finding = basic_finding(sheet) else return
+  row = finding.row
+  is_rounding = (row.missing_minutes() else 0) == 0 and (row.shortfall() else 0).abs() <= 1
+  expect is_rounding or findings.is_empty_salary(row, sheet) or not finding.traces.is_empty()
+}
+
+const kinds_of_pay = [
+  BasicPay { amount: 28_000, is_fixed: true },
+  BasicPay { amount: 28_000 },
+  BasicPay { amount: 1_100, basis: :daily },
+  BasicPay { amount: 133.33, basis: :hourly },
+]
+
+// Half of September or all of it, with up to six days that have 2, 4, 6 or 8 hours of leave. Five
+// other shifts have overtime, and payroll leaves out up to four of those.
+fn with_leave(edit rng: Rng) -> (Sheet, List<Slip>) {
+  var sheet = Sheet {
+    period: Period { first: sep(1), last: sep(if rng.chance(0.2) { 30 } else { 15 }) },
+    basic_pay: kinds_of_pay[rng.below(4)],
+  }
+
+  var shifts = sheet.period.days().filter_map(day => sheet.roster.as_rostered(day))
+  rng.shuffle(edit shifts)
+  on_leave = 1 + rng.below(6)
+  for i, rostered in shifts {
+    var shift = copy rostered
+    if i < 5 {
+      shift.span.to += 1 + rng.below(100)
+      shift.approval = Approval { reference: "Joy" }
+    } else if i < 5 + on_leave {
+      sheet.marks[shift.day] = approved_leave
+      if rng.chance(0.4) { continue }
+      shift.breaks.clear()
+      shift.span.to = shift.span.from + 120 * (1 + rng.below(3))
+    }
+
+    sheet.timesheet.put(shift) catch _ { panic("they fit") }
+  }
+
+  (sheet, shifts[..rng.below(5)].map(shift => Slip { kind: :overtime_missed, day: shift.day }))
+}
+
+// The sets of days that come to so many minutes with the fewest slips. One day is a slip, and so
+// is all of them. Finding these takes only sums, and none of the search.
+fn simplest_sets(days: [Attendance], minutes: Int) -> List<List<Int>> {
+  var one_slip = List<List<Attendance>>(), two_slips = List<List<Attendance>>()
+  if days.size > 1 { one_slip.push(days) }
+  for i, first in days {
+    one_slip.push([first])
+    for second in days[i + 1..] { two_slips.push([first, second]) }
+  }
+
+  fitting = [one_slip, two_slips].map(sets => sets.filter(set => set.sum(it => it.off) == minutes))
+  fitting[Int(fitting[0].is_empty())].map(set => set.map(it => Int(it.day))).sorted()
+}
+
+test "the claim weighs just the simplest sets of days that fit, and names those that are in all" {
+  set_time_limit(120s)
+  var rng = random.new(each(0..200))
+  (drawn_sheet, made) = with_leave(edit rng)
+  var sheet = copy drawn_sheet
+  docked = dock(edit sheet, made, edit rng)
+  leave_a_blank(edit sheet.payslip[:overtime], edit rng)
+
+  // Payroll's rounding may be a peso out, either way.
+  if sheet.payslip[:basic].amount is some(amount) {
+    sheet.payslip[:basic].amount = Amount.of(amount + Pesos.units(100 * (rng.below(3) - 1)))
+  }
+
+  finding = basic_finding(sheet) else panic("it's short")
+  sets = simplest_sets(paid_days(sheet), docked.sum(it => it.off))
+  expect Set.of(finding.traces.map(trace => trace.withheld.map(it => Int(it.day)))).keys().sorted()
+    == sets
+
+  sure = sets[0].filter(day => sets.all(set => set.has(day)))
+  expect finding.sure_time_off().map(it => Int(it.day)) == sure
+  expect finding.sure_causes() == sure.map(day => Slip { kind: :time_off_missed, day })
+  expect finding.sure_changes().is_empty()
+}
