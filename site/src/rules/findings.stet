@@ -309,12 +309,13 @@ fn trace_of(row: Comparison, theory: [Slip], evidence: Evidence) -> Trace? {
   if (replayed.missing_minutes() else 0) != 0 { return none }
   if (row.missing_minutes() else 0) == 0 and not theories.amount_fits(replayed) { return none }
 
-  causes = theory.filter(slip => {
+  in_work = theory.filter(slip => {
     others = theory.filter(other => other != slip)
     evidence.changes(others).filter(change => change.line == row.line) != changes
-      or evidence.withheld(row.line, others) != withheld
   })
 
+  // Each day's time off is its own cause, even if one slip left it all out.
+  causes = in_work + withheld.map(it => Slip { kind: :time_off_missed, day: it.day })
   Trace { causes, changes, withheld, leftover: replayed.shortfall() else 0 }
 }
 

@@ -133,9 +133,10 @@ pub fn candidates(work: [Stretch], workdays: [Workday]) -> List<Slip> {
     for stretch in work { found.add(Slip { kind, day: stretch.shift_day }) }
   }
 
-  for workday in workdays {
-    if workday.paid_off() > 0 { found.add(Slip { kind: :time_off_missed, day: workday.day }) }
-  }
+  // Paying none of the time off is a slip of its own, unless there's only one day's.
+  paid_days = time_off.paid_on(:basic, workdays)
+  if paid_days.size > 1 { found.add(Slip { kind: :time_off_missed }) }
+  for workday in paid_days { found.add(Slip { kind: :time_off_missed, day: workday.day }) }
 
   found.keys()
 }

@@ -34,8 +34,10 @@ pub fn Evidence.changes(self, theory: [Slip]) -> List<Change> {
 // The days whose paid time off payroll would leave off this line.
 pub fn Evidence.withheld(self, line: Line, theory: [Slip]) -> List<Workday> {
   if line != :basic { return [] }
+  misses_all = theory.has(Slip { kind: :time_off_missed })
   @workdays.filter(
-    it => it.paid_off() > 0 and theory.has(Slip { kind: :time_off_missed, day: it.day })
+    it => it.paid_off() > 0
+      and (misses_all or theory.has(Slip { kind: :time_off_missed, day: it.day }))
   )
 }
 
