@@ -4,7 +4,7 @@ import random { Rng }
 import ./clerk { Attendance }
 import ./drawn
 import ./findings { Finding }
-import ./helpers { approved_leave, sep }
+import ./helpers { approved_leave, salaried, sep, september, september_marked, worked }
 import ./lines { Line }
 import ./money { Amount, BasicPay, Pesos }
 import ./payroll
@@ -132,4 +132,33 @@ test "the claim weighs just the simplest sets of days that fit, and names those 
   expect finding.sure_time_off().map(it => Int(it.day)) == sure
   expect finding.sure_causes() == sure.map(day => Slip { kind: :time_off_missed, day })
   expect finding.sure_changes().is_empty()
+}
+
+fn missed_shift(date: Int) -> Slip { Slip { kind: :shift_missed, day: sep(date) } }
+
+test "two days' leave ties with two missed shifts, unless the night line rules those out" {
+  marks = [2, 3, 4].map(date => (date, approved_leave))
+  var sheet = salaried(september_marked(marks, shifts: [worked(33, "22:00-02:00")]))
+  payroll.print(edit sheet, payroll.pay(sheet, []), [sep(3), sep(4)])
+  expect basic_finding(sheet)?.sure_time_off().map(it => it.day) == [sep(3), sep(4)]
+
+  sheet.payslip[:night] = Entry {}
+  finding = basic_finding(sheet) else panic("it's short")
+  expect not finding.names_hours() and finding.possible_causes().has(missed_shift(7))
+}
+
+test "three missed shifts aren't blamed on three days' leave, when they explain more lines" {
+  marks = [2, 3, 4].map(date => (date, approved_leave))
+  longer = [41, 42].map(date => worked(date, "22:00-08:30", breaks: ["02:00-03:00"]))
+  var sheet = september_marked(marks, shifts: longer)
+  payroll.print(edit sheet, payroll.pay(sheet, [8, 9, 10].map(missed_shift)), [])
+  sheet.payslip[:night].minutes = none
+  finding = basic_finding(sheet) else panic("it's short")
+  expect finding.traces.all(trace => trace.withheld.is_empty())
+  expect finding.traces.any(trace => trace.causes == [8, 9, 10].map(missed_shift))
+}
+
+test "two shifts' missed overtime still isn't found from that line's amount alone" {
+  sheet = september([(:overtime, Entry { amount: 750 })], overtime: [(1, 60), (2, 120), (3, 240)])
+  expect Report(sheet).findings.map(it => (it.row.shortfall(), it.traces.size)) == [(562.50, 0)]
 }

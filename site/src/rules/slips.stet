@@ -26,6 +26,8 @@ pub table SlipKind     | cause: Str {
 // throughout.
 pub data Slip { kind: SlipKind, day: Int? = none }
 
+pub const all_time_off = Slip { kind: :time_off_missed }
+
 // A stretch, with the other ways in which payroll might have seen it.
 pub data Piece {
   stretch: Stretch,
@@ -135,7 +137,7 @@ pub fn candidates(work: [Stretch], workdays: [Workday]) -> List<Slip> {
 
   // Paying none of the time off is a slip of its own, unless there's only one day's.
   paid_days = time_off.paid_on(:basic, workdays)
-  if paid_days.size > 1 { found.add(Slip { kind: :time_off_missed }) }
+  if paid_days.size > 1 { found.add(all_time_off) }
   for workday in paid_days { found.add(Slip { kind: :time_off_missed, day: workday.day }) }
 
   found.keys()

@@ -13,7 +13,7 @@ pub const rounding_allowance: Pesos = 1.00
 
 const most_slips = 4
 
-// Every slip and every pair is tried. After that, only this many of the closest theories grow.
+// Any slip can grow into a pair. After that, only this many of the closest theories grow.
 const kept_growing = 12
 
 // All the theories of the winner's size are then tried, unless there are more than this many.
@@ -34,7 +34,7 @@ pub fn Evidence.changes(self, theory: [Slip]) -> List<Change> {
 // The days whose paid time off payroll would leave off this line.
 pub fn Evidence.withheld(self, line: Line, theory: [Slip]) -> List<Workday> {
   if line != :basic { return [] }
-  misses_all = theory.has(Slip { kind: :time_off_missed })
+  misses_all = theory.has(slips.all_time_off)
   @workdays.filter(
     it => it.paid_off() > 0
       and (misses_all or theory.has(Slip { kind: :time_off_missed, day: it.day }))
@@ -76,8 +76,11 @@ pub fn amount_fits(row: Comparison) -> Bool { (row.shortfall() else 0).abs() <= 
 
 fn minutes_off(row: Comparison) -> Int { (row.missing_minutes() else 0).abs() }
 
+fn fits(row: Comparison) -> Bool { minutes_off(row) == 0 and amount_fits(row) }
+
 // `picks` are positions in the list of candidates, in order. `explained` counts the payslip's
-// figures that were wrong and that the theory reproduces.
+// figures that were wrong and that the theory reproduces. It `settles_basic` if Basic pay was
+// wrong, and it reproduces all of that line.
 data Theory {
   picks: List<Int>,
   explained: Int = 0,
@@ -85,6 +88,7 @@ data Theory {
   amount_off: Pesos = 0,
   spoils_a_figure: Bool = false,
   overshoots: Bool = false,
+  settles_basic: Bool = false,
 }
 
 // Slips have to earn their place, since enough of them could be made to fit anything.
@@ -101,6 +105,7 @@ fn Evidence.judge(self, picks: List<Int>, candidates: [Slip]) -> Theory {
     theory.minutes_off += minutes_off(replayed)
     theory.amount_off += (replayed.shortfall() else 0).abs()
     if minutes_off(replayed) > minutes_off(row) { theory.overshoots = true }
+    if row.line == :basic { theory.settles_basic = fits(replayed) and not fits(row) }
   }
 
   theory
@@ -114,26 +119,62 @@ fn Theory.weigh(edit self, did_fit: Bool, fits_now: Bool) {
 // The best theories, with the closest first. There's more than one if the totals can't tell them
 // apart, and none if no slip explains anything.
 pub fn Evidence.best_theories(self, possible: [Slip]) -> List<List<Slip>> {
+  candidates = possible.filter(slip => @is_worth_trying(slip))
+  @search(candidates, @docked_time_off(candidates))
+}
+
+// If Basic pay lacks just one day's time off, two days' or all of it, these theories say so, along
+// with the best that can be said of the other lines. The search alone could miss them, since two
+// slips don't earn their place by one figure, and the other lines may need all of `most_slips`.
+fn Evidence.docked_time_off(self, candidates: [Slip]) -> List<List<Slip>> {
+  days = candidates.filter(slip => slip.kind == :time_off_missed)
+  singles = with_one_more([[]], days.size)
+  docked = (copy singles + with_one_more(singles, days.size))
+    .filter(picks => @judge(picks, days).settles_basic)
+    .map(picks => picks.map(pick => days[pick]))
+  first = docked.first() else return []
+
+  settled = Evidence {
+    ..self,
+    rows: @rows.map(row => @replay(row, [], @withheld(row.line, first))),
+  }
+
+  of_work = candidates.filter(slip => not days.has(slip) and settled.is_worth_trying(slip))
+  others = settled.search(of_work, [])
+
+  // The two parts explain different lines, so each choice need only be in one theory.
+  docked.map(made => (others.first() else []) + made) + others.map(made => made + first)
+}
+
+// Any `docked` theories are tried too, and then Basic pay can't be left unexplained.
+fn Evidence.search(self, candidates: [Slip], docked: [List<Slip>]) -> List<List<Slip>> {
   wrong_figures =
     @rows.count(row => minutes_off(row) > 0) + @rows.count(row => not amount_fits(row))
-  candidates = possible.filter(slip => @is_worth_trying(slip))
-  var tried = List<Theory>(), seeds: List<List<Int>> = [[]]
+  is_docked = not docked.is_empty()
+  var tried = docked.map(made => @judge(made.filter_map(slip => candidates.find(slip)), candidates))
+  var seeds: List<List<Int>> = [[]]
   for size in 1..=most_slips {
-    if 2 * wrong_figures - size <= (best_of(tried).first()?.merit().0 else 0) { break }
+    // It stops once even a theory that explained every figure would be worse than the best so far.
+    best_so_far = best_of(tried, is_docked).first()?.merit() else (0, 0)
+    if (2 * wrong_figures - size, -size) < best_so_far { break }
     level = @grow(seeds, candidates)
-    seeds = (if size == 1 { level[..] } else { level[..min(level.size, kept_growing)] }).map(
-      it => it.picks
-    )
+    seeds = level.map(it => it.picks)
+    if size > 1 {
+      // All of the time off comes close to many a shortfall, and would crowd out the true slips.
+      seeds.retain(picks => picks.all(pick => candidates[pick] != slips.all_time_off))
+      seeds.truncate(min(seeds.size, kept_growing))
+    }
+
     tried.append(level)
   }
 
   // Past pairs, the search may have dropped a rival of the winner.
-  winner = best_of(tried).first()?.picks else return []
+  winner = best_of(tried, is_docked).first()?.picks else return []
   if winner.size > 2 {
     tried.append(@grow(seeds_of_rivals(winner, candidates.size), candidates))
   }
 
-  Set.of(best_of(tried).map(theory => theory.picks))
+  Set.of(best_of(tried, is_docked).map(theory => theory.picks))
     .keys()
     .map(picks => picks.map(pick => candidates[pick]))
 }
@@ -185,8 +226,12 @@ fn with_one_more(seeds: [List<Int>], candidates: Int) -> List<List<Int>> {
   grown.keys()
 }
 
-fn best_of(tried: [Theory]) -> List<Theory> {
-  sound = tried.filter(it => it.merit().0 > 0 and not it.spoils_a_figure and not it.overshoots)
+fn best_of(tried: [Theory], must_settle_basic: Bool) -> List<Theory> {
+  sound = tried.filter(it => {
+    is_enough = if must_settle_basic { it.settles_basic } else { it.merit().0 > 0 }
+    is_enough and not it.spoils_a_figure and not it.overshoots
+  })
+
   best = sound.map(theory => theory.merit()).max() else return []
   sound.filter(theory => theory.merit() == best)
 }
