@@ -207,14 +207,36 @@ pub fn salary_minutes(sheet: Sheet) -> (Int, Int, Int) {
   (days.sum(it => it.off - it.paid_off()), elsewhere, on_top)
 }
 
-// A fixed salary's basic line, in parts of a centavo. A centavo has a million for each minute in
-// `basic_rate`.
-fn salary_parts(sheet: Sheet) -> i128 {
+// A fixed salary, and its basic line if that could go below zero, in parts of a centavo. A centavo
+// has a million for each minute in `basic_rate`.
+pub fn salary_parts(sheet: Sheet) -> (i128, i128) {
   (centavos, paid_minutes) = basic_rate(sheet.basic_pay)
   monthly = i128(sheet.basic_pay.amount.units) * paid_minutes * 1_000_000
   salary = if sheet.period.last - sheet.period.first < 20 { monthly / 2 } else { monthly }
   (unpaid, elsewhere, on_top) = salary_minutes(sheet)
-  max(0, salary + i128(on_top - unpaid - elsewhere) * centavos * 1_000_000)
+  (salary, salary + i128(on_top - unpaid - elsewhere) * centavos * 1_000_000)
+}
+
+pub fn nearest_centavo(parts: i128, pay: BasicPay) -> Int {
+  tenths = (parts * 10).floor_div(basic_rate(pay).1 * 1_000_000)
+  Int((tenths + 5).floor_div(10))
+}
+
+// Each day that has a figure, with its centavos. A fixed salary has already paid the normal hours.
+pub fn day_pay(sheet: Sheet) -> List<(Int, Int)> {
+  var factors = Map<Int, Int>()
+  for it in attendance(sheet) {
+    normal = if sheet.basic_pay.is_fixed { it.covered.size + it.off } else { 0 }
+    factors[it.day] = (it.paid_off() - normal) * 1_000_000
+  }
+
+  for minute in minutes(sheet) {
+    factors.get_or_insert(minute.shift_day, 0) += postings(minute.premiums, sheet.rules)
+      .sum(it => it.1)
+  }
+
+  pay = sheet.basic_pay
+  factors.map((day, sum) => (day, nearest_centavo(i128(sum) * basic_rate(pay).0, pay))).sorted()
 }
 
 // So many centavos for so many minutes.
@@ -228,17 +250,16 @@ pub fn basic_rate(pay: BasicPay) -> (Int, Int) {
 
 // A fixed salary is more or less than what's due by however much these postings are.
 pub fn totals(posted: [(Line, Int)], sheet: Sheet) -> List<(Int, Int)> {
-  (centavos, paid_minutes) = basic_rate(sheet.basic_pay)
+  (centavos, _) = basic_rate(sheet.basic_pay)
   Line.all.map(line => {
     own = posted.filter(it => it.0 == line)
     var parts = i128(own.sum(it => it.1)) * centavos
     if line == :basic and sheet.basic_pay.is_fixed {
-      parts += salary_parts(sheet)
+      parts += max(0, salary_parts(sheet).1)
         - i128(all_postings(sheet).filter(it => it.0 == line).sum(it => it.1)) * centavos
     }
 
-    tenths = (parts * 10).floor_div(paid_minutes * 1_000_000)
-    (own.size, Int((tenths + 5).floor_div(10)))
+    (own.size, nearest_centavo(parts, sheet.basic_pay))
   })
 }
 
@@ -289,7 +310,7 @@ test "the drawn sheets have every mix of premiums, and swaps that move the pay" 
   expect moved >= 10
 }
 
-fn total_due(sheet: Sheet) -> Int { due(sheet).sum(line => line.1) }
+pub fn total_due(sheet: Sheet) -> Int { due(sheet).sum(line => line.1) }
 
 test "a waiting swap that would change the pay is always listed, with just that change" {
   set_time_limit(120s)

@@ -58,6 +58,11 @@ pub fn salaried(sheet: Sheet, amount: Amount = 26_100) -> Sheet {
   Sheet { ..copy sheet, basic_pay: BasicPay { amount, is_fixed: true } }
 }
 
+// The same claim, paid by the day.
+pub fn daily(sheet: Sheet, amount: Amount = 1_200) -> Sheet {
+  Sheet { ..copy sheet, basic_pay: BasicPay { amount, basis: :daily } }
+}
+
 pub const approved_leave = Mark { kind: :leave, approved_by: "Joy" }
 
 // That claim with its 11 rostered shifts. `overtime` has dates and their approved minutes. Basic

@@ -84,6 +84,9 @@ pub fn Report.new(sheet: Sheet) -> Report {
   }
 }
 
+// All that's due for the period, whichever lines she has entered.
+pub fn Report.total_due(self) -> Pesos { @rows.sum(row => row.due.amount) }
+
 pub fn Report.balance(self) -> Pesos {
   claim result.units == payslip.centavos_checked(@rows) - payslip.centavos_paid(@rows)
 

@@ -26,7 +26,7 @@ pub view Verdict(on.details) {
           "Enter your shifts to see what they should pay."
         } else if not form.report.has_amounts() {
           "These shifts should pay "
-          <em>{words.pesos(form.report.rows.sum(row => row.due.amount))}</em> "."
+          <em>{words.pesos(form.report.total_due())}</em> "."
         } else if @balance > 0 {
           "The payslip appears to be " <em class="short">{words.pesos(@balance)}</em> " short."
         } else if @balance < 0 {
