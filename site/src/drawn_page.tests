@@ -14,7 +14,7 @@ import ./rules/roster { Swap }
 import ./rules/sheet { Period, Sheet }
 import ./rules/shift { Shift }
 import ./rules/words
-import ./views/helpers { open_with }
+import ./views/helpers { centavos_in, expect_column_adds_up, open_with, pay_on }
 
 with test_tabs
 
@@ -36,6 +36,11 @@ test "the page shows the clerk's hours and amounts, and all of the claim" {
     == sheet.period.days()
       .filter(day => sheet.timesheet.shifts.has(day))
       .map(day => words.duration(worked.count(it => it.shift_day == day)))
+
+  pay = Map.of(clerk.day_pay(sheet), it => it)
+  expect sheet.period.days().map(day => pay_on(tab, day - sheet.period.first + 1).map(centavos_in))
+    == sheet.period.days().map(day => pay.get(day))
+  expect_column_adds_up(tab, clerk.total_due(sheet))
 
   tab.click("Payslip")
   var hours_due = due.map(line => words.duration(line.0))

@@ -88,6 +88,8 @@ pub fn typed_amount(amount: Pesos) -> Text {
 
 pub fn pesos(amount: Pesos) -> Text { "{if amount < 0 { "−" } else { "" }}₱{typed_amount(amount)}" }
 
+pub fn signed_pesos(amount: Pesos) -> Text { "{if amount > 0 { "+" } else { "" }}{pesos(amount)}" }
+
 // The digits are cut off and not rounded, and an ellipsis says that more follow.
 pub fn unrounded(amount: Unrounded) -> Text {
   (whole, rest) = (amount.ten_thousandths / 10_000, amount.ten_thousandths % 10_000)

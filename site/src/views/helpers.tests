@@ -38,3 +38,21 @@ pub fn amounts_due(tab: BrowserTab) -> List<Text> {
   tab.click("Payslip")
   tab.texts(css("td:nth-child(5)"))
 }
+
+// The figure on the row of the period's nth day, if it has one.
+pub fn pay_on(tab: BrowserTab, nth: Int) -> Text? {
+  tab.texts(css("li.day:nth-child({nth}) .pay")).first()
+}
+
+// Reads a figure such as "−₱1,200.00".
+pub fn centavos_in(figure: Text) -> Int {
+  digits = figure.replace("−", "-").replace("₱", "").replace(",", "").replace(".", "")
+  digits.to_int() else panic("it isn't a figure")
+}
+
+// Goes down the column on Shifts, as she would with a calculator.
+pub fn expect_column_adds_up(tab: BrowserTab, total: Int) {
+  var figures = tab.texts(css(".pay")).map(centavos_in)
+  expect figures.pop() == total
+  expect figures.sum() == total
+}

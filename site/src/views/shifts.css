@@ -8,17 +8,12 @@
 }
 
 header { display: flex; flex-wrap: wrap; gap: 0.75rem; justify-content: space-between; align-items: center }
-ol { margin: -0.9rem 0 0; padding: 0; list-style: none }
+ol { margin: 0; padding: 0; list-style: none }
 
-.day {
-  display: grid;
-  grid-template-columns: 13.5rem minmax(0, 1fr) 11.5rem;
-  column-gap: 0.9rem;
-  margin: 0;
-  font-size: 0.85rem;
-  line-height: 1.25;
-  font-variant-numeric: tabular-nums;
-}
+/* The rows share their columns, so that the last is as wide as the longest figure. */
+.days { display: grid; grid-template-columns: 10rem minmax(0, 1fr) 11.5rem max-content; column-gap: 0.9rem }
+ol, .day, .sum { display: grid; grid-column: 1 / -1; grid-template-columns: subgrid }
+.day, .sum { margin: 0; font-size: 0.85rem; line-height: 1.25; font-variant-numeric: tabular-nums }
 
 li.day { border-top: 1px solid #ffffff14; cursor: pointer }
 li.day:hover { background: #ffffff12 }
@@ -39,10 +34,23 @@ li.day:hover :global(svg) { opacity: 1 }
 .alarm { color: #ff8b96 }
 .too-close { grid-column: 1 / -1; order: 2; padding-block: 0.25rem; font-size: 0.78rem }
 
-@media (max-width: 46rem) {
+.pay { grid-column: -2; align-self: center; font-weight: 600; text-align: end; white-space: nowrap }
+.sum { padding-block: 0.4rem; border-top: 1px solid #ffffff14 }
+.sum .name { grid-column: 1 / -2 }
+.sum b { font-weight: 600 }
+.sum.total { border-top-color: #ffffff8c; font-size: 1rem }
+
+/* A row has its name and its pay, then its times, and then its bars. */
+@media (max-width: 52rem) {
   .chart { padding: 1rem 0.75rem }
-  .day { grid-template-columns: minmax(min-content, 1fr) auto }
+  .days, ol { display: block }
+  .day, .sum { grid-template-columns: minmax(min-content, 1fr) auto }
   li.day { padding-block: 0.4rem }
-  .day > :global(.track), .scale-row > :global(*) { grid-column: 1 / -1; order: 1 }
+  .pay { align-self: start; padding-top: 0.15rem }
+  .summary, .day > :global(.track), .scale-row > :global(*) { grid-column: 1 / -1; order: 1 }
+  .summary { justify-content: start; align-items: center; padding-bottom: 0.2rem }
+  .summary > span { flex-basis: auto; text-align: start }
+  .summary b { min-width: 0 }
+  .day > :global(.track) { order: 2 }
   .scale-row { position: sticky; top: 0; z-index: 2; background: var(--dusk) }
 }

@@ -6,6 +6,7 @@ import ../rules/chart { Axis }
 import ../rules/clock { Day }
 import ../rules/close_shifts { CloseShifts }
 import ../rules/holidays
+import ../rules/pay_column { PayColumn }
 import ../rules/stretches { Setting, Stretch, minutes_in }
 import ../rules/time_off
 import ../rules/words
@@ -20,6 +21,7 @@ pub view Shifts() {
   live underpaid = form.report.underpaid()
   live too_close = close_shifts.find(form.sheet)
   live unfilled = form.sheet.unfilled_days().size
+  live column = PayColumn(form.sheet, form.report)
 
   <section class="chart dark">
     <header>
@@ -39,19 +41,40 @@ pub view Shifts() {
       }
     </header>
     <Key/>
-    <div class="day scale-row"><Scale axis={@axis}/></div>
-    <ol>
-      for day in form.sheet.period.days() {
-        <DayRow
-          day={day}
-          axis={@axis}
-          setting={@setting}
-          underpaid={@underpaid.filter(stretch => stretch.shift_day == day)}
-          too_close={@too_close.filter(pair => pair.has(day))}
-          on.open={@open_day = day}
+    <div class="days">
+      <div class="day scale-row"><Scale axis={@axis}/></div>
+      if @column.salary is some(salary) {
+        <SumRow
+          label="Salary"
+          note="Each day has its pay, less its normal hours at your hourly rate."
+          pay={words.pesos(salary)}
         />
       }
-    </ol>
+      <ol>
+        for day in form.sheet.period.days() {
+          <DayRow
+            day={day}
+            axis={@axis}
+            setting={@setting}
+            underpaid={@underpaid.filter(stretch => stretch.shift_day == day)}
+            too_close={@too_close.filter(pair => pair.has(day))}
+            pay={day_figure(day, @column)}
+            on.open={@open_day = day}
+          />
+        }
+      </ol>
+      if @column.put_back != 0 {
+        <SumRow label="Basic pay stops at zero" pay={words.signed_pesos(@column.put_back)}/>
+      }
+      if @column.rounding != 0 {
+        <SumRow
+          label="Rounding"
+          note="The total is rounded for each kind of pay, not for each day."
+          pay={words.signed_pesos(@column.rounding)}
+        />
+      }
+      <SumRow label="Total due" pay={words.pesos(@column.total)} class="total"/>
+    </div>
   </section>
   if @open_day is some(day) {
     <DayDialog key={day} day={day} on.close={@open_day = none}/>
@@ -71,12 +94,29 @@ fn fill_from_roster() {
   }
 }
 
+fn day_figure(day: Day, column: PayColumn) -> Text? {
+  amount = try column.on(day)
+  if column.salary is none { words.pesos(amount) } else { words.signed_pesos(amount) }
+}
+
+// A figure in the column that isn't a day's.
+view SumRow(label: Str, pay: Str, note: Str = "", ...div) {
+  <div class="sum" ...>
+    <div class="name">
+      <b>{label}</b>
+      if not note.is_empty() { <small>{note}</small> }
+    </div>
+    <span class="pay">{pay}</span>
+  </div>
+}
+
 view DayRow(
   day: Day,
   axis: Axis,
   setting: Setting,
   underpaid: [Stretch],
   too_close: [CloseShifts],
+  pay: Text?,
   on.open,
 ) {
   live work = form.report.work.filter(stretch => stretch.shift_day == day)
@@ -111,6 +151,7 @@ view DayRow(
         <small class="warning"><Icon name={icons.stamp}/>"No approval"</small>
       }
     </div>
+    if pay is some(figure) { <span class="pay">{figure}</span> }
     for i, pair in too_close key i { <small class="too-close warning">{pair.warning()}</small> }
   </li>
 }

@@ -70,7 +70,7 @@ test "at any width, every day's name is on one line, and clear of its notes" {
   tab.store(:local, "night-shift-pay-claim", json.encode(crowded))
   expect tab.count(css(".alarm")) == 11
   one_line = tab.bounding_box("Edit Sun 16 Aug").height
-  for width in [320, 390, 736, 737] {
+  for width in [320, 390, 736, 737, 832, 833] {
     tab.resize(width, 800)
     expect not tab.overflows_horizontally(css("html"))
     for day in crowded.period.days() {

@@ -1,0 +1,136 @@
+// The column of each day's pay on Shifts.
+import test_tabs { BrowserTab, css, open_tab }
+import ./rules/helpers as sheets {
+  approved_leave, august, daily, salaried, sep, september_marked, september_with, worked,
+}
+import ./rules/sheet { Period, Sheet }
+import ./views/helpers { enter, expect_column_adds_up, mark_day, open_with, pay_on }
+
+with test_tabs
+
+// Each day's figure, or "" if it has none.
+fn days(tab: BrowserTab) -> List<Text> {
+  List.filled_by(tab.count(css("li.day")), i => pay_on(tab, i + 1) else "")
+}
+
+// The column's other rows.
+fn sums(tab: BrowserTab) -> List<Text> {
+  (labels, figures) = (tab.texts(css(".sum b")), tab.texts(css(".sum .pay")))
+  List.filled_by(labels.size, i => "{labels[i]} {figures[i]}")
+}
+
+// What 1 to 15 September shows if every workday has this figure.
+fn on_workdays(figure: Str) -> List<Text> {
+  List.filled_by(15, i => if i + 1 is 5 | 6 | 12 | 13 { "" } else { copy figure })
+}
+
+// Overtime, lateness, a day and a half of leave, an absence and a rest day's work.
+fn eventful() -> Sheet {
+  meal: List<Text> = ["02:00-03:00"]
+  shifts = [
+    worked(32, "22:00-08:00", breaks: meal),
+    worked(33, "22:30-07:00", breaks: meal),
+    worked(35, "22:00-02:00"),
+    worked(44, "22:00-07:00", breaks: meal),
+  ]
+  var sheet = september_marked([(3, approved_leave), (4, approved_leave)], shifts: shifts)
+  sheet.timesheet.remove(sep(7))
+  sheet
+}
+
+test "each workday has its pay once it's filled, and a rest day has none" {
+  tab = open_with(daily(september_with([])))
+  expect days(tab) == on_workdays("₱0.00") and sums(tab) == ["Total due ₱0.00"]
+  tab.click("Fill 11 empty days from the roster")
+  expect days(tab) == on_workdays("₱1,305.00") and sums(tab) == ["Total due ₱14,355.00"]
+}
+
+test "a day's pay has its overtime, its lateness and its paid time off" {
+  tab = open_with(daily(eventful()))
+  usual = "₱1,305.00"
+  expect days(tab) == [
+    "₱1,492.50", "₱1,222.50", "₱1,200.00", "₱1,260.00", "", "", "₱0.00",
+    usual, usual, usual, usual, "", "₱1,696.50", usual, usual,
+  ]
+  expect sums(tab) == ["Total due ₱14,701.50"]
+}
+
+test "a holiday's hours stay with their shift's day, however the payslip lists them" {
+  var sheet = daily(september_with([]))
+  sheet.period = Period { first: august(16), last: august(31) }
+  sheet.rules.lists_holidays_in_full = each(false, true)
+  sheet.fill_from_roster()
+  tab = open_with(sheet)
+  usual = "₱1,305.00"
+  expect days(tab) == [
+    "", usual, usual, usual, "₱1,597.50", "₱1,404.00", "",
+    "", usual, usual, usual, usual, usual, "", "", "₱1,635.00",
+  ]
+  expect sums(tab) == ["Total due ₱15,076.50"]
+}
+
+test "a fixed salary comes first, and its payslip changes no figure" {
+  tab = open_with(salaried(september_marked([])))
+  for is_entered in [false, true] {
+    if is_entered {
+      tab.click("Payslip")
+      enter(tab, "Basic pay amount", "13,050")
+      enter(tab, "Less absences and lateness", "1,200")
+      expect tab.texts(css(".headline")) == ["The payslip appears to be ₱1,200.00 short."]
+      tab.click("Shifts")
+    }
+
+    expect days(tab) == on_workdays("+₱105.00")
+    expect sums(tab) == ["Salary ₱13,050.00", "Total due ₱14,205.00"]
+    expect tab.texts(css(".pay"))[0] == "₱13,050.00"
+  }
+}
+
+test "each day adds to a salary or takes from it, and follows an edit and Undo" {
+  tab = open_with(salaried(eventful()))
+  usual = "+₱105.00"
+  before: List<Text> = [
+    "+₱292.50", "+₱22.50", "₱0.00", "+₱60.00", "", "", "−₱1,200.00",
+    usual, usual, usual, usual, "", "+₱1,696.50", usual, usual,
+  ]
+  expect days(tab) == before and sums(tab) == ["Salary ₱13,050.00", "Total due ₱14,551.50"]
+
+  mark_day(tab, "Mon 7 Sep", "Paid leave")
+  var after = copy before
+  after[6] = "₱0.00"
+  expect days(tab) == after and sums(tab) == ["Salary ₱13,050.00", "Total due ₱15,751.50"]
+
+  tab.click("Undo")
+  expect days(tab) == before and sums(tab) == ["Salary ₱13,050.00", "Total due ₱14,551.50"]
+}
+
+// Only Wednesday 16 December was worked.
+fn late_december() -> Sheet {
+  Sheet {
+    ..salaried(september_with([worked(138, "22:00-07:00", breaks: ["02:00-03:00"])])),
+    period: Period { first: sep(107), last: sep(122) },
+  }
+}
+
+test "what stops Basic pay at zero has its own row" {
+  tab = open_with(late_december())
+  expect days(tab).filter(it => not it.is_empty())
+    == ["+₱105.00"] + List<Text>.filled(11, "−₱1,200.00")
+  expect sums(tab) == ["Salary ₱13,050.00", "Basic pay stops at zero +₱150.00", "Total due ₱105.00"]
+}
+
+test "the odd centavos have their own row, so the column adds up to all that's due" {
+  tab = open_tab("/")
+  expect sums(tab) == ["Rounding +₱0.01", "Total due ₱18,728.71"]
+  expect_column_adds_up(tab, 18_728_71)
+
+  // A night adds ₱112.6436… to this salary.
+  fixed = open_with(salaried(september_marked([]), amount: 28_000))
+  expect days(fixed) == on_workdays("+₱112.64")
+  expect sums(fixed) == ["Salary ₱14,000.00", "Rounding +₱0.04", "Total due ₱15,239.08"]
+
+  // A night is ₱763.425.
+  over = open_with(daily(september_marked([]), amount: 702))
+  expect days(over) == on_workdays("₱763.43")
+  expect sums(over) == ["Rounding −₱0.05", "Total due ₱8,397.68"]
+}
