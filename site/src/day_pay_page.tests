@@ -3,6 +3,9 @@ import test_tabs { BrowserTab, css, open_tab }
 import ./rules/helpers as sheets {
   approved_leave, august, daily, salaried, sep, september_marked, september_with, worked,
 }
+import ./rules/holidays { Holiday }
+import ./rules/money { BasicPay }
+import ./rules/pay_rules { DayRate, PayRules }
 import ./rules/sheet { Period, Sheet }
 import ./views/helpers { enter, expect_column_adds_up, mark_day, open_with, pay_on }
 
@@ -133,4 +136,60 @@ test "the odd centavos have their own row, so the column adds up to all that's d
   over = open_with(daily(september_marked([]), amount: 702))
   expect days(over) == on_workdays("₱763.43")
   expect sums(over) == ["Rounding −₱0.05", "Total due ₱8,397.68"]
+}
+
+// Every figure is on one line, whole, clear of its label, and under the one before.
+fn expect_column_fits(tab: BrowserTab, width: Int) {
+  tab.resize(width, 800)
+  expect not tab.overflows_horizontally(css("html"))
+  expect not tab.overflows_horizontally(css(".days"))
+
+  var rows = List<Text>()
+  for i, figure in days(tab) {
+    if not figure.is_empty() { rows.push("li.day:nth-child({i + 1})") }
+  }
+
+  for i in 0..sums(tab).size { rows.push(".sum:nth-child({i + 1} of .sum)") }
+
+  whole = tab.bounding_box(css(".days"))
+  for row in rows {
+    box = tab.bounding_box(css("{row} .pay"))
+    expect box.height < 24.0 and not tab.overflows_horizontally(css("{row} .pay"))
+    expect (box.x + box.width - whole.x - whole.width).abs() < 0.5
+    expect not box.overlaps(tab.bounding_box(css("{row} .name > :first-child")))
+  }
+}
+
+test "every figure can be read whole, on a narrow phone and on either side of the rows' stacking" {
+  set_time_limit(180s)
+  expect_column_fits(open_with(late_december()), 320)
+  tab = open_with(salaried(eventful()))
+  for width in [320, 832, 833] { expect_column_fits(tab, width) }
+}
+
+test "the highest pay, for the longest shifts of the longest period, fits a narrow phone too" {
+  set_time_limit(180s)
+  most = DayRate { workday: 1000, rest_day: 1000 }
+  var sheet = Sheet {
+    ..september_with(List.filled_by(31, i => worked(i + 1, "20:00-19:59"))),
+    period: Period { first: august(1), last: august(31) },
+    basic_pay: BasicPay { amount: 10_000_000, days_per_year: 1, hours_per_day: 1, is_fixed: true },
+    rules: PayRules {
+      overtime_after: 1,
+      premium_overtime: 300,
+      night: sheets.hours("20:00-19:59"),
+      night_extra: 300,
+      special: most,
+      regular: most,
+    },
+  }
+
+  for day in august(1)..=august(32) {
+    sheet.added_holidays.push(Holiday { day, name: "Fiesta", kind: :special })
+  }
+
+  tab = open_with(sheet)
+  expect pay_on(tab, 1) == "+₱460,240,000,000.00"
+  expect_column_adds_up(tab, 14_267_408_000_000_00)
+  expect_column_fits(tab, 320)
 }
