@@ -1,8 +1,6 @@
 import ./clerk
 import ./drawn { first_salaried, sheets_tried }
 import ./helpers { daily, salaried, sep, september_marked, september_with, worked }
-import ./pay_rules { PayRules }
-import ./payslip { Entry }
 import ./roster { Swap }
 
 fn column_of(sheet: Sheet) -> PayColumn { PayColumn(sheet, Report(sheet)) }
