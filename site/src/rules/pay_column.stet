@@ -98,6 +98,7 @@ spec fn exact_weight(stretch: Stretch, rules: PayRules) -> Int {
   (stretch.span.to - stretch.span.from) * rules.factor(stretch.terms.premiums)
 }
 
+// What a workday has besides its work: its paid time off, less what a salary has already paid for.
 spec fn exact_adjustment(workday: Workday, sheet: Sheet) -> Int {
   (workday.paid_off() - (if salary.is_fixed(sheet) { Int(workday.normal) } else { 0 })) * 1_000_000
 }

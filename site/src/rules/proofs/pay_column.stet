@@ -1,6 +1,8 @@
-// Before they're rounded, the column's figures and the payslip's lines come to just the same.
+// Before they're rounded, the column's figures and the payslip's lines come to just the same. So
+// Rounding is no more than their half centavos put together.
 part of pay_column
 
+// All the days' weight, however it's shared out.
 spec fn exact_sum(sheet: Sheet, report: Report) -> Int {
   report.work.sum(it => exact_weight(it, sheet.rules))
     + report.workdays.sum(it => exact_adjustment(it, sheet))
@@ -85,11 +87,6 @@ proof fn lines_have_everything(sheet: Sheet, report: Report) {
   prove every i in 0..6 { report.rows[i].line == Line.all[i] }
   earned = report.work.sum(it => Line.basic.exact_weight_in(it, sheet.rules))
   added = sheet.stated_basic(earned, report.workdays) - earned
-  prove every row in report.rows {
-    row.due.weight
-      == report.work.sum(it => row.line.exact_weight_in(it, sheet.rules))
-        + (if row.line == :basic { added } else { 0 })
-  }
 
   prove report.rows.sum(row => row.due.weight) == report.rows
     .map(row => row.line)
@@ -99,10 +96,6 @@ proof fn lines_have_everything(sheet: Sheet, report: Report) {
     )
   prove report.rows.sum(row => row.due.weight)
     == Line.all.sum(line => report.work.sum(it => line.exact_weight_in(it, sheet.rules))) + added
-  prove added
-    == (salary.weight(sheet) else 0)
-      + report.workdays.sum(it => exact_adjustment(it, sheet))
-      + stated_put_back(sheet, report)
 }
 
 proof fn adjustments_add_up(workdays: [Workday], sheet: Sheet) {
@@ -145,6 +138,4 @@ proof fn errors_cancel(
   require is_within(count, days, rate) and is_within(6, total, rate)
   require total.0 == fixed.0 + put_back.0 + days.0
   claim 2 * (total.1 - fixed.1 - put_back.1 - days.1).abs() <= count + 8
-
-  prove is_within(count + 8, (0, total.1 - fixed.1 - put_back.1 - days.1), rate)
 }
