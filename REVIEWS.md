@@ -76,3 +76,61 @@ These may be deliberate, but each could hurt her. README.md names the gaps behin
   question. If it's outside that period, it isn't shown.
 - **At 320 pixels, Next can move from under her finger.** Type 8 in Regular holiday's hours, and
   press Next. It moved 17 pixels and the press was lost. The figure was saved.
+
+## 9 January 2027, second review
+
+I used the built page in Chromium, and looked where the review above didn't. The code is the same,
+so its three bugs are still open. Cases start from the same claim as there.
+
+- On 90 drawn sheets of up to 31 days, payroll dropped shifts, overtime and leave. Wherever a line
+  settled on one set of hours, their pesos added up to its difference. One sheet, with six slips,
+  blamed wrong days, and had the caveat. No edit on Payslip took over 0.2 seconds.
+- These held: blocked or damaged storage, a claim saved before marks, Back after another tab's edit,
+  Escape and double clicks in dialogs, dates typed key by key, the copied text against the letter,
+  and a saved copy with a replaced holiday and an odd name.
+- I also tried correcting a refused field, sorting and filtering Stretches, long names at 320 pixels,
+  and a roster that changes between claims.
+
+### Bug
+
+**1. A time that was refused once is still refused after it has become valid.**
+
+- *Input:* Before filling the days, move the meal an hour later on Roster. Type `03:00` in "Meal
+  from", which is refused because "Meal until" is 03:00 too. Type `04:00` in "Meal until". Then type
+  `03:00` in "Meal from" again, and press Enter or leave the field.
+- *Right answer:* The meal is 03:00–04:00, and filling the days gives 88h and ₱14,355.00. README.md
+  says that "a figure is saved when its field is left", unless it can't be read.
+- *What it did:* The fields show 03:00 and 04:00, but it still says "Not saved. Write a time such as
+  22:00, other than the one beside it", which she has done. Erasing it and typing it again doesn't
+  help, though another spelling, `3:00`, does. The saved meal is 02:00–04:00, so if she goes on past
+  the warning, filling gives 77h and ₱12,540.00.
+- The usual shift does the same on the way to 07:00–16:00, and the night hours to 18:00–22:00.
+
+### For the owner to decide
+
+README.md has the rules behind the first four.
+
+- **New rest days can undo a swap that reaches into the last period.** In August's claim, swap Mon 31
+  Aug for Sun 6 Sep, approved. Start September's, and change the rest days to Sunday and Monday. 31
+  Aug now counts as a rest day too, and has no row to correct. So Sunday's night has ₱1,696.50 and
+  "No approval", and not ₱1,305.00, while Roster still shows the swap as approved.
+- **A payroll that ends its period at midnight looks short.** For 16 to 31 August, leave the last
+  night's hours on 1 Sep for the next payslip: Basic pay 82 hours and ₱12,300, Night differential 72
+  and ₱1,141.50, and the rest as due. It claims ₱975.00, untraced, and nothing suggests the cut-off.
+- **A regular holiday that she had off, and wasn't paid for, passes as right.** In that period, clear
+  Mon 31 Aug and don't mark it. With Basic pay 80 hours and ₱12,000, and the rest as due, "The lines
+  that you entered are right". "Before you do" says that the day has no times, but not that it's a
+  holiday, for which she may be owed ₱1,200.
+- **Docked leave isn't traced if the payslip prints its hours.** Make Thu 3 Sep paid leave, with Basic
+  pay 88 hours and ₱12,000. The ₱1,200 is claimed, but the day is named only once the hours are
+  erased. README.md's "from either of its figures or both" reads as if it would be found.
+- **A shift typed as `10:00` to `7:00` is saved as 20 hours' work,** and pays ₱3,581.25. The hours
+  are shown, but the only warning is to ask for a missing approval.
+- **"pending" in a day's "Approved by" counts as an approval,** so its overtime isn't listed as
+  lacking one.
+- **A holiday that's added again under another name is paid as a double one.** For 16 to 31 December,
+  adding "Christmas" as a regular holiday on the 25th adds ₱1,305.00. At 320 pixels, Roster's note
+  "Paid as a double holiday" is cut to "Pa…".
+- **Stretches can hide rows that she's looking for.** In the example, searching for `27 Aug` gives
+  "No results". The Note filter's "Appears underpaid" has 7 of the 8 underpaid stretches, since the
+  one that also lacks approval is a separate choice.
