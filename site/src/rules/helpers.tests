@@ -63,6 +63,13 @@ pub fn daily(sheet: Sheet, amount: Amount = 1_200) -> Sheet {
   Sheet { ..copy sheet, basic_pay: BasicPay { amount, basis: :daily } }
 }
 
+// A claim at 1,200 a day, with its workdays filled from the roster.
+pub fn filled_daily(first: Day, last: Day) -> Sheet {
+  var sheet = Sheet { ..daily(september_with([])), period: Period { first, last } }
+  sheet.fill_from_roster()
+  sheet
+}
+
 pub const approved_leave = Mark { kind: :leave, approved_by: "Joy" }
 
 // That claim with its 11 rostered shifts. `overtime` has dates and their approved minutes. Basic

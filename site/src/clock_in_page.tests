@@ -1,0 +1,59 @@
+// Which date a shift begins on, from the start that she types to what's saved.
+import test_tabs { BrowserTab, css }
+import ./rules/helpers as sheets { august, filled_daily, sep }
+import ./views/helpers { open_with, pay_on }
+
+with test_tabs
+
+fn date_shown(tab: BrowserTab) -> Text {
+  choice = tab.value("Date of clock-in")
+  tab.texts(css("option[value={choice}]")).join("").replace("Clocked in on ", "")
+}
+
+fn total_due(tab: BrowserTab) -> Text { tab.texts(css(".total .pay")).join("") }
+
+test "a late start after midnight is on the next morning, and goes back with an earlier one" {
+  set_time_limit(120s)
+  tab = open_with(filled_daily(august(16), august(31)))
+  for (start, date, pay, total) in [
+    ("00:30", "Tue 1 Sep", "₱892.50", "₱14,334.00"),
+    ("22:30", "Mon 31 Aug", "₱1,470.00", "₱14,911.50"),
+    ("00:00", "Tue 1 Sep", "₱975.00", "₱14,416.50"),
+  ] {
+    tab.click("Edit Mon 31 Aug")
+    tab.type("Worked from", start)
+    expect date_shown(tab) == date
+    tab.click("Save day")
+    expect (pay_on(tab, 16), total_due(tab)) == (pay, total)
+    expect tab.texts(css(".verdict dd"))[2] == "0"
+  }
+}
+
+test "a late start after midnight doesn't run into the night before" {
+  tab = open_with(filled_daily(august(16), august(31)))
+  tab.click("Edit Tue 18 Aug")
+  tab.type("Worked from", "00:30")
+  tab.click("Save day")
+  expect pay_on(tab, 3) == "₱892.50"
+}
+
+test "an early day shift stays on the date that she picks, even once it's opened again" {
+  set_time_limit(120s)
+  tab = open_with(filled_daily(sep(1), sep(15)))
+  tab.click("Edit Tue 1 Sep")
+  tab.click("Remove break 1")
+  tab.type("Worked to", "15:00")
+  for (start, date) in [("07:00", "Tue 1 Sep"), ("06:00", "Wed 2 Sep")] {
+    tab.type("Worked from", start)
+    expect date_shown(tab) == date
+  }
+
+  tab.type("Date of clock-in", "Clocked in on Tue 1 Sep")
+  for start in ["06:30", "06:00"] {
+    tab.type("Worked from", start)
+    expect date_shown(tab) == "Tue 1 Sep"
+    tab.click("Save day")
+    tab.click("Edit Tue 1 Sep")
+    expect tab.texts(css(".preview li b"))[0].starts_with("Tue 1 Sep {start}")
+  }
+}
