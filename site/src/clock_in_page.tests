@@ -1,6 +1,13 @@
 // Which date a shift begins on, from the start that she types to what's saved.
+import json
+import random
 import test_tabs { BrowserTab, css }
+import ./rules/clerk
+import ./rules/drawn
 import ./rules/helpers as sheets { august, filled_daily, sep }
+import ./rules/sheet { Sheet }
+import ./rules/shift { Timesheet }
+import ./rules/words
 import ./views/helpers { open_with, pay_on }
 
 with test_tabs
@@ -55,5 +62,35 @@ test "an early day shift stays on the date that she picks, even once it's opened
     tab.click("Save day")
     tab.click("Edit Tue 1 Sep")
     expect tab.texts(css(".preview li b"))[0].starts_with("Tue 1 Sep {start}")
+  }
+}
+
+fn saved(tab: BrowserTab) -> Sheet {
+  json.try_decode<Sheet>(tab.stored(:local, "night-shift-pay-claim") else "")
+    else panic("it was saved")
+}
+
+test "on a drawn roster, a start is saved in the rostered shift if it can be, or else on its day" {
+  set_time_limit(180s)
+  seed = each(0..30)
+  var rng = random.stream(seed, 5)
+  sheet = Sheet { ..drawn.sheet(seed), timesheet: Timesheet() }
+  day = sheet.roster.swaps.first_where(it => sheet.period.has(it.day))?.day else sheet.period.first
+  hours = clerk.rostered_hours(sheet)[day]
+  from = day * 1440 + (hours?.start else 0)
+  rostered = List.filled_by(hours.map(clerk.length_of) else 0, i => from + i)
+
+  // Each is typed over the last, which was saved. Two are on either side of the rostered end.
+  tab = open_with(sheet)
+  for time in [from + rostered.size - 1, from + rostered.size, rng.below(1440)].map(
+    it => it % 1440
+  ) {
+    expected = rostered.first_where(it => it % 1440 == time) else day * 1440 + time
+    tab.click("Edit {words.day(day)}")
+    tab.type("Worked from", words.clock_time(time))
+    tab.type("Worked to", words.clock_time(time + 60))
+    expect date_shown(tab) == words.day(expected / 1440)
+    tab.click("Save day")
+    expect saved(tab).timesheet.shifts[day].span.from == expected
   }
 }

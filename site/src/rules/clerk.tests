@@ -70,7 +70,7 @@ fn duties(sheet: Sheet) -> Map<Int, Hours?> {
 }
 
 // A colleague's hours count as rostered, even on a rest day.
-fn rostered_hours(sheet: Sheet) -> Map<Int, Hours?> {
+pub fn rostered_hours(sheet: Sheet) -> Map<Int, Hours?> {
   var found = duties(sheet)
   for swap in sheet.roster.swaps {
     if swap.approved_by is not none and swap.trade is :hours(hours) { found[swap.day] = hours }
@@ -79,7 +79,7 @@ fn rostered_hours(sheet: Sheet) -> Map<Int, Hours?> {
   found
 }
 
-fn length_of(hours: Hours) -> Int { (hours.end - hours.start).floor_mod(1440) }
+pub fn length_of(hours: Hours) -> Int { (hours.end - hours.start).floor_mod(1440) }
 
 pub fn minutes(sheet: Sheet) -> List<Minute> {
   (rules, duty, rostered) = (sheet.rules, duties(sheet), rostered_hours(sheet))
