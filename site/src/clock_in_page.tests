@@ -65,6 +65,34 @@ test "an early day shift stays on the date that she picks, even once it's opened
   }
 }
 
+test "the date goes by the roster that's typed, and only typing a start moves it" {
+  tab = open_with(filled_daily(sep(1), sep(15)))
+  tab.click("Edit Tue 1 Sep")
+  tab.type("Worked from", "00:30")
+  tab.click("Save day")
+  tab.click("Edit Tue 1 Sep")
+  tab.type("Rostered to", "00:15")
+  tab.type("Worked to", "08:00")
+  expect date_shown(tab) == "Wed 2 Sep"
+  tab.type("Worked from", "00:20")
+  expect date_shown(tab) == "Tue 1 Sep"
+
+  tab.type("Rostered to", "")
+  tab.type("Worked from", "00:25")
+  expect date_shown(tab) == "Wed 2 Sep"
+}
+
+test "a date that she picked goes with the times, when those are cleared or put as rostered" {
+  tab = open_with(filled_daily(sep(1), sep(15)))
+  tab.click("Edit Tue 1 Sep")
+  for button in ["As rostered", "I didn't work"] {
+    tab.type("Date of clock-in", "Clocked in on Mon 31 Aug")
+    tab.click(button)
+    tab.type("Worked from", "00:30")
+    expect date_shown(tab) == "Wed 2 Sep"
+  }
+}
+
 fn saved(tab: BrowserTab) -> Sheet {
   json.try_decode<Sheet>(tab.stored(:local, "night-shift-pay-claim") else "")
     else panic("it was saved")

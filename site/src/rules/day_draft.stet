@@ -1,6 +1,6 @@
 // One day's roster, times and mark, as they're being typed.
-import ./clock { Day, Span }
-import ./roster { Duty }
+import ./clock { ClockTime, Day, Span }
+import ./roster { Duty, Roster }
 import ./sheet { Sheet }
 import ./shift { Approval, Shift }
 import ./time_off { Mark, MarkKind }
@@ -13,12 +13,31 @@ pub table ClockInDay | offset: Int {
   day_after          | 1
 }
 
+// The date that a start is put on, unless she picks another.
+fn usual_clock_in(start: ClockTime, day: Day, roster: Roster) -> ClockInDay {
+  spec next_day = (day + 1) * 1440 + start
+  claim result
+    == (if roster.span(day) is some(span) and next_day < span.to { :day_after } else { :same_day })
+
+  // A start that the rostered shift has is never put outside it, a whole day early or late.
+  claim if roster.span(day) is some(span) {
+    every minute in span.from..span.to {
+      if minute.floor_mod(1440) == start { (day + result.offset) * 1440 + start == minute }
+    }
+  }
+
+  is_past_midnight = roster.span(day)?.has(clock.midnight(day + 1) + start) else false
+  if is_past_midnight { :day_after } else { :same_day }
+}
+
+// If `is_date_picked`, she chose `clock_in_day` herself, now or when the shift was saved.
 pub data DayDraft {
   day: Day,
   is_rest_day: Bool,
   rostered: TypedHours,
   worked: TypedHours = TypedHours {},
   clock_in_day: ClockInDay = :same_day,
+  is_date_picked: Bool = false,
   breaks: List<TypedHours> = [],
   approved_by: Text = "",
   approved_until: Text = "",
@@ -27,6 +46,11 @@ pub data DayDraft {
 }
 
 pub fn DayDraft.of(sheet: Sheet, day: Day) -> DayDraft {
+  // A saved shift opens on its own date, whatever the roster has become.
+  claim if sheet.timesheet.shifts.get(day) is some(shift) {
+    result.day + result.clock_in_day.offset == clock.day_of(shift.span.from)
+  }
+
   duty = sheet.roster.published(day)
   hours = if duty is :work(own) { own } else { sheet.roster.week.hours }
   var draft = DayDraft { day, is_rest_day: duty == :rest, rostered: TypedHours.of(hours.on(day)) }
@@ -37,6 +61,8 @@ pub fn DayDraft.of(sheet: Sheet, day: Day) -> DayDraft {
 
   shift = sheet.timesheet.shifts.get(day) else return draft
   draft.set_times(shift)
+  draft.is_date_picked =
+    draft.clock_in_day != usual_clock_in(clock.time_of(shift.span.from), day, sheet.roster)
   if shift.approval is some(approval) {
     draft.approved_by = approval.reference
     draft.approved_until = approval.until.map(words.clock_time) else ""
@@ -49,6 +75,27 @@ pub fn DayDraft.set_times(edit self, shift: Shift) {
   @worked = TypedHours.of(shift.span)
   @breaks = shift.breaks.map(TypedHours.of)
   @clock_in_day = ClockInDay.all[clock.day_of(shift.span.from) - shift.day + 1]
+  @is_date_picked = false
+}
+
+pub fn DayDraft.pick_date(edit self, choice: ClockInDay) {
+  (@clock_in_day, @is_date_picked) = (choice, true)
+}
+
+// Moves the clock-in to the date that goes with the start, as that's typed.
+pub fn DayDraft.follow_start(edit self, sheet: Sheet) {
+  claim if old @is_date_picked { identical(self, old self) }
+
+  if @is_date_picked { return }
+  start = clock.read_time(@worked.start) else return
+
+  // The saved roster stands in for hours that are only half typed.
+  @clock_in_day = usual_clock_in(start, @day, @roster(sheet) else sheet.roster)
+}
+
+// Whether the two have the same in every field of the dialog.
+pub fn DayDraft.shows_same(self, other: DayDraft) -> Bool {
+  DayDraft { ..self, is_date_picked: other.is_date_picked } == other
 }
 
 pub fn DayDraft.clear_shift(edit self) {
@@ -62,10 +109,13 @@ pub fn DayDraft.clear_shift(edit self) {
 }
 
 // The shift that the roster asks for, going by the hours that are typed and by any swap.
-pub fn DayDraft.as_rostered(self, sheet: Sheet) -> Shift? {
+pub fn DayDraft.as_rostered(self, sheet: Sheet) -> Shift? { (try @roster(sheet)).as_rostered(@day) }
+
+// The roster with the hours that are typed, if they can be read.
+fn DayDraft.roster(self, sheet: Sheet) -> Roster? {
   var supposed = copy sheet.roster
   supposed.publish(@day, @duty() catch _ { return none })
-  supposed.as_rostered(@day)
+  supposed
 }
 
 // Whether it's a workday, going by the box that's ticked and by any swap.
@@ -100,6 +150,11 @@ pub fn DayDraft.apply(self, edit sheet: Sheet) {
   }
 
   claim if succeeds { sheet.marks.get(@day)?.kind == @mark }
+
+  // A shift is saved on the date that its dialog shows.
+  claim if succeeds and sheet.timesheet.shifts.get(@day) is some(shift) {
+    clock.day_of(shift.span.from) == @day + @clock_in_day.offset
+  }
 
   duty = @duty()
   if @shift() is some(shift) {

@@ -32,8 +32,8 @@ pub view DayDialog(day: Day, on.close) {
     class="day-dialog"
     title={words.day(day)}
     accept="Save day"
-    is_changed={@draft != @start}
-    is_outdated={DayDraft.of(form.sheet, day) != @start}
+    is_changed={not @draft.shows_same(@start)}
+    is_outdated={not DayDraft.of(form.sheet, day).shows_same(@start)}
     problem={if @has_tried and @outcome is :refused(message) { message } else { none }}
     on.save={save()}
     on.close={on.close()}
@@ -101,12 +101,21 @@ view WorkFields(edit draft: DayDraft) {
   <fieldset>
     <legend>"What you worked"</legend>
     <div class="row">
-      <HoursFields what="Worked" hours={edit @draft.worked} autofocus={true}/>
+      <HoursFields
+        what="Worked"
+        hours={edit @draft.worked}
+        autofocus={true}
+        on.start={@draft.follow_start(form.sheet)}
+      />
       if @draft.as_rostered(form.sheet) is some(shift) {
         <button type="button" on.click={@draft.set_times(shift)}>"As rostered"</button>
       }
     </div>
-    <select aria-label="Date of clock-in" value={edit @draft.clock_in_day}>
+    <select
+      aria-label="Date of clock-in"
+      value={@draft.clock_in_day}
+      on.change={@draft.pick_date(value)}
+    >
       for choice in ClockInDay.all {
         <option value={choice.name}>"Clocked in on {words.day(@draft.day + choice.offset)}"</option>
       }

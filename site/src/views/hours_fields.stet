@@ -1,7 +1,8 @@
 import ../rules/typed { TypedHours }
 
-// A start and an end, side by side. `what` tells a screen reader whose they are.
-pub view HoursFields(what: Str, edit hours: TypedHours, autofocus: Bool = false) {
+// A start and an end, side by side. `what` tells a screen reader whose they are. `on.start` hears
+// each change to the start, once `hours` has it.
+pub view HoursFields(what: Str, edit hours: TypedHours, autofocus: Bool = false, on.start) {
   <span class="hours-fields">
     <input
       aria-label="{what} from"
@@ -9,6 +10,7 @@ pub view HoursFields(what: Str, edit hours: TypedHours, autofocus: Bool = false)
       autocomplete="off"
       autofocus={autofocus}
       value={edit @hours.start}
+      on.input={on.start()}
     />
     "to"
     <input aria-label="{what} to" placeholder="hh:mm" autocomplete="off" value={edit @hours.end}/>
