@@ -1,5 +1,6 @@
-import test_tabs { css }
-import ./helpers { amounts_due, enter, open_part }
+import test_tabs { css, role }
+import ../rules/helpers as sheets { daily, september_with }
+import ./helpers { amounts_due, enter, open_part, open_with }
 
 with test_tabs
 
@@ -57,4 +58,33 @@ test "a usual day is filled with its meal, or else the page has said that it won
   tab.click("Edit Mon 31 Aug")
   tab.click("As rostered")
   expect tab.is_visible("Break 1 from") == not was_told
+}
+
+test "the meal can be moved an hour later, start first, and the days are filled with it" {
+  tab = open_with(daily(september_with([])))
+  tab.click("Roster")
+  for (field, time, warnings) in [("Meal from", "03:00", 1), ("Meal until", "04:00", 0)] {
+    tab.type(field, time)
+    tab.press("tab")
+    expect tab.count(role(:alert)) == warnings
+  }
+
+  tab.reload()
+  tab.click("Roster")
+  expect [tab.value("Meal from"), tab.value("Meal until")] == ["03:00", "04:00"]
+  tab.click("Shifts")
+  tab.click("Fill 11 empty days from the roster")
+  expect tab.texts(css(".headline em, .verdict dd"))[..2] == ["₱14,355.00", "88h"]
+}
+
+test "the usual shift and the night hours can start where they used to end" {
+  (part, what, from, until) =
+    each(("Roster", "Shift", "07:00", "16:00"), ("Pay rules", "Night", "06:00", "22:00"))
+  tab = open_part(part)
+  enter(tab, "{what} from", from)
+  enter(tab, "{what} until", until)
+  expect not tab.screen().contains("Not saved")
+  tab.reload()
+  tab.click(part)
+  expect [tab.value("{what} from"), tab.value("{what} until")] == [from, until]
 }
