@@ -1,5 +1,4 @@
 // Which date a shift begins on, from the start that she types to what's saved.
-import json
 import random
 import test_tabs { BrowserTab, css }
 import ./rules/clerk
@@ -8,7 +7,7 @@ import ./rules/helpers as sheets { august, filled_daily, sep }
 import ./rules/sheet { Sheet }
 import ./rules/shift { Timesheet }
 import ./rules/words
-import ./views/helpers { open_with, pay_on }
+import ./views/helpers { open_with, pay_on, saved }
 
 with test_tabs
 
@@ -91,11 +90,6 @@ test "a date that she picked goes with the times, when those are cleared or put 
     tab.type("Worked from", "00:30")
     expect date_shown(tab) == "Wed 2 Sep"
   }
-}
-
-fn saved(tab: BrowserTab) -> Sheet {
-  json.try_decode<Sheet>(tab.stored(:local, "night-shift-pay-claim") else "")
-    else panic("it was saved")
 }
 
 test "on a drawn roster, a start is saved in the rostered shift if it can be, or else on its day" {

@@ -1,6 +1,9 @@
 // Whatever she types is saved, or else she's told.
+import random
 import test_tabs { BrowserTab, css }
-import ./helpers { enter, open_part }
+import ../rules/helpers as sheets { september_with }
+import ../rules/words
+import ./helpers { enter, open_part, open_with, saved }
 
 with test_tabs
 
@@ -61,4 +64,45 @@ test "a figure can be typed a key at a time, and is saved when its field is left
   tab.type("Overtime hours", "")
   for key in ["4", "5", "left", ".", "7", "tab"] { tab.press(key) }
   expect tab.value("Overtime hours") == "4:45"
+}
+
+// The two ends of some hours, as the browser has saved them.
+fn saved_ends(tab: BrowserTab, what: Str) -> List<Text> {
+  sheet = saved(tab)
+  hours = match what {
+    "Shift" => sheet.roster.week.hours
+    "Meal" => sheet.roster.week.meal else panic("there's a meal")
+    else => sheet.rules.night
+  }
+
+  [hours.start, hours.end].map(it => words.clock_time(it))
+}
+
+test "in whatever order two ends are typed, they're saved as they show, or else she's warned" {
+  set_time_limit(180s)
+  (part, what) = each(("Roster", "Shift"), ("Roster", "Meal"), ("Pay rules", "Night"))
+  var rng = random.new(each(0..3))
+  tab = open_with(september_with([]))
+  tab.click(part)
+  ends: List<Text> = ["{what} from", "{what} until"]
+
+  // With so few times to choose from, one end often gets what the other has, or had.
+  var typed = saved_ends(tab, what)
+  choices = copy typed + ["04:00", "late"]
+  for _ in 0..15 {
+    (end, text, before) = (rng.below(2), choices[rng.below(4)], saved_ends(tab, what))
+    typed[end] = text
+    tab.type(ends[end], text)
+    tab.press("tab")
+
+    after = saved_ends(tab, what)
+    expect ends.map(it => tab.value(it)) == typed
+    expect after == typed or typed[0] == typed[1] or typed.has("late")
+    for i in 0..2 {
+      expect after[i] == typed[i] or after[i] == before[i]
+      expect tab.attribute(ends[i], "aria-invalid") == "{after[i] != typed[i]}"
+    }
+
+    expect tab.screen().contains("Not saved") == (after != typed)
+  }
 }

@@ -14,6 +14,11 @@ pub fn open_with(sheet: Sheet) -> BrowserTab {
   tab
 }
 
+pub fn saved(tab: BrowserTab) -> Sheet {
+  json.try_decode<Sheet>(tab.stored(:local, "night-shift-pay-claim") else "")
+    else panic("it was saved")
+}
+
 pub fn enter(tab: BrowserTab, field: Str, text: Str) {
   tab.type(field, text)
   tab.press("enter")
