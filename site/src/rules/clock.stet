@@ -71,6 +71,12 @@ pub fn Hours.on(self, day: Int) -> Span {
   Span { from, to: next_at(@end, from + 1) }
 }
 
+// These hours with whichever ends are given, unless they'd then end as they start.
+pub fn Hours.with_ends(self, new_start: ClockTime?, new_end: ClockTime?) -> Hours {
+  (start, end) = (new_start else @start, new_end else @end)
+  if start != end { Hours { start, end } } else { self }
+}
+
 pub fn date_of(day: Int) -> time.Date { time.Date.from_day_number(day) }
 
 pub fn day_from(date: time.Date) -> Day? { Day.of(date.day_number()) }

@@ -6,6 +6,12 @@ expect "{date_of(10_957)} {date_of(47_481)}" == "2000-01-01 2099-12-31"
 expect hours("22:00-07:00").on(august(17)).minutes() == 9 * 60
 expect hours("16:00-00:00").on(august(17)).to == midnight(august(18))
 
+test "hours can't be made to end as they start" {
+  night = hours("22:00-06:00")
+  expect night.with_ends(6 * 60, none) == night and night.with_ends(none, 22 * 60) == night
+  expect night.with_ends(6 * 60, 22 * 60) == hours("06:00-22:00")
+}
+
 test "a time can be typed in the usual ways" {
   for typed in ["22:00", "2200", "22", "10pm", " 10:00 PM "] { expect read_time(typed) == 22 * 60 }
   for typed in ["7:05", "07:05", "705", "7:05am"] { expect read_time(typed) == 7 * 60 + 5 }

@@ -58,18 +58,3 @@ pub fn pay(text: Str) -> Amount? {
   amount = try payslip.read_amount(text)
   if amount > 0 { amount } else { none }
 }
-
-pub fn with_start(text: Str, hours: Hours) -> Hours? {
-  start = try clock.read_time(text)
-  if start != hours.end { Hours { start, end: hours.end } } else { none }
-}
-
-pub fn with_end(text: Str, hours: Hours) -> Hours? {
-  end = try clock.read_time(text)
-  if end != hours.start { Hours { start: hours.start, end } } else { none }
-}
-
-test "hours can't be made to end as they start" {
-  night = Hours { start: 22 * 60, end: 6 * 60 }
-  expect with_start("6am", night) is none and with_end("10pm", night) is none
-}

@@ -1,6 +1,5 @@
 import widgets/toasts
 import ../rules/clock { Hours }
-import ../rules/typed
 import ../rules/words
 import ./unsaved { Unsaved }
 
@@ -18,6 +17,84 @@ pub view Field<T: Owned + Copy>(
   ...input,
 ) {
   var refused: Text? = none
+
+  fn commit(text: Str) {
+    @refused = none
+    if can_be_blank and text.is_blank() {
+      on.blank()
+    } else if read(text) is some(parsed) {
+      on.set(parsed)
+    } else {
+      @refused = text
+    }
+  }
+
+  <Input
+    shown={shown}
+    refused={edit @refused}
+    advice={advice}
+    prefix={prefix}
+    suffix={suffix}
+    on.commit={commit(value)}
+    ...
+  />
+}
+
+// The two ends of some hours. They're read together whenever either is left, since a time that's
+// refused beside one end may be right beside the next.
+pub view HoursField(what: Str, hours: Hours, on.set: Hours) {
+  // What each field has, for as long as it isn't saved.
+  var from: Text? = none
+  var until: Text? = none
+
+  fn save() {
+    (start, end) = (clock.read_time(@from else ""), clock.read_time(@until else ""))
+    kept = hours.with_ends(start, end)
+    if start == kept.start { @from = none }
+    if end == kept.end { @until = none }
+    if kept != hours { on.set(kept) }
+  }
+
+  advice = "Write a time such as 22:00, other than the one beside it."
+
+  <div class="pair" on.focusout={save()}>
+    <label>
+      "{what} from"
+      <Input
+        shown={words.clock_time(hours.start)}
+        refused={edit @from}
+        advice={advice}
+        on.commit={
+          @from = copy value
+          save()
+        }
+      />
+    </label>
+    <label>
+      "{what} until"
+      <Input
+        shown={words.clock_time(hours.end)}
+        refused={edit @until}
+        advice={advice}
+        on.commit={
+          @until = copy value
+          save()
+        }
+      />
+    </label>
+  </div>
+}
+
+// Shows what's saved, or else the text that was `refused`, with the reason.
+view Input(
+  shown: Str,
+  edit refused: Text?,
+  advice: Str,
+  prefix: Str = "",
+  suffix: Str = "",
+  on.commit: Text,
+  ...input,
+) {
   var typing: Text? = none
 
   task follow_sheet {
@@ -35,18 +112,6 @@ pub view Field<T: Owned + Copy>(
     await sleep(forever)
   }
 
-  fn commit(text: Str) {
-    @typing = none
-    @refused = none
-    if can_be_blank and text.is_blank() {
-      on.blank()
-    } else if read(text) is some(parsed) {
-      on.set(parsed)
-    } else {
-      @refused = text
-    }
-  }
-
   <span class="field">
     <span class="input">
       if not prefix.is_empty() { <span aria-hidden="true">{prefix}</span> }
@@ -56,7 +121,10 @@ pub view Field<T: Owned + Copy>(
         value={@typing else @refused else shown}
         on.input={@typing = copy value}
         on.blur={@typing = none}
-        on.change={commit(value)}
+        on.change={
+          @typing = none
+          on.commit(value)
+        }
         ...
       />
       if not suffix.is_empty() { <span aria-hidden="true">{suffix}</span> }
@@ -66,30 +134,4 @@ pub view Field<T: Owned + Copy>(
       <small class="danger" role="alert">"Not saved. {advice}"</small>
     }
   </span>
-}
-
-// The two ends of some hours, each of which saves itself.
-pub view HoursField(what: Str, hours: Hours, on.set: Hours) {
-  advice = "Write a time such as 22:00, other than the one beside it."
-
-  <div class="pair">
-    <label>
-      "{what} from"
-      <Field
-        shown={words.clock_time(hours.start)}
-        read={typed.with_start(_, hours)}
-        advice={advice}
-        on.set={on.set(value)}
-      />
-    </label>
-    <label>
-      "{what} until"
-      <Field
-        shown={words.clock_time(hours.end)}
-        read={typed.with_end(_, hours)}
-        advice={advice}
-        on.set={on.set(value)}
-      />
-    </label>
-  </div>
 }

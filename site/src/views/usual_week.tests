@@ -88,3 +88,20 @@ test "the usual shift and the night hours can start where they used to end" {
   tab.click(part)
   expect [tab.value("{what} from"), tab.value("{what} until")] == [from, until]
 }
+
+test "a refused start is saved on leaving either field, once another tab has moved the end" {
+  (tab, other) = (open_part("Roster"), open_part("Roster"))
+  enter(tab, "Meal from", "03:00")
+  enter(other, "Meal until", "04:00")
+  tab.press("tab")
+  expect tab.count(role(:alert)) == 0 and other.value("Meal from") == "03:00"
+}
+
+test "one Undo takes back two ends that were saved together" {
+  tab = open_part("Roster")
+  enter(tab, "Meal from", "03:00")
+  enter(tab, "Meal until", "04:00")
+  tab.click("Undo")
+  expect [tab.value("Meal from"), tab.value("Meal until")] == ["02:00", "03:00"]
+  expect tab.is_disabled("Undo")
+}
