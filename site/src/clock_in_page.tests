@@ -1,13 +1,13 @@
 // Which date a shift begins on, from the start that she types to what's saved.
 import random
-import test_tabs { BrowserTab, css }
+import test_tabs { BrowserTab, css, role }
 import ./rules/clerk
 import ./rules/drawn
 import ./rules/helpers as sheets { august, filled_daily, sep }
 import ./rules/sheet { Sheet }
 import ./rules/shift { Timesheet }
 import ./rules/words
-import ./views/helpers { open_with, pay_on, saved }
+import ./views/helpers { open_with, pay_on, saved, summary }
 
 with test_tabs
 
@@ -90,6 +90,43 @@ test "a date that she picked goes with the times, when those are cleared or put 
     tab.type("Worked from", "00:30")
     expect date_shown(tab) == "Wed 2 Sep"
   }
+}
+
+const instead = "can't be 24:00. Write 00:00 and check the date."
+
+test "a shift can end at 24:00, but one that starts then has to be given as 00:00 on its date" {
+  tab = open_with(filled_daily(sep(77), sep(91)))
+  tab.click("Edit Sun 29 Nov")
+  tab.type("Worked from", "24:00")
+  tab.type("Worked to", "08:00")
+  tab.click("Save day")
+  expect tab.texts(role(:alert)) == ["The start of the time you worked {instead}"]
+  expect not saved(tab).timesheet.shifts.has(sep(90))
+
+  tab.type("Worked from", "00:00")
+  expect date_shown(tab) == "Sun 29 Nov"
+  tab.type("Date of clock-in", "Clocked in on Mon 30 Nov")
+  tab.click("Save day")
+  expect pay_on(tab, 14) == "₱3,354.00"
+
+  tab.click("Edit Sat 28 Nov")
+  tab.type("Worked from", "16:00")
+  tab.type("Worked to", "24:00")
+  tab.click("Save day")
+  expect summary(tab, 13).starts_with("16:00–00:00 8h")
+}
+
+test "a swap's hours can't start at 24:00" {
+  tab = open_with(filled_daily(sep(77), sep(91)))
+  tab.click("Roster")
+  tab.click("Add a swap")
+  tab.type("What you swapped", "My hours for a colleague's")
+  tab.type("Day", "2026-11-24")
+  tab.type("New hours from", "24:00")
+  tab.type("New hours to", "09:00")
+  tab.click("Save swap")
+  expect tab.texts(role(:alert)) == ["The start of the hours that you took {instead}"]
+  expect saved(tab).roster.swaps.is_empty()
 }
 
 test "on a drawn roster, a start is saved in the rostered shift if it can be, or else on its day" {
