@@ -3,9 +3,10 @@ import random
 import test_tabs { BrowserTab, css, role }
 import ./rules/clerk
 import ./rules/drawn
-import ./rules/helpers as sheets { august, filled_daily, sep }
+import ./rules/helpers as sheets { august, filled_daily, sep, september_with, worked }
+import ./rules/roster { Swap }
 import ./rules/sheet { Sheet }
-import ./rules/shift { Timesheet }
+import ./rules/shift { Approval, Shift, Timesheet }
 import ./rules/words
 import ./views/helpers { open_with, pay_on, saved, summary }
 
@@ -127,6 +128,64 @@ test "a swap's hours can't start at 24:00" {
   tab.click("Save swap")
   expect tab.texts(role(:alert)) == ["The start of the hours that you took {instead}"]
   expect saved(tab).roster.swaps.is_empty()
+}
+
+// Every field that takes a time. `steps` are the buttons that lead to it.
+data TimeField { steps: List<Text>, label: Text, save: Text = "", starts_shift: Bool = false }
+
+fn in_day(label: Str, starts_shift: Bool = false) -> TimeField {
+  TimeField { steps: ["Edit Tue 1 Sep"], label, save: "Save day", starts_shift }
+}
+
+fn in_swap(label: Str, starts_shift: Bool = false) -> TimeField {
+  steps: List<Text> = ["Roster", "Edit the swap of Thu 3 Sep"]
+  TimeField { steps, label, save: "Save swap", starts_shift }
+}
+
+const time_fields: List<TimeField> = [
+  in_day("Worked from", starts_shift: true),
+  in_day("Rostered from", starts_shift: true),
+  in_swap("New hours from", starts_shift: true),
+  TimeField { steps: ["Roster"], label: "Shift from", starts_shift: true },
+  in_day("Worked to"),
+  in_day("Rostered to"),
+  in_day("Break 1 from"),
+  in_day("Break 1 to"),
+  in_day("Up to"),
+  in_swap("New hours to"),
+  TimeField { steps: ["Roster"], label: "Shift until" },
+  TimeField { steps: ["Roster"], label: "Meal from" },
+  TimeField { steps: ["Roster"], label: "Meal until" },
+  TimeField { steps: ["Pay rules"], label: "Night from" },
+  TimeField { steps: ["Pay rules"], label: "Night until" },
+]
+
+test "however 24:00 is written, it's refused as a shift's start, and is midnight in any other field" {
+  set_time_limit(180s)
+  field = time_fields[each(0..time_fields.size)]
+
+  // With this break, midnight would fit in any of the day's fields.
+  pause = if field.label == "Break 1 to" { "23:00-23:30" } else { "00:30-01:00" }
+  breaks: List<Text> = if field.label == "Worked to" { [] } else { [pause] }
+  var before = september_with([
+    Shift { ..worked(32, "22:00-07:00", breaks: breaks), approval: Approval { reference: "Joy" } },
+  ])
+  before.roster.swaps = [Swap { day: sep(3), trade: :hours(sheets.hours("19:00-04:00")) }]
+
+  var outcomes = List<Sheet>()
+  for text in ["00:00", "12am", "24:00", "2400", " 24 "] {
+    tab = open_with(before)
+    for step in field.steps { tab.click(step) }
+    tab.type(field.label, text)
+    if field.save.is_empty() { tab.press("tab") } else { tab.click(field.save) }
+    is_refused = field.starts_shift and text.contains("24")
+    expect tab.texts(role(:alert)).count(it => it.ends_with(instead)) == Int(is_refused)
+    expect (saved(tab) == before) == is_refused
+    if not is_refused { outcomes.push(saved(tab)) }
+    tab.close()
+  }
+
+  expect outcomes.all(it => it == outcomes[0])
 }
 
 test "on a drawn roster, a start is saved in the rostered shift if it can be, or else on its day" {
