@@ -86,10 +86,13 @@ pub fn read_time(typed: Str) -> ClockTime? {
   text = typed.lower_ascii().replace(" ", "")
   if text.strip_suffix("am") is some(digits) { return read_half_day(digits) }
   if text.strip_suffix("pm") is some(digits) { return try read_half_day(digits) + 12 * 60 }
+  if is_end_of_day(text) { return 0 }
   (hour, minute) = try read_digits(text)
-  if hour == 24 and minute == 0 { return 0 }
   ClockTime.of(hour * 60 + minute)
 }
+
+// Whether it's "24:00", however that's written.
+pub fn is_end_of_day(typed: Str) -> Bool { read_digits(typed.replace(" ", "")) == (24, 0) }
 
 fn read_half_day(text: Str) -> ClockTime? {
   (hour, minute) = try read_digits(text)

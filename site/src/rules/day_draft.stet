@@ -180,13 +180,13 @@ pub fn DayDraft.apply(self, edit sheet: Sheet) {
 
 fn DayDraft.duty(self) -> Duty {
   if @is_rest_day { return :rest }
-  :work(@rostered.read("the rostered shift"))
+  :work(@rostered.read_shift("the rostered shift"))
 }
 
 fn DayDraft.shift(self) -> Shift? {
   has_details = @breaks.any(pause => not pause.is_blank()) or not @approved_by.is_blank()
   if @worked.is_blank() and not has_details { return none }
-  span = @worked.read("the time you worked").on(@day + @clock_in_day.offset)
+  span = @worked.read_shift("the time you worked").on(@day + @clock_in_day.offset)
   Shift { day: @day, span, breaks: @breaks_in(span), approval: @approval(span) }
 }
 

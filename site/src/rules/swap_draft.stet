@@ -61,7 +61,7 @@ pub fn SwapDraft.apply(self, edit roster: Roster) {
 }
 
 fn SwapDraft.trade(self, day: Day) -> Trade {
-  if @kind == :hours { return :hours(@hours.read("the hours that you took")) }
+  if @kind == :hours { return :hours(@hours.read_shift("the hours that you took")) }
   other = typed.day(@other_date, "the day that you swapped it for")
   if other == day { fail Problem { message: "Choose two different days." } }
   :days(other)

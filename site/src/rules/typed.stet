@@ -38,6 +38,16 @@ pub fn TypedHours.read(self, what: Str) -> Hours {
   Hours { start: from, end: to }
 }
 
+// A shift's start is put on a date, where 24:00 would be taken for its beginning, a day early.
+pub fn TypedHours.read_shift(self, what: Str) -> Hours {
+  if clock.is_end_of_day(@start) { fail Problem { message: start_at_24(what) } }
+  @read(what)
+}
+
+pub fn start_at_24(what: Str) -> Text {
+  "The start of {what} can't be 24:00. Write 00:00 and check the date."
+}
+
 // The readers below are for fields that stand alone. Each gives none for text that doesn't fit.
 
 fn whole(text: Str) -> Int? { (text.trim().strip_suffix("%") else text).trim().to_int() }

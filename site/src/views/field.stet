@@ -1,5 +1,6 @@
 import widgets/toasts
 import ../rules/clock { Hours }
+import ../rules/typed
 import ../rules/words
 import ./unsaved { Unsaved }
 
@@ -42,13 +43,15 @@ pub view Field<T: Owned + Copy>(
 
 // The two ends of some hours. They're read together whenever either is left, since a time that's
 // refused beside one end may be right beside the next.
-pub view HoursField(what: Str, hours: Hours, on.set: Hours) {
+pub view HoursField(what: Str, hours: Hours, is_shift: Bool = false, on.set: Hours) {
   // What each field has, for as long as it isn't saved.
   var from: Text? = none
   var until: Text? = none
+  live starts_at_24 = is_shift and clock.is_end_of_day(@from else "")
 
   fn save() {
-    (start, end) = (clock.read_time(@from else ""), clock.read_time(@until else ""))
+    start = if @starts_at_24 { none } else { clock.read_time(@from else "") }
+    end = clock.read_time(@until else "")
     kept = hours.with_ends(start, end)
     if start == kept.start { @from = none }
     if end == kept.end { @until = none }
@@ -63,7 +66,7 @@ pub view HoursField(what: Str, hours: Hours, on.set: Hours) {
       <Input
         shown={words.clock_time(hours.start)}
         refused={edit @from}
-        advice={advice}
+        advice={if @starts_at_24 { typed.start_at_24("a shift") } else { advice }}
         on.commit={
           @from = copy value
           save()

@@ -14,6 +14,7 @@ pub view UsualWeek() {
     </hgroup>
     <HoursField
       what="Shift"
+      is_shift={true}
       hours={@week.hours}
       on.set={form.change(it => it.roster.week.hours = value)}
     />

@@ -105,3 +105,10 @@ test "one Undo takes back two ends that were saved together" {
   expect [tab.value("Meal from"), tab.value("Meal until")] == ["02:00", "03:00"]
   expect tab.is_disabled("Undo")
 }
+
+test "a start of 24:00 that's left behind is reported with its own advice" {
+  tab = open_part("Roster")
+  enter(tab, "Shift from", "24:00")
+  tab.click("Claim")
+  expect tab.screen().contains("“24:00” wasn't saved. The start of a shift can't be 24:00.")
+}
