@@ -1,7 +1,7 @@
 // Time off and a fixed salary, from what she enters to what the page shows.
 import test_tabs { BrowserTab, css, open_tab, role }
 import ./rules/helpers as sheets {
-  approved_leave, salaried, sep, september_marked, september_with, worked,
+  approved_leave, daily, salaried, sep, september_marked, september_with, worked,
 }
 import ./rules/letter { Letter }
 import ./rules/money { Amount, BasicPay, Pesos }
@@ -467,4 +467,43 @@ test "the period's only day of leave is named once, with one cause" {
   expect traced(tab) == (short_by("1,200.00"), "8h", ["Thu 3 Sep"])
   expect causes(tab)
     == ["It appears that a day's paid time off wasn't paid (3 Sep). See basic pay."]
+}
+
+const less = "Less absences and lateness"
+
+test "on daily pay, a deduction for lateness comes off Basic pay, in place of comparing its hours" {
+  set_time_limit(120s)
+  late = worked(33, "23:00-07:00", breaks: ["02:00-03:00"])
+  tab = open_with(daily(september_marked([], shifts: [late])))
+  tab.click("Payslip")
+  enter(tab, less, "150")
+  enter(tab, "Basic pay hours", "88")
+  enter(tab, "Basic pay amount", "13,200")
+  enter(tab, "Night differential amount", "1,000")
+  expect verdict(tab)[0] == short_by("140.00")
+  expect tab.value("Basic pay hours") == "88" and tab.is_visible("Not compared")
+  tab.click("Claim")
+  expect tab.texts(css(".difference h3")) == ["1. Night differential ₱140.00 short"]
+
+  tab.click("Payslip")
+  enter(tab, less, "300")
+  expect verdict(tab)[0] == short_by("290.00")
+  tab.click("Claim")
+  expect tab.texts(css(".difference p"))[0]
+    == "Due: 87h, ₱13,050.00. On the payslip: ₱13,200.00, less ₱300.00 for absences and lateness, which leaves ₱12,900.00."
+
+  tab.click("Payslip")
+  for nothing in ["0", ""] {
+    enter(tab, less, nothing)
+    expect verdict(tab)[0] == "The payslip has ₱10.00 more than expected."
+    expect tab.texts(css(".difference"))[0] == "₱150.00 over 1h too many"
+    expect not tab.is_visible("Not compared")
+  }
+}
+
+test "on daily pay, a deduction for leave is traced, though the payslip prints the leave's hours" {
+  var sheet = daily(on_leave([3]))
+  sheet.payslip[:basic] = Entry { minutes: 88 * 60, amount: 13_200, deduction: 1_200 }
+  sheet.payslip[:night] = Entry { minutes: 70 * 60, amount: 1_050 }
+  expect traced(open_with(sheet)) == (short_by("1,200.00"), "8h", ["Thu 3 Sep"])
 }
