@@ -27,6 +27,33 @@ fn dock(edit sheet: Sheet, made: [Slip], edit rng: Rng) -> List<Attendance> {
   docked
 }
 
+// Payroll prints Basic pay's hours and amount in full, and deducts the days that it docks.
+test "by the hour, a deduction is claimed and traced as if Basic pay had been printed without it" {
+  set_time_limit(120s)
+  var rng = random.new(each(0..200))
+  (drawn_sheet, made) = with_leave(edit rng)
+  var net = copy drawn_sheet
+  net.basic_pay.is_fixed = false
+  docked = rng.sample(paid_days(net), 1 + rng.below(2)).map(it => Int(it.day))
+  payroll.print(edit net, payroll.pay(net, made), docked)
+  net.payslip[:basic].minutes = none
+
+  (minutes, centavos) = clerk.due(net)[0]
+  in_full = Pesos.units(centavos)
+  var gross = copy net
+  gross.payslip[:basic] = Entry {
+    minutes,
+    amount: Amount.of(in_full),
+    deduction: Amount.of(in_full - (net.payslip[:basic].amount else panic("it's printed"))),
+  }
+
+  (found, expected) = (Report(gross), Report(net))
+  expect found.balance().units
+    == clerk.total_due(net) - net.payslip.values().sum(it => it.amount?.units else 0)
+  expect found.findings.map(it => (it.row.line, it.traces))
+    == expected.findings.map(it => (it.row.line, it.traces))
+}
+
 // Leaves out its hours, its amount or neither.
 fn leave_a_blank(edit entry: Entry, edit rng: Rng) {
   match rng.below(3) {

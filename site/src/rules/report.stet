@@ -1,6 +1,7 @@
 // All that the page works out from a sheet.
 import ./approvals { UnapprovedWork, WaitingSwap }
 import ./findings { Finding }
+import ./lines { Line }
 import ./money { Pesos }
 import ./payslip { Comparison }
 import ./salary
@@ -91,6 +92,21 @@ pub fn Report.balance(self) -> Pesos {
   claim result.units == payslip.centavos_checked(@rows) - payslip.centavos_paid(@rows)
 
   payslip.balance(@rows)
+}
+
+// On every kind of pay, the balance is what's due less what she got after the deduction, on the
+// lines whose amounts she entered.
+pub proof fn balance_has_deduction(sheet: Sheet) {
+  claim if Report.new(sheet) returns report and report.balance() returns balance {
+    balance.units == report.rows.sum(row => still_owed(row.line, row.due.amount, sheet))
+  }
+}
+
+// This goes by just what she typed for the line.
+spec fn still_owed(line: Line, due: Pesos, sheet: Sheet) -> Int {
+  entered = sheet.payslip.get(line) else return 0
+  printed = entered.amount else return 0
+  due.units - printed.units + (if line == :basic { entered.deduction?.units else 0 } else { 0 })
 }
 
 pub fn Report.paid(self) -> Pesos {
