@@ -199,7 +199,7 @@ test "when either of two days' leave would fit the deduction, neither is named" 
   expect tab.has_text(css(".difference"), "The totals fit more than one set of hours.")
 }
 
-test "a deduction can take the line below zero, and counts for nothing by the hour" {
+test "a deduction can take the line below zero, and still counts once the salary isn't fixed" {
   var sheet = salaried(september_with([]))
   sheet.marks[sep(3)] = approved_leave
   sheet.payslip[:basic] = Entry { amount: 13_050, deduction: 13_200 }
@@ -208,9 +208,9 @@ test "a deduction can take the line below zero, and counts for nothing by the ho
 
   tab.click("Pay rules")
   tab.click(fixed)
-  expect verdict(tab)[0] == "The payslip has ₱11,850.00 more than expected."
+  expect verdict(tab)[0] == "The payslip appears to be ₱1,350.00 short."
   tab.click("Payslip")
-  expect not tab.is_visible("Less absences and lateness")
+  expect tab.value("Less absences and lateness") == "13,200.00"
 }
 
 test "with no shifts and no marks, the headline asks for them unless money is owed" {
@@ -481,7 +481,7 @@ test "on daily pay, a deduction for lateness comes off Basic pay, in place of co
   enter(tab, "Basic pay amount", "13,200")
   enter(tab, "Night differential amount", "1,000")
   expect verdict(tab)[0] == short_by("140.00")
-  expect tab.value("Basic pay hours") == "88" and tab.is_visible("Not compared")
+  expect tab.value("Basic pay hours") == "88:00" and tab.is_visible("Not compared")
   tab.click("Claim")
   expect tab.texts(css(".difference h3")) == ["1. Night differential ₱140.00 short"]
 

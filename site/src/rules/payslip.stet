@@ -6,7 +6,7 @@ import ./money { Amount, Pesos }
 pub type PaidMinutes = Int where 0 <= it <= 34 * 24 * 60
 
 // One line as it's printed. A figure that's left blank isn't compared, so it's never taken for
-// zero. `deduction` is what a fixed salary lost for absences and lateness, and a blank means none.
+// zero. `deduction` is what Basic pay lost for absences and lateness, and a blank means none.
 pub data Entry { minutes: PaidMinutes? = none, amount: Amount? = none, deduction: Amount? = none }
 
 // What the line paid in the end, which may be below zero.

@@ -262,15 +262,21 @@ pub fn Sheet.fill_from_roster(edit self) {
   }
 }
 
-// A fixed salary isn't paid by the hour, so any hours on its line are kept but aren't compared. The
-// same goes for a deduction when the salary isn't fixed.
+// The figures that are compared. Only Basic pay has a deduction.
 pub fn Sheet.entry(self, line: Line) -> Entry {
   entered = @payslip.get(line) else Entry {}
-  if salary.is_on(line, self) {
-    Entry { ..entered, minutes: none }
-  } else {
-    Entry { ..entered, deduction: none }
+  Entry {
+    minutes: if @compares_hours(line) { entered.minutes } else { none },
+    amount: entered.amount,
+    deduction: if line == :basic { entered.deduction } else { none },
   }
+}
+
+// A fixed salary isn't paid by the hour, and the hours beside a deduction may be from before it was
+// taken off. Those hours are kept, but count for nothing.
+pub fn Sheet.compares_hours(self, line: Line) -> Bool {
+  is_deducted = line == :basic and (@payslip.get(line)?.deduction else 0) > 0
+  not salary.is_on(line, self) and not is_deducted
 }
 
 // Compares each of the payslip's lines with what's due for `work`.
@@ -328,10 +334,10 @@ pub spec fn Sheet.is_compared_in(self, rows: [Comparison], work: [Stretch]) -> B
     (entered, is_basic) = (@payslip.get(row.line) else Entry {}, row.line == :basic)
     off = if is_basic { @workdays(work).sum(it => it.paid_off()) } else { 0 }
     earned = work.sum(stretch => row.line.exact_weight_in(stretch, @rules))
-    is_salary = is_basic and salary.is_fixed(self)
+    skips_hours = is_basic and (salary.is_fixed(self) or (entered.deduction?.units else 0) > 0)
     row.paid.amount == entered.amount
-      and row.paid.deduction == (if is_salary { entered.deduction } else { none })
-      and row.paid.minutes == (if is_salary { none } else { entered.minutes })
+      and row.paid.deduction == (if is_basic { entered.deduction } else { none })
+      and row.paid.minutes == (if skips_hours { none } else { entered.minutes })
       and row.due.minutes == work.sum(stretch => row.line.exact_minutes_in(stretch, @rules)) + off
       and row.due.weight == (if is_basic { @stated_basic(earned, @workdays(work)) } else { earned })
       and @basic_pay.rounds_to(row.due.weight, row.due.amount.units)

@@ -76,23 +76,14 @@ view Cell(row: Comparison, field: Str) {
     </div>
     "paid_hours" if @is_salary => <span class="muted">"Not compared"</span>
     "due_hours" if @is_salary => "—"
-    "paid_hours" => <Field
-      aria-label="{row.line.label} hours"
-      shown={row.paid.minutes.map(words.typed_duration) else ""}
-      read={payslip.read_hours}
-      advice="Write hours as 7.5 or 7:30."
-      suffix="h"
-      can_be_blank={true}
-      on.set={set_minutes(row.line, value)}
-      on.blank={set_minutes(row.line, none)}
-    />
+    "paid_hours" => <PaidHours line={row.line}/>
     "paid" => <div class="amounts">
       <AmountField
         label="{row.line.label} amount"
         amount={row.paid.amount}
         on.set={set_amount(row.line, value)}
       />
-      if @is_salary {
+      if row.line == :basic {
         <label>
           <small>{deduction_label}</small>
           <AmountField
@@ -107,6 +98,24 @@ view Cell(row: Comparison, field: Str) {
     "due" => "{words.pesos(row.due.amount)}"
     else => <Difference row={row}/>
   }
+}
+
+view PaidHours(line: Line) {
+  <div class="amounts">
+    <Field
+      aria-label="{line.label} hours"
+      shown={form.sheet.payslip.get(line)?.minutes.map(words.typed_duration) else ""}
+      read={payslip.read_hours}
+      advice="Write hours as 7.5 or 7:30."
+      suffix="h"
+      can_be_blank={true}
+      on.set={set_minutes(line, value)}
+      on.blank={set_minutes(line, none)}
+    />
+    if line == :basic {
+      <small class.unsaid={form.sheet.compares_hours(line)}>"Not compared"</small>
+    }
+  </div>
 }
 
 view AmountField(label: Str, amount: Amount?, on.set: Amount?) {
