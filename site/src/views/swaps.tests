@@ -96,6 +96,13 @@ test "removing a swap leaves the other" {
     == ["Fri 21 Aug 2026 for Sat 22 Aug 2026, with Paolo Approved by Joy Tan"]
 }
 
+test "a double click removes the first swap alone" {
+  tab = open_part("Roster")
+  tab.double_click("Remove the swap of Fri 21 Aug")
+  expect tab.texts(css(".swaps li"))
+    == ["Mon 31 Aug 2026 for Sat 5 Sep 2026, with Bea Waiting for approval"]
+}
+
 test "a swap in the wrong year shows its year, and is marked until it's corrected" {
   tab = open_with(Sheet {
     ..september_with([]),
