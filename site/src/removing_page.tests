@@ -1,0 +1,42 @@
+// A Remove button takes its own row, however it's pressed.
+import test_tabs { BrowserTab, css, wait }
+import ./rules/helpers as sheets { filled_daily, sep, worked }
+import ./rules/roster { Swap }
+import ./views/helpers { open_with, saved }
+
+with test_tabs
+
+const remove_buttons = "button[aria-label^=Remove]"
+
+// Late December has its holidays, and gets three swaps and a shift with three breaks.
+fn open_lists(place: Str) -> BrowserTab {
+  var sheet = filled_daily(sep(107), sep(122))
+  sheet.roster.swaps = [108, 109, 112].map(it => Swap { day: sep(it), trade: :days(sep(it + 30)) })
+  breaks: List<Text> = ["23:00-23:30", "02:00-03:00", "05:00-05:45"]
+  sheet.timesheet.put(worked(31 + 107, "22:00-07:00", breaks: breaks)) catch _ { panic("it fits") }
+  tab = open_with(sheet)
+  tab.click(place)
+  tab
+}
+
+test "a double click on any row's Remove button does just what one click does" {
+  set_time_limit(180s)
+  (place, row, rows) = each(
+    ("Roster", ".holidays li", 5),
+    ("Roster", ".swaps li", 3),
+    ("Edit Wed 16 Dec", "dialog fieldset[tabindex] .row", 3),
+  )
+  button = css("{row}:nth-of-type({1 + each(0..rows)}) {remove_buttons}")
+  outcomes = [false, true].map(is_double => {
+    tab = open_lists(place)
+    before = tab.count(css(remove_buttons))
+    if is_double { tab.double_click(button) } else { tab.click(button) }
+    expect tab.count(css(remove_buttons)) == before - 1
+
+    wait(1s)
+    if place != "Roster" { tab.click("Save day") }
+    saved(tab)
+  })
+
+  expect outcomes[0] == outcomes[1]
+}
