@@ -126,7 +126,9 @@ view WorkFields(edit draft: DayDraft) {
     for i in 0..@draft.breaks.size {
       <div class="row">
         <HoursFields what="Break {i + 1}" hours={edit @draft.breaks[i]}/>
+        // The buttons are replaced when a row goes, so that a double click can't reach the next.
         <button
+          key={@draft.breaks.size}
           type="button"
           class="ghost icon"
           aria-label="Remove break {i + 1}"

@@ -21,7 +21,8 @@ pub view Holidays() {
     </hgroup>
     if @listed.is_empty() { <p class="muted">"There are none in this period."</p> }
     <ul class="list holidays">
-      for i, holiday in @listed key i {
+      // Keyed by position, the next row would take over a button in the middle of a double click.
+      for holiday in @listed key holiday {
         is_double = holidays.day_type(@listed, holiday.day) == :double
         <li>
           <div>

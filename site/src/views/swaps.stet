@@ -16,7 +16,8 @@ pub view Swaps() {
     <hgroup><h2>"Swaps"</h2><p>"A swap moves your roster only once it's approved."</p></hgroup>
     if form.sheet.roster.swaps.is_empty() { <p class="muted">"There are no swaps."</p> }
     <ul class="list swaps">
-      for i, swap in form.sheet.roster.swaps key i {
+      // Keyed by position, the next row would take over a button in the middle of a double click.
+      for swap in form.sheet.roster.swaps key swap.day {
         <li>
           <div>
             <Unbroken text={words.swap_with_years(swap)}/>
