@@ -2,7 +2,8 @@
 import random
 import ./clerk
 import ./drawn
-import ./lines { Line }
+import ./helpers { daily, september_marked, worked }
+import ./shift { Approval, Shift }
 import ./money { Amount, Pesos }
 import ./payroll
 import ./payslip { Entry }
@@ -19,13 +20,15 @@ fn earning_on(line: Line, sheet: Sheet) -> (Int, Int) {
   (worked, if line == :basic { clerk.attendance(sheet).sum(it => it.paid_off()) } else { 0 })
 }
 
-test "a line that's printed on another is underpaid just when that's over a peso out" {
-  set_time_limit(120s)
-  seed = each(0..drawn.sheets_tried)
+// `error` is the centavos that payroll added as it moved one line's pay to another.
+data Misprint { sheet: Sheet, from: Line, error: Int, report: Report }
+
+// This is none if the search names the overpaid line's hours, which then count one by one.
+fn misprint(seed: Int) -> Misprint? {
   var sheet = drawn.sheet(seed), rng = random.stream(seed, 6)
   payroll.print(edit sheet, payroll.pay(sheet, []), [])
   due = clerk.due(sheet)
-  from = rng.choice(Line.all.filter(it => due[Int(it)].1 > 101)) else return
+  from = try rng.choice(Line.all.filter(it => due[Int(it)].1 > 101))
   to = Line.all.filter(it => it != from)[rng.below(5)]
   error = [-101, -100, 0, 0, 100, 101][rng.below(6)]
 
@@ -34,12 +37,55 @@ test "a line that's printed on another is underpaid just when that's over a peso
     [Entry { amount: 0 }, Entry { minutes: 0 }, Entry { minutes: 0, amount: 0 }][rng.below(3)]
   sheet.payslip[to] = Entry {
     minutes: if rng.chance(0.5) { due[Int(to)].0 + minutes } else { none },
-    amount: Amount.of(Pesos.units(due[Int(to)].1 + centavos + error)) else return,
+    amount: try Amount.of(Pesos.units(due[Int(to)].1 + centavos + error)),
   }
 
-  // If the search names the overpaid line's hours, they're set against the others one by one.
   report = Report(sheet)
-  if report.findings.any(it => it.row.line == to and it.names_hours()) { return }
+  if report.findings.any(it => it.row.line == to and it.names_hours()) { return none }
+  Misprint { sheet, from, error, report }
+}
+
+test "a line that's printed on another is underpaid just when that's over a peso out" {
+  set_time_limit(120s)
+  Misprint { sheet, from, error, report } = misprint(each(0..drawn.sheets_tried)) else return
   expect (minutes_in(report.underpaid()), time_off.paid_minutes(report.withheld()))
     == (if error.abs() <= 100 { (0, 0) } else { earning_on(from, sheet) })
+}
+
+test "most drawn sheets have such a misprint, and some of those move paid time off" {
+  set_time_limit(120s)
+  found = List.filled_by(drawn.sheets_tried, misprint).filter_map(it => it)
+  expect found.size >= 800 and found.count(it => earning_on(it.from, it.sheet).1 > 0) >= 10
+}
+
+// At 150 an hour, Tuesday's 2h 36m of overtime and Sunday's 2h 30m are each worth 487.50.
+fn two_alike(entries: List<(Line, Entry)>) -> Report {
+  longer = Shift {
+    ..worked(32, "22:00-09:36", breaks: ["02:00-03:00"]),
+    approval: Approval { reference: "Joy" },
+  }
+
+  sheet = daily(september_marked([], shifts: [longer, worked(44, "22:00-00:30")]))
+  Report(Sheet { ..sheet, payslip: Map.of(entries, it => it) })
+}
+
+const nothing = Entry { amount: 0 }
+const as_much = Entry { amount: 487.50 }
+
+test "an overpaid line covers the first empty line that it fits, and another covers the next" {
+  empty: List<(Line, Entry)> = [(:rest_day, nothing), (:overtime, nothing)]
+  expect minutes_in(two_alike(empty).underpaid()) == 156 + 150
+  expect minutes_in(two_alike(copy empty + [(:regular, as_much)]).underpaid()) == 150
+  expect two_alike(empty + [(:regular, as_much), (:special, as_much)]).underpaid().is_empty()
+}
+
+test "an overpaid line doesn't cover two empty lines by their sum" {
+  report =
+    two_alike([(:rest_day, nothing), (:overtime, nothing), (:regular, Entry { amount: 975 })])
+  expect minutes_in(report.underpaid()) == 156 + 150
+}
+
+test "hours that are covered on one line are still underpaid if another lacks them" {
+  report = two_alike([(:rest_day, nothing), (:regular, as_much), (:night, nothing)])
+  expect minutes_in(report.underpaid()) == 77 * 60 + 150
 }

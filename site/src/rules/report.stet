@@ -2,6 +2,7 @@
 import ./approvals { UnapprovedWork, WaitingSwap }
 import ./findings { Finding }
 import ./lines { Line }
+import ./misprinted
 import ./money { Pesos }
 import ./payslip { Comparison }
 import ./salary
@@ -139,17 +140,24 @@ pub fn Report.missing_approvals(self) -> Int {
   @unapproved.size + @unapproved_leave().size + @waiting_swaps.size
 }
 
+// The findings whose hours can count as underpaid. Those of an empty line can't, if another line
+// appears to have paid them.
+fn Report.uncovered(self) -> List<Finding> {
+  covered = misprinted.covers(@findings)
+  @findings.filter(finding => not covered.has(finding.row.line))
+}
+
 // The work that appears to have been paid too little, taking all the traced lines together. An
 // hour that was only put on the wrong line, at no loss, isn't among it.
 pub fn Report.underpaid(self) -> List<Stretch> {
-  spec named = @findings.flat_map(finding => finding.sure_changes())
+  spec named = @uncovered().flat_map(finding => finding.sure_changes())
 
-  // A minute is in it once if it lost money over all the lines that name it, and otherwise isn't.
+  // A minute is in it once if it lost money over those lines that name it, and otherwise isn't.
   claim every minute: Int {
     result.count(stretch => stretch.span.has(minute)) == Int(lost_at(minute, named) > 0)
   }
 
-  changes = @findings.flat_map(finding => finding.sure_changes())
+  changes = @uncovered().flat_map(finding => finding.sure_changes())
   var losses = Map<Stretch, Int>()
   for i, change in changes {
     invariant every stretch: Stretch {
@@ -172,7 +180,7 @@ pub fn Report.underpaid(self) -> List<Stretch> {
 }
 
 // The days whose paid time off appears not to have been paid.
-pub fn Report.withheld(self) -> List<Workday> { @findings.flat_map(it => it.sure_time_off()) }
+pub fn Report.withheld(self) -> List<Workday> { @uncovered().flat_map(it => it.sure_time_off()) }
 
 // How much less than was due a minute was paid, as a factor, over all the lines that name it.
 spec fn lost_at(minute: Int, named: [Change]) -> Int {

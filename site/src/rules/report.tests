@@ -108,6 +108,23 @@ fn each_minute(work: [Stretch]) -> List<Int> {
   work.flat_map(it => List.filled_by(it.span.minutes(), i => it.span.from + i)).sorted()
 }
 
+// Each empty line in turn takes an overpayment that names no hours, if one is within a peso.
+fn paid_on_another_line(report: Report) -> List<Line> {
+  var spare = report.findings
+    .filter(it => not it.names_hours())
+    .map(it => (it.row.paid.amount?.units else 0) - it.row.due.amount.units)
+    .filter(it => it > 0)
+  var covered = List<Line>()
+  for row in report.rows {
+    if not row.paid.is_empty() or row.due.amount == 0 { continue }
+    at = spare.find_where(it => (it - row.due.amount.units).abs() <= 100) else continue
+    spare.remove(at)
+    covered.push(row.line)
+  }
+
+  covered
+}
+
 test "an empty line's minutes are all named, and each loss counts once, whatever the other lines say" (
   nights: Nights,
   rules: PayRules,
@@ -117,10 +134,11 @@ test "an empty line's minutes are all named, and each loss counts once, whatever
   sheet = drawn_sheet(nights, rules, figures)
   report = Report(sheet)
   written = letter.Letter.of(sheet, report)
+  covered = paid_on_another_line(report)
   var losses = Map<Int, Int>()
   for i, finding in report.findings {
     (row, named) = (finding.row, finding.sure_changes())
-    for change in named {
+    for change in named.filter(_ => not covered.has(row.line)) {
       for minute in each_minute([change.stretch]) {
         losses.get_or_insert(minute, 0) += (change.due else 0) - (change.paid else 0)
       }

@@ -1,0 +1,65 @@
+// Payroll may pay a line in full, but print it on another. Totals can't always show that, so this
+// goes by the amounts alone.
+import ./findings { Finding }
+import ./lines { Line }
+import ./theories { rounding_allowance }
+
+// Each empty line whose hours count as paid, with the overpaid line that covers them.
+pub fn covers(found: [Finding]) -> Map<Line, Line> {
+  claim every empty, overpaid in result { could_cover(overpaid, empty, found) }
+  claim covers_one_each(result)
+  claim every empty: Line { had_its_turn(empty, result, found) }
+
+  var pairs = Map<Line, Line>()
+  for at, empty in Line.all {
+    invariant covers_one_each(pairs)
+    invariant every done, _ in pairs { Int(done) < at }
+    invariant every done: Line {
+      if Int(done) < at { had_its_turn(done, pairs, found) }
+    }
+
+    overpaid = Line.all.first_where(
+      line => could_cover(line, empty, found) and not pairs.any((_, spent) => spent == line)
+    ) else continue
+    pairs[empty] = overpaid
+  }
+
+  pairs
+}
+
+spec fn covers_one_each(pairs: Map<Line, Line>) -> Bool {
+  every empty, overpaid in pairs {
+    every other_empty, other in pairs { empty == other_empty or overpaid != other }
+  }
+}
+
+// The line is covered, unless all that could cover it have gone to lines before it.
+spec fn had_its_turn(empty: Line, pairs: Map<Line, Line>, found: [Finding]) -> Bool {
+  pairs.has(empty) or every overpaid: Line {
+    if could_cover(overpaid, empty, found) {
+      any earlier, spent in pairs { spent == overpaid and Int(earlier) < Int(empty) }
+    }
+  }
+}
+
+// An empty line is short of all that's due on it, even if only its hours were entered.
+fn could_cover(overpaid: Line, empty: Line, found: [Finding]) -> Bool {
+  // One line paid nothing of what's due. The other names no hours, and is over by that, to a peso.
+  claim result
+    == (found.first_where(it => it.row.line == overpaid) is some(over)
+      and found.first_where(it => it.row.line == empty) is some(short)
+      and findings.paid_nothing(short.row)
+      and short.row.due.amount > 0
+      and over.sure_changes().is_empty()
+      and over.sure_time_off().is_empty()
+      and over.row.paid.net() is some(paid)
+      and paid > over.row.due.amount
+      and -100 <= paid.units - over.row.due.amount.units - short.row.due.amount.units <= 100)
+
+  over = found.first_where(it => it.row.line == overpaid) else return false
+  short = found.first_where(it => it.row.line == empty) else return false
+  (extra, lacking) = (-(over.row.shortfall() else 0), short.row.due.amount)
+  is_unexplained = extra > 0 and not over.names_hours()
+  is_unpaid = lacking > 0 and short.row.paid.is_empty()
+  is_unexplained and is_unpaid and (extra - lacking).abs() <= rounding_allowance
+}
