@@ -1,5 +1,9 @@
 # Reviews
 
+The owner has decided all that's below. Six points are fixed: a start of "24:00", a late start after
+midnight, hours that were paid on another line, the deduction for lateness, the double click, and
+the time that stayed refused. The rest stay as built, and README.md gives their limits.
+
 ## 9 January 2027
 
 I used the built page in Chromium, with real clicks and keys.
