@@ -59,7 +59,6 @@ fn could_cover(overpaid: Line, empty: Line, found: [Finding]) -> Bool {
   over = found.first_where(it => it.row.line == overpaid) else return false
   short = found.first_where(it => it.row.line == empty) else return false
   (extra, lacking) = (-(over.row.shortfall() else 0), short.row.due.amount)
-  is_unexplained = extra > 0 and not over.names_hours()
-  is_unpaid = lacking > 0 and short.row.paid.is_empty()
-  is_unexplained and is_unpaid and (extra - lacking).abs() <= rounding_allowance
+  is_as_much = extra > 0 and lacking > 0 and (extra - lacking).abs() <= rounding_allowance
+  is_as_much and short.row.paid.is_empty() and not over.names_hours()
 }
