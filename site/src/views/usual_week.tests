@@ -97,6 +97,16 @@ test "a refused start is saved on leaving either field, once another tab has mov
   expect tab.count(role(:alert)) == 0 and other.value("Meal from") == "03:00"
 }
 
+test "going straight to another part saves both ends, and reports nothing" {
+  tab = open_part("Roster")
+  tab.type("Meal from", "03:00")
+  tab.type("Meal until", "04:00")
+  tab.click("Shifts")
+  expect not tab.screen().contains("wasn't saved")
+  tab.click("Roster")
+  expect [tab.value("Meal from"), tab.value("Meal until")] == ["03:00", "04:00"]
+}
+
 test "one Undo takes back two ends that were saved together" {
   tab = open_part("Roster")
   enter(tab, "Meal from", "03:00")
