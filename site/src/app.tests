@@ -1,6 +1,7 @@
 import json
 import test_tabs { css, open_tab }
 import ./rules/clock { Hours }
+import ./rules/helpers as sheets { dec }
 import ./rules/holidays { Holiday }
 import ./rules/lines { Line }
 import ./rules/money { BasicPay }
@@ -87,9 +88,8 @@ test "nothing that's clicked or typed makes the page panic" {
 
 // A December of 31 uneven shifts, against a payslip that nothing explains, is the longest search.
 fn hardest_sheet() -> Sheet {
-  first = 20_788
   var sheet = Sheet {
-    period: Period { first, last: first + 30 },
+    period: Period { first: dec(1), last: dec(31) },
     basic_pay: BasicPay { amount: 28_000 },
   }
 

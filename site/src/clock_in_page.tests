@@ -3,7 +3,7 @@ import random
 import test_tabs { BrowserTab, css, role }
 import ./rules/clerk
 import ./rules/drawn
-import ./rules/helpers as sheets { august, filled_daily, sep, september_with, worked }
+import ./rules/helpers as sheets { aug, filled_daily, hours, nov, sep, september_with, worked }
 import ./rules/roster { Swap }
 import ./rules/sheet { Sheet }
 import ./rules/shift { Approval, Shift, Timesheet }
@@ -21,7 +21,7 @@ fn total_due(tab: BrowserTab) -> Text { tab.texts(css(".total .pay")).join("") }
 
 test "a late start after midnight is on the next morning, and goes back with an earlier one" {
   set_time_limit(120s)
-  tab = open_with(filled_daily(august(16), august(31)))
+  tab = open_with(filled_daily(aug(16), aug(31)))
   for (start, date, pay, total) in [
     ("00:30", "Tue 1 Sep", "₱892.50", "₱14,334.00"),
     ("22:30", "Mon 31 Aug", "₱1,470.00", "₱14,911.50"),
@@ -37,7 +37,7 @@ test "a late start after midnight is on the next morning, and goes back with an 
 }
 
 test "a late start after midnight doesn't run into the night before" {
-  tab = open_with(filled_daily(august(16), august(31)))
+  tab = open_with(filled_daily(aug(16), aug(31)))
   tab.click("Edit Tue 18 Aug")
   tab.type("Worked from", "00:30")
   tab.click("Save day")
@@ -96,13 +96,13 @@ test "a date that she picked goes with the times, when those are cleared or put 
 const instead = "can't be 24:00. Write 00:00 and check the date."
 
 test "a shift can end at 24:00, but one that starts then has to be given as 00:00 on its date" {
-  tab = open_with(filled_daily(sep(77), sep(91)))
+  tab = open_with(filled_daily(nov(16), nov(30)))
   tab.click("Edit Sun 29 Nov")
   tab.type("Worked from", "24:00")
   tab.type("Worked to", "08:00")
   tab.click("Save day")
   expect tab.texts(role(:alert)) == ["The start of the time you worked {instead}"]
-  expect not saved(tab).timesheet.shifts.has(sep(90))
+  expect not saved(tab).timesheet.shifts.has(nov(29))
 
   tab.type("Worked from", "00:00")
   expect date_shown(tab) == "Sun 29 Nov"
@@ -118,7 +118,7 @@ test "a shift can end at 24:00, but one that starts then has to be given as 00:0
 }
 
 test "a swap's hours can't start at 24:00" {
-  tab = open_with(filled_daily(sep(77), sep(91)))
+  tab = open_with(filled_daily(nov(16), nov(30)))
   tab.click("Roster")
   tab.click("Add a swap")
   tab.type("What you swapped", "My hours for a colleague's")
@@ -168,9 +168,12 @@ test "however 24:00 is written, it's refused as a shift's start, and is midnight
   pause = if field.label == "Break 1 to" { "23:00-23:30" } else { "00:30-01:00" }
   breaks: List<Text> = if field.label == "Worked to" { [] } else { [pause] }
   var before = september_with([
-    Shift { ..worked(32, "22:00-07:00", breaks: breaks), approval: Approval { reference: "Joy" } },
+    Shift {
+      ..worked(sep(1), "22:00-07:00", breaks: breaks),
+      approval: Approval { reference: "Joy" },
+    },
   ])
-  before.roster.swaps = [Swap { day: sep(3), trade: :hours(sheets.hours("19:00-04:00")) }]
+  before.roster.swaps = [Swap { day: sep(3), trade: :hours(hours("19:00-04:00")) }]
 
   var outcomes = List<Sheet>()
   for text in ["00:00", "12am", "24:00", "2400", " 24 "] {

@@ -1,7 +1,7 @@
 // The column of each day's pay on Shifts.
 import test_tabs { BrowserTab, css, open_tab }
 import ./rules/helpers as sheets {
-  approved_leave, august, daily, salaried, sep, september_marked, september_with, worked,
+  approved_leave, aug, daily, dec, hours, salaried, sep, september_marked, september_with, worked,
 }
 import ./rules/holidays { Holiday }
 import ./rules/money { BasicPay }
@@ -31,12 +31,12 @@ fn on_workdays(figure: Str) -> List<Text> {
 fn eventful() -> Sheet {
   meal: List<Text> = ["02:00-03:00"]
   shifts = [
-    worked(32, "22:00-08:00", breaks: meal),
-    worked(33, "22:30-07:00", breaks: meal),
-    worked(35, "22:00-02:00"),
-    worked(44, "22:00-07:00", breaks: meal),
+    worked(sep(1), "22:00-08:00", breaks: meal),
+    worked(sep(2), "22:30-07:00", breaks: meal),
+    worked(sep(4), "22:00-02:00"),
+    worked(sep(13), "22:00-07:00", breaks: meal),
   ]
-  var sheet = september_marked([(3, approved_leave), (4, approved_leave)], shifts: shifts)
+  var sheet = september_marked([(sep(3), approved_leave), (sep(4), approved_leave)], shifts: shifts)
   sheet.timesheet.remove(sep(7))
   sheet
 }
@@ -60,7 +60,7 @@ test "a day's pay has its overtime, its lateness and its paid time off" {
 
 test "a holiday's hours stay with their shift's day, however the payslip lists them" {
   var sheet = daily(september_with([]))
-  sheet.period = Period { first: august(16), last: august(31) }
+  sheet.period = Period { first: aug(16), last: aug(31) }
   sheet.rules.lists_holidays_in_full = each(false, true)
   sheet.fill_from_roster()
   tab = open_with(sheet)
@@ -110,8 +110,8 @@ test "each day adds to a salary or takes from it, and follows an edit and Undo" 
 // Only Wednesday 16 December was worked.
 fn late_december() -> Sheet {
   Sheet {
-    ..salaried(september_with([worked(138, "22:00-07:00", breaks: ["02:00-03:00"])])),
-    period: Period { first: sep(107), last: sep(122) },
+    ..salaried(september_with([worked(dec(16), "22:00-07:00", breaks: ["02:00-03:00"])])),
+    period: Period { first: dec(16), last: dec(31) },
   }
 }
 
@@ -171,20 +171,20 @@ test "the highest pay, for the longest shifts of the longest period, fits a narr
   set_time_limit(180s)
   most = DayRate { workday: 1000, rest_day: 1000 }
   var sheet = Sheet {
-    ..september_with(List.filled_by(31, i => worked(i + 1, "20:00-19:59"))),
-    period: Period { first: august(1), last: august(31) },
+    ..september_with(List.filled_by(31, i => worked(aug(i + 1), "20:00-19:59"))),
+    period: Period { first: aug(1), last: aug(31) },
     basic_pay: BasicPay { amount: 10_000_000, days_per_year: 1, hours_per_day: 1, is_fixed: true },
     rules: PayRules {
       overtime_after: 1,
       premium_overtime: 300,
-      night: sheets.hours("20:00-19:59"),
+      night: hours("20:00-19:59"),
       night_extra: 300,
       special: most,
       regular: most,
     },
   }
 
-  for day in august(1)..=august(32) {
+  for day in aug(1)..=sep(1) {
     sheet.added_holidays.push(Holiday { day, name: "Fiesta", kind: :special })
   }
 

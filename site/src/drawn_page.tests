@@ -4,7 +4,7 @@ import test_tabs { css }
 import ./rules/clerk
 import ./rules/clock { Day, Span }
 import ./rules/drawn
-import ./rules/helpers as sheets { august, september_with }
+import ./rules/helpers as sheets { sep, september_with }
 import ./rules/letter { Letter }
 import ./rules/money { Pesos }
 import ./rules/payroll
@@ -77,15 +77,15 @@ test "every place that gives the balance warns of just the lines that it leaves 
 
 // Three days' shifts all clock in on the middle day, in any order, and some are outside the period.
 fn crowded_day(seed: Int) -> Sheet {
-  var rng = random.new(seed), days: List<Day> = [august(32), august(33), august(34)]
+  var rng = random.new(seed), days: List<Day> = [sep(1), sep(2), sep(3)]
   rng.shuffle(edit days)
-  var shifts = List<Shift>(), from = clock.midnight(august(33))
+  var shifts = List<Shift>(), from = clock.midnight(sep(2))
   for day in days {
     shifts.push(Shift { day, span: Span { from, to: from + 30 } })
     from += 30 + [1, 208, 209, 239, 240][rng.below(5)]
   }
 
-  first = august(32 + rng.below(3))
+  first = sep(1 + rng.below(3))
   Sheet { ..september_with(shifts), period: Period { first, last: first + rng.below(3) } }
 }
 

@@ -1,7 +1,8 @@
 // Time off and a fixed salary, from what she enters to what the page shows.
 import test_tabs { BrowserTab, css, open_tab, role }
+import ./rules/clock { Day }
 import ./rules/helpers as sheets {
-  approved_leave, daily, salaried, sep, september_marked, september_with, worked,
+  approved_leave, aug, daily, dec, salaried, sep, september_marked, september_with, worked,
 }
 import ./rules/letter { Letter }
 import ./rules/money { Amount, BasicPay, Pesos }
@@ -25,9 +26,9 @@ fn due(tab: BrowserTab, nth: Int) -> (Text, Text) {
 
 // Thursday the 3rd is half leave, and Monday the 7th is a paid holiday.
 fn paid_by_the_day() -> Sheet {
-  marks = [(3, approved_leave), (7, Mark { kind: :holiday })]
+  marks = [(sep(3), approved_leave), (sep(7), Mark { kind: :holiday })]
   Sheet {
-    ..september_marked(marks, shifts: [worked(34, "22:00-02:00")]),
+    ..september_marked(marks, shifts: [worked(sep(3), "22:00-02:00")]),
     basic_pay: BasicPay { amount: 1_200, basis: :daily },
   }
 }
@@ -50,7 +51,7 @@ test "a period with leave and no shifts still has its headline" {
 }
 
 test "leave with no approver is still due, and its approval is missing until she gives one" {
-  tab = open_with(september_marked([(3, Mark { kind: :leave })]))
+  tab = open_with(september_marked([(sep(3), Mark { kind: :leave })]))
   expect verdict(tab) == ["These shifts should pay ₱14,250.00.", "80h", "0h", "1"]
   expect summary(tab, 3) == "Paid leave · 8h off No approval"
   tab.click("Claim")
@@ -93,7 +94,7 @@ test "by the hour, an empty Basic pay line names paid time off too, as does one 
 const fixed = "It's a fixed salary"
 
 test "once the salary is fixed, its line matches whatever hours were entered, and her next claim keeps it" {
-  var sheet = Sheet { ..september_with([]), period: Period { first: sep(107), last: sep(122) } }
+  var sheet = Sheet { ..september_with([]), period: Period { first: dec(16), last: dec(31) } }
   sheet.fill_from_roster()
   sheet.payslip[:basic] = Entry { minutes: 88 * 60, amount: 13_050 }
   tab = open_with(sheet)
@@ -149,7 +150,7 @@ test "a waiting swap's effect has the time off that it would end, and then leave
 }
 
 // Thursday the 3rd is leave, which payroll took off her salary.
-fn docked(marks: List<(Int, Mark)>) -> Sheet {
+fn docked(marks: List<(Day, Mark)>) -> Sheet {
   var sheet = salaried(september_marked(marks))
   nights = 11 - marks.size
   sheet.payslip[:basic] = Entry { amount: 13_050, deduction: 1_200 }
@@ -168,7 +169,7 @@ fn expect_leave_is_claimed(tab: BrowserTab) {
 }
 
 test "a deduction for approved leave is claimed, after a reload and from a saved copy too" {
-  var sheet = docked([(3, approved_leave)])
+  var sheet = docked([(sep(3), approved_leave)])
   sheet.payslip[:basic].deduction = none
   tab = open_with(sheet)
   expect verdict(tab)[0] == "The lines that you entered are right."
@@ -188,12 +189,12 @@ test "a deduction for approved leave is claimed, after a reload and from a saved
 }
 
 test "with no approver, that deduction is still claimed" {
-  expect verdict(open_with(docked([(3, Mark { kind: :leave })])))
+  expect verdict(open_with(docked([(sep(3), Mark { kind: :leave })])))
     == ["The payslip appears to be ₱1,200.00 short.", "80h", "8h", "1"]
 }
 
 test "when either of two days' leave would fit the deduction, neither is named" {
-  tab = open_with(docked([(3, approved_leave), (4, approved_leave)]))
+  tab = open_with(docked([(sep(3), approved_leave), (sep(4), approved_leave)]))
   expect verdict(tab) == ["The payslip appears to be ₱1,200.00 short.", "72h", "0h", "0"]
   tab.click("Claim")
   expect tab.has_text(css(".difference"), "The totals fit more than one set of hours.")
@@ -235,9 +236,12 @@ fn basic_sum(tab: BrowserTab) -> List<Text> {
 test "lateness and an absence come off the salary, whether or not they're marked unpaid" {
   meal: List<Text> = ["02:00-03:00"]
   shifts = [
-    worked(32, "22:30-07:00", breaks: meal),
-    worked(33, "22:30-07:30", breaks: meal),
-    Shift { ..worked(34, "22:00-08:00", breaks: meal), approval: Approval { reference: "Joy" } },
+    worked(sep(1), "22:30-07:00", breaks: meal),
+    worked(sep(2), "22:30-07:30", breaks: meal),
+    Shift {
+      ..worked(sep(3), "22:00-08:00", breaks: meal),
+      approval: Approval { reference: "Joy" },
+    },
   ]
   var sheet = salaried(september_marked([], shifts: shifts))
   sheet.timesheet.remove(sep(4))
@@ -258,13 +262,13 @@ test "lateness and an absence come off the salary, whether or not they're marked
 
 test "a rest day's hours on a holiday are on top of the salary, and are traced if they're missed" {
   sunday = Shift {
-    ..worked(30, "22:00-07:00", breaks: ["02:00-03:00"]),
+    ..worked(aug(30), "22:00-07:00", breaks: ["02:00-03:00"]),
     approval: Approval { reference: "Joy" },
   }
 
   var sheet = Sheet {
     ..salaried(september_with([sunday])),
-    period: Period { first: sep(-15), last: sep(0) },
+    period: Period { first: aug(16), last: aug(31) },
   }
 
   sheet.fill_from_roster()
@@ -322,7 +326,7 @@ test "a salary that's all lost shows what keeps it at zero" {
 }
 
 test "an empty salary has its sum in place of its hours, and one that isn't traced points to it" {
-  var sheet = docked([(3, approved_leave)])
+  var sheet = docked([(sep(3), approved_leave)])
   sheet.payslip[:basic] = Entry { minutes: 88 * 60, amount: 0 }
   tab = open_with(sheet)
   expect verdict(tab) == ["The payslip appears to be ₱13,050.00 short.", "80h", "0h", "0"]
@@ -354,8 +358,8 @@ fn with_basic(sheet: Sheet, basic: Entry) -> Sheet {
   paid
 }
 
-fn on_leave(dates: List<Int>, shifts: List<Shift> = []) -> Sheet {
-  september_marked(dates.map(date => (date, approved_leave)), shifts: shifts)
+fn on_leave(days: List<Day>, shifts: List<Shift> = []) -> Sheet {
+  september_marked(days.map(day => (day, approved_leave)), shifts: shifts)
 }
 
 fn deducting(deduction: Amount, sheet: Sheet) -> Sheet {
@@ -380,7 +384,7 @@ const five_days: List<Text> = ["Mon 7 Sep", "Tue 8 Sep", "Wed 9 Sep", "Thu 10 Se
 const tie = "The totals fit more than one set of hours."
 
 test "two days of docked leave are each named, counted and marked" {
-  tab = open_with(deducting(2_400, on_leave([3, 4])))
+  tab = open_with(deducting(2_400, on_leave([3, 4].map(sep))))
   expect due(tab, 2) == ("63h", "₱945.00")
   expect verdict(tab) == [short_by("2,400.00"), "72h", "16h", "0"]
   for date in [3, 4] {
@@ -400,14 +404,16 @@ test "two days of docked leave are each named, counted and marked" {
 }
 
 test "a week of docked leave is named day by day" {
-  tab = open_with(deducting(6_000, on_leave([7, 8, 9, 10, 11])))
+  tab = open_with(deducting(6_000, on_leave([7, 8, 9, 10, 11].map(sep))))
   expect traced(tab) == (short_by("6,000.00"), "40h", five_days)
 }
 
 test "on daily pay, docked leave is found from Basic pay's amount, its hours or both" {
   basic_pay = BasicPay { amount: 1_200, basis: :daily }
-  (two, five) =
-    (Sheet { ..on_leave([3, 4]), basic_pay }, Sheet { ..on_leave([7, 8, 9, 10, 11]), basic_pay })
+  (two, five) = (
+    Sheet { ..on_leave([3, 4].map(sep)), basic_pay },
+    Sheet { ..on_leave([7, 8, 9, 10, 11].map(sep)), basic_pay },
+  )
   expect traced(open_with(with_basic(two, Entry { amount: 10_800 })))
     == (short_by("2,400.00"), "16h", two_days)
   expect traced(open_with(with_basic(five, Entry { minutes: 48 * 60, amount: 7_200 })))
@@ -418,13 +424,13 @@ test "on daily pay, docked leave is found from Basic pay's amount, its hours or 
 }
 
 test "when any two of three days' leave would fit the deduction, none is named" {
-  tab = open_with(deducting(2_400, on_leave([2, 3, 4])))
+  tab = open_with(deducting(2_400, on_leave([2, 3, 4].map(sep))))
   expect traced(tab) == (short_by("2,400.00"), "0h", [])
   expect tab.has_text(css(".difference"), tie)
 }
 
 test "the lengths of three days' leave can tell whether two were docked, or all" {
-  sheet = on_leave([2, 3, 4], shifts: [worked(33, "22:00-02:00")])
+  sheet = on_leave([2, 3, 4].map(sep), shifts: [worked(sep(2), "22:00-02:00")])
   expect traced(open_with(deducting(2_400, sheet))) == (short_by("2,400.00"), "16h", two_days)
   expect traced(open_with(deducting(3_000, sheet)))
     == (short_by("3,000.00"), "20h", ["Wed 2 Sep"] + two_days)
@@ -433,10 +439,13 @@ test "the lengths of three days' leave can tell whether two were docked, or all"
 test "docked leave is found beside a fair deduction for lateness, and missed overtime" {
   meal: List<Text> = ["02:00-03:00"]
   shifts = [
-    worked(32, "22:30-07:00", breaks: meal),
-    Shift { ..worked(39, "22:00-08:00", breaks: meal), approval: Approval { reference: "Joy" } },
+    worked(sep(1), "22:30-07:00", breaks: meal),
+    Shift {
+      ..worked(sep(8), "22:00-08:00", breaks: meal),
+      approval: Approval { reference: "Joy" },
+    },
   ]
-  var sheet = deducting(2_475, on_leave([3, 4], shifts: shifts))
+  var sheet = deducting(2_475, on_leave([3, 4].map(sep), shifts: shifts))
   sheet.payslip[:overtime] = Entry { minutes: 0, amount: 0 }
   tab = open_with(sheet)
   expect traced(tab) == (short_by("2,587.50"), "17h", two_days + ["Wed 9 Sep 07:00–08:00"])
@@ -447,23 +456,23 @@ test "docked leave is found beside a fair deduction for lateness, and missed ove
 test "two docked holidays are named, though payroll rounded each day's pay" {
   var sheet = Sheet {
     ..salaried(september_with([]), amount: 28_000),
-    period: Period { first: sep(107), last: sep(122) },
+    period: Period { first: dec(16), last: dec(31) },
   }
 
-  for day in [sep(115), sep(116)] { sheet.marks[day] = Mark { kind: :holiday } }
+  for day in [dec(24), dec(25)] { sheet.marks[day] = Mark { kind: :holiday } }
   sheet.fill_from_roster()
   tab = open_with(with_basic(sheet, Entry { amount: 14_000, deduction: 2_574.72 }))
   expect traced(tab) == (short_by("2,574.72"), "16h", ["Thu 24 Dec", "Fri 25 Dec"])
 }
 
 test "a deduction that no days' leave would fit isn't traced" {
-  tab = open_with(deducting(2_000, on_leave([3, 4])))
+  tab = open_with(deducting(2_000, on_leave([3, 4].map(sep))))
   expect traced(tab) == (short_by("2,000.00"), "0h", [])
   expect tab.has_text(css(".difference"), "This couldn't be traced to particular hours.")
 }
 
 test "the period's only day of leave is named once, with one cause" {
-  tab = open_with(deducting(1_200, on_leave([3])))
+  tab = open_with(deducting(1_200, on_leave([sep(3)])))
   expect traced(tab) == (short_by("1,200.00"), "8h", ["Thu 3 Sep"])
   expect causes(tab)
     == ["It appears that a day's paid time off wasn't paid (3 Sep). See basic pay."]
@@ -473,7 +482,7 @@ const less = "Less absences and lateness"
 
 test "on daily pay, a deduction for lateness comes off Basic pay, in place of comparing its hours" {
   set_time_limit(120s)
-  late = worked(33, "23:00-07:00", breaks: ["02:00-03:00"])
+  late = worked(sep(2), "23:00-07:00", breaks: ["02:00-03:00"])
   tab = open_with(daily(september_marked([], shifts: [late])))
   tab.click("Payslip")
   enter(tab, less, "150")
@@ -502,7 +511,7 @@ test "on daily pay, a deduction for lateness comes off Basic pay, in place of co
 }
 
 test "on daily pay, a deduction for leave is traced, though the payslip prints the leave's hours" {
-  var sheet = daily(on_leave([3]))
+  var sheet = daily(on_leave([sep(3)]))
   sheet.payslip[:basic] = Entry { minutes: 88 * 60, amount: 13_200, deduction: 1_200 }
   sheet.payslip[:night] = Entry { minutes: 70 * 60, amount: 1_050 }
   expect traced(open_with(sheet)) == (short_by("1,200.00"), "8h", ["Thu 3 Sep"])

@@ -1,15 +1,15 @@
-import ./helpers { august, hours, september_with, worked }
+import ./helpers { hours, sep, september_with, worked }
 import ./letter { Letter }
 import ./report { Report }
 import ./lines
 
-const saturday = 36  // 5 September
+const saturday = sep(5)
 
-// Her only shift is on this date, which an approved swap gives the usual night's hours.
-fn night_for_bea(date: Int, end: Str = "07:00") -> Sheet {
-  var sheet = september_with([worked(date, "22:00-{end}", breaks: ["02:00-03:00"])])
+// Her only shift is on this day, which an approved swap gives the usual night's hours.
+fn night_for_bea(day: Day, end: Str = "07:00") -> Sheet {
+  var sheet = september_with([worked(day, "22:00-{end}", breaks: ["02:00-03:00"])])
   trade = roster.Trade.hours(hours("22:00-07:00"))
-  sheet.roster.swaps = [Swap { day: august(date), trade, colleague: "Bea", approved_by: "Joy" }]
+  sheet.roster.swaps = [Swap { day, trade, colleague: "Bea", approved_by: "Joy" }]
   sheet
 }
 
@@ -29,7 +29,7 @@ test "only the overtime after those hours lacks an approval" {
   sheet = night_for_bea(saturday, end: "08:00")
   expect lines_due(sheet) == [(:night, 7, 136.50), (:overtime, 1, 253.50), (:rest_day, 8, 1_560)]
   expect Report(sheet).unapproved.flat_map(it => it.stretches).map(it => it.span)
-    == [hours("07:00-08:00").on(august(saturday + 1))]
+    == [hours("07:00-08:00").on(sep(6))]
 }
 
 test "while that swap is waiting, two approvals are missing and the same is due" {
@@ -40,7 +40,7 @@ test "while that swap is waiting, two approvals are missing and the same is due"
 }
 
 test "by the calendar, a Sunday that's given hours is a rest day until midnight" {
-  var sheet = night_for_bea(saturday + 1)
+  var sheet = night_for_bea(sep(6))
   sheet.rules.rest_day_rule = :calendar_day
   expect lines_due(sheet) == [(:basic, 6, 900), (:night, 7, 114), (:rest_day, 2, 390)]
   expect total_due(sheet) == 1_404
@@ -48,8 +48,6 @@ test "by the calendar, a Sunday that's given hours is a rest day until midnight"
 
 test "a Saturday that's swapped for a Friday is a workday" {
   var sheet = night_for_bea(saturday)
-  sheet.roster.swaps = [
-    Swap { day: august(saturday - 1), trade: :days(august(saturday)), approved_by: "Joy" },
-  ]
+  sheet.roster.swaps = [Swap { day: sep(4), trade: :days(saturday), approved_by: "Joy" }]
   expect total_due(sheet) == 1_305
 }

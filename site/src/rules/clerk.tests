@@ -1,7 +1,8 @@
 // A payroll clerk who goes through a whole sheet minute by minute. The clerk reads the sheet's
 // fields and calls none of the rules' functions, so that one slip can't be in both.
 import ./clock { Day, Hours }
-import ./drawn { holy_week_2020, late_august_2026, sheets_tried, year_end_2026 }
+import ./drawn { sheets_tried }
+import ./helpers { aug, day_on, dec }
 import ./holidays { DayType, HolidayKind }
 import ./lines { Line }
 import ./money { BasicPay }
@@ -16,17 +17,17 @@ pub data Minute { at: Int, shift_day: Int, premiums: Premiums, lacks_approval: B
 
 // The usual holidays that a drawn sheet can reach.
 const calendar: List<(Int, Text, HolidayKind)> = [
-  (holy_week_2020, "Araw ng Kagitingan", :regular),
-  (holy_week_2020, "Maundy Thursday", :regular),
-  (holy_week_2020 + 1, "Good Friday", :regular),
-  (holy_week_2020 + 2, "Black Saturday", :special),
-  (holy_week_2020 + 22, "Labor Day", :regular),
-  (late_august_2026, "Ninoy Aquino Day", :special),
-  (late_august_2026 + 10, "National Heroes Day", :regular),
-  (year_end_2026 - 5, "Christmas Day", :regular),
-  (year_end_2026, "Rizal Day", :regular),
-  (year_end_2026 + 1, "Last Day of the Year", :special),
-  (year_end_2026 + 2, "New Year's Day", :regular),
+  (day_on("2020-04-09"), "Araw ng Kagitingan", :regular),
+  (day_on("2020-04-09"), "Maundy Thursday", :regular),
+  (day_on("2020-04-10"), "Good Friday", :regular),
+  (day_on("2020-04-11"), "Black Saturday", :special),
+  (day_on("2020-05-01"), "Labor Day", :regular),
+  (aug(21), "Ninoy Aquino Day", :special),
+  (aug(31), "National Heroes Day", :regular),
+  (dec(25), "Christmas Day", :regular),
+  (dec(30), "Rizal Day", :regular),
+  (dec(31), "Last Day of the Year", :special),
+  (day_on("2027-01-01"), "New Year's Day", :regular),
 ]
 
 fn type_of(date: Int, sheet: Sheet) -> DayType {
@@ -43,12 +44,14 @@ fn type_of(date: Int, sheet: Sheet) -> DayType {
   }
 }
 
+const a_monday = aug(17)
+
 // The hours of each day near the period, or none for a rest day, with the approved swaps of two
 // days made.
 fn duties(sheet: Sheet) -> Map<Int, Hours?> {
   var found = Map<Int, Hours?>()
   for day in sheet.period.first - 3..=sheet.period.last + 3 {
-    weekday = (day - late_august_2026 + 4).floor_mod(7)
+    weekday = (day - a_monday).floor_mod(7)
     found[day] = match sheet.roster.changes.get(day) {
       some(:rest) => none
       some(:work(hours)) => hours

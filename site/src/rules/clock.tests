@@ -1,10 +1,10 @@
-import ./helpers { august, hours }
+import ./helpers { aug, hours }
 
-expect "{date_of(august(17))}" == "2026-08-17"
+expect "{date_of(aug(17))}" == "2026-08-17"
 expect "{date_of(10_957)} {date_of(47_481)}" == "2000-01-01 2099-12-31"
 
-expect hours("22:00-07:00").on(august(17)).minutes() == 9 * 60
-expect hours("16:00-00:00").on(august(17)).to == midnight(august(18))
+expect hours("22:00-07:00").on(aug(17)).minutes() == 9 * 60
+expect hours("16:00-00:00").on(aug(17)).to == midnight(aug(18))
 
 test "hours can't be made to end as they start" {
   night = hours("22:00-06:00")

@@ -1,12 +1,12 @@
 import ./drawn
 import ./example
-import ./helpers { august, worked }
+import ./helpers { aug, worked }
 
 fn times(start: Str, end: Str) -> TypedHours { TypedHours { start, end } }
 
 fn problem_with(change: fn(edit DayDraft)) -> Text {
   var sheet = example.sheet()
-  var draft = DayDraft.of(sheet, august(19))
+  var draft = DayDraft.of(sheet, aug(19))
   change(edit draft)
   draft.apply(edit sheet) catch problem { return problem.message }
   "none"
@@ -14,10 +14,10 @@ fn problem_with(change: fn(edit DayDraft)) -> Text {
 
 test "opening a day and saving it changes nothing" {
   var sheet = example.sheet()
-  early = worked(15, "23:55-08:00", breaks: ["04:00-05:00"])
+  early = worked(aug(15), "23:55-08:00", breaks: ["04:00-05:00"])
   sheet.timesheet.put(Shift {
     ..early,
-    day: august(16),
+    day: aug(16),
     approval: Approval { reference: "Joy", until: early.span.to - 5 },
   })
 
@@ -50,10 +50,10 @@ test "the second half of a night can't be entered as a shift of its own" {
 
 test "clearing a shift keeps the day's roster" {
   var sheet = example.sheet()
-  var draft = DayDraft.of(sheet, august(18))
+  var draft = DayDraft.of(sheet, aug(18))
   draft.clear_shift()
   draft.apply(edit sheet)
-  expect not sheet.timesheet.shifts.has(august(18)) and sheet.roster == example.sheet().roster
+  expect not sheet.timesheet.shifts.has(aug(18)) and sheet.roster == example.sheet().roster
 }
 
 test "any shift or mark comes back the same from the fields that it's typed in" {
@@ -75,10 +75,10 @@ test "an approval ends during its shift, or as near to it as its time allows" {
     ("22:00", "Wed 19 Aug"), ("14:30", "Thu 20 Aug"), ("14:31", "Wed 19 Aug"),
   ] {
     var sheet = example.sheet()
-    DayDraft { ..DayDraft.of(sheet, august(19)), approved_by: "Joy", approved_until: until }.apply(
+    DayDraft { ..DayDraft.of(sheet, aug(19)), approved_by: "Joy", approved_until: until }.apply(
       edit sheet
     )
-    end = sheet.timesheet.shifts[august(19)].approval?.until else panic("it has an end")
+    end = sheet.timesheet.shifts[aug(19)].approval?.until else panic("it has an end")
     expect (words.day(clock.day_of(end)), words.clock_time(end)) == (expected, until)
   }
 }

@@ -2,6 +2,7 @@
 // that on any kind of pay, from any of Basic pay's figures, and whatever the other lines say.
 import random { Rng }
 import ./clerk { Attendance }
+import ./clock { Day }
 import ./drawn
 import ./findings { Finding }
 import ./helpers { approved_leave, salaried, sep, september, september_marked, worked }
@@ -161,28 +162,28 @@ test "the claim weighs just the simplest sets of days that fit, and names those 
   expect finding.sure_changes().is_empty()
 }
 
-fn missed_shift(date: Int) -> Slip { Slip { kind: :shift_missed, day: sep(date) } }
+fn missed_shift(day: Day) -> Slip { Slip { kind: :shift_missed, day } }
 
 test "two days' leave ties with two missed shifts, unless the night line rules those out" {
-  marks = [2, 3, 4].map(date => (date, approved_leave))
-  var sheet = salaried(september_marked(marks, shifts: [worked(33, "22:00-02:00")]))
+  marks = [2, 3, 4].map(date => (sep(date), approved_leave))
+  var sheet = salaried(september_marked(marks, shifts: [worked(sep(2), "22:00-02:00")]))
   payroll.print(edit sheet, payroll.pay(sheet, []), [sep(3), sep(4)])
   expect basic_finding(sheet)?.sure_time_off().map(it => it.day) == [sep(3), sep(4)]
 
   sheet.payslip[:night] = Entry {}
   finding = basic_finding(sheet) else panic("it's short")
-  expect not finding.names_hours() and finding.possible_causes().has(missed_shift(7))
+  expect not finding.names_hours() and finding.possible_causes().has(missed_shift(sep(7)))
 }
 
 test "three missed shifts aren't blamed on three days' leave, when they explain more lines" {
-  marks = [2, 3, 4].map(date => (date, approved_leave))
-  longer = [41, 42].map(date => worked(date, "22:00-08:30", breaks: ["02:00-03:00"]))
+  marks = [2, 3, 4].map(date => (sep(date), approved_leave))
+  longer = [sep(10), sep(11)].map(day => worked(day, "22:00-08:30", breaks: ["02:00-03:00"]))
   var sheet = september_marked(marks, shifts: longer)
-  payroll.print(edit sheet, payroll.pay(sheet, [8, 9, 10].map(missed_shift)), [])
+  payroll.print(edit sheet, payroll.pay(sheet, [8, 9, 10].map(sep).map(missed_shift)), [])
   sheet.payslip[:night].minutes = none
   finding = basic_finding(sheet) else panic("it's short")
   expect finding.traces.all(trace => trace.withheld.is_empty())
-  expect finding.traces.any(trace => trace.causes == [8, 9, 10].map(missed_shift))
+  expect finding.traces.any(trace => trace.causes == [8, 9, 10].map(sep).map(missed_shift))
 }
 
 test "two shifts' missed overtime still isn't found from that line's amount alone" {

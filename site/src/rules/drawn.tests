@@ -2,6 +2,7 @@
 // swaps and premiums often meet.
 import random { Rng }
 import ./clock { Day, Hours, Span }
+import ./helpers { aug, day_on, dec }
 import ./holidays { Holiday }
 import ./money { BasicPay, Basis, Pesos }
 import ./pay_rules { DayRate, PayRules }
@@ -10,9 +11,8 @@ import ./sheet { Period, Sheet }
 import ./shift { Approval, Shift }
 import ./time_off { Mark, MarkKind }
 
-pub const holy_week_2020: Day = 18_361    // Thursday 9 April
-pub const late_august_2026: Day = 20_686  // Friday 21 August
-pub const year_end_2026: Day = 20_817     // Wednesday 30 December
+// Each period begins near Maundy Thursday 2020, Ninoy Aquino Day or Rizal Day.
+const near: List<Day> = [day_on("2020-04-09"), aug(21), dec(30)]
 
 // The clerk's tests check that this many have every mix of premiums.
 pub const sheets_tried = 900
@@ -23,7 +23,7 @@ pub const first_salaried = 800
 
 pub fn sheet(seed: Int) -> Sheet {
   var rng = random.new(seed)
-  first = [holy_week_2020, late_august_2026, year_end_2026][rng.below(3)] - 4 + rng.below(7)
+  first = near[rng.below(3)] - 4 + rng.below(7)
   is_fixed = seed % sheets_tried >= first_salaried
   days = if is_fixed {
     (if seed % 10 == 0 { 28 } else { 13 }) + rng.below(4)

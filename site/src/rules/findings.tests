@@ -1,4 +1,4 @@
-import ./helpers { august, worked }
+import ./helpers { aug, worked }
 import ./lines { Line }
 import ./money { BasicPay }
 import ./sheet { Period }
@@ -7,14 +7,16 @@ import ./clock
 // She earns 100 an hour. Thursday's shift runs into a special day, and Tuesday's has overtime.
 fn week() -> Sheet {
   var sheet = Sheet {
-    period: Period { first: august(16), last: august(22) },
+    period: Period { first: aug(16), last: aug(22) },
     basic_pay: BasicPay { amount: 100, basis: :hourly },
   }
 
   for (date, times) in [
     (17, "22:00-07:00"), (18, "22:00-08:30"), (19, "22:00-07:00"), (20, "22:00-07:00"),
   ] {
-    sheet.timesheet.put(worked(date, times, breaks: ["02:00-03:00"])) catch _ { panic("they fit") }
+    sheet.timesheet.put(worked(aug(date), times, breaks: ["02:00-03:00"])) catch _ {
+      panic("they fit")
+    }
   }
 
   sheet
@@ -26,10 +28,11 @@ fn findings_for(entries: List<(Line, Entry)>) -> List<Finding> {
   find(sheet, work, sheet.compare(work))
 }
 
+// The date, the hour that it starts at and the minutes of each stretch that's named.
 fn hours_named(finding: Finding) -> List<(Int, Int, Int)> {
   finding.sure_changes().map(change => {
     span = change.stretch.span
-    (change.stretch.terms.date - august(0), clock.time_of(span.from) / 60, span.minutes())
+    (change.stretch.terms.date, clock.time_of(span.from) / 60, span.minutes())
   })
 }
 
@@ -41,7 +44,7 @@ test "a payslip that's right, or blank, has no findings" {
 test "a missing holiday is traced to the hours after midnight, by its hours or by its amount" {
   for entry in [Entry { minutes: 0 }, Entry { amount: 0 }] {
     [finding] = findings_for([(:special, entry)]) else panic("one line differs")
-    expect hours_named(finding) == [(21, 0, 120), (21, 3, 180), (21, 6, 60)]
+    expect hours_named(finding) == [(aug(21), 0, 120), (aug(21), 3, 180), (aug(21), 6, 60)]
     expect finding.is_pinned_down()
     expect finding.possible_causes().map(slip => slip.kind)
       == [:start_day_rate, :holiday_missed, :shift_missed]
@@ -53,7 +56,7 @@ test "one slip is followed across lines, though payroll rounded differently" {
     (:night, Entry { minutes: 28 * 60, amount: 280.03 }),
     (:special, Entry { amount: 0 }),
   ])
-  expect hours_named(found[0]) == [(21, 0, 120), (21, 3, 180)]
+  expect hours_named(found[0]) == [(aug(21), 0, 120), (aug(21), 3, 180)]
   expect found[0].traces.map(trace => trace.leftover) == [-0.03, -0.03]
 }
 
@@ -61,12 +64,12 @@ test "when any of several shifts would fit, none is picked" {
   [finding] = findings_for([(:basic, Entry { minutes: 24 * 60 })]) else panic("one line differs")
   expect finding.sure_changes().is_empty()
   expect finding.possible_causes().map(slip => slip.day)
-    == [17, 18, 19, 20].map(date => some(Int(august(date))))
+    == [17, 18, 19, 20].map(date => some(Int(aug(date))))
 }
 
 test "another line can tell which shift it was" {
   found = findings_for([(:basic, Entry { minutes: 24 * 60 }), (:overtime, Entry { minutes: 0 })])
-  expect found[0].sure_causes() == [Slip { kind: :shift_missed, day: august(18) }]
+  expect found[0].sure_causes() == [Slip { kind: :shift_missed, day: aug(18) }]
 }
 
 test "a difference that no slip explains is listed without a trace" {
@@ -112,6 +115,6 @@ test "after any two slips, the true hours are named unless one slip gives the sa
 }
 
 test "a missed Monday and a missed holiday look just like a missed Thursday" {
-  expect after([Slip { kind: :start_day_rate }, Slip { kind: :shift_missed, day: august(17) }]).rows
-    == after([Slip { kind: :shift_missed, day: august(20) }]).rows
+  expect after([Slip { kind: :start_day_rate }, Slip { kind: :shift_missed, day: aug(17) }]).rows
+    == after([Slip { kind: :shift_missed, day: aug(20) }]).rows
 }

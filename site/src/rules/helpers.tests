@@ -1,5 +1,5 @@
-// Short ways to write days, times and shifts. Dates count from August 2026, whose 17th is a Monday,
-// so the 32nd is 1 September.
+// Short ways to write days, times, shifts and sheets.
+import time
 import ./clock { Day, Hours, Span }
 import ./lines { Line }
 import ./money { Amount, BasicPay }
@@ -8,9 +8,17 @@ import ./sheet { Period, Sheet }
 import ./shift { Approval, Shift }
 import ./time_off { Mark }
 
-pub fn august(date: Int) -> Day { 20_665 + date }
+// Reads a date such as "2027-02-16", and panics if there's no such day.
+pub fn day_on(text: Str) -> Day {
+  date = time.Date.parse(text) else panic("not a date")
+  Day.of(date.day_number()) else panic("not a day that can be entered")
+}
 
-pub fn sep(date: Int) -> Day { august(31 + date) }
+// These are dates in 2026, when 17 August is a Monday and 1 September is a Tuesday.
+pub fn aug(date: Int) -> Day { day_on("2026-08-{date.zero_pad(2)}") }
+pub fn sep(date: Int) -> Day { day_on("2026-09-{date.zero_pad(2)}") }
+pub fn nov(date: Int) -> Day { day_on("2026-11-{date.zero_pad(2)}") }
+pub fn dec(date: Int) -> Day { day_on("2026-12-{date.zero_pad(2)}") }
 
 // Reads text such as "22:00-07:00".
 pub fn hours(text: Str) -> Hours {
@@ -21,9 +29,9 @@ pub fn hours(text: Str) -> Hours {
   }
 }
 
-pub fn worked(date: Int, times: Str, breaks: List<Text> = []) -> Shift {
-  span = hours(times).on(august(date))
-  Shift { day: august(date), span, breaks: breaks.map(text => break_in(span, hours(text))) }
+pub fn worked(day: Day, times: Str, breaks: List<Text> = []) -> Shift {
+  span = hours(times).on(day)
+  Shift { day, span, breaks: breaks.map(text => break_in(span, hours(text))) }
 }
 
 fn break_in(span: Span, pause: Hours) -> Span {
@@ -34,7 +42,7 @@ fn break_in(span: Span, pause: Hours) -> Span {
 // A claim for 1 to 15 September, at 150 an hour, that has just these shifts.
 pub fn september_with(shifts: [Shift]) -> Sheet {
   var sheet = Sheet {
-    period: Period { first: august(31) + 1, last: august(31) + 15 },
+    period: Period { first: sep(1), last: sep(15) },
     basic_pay: BasicPay { amount: 26_100 },
   }
 
@@ -46,9 +54,9 @@ pub fn september_with(shifts: [Shift]) -> Sheet {
 }
 
 // That claim with these marks, and with its other workdays filled from the roster.
-pub fn september_marked(marks: List<(Int, Mark)>, shifts: List<Shift> = []) -> Sheet {
+pub fn september_marked(marks: List<(Day, Mark)>, shifts: List<Shift> = []) -> Sheet {
   var sheet = september_with(shifts)
-  for (date, mark) in marks { sheet.marks[sep(date)] = mark }
+  for (day, mark) in marks { sheet.marks[day] = mark }
   sheet.fill_from_roster()
   sheet
 }
@@ -78,7 +86,7 @@ pub fn september(entries: List<(Line, Entry)>, overtime: List<(Int, Int)> = []) 
   var sheet = september_with([])
   sheet.fill_from_roster()
   for (date, minutes) in overtime {
-    var longer = copy (sheet.timesheet.shifts.get(august(31) + date) else panic("it's a workday"))
+    var longer = copy (sheet.timesheet.shifts.get(sep(date)) else panic("it's a workday"))
     longer.span.to += minutes
     longer.approval = Approval { reference: "Joy" }
     sheet.timesheet.put(longer) catch _ { panic("they fit") }

@@ -1,5 +1,5 @@
 import ./example
-import ./helpers { september }
+import ./helpers { aug, hours, sep, september, september_with, worked }
 import ./difference { NamedHours }
 import ./holidays { Holiday }
 import ./lines { Line }
@@ -73,7 +73,7 @@ test "when several shifts would fit, the claim says so and names no hours" {
 
 test "the missing approvals are told apart" {
   var sheet = example.sheet()
-  sheet.timesheet.put(helpers.worked(29, "20:00-05:00"))
+  sheet.timesheet.put(worked(aug(29), "20:00-05:00"))
   sheet.roster.swaps[0].approved_by = none
   expect section(Letter.of(sheet, Report(sheet)), "Approvals still missing")
       .map(it => it.cut('(').0)
@@ -89,8 +89,8 @@ test "the missing approvals are told apart" {
 test "by the calendar, a swap just after the period is listed if the last shift runs into it" {
   // Thursday's shift is the last, and has 6 hours on Friday, which the swap makes a rest day.
   var sheet = example.sheet()
-  sheet.period.last = helpers.august(27)
-  sheet.roster.swaps = [roster.Swap { day: helpers.august(28), trade: :days(helpers.august(29)) }]
+  sheet.period.last = aug(27)
+  sheet.roster.swaps = [roster.Swap { day: aug(28), trade: :days(aug(29)) }]
   expect not Letter.of(sheet, Report(sheet)).text().contains("The swap")
 
   sheet.rules.rest_day_rule = :calendar_day
@@ -105,7 +105,7 @@ test "by the calendar, a swap just after the period is listed if the last shift 
 test "the working gives the rules and holidays that were used" {
   var sheet = example.sheet()
   sheet.rules.overtime_after = 450
-  sheet.rules.night = helpers.hours("21:00-05:30")
+  sheet.rules.night = hours("21:00-05:30")
   expect section(Letter.of(sheet, Report(sheet)), "How this was worked out")[1..3] == [
     "Overtime begins after 7h 30m of work in a shift, and midnight doesn't restart that count. Night hours are 21:00–05:30, Manila time.",
     "Holidays run from midnight to midnight: Ninoy Aquino Day, 21 Aug (special non-working day); National Heroes Day, 31 Aug (regular holiday).",
@@ -204,7 +204,7 @@ test "an empty line keeps a cause that accounts for all of it, and has none othe
 test "an hour that another line overpaid by more is named on the empty line, but isn't underpaid" {
   // Payroll carried Monday's special day past midnight, for five night hours and one other.
   var sheet = september([(:night, nothing), (:special, Entry { minutes: 8 * 60, amount: 360 })])
-  sheet.add_holiday(Holiday { day: helpers.august(31) + 7, name: "Fiesta", kind: :special })
+  sheet.add_holiday(Holiday { day: sep(7), name: "Fiesta", kind: :special })
   found = outcome(sheet)
   expect found.differences[0].hours.sum(it => it.what.cut('h').0.to_int() else 0) == 77
   expect found.differences[1].hours.map(it => it.when) == ["Tue 8 Sep 00:00–02:00, 03:00–07:00"]
@@ -227,7 +227,7 @@ test "a stretch that the search cuts in two is still named whole" {
 
 test "an empty line that's due less than a peso isn't put down to rounding" {
   var sheet = september([(:night, Entry { amount: 0 })])
-  sheet.rules.night = helpers.hours("23:00-23:01")
+  sheet.rules.night = hours("23:00-23:01")
   sheet.basic_pay.amount = 8_700
   found = outcome(sheet)
   night = found.differences.last() else panic("it differs")
@@ -255,7 +255,7 @@ test "four slips at once are traced: three shifts' overtime, and one of two holi
     overtime: overtime,
   )
   for date in [10, 14] {
-    sheet.add_holiday(Holiday { day: helpers.august(31) + date, name: "Fiesta", kind: :special })
+    sheet.add_holiday(Holiday { day: sep(date), name: "Fiesta", kind: :special })
   }
 
   expect outcome(sheet).differences.map(it => it.hours.map(hours => hours.when)) == [
@@ -302,7 +302,7 @@ test "two slips aren't blamed if together they'd have changed an amount that's r
   var sheet = september([(:overtime, Entry { minutes: 40, amount: 125 })], overtime: [
     (1, 10), (2, 20), (3, 40),
   ])
-  sheet.rules.night = helpers.hours("07:00-07:03")
+  sheet.rules.night = hours("07:00-07:03")
   expect outcome(sheet).traced == "30m"
   sheet.payslip[:night] = Entry { amount: 2.81 }
   expect outcome(sheet).traced == "0h"
@@ -339,9 +339,9 @@ test "a line that paid for hours is left out of the total, though nothing is due
 }
 
 test "a line that only some of the best explanations account for isn't traced, and has no cause" {
-  var sheet = helpers.september_with(
-    [(32, "08:00"), (33, "08:00"), (34, "07:00"), (35, "08:00")].map(
-      ((date, end)) => helpers.worked(date, "22:00-{end}", breaks: ["02:00-03:00"])
+  var sheet = september_with(
+    [(sep(1), "08:00"), (sep(2), "08:00"), (sep(3), "07:00"), (sep(4), "08:00")].map(
+      ((day, end)) => worked(day, "22:00-{end}", breaks: ["02:00-03:00"])
     )
   )
   sheet.payslip[:basic] = Entry { minutes: 34 * 60, amount: 5_100 }

@@ -1,4 +1,4 @@
-import ./helpers { august, worked }
+import ./helpers { aug, worked }
 import ./holidays { Holiday }
 import ./roster { Roster }
 import ./stretches { Setting }
@@ -7,8 +7,8 @@ const hundred_an_hour = HourlyRate { centavos: 100_00, hours: 1 }
 
 // Sunday is a rest day, and Monday is a regular holiday.
 fn sunday_night(rules: PayRules) -> List<(Int, Pesos)> {
-  holidays = [Holiday { day: august(31), name: "National Heroes Day", kind: :regular }]
-  shift = worked(30, "20:00-07:00", breaks: ["01:00-02:00"])
+  holidays = [Holiday { day: aug(31), name: "National Heroes Day", kind: :regular }]
+  shift = worked(aug(30), "20:00-07:00", breaks: ["01:00-02:00"])
   work = stretches.split(shift, Setting { rules, roster: Roster {}, holidays })
   Line.all
     .map(line => line.total(work, rules, hundred_an_hour))
@@ -28,7 +28,7 @@ test "a payslip's layout moves basic pay between lines" {
 
 test "fractions of a centavo add up, where rounding each stretch would lose them" {
   setting = Setting { rules: PayRules {}, roster: Roster {}, holidays: [] }
-  work = [17, 18, 19].flat_map(date => stretches.split(worked(date, "22:00-22:01"), setting))
+  work = [17, 18, 19].flat_map(date => stretches.split(worked(aug(date), "22:00-22:01"), setting))
 
   // Each minute's night differential is 0.4 of a centavo.
   expect Line.night.total(work, setting.rules, HourlyRate { centavos: 240, hours: 1 }).amount

@@ -2,7 +2,7 @@
 import random
 import ./clerk
 import ./drawn
-import ./helpers { daily, september_marked, worked }
+import ./helpers { daily, sep, september_marked, worked }
 import ./shift { Approval, Shift }
 import ./money { Amount, Pesos }
 import ./payroll
@@ -61,11 +61,11 @@ test "most drawn sheets have such a misprint, and some of those move paid time o
 // At 150 an hour, Tuesday's 2h 36m of overtime and Sunday's 2h 30m are each worth 487.50.
 fn two_alike(entries: List<(Line, Entry)>) -> Report {
   longer = Shift {
-    ..worked(32, "22:00-09:36", breaks: ["02:00-03:00"]),
+    ..worked(sep(1), "22:00-09:36", breaks: ["02:00-03:00"]),
     approval: Approval { reference: "Joy" },
   }
 
-  sheet = daily(september_marked([], shifts: [longer, worked(44, "22:00-00:30")]))
+  sheet = daily(september_marked([], shifts: [longer, worked(sep(13), "22:00-00:30")]))
   Report(Sheet { ..sheet, payslip: Map.of(entries, it => it) })
 }
 

@@ -51,13 +51,13 @@ test "equal shifts show equal pay, and the odd centavos are left to rounding" {
 
 test "half a centavo goes up, even when it's taken from a salary" {
   // An hour is ₱86.875, and she leaves an hour early.
-  sheet = salaried(september_marked([], shifts: [worked(32, "08:00-15:00")]), amount: 15_116.25)
+  sheet = salaried(september_marked([], shifts: [worked(sep(1), "08:00-15:00")]), amount: 15_116.25)
   expect (column_of(sheet).salary, column_of(sheet).on(sep(1))) == (some(7_558.13), some(-86.87))
 }
 
 test "a rest day has no figure for a shift that runs into it, for hours that it's given or for a break" {
   var sheet =
-    daily(september_marked([], shifts: [worked(43, "10:00-11:00", breaks: ["10:00-11:00"])]))
+    daily(september_marked([], shifts: [worked(sep(12), "10:00-11:00", breaks: ["10:00-11:00"])]))
   sheet.rules.rest_day_rule = :calendar_day
   sheet.roster.swaps = [Swap { day: sep(6), trade: :hours(sheet.rules.night), approved_by: "Joy" }]
   expect [4, 5, 6, 12].map(date => column_of(sheet).on(sep(date)))
@@ -65,8 +65,8 @@ test "a rest day has no figure for a shift that runs into it, for hours that it'
 }
 
 test "nothing is put back if Basic pay comes to just zero" {
-  var sheet = salaried(september_with([worked(32, "08:00-09:00")]))
+  var sheet = salaried(september_with([worked(sep(1), "08:00-09:00")]))
   expect (column_of(sheet).put_back, column_of(sheet).total) == (0, 0)
-  sheet.timesheet.put(worked(32, "08:00-08:59"))
+  sheet.timesheet.put(worked(sep(1), "08:00-08:59"))
   expect (column_of(sheet).put_back, column_of(sheet).total) == (2.50, 0)
 }

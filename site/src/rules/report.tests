@@ -1,5 +1,5 @@
 import ./example
-import ./helpers { august, worked }
+import ./helpers { aug, worked }
 import ./clock
 import ./letter
 import ./pay_rules { PayRules }
@@ -28,9 +28,7 @@ test "the example's shortfall is traced to three mornings, with nothing left ove
   }
 
   mornings = [21, 27, 31].map(
-    date => report.underpaid()
-      .filter(it => it.terms.date == august(date))
-      .sum(it => it.span.minutes())
+    date => report.underpaid().filter(it => it.terms.date == aug(date)).sum(it => it.span.minutes())
   )
   expect mornings == [360, 75, 360]
   expect report.underpaid().sum(stretch => stretch.span.minutes()) == 795
@@ -38,7 +36,7 @@ test "the example's shortfall is traced to three mornings, with nothing left ove
 
 test "the example lacks one approval for overtime, and one for a swap" {
   report = Report(example.sheet())
-  expect report.unapproved.map(it => (it.day, it.stretches.size)) == [(august(26), 1)]
+  expect report.unapproved.map(it => (it.day, it.stretches.size)) == [(aug(26), 1)]
   expect report.waiting_swaps.map(it => (it.swap.colleague, it.effect)) == [("Bea", 0)]
 }
 
@@ -46,8 +44,8 @@ test "a swap that's waiting says how it would change the pay, and one in another
   var sheet = example.sheet()
   sheet.basic_pay = money.BasicPay { amount: 100, basis: :hourly }
   sheet.roster.swaps[0].approved_by = none
-  sheet.roster.swaps[1].day = august(10)
-  sheet.timesheet.put(worked(22, "08:00-16:00"))
+  sheet.roster.swaps[1].day = aug(10)
+  sheet.timesheet.put(worked(aug(22), "08:00-16:00"))
   expect Report(sheet).waiting_swaps.map(it => (it.swap.colleague, it.effect)) == [("Paolo", -240)]
 }
 
@@ -57,7 +55,7 @@ test "hours that were only put on the wrong line aren't called underpaid" {
   sheet.payslip.clear()
   sheet.payslip[:basic] = payslip.Entry { minutes: 82 * 60 + 45 }
   sheet.payslip[:overtime] = payslip.Entry { minutes: 0 }
-  sheet.period.last = august(29)
+  sheet.period.last = aug(29)
   report = Report(sheet)
   expect report.findings.map(finding => finding.is_pinned_down()) == [true, true]
   expect report.underpaid().is_empty()
@@ -85,7 +83,7 @@ fn Figure.of(self, due: Int) -> Int? {
 fn drawn_sheet(nights: Nights, rules: PayRules, figures: Figures) -> Sheet {
   var sheet = Sheet { ..example.sheet(), rules, timesheet: shift.Timesheet() }
   for i, (start, length) in nights {
-    day = august(if i == nights.size - 1 { 30 } else { 20 + i })
+    day = aug(if i == nights.size - 1 { 30 } else { 20 + i })
     from = clock.midnight(day) + start
     sheet.timesheet.put(shift.Shift { day, span: clock.Span { from, to: from + length } }) catch _ {
       panic("they fit")

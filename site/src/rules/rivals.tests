@@ -2,7 +2,7 @@
 // have been the ones. Finding those sets takes only sums, and none of the search.
 import random
 import ./difference { Difference }
-import ./helpers { august }
+import ./helpers { sep }
 import ./money { BasicPay }
 import ./payslip { Entry, PaidMinutes }
 import ./report { Report }
@@ -16,7 +16,7 @@ data Puzzle { sheet: Sheet, lengths: List<(Int, Int)>, missing: Int }
 fn puzzle(seed: Int, last_date: Int) -> Puzzle {
   var rng = random.new(seed), lengths = List<(Int, Int)>()
   var sheet = Sheet {
-    period: Period { first: august(31) + 1, last: august(31) + last_date },
+    period: Period { first: sep(1), last: sep(last_date) },
     basic_pay: BasicPay { amount: 48, basis: :hourly },
   }
 

@@ -1,12 +1,12 @@
-import ./helpers { august, hours, worked }
+import ./helpers { aug, hours, worked }
 
-const friday_for_saturday = Swap { day: august(21), trade: :days(august(22)), approved_by: "Joy" }
+const friday_for_saturday = Swap { day: aug(21), trade: :days(aug(22)), approved_by: "Joy" }
 
 fn rest_dates(roster: Roster) -> List<Int> {
-  [17, 18, 19, 20, 21, 22, 23].filter(date => roster.is_rest_day(august(date)))
+  [17, 18, 19, 20, 21, 22, 23].filter(date => roster.is_rest_day(aug(date)))
 }
 
-expect weekday_of(august(17)) == :monday
+expect weekday_of(aug(17)) == :monday
 expect rest_dates(Roster {}) == [22, 23]
 
 test "an approved swap moves the rest day, and one that's waiting doesn't" {
@@ -17,33 +17,33 @@ test "an approved swap moves the rest day, and one that's waiting doesn't" {
 
 test "a swap carries a changed day's hours with it" {
   var roster = Roster { swaps: [friday_for_saturday] }
-  roster.publish(august(21), :work(hours("19:00-04:00")))
-  expect roster.duty(august(22)) == :work(hours("19:00-04:00"))
+  roster.publish(aug(21), :work(hours("19:00-04:00")))
+  expect roster.duty(aug(22)) == :work(hours("19:00-04:00"))
 }
 
 test "a day that's changed back follows the usual week again" {
   var roster = Roster {}
-  roster.publish(august(18), :rest)
+  roster.publish(aug(18), :rest)
   expect rest_dates(roster) == [18, 22, 23]
-  roster.publish(august(18), :work(hours("22:00-07:00")))
+  roster.publish(aug(18), :work(hours("22:00-07:00")))
   expect roster.changes.is_empty()
 }
 
 test "the meal moves with swapped hours, and is left out of a short shift" {
   var roster = Roster {
-    swaps: [Swap { day: august(18), trade: :hours(hours("19:00-04:00")), approved_by: "Joy" }],
+    swaps: [Swap { day: aug(18), trade: :hours(hours("19:00-04:00")), approved_by: "Joy" }],
   }
 
-  roster.publish(august(19), :work(hours("22:00-02:30")))
-  expect roster.as_rostered(august(17)) == worked(17, "22:00-07:00", breaks: ["02:00-03:00"])
-  expect roster.as_rostered(august(18)) == worked(18, "19:00-04:00", breaks: ["23:00-00:00"])
-  expect roster.as_rostered(august(19)) == worked(19, "22:00-02:30")
-  expect roster.as_rostered(august(22)) is none
+  roster.publish(aug(19), :work(hours("22:00-02:30")))
+  expect roster.as_rostered(aug(17)) == worked(aug(17), "22:00-07:00", breaks: ["02:00-03:00"])
+  expect roster.as_rostered(aug(18)) == worked(aug(18), "19:00-04:00", breaks: ["23:00-00:00"])
+  expect roster.as_rostered(aug(19)) == worked(aug(19), "22:00-02:30")
+  expect roster.as_rostered(aug(22)) is none
 }
 
 test "a meal that would begin or end the shift is left out" {
   for meal in ["22:00-23:00", "06:00-07:00"] {
-    expect Roster { week: Week { meal: hours(meal) } }.as_rostered(august(17))
-      == worked(17, "22:00-07:00")
+    expect Roster { week: Week { meal: hours(meal) } }.as_rostered(aug(17))
+      == worked(aug(17), "22:00-07:00")
   }
 }

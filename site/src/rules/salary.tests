@@ -1,7 +1,6 @@
 import json
 import ./clock { Day }
-import ./drawn { year_end_2026 }
-import ./helpers { salaried, sep, september_marked, september_with, worked }
+import ./helpers { day_on, dec, salaried, sep, september_marked, september_with, worked }
 import ./money { Pesos }
 import ./report { Report }
 import ./saved_copy
@@ -21,7 +20,7 @@ fn basic(sheet: Sheet) -> Pesos { Report(sheet).rows[0].due.amount }
 fn total(sheet: Sheet) -> Pesos { Report(sheet).rows.sum(row => row.due.amount) }
 
 test "late December pays half the salary, however its holidays are listed" {
-  var sheet = filled(year_end_2026 - 14, 16)
+  var sheet = filled(dec(16), 16)
   expect sheet.timesheet.shifts.size == 12 and (basic(sheet), total(sheet)) == (13_050, 18_678)
   sheet.rules.lists_holidays_in_full = true
   expect (basic(sheet), total(sheet)) == (7_350, 18_678)
@@ -32,7 +31,7 @@ test "late December pays half the salary, however its holidays are listed" {
 }
 
 test "so does late February, and a whole month pays all of it" {
-  february = filled(year_end_2026 + 48, 13)
+  february = filled(day_on("2027-02-16"), 13)
   expect february.timesheet.shifts.size == 9 and basic(february) == 13_050
   expect basic(filled(sep(1), 30)) == 26_100
 }
@@ -44,7 +43,7 @@ test "keeping to the roster earns just the salary, on any dates and however many
 }
 
 test "lateness and half a centavo of salary aren't rounded until the line's total" {
-  late = [32, 33, 34].map(date => worked(date, "22:07-07:00", breaks: ["02:00-03:00"]))
+  late = [1, 2, 3].map(date => worked(sep(date), "22:07-07:00", breaks: ["02:00-03:00"]))
   sheet = september_marked([], shifts: late)
   expect basic(salaried(sheet, amount: 28_000)) == 13_943.68
 

@@ -1,5 +1,6 @@
 import ./drawn
 import ./example
+import ./helpers { dec }
 import ./holidays { Holiday }
 import ./sheet { Period }
 import ./time_off { Mark }
@@ -22,7 +23,7 @@ test "so does one with shifts outside its period, or a usual holiday that was pu
   [ninoy, _] = sheet.holidays() else panic("there are two")
   sheet.remove_holiday(ninoy)
   sheet.add_holiday(Holiday { ..ninoy, kind: :regular })
-  sheet.period = Period { first: drawn.year_end_2026, last: drawn.year_end_2026 }
+  sheet.period = Period { first: dec(30), last: dec(30) }
   expect read(json.encode(sheet)) == sheet
 }
 

@@ -1,28 +1,28 @@
 import ./drawn
-import ./helpers { august, worked }
+import ./helpers { aug, worked }
 
 const late_august = Sheet {
-  period: Period { first: august(16), last: august(31) },
+  period: Period { first: aug(16), last: aug(31) },
   basic_pay: BasicPay { amount: 100, basis: :hourly },
 }
 
 test "the usual holidays can be dropped and added to" {
   var sheet = copy late_august
-  sheet.added_holidays.push(Holiday { day: august(19), name: "Quezon City Day", kind: :special })
-  sheet.dropped_holidays.extend(holidays.usual_on(august(21)))
+  sheet.added_holidays.push(Holiday { day: aug(19), name: "Quezon City Day", kind: :special })
+  sheet.dropped_holidays.extend(holidays.usual_on(aug(21)))
   expect late_august.holidays().map(it => it.name) == ["Ninoy Aquino Day", "National Heroes Day"]
   expect sheet.holidays().map(it => it.name) == ["Quezon City Day", "National Heroes Day"]
 }
 
 test "the last shift is paid whole, with the holiday that follows the period" {
-  var sheet = Sheet { ..late_august, period: Period { first: august(18), last: august(20) } }
-  for date in [17, 20, 21] { sheet.timesheet.put(worked(date, "22:00-06:00")) }
+  var sheet = Sheet { ..late_august, period: Period { first: aug(18), last: aug(20) } }
+  for date in [17, 20, 21] { sheet.timesheet.put(worked(aug(date), "22:00-06:00")) }
   expect sheet.compare(sheet.stretches()).map(row => row.due.amount) == [800, 98, 0, 0, 180, 0]
 }
 
 test "a saved sheet whose shifts overlap isn't read" {
   var sheet = copy late_august
-  (first, second) = (worked(17, "22:00-07:00"), worked(18, "08:00-15:00"))
+  (first, second) = (worked(aug(17), "22:00-07:00"), worked(aug(18), "08:00-15:00"))
   sheet.timesheet.put(first)
   sheet.timesheet.put(second)
   saved = json.encode(sheet)
@@ -51,7 +51,7 @@ test "a holiday that's removed is gone, and can be put back once" {
 test "a holiday that lasts two days can have one name" {
   var sheet = copy late_august
   for date in [18, 19] {
-    sheet.add_holiday(Holiday { day: august(date), name: "Fiesta", kind: :special })
+    sheet.add_holiday(Holiday { day: aug(date), name: "Fiesta", kind: :special })
   }
 
   expect sheet.holidays().count(it => it.name == "Fiesta") == 2
@@ -66,14 +66,14 @@ type Offset = Int where 0 <= it < 1440
 data Night { start: Offset, length: Length, breaks: List<(Offset, u8)> }
 
 fn Night.shift(self) -> Shift {
-  from = clock.midnight(august(30)) + @start
+  from = clock.midnight(aug(30)) + @start
   to = from + @length
   breaks = @breaks.filter(pause => pause.0 < @length).map(((offset, length)) => clock.Span {
     from: from + offset,
     to: min(to, from + offset + length + 1),
   })
 
-  Shift { day: august(30), span: clock.Span { from, to }, breaks }
+  Shift { day: aug(30), span: clock.Span { from, to }, breaks }
 }
 
 // Sunday the 30th is a rest day and Monday is a regular holiday. The pay is in millionths of a

@@ -1,7 +1,7 @@
-import ./helpers { august, hours, worked }
+import ./helpers { aug, hours, worked }
 import ./shift { Approval }
 
-const heroes_day = Holiday { day: august(31), name: "National Heroes Day", kind: :regular }
+const heroes_day = Holiday { day: aug(31), name: "National Heroes Day", kind: :regular }
 const usual = Setting { rules: PayRules {}, roster: Roster {}, holidays: [heroes_day] }
 
 fn clock_text(minute: Int) -> Text {
@@ -23,7 +23,7 @@ fn described(shift: Shift, setting: Setting = usual) -> List<Text> {
 
 test "one shift can have a rest day, a holiday, night work and overtime" {
   shift = Shift {
-    ..worked(30, "20:00-07:00", breaks: ["01:00-02:00"]),
+    ..worked(aug(30), "20:00-07:00", breaks: ["01:00-02:00"]),
     approval: Approval { reference: "Joy" },
   }
 
@@ -38,13 +38,13 @@ test "one shift can have a rest day, a holiday, night work and overtime" {
 }
 
 test "midnight splits a stretch, and a paid break doesn't" {
-  expect described(worked(17, "22:00-06:00", breaks: ["03:00-03:15"]))
+  expect described(worked(aug(17), "22:00-06:00", breaks: ["03:00-03:15"]))
     == ["22:00-00:00 ordinary night", "00:00-06:00 ordinary night"]
 }
 
 test "overtime that began before midnight goes on after it" {
-  roster = Roster { changes: Map.of([august(17)], day => (day, :work(hours("14:00-23:00")))) }
-  expect described(worked(17, "14:00-01:00", breaks: ["18:00-19:00"]), setting: Setting {
+  roster = Roster { changes: Map.of([aug(17)], day => (day, :work(hours("14:00-23:00")))) }
+  expect described(worked(aug(17), "14:00-01:00", breaks: ["18:00-19:00"]), setting: Setting {
     ..usual,
     roster,
   })
@@ -58,12 +58,12 @@ test "overtime that began before midnight goes on after it" {
 }
 
 test "a break across midnight leaves a gap on both sides" {
-  expect described(worked(17, "22:00-03:00", breaks: ["23:30-00:30"]))
+  expect described(worked(aug(17), "22:00-03:00", breaks: ["23:30-00:30"]))
     == ["22:00-23:30 ordinary night", "00:30-03:00 ordinary night"]
 }
 
 test "Friday's shift reaches the rest day only if rest days go by the calendar" {
-  friday = worked(21, "22:00-02:00")
+  friday = worked(aug(21), "22:00-02:00")
   by_calendar = Setting { ..usual, rules: PayRules { rest_day_rule: :calendar_day } }
   expect described(friday) == ["22:00-00:00 ordinary night", "00:00-02:00 ordinary night"]
   expect described(friday, setting: by_calendar)
@@ -71,9 +71,9 @@ test "Friday's shift reaches the rest day only if rest days go by the calendar" 
 }
 
 test "an approval can run out partway through the overtime" {
-  until = clock.midnight(august(18)) + 8 * 60
+  until = clock.midnight(aug(18)) + 8 * 60
   shift = Shift {
-    ..worked(17, "22:00-08:30", breaks: ["02:00-03:00"]),
+    ..worked(aug(17), "22:00-08:30", breaks: ["02:00-03:00"]),
     approval: Approval { reference: "Joy", until },
   }
 

@@ -12,9 +12,9 @@ fn minutes_off(sheet: Sheet, dates: [Int]) -> List<Int?> {
 
 test "staying on makes up for a late start, but another day's overtime doesn't" {
   sheet = september_with([
-    worked(32, "22:30-07:00", breaks: meal),
-    worked(33, "22:30-07:30", breaks: meal),
-    worked(34, "22:00-08:00", breaks: meal),
+    worked(sep(1), "22:30-07:00", breaks: meal),
+    worked(sep(2), "22:30-07:30", breaks: meal),
+    worked(sep(3), "22:00-08:00", breaks: meal),
   ])
   expect minutes_off(sheet, [1, 2, 3, 4, 5]) == [30, 0, 0, 480, none]
 }

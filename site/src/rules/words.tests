@@ -1,4 +1,4 @@
-import ./helpers { august }
+import ./helpers { aug }
 import ./payslip
 
 expect [0, 5, 60, 495].map(duration) == ["0h", "5m", "1h", "8h 15m"]
@@ -11,7 +11,7 @@ expect unrounded(Unrounded { ten_thousandths: 1200_0050, has_more_digits: true }
 
 test "spans are joined within a day, and never across midnight" {
   spans = [(20, "22:00-00:00"), (21, "00:00-02:00"), (21, "03:00-06:00"), (21, "06:00-07:00")]
-  expect dated_spans(spans.map(((number, text)) => helpers.hours(text).on(august(number))))
+  expect dated_spans(spans.map(((number, text)) => helpers.hours(text).on(aug(number))))
     == "Thu 20 Aug 22:00–00:00; Fri 21 Aug 00:00–02:00, 03:00–07:00"
 }
 

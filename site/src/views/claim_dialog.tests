@@ -1,7 +1,7 @@
 import json
 import test_tabs { BrowserTab, css, open_tab, role }
 import ../rules/example
-import ../rules/helpers as dates { august }
+import ../rules/helpers as sheets { aug }
 import ../rules/payslip { Entry }
 import ../rules/sheet { Sheet }
 import ./helpers { amounts_due, enter, mark_day, open_with, summary }
@@ -136,7 +136,7 @@ test "the example becomes hers once it has her name, and keeps only what she cha
   change_details(tab, "Your name", "Ana Cruz")
   expect not tab.is_visible("Start my own claim")
   after = saved(tab)
-  expect after.timesheet.shifts.values() == [before.timesheet.shifts[august(18)]]
+  expect after.timesheet.shifts.values() == [before.timesheet.shifts[aug(18)]]
   expect after.payslip.map((line, entry) => (line, entry))
     == [(:overtime, Entry { minutes: 210, amount: 900 })]
   expect after.roster.swaps.is_empty() and tab.texts(css(".verdict dd"))[0] == "10h"

@@ -1,6 +1,5 @@
 import test_tabs { css, role }
-import ../rules/drawn { year_end_2026 }
-import ../rules/helpers as sheets { august, hours, september_with }
+import ../rules/helpers as sheets { dec, hours, sep, september_with }
 import ../rules/sheet { Period, Sheet }
 import ./helpers { amounts_due, open_part, open_with }
 
@@ -38,9 +37,9 @@ test "an approved swap of hours puts the old ones outside the roster" {
 
 test "a saved swap of hours leaves Saturday a rest day, which is filled from the roster" {
   var sheet = september_with([])
-  sheet.period = Period { first: august(36), last: august(36) }
+  sheet.period = Period { first: sep(5), last: sep(5) }
   sheet.roster.swaps = [
-    Swap { day: august(36), trade: :hours(hours("22:00-07:00")), approved_by: "Joy" },
+    Swap { day: sep(5), trade: :hours(hours("22:00-07:00")), approved_by: "Joy" },
   ]
   tab = open_with(sheet)
   expect tab.texts(css("li.day .name small")) == ["Rest day · Swapped"]
@@ -104,10 +103,7 @@ test "a double click removes the first swap alone" {
 }
 
 test "a swap in the wrong year shows its year, and is marked until it's corrected" {
-  tab = open_with(Sheet {
-    ..september_with([]),
-    period: Period { first: year_end_2026 - 14, last: year_end_2026 + 1 },
-  })
+  tab = open_with(Sheet { ..september_with([]), period: Period { first: dec(16), last: dec(31) } })
 
   tab.click("Roster")
   tab.click("Add a swap")

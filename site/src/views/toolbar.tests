@@ -1,7 +1,7 @@
 import json
 import test_tabs { BrowserTab, css, open_tab, role }
 import ../rules/example
-import ../rules/helpers as dates { august }
+import ../rules/helpers as sheets { aug }
 import ../rules/roster { Swap }
 import ../rules/saved_copy { before_marks }
 import ./helpers { enter }
@@ -37,7 +37,7 @@ test "a file that isn't a claim changes nothing" {
 
 test "a copy that has one day in two swaps isn't opened" {
   var edited = example.sheet()
-  edited.roster.swaps.push(Swap { day: august(22), trade: :days(august(24)), approved_by: "Joy" })
+  edited.roster.swaps.push(Swap { day: aug(22), trade: :days(aug(24)), approved_by: "Joy" })
   tab = open_tab("/")
   open_file(tab, json.encode(edited))
   expect tab.is_visible("That copy can't be opened. Sat 22 Aug is already in another swap.")
