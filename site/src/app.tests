@@ -1,7 +1,7 @@
 import json
 import test_tabs { css, open_tab }
 import ./rules/clock { Hours }
-import ./rules/helpers as sheets { dec }
+import ./rules/helpers as sheets { dec, nothing }
 import ./rules/holidays { Holiday }
 import ./rules/lines { Line }
 import ./rules/money { BasicPay }
@@ -126,7 +126,7 @@ test "the longest period, with every shift close to the next, has each warning" 
 
 test "the longest period, with every line empty, is traced in full" {
   var sheet = hardest_sheet()
-  for line in Line.all { sheet.payslip[line] = Entry { minutes: 0, amount: 0 } }
+  for line in Line.all { sheet.payslip[line] = nothing }
   tab = open_tab("/")
   tab.store(:local, "night-shift-pay-claim", json.encode(sheet))
   expect tab.texts(css(".verdict dd")) == ["325h 30m", "325h 30m", "31"]

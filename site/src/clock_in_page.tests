@@ -2,13 +2,13 @@
 import random
 import test_tabs { BrowserTab, css, role }
 import ./rules/clerk
-import ./rules/drawn
-import ./rules/helpers as sheets { aug, filled_daily, hours, nov, sep, september_with, worked }
+import ./rules/helpers as sheets { approved, aug, daily, filled, hours, nov, sep, unfilled, worked }
 import ./rules/roster { Swap }
 import ./rules/sheet { Sheet }
-import ./rules/shift { Approval, Shift, Timesheet }
+import ./rules/shift { Timesheet }
 import ./rules/words
 import ./views/helpers { open_with, pay_on, saved, summary }
+import ./rules/drawn
 
 with test_tabs
 
@@ -21,7 +21,7 @@ fn total_due(tab: BrowserTab) -> Text { tab.texts(css(".total .pay")).join("") }
 
 test "a late start after midnight is on the next morning, and goes back with an earlier one" {
   set_time_limit(120s)
-  tab = open_with(filled_daily(aug(16), aug(31)))
+  tab = open_with(daily(filled(first: aug(16), last: aug(31))))
   for (start, date, pay, total) in [
     ("00:30", "Tue 1 Sep", "₱892.50", "₱14,334.00"),
     ("22:30", "Mon 31 Aug", "₱1,470.00", "₱14,911.50"),
@@ -37,7 +37,7 @@ test "a late start after midnight is on the next morning, and goes back with an 
 }
 
 test "a late start after midnight doesn't run into the night before" {
-  tab = open_with(filled_daily(aug(16), aug(31)))
+  tab = open_with(daily(filled(first: aug(16), last: aug(31))))
   tab.click("Edit Tue 18 Aug")
   tab.type("Worked from", "00:30")
   tab.click("Save day")
@@ -46,7 +46,7 @@ test "a late start after midnight doesn't run into the night before" {
 
 test "an early day shift stays on the date that she picks, even once it's opened again" {
   set_time_limit(120s)
-  tab = open_with(filled_daily(sep(1), sep(15)))
+  tab = open_with(daily(filled()))
   tab.click("Edit Tue 1 Sep")
   tab.click("Remove break 1")
   tab.type("Worked to", "15:00")
@@ -66,7 +66,7 @@ test "an early day shift stays on the date that she picks, even once it's opened
 }
 
 test "the date goes by the roster that's typed, and only typing a start moves it" {
-  tab = open_with(filled_daily(sep(1), sep(15)))
+  tab = open_with(daily(filled()))
   tab.click("Edit Tue 1 Sep")
   tab.type("Worked from", "00:30")
   tab.click("Save day")
@@ -83,7 +83,7 @@ test "the date goes by the roster that's typed, and only typing a start moves it
 }
 
 test "a date that she picked goes with the times, when those are cleared or put as rostered" {
-  tab = open_with(filled_daily(sep(1), sep(15)))
+  tab = open_with(daily(filled()))
   tab.click("Edit Tue 1 Sep")
   for button in ["As rostered", "I didn't work"] {
     tab.type("Date of clock-in", "Clocked in on Mon 31 Aug")
@@ -96,7 +96,7 @@ test "a date that she picked goes with the times, when those are cleared or put 
 const instead = "can't be 24:00. Write 00:00 and check the date."
 
 test "a shift can end at 24:00, but one that starts then has to be given as 00:00 on its date" {
-  tab = open_with(filled_daily(nov(16), nov(30)))
+  tab = open_with(daily(filled(first: nov(16), last: nov(30))))
   tab.click("Edit Sun 29 Nov")
   tab.type("Worked from", "24:00")
   tab.type("Worked to", "08:00")
@@ -118,7 +118,7 @@ test "a shift can end at 24:00, but one that starts then has to be given as 00:0
 }
 
 test "a swap's hours can't start at 24:00" {
-  tab = open_with(filled_daily(nov(16), nov(30)))
+  tab = open_with(daily(filled(first: nov(16), last: nov(30))))
   tab.click("Roster")
   tab.click("Add a swap")
   tab.type("What you swapped", "My hours for a colleague's")
@@ -167,12 +167,7 @@ test "however 24:00 is written, it's refused as a shift's start, and is midnight
   // With this break, midnight would fit in any of the day's fields.
   pause = if field.label == "Break 1 to" { "23:00-23:30" } else { "00:30-01:00" }
   breaks: List<Text> = if field.label == "Worked to" { [] } else { [pause] }
-  var before = september_with([
-    Shift {
-      ..worked(sep(1), "22:00-07:00", breaks: breaks),
-      approval: Approval { reference: "Joy" },
-    },
-  ])
+  var before = unfilled(shifts: [approved(worked(sep(1), "22:00-07:00", breaks: breaks))])
   before.roster.swaps = [Swap { day: sep(3), trade: :hours(hours("19:00-04:00")) }]
 
   var outcomes = List<Sheet>()

@@ -1,12 +1,12 @@
 // The column of each day's pay on Shifts.
 import test_tabs { BrowserTab, css, open_tab }
 import ./rules/helpers as sheets {
-  approved_leave, aug, daily, dec, hours, salaried, sep, september_marked, september_with, worked,
+  approved_leave, aug, daily, dec, filled, hours, salaried, sep, unfilled, usual_meal, worked,
 }
 import ./rules/holidays { Holiday }
 import ./rules/money { BasicPay }
 import ./rules/pay_rules { DayRate, PayRules }
-import ./rules/sheet { Period, Sheet }
+import ./rules/sheet { Sheet }
 import ./views/helpers { enter, expect_column_adds_up, mark_day, open_with, pay_on }
 
 with test_tabs
@@ -29,20 +29,19 @@ fn on_workdays(figure: Str) -> List<Text> {
 
 // Overtime, lateness, a day and a half of leave, an absence and a rest day's work.
 fn eventful() -> Sheet {
-  meal: List<Text> = ["02:00-03:00"]
   shifts = [
-    worked(sep(1), "22:00-08:00", breaks: meal),
-    worked(sep(2), "22:30-07:00", breaks: meal),
+    worked(sep(1), "22:00-08:00", breaks: usual_meal),
+    worked(sep(2), "22:30-07:00", breaks: usual_meal),
     worked(sep(4), "22:00-02:00"),
-    worked(sep(13), "22:00-07:00", breaks: meal),
+    worked(sep(13), "22:00-07:00", breaks: usual_meal),
   ]
-  var sheet = september_marked([(sep(3), approved_leave), (sep(4), approved_leave)], shifts: shifts)
+  var sheet = filled(shifts: shifts, marks: [(sep(3), approved_leave), (sep(4), approved_leave)])
   sheet.timesheet.remove(sep(7))
   sheet
 }
 
 test "each workday has its pay once it's filled, and a rest day has none" {
-  tab = open_with(daily(september_with([])))
+  tab = open_with(daily(unfilled()))
   expect days(tab) == on_workdays("₱0.00") and sums(tab) == ["Total due ₱0.00"]
   tab.click("Fill 11 empty days from the roster")
   expect days(tab) == on_workdays("₱1,305.00") and sums(tab) == ["Total due ₱14,355.00"]
@@ -59,10 +58,8 @@ test "a day's pay has its overtime, its lateness and its paid time off" {
 }
 
 test "a holiday's hours stay with their shift's day, however the payslip lists them" {
-  var sheet = daily(september_with([]))
-  sheet.period = Period { first: aug(16), last: aug(31) }
+  var sheet = daily(filled(first: aug(16), last: aug(31)))
   sheet.rules.lists_holidays_in_full = each(false, true)
-  sheet.fill_from_roster()
   tab = open_with(sheet)
   usual = "₱1,305.00"
   expect days(tab) == [
@@ -73,7 +70,7 @@ test "a holiday's hours stay with their shift's day, however the payslip lists t
 }
 
 test "a fixed salary comes first, and its payslip changes no figure" {
-  tab = open_with(salaried(september_marked([])))
+  tab = open_with(salaried(filled()))
   for is_entered in [false, true] {
     if is_entered {
       tab.click("Payslip")
@@ -109,10 +106,8 @@ test "each day adds to a salary or takes from it, and follows an edit and Undo" 
 
 // Only Wednesday 16 December was worked.
 fn late_december() -> Sheet {
-  Sheet {
-    ..salaried(september_with([worked(dec(16), "22:00-07:00", breaks: ["02:00-03:00"])])),
-    period: Period { first: dec(16), last: dec(31) },
-  }
+  shifts = [worked(dec(16), "22:00-07:00", breaks: usual_meal)]
+  salaried(unfilled(first: dec(16), last: dec(31), shifts: shifts))
 }
 
 test "what stops Basic pay at zero has its own row" {
@@ -128,12 +123,12 @@ test "the odd centavos have their own row, so the column adds up to all that's d
   expect_column_adds_up(tab, 18_728_71)
 
   // A night adds ₱112.6436… to this salary.
-  fixed = open_with(salaried(september_marked([]), amount: 28_000))
+  fixed = open_with(salaried(filled(), amount: 28_000))
   expect days(fixed) == on_workdays("+₱112.64")
   expect sums(fixed) == ["Salary ₱14,000.00", "Rounding +₱0.04", "Total due ₱15,239.08"]
 
   // A night is ₱763.425.
-  over = open_with(daily(september_marked([]), amount: 702))
+  over = open_with(daily(filled(), amount: 702))
   expect days(over) == on_workdays("₱763.43")
   expect sums(over) == ["Rounding −₱0.05", "Total due ₱8,397.68"]
 }
@@ -170,9 +165,9 @@ test "every figure can be read whole, on a narrow phone and on either side of th
 test "the highest pay, for the longest shifts of the longest period, fits a narrow phone too" {
   set_time_limit(180s)
   most = DayRate { workday: 1000, rest_day: 1000 }
+  shifts = List.filled_by(31, i => worked(aug(i + 1), "20:00-19:59"))
   var sheet = Sheet {
-    ..september_with(List.filled_by(31, i => worked(aug(i + 1), "20:00-19:59"))),
-    period: Period { first: aug(1), last: aug(31) },
+    ..unfilled(first: aug(1), last: aug(31), shifts: shifts),
     basic_pay: BasicPay { amount: 10_000_000, days_per_year: 1, hours_per_day: 1, is_fixed: true },
     rules: PayRules {
       overtime_after: 1,

@@ -4,14 +4,14 @@ import test_tabs { css }
 import ./rules/clerk
 import ./rules/clock { Day, Span }
 import ./rules/drawn
-import ./rules/helpers as sheets { sep, september_with }
+import ./rules/helpers as sheets { sep, unfilled }
 import ./rules/letter { Letter }
 import ./rules/money { Pesos }
 import ./rules/payroll
 import ./rules/read_back
 import ./rules/report { Report }
 import ./rules/roster { Swap }
-import ./rules/sheet { Period, Sheet }
+import ./rules/sheet { Sheet }
 import ./rules/shift { Shift }
 import ./rules/words
 import ./views/helpers { centavos_in, expect_column_adds_up, open_with, pay_on }
@@ -86,7 +86,7 @@ fn crowded_day(seed: Int) -> Sheet {
   }
 
   first = sep(1 + rng.below(3))
-  Sheet { ..september_with(shifts), period: Period { first, last: first + rng.below(3) } }
+  unfilled(first: first, last: first + rng.below(3), shifts: shifts)
 }
 
 // The days of each two shifts that would overlap if the earlier ran on for four more hours.

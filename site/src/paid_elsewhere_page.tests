@@ -1,6 +1,6 @@
 // Hours that payroll paid, but printed on the wrong line.
 import test_tabs { BrowserTab, css, wait }
-import ./rules/helpers as sheets { daily, sep, september_marked, worked }
+import ./rules/helpers as sheets { daily, filled, sep, worked }
 import ./rules/money { Amount }
 import ./rules/payslip { Entry }
 import ./rules/sheet { Sheet }
@@ -10,7 +10,7 @@ with test_tabs
 
 // Sunday the 13th is worth 1,560, and payroll printed it under Overtime.
 fn under_overtime(amount: Amount, has_hours: Bool) -> Sheet {
-  var sheet = daily(september_marked([], shifts: [worked(sep(13), "22:00-06:00")]))
+  var sheet = daily(filled(shifts: [worked(sep(13), "22:00-06:00")]))
   sheet.payslip[:basic] = Entry { amount: 13_200 }
   sheet.payslip[:night] = Entry { amount: 1_311 }
   sheet.payslip[:overtime] = Entry { minutes: if has_hours { 8 * 60 } else { none }, amount }

@@ -1,6 +1,6 @@
 // A Remove button takes its own row, however it's pressed.
 import test_tabs { BrowserTab, css, wait }
-import ./rules/helpers as sheets { dec, filled_daily, worked }
+import ./rules/helpers as sheets { daily, dec, filled, worked }
 import ./rules/roster { Swap }
 import ./views/helpers { open_with, saved }
 
@@ -10,7 +10,7 @@ const remove_buttons = "button[aria-label^=Remove]"
 
 // Late December has its holidays, and gets three swaps and a shift with three breaks.
 fn open_lists(place: Str) -> BrowserTab {
-  var sheet = filled_daily(dec(16), dec(31))
+  var sheet = daily(filled(first: dec(16), last: dec(31)))
   sheet.roster.swaps = [dec(17), dec(18), dec(21)].map(day => Swap { day, trade: :days(day + 30) })
   breaks: List<Text> = ["23:00-23:30", "02:00-03:00", "05:00-05:45"]
   sheet.timesheet.put(worked(dec(16), "22:00-07:00", breaks: breaks)) catch _ { panic("it fits") }

@@ -2,15 +2,16 @@
 import test_tabs { BrowserTab, css, open_tab, role }
 import ./rules/clock { Day }
 import ./rules/helpers as sheets {
-  approved_leave, aug, daily, dec, salaried, sep, september_marked, september_with, worked,
+  approved, approved_leave, aug, daily, dec, filled, nothing, salaried, sep, unfilled, usual_meal,
+  worked,
 }
 import ./rules/letter { Letter }
-import ./rules/money { Amount, BasicPay, Pesos }
+import ./rules/money { Amount, Pesos }
 import ./rules/payslip { Entry }
 import ./rules/report { Report }
 import ./rules/roster { Swap }
-import ./rules/sheet { Period, Sheet }
-import ./rules/shift { Approval, Shift }
+import ./rules/sheet { Sheet }
+import ./rules/shift { Shift }
 import ./rules/time_off { Mark }
 import ./views/helpers { amounts_due, enter, mark_day, open_with, summary }
 
@@ -27,10 +28,7 @@ fn due(tab: BrowserTab, nth: Int) -> (Text, Text) {
 // Thursday the 3rd is half leave, and Monday the 7th is a paid holiday.
 fn paid_by_the_day() -> Sheet {
   marks = [(sep(3), approved_leave), (sep(7), Mark { kind: :holiday })]
-  Sheet {
-    ..september_marked(marks, shifts: [worked(sep(3), "22:00-02:00")]),
-    basic_pay: BasicPay { amount: 1_200, basis: :daily },
-  }
+  daily(filled(shifts: [worked(sep(3), "22:00-02:00")], marks: marks))
 }
 
 test "paid time off adds to Basic pay's hours and amount, with no premium, and isn't work" {
@@ -45,13 +43,13 @@ test "paid time off adds to Basic pay's hours and amount, with no premium, and i
 }
 
 test "a period with leave and no shifts still has its headline" {
-  var sheet = september_with([])
+  var sheet = unfilled()
   sheet.marks[sep(3)] = approved_leave
   expect verdict(open_with(sheet))[0] == "These shifts should pay ₱1,200.00."
 }
 
 test "leave with no approver is still due, and its approval is missing until she gives one" {
-  tab = open_with(september_marked([(sep(3), Mark { kind: :leave })]))
+  tab = open_with(filled(marks: [(sep(3), Mark { kind: :leave })]))
   expect verdict(tab) == ["These shifts should pay ₱14,250.00.", "80h", "0h", "1"]
   expect summary(tab, 3) == "Paid leave · 8h off No approval"
   tab.click("Claim")
@@ -94,8 +92,7 @@ test "by the hour, an empty Basic pay line names paid time off too, as does one 
 const fixed = "It's a fixed salary"
 
 test "once the salary is fixed, its line matches whatever hours were entered, and her next claim keeps it" {
-  var sheet = Sheet { ..september_with([]), period: Period { first: dec(16), last: dec(31) } }
-  sheet.fill_from_roster()
+  var sheet = filled(first: dec(16), last: dec(31))
   sheet.payslip[:basic] = Entry { minutes: 88 * 60, amount: 13_050 }
   tab = open_with(sheet)
   expect verdict(tab)[0] == "The payslip appears to be ₱1,350.00 short."
@@ -117,7 +114,7 @@ test "once the salary is fixed, its line matches whatever hours were entered, an
 
 test "a fixed salary is refused with a week's period, whichever comes first, and nothing changes" {
   why = "A fixed salary is paid for half a month (13 to 16 days) or a whole one (28 to 31), and this period has 7 days."
-  tab = open_with(salaried(september_marked([])))
+  tab = open_with(salaried(filled()))
   tab.click("Change details")
   tab.type("Last day", "2026-09-07")
   tab.click("Save details")
@@ -133,7 +130,7 @@ test "a fixed salary is refused with a week's period, whichever comes first, and
 }
 
 test "a waiting swap's effect has the time off that it would end, and then leave counts for nothing" {
-  var sheet = salaried(september_marked([]))
+  var sheet = salaried(filled())
   sheet.timesheet.remove(sep(15))
   sheet.roster.swaps = [Swap { day: sep(15), trade: :days(sep(19)) }]
   tab = open_with(sheet)
@@ -151,7 +148,7 @@ test "a waiting swap's effect has the time off that it would end, and then leave
 
 // Thursday the 3rd is leave, which payroll took off her salary.
 fn docked(marks: List<(Day, Mark)>) -> Sheet {
-  var sheet = salaried(september_marked(marks))
+  var sheet = salaried(filled(marks: marks))
   nights = 11 - marks.size
   sheet.payslip[:basic] = Entry { amount: 13_050, deduction: 1_200 }
   sheet.payslip[:night] = Entry { minutes: nights * 7 * 60, amount: Pesos.units(nights * 105_00) }
@@ -201,7 +198,7 @@ test "when either of two days' leave would fit the deduction, neither is named" 
 }
 
 test "a deduction can take the line below zero, and still counts once the salary isn't fixed" {
-  var sheet = salaried(september_with([]))
+  var sheet = salaried(unfilled())
   sheet.marks[sep(3)] = approved_leave
   sheet.payslip[:basic] = Entry { amount: 13_050, deduction: 13_200 }
   tab = open_with(sheet)
@@ -215,7 +212,7 @@ test "a deduction can take the line below zero, and still counts once the salary
 }
 
 test "with no shifts and no marks, the headline asks for them unless money is owed" {
-  var sheet = salaried(september_with([]))
+  var sheet = salaried(unfilled())
   expect verdict(open_with(sheet))[0] == "Enter your shifts to see what they should pay."
   sheet.payslip[:basic] = Entry { amount: 13_050, deduction: 13_200 }
   expect verdict(open_with(sheet))[0] == "The payslip appears to be ₱150.00 short."
@@ -234,16 +231,12 @@ fn basic_sum(tab: BrowserTab) -> List<Text> {
 }
 
 test "lateness and an absence come off the salary, whether or not they're marked unpaid" {
-  meal: List<Text> = ["02:00-03:00"]
   shifts = [
-    worked(sep(1), "22:30-07:00", breaks: meal),
-    worked(sep(2), "22:30-07:30", breaks: meal),
-    Shift {
-      ..worked(sep(3), "22:00-08:00", breaks: meal),
-      approval: Approval { reference: "Joy" },
-    },
+    worked(sep(1), "22:30-07:00", breaks: usual_meal),
+    worked(sep(2), "22:30-07:30", breaks: usual_meal),
+    approved(worked(sep(3), "22:00-08:00", breaks: usual_meal)),
   ]
-  var sheet = salaried(september_marked([], shifts: shifts))
+  var sheet = salaried(filled(shifts: shifts))
   sheet.timesheet.remove(sep(4))
   tab = open_with(sheet)
   for is_marked in [false, true] {
@@ -261,20 +254,11 @@ test "lateness and an absence come off the salary, whether or not they're marked
 }
 
 test "a rest day's hours on a holiday are on top of the salary, and are traced if they're missed" {
-  sunday = Shift {
-    ..worked(aug(30), "22:00-07:00", breaks: ["02:00-03:00"]),
-    approval: Approval { reference: "Joy" },
-  }
-
-  var sheet = Sheet {
-    ..salaried(september_with([sunday])),
-    period: Period { first: aug(16), last: aug(31) },
-  }
-
-  sheet.fill_from_roster()
+  sunday = approved(worked(aug(30), "22:00-07:00", breaks: usual_meal))
+  var sheet = salaried(filled(first: aug(16), last: aug(31), shifts: [sunday]))
   sheet.payslip[:basic] = Entry { amount: 13_050 }
   sheet.payslip[:night] = Entry { minutes: 84 * 60, amount: 1_428 }
-  sheet.payslip[:overtime] = Entry { minutes: 0, amount: 0 }
+  sheet.payslip[:overtime] = nothing
   sheet.payslip[:rest_day] = Entry { minutes: 8 * 60, amount: 1_560 }
   sheet.payslip[:special] = Entry { minutes: 8 * 60, amount: 360 }
   sheet.payslip[:regular] = Entry { minutes: 8 * 60, amount: 1_200 }
@@ -319,7 +303,7 @@ test "by the hour, Basic pay is added up only if there's paid time off" {
 }
 
 test "a salary that's all lost shows what keeps it at zero" {
-  expect basic_sum(open_with(salaried(september_with([]))))[12..] == [
+  expect basic_sum(open_with(salaried(unfilled())))[12..] == [
     "Added back: Basic pay never goes below zero (₱150.0000)",
     "Total: rounded once, to ₱0.00 (₱0.0000)",
   ]
@@ -359,7 +343,7 @@ fn with_basic(sheet: Sheet, basic: Entry) -> Sheet {
 }
 
 fn on_leave(days: List<Day>, shifts: List<Shift> = []) -> Sheet {
-  september_marked(days.map(day => (day, approved_leave)), shifts: shifts)
+  filled(shifts: shifts, marks: days.map(day => (day, approved_leave)))
 }
 
 fn deducting(deduction: Amount, sheet: Sheet) -> Sheet {
@@ -409,11 +393,7 @@ test "a week of docked leave is named day by day" {
 }
 
 test "on daily pay, docked leave is found from Basic pay's amount, its hours or both" {
-  basic_pay = BasicPay { amount: 1_200, basis: :daily }
-  (two, five) = (
-    Sheet { ..on_leave([3, 4].map(sep)), basic_pay },
-    Sheet { ..on_leave([7, 8, 9, 10, 11].map(sep)), basic_pay },
-  )
+  (two, five) = (daily(on_leave([3, 4].map(sep))), daily(on_leave([7, 8, 9, 10, 11].map(sep))))
   expect traced(open_with(with_basic(two, Entry { amount: 10_800 })))
     == (short_by("2,400.00"), "16h", two_days)
   expect traced(open_with(with_basic(five, Entry { minutes: 48 * 60, amount: 7_200 })))
@@ -437,16 +417,12 @@ test "the lengths of three days' leave can tell whether two were docked, or all"
 }
 
 test "docked leave is found beside a fair deduction for lateness, and missed overtime" {
-  meal: List<Text> = ["02:00-03:00"]
   shifts = [
-    worked(sep(1), "22:30-07:00", breaks: meal),
-    Shift {
-      ..worked(sep(8), "22:00-08:00", breaks: meal),
-      approval: Approval { reference: "Joy" },
-    },
+    worked(sep(1), "22:30-07:00", breaks: usual_meal),
+    approved(worked(sep(8), "22:00-08:00", breaks: usual_meal)),
   ]
   var sheet = deducting(2_475, on_leave([3, 4].map(sep), shifts: shifts))
-  sheet.payslip[:overtime] = Entry { minutes: 0, amount: 0 }
+  sheet.payslip[:overtime] = nothing
   tab = open_with(sheet)
   expect traced(tab) == (short_by("2,587.50"), "17h", two_days + ["Wed 9 Sep 07:00–08:00"])
   expect tab.texts(css(".difference h3"))
@@ -454,13 +430,8 @@ test "docked leave is found beside a fair deduction for lateness, and missed ove
 }
 
 test "two docked holidays are named, though payroll rounded each day's pay" {
-  var sheet = Sheet {
-    ..salaried(september_with([]), amount: 28_000),
-    period: Period { first: dec(16), last: dec(31) },
-  }
-
-  for day in [dec(24), dec(25)] { sheet.marks[day] = Mark { kind: :holiday } }
-  sheet.fill_from_roster()
+  marks = [dec(24), dec(25)].map(day => (day, Mark { kind: :holiday }))
+  sheet = salaried(filled(first: dec(16), last: dec(31), marks: marks), amount: 28_000)
   tab = open_with(with_basic(sheet, Entry { amount: 14_000, deduction: 2_574.72 }))
   expect traced(tab) == (short_by("2,574.72"), "16h", ["Thu 24 Dec", "Fri 25 Dec"])
 }
@@ -482,8 +453,8 @@ const less = "Less absences and lateness"
 
 test "on daily pay, a deduction for lateness comes off Basic pay, in place of comparing its hours" {
   set_time_limit(120s)
-  late = worked(sep(2), "23:00-07:00", breaks: ["02:00-03:00"])
-  tab = open_with(daily(september_marked([], shifts: [late])))
+  late = worked(sep(2), "23:00-07:00", breaks: usual_meal)
+  tab = open_with(daily(filled(shifts: [late])))
   tab.click("Payslip")
   enter(tab, less, "150")
   enter(tab, "Basic pay hours", "88")
@@ -502,8 +473,8 @@ test "on daily pay, a deduction for lateness comes off Basic pay, in place of co
     == "Due: 87h, ₱13,050.00. On the payslip: ₱13,200.00, less ₱300.00 for absences and lateness, which leaves ₱12,900.00."
 
   tab.click("Payslip")
-  for nothing in ["0", ""] {
-    enter(tab, less, nothing)
+  for text in ["0", ""] {
+    enter(tab, less, text)
     expect verdict(tab)[0] == "The payslip has ₱10.00 more than expected."
     expect tab.texts(css(".difference"))[0] == "₱150.00 over 1h too many"
     expect not tab.is_visible("Not compared")

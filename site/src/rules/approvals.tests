@@ -1,4 +1,4 @@
-import ./helpers { hours, sep, september_with, worked }
+import ./helpers { hours, sep, unfilled, usual_meal, worked }
 import ./letter { Letter }
 import ./report { Report }
 import ./lines
@@ -7,7 +7,7 @@ const saturday = sep(5)
 
 // Her only shift is on this day, which an approved swap gives the usual night's hours.
 fn night_for_bea(day: Day, end: Str = "07:00") -> Sheet {
-  var sheet = september_with([worked(day, "22:00-{end}", breaks: ["02:00-03:00"])])
+  var sheet = unfilled(shifts: [worked(day, "22:00-{end}", breaks: usual_meal)])
   trade = roster.Trade.hours(hours("22:00-07:00"))
   sheet.roster.swaps = [Swap { day, trade, colleague: "Bea", approved_by: "Joy" }]
   sheet

@@ -5,7 +5,10 @@ import ./clerk { Attendance }
 import ./clock { Day }
 import ./drawn
 import ./findings { Finding }
-import ./helpers { approved_leave, salaried, sep, september, september_marked, worked }
+import ./helpers {
+  approved_leave, filled, nothing, right_basic, salaried, sep, stayed_on, usual_meal, with_payslip,
+  worked,
+}
 import ./lines { Line }
 import ./money { Amount, BasicPay, Pesos }
 import ./payroll
@@ -76,7 +79,7 @@ test "on a drawn sheet, docked time off is traced even if the other lines are bl
   for line in Line.all[1..] {
     match rng.below(8) {
       0 | 1 => sheet.payslip[line] = Entry {}
-      2 => sheet.payslip[line] = Entry { minutes: 0, amount: 0 }
+      2 => sheet.payslip[line] = nothing
       3 => sheet.payslip[line] = Entry { amount: 77 }
       else => leave_a_blank(edit sheet.payslip[line], edit rng)
     }
@@ -166,7 +169,7 @@ fn missed_shift(day: Day) -> Slip { Slip { kind: :shift_missed, day } }
 
 test "two days' leave ties with two missed shifts, unless the night line rules those out" {
   marks = [2, 3, 4].map(date => (sep(date), approved_leave))
-  var sheet = salaried(september_marked(marks, shifts: [worked(sep(2), "22:00-02:00")]))
+  var sheet = salaried(filled(shifts: [worked(sep(2), "22:00-02:00")], marks: marks))
   payroll.print(edit sheet, payroll.pay(sheet, []), [sep(3), sep(4)])
   expect basic_finding(sheet)?.sure_time_off().map(it => it.day) == [sep(3), sep(4)]
 
@@ -177,8 +180,8 @@ test "two days' leave ties with two missed shifts, unless the night line rules t
 
 test "three missed shifts aren't blamed on three days' leave, when they explain more lines" {
   marks = [2, 3, 4].map(date => (sep(date), approved_leave))
-  longer = [sep(10), sep(11)].map(day => worked(day, "22:00-08:30", breaks: ["02:00-03:00"]))
-  var sheet = september_marked(marks, shifts: longer)
+  longer = [sep(10), sep(11)].map(day => worked(day, "22:00-08:30", breaks: usual_meal))
+  var sheet = filled(shifts: longer, marks: marks)
   payroll.print(edit sheet, payroll.pay(sheet, [8, 9, 10].map(sep).map(missed_shift)), [])
   sheet.payslip[:night].minutes = none
   finding = basic_finding(sheet) else panic("it's short")
@@ -187,6 +190,9 @@ test "three missed shifts aren't blamed on three days' leave, when they explain 
 }
 
 test "two shifts' missed overtime still isn't found from that line's amount alone" {
-  sheet = september([(:overtime, Entry { amount: 750 })], overtime: [(1, 60), (2, 120), (3, 240)])
+  sheet = with_payslip(
+    filled(shifts: [stayed_on(sep(1), 60), stayed_on(sep(2), 120), stayed_on(sep(3), 240)]),
+    [right_basic, (:overtime, Entry { amount: 750 })],
+  )
   expect Report(sheet).findings.map(it => (it.row.shortfall(), it.traces.size)) == [(562.50, 0)]
 }

@@ -1,4 +1,4 @@
-import ./helpers { aug, worked }
+import ./helpers { aug, usual_meal, with_payslip, worked }
 import ./lines { Line }
 import ./money { BasicPay }
 import ./sheet { Period }
@@ -14,16 +14,14 @@ fn week() -> Sheet {
   for (date, times) in [
     (17, "22:00-07:00"), (18, "22:00-08:30"), (19, "22:00-07:00"), (20, "22:00-07:00"),
   ] {
-    sheet.timesheet.put(worked(aug(date), times, breaks: ["02:00-03:00"])) catch _ {
-      panic("they fit")
-    }
+    sheet.timesheet.put(worked(aug(date), times, breaks: usual_meal)) catch _ { panic("they fit") }
   }
 
   sheet
 }
 
 fn findings_for(entries: List<(Line, Entry)>) -> List<Finding> {
-  sheet = Sheet { ..week(), payslip: Map.of(entries, entry => entry) }
+  sheet = with_payslip(week(), entries)
   work = sheet.stretches()
   find(sheet, work, sheet.compare(work))
 }

@@ -39,24 +39,46 @@ fn break_in(span: Span, pause: Hours) -> Span {
   Span { from, to: clock.next_at(pause.end, from) }
 }
 
-// A claim for 1 to 15 September, at 150 an hour, that has just these shifts.
-pub fn september_with(shifts: [Shift]) -> Sheet {
-  var sheet = Sheet {
-    period: Period { first: sep(1), last: sep(15) },
-    basic_pay: BasicPay { amount: 26_100 },
-  }
+pub const usual_meal: List<Text> = ["02:00-03:00"]
 
+pub fn approved(shift: Shift) -> Shift {
+  Shift { ..copy shift, approval: Approval { reference: "Joy" } }
+}
+
+// The usual night, and then so many minutes of approved overtime.
+pub fn stayed_on(day: Day, minutes: Int) -> Shift {
+  var shift = worked(day, "22:00-07:00", breaks: usual_meal)
+  shift.span.to += minutes
+  approved(shift)
+}
+
+pub const approved_leave = Mark { kind: :leave, approved_by: "Joy" }
+
+// A claim that has just these shifts and marks, and a blank payslip. It has the default rules and
+// roster, and its monthly pay comes to 150 an hour.
+pub fn unfilled(
+  first: Day = sep(1),
+  last: Day = sep(15),
+  shifts: List<Shift> = [],
+  marks: List<(Day, Mark)> = [],
+) -> Sheet {
+  var sheet = Sheet { period: Period { first, last }, basic_pay: BasicPay { amount: 26_100 } }
   for shift in shifts {
     sheet.timesheet.put(shift) catch _ { panic("they fit") }
   }
 
+  for (day, mark) in marks { sheet.marks[day] = mark }
   sheet
 }
 
-// That claim with these marks, and with its other workdays filled from the roster.
-pub fn september_marked(marks: List<(Day, Mark)>, shifts: List<Shift> = []) -> Sheet {
-  var sheet = september_with(shifts)
-  for (day, mark) in marks { sheet.marks[day] = mark }
+// The same, with its other workdays filled from the roster.
+pub fn filled(
+  first: Day = sep(1),
+  last: Day = sep(15),
+  shifts: List<Shift> = [],
+  marks: List<(Day, Mark)> = [],
+) -> Sheet {
+  var sheet = unfilled(first: first, last: last, shifts: shifts, marks: marks)
   sheet.fill_from_roster()
   sheet
 }
@@ -71,28 +93,13 @@ pub fn daily(sheet: Sheet, amount: Amount = 1_200) -> Sheet {
   Sheet { ..copy sheet, basic_pay: BasicPay { amount, basis: :daily } }
 }
 
-// A claim at 1,200 a day, with its workdays filled from the roster.
-pub fn filled_daily(first: Day, last: Day) -> Sheet {
-  var sheet = Sheet { ..daily(september_with([])), period: Period { first, last } }
-  sheet.fill_from_roster()
-  sheet
+// The same claim, with just these lines entered on Payslip.
+pub fn with_payslip(sheet: Sheet, entries: List<(Line, Entry)>) -> Sheet {
+  Sheet { ..copy sheet, payslip: Map.of(entries, entry => entry) }
 }
 
-pub const approved_leave = Mark { kind: :leave, approved_by: "Joy" }
+// What's due for the 11 usual nights of 1 to 15 September.
+pub const right_basic = (Line.basic, Entry { minutes: 88 * 60, amount: 13_200 })
+pub const right_night = (Line.night, Entry { minutes: 77 * 60, amount: 1_155 })
 
-// That claim with its 11 rostered shifts. `overtime` has dates and their approved minutes. Basic
-// pay is right, unless `entries` has it.
-pub fn september(entries: List<(Line, Entry)>, overtime: List<(Int, Int)> = []) -> Sheet {
-  var sheet = september_with([])
-  sheet.fill_from_roster()
-  for (date, minutes) in overtime {
-    var longer = copy (sheet.timesheet.shifts.get(sep(date)) else panic("it's a workday"))
-    longer.span.to += minutes
-    longer.approval = Approval { reference: "Joy" }
-    sheet.timesheet.put(longer) catch _ { panic("they fit") }
-  }
-
-  sheet.payslip[:basic] = Entry { minutes: 88 * 60, amount: 13_200 }
-  for (line, entry) in entries { sheet.payslip[line] = entry }
-  sheet
-}
+pub const nothing = Entry { minutes: 0, amount: 0 }

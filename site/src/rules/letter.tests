@@ -1,5 +1,8 @@
 import ./example
-import ./helpers { aug, hours, sep, september, september_with, worked }
+import ./helpers {
+  aug, filled, hours, nothing, right_basic, right_night, sep, stayed_on, unfilled, usual_meal,
+  with_payslip, worked,
+}
 import ./difference { NamedHours }
 import ./holidays { Holiday }
 import ./lines { Line }
@@ -8,7 +11,7 @@ import ./payslip { Entry }
 import ./roster
 
 fn letter_for(entries: List<(Line, Entry)>) -> Letter {
-  sheet = Sheet { ..example.sheet(), payslip: Map.of(entries, entry => entry) }
+  sheet = with_payslip(example.sheet(), entries)
   Letter.of(sheet, Report(sheet))
 }
 
@@ -112,8 +115,7 @@ test "the working gives the rules and holidays that were used" {
   ]
 }
 
-const nothing = Entry { minutes: 0, amount: 0 }
-const five_late_ends: List<(Int, Int)> = [(1, 60), (2, 60), (3, 60), (4, 60), (7, 60)]
+const five_late_ends = [1, 2, 3, 4, 7].map(date => stayed_on(sep(date), 60))
 
 // `traced` is the time that's traced as underpaid.
 data Outcome { balance: money.Pesos, traced: Text, differences: List<Difference> }
@@ -129,7 +131,7 @@ fn outcome(sheet: Sheet) -> Outcome {
 
 test "a night differential of nothing names all 11 nights, whichever figures were entered" {
   for entry in [nothing, Entry { amount: 0 }, Entry { minutes: 0 }] {
-    found = outcome(september([(:night, entry)]))
+    found = outcome(with_payslip(filled(), [right_basic, (:night, entry)]))
     [night] = found.differences else panic("one differs")
     expect night.caveat is none
     expect night.hours.size == 11 and found.traced == "77h"
@@ -144,8 +146,11 @@ test "a night differential of nothing names all 11 nights, whichever figures wer
 }
 
 test "overtime of nothing names all five mornings" {
-  night = Entry { minutes: 77 * 60, amount: 1_155 }
-  found = outcome(september([(:night, night), (:overtime, nothing)], overtime: five_late_ends))
+  found = outcome(with_payslip(filled(shifts: five_late_ends), [
+    right_basic,
+    right_night,
+    (:overtime, nothing),
+  ]))
   expect (found.balance, found.traced) == (937.50, "5h")
   expect found.differences.map(it => it.hours.size) == [5]
   expect found.differences[0].hours[0] == NamedHours {
@@ -156,26 +161,32 @@ test "overtime of nothing names all five mornings" {
 }
 
 test "a minute that's missing from two empty lines counts once" {
-  found = outcome(
-    september(
-      [(:basic, nothing), (:night, nothing), (:overtime, nothing)],
-      overtime: five_late_ends,
-    )
-  )
+  found = outcome(with_payslip(filled(shifts: five_late_ends), [
+    (:basic, nothing),
+    (:night, nothing),
+    (:overtime, nothing),
+  ]))
   expect (found.balance, found.traced) == (15_292.50, "93h")
   expect found.differences.map(it => it.hours.size) == [11, 11, 5]
 }
 
 test "a line that paid something is still traced beside an empty one" {
   paid = Entry { minutes: 60, amount: 187.50 }
-  found = outcome(september([(:night, nothing), (:overtime, paid)], overtime: [(1, 60), (2, 90)]))
+  found = outcome(with_payslip(filled(shifts: [stayed_on(sep(1), 60), stayed_on(sep(2), 90)]), [
+    right_basic,
+    (:night, nothing),
+    (:overtime, paid),
+  ]))
   expect (found.balance, found.traced) == (1_436.25, "78h 30m")
   expect found.differences[0].hours.size == 11
   expect found.differences[1].hours.map(it => it.when) == ["Thu 3 Sep 07:00–08:30"]
 }
 
 test "a night differential that lacks one night of 11 still can't say which" {
-  found = outcome(september([(:night, Entry { minutes: 70 * 60, amount: 1_050 })]))
+  found = outcome(with_payslip(filled(), [
+    right_basic,
+    (:night, Entry { minutes: 70 * 60, amount: 1_050 }),
+  ]))
   expect (found.balance, found.traced) == (105, "0h")
   expect found.differences[0].caveat?.starts_with("The totals fit more than one set") == true
 }
@@ -203,7 +214,11 @@ test "an empty line keeps a cause that accounts for all of it, and has none othe
 
 test "an hour that another line overpaid by more is named on the empty line, but isn't underpaid" {
   // Payroll carried Monday's special day past midnight, for five night hours and one other.
-  var sheet = september([(:night, nothing), (:special, Entry { minutes: 8 * 60, amount: 360 })])
+  var sheet = with_payslip(filled(), [
+    right_basic,
+    (:night, nothing),
+    (:special, Entry { minutes: 8 * 60, amount: 360 }),
+  ])
   sheet.add_holiday(Holiday { day: sep(7), name: "Fiesta", kind: :special })
   found = outcome(sheet)
   expect found.differences[0].hours.sum(it => it.what.cut('h').0.to_int() else 0) == 77
@@ -212,7 +227,7 @@ test "an hour that another line overpaid by more is named on the empty line, but
 }
 
 test "an empty line whose rate is 0% has its hours named, and none of them is underpaid" {
-  var sheet = september([(:night, nothing)])
+  var sheet = with_payslip(filled(), [right_basic, (:night, nothing)])
   sheet.rules.night_extra = 0
   found = outcome(sheet)
   expect found.differences.map(it => it.hours.size) == [11] and found.traced == "0h"
@@ -220,13 +235,13 @@ test "an empty line whose rate is 0% has its hours named, and none of them is un
 
 test "a stretch that the search cuts in two is still named whole" {
   // A count that restarted at midnight would reach overtime at 09:00, partway through 07:00–10:00.
-  found = outcome(september([(:basic, Entry {}), (:overtime, nothing)], overtime: [(1, 180)]))
+  found = outcome(with_payslip(filled(shifts: [stayed_on(sep(1), 180)]), [(:overtime, nothing)]))
   expect found.differences[0].hours.map(it => it.when) == ["Wed 2 Sep 07:00–10:00"]
   expect found.traced == "3h"
 }
 
 test "an empty line that's due less than a peso isn't put down to rounding" {
-  var sheet = september([(:night, Entry { amount: 0 })])
+  var sheet = with_payslip(filled(), [right_basic, (:night, Entry { amount: 0 })])
   sheet.rules.night = hours("23:00-23:01")
   sheet.basic_pay.amount = 8_700
   found = outcome(sheet)
@@ -238,7 +253,7 @@ test "an empty line that's due less than a peso isn't put down to rounding" {
 test "when any few of 11 nights are missing, the claim doesn't pick one" {
   set_time_limit(120s)
   kept = 11 - each(1..=5)
-  found = outcome(september([
+  found = outcome(with_payslip(filled(), [
     (:basic, Entry { minutes: kept * 8 * 60, amount: Pesos.units(kept * 1_200_00) }),
     (:night, Entry { minutes: kept * 7 * 60, amount: Pesos.units(kept * 105_00) }),
   ]))
@@ -246,14 +261,14 @@ test "when any few of 11 nights are missing, the claim doesn't pick one" {
 }
 
 test "four slips at once are traced: three shifts' overtime, and one of two holidays" {
-  overtime = [(1, 10), (2, 20), (3, 40), (4, 80), (7, 160)]
-  var sheet = september(
-    [
-      (:overtime, Entry { minutes: 100, amount: 312.50 }),
-      (:special, Entry { minutes: 2 * 60, amount: 90 }),
-    ],
-    overtime: overtime,
+  overtime = [(sep(1), 10), (sep(2), 20), (sep(3), 40), (sep(4), 80), (sep(7), 160)].map(
+    ((day, minutes)) => stayed_on(day, minutes)
   )
+  var sheet = with_payslip(filled(shifts: overtime), [
+    right_basic,
+    (:overtime, Entry { minutes: 100, amount: 312.50 }),
+    (:special, Entry { minutes: 2 * 60, amount: 90 }),
+  ])
   for date in [10, 14] {
     sheet.add_holiday(Holiday { day: sep(date), name: "Fiesta", kind: :special })
   }
@@ -265,18 +280,22 @@ test "four slips at once are traced: three shifts' overtime, and one of two holi
 }
 
 test "a blank line is left out of the total only if something is due on it" {
-  sheet = september([])
+  sheet = with_payslip(filled(), [right_basic])
   expect section(Letter.of(sheet, Report(sheet)), "Lines left out of the total")
     == ["Night differential: ₱1,155.00 is due, and the payslip's amount wasn't entered."]
 }
 
 test "hours that differ aren't put down to rounding, however little money does" {
-  found = outcome(september([(:night, Entry { minutes: 77 * 60 - 1, amount: 1_154.75 })]))
+  found = outcome(with_payslip(filled(), [
+    right_basic,
+    (:night, Entry { minutes: 77 * 60 - 1, amount: 1_154.75 }),
+  ]))
   expect found.differences[0].caveat?.starts_with("This couldn't be traced") == true
 }
 
 test "a line with nothing due says that none of her hours belong on it" {
-  found = outcome(september([(:rest_day, Entry { minutes: 7, amount: 50 })]))
+  found =
+    outcome(with_payslip(filled(), [right_basic, (:rest_day, Entry { minutes: 7, amount: 50 })]))
   expect found.differences[0].caveat == "None of the hours that I entered belong on this line."
 }
 
@@ -291,7 +310,10 @@ test "a cause appears to be so only if no other fits" {
       "It may be that a shift's night differential was left out (1 Sep, 2 Sep,",
     ),
   ] {
-    sheet = september([entry], overtime: [(1, 60), (2, 90)])
+    sheet = with_payslip(filled(shifts: [stayed_on(sep(1), 60), stayed_on(sep(2), 90)]), [
+      right_basic,
+      entry,
+    ])
     [cause] = section(Letter.of(sheet, Report(sheet)), "Likely causes") else panic("there's one")
     expect cause.starts_with(start)
   }
@@ -299,9 +321,10 @@ test "a cause appears to be so only if no other fits" {
 
 test "two slips aren't blamed if together they'd have changed an amount that's right" {
   // Each shift's overtime has 94 centavos of night pay, which alone could be rounding.
-  var sheet = september([(:overtime, Entry { minutes: 40, amount: 125 })], overtime: [
-    (1, 10), (2, 20), (3, 40),
-  ])
+  var sheet = with_payslip(
+    filled(shifts: [stayed_on(sep(1), 10), stayed_on(sep(2), 20), stayed_on(sep(3), 40)]),
+    [right_basic, (:overtime, Entry { minutes: 40, amount: 125 })],
+  )
   sheet.rules.night = hours("07:00-07:03")
   expect outcome(sheet).traced == "30m"
   sheet.payslip[:night] = Entry { amount: 2.81 }
@@ -317,7 +340,10 @@ fn overtime_short_by(missing: Int, lengths: [Int]) -> Sheet {
     amount: money.Amount.of(Pesos.units((paid * 625 + 1) / 2)),
   }
 
-  september([(:overtime, entry)], overtime: List.filled_by(11, i => (dates[i], lengths[i])))
+  with_payslip(filled(shifts: List.filled_by(11, i => stayed_on(sep(dates[i]), lengths[i]))), [
+    right_basic,
+    (:overtime, entry),
+  ])
 }
 
 test "three shifts aren't named if three others fit as well" {
@@ -329,9 +355,9 @@ test "three shifts aren't named if three others fit as well" {
 }
 
 test "a line that paid for hours is left out of the total, though nothing is due on it" {
-  sheet = september([
+  sheet = with_payslip(filled(), [
     (:basic, Entry { minutes: 80 * 60, amount: 12_000 }),
-    (:night, Entry { minutes: 77 * 60, amount: 1_155 }),
+    right_night,
     (:rest_day, Entry { minutes: 8 * 60 }),
   ])
   expect section(Letter.of(sheet, Report(sheet)), "Lines left out of the total")
@@ -339,9 +365,9 @@ test "a line that paid for hours is left out of the total, though nothing is due
 }
 
 test "a line that only some of the best explanations account for isn't traced, and has no cause" {
-  var sheet = september_with(
-    [(sep(1), "08:00"), (sep(2), "08:00"), (sep(3), "07:00"), (sep(4), "08:00")].map(
-      ((day, end)) => worked(day, "22:00-{end}", breaks: ["02:00-03:00"])
+  var sheet = unfilled(
+    shifts: [(sep(1), "08:00"), (sep(2), "08:00"), (sep(3), "07:00"), (sep(4), "08:00")].map(
+      ((day, end)) => worked(day, "22:00-{end}", breaks: usual_meal)
     )
   )
   sheet.payslip[:basic] = Entry { minutes: 34 * 60, amount: 5_100 }

@@ -2,8 +2,7 @@
 import random
 import ./clerk
 import ./drawn
-import ./helpers { daily, sep, september_marked, worked }
-import ./shift { Approval, Shift }
+import ./helpers { approved, daily, filled, sep, usual_meal, with_payslip, worked }
 import ./money { Amount, Pesos }
 import ./payroll
 import ./payslip { Entry }
@@ -60,20 +59,16 @@ test "most drawn sheets have such a misprint, and some of those move paid time o
 
 // At 150 an hour, Tuesday's 2h 36m of overtime and Sunday's 2h 30m are each worth 487.50.
 fn two_alike(entries: List<(Line, Entry)>) -> Report {
-  longer = Shift {
-    ..worked(sep(1), "22:00-09:36", breaks: ["02:00-03:00"]),
-    approval: Approval { reference: "Joy" },
-  }
-
-  sheet = daily(september_marked([], shifts: [longer, worked(sep(13), "22:00-00:30")]))
-  Report(Sheet { ..sheet, payslip: Map.of(entries, it => it) })
+  longer = approved(worked(sep(1), "22:00-09:36", breaks: usual_meal))
+  sheet = daily(filled(shifts: [longer, worked(sep(13), "22:00-00:30")]))
+  Report(with_payslip(sheet, entries))
 }
 
-const nothing = Entry { amount: 0 }
+const no_money = Entry { amount: 0 }
 const as_much = Entry { amount: 487.50 }
 
 test "an overpaid line covers the first empty line that it fits, and another covers the next" {
-  empty: List<(Line, Entry)> = [(:rest_day, nothing), (:overtime, nothing)]
+  empty: List<(Line, Entry)> = [(:rest_day, no_money), (:overtime, no_money)]
   expect minutes_in(two_alike(empty).underpaid()) == 156 + 150
   expect minutes_in(two_alike(copy empty + [(:regular, as_much)]).underpaid()) == 150
   expect two_alike(empty + [(:regular, as_much), (:special, as_much)]).underpaid().is_empty()
@@ -81,11 +76,11 @@ test "an overpaid line covers the first empty line that it fits, and another cov
 
 test "an overpaid line doesn't cover two empty lines by their sum" {
   report =
-    two_alike([(:rest_day, nothing), (:overtime, nothing), (:regular, Entry { amount: 975 })])
+    two_alike([(:rest_day, no_money), (:overtime, no_money), (:regular, Entry { amount: 975 })])
   expect minutes_in(report.underpaid()) == 156 + 150
 }
 
 test "hours that are covered on one line are still underpaid if another lacks them" {
-  report = two_alike([(:rest_day, nothing), (:regular, as_much), (:night, nothing)])
+  report = two_alike([(:rest_day, no_money), (:regular, as_much), (:night, no_money)])
   expect minutes_in(report.underpaid()) == 77 * 60 + 150
 }

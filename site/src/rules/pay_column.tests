@@ -1,6 +1,6 @@
 import ./clerk
 import ./drawn { first_salaried, sheets_tried }
-import ./helpers { daily, salaried, sep, september_marked, september_with, worked }
+import ./helpers { daily, filled, salaried, sep, unfilled, worked }
 import ./roster { Swap }
 
 fn column_of(sheet: Sheet) -> PayColumn { PayColumn(sheet, Report(sheet)) }
@@ -44,20 +44,19 @@ test "nothing on the payslip changes a figure" (seed: u32, entry: Entry) {
 
 test "equal shifts show equal pay, and the odd centavos are left to rounding" {
   // A night is ₱755.8125. Basic pay is ₱7,645.00, and Night differential ₱668.9375.
-  column = column_of(daily(september_marked([]), amount: 695))
+  column = column_of(daily(filled(), amount: 695))
   expect column.days.size == 11 and column.days.all(it => it.amount == 755.81)
   expect (column.rounding, column.total) == (0.03, 8_313.94)
 }
 
 test "half a centavo goes up, even when it's taken from a salary" {
   // An hour is ₱86.875, and she leaves an hour early.
-  sheet = salaried(september_marked([], shifts: [worked(sep(1), "08:00-15:00")]), amount: 15_116.25)
+  sheet = salaried(filled(shifts: [worked(sep(1), "08:00-15:00")]), amount: 15_116.25)
   expect (column_of(sheet).salary, column_of(sheet).on(sep(1))) == (some(7_558.13), some(-86.87))
 }
 
 test "a rest day has no figure for a shift that runs into it, for hours that it's given or for a break" {
-  var sheet =
-    daily(september_marked([], shifts: [worked(sep(12), "10:00-11:00", breaks: ["10:00-11:00"])]))
+  var sheet = daily(filled(shifts: [worked(sep(12), "10:00-11:00", breaks: ["10:00-11:00"])]))
   sheet.rules.rest_day_rule = :calendar_day
   sheet.roster.swaps = [Swap { day: sep(6), trade: :hours(sheet.rules.night), approved_by: "Joy" }]
   expect [4, 5, 6, 12].map(date => column_of(sheet).on(sep(date)))
@@ -65,7 +64,7 @@ test "a rest day has no figure for a shift that runs into it, for hours that it'
 }
 
 test "nothing is put back if Basic pay comes to just zero" {
-  var sheet = salaried(september_with([worked(sep(1), "08:00-09:00")]))
+  var sheet = salaried(unfilled(shifts: [worked(sep(1), "08:00-09:00")]))
   expect (column_of(sheet).put_back, column_of(sheet).total) == (0, 0)
   sheet.timesheet.put(worked(sep(1), "08:00-08:59"))
   expect (column_of(sheet).put_back, column_of(sheet).total) == (2.50, 0)

@@ -4,22 +4,20 @@ import ./basic_sum
 import ./clerk
 import ./clock
 import ./drawn
+import ./helpers { nothing }
 import ./ledger
 import ./letter { Letter }
 import ./lines { Line }
 import ./money { BasicPay, Pesos }
 import ./payroll { factor_on }
-import ./payslip { Entry }
 import ./report { Report }
 import ./sheet { Sheet }
 import ./words
 
 // A payslip with one slip in it. On some, a line is also empty and another has no amount.
-fn with_payslip(seed: Int) -> Sheet {
+fn with_slip(seed: Int) -> Sheet {
   var sheet = payroll.run(seed).sheet
-  if seed % 5 == 0 {
-    sheet.payslip[Line.all[seed % 6]] = Entry { minutes: 0, amount: 0 }
-  }
+  if seed % 5 == 0 { sheet.payslip[Line.all[seed % 6]] = nothing }
 
   if seed % 7 == 0 { sheet.payslip[Line.all[seed / 7 % 6]].amount = none }
   sheet
@@ -59,7 +57,7 @@ fn cut_pay(weight: Int, pay: BasicPay) -> Text {
 
 test "the claim asks for what the clerk says is owed, and lists just the lines that differ" {
   set_time_limit(120s)
-  sheet = with_payslip(each(0..drawn.sheets_tried))
+  sheet = with_slip(each(0..drawn.sheets_tried))
   written = Letter.of(sheet, Report(sheet))
   var due: Pesos = 0, paid: Pesos = 0, expected = List<(Text, Text, Bool)>()
   for i, (minutes, centavos) in clerk.due(sheet) {
@@ -146,7 +144,7 @@ test "the request warns of just the lines that its balance leaves out, whichever
 
 test "each entry of named hours has its own minutes, length, rate and money" {
   set_time_limit(120s)
-  sheet = with_payslip(each(0..drawn.sheets_tried))
+  sheet = with_slip(each(0..drawn.sheets_tried))
   report = Report(sheet)
   owed = Map.of(clerk.minutes(sheet), it => (it.at, clerk.postings(it.premiums, sheet.rules)))
   written = Letter.of(sheet, report)
@@ -196,7 +194,7 @@ test "each entry of named hours has its own minutes, length, rate and money" {
 
 test "the steps of Basic pay have each day's time off, and add up to what the clerk says is due" {
   set_time_limit(120s)
-  sheet = with_payslip(each(0..drawn.sheets_tried))
+  sheet = with_slip(each(0..drawn.sheets_tried))
   (report, days, pay) = (Report(sheet), clerk.attendance(sheet), sheet.basic_pay)
   var steps = basic_sum.shown(sheet, report)
   expect steps.is_empty() == not (pay.is_fixed or days.any(it => it.paid_off() > 0))
@@ -229,7 +227,7 @@ test "the steps of Basic pay have each day's time off, and add up to what the cl
 test "the claim says once that other hours may fit, just when it names some on a line that paid" {
   set_time_limit(120s)
   seed = each(0..drawn.sheets_tried)
-  sheet = if seed % 2 == 0 { with_payslip(seed) } else { with_blanks(seed) }
+  sheet = if seed % 2 == 0 { with_slip(seed) } else { with_blanks(seed) }
   written = Letter.of(sheet, Report(sheet))
   is_guessing = Line.all.any(line => {
     entry = sheet.payslip[line]
@@ -301,7 +299,7 @@ fn marked_underpaid(row: Str, minutes: [Int]) -> List<Int> {
 
 test "the CSV has every worked minute once, with its shift, rate, pay and notes" {
   set_time_limit(120s)
-  sheet = with_payslip(each(0..drawn.sheets_tried))
+  sheet = with_slip(each(0..drawn.sheets_tried))
   report = Report(sheet)
   worked = Map.of(clerk.minutes(sheet), it => (it.at, it))
   underpaid = report.underpaid()

@@ -1,4 +1,4 @@
-import ./helpers { aug, hours, worked }
+import ./helpers { aug, hours, usual_meal, worked }
 
 const friday_for_saturday = Swap { day: aug(21), trade: :days(aug(22)), approved_by: "Joy" }
 
@@ -35,7 +35,7 @@ test "the meal moves with swapped hours, and is left out of a short shift" {
   }
 
   roster.publish(aug(19), :work(hours("22:00-02:30")))
-  expect roster.as_rostered(aug(17)) == worked(aug(17), "22:00-07:00", breaks: ["02:00-03:00"])
+  expect roster.as_rostered(aug(17)) == worked(aug(17), "22:00-07:00", breaks: usual_meal)
   expect roster.as_rostered(aug(18)) == worked(aug(18), "19:00-04:00", breaks: ["23:00-00:00"])
   expect roster.as_rostered(aug(19)) == worked(aug(19), "22:00-02:30")
   expect roster.as_rostered(aug(22)) is none

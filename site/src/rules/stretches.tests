@@ -1,4 +1,4 @@
-import ./helpers { aug, hours, worked }
+import ./helpers { approved, aug, hours, usual_meal, worked }
 import ./shift { Approval }
 
 const heroes_day = Holiday { day: aug(31), name: "National Heroes Day", kind: :regular }
@@ -22,10 +22,7 @@ fn described(shift: Shift, setting: Setting = usual) -> List<Text> {
 }
 
 test "one shift can have a rest day, a holiday, night work and overtime" {
-  shift = Shift {
-    ..worked(aug(30), "20:00-07:00", breaks: ["01:00-02:00"]),
-    approval: Approval { reference: "Joy" },
-  }
+  shift = approved(worked(aug(30), "20:00-07:00", breaks: ["01:00-02:00"]))
 
   expect described(shift) == [
     "20:00-22:00 ordinary rest",
@@ -73,7 +70,7 @@ test "Friday's shift reaches the rest day only if rest days go by the calendar" 
 test "an approval can run out partway through the overtime" {
   until = clock.midnight(aug(18)) + 8 * 60
   shift = Shift {
-    ..worked(aug(17), "22:00-08:30", breaks: ["02:00-03:00"]),
+    ..worked(aug(17), "22:00-08:30", breaks: usual_meal),
     approval: Approval { reference: "Joy", until },
   }
 

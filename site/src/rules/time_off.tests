@@ -1,9 +1,7 @@
-import ./helpers { hours, sep, september_with, worked }
+import ./helpers { hours, sep, unfilled, usual_meal, worked }
 import ./report { Report }
 import ./roster { Swap }
 import ./sheet { Sheet }
-
-const meal: List<Text> = ["02:00-03:00"]
 
 fn minutes_off(sheet: Sheet, dates: [Int]) -> List<Int?> {
   workdays = Report(sheet).workdays
@@ -11,16 +9,16 @@ fn minutes_off(sheet: Sheet, dates: [Int]) -> List<Int?> {
 }
 
 test "staying on makes up for a late start, but another day's overtime doesn't" {
-  sheet = september_with([
-    worked(sep(1), "22:30-07:00", breaks: meal),
-    worked(sep(2), "22:30-07:30", breaks: meal),
-    worked(sep(3), "22:00-08:00", breaks: meal),
+  sheet = unfilled(shifts: [
+    worked(sep(1), "22:30-07:00", breaks: usual_meal),
+    worked(sep(2), "22:30-07:30", breaks: usual_meal),
+    worked(sep(3), "22:00-08:00", breaks: usual_meal),
   ])
   expect minutes_off(sheet, [1, 2, 3, 4, 5]) == [30, 0, 0, 480, none]
 }
 
 test "normal hours leave out rostered overtime and an unpaid meal, and keep a paid one" {
-  var sheet = september_with([])
+  var sheet = unfilled()
   sheet.roster.publish(sep(1), :work(hours("20:00-08:00")))
   sheet.roster.publish(sep(2), :work(hours("22:00-04:00")))
   expect minutes_off(sheet, [1, 2]) == [480, 300]
@@ -29,7 +27,7 @@ test "normal hours leave out rostered overtime and an unpaid meal, and keep a pa
 }
 
 test "a marked workday isn't filled, but a rest day that's given hours is, whatever its mark" {
-  var sheet = september_with([])
+  var sheet = unfilled()
   sheet.roster.swaps = [
     Swap { day: sep(5), trade: :hours(hours("22:00-07:00")), approved_by: "Joy" },
   ]

@@ -1,5 +1,7 @@
 import test_tabs { BrowserTab, css, open_tab }
-import ../rules/helpers as sheets { september }
+import ../rules/helpers as sheets {
+  filled, nothing, right_basic, right_night, sep, stayed_on, with_payslip,
+}
 import ../rules/payslip { Entry }
 import ./helpers { enter, open_with }
 
@@ -64,7 +66,6 @@ test "a difference that can't be traced says so on the paper" {
 }
 
 const simplest_fit = "On lines that paid something, the hours named are the simplest fit to the totals. Others may fit too, and the amount would be the same."
-const all_nights = Entry { minutes: 77 * 60, amount: 1_155 }
 
 // How often that's said on the page, and in the copy.
 fn times_said(tab: BrowserTab) -> List<Int> {
@@ -75,9 +76,11 @@ fn times_said(tab: BrowserTab) -> List<Int> {
 
 test "when two shifts' overtime would fit as well as the one that's named, the claim says others may" {
   tab = open_with(
-    september(
-      [(:night, all_nights), (:overtime, Entry { minutes: 195, amount: 609.38 })],
-      overtime: [(1, 30), (2, 45), (3, 75), (4, 120)],
+    with_payslip(
+      filled(shifts: [
+        stayed_on(sep(1), 30), stayed_on(sep(2), 45), stayed_on(sep(3), 75), stayed_on(sep(4), 120),
+      ]),
+      [right_basic, right_night, (:overtime, Entry { minutes: 195, amount: 609.38 })],
     )
   )
   expect times_said(tab) == [1, 1]
@@ -92,12 +95,10 @@ test "that's said once, after all of the example's differences" {
 }
 
 test "it isn't said while the only hours named are on an empty line" {
-  tab = open_with(
-    september(
-      [(:basic, Entry {}), (:night, all_nights), (:overtime, Entry { minutes: 0, amount: 0 })],
-      overtime: [(1, 120)],
-    )
-  )
+  tab = open_with(with_payslip(filled(shifts: [stayed_on(sep(1), 120)]), [
+    right_night,
+    (:overtime, nothing),
+  ]))
   expect times_said(tab) == [0, 0] and tab.count(css(".hours")) == 1
 
   tab.click("Payslip")

@@ -1,7 +1,7 @@
 // Whatever she types is saved, or else she's told.
 import random
-import test_tabs { BrowserTab, css }
-import ../rules/helpers as sheets { september_with }
+import test_tabs { BrowserTab }
+import ../rules/helpers as sheets { unfilled }
 import ../rules/words
 import ./helpers { enter, open_part, open_with, saved }
 
@@ -82,7 +82,7 @@ test "in whatever order two ends are typed, they're saved as they show, or else 
   set_time_limit(180s)
   (part, what) = each(("Roster", "Shift"), ("Roster", "Meal"), ("Pay rules", "Night"))
   var rng = random.new(each(0..3))
-  tab = open_with(september_with([]))
+  tab = open_with(unfilled())
   tab.click(part)
   ends: List<Text> = ["{what} from", "{what} until"]
 

@@ -1,5 +1,5 @@
 import test_tabs { BrowserTab, css, role }
-import ../rules/helpers as sheets { dec, filled_daily }
+import ../rules/helpers as sheets { daily, dec, filled }
 import ./helpers { amounts_due, open_part, open_with }
 
 with test_tabs
@@ -52,7 +52,7 @@ test "a holiday needs a name, and a date near the period" {
 }
 
 test "a double click removes Christmas Eve alone, and one Undo brings it back" {
-  tab = open_with(filled_daily(dec(16), dec(31)))
+  tab = open_with(daily(filled(first: dec(16), last: dec(31))))
   tab.click("Roster")
   tab.double_click("Remove Christmas Eve")
   expect tab.is_visible("Remove Christmas Day") and not tab.is_visible("Remove Christmas Eve")

@@ -1,7 +1,7 @@
 import json
 import test_tabs { css, open_tab }
 import ../rules/example
-import ../rules/helpers as sheets { aug, sep, september_with, worked }
+import ../rules/helpers as sheets { aug, sep, unfilled, worked }
 import ../rules/holidays { Holiday }
 import ../rules/payslip { Entry }
 import ./helpers { open_with }
@@ -87,7 +87,7 @@ test "at any width, every day's name is on one line, and clear of its notes" {
 const halves = "The shifts of Tue 1 Sep and Wed 2 Sep are under 4 hours apart. Each has its own overtime count, so one night's work should be entered as one shift."
 
 test "a night that's entered in halves is paid as it is, with a warning on both rows and the claim" {
-  tab = open_with(september_with([worked(sep(1), "20:00-23:59"), worked(sep(2), "00:00-07:00")]))
+  tab = open_with(unfilled(shifts: [worked(sep(1), "20:00-23:59"), worked(sep(2), "00:00-07:00")]))
   expect tab.texts(css(".headline")) == ["These shifts should pay ₱1,767.25."]
   expect [1, 2, 3].map(row => tab.texts(css("li.day:nth-child({row}) .too-close")))
     == [[halves], [halves], []]
@@ -99,14 +99,17 @@ test "a night that's entered in halves is paid as it is, with a warning on both 
 
 test "the warning stops at four hours" {
   (start, warnings) = each(("03:58", 2), ("03:59", 0))
-  tab = open_with(september_with([worked(sep(1), "20:00-23:59"), worked(sep(2), "{start}-07:00")]))
+  tab = open_with(unfilled(shifts: [
+    worked(sep(1), "20:00-23:59"),
+    worked(sep(2), "{start}-07:00"),
+  ]))
   expect tab.count(css(".too-close")) == warnings
   tab.click("Claim")
   expect tab.is_visible(halves) == (warnings > 0)
 }
 
 test "as one shift, that night has its overtime and no warning" {
-  tab = open_with(september_with([worked(sep(1), "20:00-07:00")]))
+  tab = open_with(unfilled(shifts: [worked(sep(1), "20:00-07:00")]))
   expect tab.texts(css(".headline")) == ["These shifts should pay ₱1,890.00."]
   expect tab.count(css(".too-close")) == 0
   tab.click("Claim")

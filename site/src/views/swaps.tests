@@ -1,6 +1,5 @@
 import test_tabs { css, role }
-import ../rules/helpers as sheets { dec, hours, sep, september_with }
-import ../rules/sheet { Period, Sheet }
+import ../rules/helpers as sheets { dec, hours, sep, unfilled }
 import ./helpers { amounts_due, open_part, open_with }
 
 with test_tabs
@@ -36,8 +35,7 @@ test "an approved swap of hours puts the old ones outside the roster" {
 }
 
 test "a saved swap of hours leaves Saturday a rest day, which is filled from the roster" {
-  var sheet = september_with([])
-  sheet.period = Period { first: sep(5), last: sep(5) }
+  var sheet = unfilled(first: sep(5), last: sep(5))
   sheet.roster.swaps = [
     Swap { day: sep(5), trade: :hours(hours("22:00-07:00")), approved_by: "Joy" },
   ]
@@ -103,8 +101,7 @@ test "a double click removes the first swap alone" {
 }
 
 test "a swap in the wrong year shows its year, and is marked until it's corrected" {
-  tab = open_with(Sheet { ..september_with([]), period: Period { first: dec(16), last: dec(31) } })
-
+  tab = open_with(unfilled(first: dec(16), last: dec(31)))
   tab.click("Roster")
   tab.click("Add a swap")
   tab.type("Approved by", "Joy")

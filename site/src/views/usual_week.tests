@@ -1,5 +1,5 @@
 import test_tabs { css, role }
-import ../rules/helpers as sheets { daily, september_with }
+import ../rules/helpers as sheets { daily, unfilled }
 import ./helpers { amounts_due, enter, open_part, open_with }
 
 with test_tabs
@@ -61,7 +61,7 @@ test "a usual day is filled with its meal, or else the page has said that it won
 }
 
 test "the meal can be moved an hour later, start first, and the days are filled with it" {
-  tab = open_with(daily(september_with([])))
+  tab = open_with(daily(unfilled()))
   tab.click("Roster")
   for (field, time, warnings) in [("Meal from", "03:00", 1), ("Meal until", "04:00", 0)] {
     tab.type(field, time)

@@ -1,21 +1,17 @@
 import test_tabs { css }
-import ../rules/helpers as sheets { september }
+import ../rules/helpers as sheets {
+  filled, nothing, right_basic, right_night, sep, stayed_on, with_payslip,
+}
 import ../rules/payslip { Entry }
 import ./helpers { enter, open_with }
 
 with test_tabs
 
 test "a balance that leaves out basic pay says so, until that's entered" {
-  tab = open_with(
-    september(
-      [
-        (:basic, Entry {}),
-        (:night, Entry { minutes: 77 * 60, amount: 1_155 }),
-        (:overtime, Entry { minutes: 0, amount: 0 }),
-      ],
-      overtime: [(1, 120)],
-    )
-  )
+  tab = open_with(with_payslip(filled(shifts: [stayed_on(sep(1), 120)]), [
+    right_night,
+    (:overtime, nothing),
+  ]))
   warning = "No amount was entered for basic pay, so it isn't counted. The real difference may be larger or smaller."
   expect tab.texts(css(".headline")) == ["The payslip appears to be ₱375.00 short."]
   expect tab.texts(css(".verdict .left-out")) == [warning]
@@ -35,7 +31,7 @@ test "a balance that leaves out basic pay says so, until that's entered" {
 }
 
 test "the total isn't called right while a line is left out of it" {
-  tab = open_with(september([(:night, Entry { minutes: 0 })]))
+  tab = open_with(with_payslip(filled(), [right_basic, (:night, Entry { minutes: 0 })]))
   expect tab.texts(css(".headline")) == ["What you entered balances, but some lines differ."]
   warning = "No amount was entered for night differential, so it isn't counted. The real difference may be larger or smaller."
   expect tab.texts(css(".verdict .left-out")) == [warning]
@@ -44,7 +40,10 @@ test "the total isn't called right while a line is left out of it" {
 }
 
 test "with no amounts at all, there's no balance and no warning" {
-  tab = open_with(september([(:basic, Entry { minutes: 88 * 60 }), (:night, Entry { minutes: 0 })]))
+  tab = open_with(with_payslip(filled(), [
+    (:basic, Entry { minutes: 88 * 60 }),
+    (:night, Entry { minutes: 0 }),
+  ]))
   expect tab.texts(css(".headline")) == ["These shifts should pay ₱14,355.00."]
   tab.click("Claim")
   expect not tab.screen().contains("larger or smaller")
