@@ -1,4 +1,3 @@
-import json
 import test_tabs { css, open_tab }
 import ./rules/clock { Hours }
 import ./rules/helpers as sheets { dec, nothing }
@@ -9,6 +8,7 @@ import ./rules/payslip { Entry }
 import ./rules/sheet { Period, Sheet }
 import ./rules/shift { Shift, Timesheet }
 import ./rules/time_off { Mark }
+import ./views/helpers { open_with }
 
 with test_tabs
 
@@ -104,8 +104,7 @@ fn hardest_sheet() -> Sheet {
 }
 
 test "the longest period is worked out in full" {
-  tab = open_tab("/")
-  tab.store(:local, "night-shift-pay-claim", json.encode(hardest_sheet()))
+  tab = open_with(hardest_sheet())
   expect tab.texts(css(".verdict dd")) == ["325h 30m", "0h", "31"]
   tab.click("Claim")
   expect tab.count(css(".difference")) == 6
@@ -117,8 +116,7 @@ test "the longest period, with every shift close to the next, has each warning" 
     sheet.timesheet.put(Shift { day, span: Hours { start: 20 * 60, end: 20 * 60 - 1 }.on(day) })
   }
 
-  tab = open_tab("/")
-  tab.store(:local, "night-shift-pay-claim", json.encode(sheet))
+  tab = open_with(sheet)
   expect tab.count(css(".too-close")) == 2 * 31
   tab.click("Claim")
   expect tab.texts(css(".checklist li")).count(item => item.contains("hours apart")) == 32
@@ -127,8 +125,7 @@ test "the longest period, with every shift close to the next, has each warning" 
 test "the longest period, with every line empty, is traced in full" {
   var sheet = hardest_sheet()
   for line in Line.all { sheet.payslip[line] = nothing }
-  tab = open_tab("/")
-  tab.store(:local, "night-shift-pay-claim", json.encode(sheet))
+  tab = open_with(sheet)
   expect tab.texts(css(".verdict dd")) == ["325h 30m", "325h 30m", "31"]
   tab.click("Claim")
   expect tab.count(css(".difference:has(.hours)")) == 6
@@ -148,8 +145,7 @@ test "the longest period, on a salary with leave every day, has every step of it
     sheet.added_holidays.push(Holiday { day, name: "Fiesta", kind: :special })
   }
 
-  tab = open_tab("/")
-  tab.store(:local, "night-shift-pay-claim", json.encode(sheet))
+  tab = open_with(sheet)
   expect tab.texts(css(".verdict dd")) == ["170h 30m", "0h", "62"]
   tab.click("Stretches")
   expect tab.count(css(".basic-sum td:nth-child(1)")) == 1 + 31 + 31 + 1

@@ -2,13 +2,13 @@
 import random
 import test_tabs { BrowserTab, css, role }
 import ./rules/clerk
+import ./rules/drawn
 import ./rules/helpers as sheets { approved, aug, daily, filled, hours, nov, sep, unfilled, worked }
 import ./rules/roster { Swap }
 import ./rules/sheet { Sheet }
 import ./rules/shift { Timesheet }
 import ./rules/words
 import ./views/helpers { open_with, pay_on, saved, summary }
-import ./rules/drawn
 
 with test_tabs
 
@@ -31,7 +31,7 @@ test "a late start after midnight is on the next morning, and goes back with an 
     tab.type("Worked from", start)
     expect date_shown(tab) == date
     tab.click("Save day")
-    expect (pay_on(tab, 16), total_due(tab)) == (pay, total)
+    expect (pay_on(tab, "Mon 31 Aug"), total_due(tab)) == (pay, total)
     expect tab.texts(css(".verdict dd"))[2] == "0"
   }
 }
@@ -41,7 +41,7 @@ test "a late start after midnight doesn't run into the night before" {
   tab.click("Edit Tue 18 Aug")
   tab.type("Worked from", "00:30")
   tab.click("Save day")
-  expect pay_on(tab, 3) == "₱892.50"
+  expect pay_on(tab, "Tue 18 Aug") == "₱892.50"
 }
 
 test "an early day shift stays on the date that she picks, even once it's opened again" {
@@ -108,13 +108,13 @@ test "a shift can end at 24:00, but one that starts then has to be given as 00:0
   expect date_shown(tab) == "Sun 29 Nov"
   tab.type("Date of clock-in", "Clocked in on Mon 30 Nov")
   tab.click("Save day")
-  expect pay_on(tab, 14) == "₱3,354.00"
+  expect pay_on(tab, "Sun 29 Nov") == "₱3,354.00"
 
   tab.click("Edit Sat 28 Nov")
   tab.type("Worked from", "16:00")
   tab.type("Worked to", "24:00")
   tab.click("Save day")
-  expect summary(tab, 13).starts_with("16:00–00:00 8h")
+  expect summary(tab, "Sat 28 Nov").starts_with("16:00–00:00 8h")
 }
 
 test "a swap's hours can't start at 24:00" {

@@ -13,7 +13,10 @@ with test_tabs
 
 // Each day's figure, or "" if it has none.
 fn days(tab: BrowserTab) -> List<Text> {
-  List.filled_by(tab.count(css("li.day")), i => pay_on(tab, i + 1) else "")
+  List.filled_by(
+    tab.count(css("li.day")),
+    i => tab.texts(css("li.day:nth-child({i + 1}) .pay")).join(""),
+  )
 }
 
 // The column's other rows.
@@ -184,7 +187,7 @@ test "the highest pay, for the longest shifts of the longest period, fits a narr
   }
 
   tab = open_with(sheet)
-  expect pay_on(tab, 1) == "+₱460,240,000,000.00"
+  expect pay_on(tab, "Sat 1 Aug") == "+₱460,240,000,000.00"
   expect_column_adds_up(tab, 14_267_408_000_000_00)
   expect_column_fits(tab, 320)
 }

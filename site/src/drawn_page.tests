@@ -4,17 +4,15 @@ import test_tabs { css }
 import ./rules/clerk
 import ./rules/clock { Day, Span }
 import ./rules/drawn
-import ./rules/helpers as sheets { sep, unfilled }
-import ./rules/letter { Letter }
+import ./rules/helpers as sheets { letter_of, sep, unfilled }
 import ./rules/money { Pesos }
 import ./rules/payroll
 import ./rules/read_back
-import ./rules/report { Report }
 import ./rules/roster { Swap }
 import ./rules/sheet { Sheet }
 import ./rules/shift { Shift }
 import ./rules/words
-import ./views/helpers { centavos_in, expect_column_adds_up, open_with, pay_on }
+import ./views/helpers { centavos_in, expect_column_adds_up, in_row, open_with, pay_on }
 
 with test_tabs
 
@@ -38,7 +36,7 @@ test "the page shows the clerk's hours and amounts, and all of the claim" {
       .map(day => words.duration(worked.count(it => it.shift_day == day)))
 
   pay = Map.of(clerk.day_pay(sheet), it => it)
-  expect sheet.period.days().map(day => pay_on(tab, day - sheet.period.first + 1).map(centavos_in))
+  expect sheet.period.days().map(day => pay_on(tab, words.day(day)).map(centavos_in))
     == sheet.period.days().map(day => pay.get(day))
   expect_column_adds_up(tab, clerk.total_due(sheet))
 
@@ -49,7 +47,7 @@ test "the page shows the clerk's hours and amounts, and all of the claim" {
   expect tab.texts(css("td:nth-child(5)")) == due.map(line => words.pesos(Pesos.units(line.1)))
 
   tab.click("Claim")
-  written = Letter.of(sheet, Report(sheet))
+  written = letter_of(sheet)
   expect tab.texts(css(".request")) == [written.request]
   expect tab.texts(css(".caveat")).first() == written.caveat
   expect tab.texts(css(".paper li")) == written.sections.flat_map(it => it.items)
@@ -116,8 +114,8 @@ test "any two shifts that are close are warned of once, on their own rows and be
   sheet = crowded_day(each(0..30))
   pairs = close_days(sheet)
   tab = open_with(sheet)
-  for i, day in sheet.period.days() {
-    expect warnings_in(tab.texts(css("li.day:nth-child({i + 1}) .too-close")))
+  for day in sheet.period.days() {
+    expect warnings_in(tab.texts(in_row(tab, words.day(day), ".too-close")))
       == warnings_for(pairs.filter(pair => pair.0 == day or pair.1 == day))
   }
 

@@ -2,18 +2,16 @@
 import test_tabs { BrowserTab, css, open_tab, role }
 import ./rules/clock { Day }
 import ./rules/helpers as sheets {
-  approved, approved_leave, aug, daily, dec, filled, nothing, salaried, sep, unfilled, usual_meal,
-  worked,
+  approved, approved_leave, aug, daily, dec, filled, letter_of, nothing, salaried, sep, unfilled,
+  usual_meal, worked,
 }
-import ./rules/letter { Letter }
 import ./rules/money { Amount, Pesos }
 import ./rules/payslip { Entry }
-import ./rules/report { Report }
 import ./rules/roster { Swap }
 import ./rules/sheet { Sheet }
 import ./rules/shift { Shift }
 import ./rules/time_off { Mark }
-import ./views/helpers { amounts_due, enter, mark_day, open_with, summary }
+import ./views/helpers { amounts_due, enter, mark_day, open_file, open_with, storage_key, summary }
 
 with test_tabs
 
@@ -33,8 +31,8 @@ fn paid_by_the_day() -> Sheet {
 
 test "paid time off adds to Basic pay's hours and amount, with no premium, and isn't work" {
   tab = open_with(paid_by_the_day())
-  expect summary(tab, 3) == "22:00–02:00 4h Paid leave · 4h off"
-  expect summary(tab, 7) == "Paid holiday · 8h off"
+  expect summary(tab, "Thu 3 Sep") == "22:00–02:00 4h Paid leave · 4h off"
+  expect summary(tab, "Mon 7 Sep") == "Paid holiday · 8h off"
   expect [due(tab, 1), due(tab, 2)] == [("88h", "₱13,200.00"), ("67h", "₱1,005.00")]
   expect verdict(tab)[1..] == ["76h", "0h", "0"]
 
@@ -51,7 +49,7 @@ test "a period with leave and no shifts still has its headline" {
 test "leave with no approver is still due, and its approval is missing until she gives one" {
   tab = open_with(filled(marks: [(sep(3), Mark { kind: :leave })]))
   expect verdict(tab) == ["These shifts should pay ₱14,250.00.", "80h", "0h", "1"]
-  expect summary(tab, 3) == "Paid leave · 8h off No approval"
+  expect summary(tab, "Thu 3 Sep") == "Paid leave · 8h off No approval"
   tab.click("Claim")
   expect tab.is_visible("8h of paid leave on Thu 3 Sep. It's counted in what's due.")
 
@@ -67,7 +65,7 @@ test "time off that wasn't paid is named by its day and length, and traced as un
   sheet.payslip[:night] = Entry { minutes: 67 * 60, amount: 1_005 }
   tab = open_with(sheet)
   expect verdict(tab) == ["The payslip appears to be ₱1,200.00 short.", "76h", "8h", "0"]
-  expect summary(tab, 7) == "Paid holiday · 8h off 8h underpaid"
+  expect summary(tab, "Mon 7 Sep") == "Paid holiday · 8h off 8h underpaid"
   tab.click("Claim")
   expect tab.texts(css(".hours"))
     == ["Mon 7 Sep 8h of paid holiday left off this line, due at 100% ₱1,200.0000"]
@@ -84,7 +82,7 @@ test "by the hour, an empty Basic pay line names paid time off too, as does one 
   expect tab.texts(css(".hours b"))[10..] == ["Thu 3 Sep", "Mon 7 Sep"]
 
   sheet.payslip[:basic] = Entry { amount: 13_111 }
-  expect Letter.of(sheet, Report(sheet))
+  expect letter_of(sheet)
     .text()
     .contains("07:00; 4h of paid leave on Thu 3 Sep; 8h of paid holiday on Mon 7 Sep.")
 }
@@ -122,11 +120,11 @@ test "a fixed salary is refused with a week's period, whichever comes first, and
 
   tab.click(fixed)
   tab.click("Save details")
-  before = tab.stored(:local, "night-shift-pay-claim")
+  before = tab.stored(:local, storage_key)
   tab.click("Pay rules")
   tab.click(fixed)
   expect tab.texts(role(:alert)) == [why] and not tab.is_checked(fixed)
-  expect tab.stored(:local, "night-shift-pay-claim") == before
+  expect tab.stored(:local, storage_key) == before
 }
 
 test "a waiting swap's effect has the time off that it would end, and then leave counts for nothing" {
@@ -143,7 +141,9 @@ test "a waiting swap's effect has the time off that it would end, and then leave
   tab.click("Edit the swap of Tue 15 Sep")
   tab.type("Approved by", "Joy")
   tab.click("Save swap")
-  expect due(tab, 1).1 == "₱13,050.00" and summary(tab, 15) == "" and verdict(tab)[3] == "0"
+  expect due(tab, 1).1 == "₱13,050.00"
+    and summary(tab, "Tue 15 Sep") == ""
+    and verdict(tab)[3] == "0"
 }
 
 // Thursday the 3rd is leave, which payroll took off her salary.
@@ -179,8 +179,7 @@ test "a deduction for approved leave is claimed, after a reload and from a saved
 
   tab.click("Save a copy")
   phone = open_tab("/", browser: "phone")
-  phone.add_file("claim.json", "application/json", tab.downloads()[0].body)
-  phone.type(css("input[type=file]"), "claim.json")
+  open_file(phone, tab.downloads()[0].body.utf8_lossy())
   phone.click("Open")
   expect_leave_is_claimed(phone)
 }
@@ -268,8 +267,7 @@ test "a rest day's hours on a holiday are on top of the salary, and are traced i
     "Shift of Sun 30 Aug: 6h of work that the salary doesn't cover (₱900.0000)",
     "Total: rounded once, to ₱13,950.00 (₱13,950.0000)",
   ]
-  [cause] =
-    tab.texts(css(".paper li")).filter(it => it.starts_with("It ")) else panic("there's one")
+  [cause] = causes(tab) else panic("there's one")
   expect cause.starts_with(
     "It appears that hours after midnight were paid at the rate of the day the shift began."
   )
@@ -371,8 +369,8 @@ test "two days of docked leave are each named, counted and marked" {
   tab = open_with(deducting(2_400, on_leave([3, 4].map(sep))))
   expect due(tab, 2) == ("63h", "₱945.00")
   expect verdict(tab) == [short_by("2,400.00"), "72h", "16h", "0"]
-  for date in [3, 4] {
-    expect summary(tab, date) == "Paid leave · 8h off 8h underpaid"
+  for day in two_days {
+    expect summary(tab, day) == "Paid leave · 8h off 8h underpaid"
   }
 
   tab.click("Claim")

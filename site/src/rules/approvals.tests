@@ -1,7 +1,6 @@
-import ./helpers { hours, sep, unfilled, usual_meal, worked }
-import ./letter { Letter }
-import ./report { Report }
+import ./helpers { hours, letter_of, sep, unfilled, usual_meal, worked }
 import ./lines
+import ./report { Report }
 
 const saturday = sep(5)
 
@@ -36,7 +35,7 @@ test "while that swap is waiting, two approvals are missing and the same is due"
   var sheet = night_for_bea(saturday)
   sheet.roster.swaps[0].approved_by = none
   expect total_due(sheet) == 1_696.50 and Report(sheet).missing_approvals() == 2
-  expect Letter.of(sheet, Report(sheet)).text().contains("approving it wouldn't change what's due")
+  expect letter_of(sheet).text().contains("approving it wouldn't change what's due")
 }
 
 test "by the calendar, a Sunday that's given hours is a rest day until midnight" {

@@ -1,8 +1,8 @@
+import ./clock
 import ./helpers { aug, usual_meal, with_payslip, worked }
 import ./lines { Line }
 import ./money { BasicPay }
 import ./sheet { Period }
-import ./clock
 
 // She earns 100 an hour. Thursday's shift runs into a special day, and Tuesday's has overtime.
 fn week() -> Sheet {

@@ -1,9 +1,11 @@
 // Short ways to write days, times, shifts and sheets.
 import time
 import ./clock { Day, Hours, Span }
+import ./letter { Letter }
 import ./lines { Line }
 import ./money { Amount, BasicPay }
 import ./payslip { Entry }
+import ./report { Report }
 import ./sheet { Period, Sheet }
 import ./shift { Approval, Shift }
 import ./time_off { Mark }
@@ -103,3 +105,9 @@ pub const right_basic = (Line.basic, Entry { minutes: 88 * 60, amount: 13_200 })
 pub const right_night = (Line.night, Entry { minutes: 77 * 60, amount: 1_155 })
 
 pub const nothing = Entry { minutes: 0, amount: 0 }
+
+pub fn letter_of(sheet: Sheet) -> Letter { Letter.of(sheet, Report(sheet)) }
+
+pub fn section(letter: Letter, heading: Str) -> List<Text> {
+  letter.sections.first_where(it => it.title == heading)?.items else []
+}

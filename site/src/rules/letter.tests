@@ -1,9 +1,9 @@
+import ./difference { NamedHours }
 import ./example
 import ./helpers {
-  aug, filled, hours, nothing, right_basic, right_night, sep, stayed_on, unfilled, usual_meal,
-  with_payslip, worked,
+  aug, filled, hours, letter_of, nothing, right_basic, right_night, section, sep, stayed_on,
+  unfilled, usual_meal, with_payslip, worked,
 }
-import ./difference { NamedHours }
 import ./holidays { Holiday }
 import ./lines { Line }
 import ./money
@@ -11,16 +11,11 @@ import ./payslip { Entry }
 import ./roster
 
 fn letter_for(entries: List<(Line, Entry)>) -> Letter {
-  sheet = with_payslip(example.sheet(), entries)
-  Letter.of(sheet, Report(sheet))
-}
-
-fn section(letter: Letter, heading: Str) -> List<Text> {
-  letter.sections.first_where(it => it.title == heading)?.items else []
+  letter_of(with_payslip(example.sheet(), entries))
 }
 
 test "the example's claim names the hours behind each difference" {
-  text = Letter.of(example.sheet(), Report(example.sheet())).text()
+  text = letter_of(example.sheet()).text()
   expect text.contains("""
     3. Overtime: ₱795.35 short
     Due: 4h 45m, ₱1,640.98. On the payslip: 3h 30m, ₱845.63.
@@ -78,15 +73,13 @@ test "the missing approvals are told apart" {
   var sheet = example.sheet()
   sheet.timesheet.put(worked(aug(29), "20:00-05:00"))
   sheet.roster.swaps[0].approved_by = none
-  expect section(Letter.of(sheet, Report(sheet)), "Approvals still missing")
-      .map(it => it.cut('(').0)
-    == [
-      "8h outside the roster in the shift of Sat 22 Aug ",
-      "1h 15m of overtime in the shift of Wed 26 Aug ",
-      "1h of overtime and 8h outside the roster in the shift of Sat 29 Aug ",
-      "The swap of Fri 21 Aug for Sat 22 Aug, with Paolo. It hasn't been applied, and approving it would lower what's due by ₱420.02.",
-      "The swap of Mon 31 Aug for Sat 5 Sep, with Bea. It hasn't been applied, and approving it wouldn't change what's due.",
-    ]
+  expect section(letter_of(sheet), "Approvals still missing").map(it => it.cut('(').0) == [
+    "8h outside the roster in the shift of Sat 22 Aug ",
+    "1h 15m of overtime in the shift of Wed 26 Aug ",
+    "1h of overtime and 8h outside the roster in the shift of Sat 29 Aug ",
+    "The swap of Fri 21 Aug for Sat 22 Aug, with Paolo. It hasn't been applied, and approving it would lower what's due by ₱420.02.",
+    "The swap of Mon 31 Aug for Sat 5 Sep, with Bea. It hasn't been applied, and approving it wouldn't change what's due.",
+  ]
 }
 
 test "by the calendar, a swap just after the period is listed if the last shift runs into it" {
@@ -94,14 +87,14 @@ test "by the calendar, a swap just after the period is listed if the last shift 
   var sheet = example.sheet()
   sheet.period.last = aug(27)
   sheet.roster.swaps = [roster.Swap { day: aug(28), trade: :days(aug(29)) }]
-  expect not Letter.of(sheet, Report(sheet)).text().contains("The swap")
+  expect not letter_of(sheet).text().contains("The swap")
 
   sheet.rules.rest_day_rule = :calendar_day
-  expect section(Letter.of(sheet, Report(sheet)), "Approvals still missing").last()
+  expect section(letter_of(sheet), "Approvals still missing").last()
     == "The swap of Fri 28 Aug for Sat 29 Aug. It hasn't been applied, and approving it would raise what's due by ₱313.80."
 
   sheet.roster.swaps[0].approved_by = "Joy"
-  expect section(Letter.of(sheet, Report(sheet)), "Approvals on record").last()
+  expect section(letter_of(sheet), "Approvals on record").last()
     == "The swap of Fri 28 Aug for Sat 29 Aug: Joy"
 }
 
@@ -109,7 +102,7 @@ test "the working gives the rules and holidays that were used" {
   var sheet = example.sheet()
   sheet.rules.overtime_after = 450
   sheet.rules.night = hours("21:00-05:30")
-  expect section(Letter.of(sheet, Report(sheet)), "How this was worked out")[1..3] == [
+  expect section(letter_of(sheet), "How this was worked out")[1..3] == [
     "Overtime begins after 7h 30m of work in a shift, and midnight doesn't restart that count. Night hours are 21:00–05:30, Manila time.",
     "Holidays run from midnight to midnight: Ninoy Aquino Day, 21 Aug (special non-working day); National Heroes Day, 31 Aug (regular holiday).",
   ]
@@ -208,7 +201,7 @@ test "emptying the example's night differential leaves its other lines as they w
 test "an empty line keeps a cause that accounts for all of it, and has none otherwise" {
   var sheet = example.sheet()
   sheet.payslip[:night] = nothing
-  expect section(Letter.of(sheet, Report(sheet)), "Likely causes")[0]
+  expect section(letter_of(sheet), "Likely causes")[0]
     .ends_with("began. See basic pay, overtime, rest day, special day, regular holiday.")
 }
 
@@ -281,7 +274,7 @@ test "four slips at once are traced: three shifts' overtime, and one of two holi
 
 test "a blank line is left out of the total only if something is due on it" {
   sheet = with_payslip(filled(), [right_basic])
-  expect section(Letter.of(sheet, Report(sheet)), "Lines left out of the total")
+  expect section(letter_of(sheet), "Lines left out of the total")
     == ["Night differential: ₱1,155.00 is due, and the payslip's amount wasn't entered."]
 }
 
@@ -314,7 +307,7 @@ test "a cause appears to be so only if no other fits" {
       right_basic,
       entry,
     ])
-    [cause] = section(Letter.of(sheet, Report(sheet)), "Likely causes") else panic("there's one")
+    [cause] = section(letter_of(sheet), "Likely causes") else panic("there's one")
     expect cause.starts_with(start)
   }
 }
@@ -360,7 +353,7 @@ test "a line that paid for hours is left out of the total, though nothing is due
     right_night,
     (:rest_day, Entry { minutes: 8 * 60 }),
   ])
-  expect section(Letter.of(sheet, Report(sheet)), "Lines left out of the total")
+  expect section(letter_of(sheet), "Lines left out of the total")
     == ["Rest day: ₱0.00 is due, and the payslip's amount wasn't entered."]
 }
 
@@ -374,7 +367,7 @@ test "a line that only some of the best explanations account for isn't traced, a
   sheet.payslip[:night] = Entry { minutes: 14 * 60, amount: 210 }
   sheet.payslip[:overtime] = Entry { amount: 375 }
 
-  letter = Letter.of(sheet, Report(sheet))
+  letter = letter_of(sheet)
   expect letter.request.contains("pay the remaining ₱97.50,")
   expect letter.differences.map(
     it => it.caveat?.starts_with("This couldn't be traced to particular hours.")

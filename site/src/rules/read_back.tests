@@ -4,7 +4,7 @@ import ./basic_sum
 import ./clerk
 import ./clock
 import ./drawn
-import ./helpers { nothing }
+import ./helpers { letter_of, nothing, section }
 import ./ledger
 import ./letter { Letter }
 import ./lines { Line }
@@ -58,7 +58,7 @@ fn cut_pay(weight: Int, pay: BasicPay) -> Text {
 test "the claim asks for what the clerk says is owed, and lists just the lines that differ" {
   set_time_limit(120s)
   sheet = with_slip(each(0..drawn.sheets_tried))
-  written = Letter.of(sheet, Report(sheet))
+  written = letter_of(sheet)
   var due: Pesos = 0, paid: Pesos = 0, expected = List<(Text, Text, Bool)>()
   for i, (minutes, centavos) in clerk.due(sheet) {
     entry = sheet.payslip[Line.all[i]]
@@ -139,7 +139,7 @@ pub fn with_blanks(seed: Int) -> Sheet {
 test "the request warns of just the lines that its balance leaves out, whichever are blank" {
   set_time_limit(120s)
   sheet = with_blanks(each(0..drawn.sheets_tried))
-  expect warned_of(Letter.of(sheet, Report(sheet)).request) == left_out(sheet)
+  expect warned_of(letter_of(sheet).request) == left_out(sheet)
 }
 
 test "each entry of named hours has its own minutes, length, rate and money" {
@@ -228,7 +228,7 @@ test "the claim says once that other hours may fit, just when it names some on a
   set_time_limit(120s)
   seed = each(0..drawn.sheets_tried)
   sheet = if seed % 2 == 0 { with_slip(seed) } else { with_blanks(seed) }
-  written = Letter.of(sheet, Report(sheet))
+  written = letter_of(sheet)
   is_guessing = Line.all.any(line => {
     entry = sheet.payslip[line]
     has_hours = (entry.minutes else 0) > 0 and not (line == :basic and sheet.basic_pay.is_fixed)
@@ -246,10 +246,9 @@ test "the claim says once that other hours may fit, just when it names some on a
 test "the missing approvals name just the minutes that lack one" {
   set_time_limit(120s)
   sheet = drawn.sheet(each(0..drawn.sheets_tried))
-  section = Letter.of(sheet, Report(sheet)).sections
-    .first_where(it => it.title == "Approvals still missing")
-  var items =
-    (section else panic("it's always there")).items.filter(it => it.contains(" in the shift of "))
+  var items = section(letter_of(sheet), "Approvals still missing")
+  expect not items.is_empty()
+  items.retain(it => it.contains(" in the shift of "))
   for day in sheet.period.days() {
     lacking = clerk.minutes(sheet).filter(it => it.shift_day == day and it.lacks_approval)
     if lacking.is_empty() { continue }
@@ -280,13 +279,12 @@ test "leave that was taken is missing its approval, or else has it on record" {
     }
   }
 
-  sections = Letter.of(sheet, Report(sheet)).sections
+  written = letter_of(sheet)
   for (title, expected) in [
     ("Approvals still missing", missing),
     ("Approvals on record", on_record),
   ] {
-    items = sections.filter(it => it.title == title).flat_map(it => it.items)
-    expect items.filter(it => it.contains("leave")) == expected
+    expect section(written, title).filter(it => it.contains("leave")) == expected
   }
 }
 

@@ -1,6 +1,6 @@
+import ./clock
 import ./example
 import ./helpers { aug, worked }
-import ./clock
 import ./letter
 import ./pay_rules { PayRules }
 import ./shift

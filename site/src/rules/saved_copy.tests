@@ -6,7 +6,7 @@ import ./sheet { Period }
 import ./time_off { Mark }
 
 // As on the page, its swaps are in order.
-fn saved(seed: Int) -> Sheet {
+fn as_saved(seed: Int) -> Sheet {
   var sheet = drawn.sheet(seed)
   sheet.roster.swaps.sort_by(swap => swap.day)
   sheet
@@ -14,7 +14,7 @@ fn saved(seed: Int) -> Sheet {
 
 test "any copy that the page saves opens as it was" {
   set_time_limit(120s)
-  sheet = saved(each(0..drawn.sheets_tried))
+  sheet = as_saved(each(0..drawn.sheets_tried))
   expect read(json.encode(sheet)) == sheet
 }
 
@@ -29,7 +29,7 @@ test "so does one with shifts outside its period, or a usual holiday that was pu
 
 test "a copy that has any swap, holiday, break, mark or day's shift twice is refused" {
   set_time_limit(120s)
-  sheet = saved(each(0..100) + each(0, drawn.plain_sheets))
+  sheet = as_saved(each(0..100) + each(0, drawn.plain_sheets))
   for swap in sheet.roster.swaps {
     var edited = copy sheet
     edited.roster.swaps.push(roster.Swap { ..swap, colleague: "Another" })

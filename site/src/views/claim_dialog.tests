@@ -1,10 +1,9 @@
-import json
 import test_tabs { BrowserTab, css, open_tab, role }
 import ../rules/example
 import ../rules/helpers as sheets { aug }
 import ../rules/payslip { Entry }
 import ../rules/sheet { Sheet }
-import ./helpers { amounts_due, enter, mark_day, open_with, summary }
+import ./helpers { amounts_due, enter, mark_day, open_with, saved, summary }
 
 with test_tabs
 
@@ -119,11 +118,6 @@ fn change_details(tab: BrowserTab, field: Str, text: Str) {
   tab.click("Save details")
 }
 
-fn saved(tab: BrowserTab) -> Sheet {
-  json.try_decode<Sheet>(tab.stored(:local, "night-shift-pay-claim") else "")
-    else panic("it's saved")
-}
-
 test "the example becomes hers once it has her name, and keeps only what she changed" {
   tab = open_tab("/")
   tab.click("Edit Tue 18 Aug")
@@ -180,7 +174,7 @@ test "her name clears the example's employer and keeps her mark, and one Undo br
   mark_day(tab, "Mon 31 Aug", "Unpaid")
   before = saved(tab)
   change_details(tab, "Your name", "Ana Cruz")
-  expect summary(tab, 16) == "Unpaid · 8h off"
+  expect summary(tab, "Mon 31 Aug") == "Unpaid · 8h off"
   expect addressee(tab) == "Payroll" and not tab.screen().contains("Northlight")
 
   tab.click("Undo")

@@ -3,7 +3,7 @@ import ./helpers { mark_day, summary }
 
 with test_tabs
 
-fn worked(tab: BrowserTab) -> Text { tab.texts(css(".verdict dd"))[0] }
+fn time_worked(tab: BrowserTab) -> Text { tab.texts(css(".verdict dd"))[0] }
 
 test "a shift is split while it's typed, and saved only when asked" {
   tab = open_tab("/")
@@ -17,11 +17,11 @@ test "a shift is split while it's typed, and saved only when asked" {
     "Tue 1 Sep 06:00–07:00 Ordinary day 100% ₱160.9195…",
     "Tue 1 Sep 07:00–07:30 No approval Ordinary day 100% × overtime 125% ₱100.5747…",
   ]
-  expect worked(tab) == "92h 45m"
+  expect time_worked(tab) == "92h 45m"
 
   tab.click("Save day")
   tab.reload()
-  expect worked(tab) == "101h 15m"
+  expect time_worked(tab) == "101h 15m"
 }
 
 test "a mistake is explained, and the typing is kept" {
@@ -32,7 +32,7 @@ test "a mistake is explained, and the typing is kept" {
   expect tab.texts(role(:alert)) == ["Break 1 isn't inside the time you worked."]
   tab.type("Break 1 to", "03:30")
   tab.click("Save day")
-  expect worked(tab) == "92h 15m"
+  expect time_worked(tab) == "92h 15m"
 }
 
 test "removing the first of two breaks leaves the second" {
@@ -44,7 +44,7 @@ test "removing the first of two breaks leaves the second" {
   tab.click("Remove break 1")
   expect tab.value("Break 1 from") == "04:00"
   tab.click("Save day")
-  expect worked(tab) == "92h 15m"
+  expect time_worked(tab) == "92h 15m"
 }
 
 test "Escape asks before it throws typing away" {
@@ -56,7 +56,7 @@ test "Escape asks before it throws typing away" {
   expect tab.value("Worked to") == "09:00"
   tab.press("escape")
   tab.click("Discard")
-  expect not tab.is_visible("Save day") and worked(tab) == "92h 45m"
+  expect not tab.is_visible("Save day") and time_worked(tab) == "92h 45m"
 }
 
 test "recording an approval takes it off the missing ones" {
@@ -72,17 +72,17 @@ test "removing a shift can be undone and redone, until another tab changes the s
   tab.click("Edit Wed 19 Aug")
   tab.click("I didn't work")
   tab.click("Save day")
-  expect worked(tab) == "84h 45m"
+  expect time_worked(tab) == "84h 45m"
   tab.click("Undo")
-  expect worked(tab) == "92h 45m" and tab.is_disabled("Undo")
+  expect time_worked(tab) == "92h 45m" and tab.is_disabled("Undo")
   tab.click("Redo")
-  expect worked(tab) == "84h 45m" and not tab.is_disabled("Undo")
+  expect time_worked(tab) == "84h 45m" and not tab.is_disabled("Undo")
 
   other = open_tab("/")
   other.click("Edit Mon 17 Aug")
   other.click("I didn't work")
   other.click("Save day")
-  expect worked(tab) == "76h 45m" and tab.is_disabled("Undo")
+  expect time_worked(tab) == "76h 45m" and tab.is_disabled("Undo")
 }
 
 test "two tabs that edit different days at once both keep their work" {
@@ -93,7 +93,7 @@ test "two tabs that edit different days at once both keep their work" {
   second.type("Worked to", "09:00")
   first.click("Save day")
   second.click("Save day")
-  expect worked(first) == "95h 45m" and worked(second) == "95h 45m"
+  expect time_worked(first) == "95h 45m" and time_worked(second) == "95h 45m"
 }
 
 test "a day that was left open doesn't erase the approval that another tab gave it" {
@@ -162,13 +162,13 @@ test "a marked day shows its mark and length, and is neither offered for filling
   tab = open_tab("/")
   warning = "You were rostered but have no times for Mon 31 Aug."
   mark_day(tab, "Mon 31 Aug", "Unpaid")
-  expect summary(tab, 16) == "Unpaid · 8h off"
+  expect summary(tab, "Mon 31 Aug") == "Unpaid · 8h off"
   expect not tab.is_visible("Fill 1 empty day from the roster")
   tab.click("Claim")
   expect not tab.is_visible(warning)
 
   tab.click("Undo")
-  expect tab.is_visible(warning) and summary(tab, 16) == "No times entered 8h off"
+  expect tab.is_visible(warning) and summary(tab, "Mon 31 Aug") == "No times entered 8h off"
   expect tab.is_visible("Fill 1 empty day from the roster")
 }
 
@@ -181,7 +181,7 @@ test "the time off follows what's typed, and its mark outlasts “I didn't work�
   tab.type("Leave approved by", "Joy")
   tab.click("I didn't work")
   tab.click("Save day")
-  expect summary(tab, 4).starts_with("Paid leave · 8h off")
+  expect summary(tab, "Wed 19 Aug").starts_with("Paid leave · 8h off")
 
   tab.click("Edit Wed 19 Aug")
   expect (tab.value("Leave approved by"), tab.value("Approved by")) == ("Joy", "")
@@ -201,7 +201,8 @@ test "only a workday can be marked, going by approved swaps, and a rest day keep
     tab.click(css("dialog input[type=checkbox]"))
     expect tab.screen().contains("is kept, but counts for nothing") == shown.is_empty()
     tab.click("Save day")
-    expect summary(tab, 16).starts_with(shown) and summary(tab, 16).is_empty() == shown.is_empty()
+    expect summary(tab, "Mon 31 Aug").starts_with(shown)
+      and summary(tab, "Mon 31 Aug").is_empty() == shown.is_empty()
   }
 }
 

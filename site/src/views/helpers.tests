@@ -2,6 +2,8 @@ import json
 import test_tabs { BrowserTab, css, open_tab }
 import ../rules/sheet { Sheet }
 
+pub const storage_key = "night-shift-pay-claim"
+
 pub fn open_part(name: Str) -> BrowserTab {
   tab = open_tab("/")
   tab.click(name)
@@ -10,13 +12,17 @@ pub fn open_part(name: Str) -> BrowserTab {
 
 pub fn open_with(sheet: Sheet) -> BrowserTab {
   tab = open_tab("/")
-  tab.store(:local, "night-shift-pay-claim", json.encode(sheet))
+  tab.store(:local, storage_key, json.encode(sheet))
   tab
 }
 
 pub fn saved(tab: BrowserTab) -> Sheet {
-  json.try_decode<Sheet>(tab.stored(:local, "night-shift-pay-claim") else "")
-    else panic("it was saved")
+  json.try_decode<Sheet>(tab.stored(:local, storage_key) else "") else panic("it was saved")
+}
+
+pub fn open_file(tab: BrowserTab, text: Str) {
+  tab.add_file("claim.json", "application/json", text.bytes)
+  tab.type(css("input[type=file]"), "claim.json")
 }
 
 pub fn enter(tab: BrowserTab, field: Str, text: Str) {
@@ -32,10 +38,17 @@ pub fn mark_day(tab: BrowserTab, day: Str, mark: Str, approver: Str = "") {
   tab.click("Save day")
 }
 
-// What the row of the period's nth day says at its end.
-pub fn summary(tab: BrowserTab, nth: Int) -> Text {
+// A part of one day's row on Shifts. `day` is written as it is there, such as "Thu 3 Sep".
+pub fn in_row(tab: BrowserTab, day: Str, part: Str) -> Text {
+  row = "li.day:has([aria-label='Edit {day}'])"
+  expect tab.count(css(row)) == 1
+  css("{row} {part}")
+}
+
+// What a day's row says at its end.
+pub fn summary(tab: BrowserTab, day: Str) -> Text {
   tab.click("Shifts")
-  tab.texts(css("li.day:nth-child({nth}) .summary")).join("")
+  tab.texts(in_row(tab, day, ".summary")).join("")
 }
 
 // The payslip's column of amounts due, which leaves the tab on the payslip.
@@ -44,10 +57,8 @@ pub fn amounts_due(tab: BrowserTab) -> List<Text> {
   tab.texts(css("td:nth-child(5)"))
 }
 
-// The figure on the row of the period's nth day, if it has one.
-pub fn pay_on(tab: BrowserTab, nth: Int) -> Text? {
-  tab.texts(css("li.day:nth-child({nth}) .pay")).first()
-}
+// The figure on a day's row, if it has one.
+pub fn pay_on(tab: BrowserTab, day: Str) -> Text? { tab.texts(in_row(tab, day, ".pay")).first() }
 
 // Reads a figure such as "−₱1,200.00".
 pub fn centavos_in(figure: Text) -> Int {

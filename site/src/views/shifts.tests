@@ -1,41 +1,41 @@
-import json
 import test_tabs { css, open_tab }
 import ../rules/example
 import ../rules/helpers as sheets { aug, sep, unfilled, worked }
 import ../rules/holidays { Holiday }
 import ../rules/payslip { Entry }
-import ./helpers { open_with }
+import ../rules/words
+import ./helpers { in_row, open_with, summary }
 
 with test_tabs
 
 test "each day's row says what was worked, and what's wrong with it" {
   tab = open_tab("/")
-  rows = tab.texts(css("li.day .summary"))
-  expect rows.size == 16
-  expect rows[2] == "22:00–08:30 9h 30m"
-  expect rows[4] == "22:00–07:00 8h 6h underpaid"
-  expect rows[10] == "22:00–08:15 9h 15m 1h 15m underpaid No approval"
-  expect tab.texts(css("li.day:nth-child(6) .name small"))
+  expect tab.count(css("li.day .summary")) == 16
+  expect summary(tab, "Tue 18 Aug") == "22:00–08:30 9h 30m"
+  expect summary(tab, "Thu 20 Aug") == "22:00–07:00 8h 6h underpaid"
+  expect summary(tab, "Wed 26 Aug") == "22:00–08:15 9h 15m 1h 15m underpaid No approval"
+  expect tab.texts(in_row(tab, "Fri 21 Aug", ".name small"))
     == ["Ninoy Aquino Day · Rest day · Swapped"]
-  expect tab.texts(css("li.day:nth-child(16) .name small"))
+  expect tab.texts(in_row(tab, "Mon 31 Aug", ".name small"))
     == ["National Heroes Day · Swap waiting"]
 }
 
 test "Sunday's bars have their rates, and the red marks are under the hours after midnight" {
   tab = open_tab("/")
-  expect tab.texts(css("li.day:nth-child(15) .bar"))
+  expect tab.texts(in_row(tab, "Sun 30 Aug", ".bar"))
     == ["130%", "143%", "286%", "286%", "371.8%", "338%"]
 
   // The axis runs for 14 hours from 19:00, so midnight is five fourteenths of the way along.
-  expect tab.attribute(css("li.day:nth-child(15) .bar + .underpaid"), "style")
+  expect tab.attribute(in_row(tab, "Sun 30 Aug", ".bar + .underpaid"), "style")
     == "left: 35.714%; width: 14.286%;"
 }
 
 test "a holiday is shaded after midnight on the row before it, and up to midnight on its own" {
   tab = open_tab("/")
   expect tab.count(css(".holiday")) == 4
-  expect [5, 6].map(row => tab.attribute(css("li.day:nth-child({row}) .holiday"), "style"))
-    == ["left: 35.714%; width: 64.286%;", "left: 0%; width: 35.714%;"]
+  expect ["Thu 20 Aug", "Fri 21 Aug"].map(
+    day => tab.attribute(in_row(tab, day, ".holiday"), "style")
+  ) == ["left: 35.714%; width: 64.286%;", "left: 0%; width: 35.714%;"]
 }
 
 test "the bars and outlines show the overtime, the kind of day and the roster" {
@@ -45,9 +45,9 @@ test "the bars and outlines show the overtime, the kind of day and the roster" {
   expect tab.count(css(".track .bar[data-rest=true]")) == 6
 
   // The swap moved Friday's hours to Saturday.
-  expect [5, 6, 7, 8].map(row => tab.count(css("li.day:nth-child({row}) .rostered")))
-    == [1, 0, 1, 0]
-  expect tab.attribute(css("li.day:nth-child(7) .rostered"), "style")
+  days: List<Text> = ["Thu 20 Aug", "Fri 21 Aug", "Sat 22 Aug", "Sun 23 Aug"]
+  expect days.map(day => tab.count(in_row(tab, day, ".rostered"))) == [1, 0, 1, 0]
+  expect tab.attribute(in_row(tab, "Sat 22 Aug", ".rostered"), "style")
     == "left: 21.429%; width: 64.286%;"
 }
 
@@ -66,19 +66,17 @@ test "at any width, every day's name is on one line, and clear of its notes" {
   name = "Foundation Day of the City and of the Province"
   crowded.add_holiday(Holiday { day: aug(26), name, kind: :special })
 
-  tab = open_tab("/")
-  tab.store(:local, "night-shift-pay-claim", json.encode(crowded))
+  tab = open_with(crowded)
   expect tab.count(css(".alarm")) == 11
   one_line = tab.bounding_box("Edit Sun 16 Aug").height
   for width in [320, 390, 736, 737, 832, 833] {
     tab.resize(width, 800)
     expect not tab.overflows_horizontally(css("html"))
     for day in crowded.period.days() {
-      row = "li.day:nth-child({day - crowded.period.first + 1})"
-      button = tab.bounding_box(css("{row} button"))
+      button = tab.bounding_box("Edit {words.day(day)}")
       expect button.height == one_line
       if crowded.timesheet.shifts.has(day) {
-        expect not button.overlaps(tab.bounding_box(css("{row} .summary")))
+        expect not button.overlaps(tab.bounding_box(in_row(tab, words.day(day), ".summary")))
       }
     }
   }
@@ -89,8 +87,9 @@ const halves = "The shifts of Tue 1 Sep and Wed 2 Sep are under 4 hours apart. E
 test "a night that's entered in halves is paid as it is, with a warning on both rows and the claim" {
   tab = open_with(unfilled(shifts: [worked(sep(1), "20:00-23:59"), worked(sep(2), "00:00-07:00")]))
   expect tab.texts(css(".headline")) == ["These shifts should pay ₱1,767.25."]
-  expect [1, 2, 3].map(row => tab.texts(css("li.day:nth-child({row}) .too-close")))
-    == [[halves], [halves], []]
+  expect ["Tue 1 Sep", "Wed 2 Sep", "Thu 3 Sep"].map(
+    day => tab.texts(in_row(tab, day, ".too-close"))
+  ) == [[halves], [halves], []]
 
   tab.click("Claim")
   expect tab.texts(css(".checklist li")).has(halves)

@@ -1,17 +1,12 @@
 import json
-import test_tabs { BrowserTab, css, open_tab, role }
+import test_tabs { css, open_tab, role }
 import ../rules/example
 import ../rules/helpers as sheets { aug }
 import ../rules/roster { Swap }
 import ../rules/saved_copy { before_marks }
-import ./helpers { enter }
+import ./helpers { enter, open_file, storage_key }
 
 with test_tabs
-
-fn open_file(tab: BrowserTab, text: Str) {
-  tab.add_file("claim.json", "application/json", text.bytes)
-  tab.type(css("input[type=file]"), "claim.json")
-}
 
 test "a saved copy opens in another browser, once she agrees" {
   tab = open_tab("/")
@@ -46,14 +41,14 @@ test "a copy that has one day in two swaps isn't opened" {
 
 test "damaged storage is reported, and not passed off as her claim" {
   tab = open_tab("/")
-  tab.store(:local, "night-shift-pay-claim", "\{")
+  tab.store(:local, storage_key, "\{")
   tab.reload()
   expect tab.texts(role(:alert)) == ["The claim that this browser had saved couldn't be read."]
 }
 
 test "a claim from before marks and salaries comes out the same, from storage or from a file" {
   tab = open_tab("/")
-  tab.store(:local, "night-shift-pay-claim", before_marks.replace("Marisol", "Old"))
+  tab.store(:local, storage_key, before_marks.replace("Marisol", "Old"))
   expect tab.has_text(css(".whose"), "Old Reyes")
   expected: List<Text> = ["₱2,056.81", "92h 45m", "13h 15m", "2"]
   expect tab.texts(css(".headline em, .verdict dd")) == expected
