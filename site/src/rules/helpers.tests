@@ -111,3 +111,9 @@ pub fn letter_of(sheet: Sheet) -> Letter { Letter.of(sheet, Report(sheet)) }
 pub fn section(letter: Letter, heading: Str) -> List<Text> {
   letter.sections.first_where(it => it.title == heading)?.items else []
 }
+
+// She's paid by the day. Thursday 3 September is half leave, and Monday the 7th is a paid holiday.
+pub fn with_paid_time_off() -> Sheet {
+  marks = [(sep(3), approved_leave), (sep(7), Mark { kind: :holiday })]
+  daily(filled(shifts: [worked(sep(3), "22:00-02:00")], marks: marks))
+}

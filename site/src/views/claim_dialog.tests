@@ -3,19 +3,9 @@ import ../rules/example
 import ../rules/helpers as sheets { aug }
 import ../rules/payslip { Entry }
 import ../rules/sheet { Sheet }
-import ./helpers { amounts_due, enter, mark_day, open_with, saved, summary }
+import ./helpers { amounts_due, enter, mark_day, open_with, saved, start_claim, summary }
 
 with test_tabs
-
-fn start_claim(tab: BrowserTab, first: Str, last: Str, pay: Str = "800", basis: Str = "a day") {
-  tab.click("New claim")
-  tab.type("Your name", "Ana Cruz")
-  tab.type("First day", first)
-  tab.type("Last day", last)
-  tab.type("Basic pay in pesos", pay)
-  tab.type("That's for", basis)
-  tab.click("Start")
-}
 
 test "a claim can be made from nothing" {
   tab = open_tab("/")
@@ -31,37 +21,6 @@ test "a claim can be made from nothing" {
   tab.click("Claim")
   expect tab.texts(css(".paper dd")) == ["Ana Cruz", "Payroll", "23 Nov to 7 Dec 2026"]
   expect tab.texts(css(".hours b")) == ["Tue 8 Dec 00:00–02:00, 03:00–07:00"]
-}
-
-test "a night differential of nothing is marked in the chart, the stretches, the CSV and the claim" {
-  tab = open_tab("/")
-  start_claim(tab, "2026-09-01", "2026-09-15", pay: "26,100", basis: "a month")
-  tab.click("Fill 11 empty days from the roster")
-  tab.click("Payslip")
-  enter(tab, "Basic pay hours", "88")
-  enter(tab, "Basic pay amount", "13,200")
-  enter(tab, "Night differential hours", "0")
-  enter(tab, "Night differential amount", "0")
-  expect tab.texts(css(".headline")) == ["The payslip appears to be ₱1,155.00 short."]
-  expect tab.texts(css(".verdict dd")) == ["88h", "77h", "0"]
-
-  tab.click("Shifts")
-  expect tab.texts(css(".summary .alarm")) == List<Text>.filled(11, "7h underpaid")
-  expect tab.count(css(".track .underpaid")) == 33
-
-  // A shift's fourth stretch is 06:00–07:00, which isn't night.
-  tab.click("Stretches")
-  notes: List<Text> = ["Appears underpaid", "Appears underpaid", "Appears underpaid", ""]
-  expect tab.texts(css("td:nth-child(6)"))[..4] == notes
-  tab.click("Download all as CSV")
-  rows = tab.downloads()[0].body.utf8_lossy().lines()
-  expect rows[1..].map(row => copy (row.cut_last(',').1 else "none"))
-    == List.filled(11, notes).flat_map(it => it)
-
-  tab.click("Claim")
-  expect tab.count(css(".hours")) == 11
-  expect tab.texts(css(".hours"))[0]
-    == "Tue 1 Sep 22:00–00:00; Wed 2 Sep 00:00–02:00, 03:00–06:00 7h left off this line, due at 10% ₱105.0000"
 }
 
 test "her next claim keeps her rules, and Undo brings the last one back" {

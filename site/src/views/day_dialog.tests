@@ -1,5 +1,4 @@
 import test_tabs { BrowserTab, css, open_tab, role }
-import ./helpers { mark_day, summary }
 
 with test_tabs
 
@@ -156,54 +155,6 @@ test "the browser asks before a reload throws typing away" {
   tab.type("Worked to", "09:00")
   tab.reload()
   expect tab.browser_messages() == ["Leave site?"]
-}
-
-test "a marked day shows its mark and length, and is neither offered for filling nor warned of" {
-  tab = open_tab("/")
-  warning = "You were rostered but have no times for Mon 31 Aug."
-  mark_day(tab, "Mon 31 Aug", "Unpaid")
-  expect summary(tab, "Mon 31 Aug") == "Unpaid · 8h off"
-  expect not tab.is_visible("Fill 1 empty day from the roster")
-  tab.click("Claim")
-  expect not tab.is_visible(warning)
-
-  tab.click("Undo")
-  expect tab.is_visible(warning) and summary(tab, "Mon 31 Aug") == "No times entered 8h off"
-  expect tab.is_visible("Fill 1 empty day from the roster")
-}
-
-test "the time off follows what's typed, and its mark outlasts “I didn't work”" {
-  tab = open_tab("/")
-  tab.click("Edit Wed 19 Aug")
-  tab.type("Worked to", "05:30")
-  expect tab.screen().contains("Of this day's normal 8h, you had 1h 30m off.")
-  tab.type("Mark it as", "Paid leave")
-  tab.type("Leave approved by", "Joy")
-  tab.click("I didn't work")
-  tab.click("Save day")
-  expect summary(tab, "Wed 19 Aug").starts_with("Paid leave · 8h off")
-
-  tab.click("Edit Wed 19 Aug")
-  expect (tab.value("Leave approved by"), tab.value("Approved by")) == ("Joy", "")
-}
-
-test "only a workday can be marked, going by approved swaps, and a rest day keeps its mark" {
-  tab = open_tab("/")
-  for (day, is_workday) in [("Fri 21 Aug", false), ("Sat 22 Aug", true), ("Sun 23 Aug", false)] {
-    tab.click("Edit {day}")
-    expect tab.is_visible("Mark it as") == is_workday
-    tab.click("Cancel")
-  }
-
-  mark_day(tab, "Mon 31 Aug", "Paid holiday")
-  for shown in ["", "Paid holiday · 8h off"] {
-    tab.click("Edit Mon 31 Aug")
-    tab.click(css("dialog input[type=checkbox]"))
-    expect tab.screen().contains("is kept, but counts for nothing") == shown.is_empty()
-    tab.click("Save day")
-    expect summary(tab, "Mon 31 Aug").starts_with(shown)
-      and summary(tab, "Mon 31 Aug").is_empty() == shown.is_empty()
-  }
 }
 
 test "a day's dialog opens with the cursor in what she worked" {

@@ -1,5 +1,6 @@
 import json
 import test_tabs { BrowserTab, css, open_tab }
+import ../rules/lines { Line }
 import ../rules/sheet { Sheet }
 
 pub const storage_key = "night-shift-pay-claim"
@@ -71,4 +72,49 @@ pub fn expect_column_adds_up(tab: BrowserTab, total: Int) {
   var figures = tab.texts(css(".pay")).map(centavos_in)
   expect figures.pop() == total
   expect figures.sum() == total
+}
+
+// The headline, the time worked, the time traced as underpaid and the approvals missing.
+pub fn verdict(tab: BrowserTab) -> List<Text> { tab.texts(css(".headline, .verdict dd")) }
+
+pub fn short_by(amount: Str) -> Text { "The payslip appears to be ₱{amount} short." }
+
+// The hours and the amount that are due on one of the payslip's lines.
+pub fn due(tab: BrowserTab, line: Line) -> (Text, Text) {
+  amount = amounts_due(tab)[Int(line)]
+  (tab.texts(css("td:nth-child(4)"))[Int(line)], amount)
+}
+
+// How Basic pay adds up, which Stretches, the claim and its copy all have to say alike.
+pub fn basic_steps(tab: BrowserTab) -> List<Text> {
+  tab.click("Stretches")
+  (said, amounts) = (tab.texts(css(".step")), tab.texts(css(".basic-sum td:nth-child(2)")))
+  steps = List.filled_by(said.size, i => "{said[i]} ({amounts[i]})")
+  tab.click("Claim")
+  tab.click("Copy as text")
+  expect tab.is_visible("How Basic pay adds up") == not steps.is_empty()
+  expect steps.all(step => tab.is_visible(step) and tab.copied()?.contains(step) == true)
+  steps
+}
+
+// The likely causes, once the tab is on Claim.
+pub fn causes(tab: BrowserTab) -> List<Text> {
+  tab.texts(css(".paper li")).filter(it => it.starts_with("It "))
+}
+
+// The headline, the time that's traced as underpaid, and the days or hours that the claim names.
+pub fn traced(tab: BrowserTab) -> (Text, Text, List<Text>) {
+  said = verdict(tab)
+  tab.click("Claim")
+  (said[0], said[2], tab.texts(css(".hours b")))
+}
+
+pub fn start_claim(tab: BrowserTab, first: Str, last: Str, pay: Str = "800", basis: Str = "a day") {
+  tab.click("New claim")
+  tab.type("Your name", "Ana Cruz")
+  tab.type("First day", first)
+  tab.type("Last day", last)
+  tab.type("Basic pay in pesos", pay)
+  tab.type("That's for", basis)
+  tab.click("Start")
 }

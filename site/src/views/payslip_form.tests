@@ -46,39 +46,6 @@ test "Undo takes back an entry, and any mistake that was typed over it" {
   expect tab.value("Overtime amount") == "845.63" and tab.count(role(:alert)) == 0
 }
 
-test "the verdict follows the payslip from blank to right to overpaid" {
-  tab = open_part("Payslip")
-  for line in Line.all {
-    enter(tab, "{line.label} hours", "")
-    enter(tab, "{line.label} amount", "")
-  }
-
-  expect tab.texts(css(".headline")) == ["These shifts should pay ₱18,728.71."]
-  enter(tab, "Special day amount", "289.66")
-  expect tab.texts(css(".headline")) == ["The lines that you entered are right."]
-  enter(tab, "Rest day amount", "846.78")
-  expect tab.texts(css(".headline")) == ["The payslip has ₱10.00 more than expected."]
-  enter(tab, "Special day amount", "279.66")
-  expect tab.texts(css(".headline")) == ["What you entered balances, but some lines differ."]
-  for (line, amount) in [
-    ("Basic pay", "13,517.24"), ("Night differential", "1,414.16"), ("Overtime", "1,640.98"),
-    ("Regular holiday", "1,029.89"),
-  ] {
-    enter(tab, "{line} amount", amount)
-  }
-
-  expect tab.texts(css(".headline")) == ["The total is right, but some lines differ."]
-}
-
-test "one centavo is a difference" {
-  tab = open_part("Payslip")
-  for line in Line.all { enter(tab, "{line.label} amount", "") }
-  enter(tab, "Special day amount", "289.65")
-  expect tab.texts(css(".headline")) == ["The payslip appears to be ₱0.01 short."]
-  enter(tab, "Special day amount", "289.67")
-  expect tab.texts(css(".headline")) == ["The payslip has ₱0.01 more than expected."]
-}
-
 test "each line says whether it has its hours' basic pay" {
   expect open_part("Payslip").texts(css(".line small"))[2..5] == [
     "Full pay, at the rate of its day",

@@ -1,6 +1,6 @@
 import test_tabs { css, role }
-import ../rules/helpers as sheets { dec, hours, sep, unfilled }
-import ./helpers { amounts_due, open_part, open_with }
+import ../rules/helpers as sheets { dec, filled, hours, salaried, sep, unfilled }
+import ./helpers { amounts_due, due, mark_day, open_part, open_with, summary, verdict }
 
 with test_tabs
 
@@ -120,4 +120,23 @@ test "a swap in the wrong year shows its year, and is marked until it's correcte
     expect tab.texts(css(".swaps li")) == [shown]
     tab.click(css(".swaps button[aria-label^=Edit]"))
   }
+}
+
+test "a waiting swap's effect has the time off that it would end, and then leave counts for nothing" {
+  var sheet = salaried(filled())
+  sheet.timesheet.remove(sep(15))
+  sheet.roster.swaps = [Swap { day: sep(15), trade: :days(sep(19)) }]
+  tab = open_with(sheet)
+  expect due(tab, :basic).1 == "₱11,850.00"
+  tab.click("Claim")
+  expect tab.has_text(css(".paper"), "approving it would raise what's due by ₱1,200.00.")
+
+  mark_day(tab, "Tue 15 Sep", "Paid leave")
+  tab.click("Roster")
+  tab.click("Edit the swap of Tue 15 Sep")
+  tab.type("Approved by", "Joy")
+  tab.click("Save swap")
+  expect due(tab, :basic).1 == "₱13,050.00"
+    and summary(tab, "Tue 15 Sep") == ""
+    and verdict(tab)[3] == "0"
 }

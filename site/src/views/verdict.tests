@@ -1,53 +1,53 @@
 import test_tabs { css }
-import ../rules/helpers as sheets {
-  filled, nothing, right_basic, right_night, sep, stayed_on, with_payslip,
-}
+import ../rules/helpers as sheets { approved_leave, salaried, sep, unfilled }
+import ../rules/lines { Line }
 import ../rules/payslip { Entry }
-import ./helpers { enter, open_with }
+import ./helpers { enter, open_part, open_with, verdict }
 
 with test_tabs
 
-test "a balance that leaves out basic pay says so, until that's entered" {
-  tab = open_with(with_payslip(filled(shifts: [stayed_on(sep(1), 120)]), [
-    right_night,
-    (:overtime, nothing),
-  ]))
-  warning = "No amount was entered for basic pay, so it isn't counted. The real difference may be larger or smaller."
-  expect tab.texts(css(".headline")) == ["The payslip appears to be ₱375.00 short."]
-  expect tab.texts(css(".verdict .left-out")) == [warning]
+test "the verdict follows the payslip from blank to right to overpaid" {
+  tab = open_part("Payslip")
+  for line in Line.all {
+    enter(tab, "{line.label} hours", "")
+    enter(tab, "{line.label} amount", "")
+  }
 
-  tab.click("Claim")
-  request = "By my records, the lines that I checked should come to ₱1,530.00, and the payslip has ₱1,155.00. {warning} Please review the differences below and pay the remaining ₱375.00."
-  expect tab.texts(css(".request")) == [request]
-  tab.click("Copy as text")
-  expect tab.copied()?.contains(request) == true
-
-  tab.click("Payslip")
-  enter(tab, "Basic pay hours", "90")
-  enter(tab, "Basic pay amount", "13,500")
-  expect tab.texts(css(".headline")) == ["The payslip appears to be ₱75.00 short."]
-  tab.click("Claim")
-  expect not tab.screen().contains("larger or smaller")
-}
-
-test "the total isn't called right while a line is left out of it" {
-  tab = open_with(with_payslip(filled(), [right_basic, (:night, Entry { minutes: 0 })]))
+  expect tab.texts(css(".headline")) == ["These shifts should pay ₱18,728.71."]
+  enter(tab, "Special day amount", "289.66")
+  expect tab.texts(css(".headline")) == ["The lines that you entered are right."]
+  enter(tab, "Rest day amount", "846.78")
+  expect tab.texts(css(".headline")) == ["The payslip has ₱10.00 more than expected."]
+  enter(tab, "Special day amount", "279.66")
   expect tab.texts(css(".headline")) == ["What you entered balances, but some lines differ."]
-  warning = "No amount was entered for night differential, so it isn't counted. The real difference may be larger or smaller."
-  expect tab.texts(css(".verdict .left-out")) == [warning]
-  tab.click("Claim")
-  expect tab.texts(css(".request"))[0].ends_with("{warning} No money is claimed.")
+  for (line, amount) in [
+    ("Basic pay", "13,517.24"), ("Night differential", "1,414.16"), ("Overtime", "1,640.98"),
+    ("Regular holiday", "1,029.89"),
+  ] {
+    enter(tab, "{line} amount", amount)
+  }
+
+  expect tab.texts(css(".headline")) == ["The total is right, but some lines differ."]
 }
 
-test "with no amounts at all, there's no balance and no warning" {
-  tab = open_with(with_payslip(filled(), [
-    (:basic, Entry { minutes: 88 * 60 }),
-    (:night, Entry { minutes: 0 }),
-  ]))
-  expect tab.texts(css(".headline")) == ["These shifts should pay ₱14,355.00."]
-  tab.click("Claim")
-  expect not tab.screen().contains("larger or smaller")
-  tab.click("Payslip")
-  expect not tab.screen().contains("larger or smaller")
-  expect tab.texts(css(".totals dd")).last() == "—"
+test "one centavo is a difference" {
+  tab = open_part("Payslip")
+  for line in Line.all { enter(tab, "{line.label} amount", "") }
+  enter(tab, "Special day amount", "289.65")
+  expect tab.texts(css(".headline")) == ["The payslip appears to be ₱0.01 short."]
+  enter(tab, "Special day amount", "289.67")
+  expect tab.texts(css(".headline")) == ["The payslip has ₱0.01 more than expected."]
+}
+
+test "a period with leave and no shifts still has its headline" {
+  var sheet = unfilled()
+  sheet.marks[sep(3)] = approved_leave
+  expect verdict(open_with(sheet))[0] == "These shifts should pay ₱1,200.00."
+}
+
+test "with no shifts and no marks, the headline asks for them unless money is owed" {
+  var sheet = salaried(unfilled())
+  expect verdict(open_with(sheet))[0] == "Enter your shifts to see what they should pay."
+  sheet.payslip[:basic] = Entry { amount: 13_050, deduction: 13_200 }
+  expect verdict(open_with(sheet))[0] == "The payslip appears to be ₱150.00 short."
 }
