@@ -2,7 +2,7 @@
 import test_tabs { BrowserTab, css, wait }
 import ./rules/helpers as sheets { daily, dec, filled, worked }
 import ./rules/roster { Swap }
-import ./views/helpers { open_with, saved }
+import ./views/helpers { open_part, open_with, saved }
 
 with test_tabs
 
@@ -39,4 +39,21 @@ test "a double click on any row's Remove button does just what one click does" {
   })
 
   expect outcomes[0] == outcomes[1]
+}
+
+test "a double click removes Christmas Eve alone, and one Undo brings it back" {
+  tab = open_with(daily(filled(first: dec(16), last: dec(31))))
+  tab.click("Roster")
+  tab.double_click("Remove Christmas Eve")
+  expect tab.is_visible("Remove Christmas Day") and not tab.is_visible("Remove Christmas Eve")
+  expect tab.texts(css(".headline em")) == ["₱19,636.50"]
+  tab.click("Undo")
+  expect tab.texts(css(".headline em")) == ["₱20,028.00"]
+}
+
+test "a double click removes the first swap alone" {
+  tab = open_part("Roster")
+  tab.double_click("Remove the swap of Fri 21 Aug")
+  expect tab.texts(css(".swaps li"))
+    == ["Mon 31 Aug 2026 for Sat 5 Sep 2026, with Bea Waiting for approval"]
 }

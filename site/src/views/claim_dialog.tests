@@ -61,16 +61,6 @@ test "shortening the period sets shifts aside without losing them" {
   }
 }
 
-test "filling from the roster skips a day that would overlap, and says so" {
-  tab = open_tab("/")
-  tab.click("Edit Sun 30 Aug")
-  tab.type("Worked from", "23:00")
-  tab.type("Worked to", "22:30")
-  tab.click("Save day")
-  tab.click("Fill 1 empty day from the roster")
-  expect tab.is_visible("Left empty, since it would run into another shift: Mon 31 Aug.")
-}
-
 fn change_details(tab: BrowserTab, field: Str, text: Str) {
   tab.click("Change details")
   tab.type(field, text)

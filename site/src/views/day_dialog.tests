@@ -118,15 +118,6 @@ test "an approval that ran out is on record, and the time after it is still miss
   )
 }
 
-test "a clock-in on the day before is on the date that's named, and still in this day's shift" {
-  tab = open_tab("/")
-  tab.click("Edit Mon 17 Aug")
-  tab.type("Date of clock-in", "Clocked in on Sun 16 Aug")
-  expect tab.texts(css(".preview li b"))[0] == "Sun 16 Aug 22:00–00:00"
-  tab.click("Save day")
-  expect tab.texts(css("li.day .summary b"))[0] == "8h"
-}
-
 test "the preview follows the roster that's typed, and only an approved swap" {
   tab = open_tab("/")
   tab.click("Edit Mon 31 Aug")

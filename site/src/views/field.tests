@@ -1,8 +1,7 @@
 // Whatever she types is saved, or else she's told.
 import random
-import test_tabs { BrowserTab }
+import test_tabs { BrowserTab, role }
 import ../rules/helpers as sheets { unfilled }
-import ../rules/words
 import ./helpers { enter, open_part, open_with, saved }
 
 with test_tabs
@@ -105,4 +104,50 @@ test "in whatever order two ends are typed, they're saved as they show, or else 
 
     expect tab.screen().contains("Not saved") == (after != typed)
   }
+}
+
+test "the usual shift and the night hours can start where they used to end" {
+  (part, what, from, until) =
+    each(("Roster", "Shift", "07:00", "16:00"), ("Pay rules", "Night", "06:00", "22:00"))
+  tab = open_part(part)
+  enter(tab, "{what} from", from)
+  enter(tab, "{what} until", until)
+  expect not tab.screen().contains("Not saved")
+  tab.reload()
+  tab.click(part)
+  expect [tab.value("{what} from"), tab.value("{what} until")] == [from, until]
+}
+
+test "a refused start is saved on leaving either field, once another tab has moved the end" {
+  (tab, other) = (open_part("Roster"), open_part("Roster"))
+  enter(tab, "Meal from", "03:00")
+  enter(other, "Meal until", "04:00")
+  tab.press("tab")
+  expect tab.count(role(:alert)) == 0 and other.value("Meal from") == "03:00"
+}
+
+test "going straight to another part saves both ends, and reports nothing" {
+  tab = open_part("Roster")
+  tab.type("Meal from", "03:00")
+  tab.type("Meal until", "04:00")
+  tab.click("Shifts")
+  expect not tab.screen().contains("wasn't saved")
+  tab.click("Roster")
+  expect [tab.value("Meal from"), tab.value("Meal until")] == ["03:00", "04:00"]
+}
+
+test "one Undo takes back two ends that were saved together" {
+  tab = open_part("Roster")
+  enter(tab, "Meal from", "03:00")
+  enter(tab, "Meal until", "04:00")
+  tab.click("Undo")
+  expect [tab.value("Meal from"), tab.value("Meal until")] == ["02:00", "03:00"]
+  expect tab.is_disabled("Undo")
+}
+
+test "a figure that's refused as she leaves for another part isn't dropped in silence" {
+  tab = open_part("Pay rules")
+  tab.type("Night differential", "12.5")
+  tab.click("Payslip")
+  expect tab.is_visible("“12.5” wasn't saved. Enter a whole percent from 0 to 300.")
 }

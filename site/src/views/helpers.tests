@@ -118,3 +118,9 @@ pub fn start_claim(tab: BrowserTab, first: Str, last: Str, pay: Str = "800", bas
   tab.type("That's for", basis)
   tab.click("Start")
 }
+
+// The date of the clock-in, in a day's dialog.
+pub fn date_shown(tab: BrowserTab) -> Text {
+  choice = tab.value("Date of clock-in")
+  tab.texts(css("option[value={choice}]")).join("").replace("Clocked in on ", "")
+}

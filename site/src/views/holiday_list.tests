@@ -1,6 +1,5 @@
 import test_tabs { BrowserTab, css, role }
-import ../rules/helpers as sheets { daily, dec, filled }
-import ./helpers { amounts_due, open_part, open_with }
+import ./helpers { amounts_due, open_part }
 
 with test_tabs
 
@@ -49,14 +48,4 @@ test "a holiday needs a name, and a date near the period" {
   tab.type("Name", "Fiesta")
   tab.click("Save holiday")
   expect tab.texts(role(:alert)) == ["No shift in this pay period can reach that date."]
-}
-
-test "a double click removes Christmas Eve alone, and one Undo brings it back" {
-  tab = open_with(daily(filled(first: dec(16), last: dec(31))))
-  tab.click("Roster")
-  tab.double_click("Remove Christmas Eve")
-  expect tab.is_visible("Remove Christmas Day") and not tab.is_visible("Remove Christmas Eve")
-  expect tab.texts(css(".headline em")) == ["₱19,636.50"]
-  tab.click("Undo")
-  expect tab.texts(css(".headline em")) == ["₱20,028.00"]
 }

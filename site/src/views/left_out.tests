@@ -4,6 +4,7 @@ import ../rules/helpers as sheets {
 }
 import ../rules/lines { Line }
 import ../rules/payslip { Entry }
+import ../rules/read_back
 import ./helpers { enter, open_part, open_with }
 
 with test_tabs
@@ -73,4 +74,18 @@ test "with no amounts at all, there's no balance and no warning" {
   tab.click("Payslip")
   expect not tab.screen().contains("larger or smaller")
   expect tab.texts(css(".totals dd")).last() == "—"
+}
+
+test "every place that gives the balance warns of just the lines that it leaves out" {
+  set_time_limit(180s)
+  sheet = read_back.with_blanks(9 * each(0..11))
+  tab = open_with(sheet)
+  for (part, place) in [
+    ("Shifts", ".verdict .left-out"),
+    ("Payslip", ".totals + .left-out"),
+    ("Claim", ".request"),
+  ] {
+    tab.click(part)
+    expect read_back.warned_of(tab.texts(css(place)).join(" ")) == read_back.left_out(sheet)
+  }
 }

@@ -1,5 +1,6 @@
 import test_tabs { BrowserTab, css, role }
-import ./helpers { amounts_due, enter, open_part }
+import ../rules/payroll
+import ./helpers { amounts_due, enter, open_part, open_with }
 
 with test_tabs
 
@@ -81,9 +82,24 @@ test "changing a day's percent leaves the one beside it alone" {
     == ["130", "260"]
 }
 
-test "a figure that's refused as she leaves for another part isn't dropped in silence" {
-  tab = open_part("Pay rules")
-  tab.type("Night differential", "12.5")
-  tab.click("Payslip")
-  expect tab.is_visible("“12.5” wasn't saved. Enter a whole percent from 0 to 300.")
+test "each field of the pay rules shows its own rule" {
+  set_time_limit(120s)
+  sheet = payroll.run(each(0..3)).sheet
+  tab = open_with(sheet)
+  tab.click("Pay rules")
+  for (field, number) in [
+    ("Extra on an ordinary day", Int(sheet.rules.ordinary_overtime)),
+    ("Extra on a rest day or holiday", Int(sheet.rules.premium_overtime)),
+    ("Night differential", Int(sheet.rules.night_extra)),
+    ("Longest paid break", Int(sheet.rules.longest_paid_break)),
+    ("Rest day", Int(sheet.rules.rest_day)),
+    ("Special day", Int(sheet.rules.special.workday)),
+    ("Special day on a rest day", Int(sheet.rules.special.rest_day)),
+    ("Regular holiday", Int(sheet.rules.regular.workday)),
+    ("Regular holiday on a rest day", Int(sheet.rules.regular.rest_day)),
+    ("Double holiday", Int(sheet.rules.double.workday)),
+    ("Double holiday on a rest day", Int(sheet.rules.double.rest_day)),
+  ] {
+    expect tab.value(field) == "{number}"
+  }
 }

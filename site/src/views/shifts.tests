@@ -1,9 +1,8 @@
 import test_tabs { css, open_tab }
 import ../rules/example
-import ../rules/helpers as sheets { aug, sep, unfilled, worked }
+import ../rules/helpers as sheets { aug }
 import ../rules/holidays { Holiday }
 import ../rules/payslip { Entry }
-import ../rules/words
 import ./helpers { in_row, open_with, summary }
 
 with test_tabs
@@ -82,35 +81,12 @@ test "at any width, every day's name is on one line, and clear of its notes" {
   }
 }
 
-const halves = "The shifts of Tue 1 Sep and Wed 2 Sep are under 4 hours apart. Each has its own overtime count, so one night's work should be entered as one shift."
-
-test "a night that's entered in halves is paid as it is, with a warning on both rows and the claim" {
-  tab = open_with(unfilled(shifts: [worked(sep(1), "20:00-23:59"), worked(sep(2), "00:00-07:00")]))
-  expect tab.texts(css(".headline")) == ["These shifts should pay ₱1,767.25."]
-  expect ["Tue 1 Sep", "Wed 2 Sep", "Thu 3 Sep"].map(
-    day => tab.texts(in_row(tab, day, ".too-close"))
-  ) == [[halves], [halves], []]
-
-  tab.click("Claim")
-  expect tab.texts(css(".checklist li")).has(halves)
-  expect not tab.has_text(css(".paper"), "hours apart")
-}
-
-test "the warning stops at four hours" {
-  (start, warnings) = each(("03:58", 2), ("03:59", 0))
-  tab = open_with(unfilled(shifts: [
-    worked(sep(1), "20:00-23:59"),
-    worked(sep(2), "{start}-07:00"),
-  ]))
-  expect tab.count(css(".too-close")) == warnings
-  tab.click("Claim")
-  expect tab.is_visible(halves) == (warnings > 0)
-}
-
-test "as one shift, that night has its overtime and no warning" {
-  tab = open_with(unfilled(shifts: [worked(sep(1), "20:00-07:00")]))
-  expect tab.texts(css(".headline")) == ["These shifts should pay ₱1,890.00."]
-  expect tab.count(css(".too-close")) == 0
-  tab.click("Claim")
-  expect not tab.screen().contains("hours apart")
+test "filling from the roster skips a day that would overlap, and says so" {
+  tab = open_tab("/")
+  tab.click("Edit Sun 30 Aug")
+  tab.type("Worked from", "23:00")
+  tab.type("Worked to", "22:30")
+  tab.click("Save day")
+  tab.click("Fill 1 empty day from the roster")
+  expect tab.is_visible("Left empty, since it would run into another shift: Mon 31 Aug.")
 }

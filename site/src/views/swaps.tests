@@ -1,4 +1,6 @@
 import test_tabs { css, role }
+import ../rules/clock
+import ../rules/drawn
 import ../rules/helpers as sheets { dec, filled, hours, salaried, sep, unfilled }
 import ./helpers { amounts_due, due, mark_day, open_part, open_with, summary, verdict }
 
@@ -93,13 +95,6 @@ test "removing a swap leaves the other" {
     == ["Fri 21 Aug 2026 for Sat 22 Aug 2026, with Paolo Approved by Joy Tan"]
 }
 
-test "a double click removes the first swap alone" {
-  tab = open_part("Roster")
-  tab.double_click("Remove the swap of Fri 21 Aug")
-  expect tab.texts(css(".swaps li"))
-    == ["Mon 31 Aug 2026 for Sat 5 Sep 2026, with Bea Waiting for approval"]
-}
-
 test "a swap in the wrong year shows its year, and is marked until it's corrected" {
   tab = open_with(unfilled(first: dec(16), last: dec(31)))
   tab.click("Roster")
@@ -139,4 +134,24 @@ test "a waiting swap's effect has the time off that it would end, and then leave
   expect due(tab, :basic).1 == "₱13,050.00"
     and summary(tab, "Tue 15 Sep") == ""
     and verdict(tab)[3] == "0"
+}
+
+test "Roster gives each swap's years, and marks just those that the claim doesn't list" {
+  set_time_limit(180s)
+
+  // The last swap is on the day after the period, which only rest days by the calendar can reach.
+  var sheet = drawn.sheet(each(0..30))
+  after = sheet.period.last + 1
+  sheet.roster.swaps.retain(swap => not swap.touches(after))
+  sheet.roster.swaps.push(Swap { day: after, trade: :days(after + 365) })
+  tab = open_with(sheet)
+  tab.click("Roster")
+  shown = tab.texts(css(".swaps li"))
+
+  tab.click("Claim")
+  for i, swap in sheet.roster.swaps {
+    expect swap.days().all(day => shown[i].contains("{words.day(day)} {clock.date_of(day).year}"))
+    expect shown[i].contains("Not in this claim")
+      == not tab.has_text(css(".paper"), "The swap of {words.swap(swap)}")
+  }
 }

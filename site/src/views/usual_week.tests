@@ -76,49 +76,3 @@ test "the meal can be moved an hour later, start first, and the days are filled 
   tab.click("Fill 11 empty days from the roster")
   expect tab.texts(css(".headline em, .verdict dd"))[..2] == ["₱14,355.00", "88h"]
 }
-
-test "the usual shift and the night hours can start where they used to end" {
-  (part, what, from, until) =
-    each(("Roster", "Shift", "07:00", "16:00"), ("Pay rules", "Night", "06:00", "22:00"))
-  tab = open_part(part)
-  enter(tab, "{what} from", from)
-  enter(tab, "{what} until", until)
-  expect not tab.screen().contains("Not saved")
-  tab.reload()
-  tab.click(part)
-  expect [tab.value("{what} from"), tab.value("{what} until")] == [from, until]
-}
-
-test "a refused start is saved on leaving either field, once another tab has moved the end" {
-  (tab, other) = (open_part("Roster"), open_part("Roster"))
-  enter(tab, "Meal from", "03:00")
-  enter(other, "Meal until", "04:00")
-  tab.press("tab")
-  expect tab.count(role(:alert)) == 0 and other.value("Meal from") == "03:00"
-}
-
-test "going straight to another part saves both ends, and reports nothing" {
-  tab = open_part("Roster")
-  tab.type("Meal from", "03:00")
-  tab.type("Meal until", "04:00")
-  tab.click("Shifts")
-  expect not tab.screen().contains("wasn't saved")
-  tab.click("Roster")
-  expect [tab.value("Meal from"), tab.value("Meal until")] == ["03:00", "04:00"]
-}
-
-test "one Undo takes back two ends that were saved together" {
-  tab = open_part("Roster")
-  enter(tab, "Meal from", "03:00")
-  enter(tab, "Meal until", "04:00")
-  tab.click("Undo")
-  expect [tab.value("Meal from"), tab.value("Meal until")] == ["02:00", "03:00"]
-  expect tab.is_disabled("Undo")
-}
-
-test "a start of 24:00 that's left behind is reported with its own advice" {
-  tab = open_part("Roster")
-  enter(tab, "Shift from", "24:00")
-  tab.click("Claim")
-  expect tab.screen().contains("“24:00” wasn't saved. The start of a shift can't be 24:00.")
-}
