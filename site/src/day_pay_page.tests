@@ -1,8 +1,6 @@
 // The column of each day's pay on Shifts.
 import test_tabs { BrowserTab, css, open_tab }
-import ./rules/helpers as sheets {
-  approved_leave, aug, daily, dec, filled, hours, salaried, sep, unfilled, usual_meal, worked,
-}
+import ./rules/helpers as sheets { approved_leave, aug, daily, dec, filled, hours, salaried, sep, unfilled, usual_meal, worked }
 import ./rules/holidays { Holiday }
 import ./rules/money { BasicPay }
 import ./rules/pay_rules { DayRate, PayRules }

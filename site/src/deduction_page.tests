@@ -1,8 +1,6 @@
 // "Less absences and lateness", which comes off Basic pay. docked_page.tests traces it to leave.
 import test_tabs { css }
-import ./rules/helpers as sheets {
-  approved_leave, daily, filled, salaried, sep, unfilled, usual_meal, worked,
-}
+import ./rules/helpers as sheets { approved_leave, daily, filled, salaried, sep, unfilled, usual_meal, worked }
 import ./rules/payslip { Entry }
 import ./views/helpers { enter, open_with, short_by, verdict }
 

@@ -1,8 +1,6 @@
 // A fixed salary: choosing it, and what Basic pay then comes to.
 import test_tabs { role }
-import ./rules/helpers as sheets {
-  approved, aug, dec, filled, nothing, salaried, sep, usual_meal, worked,
-}
+import ./rules/helpers as sheets { approved, aug, dec, filled, nothing, salaried, sep, usual_meal, worked }
 import ./rules/lines { Line }
 import ./rules/payslip { Entry }
 import ./views/helpers { basic_steps, causes, due, mark_day, open_with, storage_key, verdict }

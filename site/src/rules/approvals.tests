@@ -1,4 +1,5 @@
-import ./helpers { hours, letter_of, sep, unfilled, usual_meal, worked }
+import ./example
+import ./helpers { aug, hours, letter_of, sep, unfilled, usual_meal, worked }
 import ./lines
 import ./report { Report }
 
@@ -49,4 +50,13 @@ test "a Saturday that's swapped for a Friday is a workday" {
   var sheet = night_for_bea(saturday)
   sheet.roster.swaps = [Swap { day: sep(4), trade: :days(saturday), approved_by: "Joy" }]
   expect total_due(sheet) == 1_305
+}
+
+test "a swap that's waiting says how it would change the pay, and one in another period isn't listed" {
+  var sheet = example.sheet()
+  sheet.basic_pay = money.BasicPay { amount: 100, basis: :hourly }
+  sheet.roster.swaps[0].approved_by = none
+  sheet.roster.swaps[1].day = aug(10)
+  sheet.timesheet.put(worked(aug(22), "08:00-16:00"))
+  expect Report(sheet).waiting_swaps.map(it => (it.swap.colleague, it.effect)) == [("Paolo", -240)]
 }

@@ -5,10 +5,7 @@ import ./clerk { Attendance }
 import ./clock { Day }
 import ./drawn
 import ./findings { Finding }
-import ./helpers {
-  approved_leave, filled, nothing, right_basic, salaried, sep, stayed_on, usual_meal, with_payslip,
-  worked,
-}
+import ./helpers { approved_leave, filled, nothing, salaried, sep, usual_meal, worked }
 import ./lines { Line }
 import ./money { Amount, BasicPay, Pesos }
 import ./payroll
@@ -187,12 +184,4 @@ test "three missed shifts aren't blamed on three days' leave, when they explain 
   finding = basic_finding(sheet) else panic("it's short")
   expect finding.traces.all(trace => trace.withheld.is_empty())
   expect finding.traces.any(trace => trace.causes == [8, 9, 10].map(sep).map(missed_shift))
-}
-
-test "two shifts' missed overtime still isn't found from that line's amount alone" {
-  sheet = with_payslip(
-    filled(shifts: [stayed_on(sep(1), 60), stayed_on(sep(2), 120), stayed_on(sep(3), 240)]),
-    [right_basic, (:overtime, Entry { amount: 750 })],
-  )
-  expect Report(sheet).findings.map(it => (it.row.shortfall(), it.traces.size)) == [(562.50, 0)]
 }

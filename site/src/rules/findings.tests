@@ -1,5 +1,5 @@
 import ./clock
-import ./helpers { aug, usual_meal, with_payslip, worked }
+import ./helpers { aug, letter_of, section, sep, unfilled, usual_meal, with_payslip, worked }
 import ./lines { Line }
 import ./money { BasicPay }
 import ./sheet { Period }
@@ -115,4 +115,22 @@ test "after any two slips, the true hours are named unless one slip gives the sa
 test "a missed Monday and a missed holiday look just like a missed Thursday" {
   expect after([Slip { kind: :start_day_rate }, Slip { kind: :shift_missed, day: aug(17) }]).rows
     == after([Slip { kind: :shift_missed, day: aug(20) }]).rows
+}
+
+test "a line that only some of the best explanations account for isn't traced, and has no cause" {
+  var sheet = unfilled(
+    shifts: [(sep(1), "08:00"), (sep(2), "08:00"), (sep(3), "07:00"), (sep(4), "08:00")].map(
+      ((day, end)) => worked(day, "22:00-{end}", breaks: usual_meal)
+    )
+  )
+  sheet.payslip[:basic] = Entry { minutes: 34 * 60, amount: 5_100 }
+  sheet.payslip[:night] = Entry { minutes: 14 * 60, amount: 210 }
+  sheet.payslip[:overtime] = Entry { amount: 375 }
+
+  letter = letter_of(sheet)
+  expect letter.request.contains("pay the remaining ₱97.50,")
+  expect letter.differences.map(
+    it => it.caveat?.starts_with("This couldn't be traced to particular hours.")
+  ) == [true, true, true]
+  expect section(letter, "Likely causes").is_empty() and letter.caveat is none
 }

@@ -1,14 +1,18 @@
 // Short ways to write days, times, shifts and sheets.
 import time
 import ./clock { Day, Hours, Span }
+import ./difference { Difference }
+import ./example
 import ./letter { Letter }
 import ./lines { Line }
-import ./money { Amount, BasicPay }
+import ./money { Amount, BasicPay, Pesos }
 import ./payslip { Entry }
 import ./report { Report }
 import ./sheet { Period, Sheet }
 import ./shift { Approval, Shift }
+import ./stretches { minutes_in }
 import ./time_off { Mark }
+import ./words
 
 // Reads a date such as "2027-02-16", and panics if there's no such day.
 pub fn day_on(text: Str) -> Day {
@@ -116,4 +120,21 @@ pub fn section(letter: Letter, heading: Str) -> List<Text> {
 pub fn with_paid_time_off() -> Sheet {
   marks = [(sep(3), approved_leave), (sep(7), Mark { kind: :holiday })]
   daily(filled(shifts: [worked(sep(3), "22:00-02:00")], marks: marks))
+}
+
+// The example's claim, with just these lines on its payslip.
+pub fn example_letter(entries: List<(Line, Entry)>) -> Letter {
+  letter_of(with_payslip(example.sheet(), entries))
+}
+
+// `traced` is the time that's traced as underpaid.
+pub data Outcome { balance: Pesos, traced: Text, differences: List<Difference> }
+
+pub fn outcome(sheet: Sheet) -> Outcome {
+  report = Report(sheet)
+  Outcome {
+    balance: report.balance(),
+    traced: words.duration(minutes_in(report.underpaid())),
+    differences: Letter.of(sheet, report).differences,
+  }
 }

@@ -1,6 +1,6 @@
 import ./clock
 import ./example
-import ./helpers { aug, worked }
+import ./helpers { aug }
 import ./letter
 import ./pay_rules { PayRules }
 import ./shift
@@ -38,15 +38,6 @@ test "the example lacks one approval for overtime, and one for a swap" {
   report = Report(example.sheet())
   expect report.unapproved.map(it => (it.day, it.stretches.size)) == [(aug(26), 1)]
   expect report.waiting_swaps.map(it => (it.swap.colleague, it.effect)) == [("Bea", 0)]
-}
-
-test "a swap that's waiting says how it would change the pay, and one in another period isn't listed" {
-  var sheet = example.sheet()
-  sheet.basic_pay = money.BasicPay { amount: 100, basis: :hourly }
-  sheet.roster.swaps[0].approved_by = none
-  sheet.roster.swaps[1].day = aug(10)
-  sheet.timesheet.put(worked(aug(22), "08:00-16:00"))
-  expect Report(sheet).waiting_swaps.map(it => (it.swap.colleague, it.effect)) == [("Paolo", -240)]
 }
 
 test "hours that were only put on the wrong line aren't called underpaid" {

@@ -2,7 +2,7 @@
 // have been the ones. Finding those sets takes only sums, and none of the search.
 import random
 import ./difference { Difference }
-import ./helpers { sep }
+import ./helpers { filled, outcome, right_basic, sep, stayed_on, with_payslip }
 import ./money { BasicPay }
 import ./payslip { Entry, PaidMinutes }
 import ./report { Report }
@@ -77,4 +77,27 @@ test "in a whole month, the claim names no other shift without warning that othe
   set_time_limit(120s)
   (names_another, caveat) = puzzle(each(0..60), 30).outcome()
   expect not names_another or caveat?.starts_with("Other hours may fit") == true
+}
+
+// Each shift has this much approved overtime, and the overtime line lacks `missing` minutes.
+fn overtime_short_by(missing: Int, lengths: [Int]) -> Sheet {
+  dates = [1, 2, 3, 4, 7, 8, 9, 10, 11, 14, 15]
+  paid = lengths.sum() - missing
+  entry = Entry {
+    minutes: PaidMinutes.of(paid),
+    amount: money.Amount.of(money.Pesos.units((paid * 625 + 1) / 2)),
+  }
+
+  with_payslip(filled(shifts: List.filled_by(11, i => stayed_on(sep(dates[i]), lengths[i]))), [
+    right_basic,
+    (:overtime, entry),
+  ])
+}
+
+test "three shifts aren't named if three others fit as well" {
+  // Both 169 + 118 + 69 and 71 + 126 + 159 come to 356.
+  found = outcome(overtime_short_by(356, [169, 71, 126, 174, 30, 118, 112, 159, 85, 163, 69]))
+  overtime = found.differences[0]
+  expect overtime.caveat?.starts_with("The totals fit more than one set") == true
+  expect overtime.hours.is_empty() and found.traced == "0h"
 }
