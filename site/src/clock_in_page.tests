@@ -120,3 +120,22 @@ test "a clock-in on the day before is on the date that's named, and still in thi
   tab.click("Save day")
   expect tab.texts(css("li.day .summary b"))[0] == "8h"
 }
+
+test "Escape asks about a date that has changed, but not about one that's back as it was" {
+  tab = open_with(daily(filled()))
+  for (field, first, second) in [
+    ("Worked from", "00:30", "22:00"),
+    ("Date of clock-in", "Clocked in on Wed 2 Sep", "Clocked in on Tue 1 Sep"),
+  ] {
+    tab.click("Edit Tue 1 Sep")
+    tab.type(field, first)
+    tab.type(field, second)
+    tab.press("escape")
+    expect not tab.is_visible("Discard your changes?") and not tab.is_visible("Save day")
+  }
+
+  tab.click("Edit Tue 1 Sep")
+  tab.type("Date of clock-in", "Clocked in on Wed 2 Sep")
+  tab.press("escape")
+  expect tab.is_visible("Discard your changes?")
+}

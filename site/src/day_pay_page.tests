@@ -1,11 +1,13 @@
 // The column of each day's pay on Shifts.
 import test_tabs { BrowserTab, css, open_tab }
-import ./rules/helpers as sheets { approved_leave, aug, daily, dec, filled, hours, salaried, sep, unfilled, usual_meal, worked }
+import ./rules/helpers as sheets {
+  approved_leave, aug, daily, dec, filled, hours, salaried, sep, unfilled, usual_meal, worked,
+}
 import ./rules/holidays { Holiday }
 import ./rules/money { BasicPay }
 import ./rules/pay_rules { DayRate, PayRules }
 import ./rules/sheet { Sheet }
-import ./views/helpers { enter, expect_column_adds_up, mark_day, open_with, pay_on }
+import ./views/helpers { enter, expect_column_adds_up, mark_day, open_with, pay_on, sums }
 
 with test_tabs
 
@@ -15,12 +17,6 @@ fn days(tab: BrowserTab) -> List<Text> {
     tab.count(css("li.day")),
     i => tab.texts(css("li.day:nth-child({i + 1}) .pay")).join(""),
   )
-}
-
-// The column's other rows.
-fn sums(tab: BrowserTab) -> List<Text> {
-  (labels, figures) = (tab.texts(css(".sum b")), tab.texts(css(".sum .pay")))
-  List.filled_by(labels.size, i => "{labels[i]} {figures[i]}")
 }
 
 // What 1 to 15 September shows if every workday has this figure.

@@ -1,8 +1,11 @@
 // "Less absences and lateness", which comes off Basic pay. docked_page.tests traces it to leave.
-import test_tabs { css }
-import ./rules/helpers as sheets { approved_leave, daily, filled, salaried, sep, unfilled, usual_meal, worked }
+import test_tabs { BrowserTab, css }
+import ./rules/helpers as sheets {
+  approved_leave, daily, filled, nothing, right_night, salaried, sep, unfilled, usual_meal,
+  with_payslip, worked,
+}
 import ./rules/payslip { Entry }
-import ./views/helpers { enter, open_with, short_by, verdict }
+import ./views/helpers { enter, open_with, short_by, traced, verdict }
 
 with test_tabs
 
@@ -50,4 +53,34 @@ test "a deduction can take the line below zero, and still counts once the salary
   expect verdict(tab)[0] == "The payslip appears to be ₱1,350.00 short."
   tab.click("Payslip")
   expect tab.value("Less absences and lateness") == "13,200.00"
+}
+
+fn erase_deduction(tab: BrowserTab) {
+  tab.click("Payslip")
+  enter(tab, less, "")
+}
+
+test "a deduction with no amount isn't counted, but still stops the hours being compared" {
+  basic = Entry { minutes: 80 * 60, deduction: 150 }
+  tab = open_with(with_payslip(daily(filled()), [(:basic, basic), right_night]))
+  expect verdict(tab)[0] == "The lines that you entered are right."
+  expect tab.has_text(css(".verdict .left-out"), "basic pay, so it isn't counted.")
+  tab.click("Claim")
+  expect tab.count(css(".difference")) == 0
+
+  erase_deduction(tab)
+  expect verdict(tab)[0] == "What you entered balances, but some lines differ."
+  tab.click("Claim")
+  expect tab.texts(css(".difference h3")) == ["1. Basic pay 8h missing"]
+}
+
+test "a line of zeros isn't empty while it has a deduction" {
+  basic = Entry { ..nothing, deduction: 150 }
+  tab = open_with(with_payslip(daily(filled()), [(:basic, basic), right_night]))
+  expect traced(tab) == (short_by("13,350.00"), "0h", [])
+  expect tab.has_text(css(".difference"), "leaves −₱150.00")
+  expect tab.has_text(css(".difference"), "This couldn't be traced")
+
+  erase_deduction(tab)
+  expect verdict(tab)[..3] == [short_by("13,200.00"), "88h", "88h"]
 }

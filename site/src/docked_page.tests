@@ -1,13 +1,18 @@
 // Paid time off that payroll didn't pay, and which days the page names for it.
 import test_tabs { BrowserTab, css, open_tab }
 import ./rules/clock { Day }
-import ./rules/helpers as sheets { approved, approved_leave, daily, dec, filled, nothing, salaried, sep, usual_meal, with_paid_time_off, worked }
+import ./rules/helpers as sheets {
+  approved, approved_leave, daily, dec, filled, nothing, salaried, sep, usual_meal,
+  with_paid_time_off, worked,
+}
 import ./rules/money { Amount, Pesos }
 import ./rules/payslip { Entry }
 import ./rules/sheet { Sheet }
 import ./rules/shift { Shift }
 import ./rules/time_off { Mark }
-import ./views/helpers { causes, due, enter, open_file, open_with, short_by, summary, traced, verdict }
+import ./views/helpers {
+  causes, due, enter, open_file, open_with, short_by, summary, traced, verdict,
+}
 
 with test_tabs
 

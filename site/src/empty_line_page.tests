@@ -1,6 +1,8 @@
 // What the page shows for a line that paid nothing.
 import test_tabs { css, open_tab }
-import ./rules/helpers as sheets { approved_leave, filled, letter_of, salaried, sep, with_paid_time_off, with_payslip }
+import ./rules/helpers as sheets {
+  approved_leave, filled, letter_of, salaried, sep, with_paid_time_off, with_payslip,
+}
 import ./rules/payslip { Entry }
 import ./views/helpers { basic_steps, enter, open_with, start_claim, verdict }
 

@@ -1,10 +1,10 @@
 // Hours that payroll paid, but printed on the wrong line.
 import test_tabs { BrowserTab, css, wait }
-import ./rules/helpers as sheets { daily, filled, sep, worked }
+import ./rules/helpers as sheets { approved_leave, daily, filled, sep, with_payslip, worked }
 import ./rules/money { Amount }
 import ./rules/payslip { Entry }
 import ./rules/sheet { Sheet }
-import ./views/helpers { open_with }
+import ./views/helpers { enter, open_with, short_by, summary, traced, verdict }
 
 with test_tabs
 
@@ -48,4 +48,25 @@ test "one that was paid too little there is still underpaid" {
   expect tab.texts(css(".headline")) == ["The payslip appears to be ₱60.00 short."]
   expect tab.texts(css(".verdict dd"))[1] == "8h"
   expect marks(tab) == [1, 2, 2, 2]
+}
+
+test "Basic pay that was paid in full on another line leaves its leave unmarked too" {
+  tab = open_with(with_payslip(daily(filled(marks: [(sep(3), approved_leave)])), [
+    (:basic, Entry { amount: 0 }),
+    (:night, Entry { amount: 1_050 }),
+    (:regular, Entry { amount: 13_200 }),
+  ]))
+  (headline, time, named) = traced(tab)
+  expect (headline, time) == ("The total is right, but some lines differ.", "0h")
+  expect named.size == 11 and named[10] == "Thu 3 Sep"
+  expect summary(tab, "Thu 3 Sep") == "Paid leave · 8h off"
+  tab.click("Stretches")
+  expect tab.count(css(".step")) == 3 and tab.count(css(".basic-sum .danger")) == 0
+
+  tab.click("Payslip")
+  enter(tab, "Regular holiday amount", "13,000")
+  expect verdict(tab)[..3] == [short_by("200.00"), "80h", "88h"]
+  tab.click("Stretches")
+  expect tab.texts(css(".basic-sum td:has(.danger)"))
+    == ["Thu 3 Sep: 8h of paid leave Appears underpaid"]
 }

@@ -1,9 +1,13 @@
 // A fixed salary: choosing it, and what Basic pay then comes to.
 import test_tabs { role }
-import ./rules/helpers as sheets { approved, aug, dec, filled, nothing, salaried, sep, usual_meal, worked }
+import ./rules/helpers as sheets {
+  approved, aug, dec, filled, nothing, salaried, sep, unfilled, usual_meal, worked,
+}
 import ./rules/lines { Line }
 import ./rules/payslip { Entry }
-import ./views/helpers { basic_steps, causes, due, mark_day, open_with, storage_key, verdict }
+import ./views/helpers {
+  basic_steps, causes, due, mark_day, open_with, pay_on, storage_key, sums, verdict,
+}
 
 with test_tabs
 
@@ -96,5 +100,33 @@ test "a rest day's hours on a holiday are on top of the salary, and are traced i
     "Shift of Thu 20 Aug: 6h of normal hours listed in full under special day (−₱900.0000)",
     "Shift of Fri 21 Aug: 2h of normal hours listed in full under special day (−₱300.0000)",
     "Shift of Mon 31 Aug: 2h of normal hours listed in full under regular holiday (−₱300.0000)",
+  ]
+}
+
+test "a whole month pays the whole salary, less a day that has no times" {
+  var sheet = salaried(filled(last: sep(30)))
+  sheet.timesheet.remove(sep(4))
+  tab = open_with(sheet)
+  expect sums(tab) == ["Salary ₱26,100.00", "Total due ₱27,105.00"]
+  expect pay_on(tab, "Fri 4 Sep") == "−₱1,200.00"
+  expect basic_steps(tab) == [
+    "Salary: ₱26,100.00 a month (₱26,100.0000)",
+    "Fri 4 Sep: 8h of unpaid time off (−₱1,200.0000)",
+    "Total: rounded once, to ₱24,900.00 (₱24,900.0000)",
+  ]
+}
+
+test "normal hours that are listed elsewhere come off the salary, which still stops at zero" {
+  shifts = [worked(dec(24), "22:00-07:00", breaks: usual_meal)]
+  var sheet = salaried(unfilled(first: dec(16), last: dec(31), shifts: shifts))
+  sheet.rules.lists_holidays_in_full = true
+  tab = open_with(sheet)
+  expect pay_on(tab, "Thu 24 Dec") == "+₱1,179.00"
+  expect sums(tab)
+    == ["Salary ₱13,050.00", "Basic pay stops at zero +₱1,350.00", "Total due ₱2,379.00"]
+  expect basic_steps(tab)[12..] == [
+    "Shift of Thu 24 Dec: 8h of normal hours listed in full under special day and regular holiday (−₱1,200.0000)",
+    "Added back: Basic pay never goes below zero (₱1,350.0000)",
+    "Total: rounded once, to ₱0.00 (₱0.0000)",
   ]
 }

@@ -124,3 +124,9 @@ pub fn date_shown(tab: BrowserTab) -> Text {
   choice = tab.value("Date of clock-in")
   tab.texts(css("option[value={choice}]")).join("").replace("Clocked in on ", "")
 }
+
+// The rows of the column on Shifts that aren't days.
+pub fn sums(tab: BrowserTab) -> List<Text> {
+  (labels, figures) = (tab.texts(css(".sum b")), tab.texts(css(".sum .pay")))
+  List.filled_by(labels.size, i => "{labels[i]} {figures[i]}")
+}

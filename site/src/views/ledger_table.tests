@@ -1,5 +1,6 @@
 import test_tabs { css, wait }
-import ./helpers { enter, open_part }
+import ../rules/helpers as sheets { daily, day_on, dec, filled }
+import ./helpers { enter, open_part, open_with, sums }
 
 with test_tabs
 
@@ -51,4 +52,20 @@ test "a stretch that was underpaid only in part says which part" {
   expect tab.texts(css(".verdict dd"))[1] == "2h"
   expect tab.texts(css("td:nth-child(1)")).last() == "Wed 19 Aug 07:00–11:00"
   expect tab.texts(css("td:nth-child(6)")).last() == "Appears underpaid 07:00–09:00"
+}
+
+test "across the new year, the CSV is named for the first day, and the letter has the last year" {
+  tab = open_with(daily(filled(first: dec(26), last: day_on("2027-01-10"))))
+  expect sums(tab) == ["Total due ₱16,051.50"]
+  tab.click("Claim")
+  expect tab.texts(css(".paper dd")).last() == "26 Dec to 10 Jan 2027"
+
+  tab.click("Stretches")
+  tab.click("Download all as CSV")
+  [file] = tab.downloads() else panic("there's one download")
+  expect file.name == "stretches-2026-12-26.csv"
+  expect file.body.utf8_lossy().replace("\u{feff}", "").lines()[..2] == [
+    `Shift,Date,From,To,Minutes,Premiums,Rate,"Pesos, cut at 4 places",Note`,
+    "2026-12-28,2026-12-28,22:00,00:00,120,Ordinary day 100% × night 110%,110%,330.0000,",
+  ]
 }

@@ -1,5 +1,7 @@
 import test_tabs { BrowserTab, css }
-import ../rules/helpers as sheets { filled, nothing, right_basic, right_night, sep, stayed_on, with_payslip }
+import ../rules/helpers as sheets {
+  filled, nothing, right_basic, right_night, sep, stayed_on, with_payslip,
+}
 import ../rules/lines { Line }
 import ../rules/payslip { Entry }
 import ../rules/read_back
