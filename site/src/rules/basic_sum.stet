@@ -9,6 +9,8 @@ import ./stretches { Stretch }
 import ./time_off { Workday }
 import ./words
 
+part proofs/basic_sum
+
 // `weight` is what it adds to the line, and is negative if it takes something off.
 pub data Step { when: Text, what: Text, weight: Int, is_underpaid: Bool = false }
 
@@ -34,57 +36,72 @@ pub proof fn steps_add_up(sheet: Sheet) {
       found.sum(step => step.weight) == report.rows[Int(Line.basic)].due.weight
     }
   }
+
+  if Report.new(sheet) returns report {
+    is_in_period(sheet, report)
+    has_basic_first(sheet, report)
+  }
 }
 
 fn steps(sheet: Sheet, report: Report) -> List<Step> {
-  spec is_in_period = (every it in report.work { sheet.period.has(it.shift_day) })
-    and every it in report.workdays { sheet.period.has(it.day) }
-  claim if is_in_period {
-    result.sum(step => step.weight) == sheet.stated_basic(
-      report.work.sum(stretch => Line.basic.exact_weight_in(stretch, sheet.rules)),
-      report.workdays,
-    )
+  claim if has_only_period(sheet, report) {
+    result.sum(step => step.weight) == stated_total(sheet, report)
   }
 
-  fixed = salary.weight(sheet)
+  sum = salary.add_up(sheet, report.work, report.workdays) else return by_the_hour(sheet, report)
+  shifts = beyond_salary(sheet, report.work, report.workdays)
+  proof spans_period(sheet, report)
+  [salary_step(sum.salary, sheet)] + off_the_salary(report) + shifts + added_back(sum.put_back)
+}
+
+fn by_the_hour(sheet: Sheet, report: Report) -> List<Step> {
+  claim if not salary.is_fixed(sheet) {
+    result.sum(step => step.weight) == stated_total(sheet, report)
+  }
+
+  total = Line.basic.total(report.work, sheet.rules, sheet.basic_pay.hourly())
+  worked = Step {
+    when: "Worked",
+    what: "{words.duration(total.minutes)} at 100%",
+    weight: total.weight,
+  }
+
   withheld = report.withheld()
-  days_off = report.workdays.filter(it => it.time_off() > 0).map(it => Step {
+  [worked] + report.workdays.filter(it => it.time_off() > 0).map(it => Step {
     when: words.day(it.day),
-    what: "{words.time_off(it)}{if fixed is not none and it.paid_off() > 0 { ", which the salary covers" } else { "" }}",
-    weight: (if fixed is none { it.paid_off() } else { -it.unpaid_off() }) * basic_factor,
+    what: words.time_off(it),
+    weight: it.paid_off() * basic_factor,
     is_underpaid: withheld.has(it),
   })
+}
 
-  prove days_off.sum(step => step.weight)
-    == 1_000_000
-      * (if fixed is none {
-        report.workdays.sum(it => it.paid_off())
-      } else {
-        -report.workdays.sum(it => it.unpaid_off())
-      })
-
-  weight = fixed else return [worked(report.work, sheet)] + days_off
+fn salary_step(weight: Int, sheet: Sheet) -> Step {
   share = if salary.halves_in(sheet.period) == 1 { "half of " } else { "" }
-  var found = [
-    Step { when: "Salary", what: "{share}{words.pesos(sheet.basic_pay.amount)} a month", weight },
-  ] + days_off
-  found.append(beyond_salary(sheet, report.work, report.workdays))
-
-  sum = found.sum(step => step.weight)
-  if sum < 0 {
-    found.push(Step { when: "Added back", what: "Basic pay never goes below zero", weight: -sum })
-  }
-
-  found
+  Step { when: "Salary", what: "{share}{words.pesos(sheet.basic_pay.amount)} a month", weight }
 }
 
-fn worked(work: [Stretch], sheet: Sheet) -> Step {
-  total = Line.basic.total(work, sheet.rules, sheet.basic_pay.hourly())
-  Step { when: "Worked", what: "{words.duration(total.minutes)} at 100%", weight: total.weight }
+fn off_the_salary(report: Report) -> List<Step> {
+  claim result.sum(step => step.weight) == -report.workdays.sum(it => it.unpaid_off()) * 1_000_000
+
+  withheld = report.withheld()
+  report.workdays.filter(it => it.time_off() > 0).map(it => {
+    note = if it.paid_off() > 0 { ", which the salary covers" } else { "" }
+    Step {
+      when: words.day(it.day),
+      what: "{words.time_off(it)}{note}",
+      weight: -salary.lost(it),
+      is_underpaid: withheld.has(it),
+    }
+  })
 }
 
-// The salary has already paid 100% for each day's normal hours. So a shift adds what it puts on the
-// basic line beyond those, or takes off those that it puts on another line.
+fn added_back(weight: Int) -> List<Step> {
+  if weight == 0 { return [] }
+  [Step { when: "Added back", what: "Basic pay never goes below zero", weight }]
+}
+
+// A shift adds what it puts on the basic line beyond the hours that the salary has already paid, or
+// takes off those that it puts on another line.
 fn beyond_salary(sheet: Sheet, work: [Stretch], workdays: [Workday]) -> List<Step> {
   spec first = sheet.period.first
   claim result.sum(step => step.weight)
@@ -96,8 +113,8 @@ fn beyond_salary(sheet: Sheet, work: [Stretch], workdays: [Workday]) -> List<Ste
       == beyond_between(first, day, work, workdays, sheet.rules)
 
     own = work.filter(stretch => stretch.shift_day == day)
-    covered = workdays.filter(it => it.day == day).sum(it => it.normal_worked())
-    weight = own.sum(stretch => Line.basic.weight_in(stretch, sheet.rules)) - covered * basic_factor
+    weight = own.sum(stretch => Line.basic.weight_in(stretch, sheet.rules))
+      - workdays.filter(it => it.day == day).sum(salary.already_paid)
     prove weight == beyond_between(day, day + 1, work, workdays, sheet.rules)
     proof one_more_day(first, day, work, workdays, sheet.rules)
     if weight == 0 { continue }
@@ -113,24 +130,6 @@ fn beyond_salary(sheet: Sheet, work: [Stretch], workdays: [Workday]) -> List<Ste
   }
 
   found
-}
-
-spec fn beyond_between(
-  from: Int,
-  to: Int,
-  work: [Stretch],
-  workdays: [Workday],
-  rules: PayRules,
-) -> Int {
-  work.sum(it => if from <= it.shift_day < to { Line.basic.exact_weight_in(it, rules) } else { 0 })
-    - workdays.sum(it => if from <= it.day < to { it.normal_worked() } else { 0 }) * 1_000_000
-}
-
-proof fn one_more_day(first: Int, day: Int, work: [Stretch], workdays: [Workday], rules: PayRules) {
-  require first <= day
-  claim beyond_between(first, day + 1, work, workdays, rules)
-    == beyond_between(first, day, work, workdays, rules)
-      + beyond_between(day, day + 1, work, workdays, rules)
 }
 
 fn lines_in_full(work: [Stretch], sheet: Sheet) -> Text {

@@ -49,11 +49,13 @@ pub fn PayColumn.new(sheet: Sheet, report: Report) -> PayColumn {
   claim pay.rounds_to(salary.weight(sheet) else 0, result.salary?.units else 0)
 
   rate = sheet.basic_pay.hourly()
-  fixed = salary.weight(sheet).map(weight => rate.pay(weight))
+  sum = salary.add_up(sheet, report.work, report.workdays)
+  fixed = sum.map(it => rate.pay(it.salary))
   days = sheet.period.days()
     .filter(day => has_figure(day, sheet, report))
     .map(day => DayPay { day, amount: rate.pay(day_weight(day, sheet, report)) })
-  put_back = rate.pay(weight_put_back(sheet, report))
+  prove (sum?.put_back else 0) == stated_put_back(sheet, report)
+  put_back = rate.pay(sum?.put_back else 0)
   total = report.total_due()
   rounding = total - (fixed else 0) - days.sum(it => it.amount) - put_back
   PayColumn { salary: fixed, days, put_back, rounding, total }
@@ -65,7 +67,8 @@ fn has_figure(day: Day, sheet: Sheet, report: Report) -> Bool {
   not sheet.roster.is_rest_day(day) or report.work.any(it => it.shift_day == day)
 }
 
-// The day's shift and its paid time off, less the normal hours that a fixed salary has paid for.
+// By the hour, a day has its shift and its paid time off. On a salary, it has what its shift adds
+// to that, less what its time off takes away.
 fn day_weight(day: Day, sheet: Sheet, report: Report) -> Int {
   claim result == stated_day(day, sheet, report)
 
@@ -75,18 +78,11 @@ fn day_weight(day: Day, sheet: Sheet, report: Report) -> Int {
   prove worked
     == report.work.sum(it => if it.shift_day == day { exact_weight(it, sheet.rules) } else { 0 })
   own = report.workdays.filter(it => it.day == day)
-  covered = if salary.is_fixed(sheet) { own.sum(it => Int(it.normal)) } else { 0 }
-  worked + (time_off.paid_minutes(own) - covered) * basic_factor
-}
+  if salary.is_fixed(sheet) {
+    return worked - own.sum(salary.already_paid) - own.sum(salary.lost)
+  }
 
-// How far below zero Basic pay would go.
-fn weight_put_back(sheet: Sheet, report: Report) -> Int {
-  claim result == stated_put_back(sheet, report)
-
-  fixed = salary.weight(sheet) else return 0
-  earned = report.work.sum(it => Line.basic.weight_in(it, sheet.rules))
-  taken_off = report.workdays.sum(it => it.normal_worked() + it.unpaid_off()) * basic_factor
-  max(0, taken_off - fixed - earned)
+  worked + time_off.paid_minutes(own) * basic_factor
 }
 
 spec fn stated_day(day: Int, sheet: Sheet, report: Report) -> Int {

@@ -1,8 +1,44 @@
-// A monthly salary that's the same every payday, however many workdays the period has.
+// A monthly salary that's the same every payday, however many workdays the period has. It covers
+// each workday's normal hours, and `add_up` says what Basic pay then comes to.
 import ./lines { Line }
 import ./money { Basis, basic_hour }
+import ./pay_rules { basic_factor }
 import ./sheet { Period, Sheet }
+import ./stretches { Stretch }
+import ./time_off { Workday }
 import ./typed { Problem }
+
+// A fixed salary's Basic pay, in weights. `put_back` is what stops `due` at zero.
+pub data Sum { salary: Int, put_back: Int, due: Int }
+
+// This is none unless the salary is fixed. Work adds whatever it puts on the basic line, so the
+// normal hours that the salary has paid for come off, along with the unpaid time off.
+pub fn add_up(sheet: Sheet, work: [Stretch], workdays: [Workday]) -> Sum? {
+  spec on_line = work.sum(stretch => Line.basic.exact_weight_in(stretch, sheet.rules))
+  claim result?.salary == weight(sheet)
+  claim if result is some(sum) {
+    sum.due == sheet.stated_basic(on_line, workdays)
+      and sum.due - sum.put_back
+        == sum.salary
+          + on_line
+          - workdays.sum(it => it.normal_worked()) * 1_000_000
+          - workdays.sum(it => it.unpaid_off()) * 1_000_000
+      and sum.put_back >= 0
+  }
+
+  salary = try weight(sheet)
+  earned = work.sum(stretch => Line.basic.weight_in(stretch, sheet.rules))
+  left = salary + earned - workdays.sum(already_paid) - workdays.sum(lost)
+  put_back = max(0, -left)
+  Sum { salary, put_back, due: left + put_back }
+}
+
+// The salary has paid the first 100% of the normal hours that she worked, whichever line lists
+// them.
+pub fn already_paid(workday: Workday) -> Int { workday.normal_worked() * basic_factor }
+
+// The salary loses unpaid time off at her hourly rate, and covers any that's paid.
+pub fn lost(workday: Workday) -> Int { workday.unpaid_off() * basic_factor }
 
 // How many halves of a month's salary the period pays, if it can have a fixed one.
 pub fn halves_in(period: Period) -> Int? {

@@ -293,38 +293,40 @@ pub fn Sheet.compare(self, work: [Stretch]) -> List<Comparison> {
 
   rate = @basic_pay.hourly()
   Line.all.map(line => {
-    worked = line.total(work, @rules, rate)
-    due = if line == :basic { @basic_due(worked, @workdays(work)) } else { worked }
+    due = if line == :basic {
+      @basic_due(work, @workdays(work))
+    } else {
+      line.total(work, @rules, rate)
+    }
+
     Comparison { line, due, paid: @entry(line) }
   })
 }
 
-// Basic pay has the paid time off too, and any salary in place of the normal hours. It's rounded
-// afresh from its exact weight.
-fn Sheet.basic_due(self, worked: Total, workdays: [Workday]) -> Total {
-  claim result.minutes == worked.minutes + workdays.sum(it => it.paid_off())
-  claim result.weight == @stated_basic(worked.weight, workdays)
+// Basic pay has the paid time off too, or else is a fixed salary. It's rounded afresh from its
+// exact weight.
+fn Sheet.basic_due(self, work: [Stretch], workdays: [Workday]) -> Total {
+  spec earned = work.sum(stretch => Line.basic.exact_weight_in(stretch, @rules))
+  claim result.minutes
+    == work.sum(stretch => Line.basic.exact_minutes_in(stretch, @rules))
+      + workdays.sum(it => it.paid_off())
+  claim result.weight == @stated_basic(earned, workdays)
   claim @basic_pay.rounds_to(result.weight, result.amount.units)
 
   // A salary never leaves her owing, and she loses none of it for paid time off, however long.
   claim if salary.weight(self) is some(fixed) {
     result.amount >= 0
-      and if worked.weight >= 0 and workdays.all(it => it.paid_off() == it.normal) {
+      and if earned >= 0 and workdays.all(it => it.paid_off() == it.normal) {
         result.weight >= fixed
       }
   }
 
-  prove workdays.sum(it => Int(it.normal))
-    == workdays.sum(it => it.normal_worked())
-      + workdays.sum(it => it.paid_off())
-      + workdays.sum(it => it.unpaid_off())
+  rate = @basic_pay.hourly()
+  worked = Line.basic.total(work, @rules, rate)
   paid_off = time_off.paid_minutes(workdays)
-  var weight = worked.weight + paid_off * basic_factor
-  if salary.weight(self) is some(fixed) {
-    weight = max(0, weight + fixed - workdays.sum(it => Int(it.normal)) * basic_factor)
-  }
-
-  Total { minutes: worked.minutes + paid_off, weight, amount: @basic_pay.hourly().pay(weight) }
+  by_the_hour = worked.weight + paid_off * basic_factor
+  weight = salary.add_up(self, work, workdays)?.due else by_the_hour
+  Total { minutes: worked.minutes + paid_off, weight, amount: rate.pay(weight) }
 }
 
 // Each line has one row, with what she entered for it and what this work puts on it, rounded once.
