@@ -68,7 +68,7 @@ pub fn find(sheet: Sheet, work: [Stretch], rows: [Comparison]) -> List<Finding> 
 
   claim fit_every_best_theory(result, sheet, work, rows)
 
-  evidence = gather(sheet, work, rows)
+  evidence = Evidence.of(sheet, work, rows)
   prove every first in evidence.pieces {
     every second in evidence.pieces { first.stretch.is_same_or_clear_of(second.stretch) }
   }
@@ -77,16 +77,14 @@ pub fn find(sheet: Sheet, work: [Stretch], rows: [Comparison]) -> List<Finding> 
     salary.is_on(row.line, sheet) or is_just_hours(row, evidence)
   }
 
-  possible = slips.candidates(work, evidence.workdays)
-  best = evidence.best_theories(possible)
-  may_have_rivals = evidence.may_have_rivals(best, possible)
+  best = evidence.best()
   listed = rows.filter(row => row.differs()).map(row => {
     if is_empty_salary(row, sheet) { return Finding { row, traces: [], may_have_rivals: false } }
-    found = traces(row, best, evidence)
+    found = traces(row, best.theories, evidence)
     Finding {
       row,
       traces: if row.paid.is_empty() { whole_line(row, found, evidence) } else { found },
-      may_have_rivals: may_have_rivals and not row.paid.is_empty(),
+      may_have_rivals: best.may_have_rivals and not row.paid.is_empty(),
     }
   })
 
@@ -110,16 +108,6 @@ pub fn is_empty_salary(row: Comparison, sheet: Sheet) -> Bool {
   row.paid.is_empty() and salary.is_on(row.line, sheet)
 }
 
-fn gather(sheet: Sheet, work: [Stretch], rows: [Comparison]) -> Evidence {
-  Evidence {
-    rows,
-    pieces: slips.pieces(work, sheet.setting()),
-    workdays: sheet.workdays(work),
-    rules: sheet.rules,
-    rate: sheet.basic_pay.hourly(),
-  }
-}
-
 // A line that isn't empty is traced only if every one of the best theories accounts for it, and
 // then has all their traces. An empty line has a cause only if they all name just its minutes.
 pub spec fn fit_every_best_theory(
@@ -128,8 +116,8 @@ pub spec fn fit_every_best_theory(
   work: [Stretch],
   rows: [Comparison],
 ) -> Bool {
-  evidence = gather(sheet, work, rows)
-  best = evidence.best_theories(slips.candidates(work, evidence.workdays))
+  evidence = Evidence.of(sheet, work, rows)
+  best = evidence.best().theories
   every finding in found {
     if paid_nothing(finding.row) {
       finding.traces.all(trace => trace.causes.is_empty()) or every theory in best {

@@ -79,14 +79,7 @@ test "a difference that no slip explains is listed without a trace" {
 fn after(made: [Slip]) -> Evidence {
   sheet = week()
   work = sheet.stretches()
-  blank = Evidence {
-    rows: sheet.compare(work),
-    pieces: slips.pieces(work, sheet.setting()),
-    workdays: sheet.workdays(work),
-    rules: sheet.rules,
-    rate: sheet.basic_pay.hourly(),
-  }
-
+  blank = Evidence.of(sheet, work, sheet.compare(work))
   rows = blank.rows.map(row => {
     printed = blank.replay(row, blank.changes(made), []).due
     Comparison { ..row, paid: Entry { minutes: printed.minutes, amount: printed.amount } }
@@ -97,12 +90,12 @@ fn after(made: [Slip]) -> Evidence {
 
 test "after any two slips, the true hours are named unless one slip gives the same totals" {
   set_time_limit(120s)
-  possible = slips.candidates(week().stretches(), [])
+  possible = after([]).possible
   for i, first in possible {
     for second in possible[i + 1..] {
       evidence = after([first, second])
       true_changes = evidence.changes([first, second])
-      best = evidence.best_theories(possible)
+      best = evidence.best().theories
       is_mimicked = best.any(theory => theory.size == 1 and after(theory).rows == evidence.rows)
       for finding in findings_for(evidence.rows.map(row => (row.line, row.paid))) {
         expect not finding.traces.is_empty()

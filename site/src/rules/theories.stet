@@ -4,7 +4,9 @@ import ./lines { Line, Total }
 import ./money { HourlyRate, Pesos }
 import ./pay_rules { PayRules, basic_factor }
 import ./payslip { Comparison }
+import ./sheet { Sheet }
 import ./slips { Change, Piece, Slip }
+import ./stretches { Stretch }
 import ./time_off { Workday }
 
 // Payroll may round its rate, or each day's pay. So an amount fits a theory if it's within this
@@ -13,18 +15,36 @@ pub const rounding_allowance: Pesos = 1.00
 
 const most_slips = 4
 
+// Enough slips could be made to fit anything, so a theory needs fewer than this many for each
+// figure that it explains. One slip takes one figure, two or three take two, and four take three.
+const slips_per_figure = 2
+
 // Any slip can grow into a pair. After that, only this many of the closest theories grow.
 const kept_growing = 12
 
 // All the theories of the winner's size are then tried, unless there are more than this many.
 const most_rivals = 20_000
 
+// What the search goes by. `possible` has the slips that could have been made.
 pub data Evidence {
   rows: List<Comparison>,
   pieces: List<Piece>,
   workdays: List<Workday>,
+  possible: List<Slip>,
   rules: PayRules,
   rate: HourlyRate,
+}
+
+pub fn Evidence.of(sheet: Sheet, work: [Stretch], rows: [Comparison]) -> Evidence {
+  workdays = sheet.workdays(work)
+  Evidence {
+    rows,
+    pieces: slips.pieces(work, sheet.setting()),
+    possible: slips.candidates(work, workdays),
+    workdays,
+    rules: sheet.rules,
+    rate: sheet.basic_pay.hourly(),
+  }
 }
 
 pub fn Evidence.changes(self, theory: [Slip]) -> List<Change> {
@@ -78,11 +98,10 @@ fn minutes_off(row: Comparison) -> Int { (row.missing_minutes() else 0).abs() }
 
 fn fits(row: Comparison) -> Bool { minutes_off(row) == 0 and amount_fits(row) }
 
-// `picks` are positions in the list of candidates, in order. `explained` counts the payslip's
-// figures that were wrong and that the theory reproduces. It `settles_basic` if Basic pay was
-// wrong, and it reproduces all of that line.
-data Theory {
-  picks: List<Int>,
+// How the payslip compares with what payroll would print after some slips. `explained` counts the
+// figures that were wrong and that the slips reproduce. It `settles_basic` if Basic pay was wrong,
+// and they reproduce all of that line.
+data Fit {
   explained: Int = 0,
   minutes_off: Int = 0,
   amount_off: Pesos = 0,
@@ -91,127 +110,110 @@ data Theory {
   settles_basic: Bool = false,
 }
 
-// Slips have to earn their place, since enough of them could be made to fit anything.
-fn Theory.merit(self) -> (Int, Int) { (2 * @explained - @picks.size, -@picks.size) }
-
-fn Evidence.judge(self, picks: List<Int>, candidates: [Slip]) -> Theory {
-  made = picks.map(pick => candidates[pick])
+fn Evidence.judge(self, made: [Slip]) -> Fit {
   changes = @changes(made)
-  var theory = Theory { picks }
+  var fit = Fit {}
   for row in @rows {
     replayed = @replay(row, changes, @withheld(row.line, made))
-    theory.weigh(minutes_off(row) == 0, minutes_off(replayed) == 0)
-    theory.weigh(amount_fits(row), amount_fits(replayed))
-    theory.minutes_off += minutes_off(replayed)
-    theory.amount_off += (replayed.shortfall() else 0).abs()
-    if minutes_off(replayed) > minutes_off(row) { theory.overshoots = true }
-    if row.line == :basic { theory.settles_basic = fits(replayed) and not fits(row) }
+    fit.weigh(minutes_off(row) == 0, minutes_off(replayed) == 0)
+    fit.weigh(amount_fits(row), amount_fits(replayed))
+    fit.minutes_off += minutes_off(replayed)
+    fit.amount_off += (replayed.shortfall() else 0).abs()
+    if minutes_off(replayed) > minutes_off(row) { fit.overshoots = true }
+    if row.line == :basic { fit.settles_basic = fits(replayed) and not fits(row) }
   }
 
-  theory
+  fit
 }
 
-fn Theory.weigh(edit self, did_fit: Bool, fits_now: Bool) {
+fn Fit.weigh(edit self, did_fit: Bool, fits_now: Bool) {
   if fits_now and not did_fit { @explained += 1 }
   if did_fit and not fits_now { @spoils_a_figure = true }
 }
 
-// The best theories, with the closest first. There's more than one if the totals can't tell them
-// apart, and none if no slip explains anything.
-pub fn Evidence.best_theories(self, possible: [Slip]) -> List<List<Slip>> {
-  candidates = possible.filter(slip => @is_worth_trying(slip))
-  @search(candidates, @docked_time_off(candidates))
+fn Evidence.is_worth_trying(self, slip: Slip) -> Bool {
+  changes_pay = not @changes([slip]).is_empty() or not @withheld(:basic, [slip]).is_empty()
+  changes_pay and not @judge([slip]).spoils_a_figure
 }
 
-// If Basic pay lacks just one day's time off, two days' or all of it, these theories say so, along
-// with the best that can be said of the other lines. The search alone could miss them, since two
-// slips don't earn their place by one figure, and the other lines may need all of `most_slips`.
-fn Evidence.docked_time_off(self, candidates: [Slip]) -> List<List<Slip>> {
-  days = candidates.filter(slip => slip.kind == :time_off_missed)
-  singles = with_one_more([[]], days.size)
-  docked = (copy singles + with_one_more(singles, days.size))
-    .filter(picks => @judge(picks, days).settles_basic)
-    .map(picks => picks.map(pick => days[pick]))
-  first = docked.first() else return []
+// `picks` are the positions of its slips in the list of candidates, in order.
+data Theory { picks: List<Int>, fit: Fit }
 
-  settled = Evidence {
-    ..self,
-    rows: @rows.map(row => @replay(row, [], @withheld(row.line, first))),
+fn picked(picks: [Int], candidates: [Slip]) -> List<Slip> { picks.map(pick => candidates[pick]) }
+
+// A theory gains by each figure that it explains, and loses by each slip. Of two with the same
+// gain, the smaller is better.
+data Merit { gain: Int, brevity: Int }
+Merit is Ordered
+
+fn merit(explained: Int, size: Int) -> Merit {
+  Merit { gain: slips_per_figure * explained - size, brevity: -size }
+}
+
+// What a theory has to do to be believed at all.
+type Goal = gain | settle_basic
+
+// The picks of the best theories so far, in the order in which they were offered, and their merit.
+data Ranking { goal: Goal = :gain, leaders: Set<List<Int>> = Set(), best: Merit? = none }
+
+fn Ranking.offer(edit self, theory: Theory) {
+  own = merit(theory.fit.explained, theory.picks.size)
+  meets_goal = match @goal {
+    :gain => own.gain > 0
+    :settle_basic => theory.fit.settles_basic
   }
 
-  of_work = candidates.filter(slip => not days.has(slip) and settled.is_worth_trying(slip))
-  others = settled.search(of_work, [])
-
-  // The two parts explain different lines, so each choice need only be in one theory.
-  docked.map(made => (others.first() else []) + made) + others.map(made => made + first)
+  if not meets_goal or theory.fit.spoils_a_figure or theory.fit.overshoots { return }
+  if @best is some(best) and own < best { return }
+  if @best != own { (@best, @leaders) = (own, Set()) }
+  @leaders.add(theory.picks)
 }
 
-// Any `docked` theories are tried too, and then Basic pay can't be left unexplained.
-fn Evidence.search(self, candidates: [Slip], docked: [List<Slip>]) -> List<List<Slip>> {
+// The best theories, with the closest first. There's more than one if the totals can't tell them
+// apart, and none if no slip explains anything. They `may_have_rivals` if a theory that was never
+// tried could be as small, and fit as well.
+pub data Best { theories: List<List<Slip>>, may_have_rivals: Bool }
+
+pub fn Evidence.best(self) -> Best {
+  candidates = @possible.filter(slip => @is_worth_trying(slip))
+  found = @search(candidates, @head_start(candidates))
+  Best {
+    may_have_rivals: found.first() is some(winner)
+      and not can_try_all(winner.size, candidates.size),
+    theories: found,
+  }
+}
+
+// Offers the ranking ever larger theories, and gives the slips of those that end up leading it.
+fn Evidence.search(self, candidates: [Slip], take ranking: Ranking) -> List<List<Slip>> {
   wrong_figures =
     @rows.count(row => minutes_off(row) > 0) + @rows.count(row => not amount_fits(row))
-  is_docked = not docked.is_empty()
-  var tried = docked.map(made => @judge(made.filter_map(slip => candidates.find(slip)), candidates))
   var seeds: List<List<Int>> = [[]]
   for size in 1..=most_slips {
-    // It stops once even a theory that explained every figure would be worse than the best so far.
-    best_so_far = best_of(tried, is_docked).first()?.merit() else (0, 0)
-    if (2 * wrong_figures - size, -size) < best_so_far { break }
+    // It stops once even a theory that explained every figure would be worse than the best so far,
+    // or than no slips at all.
+    if merit(wrong_figures, size) < (ranking.best else merit(0, 0)) { break }
     level = @grow(seeds, candidates)
+    for theory in level { ranking.offer(theory) }
     seeds = level.map(it => it.picks)
-    if size > 1 {
-      // All of the time off comes close to many a shortfall, and would crowd out the true slips.
-      seeds.retain(picks => picks.all(pick => candidates[pick] != slips.all_time_off))
-      seeds.truncate(min(seeds.size, kept_growing))
-    }
-
-    tried.append(level)
+    if size > 1 { seeds = closest(seeds, candidates) }
   }
 
   // Past pairs, the search may have dropped a rival of the winner.
-  winner = best_of(tried, is_docked).first()?.picks else return []
-  if winner.size > 2 {
-    tried.append(@grow(seeds_of_rivals(winner, candidates.size), candidates))
+  if ranking.leaders.keys().first() is some(winner) and winner.size > 2 {
+    for rival in @grow(seeds_of_rivals(winner, candidates.size), candidates) {
+      ranking.offer(rival)
+    }
   }
 
-  Set.of(best_of(tried, is_docked).map(theory => theory.picks))
-    .keys()
-    .map(picks => picks.map(pick => candidates[pick]))
-}
-
-// Whether a theory that was never tried could be as small as these, and fit as well.
-pub fn Evidence.may_have_rivals(self, best: [List<Slip>], possible: [Slip]) -> Bool {
-  winner = best.first() else return false
-  not can_try_all(winner.size, possible.count(slip => @is_worth_trying(slip)))
-}
-
-fn can_try_all(size: Int, candidates: Int) -> Bool {
-  var count = 1
-  for i in 0..size { count = count * (candidates - i) / (i + 1) }
-  count <= most_rivals
-}
-
-// These grow into every theory of the winner's size, or else into those that differ by one slip.
-fn seeds_of_rivals(winner: [Int], candidates: Int) -> List<List<Int>> {
-  if not can_try_all(winner.size, candidates) {
-    return winner.map(pick => winner.filter(other => other != pick))
-  }
-
-  var seeds: List<List<Int>> = [[]]
-  for _ in 1..winner.size { seeds = with_one_more(seeds, candidates) }
-  seeds
-}
-
-fn Evidence.is_worth_trying(self, slip: Slip) -> Bool {
-  changes_pay = not @changes([slip]).is_empty() or not @withheld(:basic, [slip]).is_empty()
-  changes_pay and not @judge([0], [slip]).spoils_a_figure
+  ranking.leaders.keys().map(picks => picked(picks, candidates))
 }
 
 // The theories that have one more slip than a seed, with the closest first.
 fn Evidence.grow(self, seeds: [List<Int>], candidates: [Slip]) -> List<Theory> {
   with_one_more(seeds, candidates.size)
-    .map(picks => @judge(picks, candidates))
-    .sorted_by(theory => (-theory.explained, theory.minutes_off, theory.amount_off.units))
+    .map(picks => Theory { fit: @judge(picked(picks, candidates)), picks })
+    .sorted_by(it => (-it.fit.explained, it.fit.minutes_off, it.fit.amount_off.units))
 }
 
 // Adds one more pick to each seed, in every way.
@@ -226,12 +228,67 @@ fn with_one_more(seeds: [List<Int>], candidates: Int) -> List<List<Int>> {
   grown.keys()
 }
 
-fn best_of(tried: [Theory], must_settle_basic: Bool) -> List<Theory> {
-  sound = tried.filter(it => {
-    is_enough = if must_settle_basic { it.settles_basic } else { it.merit().0 > 0 }
-    is_enough and not it.spoils_a_figure and not it.overshoots
-  })
+// The seeds that go on growing. Missing all of the time off comes close to many a shortfall, and
+// would crowd out the true slips.
+fn closest(take seeds: List<List<Int>>, candidates: [Slip]) -> List<List<Int>> {
+  seeds.retain(picks => picks.all(pick => candidates[pick] != slips.all_time_off))
+  seeds.truncate(min(seeds.size, kept_growing))
+  seeds
+}
 
-  best = sound.map(theory => theory.merit()).max() else return []
-  sound.filter(theory => theory.merit() == best)
+// These grow into every theory of the winner's size, or else into those that differ by one slip.
+fn seeds_of_rivals(winner: [Int], candidates: Int) -> List<List<Int>> {
+  if not can_try_all(winner.size, candidates) {
+    return winner.map(pick => winner.filter(other => other != pick))
+  }
+
+  var seeds: List<List<Int>> = [[]]
+  for _ in 1..winner.size { seeds = with_one_more(seeds, candidates) }
+  seeds
+}
+
+fn can_try_all(size: Int, candidates: Int) -> Bool {
+  var count = 1
+  for i in 0..size { count = count * (candidates - i) / (i + 1) }
+  count <= most_rivals
+}
+
+// The search alone could miss docked time off, since two days gain nothing by one figure, and the
+// other lines may need all of `most_slips`. So any that fits leads the ranking from the start, and
+// only a theory that settles Basic pay too can then take its place.
+fn Evidence.head_start(self, candidates: [Slip]) -> Ranking {
+  docked = @docked_time_off(candidates)
+  if docked.is_empty() { return Ranking {} }
+
+  var ranking = Ranking { goal: :settle_basic }
+  for made in docked {
+    ranking.offer(Theory {
+      picks: made.filter_map(slip => candidates.find(slip)),
+      fit: @judge(made),
+    })
+  }
+
+  ranking
+}
+
+// If Basic pay lacks just one day's time off, two days' or all of it, these theories say so, along
+// with the best that can be said of the other lines.
+fn Evidence.docked_time_off(self, candidates: [Slip]) -> List<List<Slip>> {
+  days = candidates.filter(slip => slip.kind == :time_off_missed)
+  singles = with_one_more([[]], days.size)
+  docked = (copy singles + with_one_more(singles, days.size))
+    .map(picks => picked(picks, days))
+    .filter(made => @judge(made).settles_basic)
+  first = docked.first() else return []
+
+  settled = Evidence {
+    ..self,
+    rows: @rows.map(row => @replay(row, [], @withheld(row.line, first))),
+  }
+
+  of_work = candidates.filter(slip => not days.has(slip) and settled.is_worth_trying(slip))
+  others = settled.search(of_work, Ranking {})
+
+  // The two parts explain different lines, so each choice need only be in one theory.
+  docked.map(made => (others.first() else []) + made) + others.map(made => made + first)
 }

@@ -6,23 +6,15 @@ import ./money { Amount }
 import ./payslip { Entry }
 import ./report { Report }
 
-// A drawn sheet's evidence, after up to five slips, with the slips that could have been made. Some
-// figures are blank, and some are ones that no slip would give.
-fn muddle(seed: Int) -> (Evidence, List<Slip>) {
+// A drawn sheet's evidence, after up to five slips. Some figures are blank, and some are ones that
+// no slip would give.
+fn muddle(seed: Int) -> Evidence {
   sheet = drawn.sheet(seed)
   work = sheet.stretches()
-  possible = slips.candidates(work, sheet.workdays(work))
-  blank = Evidence {
-    rows: sheet.compare(work),
-    pieces: slips.pieces(work, sheet.setting()),
-    workdays: sheet.workdays(work),
-    rules: sheet.rules,
-    rate: sheet.basic_pay.hourly(),
-  }
-
+  blank = Evidence.of(sheet, work, sheet.compare(work))
   var rng = random.stream(seed, 2), rows = List<Comparison>()
-  made = rng.sample(possible, 1 + rng.below(5))
-  changes = blank.changes(possible.filter(slip => made.has(slip)))
+  made = rng.sample(blank.possible, 1 + rng.below(5))
+  changes = blank.changes(blank.possible.filter(slip => made.has(slip)))
   for row in blank.rows {
     printed = blank.replay(row, changes, blank.withheld(row.line, made)).due
     paid = match rng.below(8) {
@@ -35,7 +27,7 @@ fn muddle(seed: Int) -> (Evidence, List<Slip>) {
     rows.push(Comparison { ..row, paid })
   }
 
-  (Evidence { ..blank, rows }, possible)
+  Evidence { ..blank, rows }
 }
 
 fn as_printed(evidence: Evidence, theory: [Slip]) -> List<Comparison> {
@@ -45,8 +37,8 @@ fn as_printed(evidence: Evidence, theory: [Slip]) -> List<Comparison> {
 
 test "no theory makes a right figure wrong, or takes a line's hours further off" {
   set_time_limit(120s)
-  (evidence, possible) = muddle(each(0..drawn.sheets_tried))
-  for theory in evidence.best_theories(possible) {
+  evidence = muddle(each(0..drawn.sheets_tried))
+  for theory in evidence.best().theories {
     for i, replayed in as_printed(evidence, theory) {
       expect minutes_off(replayed) <= minutes_off(evidence.rows[i])
       expect amount_fits(replayed) or not amount_fits(evidence.rows[i])
@@ -56,8 +48,8 @@ test "no theory makes a right figure wrong, or takes a line's hours further off"
 
 test "a rival that differs from the best theory by one slip, and prints the same, isn't dropped" {
   set_time_limit(120s)
-  (evidence, possible) = muddle(each(0..drawn.sheets_tried))
-  best = evidence.best_theories(possible)
+  evidence = muddle(each(0..drawn.sheets_tried))
+  (best, possible) = (evidence.best().theories, evidence.possible)
   winner = best.first() else return
   printed = as_printed(evidence, winner)
   for added in possible.filter(slip => not winner.has(slip) and evidence.is_worth_trying(slip)) {
