@@ -48,7 +48,7 @@ test "the page shows the clerk's hours and amounts, and all of the claim" {
   expect tab.texts(css(".paper li")) == written.sections.flat_map(it => it.items)
   expect tab.texts(css(".difference p")) == written.differences.flat_map(item => {
     var lines: List<Text> = [item.figures]
-    for hours in item.hours { lines.push("{hours.when} {hours.what} {hours.amount}") }
+    for hours in item.details { lines.push("{hours.when} {hours.what} {hours.amount}") }
     if item.caveat is some(caveat) { lines.push(caveat) }
     lines
   })

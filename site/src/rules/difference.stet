@@ -2,7 +2,7 @@
 import ./basic_sum
 import ./findings { Finding }
 import ./pay_rules { basic_factor }
-import ./payslip { Entry }
+import ./payslip { Comparison, Entry }
 import ./report { Report }
 import ./salary
 import ./sheet { Sheet }
@@ -11,34 +11,45 @@ import ./theories
 import ./time_off { Workday }
 import ./words
 
-// Some of one shift's hours, which were all paid wrongly in the same way, or one day's time off.
-// An empty salary has the steps of its sum instead.
-pub data NamedHours { when: Text, what: Text, amount: Text }
+// A sum of money in the claim, with what it's for. That's some of one shift's hours, which were all
+// paid wrongly in the same way, or one day's time off, or one step of Basic pay.
+pub data Detail { when: Text, what: Text, amount: Text }
 
+pub fn Detail.text(self) -> Text { "{@when}: {@what} ({@amount})" }
+
+// If it `has_basic_steps`, its details are how Basic pay adds up. Otherwise they're the hours
+// named.
 pub data Difference {
   key line: Text,
   verdict: Text,
   is_short: Bool,
   figures: Text,
-  hours: List<NamedHours>,
-  caveat: Text?,
+  details: List<Detail> = [],
+  has_basic_steps: Bool = false,
+  caveat: Text? = none,
 }
 
 pub fn Difference.of(finding: Finding, sheet: Sheet, report: Report) -> Difference {
-  row = finding.row
+  stated = unexplained(finding.row, sheet)
+  match finding.kind {
+    :empty_salary => Difference {
+      ..stated,
+      details: basic_steps(sheet, report),
+      has_basic_steps: true,
+    }
+    :empty | :paid_something => Difference {
+      ..stated,
+      details: named_hours(finding.sure_changes(), sheet)
+        + finding.sure_time_off().map(it => named_time_off(it, sheet)),
+      caveat: caveat(finding, sheet, report),
+    }
+  }
+}
+
+// What was due and what was paid, with nothing yet about why they differ.
+fn unexplained(row: Comparison, sheet: Sheet) -> Difference {
   (shortfall, minutes) = (row.shortfall() else 0, row.missing_minutes() else 0)
   due_hours = if salary.is_on(row.line, sheet) { "" } else { "{words.duration(row.due.minutes)}, " }
-  hours = if findings.is_empty_salary(row, sheet) {
-    basic_sum.shown(sheet, report).map(step => NamedHours {
-      when: step.when,
-      what: step.what,
-      amount: words.worth(step.weight, sheet.basic_pay),
-    })
-  } else {
-    named_hours(finding.sure_changes(), sheet)
-      + finding.sure_time_off().map(it => named_time_off(it, sheet))
-  }
-
   Difference {
     line: row.line.label,
     verdict: if shortfall != 0 {
@@ -48,8 +59,6 @@ pub fn Difference.of(finding: Finding, sheet: Sheet, report: Report) -> Differen
     },
     is_short: if shortfall != 0 { shortfall > 0 } else { minutes > 0 },
     figures: "Due: {due_hours}{words.pesos(row.due.amount)}. On the payslip: {as_printed(row.paid)}.",
-    hours,
-    caveat: caveat(finding, sheet, report),
   }
 }
 
@@ -60,7 +69,15 @@ fn as_printed(paid: Entry) -> Text {
   "{text}, less {words.pesos(deduction)} for absences and lateness, which leaves {words.pesos(net)}"
 }
 
-fn named_hours(changes: [Change], sheet: Sheet) -> List<NamedHours> {
+pub fn basic_steps(sheet: Sheet, report: Report) -> List<Detail> {
+  basic_sum.shown(sheet, report).map(step => Detail {
+    when: step.when,
+    what: step.what,
+    amount: words.worth(step.weight, sheet.basic_pay),
+  })
+}
+
+fn named_hours(changes: [Change], sheet: Sheet) -> List<Detail> {
   var groups = Map<(Int, Int?, Int?), List<Change>>()
   for change in changes {
     groups.get_or_insert((change.stretch.shift_day, change.due, change.paid), []).push(change)
@@ -69,7 +86,7 @@ fn named_hours(changes: [Change], sheet: Sheet) -> List<NamedHours> {
   groups.map((_, group) => {
     spans = group.map(change => change.stretch.span)
     weight = group.sum(change => change.missed_weight())
-    NamedHours {
+    Detail {
       when: words.dated_spans(spans),
       what: "{words.duration(spans.sum(span => span.minutes()))} {treatment(group[0])}",
       amount: words.worth(weight, sheet.basic_pay),
@@ -77,8 +94,8 @@ fn named_hours(changes: [Change], sheet: Sheet) -> List<NamedHours> {
   })
 }
 
-fn named_time_off(workday: Workday, sheet: Sheet) -> NamedHours {
-  NamedHours {
+fn named_time_off(workday: Workday, sheet: Sheet) -> Detail {
+  Detail {
     when: words.day(workday.day),
     what: "{words.time_off(workday)} left off this line, due at 100%",
     amount: words.worth(workday.paid_off() * basic_factor, sheet.basic_pay),
@@ -92,7 +109,6 @@ fn treatment(change: Change) -> Text {
 }
 
 fn caveat(finding: Finding, sheet: Sheet, report: Report) -> Text? {
-  if findings.is_empty_salary(finding.row, sheet) { return none }
   trace = finding.traces.first() else return untraced(finding, sheet, report)
   if not finding.is_pinned_down() {
     return "The totals fit more than one set of hours. Payroll's daily records would settle it."

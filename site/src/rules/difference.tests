@@ -5,7 +5,7 @@ import ./lines { Line }
 
 test "a difference that can't be traced says so, and lists the line's hours" {
   [item] = example_letter([(:special, Entry { minutes: 77 })]).differences else panic("one differs")
-  expect item.verdict == "4h 43m missing" and item.hours.is_empty()
+  expect item.verdict == "4h 43m missing" and item.details.is_empty()
   expect item.caveat
     == "This couldn't be traced to particular hours. The line should cover Fri 21 Aug 00:00–02:00, 03:00–07:00."
 }
@@ -32,7 +32,7 @@ test "hours that are traced can leave some of the money unexplained" {
 
 test "when several shifts would fit, the claim says so and names no hours" {
   letter = example_letter([(:night, Entry { minutes: 70 * 60, amount: 1_301.52 })])
-  expect letter.differences[0].hours.is_empty()
+  expect letter.differences[0].details.is_empty()
   expect letter.differences[0].caveat?.starts_with("The totals fit more than one set") == true
   expect section(letter, "Likely causes")[0]
     .contains("differential was left out (17 Aug, 18 Aug, 19 Aug, 22 Aug,")

@@ -85,7 +85,7 @@ test "on a drawn sheet, docked time off is traced even if the other lines are bl
   finding = basic_finding(sheet) else return
   row = finding.row
   is_rounding = (row.missing_minutes() else 0) == 0 and (row.shortfall() else 0).abs() <= 1
-  expect is_rounding or findings.is_empty_salary(row, sheet) or not finding.traces.is_empty()
+  expect is_rounding or finding.kind == :empty_salary or not finding.traces.is_empty()
 }
 
 const kinds_of_pay = [

@@ -1,5 +1,5 @@
 // A line that paid nothing has all of its hours named, whatever the other lines say.
-import ./difference { NamedHours }
+import ./difference { Detail }
 import ./example
 import ./helpers {
   filled, hours, letter_of, nothing, outcome, right_basic, right_night, section, sep, stayed_on,
@@ -13,8 +13,8 @@ test "a night differential of nothing names all 11 nights, whichever figures wer
     found = outcome(with_payslip(filled(), [right_basic, (:night, entry)]))
     [night] = found.differences else panic("one differs")
     expect night.caveat is none
-    expect night.hours.size == 11 and found.traced == "77h"
-    expect night.hours[0] == NamedHours {
+    expect night.details.size == 11 and found.traced == "77h"
+    expect night.details[0] == Detail {
       when: "Tue 1 Sep 22:00–00:00; Wed 2 Sep 00:00–02:00, 03:00–06:00",
       what: "7h left off this line, due at 10%",
       amount: "₱105.0000",
@@ -33,8 +33,8 @@ test "overtime of nothing names all five mornings" {
     (:overtime, nothing),
   ]))
   expect (found.balance, found.traced) == (937.50, "5h")
-  expect found.differences.map(it => it.hours.size) == [5]
-  expect found.differences[0].hours[0] == NamedHours {
+  expect found.differences.map(it => it.details.size) == [5]
+  expect found.differences[0].details[0] == Detail {
     when: "Wed 2 Sep 07:00–08:00",
     what: "1h left off this line, due at 125%",
     amount: "₱187.5000",
@@ -48,7 +48,7 @@ test "a minute that's missing from two empty lines counts once" {
     (:overtime, nothing),
   ]))
   expect (found.balance, found.traced) == (15_292.50, "93h")
-  expect found.differences.map(it => it.hours.size) == [11, 11, 5]
+  expect found.differences.map(it => it.details.size) == [11, 11, 5]
 }
 
 test "a line that paid something is still traced beside an empty one" {
@@ -59,8 +59,8 @@ test "a line that paid something is still traced beside an empty one" {
     (:overtime, paid),
   ]))
   expect (found.balance, found.traced) == (1_436.25, "78h 30m")
-  expect found.differences[0].hours.size == 11
-  expect found.differences[1].hours.map(it => it.when) == ["Thu 3 Sep 07:00–08:30"]
+  expect found.differences[0].details.size == 11
+  expect found.differences[1].details.map(it => it.when) == ["Thu 3 Sep 07:00–08:30"]
 }
 
 test "emptying the example's night differential leaves its other lines as they were" {
@@ -73,7 +73,7 @@ test "emptying the example's night differential leaves its other lines as they w
   before.remove(1)
   night = after.differences.remove(1)
   expect after.differences == before
-  expect night.hours.map(it => it.what.cut(' ').0)
+  expect night.details.map(it => it.what.cut(' ').0)
     == ["7h", "7h", "7h", "2h", "5h", "7h", "7h", "7h", "7h", "7h", "7h", "2h", "4h", "1h"]
 }
 
@@ -93,8 +93,8 @@ test "an hour that another line overpaid by more is named on the empty line, but
   ])
   sheet.add_holiday(Holiday { day: sep(7), name: "Fiesta", kind: :special })
   found = outcome(sheet)
-  expect found.differences[0].hours.sum(it => it.what.cut('h').0.to_int() else 0) == 77
-  expect found.differences[1].hours.map(it => it.when) == ["Tue 8 Sep 00:00–02:00, 03:00–07:00"]
+  expect found.differences[0].details.sum(it => it.what.cut('h').0.to_int() else 0) == 77
+  expect found.differences[1].details.map(it => it.when) == ["Tue 8 Sep 00:00–02:00, 03:00–07:00"]
   expect found.traced == "72h"
 }
 
@@ -102,13 +102,13 @@ test "an empty line whose rate is 0% has its hours named, and none of them is un
   var sheet = with_payslip(filled(), [right_basic, (:night, nothing)])
   sheet.rules.night_extra = 0
   found = outcome(sheet)
-  expect found.differences.map(it => it.hours.size) == [11] and found.traced == "0h"
+  expect found.differences.map(it => it.details.size) == [11] and found.traced == "0h"
 }
 
 test "a stretch that the search cuts in two is still named whole" {
   // A count that restarted at midnight would reach overtime at 09:00, partway through 07:00–10:00.
   found = outcome(with_payslip(filled(shifts: [stayed_on(sep(1), 180)]), [(:overtime, nothing)]))
-  expect found.differences[0].hours.map(it => it.when) == ["Wed 2 Sep 07:00–10:00"]
+  expect found.differences[0].details.map(it => it.when) == ["Wed 2 Sep 07:00–10:00"]
   expect found.traced == "3h"
 }
 
@@ -119,5 +119,5 @@ test "an empty line that's due less than a peso isn't put down to rounding" {
   found = outcome(sheet)
   night = found.differences.last() else panic("it differs")
   expect night.verdict == "₱0.92 short" and night.caveat is none
-  expect night.hours.size == 11
+  expect night.details.size == 11
 }

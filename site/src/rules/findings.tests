@@ -2,6 +2,7 @@ import ./clock
 import ./helpers { aug, letter_of, section, sep, unfilled, usual_meal, with_payslip, worked }
 import ./lines { Line }
 import ./money { BasicPay }
+import ./payslip { Entry }
 import ./sheet { Period }
 
 // She earns 100 an hour. Thursday's shift runs into a special day, and Tuesday's has overtime.

@@ -1,13 +1,12 @@
 // The claim, in words. The page draws it, and `text` writes the same thing for an email.
 import ./approvals { UnapprovedWork, WaitingSwap }
-import ./basic_sum
 import ./difference { Difference }
-import ./findings
 import ./money { Pesos }
 import ./report { Report }
 import ./sheet { Sheet }
 import ./stretches { minutes_in }
 import ./time_off { Workday }
+import ./tracing
 import ./words
 
 pub const title = "Pay correction claim"
@@ -42,7 +41,7 @@ pub fn Letter.of(sheet: Sheet, report: Report) -> Letter {
 
   // Only an empty line's hours are ever named without a caveat.
   claim (result.caveat is none) == every finding in report.findings {
-    findings.paid_nothing(finding.row)
+    tracing.paid_nothing(finding.row)
       or (finding.sure_changes().is_empty() and finding.sure_time_off().is_empty())
   }
 
@@ -55,9 +54,14 @@ pub fn Letter.of(sheet: Sheet, report: Report) -> Letter {
   missing = report.unapproved.map(unapproved)
     + report.unapproved_leave().map(leave_taken)
     + report.waiting_swaps.map(waiting)
+  differences = report.findings.map(finding => Difference.of(finding, sheet, report))
+
+  // The steps are given once, so they have no section if they're already under a difference.
+  is_given = differences.any(it => it.has_basic_steps)
+  steps = if is_given { [] } else { difference.basic_steps(sheet, report) }
   sections = [
     Section { title: "Likely causes", items: difference.causes(report.findings) },
-    Section { title: "How Basic pay adds up", items: basic_steps(sheet, report) },
+    Section { title: "How Basic pay adds up", items: steps.map(step => step.text()) },
     Section {
       title: "Approvals still missing",
       items: if missing.is_empty() { ["None."] } else { missing },
@@ -71,7 +75,7 @@ pub fn Letter.of(sheet: Sheet, report: Report) -> Letter {
   Letter {
     facts: facts.filter(fact => not fact.1.is_empty()),
     request: request(report),
-    differences: report.findings.map(finding => Difference.of(finding, sheet, report)),
+    differences,
     caveat: if has_fitted_hours { simplest_fit } else { none },
     sections: sections.filter(section => not section.items.is_empty()),
   }
@@ -125,13 +129,6 @@ fn request(report: Report) -> Text {
   if balance <= 0 { return "{figures} No money is claimed." }
   is_net = report.rows.any(row => (row.shortfall() else 0) < 0)
   "{figures} Please review the differences below and pay the remaining {words.pesos(balance)}{if is_net { ", which allows for the lines that were overpaid" } else { "" }}."
-}
-
-// An empty salary has these among the differences, so they aren't given again.
-fn basic_steps(sheet: Sheet, report: Report) -> List<Text> {
-  if report.findings.any(finding => findings.is_empty_salary(finding.row, sheet)) { return [] }
-  basic_sum.shown(sheet, report)
-    .map(step => "{step.when}: {step.what} ({words.worth(step.weight, sheet.basic_pay)})")
 }
 
 fn unapproved(work: UnapprovedWork) -> Text {
@@ -204,7 +201,7 @@ pub fn Letter.text(self) -> Text {
   lines.append(["", @request])
   for i, item in @differences {
     lines.append(["", "{i + 1}. {item.line}: {item.verdict}", item.figures])
-    for hours in item.hours { lines.push("- {hours.when}: {hours.what} ({hours.amount})") }
+    for detail in item.details { lines.push("- {detail.text()}") }
     if item.caveat is some(caveat) { lines.push(caveat) }
   }
 

@@ -3,6 +3,7 @@
 import ./findings { Finding }
 import ./lines { Line }
 import ./theories { rounding_allowance }
+import ./tracing
 
 // Each empty line whose hours count as paid, with the overpaid line that covers them.
 pub fn covers(found: [Finding]) -> Map<Line, Line> {
@@ -48,7 +49,7 @@ fn could_cover(overpaid: Line, empty: Line, found: [Finding]) -> Bool {
   claim result
     == (found.first_where(it => it.row.line == overpaid) is some(over)
       and found.first_where(it => it.row.line == empty) is some(short)
-      and findings.paid_nothing(short.row)
+      and tracing.paid_nothing(short.row)
       and short.row.due.amount > 0
       and over.sure_changes().is_empty()
       and over.sure_time_off().is_empty()

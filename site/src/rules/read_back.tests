@@ -151,7 +151,7 @@ test "each entry of named hours has its own minutes, length, rate and money" {
   text = written.text()
   for i, item in written.differences {
     // An empty salary has the steps of its sum, which the next test reads.
-    if item.hours.first()?.when == "Salary" { continue }
+    if item.details.first()?.when == "Salary" { continue }
     var paid = Map<Int, Int?>()
     for change in report.findings[i].sure_changes() {
       for minute in change.stretch.span.from..change.stretch.span.to { paid[minute] = change.paid }
@@ -159,8 +159,8 @@ test "each entry of named hours has its own minutes, length, rate and money" {
 
     // Time off comes last, and has its day and length in place of times.
     withheld = report.findings[i].sure_time_off()
-    of_work = item.hours[..item.hours.size - withheld.size]
-    expect item.hours[of_work.size..].map(
+    of_work = item.details[..item.details.size - withheld.size]
+    expect item.details[of_work.size..].map(
       it => (it.when, "{it.what.cut_text(" of paid ").0}", digits(it.amount))
     )
       == clerk.attendance(sheet)
@@ -233,7 +233,7 @@ test "the claim says once that other hours may fit, just when it names some on a
     entry = sheet.payslip[line]
     has_hours = (entry.minutes else 0) > 0 and not (line == :basic and sheet.basic_pay.is_fixed)
     (has_hours or (entry.amount else 0) > 0 or (entry.deduction else 0) > 0)
-      and written.differences.any(it => it.line == line.label and not it.hours.is_empty())
+      and written.differences.any(it => it.line == line.label and not it.details.is_empty())
   })
 
   paragraphs = written.text().split_text("\n\n").list()

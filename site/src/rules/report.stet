@@ -10,6 +10,7 @@ import ./sheet { Sheet }
 import ./slips { Change }
 import ./stretches { Stretch }
 import ./time_off { Workday }
+import ./tracing
 
 part proofs/report
 
@@ -44,7 +45,7 @@ pub fn Report.new(sheet: Sheet) -> Report {
 
   // Time off is named only if it's paid, on the basic line, and then only once.
   claim every finding in result.findings {
-    findings.names_time_off_once(finding.sure_time_off(), finding.row.line, result.workdays)
+    tracing.names_time_off_once(finding.sure_time_off(), finding.row.line, result.workdays)
   }
 
   // No hours or causes rest on only some of the best explanations.
@@ -53,7 +54,7 @@ pub fn Report.new(sheet: Sheet) -> Report {
   // A line that paid nothing names every minute that belongs on it, once, and no other, unless
   // it's a fixed salary.
   claim every finding in result.findings {
-    if findings.paid_nothing(finding.row) and not salary.is_on(finding.row.line, sheet) {
+    if tracing.paid_nothing(finding.row) and not salary.is_on(finding.row.line, sheet) {
       every minute: Int {
         finding.sure_changes().count(change => change.stretch.span.has(minute))
           == (if result.work.any(it => finding.row.line.has_minute(minute, it, sheet.rules)) {
@@ -67,9 +68,9 @@ pub fn Report.new(sheet: Sheet) -> Report {
 
   // It names all of its paid time off too, and a salary that paid nothing names no hours.
   claim every finding in result.findings {
-    if findings.paid_nothing(finding.row) and salary.is_on(finding.row.line, sheet) {
+    if tracing.paid_nothing(finding.row) and salary.is_on(finding.row.line, sheet) {
       not finding.names_hours()
-    } else if findings.paid_nothing(finding.row) {
+    } else if tracing.paid_nothing(finding.row) {
       finding.sure_time_off() == time_off.paid_on(finding.row.line, result.workdays)
     }
   }

@@ -138,7 +138,7 @@ test "an empty line's minutes are all named, and each loss counts once, whatever
     expect each_minute(named.map(it => it.stretch)) == each_minute(belonging)
     expect named.sum(it => it.missed_weight()) == row.due.weight
     expect written.differences[i].caveat is none
-    expect written.differences[i].hours.all(it => it.what.contains("left off this line"))
+    expect written.differences[i].details.all(it => it.what.contains("left off this line"))
   }
 
   losses.retain((_, loss) => loss > 0)

@@ -99,5 +99,5 @@ test "three shifts aren't named if three others fit as well" {
   found = outcome(overtime_short_by(356, [169, 71, 126, 174, 30, 118, 112, 159, 85, 163, 69]))
   overtime = found.differences[0]
   expect overtime.caveat?.starts_with("The totals fit more than one set") == true
-  expect overtime.hours.is_empty() and found.traced == "0h"
+  expect overtime.details.is_empty() and found.traced == "0h"
 }

@@ -76,7 +76,7 @@ test "when any few of 11 nights are missing, the claim doesn't pick one" {
     (:basic, Entry { minutes: kept * 8 * 60, amount: Pesos.units(kept * 1_200_00) }),
     (:night, Entry { minutes: kept * 7 * 60, amount: Pesos.units(kept * 105_00) }),
   ]))
-  expect found.differences.map(it => it.hours.size) == [0, 0] and found.traced == "0h"
+  expect found.differences.map(it => it.details.size) == [0, 0] and found.traced == "0h"
 }
 
 test "four slips at once are traced: three shifts' overtime, and one of two holidays" {
@@ -92,7 +92,7 @@ test "four slips at once are traced: three shifts' overtime, and one of two holi
     sheet.add_holiday(Holiday { day: sep(date), name: "Fiesta", kind: :special })
   }
 
-  expect outcome(sheet).differences.map(it => it.hours.map(hours => hours.when)) == [
+  expect outcome(sheet).differences.map(it => it.details.map(hours => hours.when)) == [
     ["Wed 2 Sep 07:00–07:10", "Fri 4 Sep 07:00–07:40", "Tue 8 Sep 07:00–09:40"],
     ["Thu 10 Sep 00:00–02:00, 03:00–07:00", "Thu 10 Sep 22:00–00:00"],
   ]

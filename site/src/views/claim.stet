@@ -86,11 +86,11 @@ view Item(number: Int, item: Difference) {
       <span>"{number}. {item.line} "</span><span class.short={item.is_short}>{item.verdict}</span>
     </h3>
     <p class="muted">{item.figures}</p>
-    for i, hours in item.hours key i {
+    for i, detail in item.details key i {
       <p class="hours">
-        <b><Unbroken text={hours.when}/></b>
-        <span>{hours.what}</span>
-        <span class="amount">{hours.amount}</span>
+        <b><Unbroken text={detail.when}/></b>
+        <span>{detail.what}</span>
+        <span class="amount">{detail.amount}</span>
       </p>
     }
     if item.caveat is some(caveat) { <p><Unbroken text={caveat}/></p> }
