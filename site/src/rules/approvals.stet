@@ -1,6 +1,7 @@
 // The approvals that are still missing. Work counts toward what's due with or without one.
 import ./clock { Day }
 import ./money { Pesos }
+import ./payslip { Comparison, total_due }
 import ./roster { Swap }
 import ./sheet { Sheet }
 import ./stretches { Stretch }
@@ -61,7 +62,8 @@ pub fn is_in_claim(swap: Swap, sheet: Sheet, work: [Stretch]) -> Bool {
 // `effect` is how much the period's pay would rise if the swap were approved.
 pub data WaitingSwap { swap: Swap, effect: Pesos }
 
-pub fn waiting_swaps(sheet: Sheet, work: [Stretch]) -> List<WaitingSwap> {
+// `rows` have what's due as things stand.
+pub fn waiting_swaps(sheet: Sheet, work: [Stretch], rows: [Comparison]) -> List<WaitingSwap> {
   claim lists_waiting_swaps(result, sheet, work)
 
   var found = List<WaitingSwap>()
@@ -73,7 +75,8 @@ pub fn waiting_swaps(sheet: Sheet, work: [Stretch]) -> List<WaitingSwap> {
     if swap.is_approved() or not is_in_claim(swap, sheet, work) { continue }
     var supposed = copy sheet
     supposed.roster.swaps[i].approved_by = "anyone"
-    found.push(WaitingSwap { swap, effect: total_due(supposed) - total_due(sheet) })
+    if_approved = supposed.compare(supposed.stretches())
+    found.push(WaitingSwap { swap, effect: total_due(if_approved) - total_due(rows) })
   }
 
   found
@@ -92,5 +95,3 @@ spec fn could_matter(swap: Swap, sheet: Sheet, work: [Stretch]) -> Bool {
     swap.touches(if is_by_calendar { stretch.terms.date } else { stretch.shift_day })
   }
 }
-
-fn total_due(sheet: Sheet) -> Pesos { sheet.compare(sheet.stretches()).sum(row => row.due.amount) }

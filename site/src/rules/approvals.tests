@@ -22,7 +22,7 @@ fn lines_due(sheet: Sheet) -> List<(lines.Line, Int, Pesos)> {
 test "a rest day that's given a colleague's hours keeps its pay, and needs no other approval" {
   sheet = night_for_bea(saturday)
   expect lines_due(sheet) == [(:night, 7, 136.50), (:rest_day, 8, 1_560)]
-  expect total_due(sheet) == 1_696.50 and Report(sheet).missing_approvals() == 0
+  expect Report(sheet).total_due() == 1_696.50 and Report(sheet).missing_approvals() == 0
 }
 
 test "only the overtime after those hours lacks an approval" {
@@ -35,7 +35,7 @@ test "only the overtime after those hours lacks an approval" {
 test "while that swap is waiting, two approvals are missing and the same is due" {
   var sheet = night_for_bea(saturday)
   sheet.roster.swaps[0].approved_by = none
-  expect total_due(sheet) == 1_696.50 and Report(sheet).missing_approvals() == 2
+  expect Report(sheet).total_due() == 1_696.50 and Report(sheet).missing_approvals() == 2
   expect letter_of(sheet).text().contains("approving it wouldn't change what's due")
 }
 
@@ -43,13 +43,13 @@ test "by the calendar, a Sunday that's given hours is a rest day until midnight"
   var sheet = night_for_bea(sep(6))
   sheet.rules.rest_day_rule = :calendar_day
   expect lines_due(sheet) == [(:basic, 6, 900), (:night, 7, 114), (:rest_day, 2, 390)]
-  expect total_due(sheet) == 1_404
+  expect Report(sheet).total_due() == 1_404
 }
 
 test "a Saturday that's swapped for a Friday is a workday" {
   var sheet = night_for_bea(saturday)
   sheet.roster.swaps = [Swap { day: sep(4), trade: :days(saturday), approved_by: "Joy" }]
-  expect total_due(sheet) == 1_305
+  expect Report(sheet).total_due() == 1_305
 }
 
 test "a swap that's waiting says how it would change the pay, and one in another period isn't listed" {

@@ -66,12 +66,12 @@ fn by_the_hour(sheet: Sheet, report: Report) -> List<Step> {
     weight: total.weight,
   }
 
-  withheld = report.withheld()
+  underpaid = report.underpaid_time_off()
   [worked] + report.workdays.filter(it => it.time_off() > 0).map(it => Step {
     when: words.day(it.day),
     what: words.time_off(it),
     weight: it.paid_off() * basic_factor,
-    is_underpaid: withheld.has(it),
+    is_underpaid: underpaid.has(it),
   })
 }
 
@@ -83,14 +83,14 @@ fn salary_step(weight: Int, sheet: Sheet) -> Step {
 fn off_the_salary(report: Report) -> List<Step> {
   claim result.sum(step => step.weight) == -report.workdays.sum(it => it.unpaid_off()) * 1_000_000
 
-  withheld = report.withheld()
+  underpaid = report.underpaid_time_off()
   report.workdays.filter(it => it.time_off() > 0).map(it => {
     note = if it.paid_off() > 0 { ", which the salary covers" } else { "" }
     Step {
       when: words.day(it.day),
       what: "{words.time_off(it)}{note}",
       weight: -salary.lost(it),
-      is_underpaid: withheld.has(it),
+      is_underpaid: underpaid.has(it),
     }
   })
 }

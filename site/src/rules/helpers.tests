@@ -134,7 +134,7 @@ pub fn outcome(sheet: Sheet) -> Outcome {
   report = Report(sheet)
   Outcome {
     balance: report.balance(),
-    traced: words.duration(minutes_in(report.underpaid())),
+    traced: words.duration(minutes_in(report.underpaid_work())),
     differences: Letter.of(sheet, report).differences,
   }
 }

@@ -24,7 +24,7 @@ pub data Row {
 pub Row is fields.Fields
 
 pub fn rows(sheet: Sheet, report: Report) -> List<Row> {
-  underpaid = report.underpaid()
+  underpaid = report.underpaid_work()
   report.work.map(stretch => {
     premiums = stretch.terms.premiums
     factor = sheet.rules.factor(premiums)

@@ -67,7 +67,7 @@ pub fn Letter.of(sheet: Sheet, report: Report) -> Letter {
       items: if missing.is_empty() { ["None."] } else { missing },
     },
     Section { title: "Approvals on record", items: on_record(sheet, report) },
-    Section { title: "Lines left out of the total", items: unchecked(report) },
+    Section { title: "Lines left out of the total", items: left_out_lines(report) },
     Section { title: "How this was worked out", items: method(sheet) },
   ]
 
@@ -95,7 +95,7 @@ spec fn asks_for_nothing(text: Str) -> Bool {
 
 // If there's a balance, the text names each line that it leaves out, and says what that means.
 spec fn warns_of_left_out(report: Report, text: Str) -> Bool {
-  (every row in report.rows { row.paid.amount is none }) or every row in report.unchecked() {
+  (every row in report.rows { row.paid.amount is none }) or every row in report.left_out() {
     text.contains(row.line.label.lower_ascii())
       and text.contains("The real difference may be larger or smaller.")
   }
@@ -105,7 +105,7 @@ spec fn warns_of_left_out(report: Report, text: Str) -> Bool {
 pub fn left_out_warning(report: Report) -> Text? {
   claim warns_of_left_out(report, result else "")
 
-  names = report.unchecked().map(row => row.line.label.lower_ascii())
+  names = report.left_out().map(row => row.line.label.lower_ascii())
   if not report.has_amounts() or names.is_empty() { return none }
   they_are_not = if names.size == 1 { "it isn't" } else { "they aren't" }
   "No amount was entered for {names.join(", ")}, so {they_are_not} counted. The real difference may be larger or smaller."
@@ -125,7 +125,7 @@ fn request(report: Report) -> Text {
 
   balance = report.balance()
   warning = if left_out_warning(report) is some(text) { " {text}" } else { "" }
-  figures = "By my records, the lines that I checked should come to {words.pesos(report.paid() + balance)}, and the payslip has {words.pesos(report.paid())}.{warning}"
+  figures = "By my records, the lines that I checked should come to {words.pesos(report.due_where_entered())}, and the payslip has {words.pesos(report.paid())}.{warning}"
   if balance <= 0 { return "{figures} No money is claimed." }
   is_net = report.rows.any(row => (row.shortfall() else 0) < 0)
   "{figures} Please review the differences below and pay the remaining {words.pesos(balance)}{if is_net { ", which allows for the lines that were overpaid" } else { "" }}."
@@ -170,8 +170,8 @@ fn on_record(sheet: Sheet, report: Report) -> List<Text> {
   for_shifts + for_leave + for_swaps
 }
 
-fn unchecked(report: Report) -> List<Text> {
-  report.unchecked().map(
+fn left_out_lines(report: Report) -> List<Text> {
+  report.left_out().map(
     row => "{row.line.label}: {words.pesos(row.due.amount)} is due, and the payslip's amount wasn't entered."
   )
 }

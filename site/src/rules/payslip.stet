@@ -42,6 +42,8 @@ pub fn Comparison.differs(self) -> Bool {
   (@missing_minutes() else 0) != 0 or (@shortfall() else 0) != 0
 }
 
+pub fn total_due(rows: [Comparison]) -> Pesos { rows.sum(row => row.due.amount) }
+
 // What she's owed in all. A line that was overpaid counts against her.
 pub fn balance(comparisons: [Comparison]) -> Pesos {
   // Paying this brings what she got, on the lines that she entered, to exactly what was due.

@@ -300,7 +300,7 @@ test "the CSV has every worked minute once, with its shift, rate, pay and notes"
   sheet = with_slip(each(0..drawn.sheets_tried))
   report = Report(sheet)
   worked = Map.of(clerk.minutes(sheet), it => (it.at, it))
-  underpaid = report.underpaid()
+  underpaid = report.underpaid_work()
   var seen = List<Int>()
   for row in ledger.as_csv(ledger.rows(sheet, report)).lines()[1..] {
     [shift, date, from, to, length, _, rate, pay, ..] =

@@ -1,14 +1,15 @@
 // All that the page works out from a sheet.
 import ./approvals { UnapprovedWork, WaitingSwap }
+import ./clock { Day }
 import ./findings { Finding }
 import ./lines { Line }
-import ./misprinted
 import ./money { Pesos }
+import ./paid_elsewhere
 import ./payslip { Comparison }
 import ./salary
 import ./sheet { Sheet }
 import ./slips { Change }
-import ./stretches { Stretch }
+import ./stretches { Stretch, minutes_in }
 import ./time_off { Workday }
 import ./tracing
 
@@ -24,6 +25,7 @@ pub type Report {
   pub readonly waiting_swaps: List<WaitingSwap>,
 }
   claim findings.are_cut_alike(@findings)
+  claim @findings.all_distinct(finding => finding.row.line)
 
 pub fn Report.new(sheet: Sheet) -> Report {
   // The money comes from the shifts and the payslip alone, whichever hours are named.
@@ -80,7 +82,7 @@ pub fn Report.new(sheet: Sheet) -> Report {
   Report {
     findings: findings.find(sheet, work, rows),
     unapproved: approvals.unapproved_work(work),
-    waiting_swaps: approvals.waiting_swaps(sheet, work),
+    waiting_swaps: approvals.waiting_swaps(sheet, work, rows),
     workdays: sheet.workdays(work),
     work,
     rows,
@@ -88,7 +90,7 @@ pub fn Report.new(sheet: Sheet) -> Report {
 }
 
 // All that's due for the period, whichever lines she has entered.
-pub fn Report.total_due(self) -> Pesos { @rows.sum(row => row.due.amount) }
+pub fn Report.total_due(self) -> Pesos { payslip.total_due(@rows) }
 
 pub fn Report.balance(self) -> Pesos {
   claim result.units == payslip.centavos_checked(@rows) - payslip.centavos_paid(@rows)
@@ -111,6 +113,13 @@ spec fn still_owed(line: Line, due: Pesos, sheet: Sheet) -> Int {
   due.units - printed.units + (if line == :basic { entered.deduction?.units else 0 } else { 0 })
 }
 
+// What's due on the lines whose amounts she entered, which are all that the balance has.
+pub fn Report.due_where_entered(self) -> Pesos {
+  claim result.units == payslip.centavos_checked(@rows)
+
+  payslip.total_due(@rows.filter(row => row.paid.amount is not none))
+}
+
 pub fn Report.paid(self) -> Pesos {
   claim result.units == payslip.centavos_paid(@rows)
 
@@ -120,7 +129,7 @@ pub fn Report.paid(self) -> Pesos {
 pub fn Report.has_amounts(self) -> Bool { @rows.any(row => row.paid.amount is not none) }
 
 // The lines whose amount she hasn't entered, though something is due or the payslip has hours.
-pub fn Report.unchecked(self) -> List<Comparison> {
+pub fn Report.left_out(self) -> List<Comparison> {
   // The balance leaves out no other line, unless neither she nor the payslip has anything on it.
   claim every row in @rows {
     if row.paid.amount is none and not result.has(row) {
@@ -143,22 +152,37 @@ pub fn Report.missing_approvals(self) -> Int {
 
 // The findings whose hours can count as underpaid. Those of an empty line can't, if another line
 // appears to have paid them.
-fn Report.uncovered(self) -> List<Finding> {
-  covered = misprinted.covers(@findings)
-  @findings.filter(finding => not covered.has(finding.row.line))
+fn Report.counted(self) -> List<Finding> {
+  claim result == @stated_counted()
+
+  // No line is dropped unless it paid nothing, and another paid more than was due.
+  claim every finding in @findings {
+    result.has(finding)
+      or (tracing.paid_nothing(finding.row) and any other in @findings {
+        other.row.paid.net() is some(paid) and paid > other.row.due.amount
+      })
+  }
+
+  elsewhere = paid_elsewhere.find(@findings)
+  @findings.filter(finding => not elsewhere.has(finding.row.line))
+}
+
+// Every line that differs counts, apart from just those that were paid elsewhere.
+spec fn Report.stated_counted(self) -> [Finding] {
+  @findings.filter(finding => paid_elsewhere.find(@findings).get(finding.row.line) is none)
 }
 
 // The work that appears to have been paid too little, taking all the traced lines together. An
 // hour that was only put on the wrong line, at no loss, isn't among it.
-pub fn Report.underpaid(self) -> List<Stretch> {
-  spec named = @uncovered().flat_map(finding => finding.sure_changes())
+pub fn Report.underpaid_work(self) -> List<Stretch> {
+  spec named = @stated_counted().flat_map(finding => finding.sure_changes())
 
   // A minute is in it once if it lost money over those lines that name it, and otherwise isn't.
   claim every minute: Int {
     result.count(stretch => stretch.span.has(minute)) == Int(lost_at(minute, named) > 0)
   }
 
-  changes = @uncovered().flat_map(finding => finding.sure_changes())
+  changes = @counted().flat_map(finding => finding.sure_changes())
   var losses = Map<Stretch, Int>()
   for i, change in changes {
     invariant every stretch: Stretch {
@@ -180,10 +204,31 @@ pub fn Report.underpaid(self) -> List<Stretch> {
   found
 }
 
-// The days whose paid time off appears not to have been paid.
-pub fn Report.withheld(self) -> List<Workday> { @uncovered().flat_map(it => it.sure_time_off()) }
-
 // How much less than was due a minute was paid, as a factor, over all the lines that name it.
 spec fn lost_at(minute: Int, named: [Change]) -> Int {
   named.sum(it => if it.stretch.span.has(minute) { (it.due else 0) - (it.paid else 0) } else { 0 })
+}
+
+// The days whose paid time off appears not to have been paid.
+pub fn Report.underpaid_time_off(self) -> List<Workday> {
+  claim result == @stated_counted().flat_map(finding => finding.sure_time_off())
+
+  @counted().flat_map(finding => finding.sure_time_off())
+}
+
+// All that's traced as underpaid.
+pub data Underpaid { work: List<Stretch>, days_off: List<Workday> }
+
+pub fn Report.underpaid(self) -> Underpaid {
+  Underpaid { work: @underpaid_work(), days_off: @underpaid_time_off() }
+}
+
+pub fn Underpaid.minutes(self) -> Int { minutes_in(@work) + time_off.paid_minutes(@days_off) }
+
+// The part that's in one day's shift or time off.
+pub fn Underpaid.on(self, day: Day) -> Underpaid {
+  Underpaid {
+    work: @work.filter(stretch => stretch.shift_day == day),
+    days_off: @days_off.filter(workday => workday.day == day),
+  }
 }

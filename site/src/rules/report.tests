@@ -28,10 +28,12 @@ test "the example's shortfall is traced to three mornings, with nothing left ove
   }
 
   mornings = [21, 27, 31].map(
-    date => report.underpaid().filter(it => it.terms.date == aug(date)).sum(it => it.span.minutes())
+    date => report.underpaid_work()
+      .filter(it => it.terms.date == aug(date))
+      .sum(it => it.span.minutes())
   )
   expect mornings == [360, 75, 360]
-  expect report.underpaid().sum(stretch => stretch.span.minutes()) == 795
+  expect report.underpaid_work().sum(stretch => stretch.span.minutes()) == 795
 }
 
 test "the example lacks one approval for overtime, and one for a swap" {
@@ -49,7 +51,7 @@ test "hours that were only put on the wrong line aren't called underpaid" {
   sheet.period.last = aug(29)
   report = Report(sheet)
   expect report.findings.map(finding => finding.is_pinned_down()) == [true, true]
-  expect report.underpaid().is_empty()
+  expect report.underpaid_work().is_empty()
 }
 
 // The rest of this file draws shifts, rules and payslips, and checks them minute by minute.
@@ -103,15 +105,15 @@ fn paid_on_another_line(report: Report) -> List<Line> {
     .filter(it => not it.names_hours())
     .map(it => (it.row.paid.amount?.units else 0) - it.row.due.amount.units)
     .filter(it => it > 0)
-  var covered = List<Line>()
+  var elsewhere = List<Line>()
   for row in report.rows {
     if not row.paid.is_empty() or row.due.amount == 0 { continue }
     at = spare.find_where(it => (it - row.due.amount.units).abs() <= 100) else continue
     spare.remove(at)
-    covered.push(row.line)
+    elsewhere.push(row.line)
   }
 
-  covered
+  elsewhere
 }
 
 test "an empty line's minutes are all named, and each loss counts once, whatever the other lines say" (
@@ -123,11 +125,11 @@ test "an empty line's minutes are all named, and each loss counts once, whatever
   sheet = drawn_sheet(nights, rules, figures)
   report = Report(sheet)
   written = letter.Letter.of(sheet, report)
-  covered = paid_on_another_line(report)
+  elsewhere = paid_on_another_line(report)
   var losses = Map<Int, Int>()
   for i, finding in report.findings {
     (row, named) = (finding.row, finding.sure_changes())
-    for change in named.filter(_ => not covered.has(row.line)) {
+    for change in named.filter(_ => not elsewhere.has(row.line)) {
       for minute in each_minute([change.stretch]) {
         losses.get_or_insert(minute, 0) += (change.due else 0) - (change.paid else 0)
       }
@@ -142,6 +144,6 @@ test "an empty line's minutes are all named, and each loss counts once, whatever
   }
 
   losses.retain((_, loss) => loss > 0)
-  expect each_minute(report.underpaid()) == losses.keys().sorted()
+  expect each_minute(report.underpaid_work()) == losses.keys().sorted()
   expect written.request == letter.Letter.of(sheet, Report { ..report, findings: [] }).request
 }

@@ -6,13 +6,12 @@ import ./saved_copy
 
 fn basic(sheet: Sheet) -> Pesos { Report(sheet).rows[0].due.amount }
 
-fn total(sheet: Sheet) -> Pesos { Report(sheet).rows.sum(row => row.due.amount) }
-
 test "late December pays half the salary, however its holidays are listed" {
   var sheet = salaried(filled(first: dec(16), last: dec(31)))
-  expect sheet.timesheet.shifts.size == 12 and (basic(sheet), total(sheet)) == (13_050, 18_678)
+  expect sheet.timesheet.shifts.size == 12
+    and (basic(sheet), Report(sheet).total_due()) == (13_050, 18_678)
   sheet.rules.lists_holidays_in_full = true
-  expect (basic(sheet), total(sheet)) == (7_350, 18_678)
+  expect (basic(sheet), Report(sheet).total_due()) == (7_350, 18_678)
 
   sheet.rules.lists_holidays_in_full = false
   sheet.basic_pay.is_fixed = false

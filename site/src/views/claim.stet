@@ -36,14 +36,14 @@ pub view Claim() {
 }
 
 view Checklist() {
-  live unchecked = form.report.unchecked().map(row => row.line.label.lower_ascii())
+  live left_out = form.report.left_out().map(row => row.line.label.lower_ascii())
   live empty_days = form.sheet.unfilled_days().map(day => words.day(day))
 
   <h3>"Before you do"</h3>
   <ul class="checklist">
     if form.sheet.employee.is_empty() { <li>"The claim doesn't have your name."</li> }
-    if not @unchecked.is_empty() {
-      <li>"No payslip amount is entered for {@unchecked.join(", ")}."</li>
+    if not @left_out.is_empty() {
+      <li>"No payslip amount is entered for {@left_out.join(", ")}."</li>
     }
     if not @empty_days.is_empty() {
       <li>"You were rostered but have no times for {@empty_days.join(", ")}."</li>

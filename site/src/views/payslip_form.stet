@@ -48,7 +48,7 @@ pub view PayslipForm() {
     <dl class="totals">
       <div>
         <dt>"Due on the lines entered"</dt>
-        <dd>{words.pesos(form.report.paid() + form.report.balance())}</dd>
+        <dd>{words.pesos(form.report.due_where_entered())}</dd>
       </div>
       <div><dt>"Paid"</dt><dd>{words.pesos(form.report.paid())}</dd></div>
       <div>

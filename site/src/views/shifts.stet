@@ -7,8 +7,8 @@ import ../rules/clock { Day }
 import ../rules/close_shifts { CloseShifts }
 import ../rules/holidays
 import ../rules/pay_column { PayColumn }
-import ../rules/stretches { Setting, Stretch, minutes_in }
-import ../rules/time_off
+import ../rules/report { Underpaid }
+import ../rules/stretches { Setting, minutes_in }
 import ../rules/words
 import ./day_dialog { DayDialog }
 import ./track { Key, Scale, Track }
@@ -56,7 +56,7 @@ pub view Shifts() {
             day={day}
             axis={@axis}
             setting={@setting}
-            underpaid={@underpaid.filter(stretch => stretch.shift_day == day)}
+            underpaid={@underpaid.on(day)}
             too_close={@too_close.filter(pair => pair.has(day))}
             pay={day_figure(day, @column)}
             on.open={@open_day = day}
@@ -114,15 +114,14 @@ view DayRow(
   day: Day,
   axis: Axis,
   setting: Setting,
-  underpaid: [Stretch],
+  underpaid: Underpaid,
   too_close: [CloseShifts],
   pay: Text?,
   on.open,
 ) {
   live work = form.report.work.filter(stretch => stretch.shift_day == day)
   live workday = form.report.workdays.first_where(it => it.day == day)
-  live lost = minutes_in(underpaid)
-    + time_off.paid_minutes(form.report.withheld().filter(it => it.day == day))
+  live lost = underpaid.minutes()
 
   // The button gives the keyboard a way in, and its click bubbles up to the row.
   <li class="day" on.click={on.open()}>
@@ -132,7 +131,7 @@ view DayRow(
       </button>
       <small>{notes(day, setting).join(" · ")}</small>
     </div>
-    <Track day={day} axis={axis} setting={setting} work={@work} underpaid={underpaid}/>
+    <Track day={day} axis={axis} setting={setting} work={@work} underpaid={underpaid.work}/>
     <div class="summary">
       if form.sheet.timesheet.shifts.get(day) is some(shift) {
         <span>

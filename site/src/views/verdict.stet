@@ -1,14 +1,12 @@
 // The answer so far, which stays at the top of the page.
 import ../form
 import ../rules/stretches { minutes_in }
-import ../rules/time_off
 import ../rules/words
 import ./left_out { LeftOut }
 
 pub view Verdict(on.details) {
   live balance = form.report.balance()
-  live underpaid =
-    minutes_in(form.report.underpaid()) + time_off.paid_minutes(form.report.withheld())
+  live underpaid = form.report.underpaid().minutes()
   live is_blank = form.report.work.is_empty() and form.report.workdays.all(it => it.mark is none)
 
   <div class="verdict">
@@ -33,7 +31,7 @@ pub view Verdict(on.details) {
           "The payslip has " <em>{words.pesos(-@balance)}</em> " more than expected."
         } else if form.report.findings.is_empty() {
           "The lines that you entered are right."
-        } else if form.report.unchecked().is_empty() {
+        } else if form.report.left_out().is_empty() {
           "The total is right, but some lines differ."
         } else {
           "What you entered balances, but some lines differ."

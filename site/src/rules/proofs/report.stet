@@ -1,4 +1,5 @@
-// `Report.underpaid` adds up losses by the stretch. This shows that it's right for each minute.
+// `Report.underpaid_work` adds up losses by the stretch. This shows that it's right for each
+// minute.
 part of report
 
 spec fn lost_in(stretch: Stretch, named: [Change]) -> Int {

@@ -47,7 +47,7 @@ fn misprint(seed: Int) -> Misprint? {
 test "a line that's printed on another is underpaid just when that's over a peso out" {
   set_time_limit(120s)
   Misprint { sheet, from, error, report } = misprint(each(0..drawn.sheets_tried)) else return
-  expect (minutes_in(report.underpaid()), time_off.paid_minutes(report.withheld()))
+  expect (minutes_in(report.underpaid_work()), time_off.paid_minutes(report.underpaid_time_off()))
     == (if error.abs() <= 100 { (0, 0) } else { earning_on(from, sheet) })
 }
 
@@ -67,20 +67,20 @@ fn two_alike(entries: List<(Line, Entry)>) -> Report {
 const no_money = Entry { amount: 0 }
 const as_much = Entry { amount: 487.50 }
 
-test "an overpaid line covers the first empty line that it fits, and another covers the next" {
+test "an overpaid line pays for the first empty line that it fits, and another for the next" {
   empty: List<(Line, Entry)> = [(:rest_day, no_money), (:overtime, no_money)]
-  expect minutes_in(two_alike(empty).underpaid()) == 156 + 150
-  expect minutes_in(two_alike(copy empty + [(:regular, as_much)]).underpaid()) == 150
-  expect two_alike(empty + [(:regular, as_much), (:special, as_much)]).underpaid().is_empty()
+  expect minutes_in(two_alike(empty).underpaid_work()) == 156 + 150
+  expect minutes_in(two_alike(copy empty + [(:regular, as_much)]).underpaid_work()) == 150
+  expect two_alike(empty + [(:regular, as_much), (:special, as_much)]).underpaid_work().is_empty()
 }
 
-test "an overpaid line doesn't cover two empty lines by their sum" {
+test "an overpaid line doesn't pay for two empty lines by their sum" {
   report =
     two_alike([(:rest_day, no_money), (:overtime, no_money), (:regular, Entry { amount: 975 })])
-  expect minutes_in(report.underpaid()) == 156 + 150
+  expect minutes_in(report.underpaid_work()) == 156 + 150
 }
 
-test "hours that are covered on one line are still underpaid if another lacks them" {
+test "one line's hours that were paid elsewhere are still underpaid if another lacks them" {
   report = two_alike([(:rest_day, no_money), (:regular, as_much), (:night, no_money)])
-  expect minutes_in(report.underpaid()) == 77 * 60 + 150
+  expect minutes_in(report.underpaid_work()) == 77 * 60 + 150
 }

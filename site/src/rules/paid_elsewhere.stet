@@ -5,22 +5,22 @@ import ./lines { Line }
 import ./theories { rounding_allowance }
 import ./tracing
 
-// Each empty line whose hours count as paid, with the overpaid line that covers them.
-pub fn covers(found: [Finding]) -> Map<Line, Line> {
-  claim every empty, overpaid in result { could_cover(overpaid, empty, found) }
-  claim covers_one_each(result)
+// Each empty line whose hours count as paid elsewhere, with the overpaid line that has their pay.
+pub fn find(found: [Finding]) -> Map<Line, Line> {
+  claim every empty, overpaid in result { could_pay_for(overpaid, empty, found) }
+  claim pays_for_one_each(result)
   claim every empty: Line { had_its_turn(empty, result, found) }
 
   var pairs = Map<Line, Line>()
   for at, empty in Line.all {
-    invariant covers_one_each(pairs)
+    invariant pays_for_one_each(pairs)
     invariant every done, _ in pairs { Int(done) < at }
     invariant every done: Line {
       if Int(done) < at { had_its_turn(done, pairs, found) }
     }
 
     overpaid = Line.all.first_where(
-      line => could_cover(line, empty, found) and not pairs.any((_, spent) => spent == line)
+      line => could_pay_for(line, empty, found) and not pairs.any((_, spent) => spent == line)
     ) else continue
     pairs[empty] = overpaid
   }
@@ -28,23 +28,23 @@ pub fn covers(found: [Finding]) -> Map<Line, Line> {
   pairs
 }
 
-spec fn covers_one_each(pairs: Map<Line, Line>) -> Bool {
+spec fn pays_for_one_each(pairs: Map<Line, Line>) -> Bool {
   every empty, overpaid in pairs {
     every other_empty, other in pairs { empty == other_empty or overpaid != other }
   }
 }
 
-// The line is covered, unless all that could cover it have gone to lines before it.
+// The line is paid elsewhere, unless all that could pay for it have gone to lines before it.
 spec fn had_its_turn(empty: Line, pairs: Map<Line, Line>, found: [Finding]) -> Bool {
   pairs.has(empty) or every overpaid: Line {
-    if could_cover(overpaid, empty, found) {
+    if could_pay_for(overpaid, empty, found) {
       any earlier, spent in pairs { spent == overpaid and Int(earlier) < Int(empty) }
     }
   }
 }
 
 // An empty line is short of all that's due on it, even if only its hours were entered.
-fn could_cover(overpaid: Line, empty: Line, found: [Finding]) -> Bool {
+fn could_pay_for(overpaid: Line, empty: Line, found: [Finding]) -> Bool {
   // One line paid nothing of what's due. The other names no hours, and is over by that, to a peso.
   claim result
     == (found.first_where(it => it.row.line == overpaid) is some(over)
