@@ -37,8 +37,8 @@ main.page { display: grid; grid-template-columns: minmax(0, 1fr); gap: 1rem; pad
 fieldset { display: grid; gap: 0.5rem; min-width: 0; margin: 0; padding: 0; border: 0 }
 legend { margin-bottom: 0.35rem; padding: 0; font-weight: 600 }
 fieldset small { color: var(--muted-foreground) }
-.hours-fields { display: inline-flex; gap: 0.5rem; align-items: center; color: var(--muted-foreground) }
-.hours-fields input { width: 5.2rem; color: var(--foreground); text-align: center }
+.draft-hours { display: inline-flex; gap: 0.5rem; align-items: center; color: var(--muted-foreground) }
+.draft-hours input { width: 5.2rem; color: var(--foreground); text-align: center }
 
 .welcome {
   display: flex;

@@ -91,7 +91,8 @@ pub fn ClaimDraft.applied_to(self, sheet: Sheet) -> Sheet {
   }
 
   period = @period()
-  amount = typed.pay(@pay) else fail Problem { message: "Enter your basic pay, such as 28,000." }
+  amount = typed.read_pay(@pay)
+    else fail Problem { message: "Enter your basic pay, such as 28,000." }
   var changed = Sheet {
     ..copy sheet,
     employee: @employee.trim(),

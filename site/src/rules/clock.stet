@@ -80,31 +80,3 @@ pub fn Hours.with_ends(self, new_start: ClockTime?, new_end: ClockTime?) -> Hour
 pub fn date_of(day: Int) -> time.Date { time.Date.from_day_number(day) }
 
 pub fn day_from(date: time.Date) -> Day? { Day.of(date.day_number()) }
-
-// Reads "22:00", "2200", "22", "10pm" or "10:00 PM". "24:00" is midnight.
-pub fn read_time(typed: Str) -> ClockTime? {
-  text = typed.lower_ascii().replace(" ", "")
-  if text.strip_suffix("am") is some(digits) { return read_half_day(digits) }
-  if text.strip_suffix("pm") is some(digits) { return try read_half_day(digits) + 12 * 60 }
-  if is_end_of_day(text) { return 0 }
-  (hour, minute) = try read_digits(text)
-  ClockTime.of(hour * 60 + minute)
-}
-
-// Whether it's "24:00", however that's written.
-pub fn is_end_of_day(typed: Str) -> Bool { read_digits(typed.replace(" ", "")) == (24, 0) }
-
-fn read_half_day(text: Str) -> ClockTime? {
-  (hour, minute) = try read_digits(text)
-  if 1 <= hour <= 12 { hour % 12 * 60 + minute } else { none }
-}
-
-fn read_digits(text: Str) -> (Int, Int)? {
-  (before, after) = text.cut(':')
-  if after is some(minutes) and (minutes.size != 2 or before.is_empty()) { return none }
-  digits = "{before}{after else ""}"
-  if digits.size > 4 { return none }
-  number = Int(try digits.parse_digits(10))
-  if digits.size <= 2 { return (number, 0) }
-  if number % 100 < 60 { (number / 100, number % 100) } else { none }
-}

@@ -87,7 +87,7 @@ pub fn DayDraft.follow_start(edit self, sheet: Sheet) {
   claim if old @is_date_picked { identical(self, old self) }
 
   if @is_date_picked { return }
-  start = clock.read_time(@worked.start) else return
+  start = typed.read_time(@worked.start) else return
 
   // The saved roster stands in for hours that are only half typed.
   @clock_in_day = usual_clock_in(start, @day, @roster(sheet) else sheet.roster)

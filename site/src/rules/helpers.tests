@@ -12,6 +12,7 @@ import ./sheet { Period, Sheet }
 import ./shift { Approval, Shift }
 import ./stretches { minutes_in }
 import ./time_off { Mark }
+import ./typed
 import ./words
 
 // Reads a date such as "2027-02-16", and panics if there's no such day.
@@ -30,8 +31,8 @@ pub fn dec(date: Int) -> Day { day_on("2026-12-{date.zero_pad(2)}") }
 pub fn hours(text: Str) -> Hours {
   (start, some(end)) = text.cut('-') else panic("hours need a dash")
   Hours {
-    start: clock.read_time(start) else panic("not a time"),
-    end: clock.read_time(end) else panic("not a time"),
+    start: typed.read_time(start) else panic("not a time"),
+    end: typed.read_time(end) else panic("not a time"),
   }
 }
 

@@ -62,32 +62,3 @@ pub spec fn centavos_paid(rows: [Comparison]) -> Int {
 pub spec fn centavos_checked(rows: [Comparison]) -> Int {
   rows.sum(row => if row.paid.amount is none { 0 } else { row.due.amount.units })
 }
-
-// Reads hours as a payslip prints them, such as "7.5" or "7:30", to the nearest minute.
-pub fn read_hours(typed: Str) -> PaidMinutes? {
-  text = typed.trim()
-  if text.cut(':') is (whole, some(part)) {
-    if whole.size > 4 or part.size != 2 { return none }
-    minutes = Int(try part.parse_digits(10))
-    return if minutes < 60 {
-      PaidMinutes.of(Int(try whole.parse_digits(10)) * 60 + minutes)
-    } else {
-      none
-    }
-  }
-
-  hours = try DecimalHours.read(text)
-  if 0 <= hours <= 9999 { PaidMinutes.of((hours * 60).to_int(:half_up)) } else { none }
-}
-
-type DecimalHours = Decimal(4)
-
-// Reads an amount as a payslip prints it, such as "₱14,160.92". Commas only separate thousands, so
-// "160,92" is refused rather than read as a hundred times too much.
-pub fn read_amount(typed: Str) -> Amount? {
-  text = (typed.trim().strip_prefix("₱") else typed).trim()
-  (whole, _) = text.cut('.')
-  groups = whole.split(',').list()
-  if groups[1..].any(group => group.size != 3) or text[whole.size..].has(',') { return none }
-  Amount.of(try Pesos.read(text.replace(",", "")))
-}

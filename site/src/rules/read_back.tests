@@ -12,6 +12,7 @@ import ./money { BasicPay, Pesos }
 import ./payroll { factor_on }
 import ./report { Report }
 import ./sheet { Sheet }
+import ./typed
 import ./words
 
 // A payslip with one slip in it. On some, a line is also empty and another has no amount.
@@ -23,7 +24,7 @@ fn with_slip(seed: Int) -> Sheet {
   sheet
 }
 
-fn time_in(text: Str) -> Int { clock.read_time(text) else panic("not a time") }
+fn time_in(text: Str) -> Int { typed.read_time(text) else panic("not a time") }
 
 // From the start, up to the next time that the clock shows the end.
 fn minutes_between(day: Int, start: Str, end: Str) -> List<Int> {

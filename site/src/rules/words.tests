@@ -1,5 +1,6 @@
 import ./helpers { aug }
 import ./payslip
+import ./typed
 
 expect [0, 5, 60, 495].map(duration) == ["0h", "5m", "1h", "8h 15m"]
 expect pesos(-1_234.05) == "−₱1,234.05" and pesos(0.5) == "₱0.50"
@@ -17,11 +18,11 @@ test "spans are joined within a day, and never across midnight" {
 
 test "an amount that's written out has just its own digits" (amount: money.Amount) {
   expect pesos(amount).replace(",", "") == "₱{amount}"
-  expect payslip.read_amount(pesos(amount)) == amount
+  expect typed.read_amount(pesos(amount)) == amount
 }
 
 test "hours that are shown in a field read back the same" (minutes: payslip.PaidMinutes) {
-  expect payslip.read_hours(typed_duration(minutes)) == minutes
+  expect typed.read_hours(typed_duration(minutes)) == minutes
 }
 
 test "the working has the employer's own percents" {

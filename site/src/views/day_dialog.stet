@@ -10,8 +10,8 @@ import ../rules/stretches
 import ../rules/time_off { MarkKind }
 import ../rules/typed { TypedHours }
 import ../rules/words
+import ./draft_hours { DraftHours }
 import ./form_dialog { FormDialog }
-import ./hours_fields { HoursFields }
 import ./track { Scale, Track }
 import ./unbroken { Unbroken }
 
@@ -81,7 +81,7 @@ view RosterFields(edit draft: DayDraft) {
     <legend>"On the roster"</legend>
     <div class="row">
       if not @draft.is_rest_day {
-        <HoursFields what="Rostered" hours={edit @draft.rostered}/>
+        <DraftHours what="Rostered" hours={edit @draft.rostered}/>
       }
       <label><input type="checkbox" checked={edit @draft.is_rest_day}/>"Rest day"</label>
     </div>
@@ -101,7 +101,7 @@ view WorkFields(edit draft: DayDraft) {
   <fieldset>
     <legend>"What you worked"</legend>
     <div class="row">
-      <HoursFields
+      <DraftHours
         what="Worked"
         hours={edit @draft.worked}
         autofocus={true}
@@ -125,7 +125,7 @@ view WorkFields(edit draft: DayDraft) {
     <legend>"Breaks"</legend>
     for i in 0..@draft.breaks.size {
       <div class="row">
-        <HoursFields what="Break {i + 1}" hours={edit @draft.breaks[i]}/>
+        <DraftHours what="Break {i + 1}" hours={edit @draft.breaks[i]}/>
         // The buttons are replaced when a row goes, so that a double click can't reach the next.
         <button
           key={@draft.breaks.size}

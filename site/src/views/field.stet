@@ -17,22 +17,22 @@ pub view Field<T: Owned + Copy>(
   on.blank,
   ...input,
 ) {
-  var refused: Text? = none
+  var unsaved: Text? = none
 
   fn commit(text: Str) {
-    @refused = none
+    @unsaved = none
     if can_be_blank and text.is_blank() {
       on.blank()
     } else if read(text) is some(parsed) {
       on.set(parsed)
     } else {
-      @refused = text
+      @unsaved = text
     }
   }
 
   <Input
     shown={shown}
-    refused={edit @refused}
+    unsaved={edit @unsaved}
     advice={advice}
     prefix={prefix}
     suffix={suffix}
@@ -41,34 +41,40 @@ pub view Field<T: Owned + Copy>(
   />
 }
 
-// The two ends of some hours. They're read together whenever either is left, since a time that's
-// refused beside one end may be right beside the next.
+// The two ends of some hours, which save themselves as a Field does. They're read together, since a
+// time that's refused beside one end may be right beside the next.
 pub view HoursField(what: Str, hours: Hours, is_shift: Bool = false, on.set: Hours) {
-  // What each field has, for as long as it isn't saved.
-  var from: Text? = none
-  var until: Text? = none
-  live starts_at_24 = is_shift and clock.is_end_of_day(@from else "")
+  var unsaved_start: Text? = none
+  var unsaved_end: Text? = none
+  live start_problem = if is_shift {
+    typed.why_not_a_start(@unsaved_start else "", "a shift")
+  } else {
+    none
+  }
 
   fn save() {
-    start = if @starts_at_24 { none } else { clock.read_time(@from else "") }
-    end = clock.read_time(@until else "")
+    start = if @start_problem is none { typed.read_time(@unsaved_start else "") } else { none }
+    end = typed.read_time(@unsaved_end else "")
     kept = hours.with_ends(start, end)
-    if start == kept.start { @from = none }
-    if end == kept.end { @until = none }
+    if start == kept.start { @unsaved_start = none }
+    if end == kept.end { @unsaved_end = none }
     if kept != hours { on.set(kept) }
   }
 
   advice = "Write a time such as 22:00, other than the one beside it."
 
+  // It saves on a commit, since Enter doesn't leave the field. But only new text is committed, so
+  // it saves on focusout too: text that was refused may fit now, if another tab has moved the other
+  // end.
   <div class="pair" on.focusout={save()}>
     <label>
       "{what} from"
       <Input
         shown={words.clock_time(hours.start)}
-        refused={edit @from}
-        advice={if @starts_at_24 { typed.start_at_24("a shift") } else { advice }}
+        unsaved={edit @unsaved_start}
+        advice={@start_problem else advice}
         on.commit={
-          @from = copy value
+          @unsaved_start = copy value
           save()
         }
       />
@@ -77,10 +83,10 @@ pub view HoursField(what: Str, hours: Hours, is_shift: Bool = false, on.set: Hou
       "{what} until"
       <Input
         shown={words.clock_time(hours.end)}
-        refused={edit @until}
+        unsaved={edit @unsaved_end}
         advice={advice}
         on.commit={
-          @until = copy value
+          @unsaved_end = copy value
           save()
         }
       />
@@ -88,10 +94,11 @@ pub view HoursField(what: Str, hours: Hours, is_shift: Bool = false, on.set: Hou
   </div>
 }
 
-// Shows what's saved, or else the text that was `refused`, with the reason.
+// Shows what's saved, or else the text that she committed and that's still `unsaved`, with advice.
+// New text is committed when she presses Enter or leaves the field.
 view Input(
   shown: Str,
-  edit refused: Text?,
+  edit unsaved: Text?,
   advice: Str,
   prefix: Str = "",
   suffix: Str = "",
@@ -103,12 +110,12 @@ view Input(
   task follow_sheet {
     restart on shown
 
-    @refused = none
+    @unsaved = none
   }
 
   // Choosing another tab removes the field, and its reason with it, before she can read that.
-  task report_refusal {
-    on_exit(() => if @refused is some(text) {
+  task report_unsaved {
+    on_exit(() => if @unsaved is some(text) {
       toasts.show("“{text}” wasn't saved. {advice}", kind: :warning, duration: 0s)
     })
 
@@ -120,8 +127,8 @@ view Input(
       if not prefix.is_empty() { <span aria-hidden="true">{prefix}</span> }
       <input
         autocomplete="off"
-        aria-invalid={@refused is not none}
-        value={@typing else @refused else shown}
+        aria-invalid={@unsaved is not none}
+        value={@typing else @unsaved else shown}
         on.input={@typing = copy value}
         on.blur={@typing = none}
         on.change={
@@ -132,8 +139,8 @@ view Input(
       />
       if not suffix.is_empty() { <span aria-hidden="true">{suffix}</span> }
     </span>
-    if @typing is not none or @refused is not none { <Unsaved/> }
-    if @refused is not none {
+    if @typing is not none or @unsaved is not none { <Unsaved/> }
+    if @unsaved is not none {
       <small class="danger" role="alert">"Not saved. {advice}"</small>
     }
   </span>

@@ -7,6 +7,7 @@ import ../rules/money { Amount }
 import ../rules/pay_rules { PayRules }
 import ../rules/payslip { Comparison, PaidMinutes }
 import ../rules/salary
+import ../rules/typed
 import ../rules/words
 import ./field { Field }
 import ./left_out { LeftOut }
@@ -105,7 +106,7 @@ view PaidHours(line: Line) {
     <Field
       aria-label="{line.label} hours"
       shown={form.sheet.payslip.get(line)?.minutes.map(words.typed_duration) else ""}
-      read={payslip.read_hours}
+      read={typed.read_hours}
       advice="Write hours as 7.5 or 7:30."
       suffix="h"
       can_be_blank={true}
@@ -123,7 +124,7 @@ view AmountField(label: Str, amount: Amount?, on.set: Amount?) {
     aria-label={label}
     inputmode="decimal"
     shown={amount.map(it => words.typed_amount(it)) else ""}
-    read={payslip.read_amount}
+    read={typed.read_amount}
     advice="Write an amount as 1,234.50."
     prefix="₱"
     can_be_blank={true}

@@ -52,7 +52,7 @@ view BasicPay() {
           aria-label="Amount"
           prefix="₱"
           shown={words.typed_amount(@pay.amount)}
-          read={typed.pay}
+          read={typed.read_pay}
           advice="Write an amount such as 28,000."
           on.set={form.change(it => it.basic_pay.amount = value)}
         />
@@ -68,7 +68,7 @@ view BasicPay() {
           "Paid days in a year"
           <Field
             shown="{@pay.days_per_year}"
-            read={typed.days_per_year}
+            read={typed.read_days_per_year}
             advice="Enter from 1 to 400 days."
             on.set={form.change(it => it.basic_pay.days_per_year = value)}
           />
@@ -79,7 +79,7 @@ view BasicPay() {
           "Paid hours in a day"
           <Field
             shown="{@pay.hours_per_day}"
-            read={typed.hours_per_day}
+            read={typed.read_hours_per_day}
             advice="Enter from 1 to 24 hours."
             on.set={form.change(it => it.basic_pay.hours_per_day = value)}
           />
@@ -104,7 +104,7 @@ view Overtime() {
       "Hours of work before overtime"
       <Field
         shown={words.typed_duration(@rules.overtime_after)}
-        read={typed.shift_length}
+        read={typed.read_shift_length}
         advice="Enter up to 24 hours, as 8 or 7:30."
         on.set={form.change(it => it.rules.overtime_after = value)}
       />
@@ -180,7 +180,7 @@ view NightAndBreaks() {
           aria-label="Longest paid break"
           suffix="min"
           shown="{@rules.longest_paid_break}"
-          read={typed.break_minutes}
+          read={typed.read_break_minutes}
           advice="Enter from 0 to 120 minutes."
           on.set={form.change(it => it.rules.longest_paid_break = value)}
         />
@@ -215,7 +215,7 @@ view Extra(label: Str, percent: ExtraPercent, on.set: ExtraPercent) {
       inputmode="numeric"
       suffix="%"
       shown="{percent}"
-      read={typed.extra_percent}
+      read={typed.read_extra_percent}
       advice="Enter a whole percent from 0 to 300."
       on.set={on.set(value)}
     />
@@ -231,7 +231,7 @@ view Percent(label: Str, percent: DayPercent, is_fixed: Bool = false, on.set: Da
       suffix="%"
       disabled={is_fixed}
       shown="{percent}"
-      read={typed.day_percent}
+      read={typed.read_day_percent}
       advice="Enter a whole percent from 100 to 1000."
       on.set={on.set(value)}
     />

@@ -5,8 +5,8 @@ import ../rules/approvals
 import ../rules/roster { Swap }
 import ../rules/swap_draft { SwapDraft, SwapKind }
 import ../rules/words
+import ./draft_hours { DraftHours }
 import ./form_dialog { FormDialog }
-import ./hours_fields { HoursFields }
 import ./unbroken { Unbroken }
 
 pub view Swaps() {
@@ -91,7 +91,7 @@ view SwapDialog(start: SwapDraft, on.close) {
       match @draft.kind {
         :days => <label>"Swapped for" <input type="date" value={edit @draft.other_date}/></label>
         :hours => <fieldset>
-          <legend>"New hours"</legend><HoursFields what="New hours" hours={edit @draft.hours}/>
+          <legend>"New hours"</legend><DraftHours what="New hours" hours={edit @draft.hours}/>
         </fieldset>
       }
     </div>
