@@ -113,8 +113,11 @@ fn beyond_salary(sheet: Sheet, work: [Stretch], workdays: [Workday]) -> List<Ste
       == beyond_between(first, day, work, workdays, sheet.rules)
 
     own = work.filter(stretch => stretch.shift_day == day)
-    weight = own.sum(stretch => Line.basic.weight_in(stretch, sheet.rules))
-      - workdays.filter(it => it.day == day).sum(salary.already_paid)
+    paid = workdays.filter(it => it.day == day).sum(salary.already_paid)
+    weight = own.sum(stretch => Line.basic.weight_in(stretch, sheet.rules)) - paid
+
+    // Without this step, the next takes a long search.
+    prove paid == workdays.filter(it => it.day == day).sum(it => it.normal_worked()) * 1_000_000
     prove weight == beyond_between(day, day + 1, work, workdays, sheet.rules)
     proof one_more_day(first, day, work, workdays, sheet.rules)
     if weight == 0 { continue }
