@@ -14,16 +14,12 @@ spec fn has_only_period(sheet: Sheet, report: Report) -> Bool {
 proof fn is_in_period(sheet: Sheet, report: Report) {
   require sheet.is_split_into(report.work) and sheet.has_workdays(report.workdays, report.work)
   claim has_only_period(sheet, report)
-
-  prove every workday in report.workdays { report.workdays.map(it => it.day).has(workday.day) }
 }
 
 proof fn has_basic_first(sheet: Sheet, report: Report) {
   require sheet.is_compared_in(report.rows, report.work)
   require report.workdays == sheet.workdays(report.work)
   claim report.rows.size == 6 and report.rows[0].due.weight == stated_total(sheet, report)
-
-  prove report.rows.size == 6 and report.rows[0].line == :basic
 }
 
 spec fn beyond_between(

@@ -47,10 +47,6 @@ proof fn hold_of_work(found: [Finding], evidence: Evidence, sheet: Sheet, work: 
   claim every finding in found { names_all_if_empty(finding, sheet, work) }
   claim are_cut_alike(found)
 
-  prove every first in evidence.pieces {
-    every second in evidence.pieces { first.stretch.is_same_or_clear_of(second.stretch) }
-  }
-
   prove every row in evidence.rows {
     salary.is_on(row.line, sheet) or tracing.is_just_hours(row, evidence)
   }
