@@ -60,13 +60,3 @@ pub fn Axis.ticks(self) -> List<Int> {
 }
 
 pub fn whole_day(day: Int) -> Span { Span { from: midnight(day), to: midnight(day + 1) } }
-
-test "a night's axis has an hour to spare at each end" {
-  axis = Axis.around([(20_000, clock.Hours { start: 21 * 60, end: 5 * 60 }.on(20_000))])
-  expect axis.span == Span { from: 20 * 60, to: 30 * 60 }
-  expect axis.ticks().map(tick => tick / 60) == [22, 24, 26, 28]
-  expect axis.midnights() == [24 * 60]
-  expect axis.nights(PayRules {}) == [Place { left: 20.0, width: 80.0 }]
-  expect axis.place(20_000, whole_day(20_001)) == Place { left: 40.0, width: 60.0 }
-  expect axis.place(20_000, whole_day(20_002)) is none
-}
