@@ -109,16 +109,11 @@ fn beyond_salary(sheet: Sheet, work: [Stretch], workdays: [Workday]) -> List<Ste
 
   var found = List<Step>()
   for day in sheet.period.first..=sheet.period.last {
+    // The steps so far have just the days before this one.
     invariant found.sum(step => step.weight)
       == beyond_between(first, day, work, workdays, sheet.rules)
 
-    own = work.filter(stretch => stretch.shift_day == day)
-    paid = workdays.filter(it => it.day == day).sum(salary.already_paid)
-    weight = own.sum(stretch => Line.basic.weight_in(stretch, sheet.rules)) - paid
-
-    // Without this step, the next takes a long search.
-    prove paid == workdays.filter(it => it.day == day).sum(it => it.normal_worked()) * 1_000_000
-    prove weight == beyond_between(day, day + 1, work, workdays, sheet.rules)
+    weight = beyond_on(day, work, workdays, sheet.rules)
     proof one_more_day(first, day, work, workdays, sheet.rules)
     if weight == 0 { continue }
 
@@ -126,6 +121,7 @@ fn beyond_salary(sheet: Sheet, work: [Stretch], workdays: [Workday]) -> List<Ste
     what = if weight > 0 {
       "{length} of work that the salary doesn't cover"
     } else {
+      own = work.filter(stretch => stretch.shift_day == day)
       "{length} of normal hours listed in full under {lines_in_full(own, sheet)}"
     }
 
@@ -133,6 +129,19 @@ fn beyond_salary(sheet: Sheet, work: [Stretch], workdays: [Workday]) -> List<Ste
   }
 
   found
+}
+
+// What one day's shift puts on the basic line, less what the salary has already paid for it.
+fn beyond_on(day: Int, work: [Stretch], workdays: [Workday], rules: PayRules) -> Int {
+  claim result == beyond_between(day, day + 1, work, workdays, rules)
+
+  earned = work.filter(it => it.shift_day == day).sum(it => Line.basic.weight_in(it, rules))
+  paid = workdays.filter(it => it.day == day).sum(salary.already_paid)
+  prove earned
+    == work.filter(it => it.shift_day == day).sum(it => Line.basic.exact_weight_in(it, rules))
+  prove paid == workdays.filter(it => it.day == day).sum(it => it.normal_worked()) * 1_000_000
+  proof one_day(day, work, workdays, rules)
+  earned - paid
 }
 
 fn lines_in_full(work: [Stretch], sheet: Sheet) -> Text {

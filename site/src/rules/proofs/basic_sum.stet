@@ -48,3 +48,9 @@ proof fn spans_period(sheet: Sheet, report: Report) {
         - report.workdays.sum(it => it.normal_worked()) * 1_000_000
   }
 }
+
+proof fn one_day(day: Int, work: [Stretch], workdays: [Workday], rules: PayRules) {
+  claim beyond_between(day, day + 1, work, workdays, rules)
+    == work.filter(it => it.shift_day == day).sum(it => Line.basic.exact_weight_in(it, rules))
+      - workdays.filter(it => it.day == day).sum(it => it.normal_worked()) * 1_000_000
+}
